@@ -1,0 +1,77 @@
+// What one step of a sequence asks of a log.
+import ./runs { Kind, Log, start, tenths_per_second }
+
+pub const max_seconds = 60
+
+pub type Seconds = Int where 1 <= it <= max_seconds, "Give from 1 to 60 seconds."
+
+// A step's time counts from the last event that an earlier step matched. It asks either that its
+// kind of event happens within that time, with none of the kinds in `without` on the way, or that
+// it's absent for all of that time. The first event of a sequence may come anywhere in a run.
+pub data Step {
+  kind: Kind,
+  is_absent: Bool = false,
+  seconds: Seconds = 5,
+  without: List<Kind> = [],
+}
+
+pub fn Step.limit(self) -> Int { @seconds * tenths_per_second }
+
+// This is the definition that the search is proved against. It says whether the step can lead from
+// one place in the log to another. An absence uses no event, so it stays where it is.
+pub spec fn fits(log: Log, step: Step, from: Int, to: Int) -> Bool {
+  if not log.has_place(from) or not log.has_place(to) { return false }
+  began = if from == start { 0 } else { log.events[from].at }
+  deadline = began + step.seconds * 10
+  if step.is_absent {
+    return to == from and deadline <= log.length and every i in from + 1..log.events.size {
+      log.events[i].kind != step.kind or log.events[i].at > deadline
+    }
+  }
+
+  if to <= from or log.events[to].kind != step.kind { return false }
+  from == start
+    or log.events[to].at <= deadline
+      and every i in from + 1..to { not step.without.has(log.events[i].kind) }
+}
+
+// The last moment that the step looks at, if it counts from this place.
+pub fn Step.deadline(self, log: Log, from: Int) -> Int {
+  require start <= from < log.events.size
+
+  log.time_at(from) + @limit()
+}
+
+// Whether an event of this kind spoils the step, if it comes before the step is over.
+pub fn Step.forbids(self, kind: Kind) -> Bool {
+  if @is_absent { kind == @kind } else { @without.has(kind) }
+}
+
+// Returns the first event after `from` that comes within the step's time and is forbidden by it.
+pub fn Step.spoiler(self, log: Log, from: Int) -> Int? {
+  require start <= from < log.events.size
+
+  deadline = @deadline(log, from)
+  for place in from + 1..log.events.size {
+    event = log.events[place]
+    if event.at > deadline { break }
+    if @forbids(event.kind) { return place }
+  }
+
+  none
+}
+
+pub fn Step.leads(self, log: Log, from: Int, to: Int) -> Bool {
+  require start <= from < log.events.size and start <= to < log.events.size
+  claim result == fits(log, self, from, to)
+
+  if @is_absent {
+    return to == from and @deadline(log, from) <= log.length and @spoiler(log, from) is none
+  }
+
+  if to <= from or log.events[to].kind != @kind { return false }
+  if from == start { return true }
+
+  // A step may forbid its own kind, to ask for the very next one, so `to` itself spoils nothing.
+  log.events[to].at <= @deadline(log, from) and (@spoiler(log, from) else to) >= to
+}

@@ -75,3 +75,12 @@ pub fn Step.leads(self, log: Log, from: Int, to: Int) -> Bool {
   // A step may forbid its own kind, to ask for the very next one, so `to` itself spoils nothing.
   log.events[to].at <= @deadline(log, from) and (@spoiler(log, from) else to) >= to
 }
+
+// Whether the log ends while the step is still waiting, so that it could have gone either way. The
+// first event of a sequence isn't waited for, since until then no attempt has begun.
+pub fn Step.is_cut_short(self, log: Log, from: Int) -> Bool {
+  require start <= from < log.events.size
+
+  is_waiting = @is_absent or from != start
+  is_waiting and @deadline(log, from) > log.length and @spoiler(log, from) is none
+}

@@ -1,9 +1,5 @@
 import ./runs { Event, Kind }
-import ./samples { event, log_of, no }
-
-fn stall() -> List<Step> {
-  [event(:turn), event(:slip, within: 3), event(:stop, within: 5, without: [:obstacle])]
-}
+import ./samples { event, log_of, no, stall }
 
 fn verdict_on(log: Str, steps: [Step]) -> Verdict { search(log_of(log), steps).verdict(steps) }
 

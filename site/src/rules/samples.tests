@@ -1,5 +1,5 @@
 // Short ways to write logs and steps in tests.
-import ./runs { Event, Kind, Log }
+import ./runs { Ending, Event, Floor, Kind, Load, Log, Run }
 import ./steps { Seconds, Step }
 
 // Reads a log such as "turn 10, slip 25, end 90", whose times are in tenths of a second.
@@ -20,3 +20,13 @@ pub fn event(kind: Kind, within: Seconds = 5, without: [Kind] = []) -> Step {
 }
 
 pub fn no(kind: Kind, seconds: Seconds) -> Step { Step { kind, is_absent: true, seconds } }
+
+pub fn run_of(id: Int, log: Str, floor: Floor = :epoxy, load: Load = :heavy) -> Run {
+  ending: Ending = if log.contains("dock") { :delivered } else { :cut_off }
+  Run { id, robot: "Ada", floor, load, ending, log: log_of(log) }
+}
+
+// The brief's own sequence.
+pub fn stall() -> List<Step> {
+  [event(:turn), event(:slip, within: 3), event(:stop, within: 5, without: [:obstacle])]
+}

@@ -1,0 +1,76 @@
+// How a sequence and the facets narrow the runs, and the counts that the page shows for that.
+import ./matching { Finding, Trail, Verdict, follows, is_match, is_unfinished, search }
+import ./runs { Floor, Load, Run }
+import ./steps { Step }
+
+// A run, with what the search found in it.
+pub data Outcome { run: Run, finding: Finding, verdict: Verdict }
+
+// How many steps the run survived.
+pub fn Outcome.depth(self) -> Size { @finding.furthest.size }
+
+pub fn judge(run: Run, steps: [Step]) -> Outcome {
+  claim result.run == run
+  claim (result.verdict == :matched) == any trail: Trail { is_match(run.log, steps, trail) }
+  claim if result.verdict == :matched { is_match(run.log, steps, result.finding.furthest) }
+  claim (result.verdict == :ruled_out) == every trail: Trail {
+    not is_match(run.log, steps, trail) and not is_unfinished(run.log, steps, trail)
+  }
+
+  claim follows(run.log, steps, result.finding.furthest)
+  claim every trail: Trail {
+    if follows(run.log, steps, trail) { trail.size <= result.depth() }
+  }
+
+  finding = search(run.log, steps)
+  Outcome { run, finding, verdict: finding.verdict(steps) }
+}
+
+// What became of the runs that reached one step.
+pub data Tally { reached: Size, survived: Size, ruled_out: Size, undecided: Size }
+
+// Counts the runs at the step with this index. A run that falls is counted once, at the step where
+// its furthest attempt ended.
+pub fn tally(outcomes: [Outcome], index: Size) -> Tally {
+  claim result.reached == outcomes.count(it => it.depth() >= index)
+  claim result.survived == outcomes.count(it => it.depth() > index)
+  claim result.undecided == outcomes.count(it => it.depth() == index and it.verdict == :undecided)
+  claim result.reached == result.survived + result.ruled_out + result.undecided
+
+  var (survived, ruled_out, undecided) = (0, 0, 0)
+  for outcome in outcomes {
+    if outcome.depth() > index {
+      survived += 1
+    } else if outcome.depth() == index {
+      if outcome.verdict == :undecided { undecided += 1 } else { ruled_out += 1 }
+    }
+  }
+
+  Tally { reached: survived + ruled_out + undecided, survived, ruled_out, undecided }
+}
+
+// The floors and loads that are ticked. A facet with nothing ticked lets every run through.
+pub data Facets { floors: List<Floor> = [], loads: List<Load> = [] }
+
+pub fn Facets.admits(self, run: Run) -> Bool {
+  (@floors.is_empty() or @floors.has(run.floor)) and (@loads.is_empty() or @loads.has(run.load))
+}
+
+pub data Share { matches: Size, runs: Size }
+
+// How the runs on one floor fared. The other facet applies but this one doesn't, so that a floor
+// shows what ticking it would bring in.
+pub fn Facets.floor_share(self, outcomes: [Outcome], floor: Floor) -> Share {
+  Facets { floors: [floor], loads: @loads }.share(outcomes)
+}
+
+pub fn Facets.load_share(self, outcomes: [Outcome], load: Load) -> Share {
+  Facets { floors: @floors, loads: [load] }.share(outcomes)
+}
+
+fn Facets.share(self, outcomes: [Outcome]) -> Share {
+  Share {
+    matches: outcomes.count(it => @admits(it.run) and it.verdict == :matched),
+    runs: outcomes.count(it => @admits(it.run)),
+  }
+}

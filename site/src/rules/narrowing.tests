@@ -1,0 +1,39 @@
+import ./samples { run_of, stall }
+
+fn outcomes() -> List<Outcome> {
+  runs = [
+    run_of(1, "turn 10, slip 20, stop 30, end 200"),
+    run_of(2, "turn 10, slip 20, stop 30, turn 100, slip 110, stop 120, end 200", load: :light),
+    run_of(3, "turn 10, slip 20, obstacle 25, stop 30, end 200"),
+    run_of(4, "turn 10, slip 20, end 40", floor: :steel),
+    run_of(5, "turn 10, end 200", floor: :steel, load: :light),
+    run_of(6, "slip 20, stop 30, end 200"),
+  ]
+
+  runs.map(run => judge(run, stall()))
+}
+
+test "each step counts runs, and not attempts" {
+  all = outcomes()
+  expect tally(all, 0) == Tally { reached: 6, survived: 5, ruled_out: 1, undecided: 0 }
+  expect tally(all, 1) == Tally { reached: 5, survived: 4, ruled_out: 1, undecided: 0 }
+  expect tally(all, 2) == Tally { reached: 4, survived: 2, ruled_out: 1, undecided: 1 }
+}
+
+test "ticks in one facet widen the choice, and ticks in two narrow it" {
+  ids = outcomes()
+    .map(it => it.run)
+    .filter(run => {
+      Facets { floors: [:epoxy, :steel], loads: [:light] }.admits(run)
+    })
+    .map(run => run.id)
+
+  expect ids == [2, 5]
+}
+
+test "a facet's counts follow the other facet, and not itself" {
+  facets = Facets { floors: [:steel], loads: [:heavy] }
+  expect facets.floor_share(outcomes(), :epoxy) == Share { matches: 1, runs: 3 }
+  expect facets.floor_share(outcomes(), :rubber) == Share { matches: 0, runs: 0 }
+  expect facets.load_share(outcomes(), :light) == Share { matches: 0, runs: 1 }
+}

@@ -1,0 +1,11 @@
+.funnel { display: grid; grid-template-rows: 48px auto 1.25rem; align-content: start; }
+.funnel p { margin: 0; padding-inline: 14px; }
+
+.ribbon { display: block; width: 100%; height: 48px; }
+.ribbon path { transition: d 0.25s; }
+.left { fill: var(--ribbon); }
+.lost { fill: var(--ribbon); opacity: 0.13; }
+
+.survivors { color: var(--muted-foreground); font-size: 0.85rem; }
+.survivors strong { color: var(--foreground); font-size: 1.6rem; font-variant-numeric: tabular-nums; }
+.losses { display: flex; gap: 10px; color: var(--muted-foreground); font-size: 0.78rem; }

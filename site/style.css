@@ -11,7 +11,7 @@
   --bad: light-dark(#cf2b2b, #f87171);
 }
 
-body { background: var(--backdrop); }
+html, body { background: var(--backdrop); }
 
 .kind-turn { --kind: light-dark(#6d47d9, #a78bfa); }
 .kind-ramp { --kind: light-dark(#8a6a45, #c9a97e); }
@@ -25,3 +25,5 @@ body { background: var(--backdrop); }
 .kind-reconnect { --kind: light-dark(#0888bd, #38bdf8); }
 .kind-help { --kind: light-dark(#a21caf, #e879f9); }
 .kind-dock { --kind: light-dark(#5b8209, #a3e635); }
+
+.panel { border: 1px solid var(--border); border-radius: 12px; background: var(--card); }

@@ -1,30 +1,76 @@
 import icons { Icon }
+import widgets/menus
+import widgets/shortcuts
+import widgets/tooltips
 import ./finder
-import ./rules/narrowing
+import ./rules/examples { Example }
 import ./rules/wording
-import ./views/chips { Badge }
-import ./views/funnel
+import ./views/builder { Builder }
+
+type Command = undo | redo
+
+const commands: List<shortcuts.Command<Command>> = [
+  shortcuts.Command { id: :undo, label: "Undo", keys: "mod+z" },
+  shortcuts.Command { id: :redo, label: "Redo", keys: "mod+shift+z" },
+]
 
 view Page() {
-  <div class="page">
-    <header class="masthead">
-      <h1><Icon name={icons.bot}/>"Robot Trial Run Finder"</h1>
-    </header>
+  var listener = shortcuts.Listener()
+
+  <div
+    class="page"
+    on.keydown={match @listener.press(event, commands) else return {
+      :undo => finder.undo()
+      :redo => finder.redo()
+    }}
+  >
+    <Masthead/>
     <main>
+      <Builder/>
       <p class="sentence">{wording.sentence(finder.steps)}</p>
-      <div class="row">
-        <funnel.Source total={finder.outcomes.size}/>
-        for index, step in finder.steps key index {
-          <div>
-            <Badge kind={step.kind} is_absent={step.is_absent}/>
-            {step.kind.label}
-            <funnel.Segment
-              tally={narrowing.tally(finder.outcomes, index)}
-              total={finder.outcomes.size}
-            />
-          </div>
-        }
-      </div>
     </main>
+    <tooltips.Tooltips/>
   </div>
+}
+
+view Masthead() {
+  <header class="masthead dark">
+    <span class="logo"><Icon name={icons.bot}/></span>
+    <hgroup>
+      <h1>"Robot Trial Run Finder"</h1>
+      <p>"Search made-up warehouse trials by what happened, and what didn't."</p>
+    </hgroup>
+    <div class="tools">
+      <menus.Menu>
+        view label() { <Icon name={icons.lightbulb}/>"Examples" }
+        for example in Example.all {
+          <menus.MenuItem on.click={finder.use_steps(example.steps())}>
+            {example.question}
+          </menus.MenuItem>
+        }
+      </menus.Menu>
+      <Tool
+        name="Undo"
+        icon={icons.undo_2}
+        disabled={not finder.can_undo}
+        on.click={finder.undo()}
+      />
+      <Tool
+        name="Redo"
+        icon={icons.redo_2}
+        disabled={not finder.can_redo}
+        on.click={finder.redo()}
+      />
+      <Tool
+        name="Clear the steps"
+        icon={icons.eraser}
+        disabled={finder.steps.is_empty()}
+        on.click={finder.use_steps([])}
+      />
+    </div>
+  </header>
+}
+
+view Tool(name: Str, icon: icons.Drawing, ...button) {
+  <button class="ghost icon" aria-label={name} data-tip={name} ...><Icon name={icon}/></button>
 }

@@ -1,9 +1,56 @@
 // What the engineer is searching for, and all that follows from it.
+import extra/undo
 import ./rules/examples { Example }
 import ./rules/narrowing
+import ./rules/runs { Kind }
+import ./rules/sequence { Chip, Sequence }
+import ./rules/steps { Seconds, Step }
 import ./rules/trials
 
-pub live runs = trials.made_up_runs()
-pub live steps = Example.stall.steps()
+pub var sequence = Sequence.of(Example.stall.steps())
+var history = undo.History<Sequence>.new()
 
+// The chip whose slider is being dragged. All of one drag is a single step for Undo.
+var sliding: Int? = none
+
+pub live can_undo = @history.can_undo()
+pub live can_redo = @history.can_redo()
+
+pub live runs = trials.made_up_runs()
+pub live steps = @sequence.steps()
 pub live outcomes = @runs.map(run => narrowing.judge(run, @steps))
+
+fn change(make_change: fn(edit Sequence)) {
+  end_slide()
+  @history.change(edit @sequence, make_change)
+}
+
+pub fn use_steps(steps: [Step]) {
+  if steps != @steps { change(it => it = Sequence.of(steps)) }
+}
+
+pub fn add(kind: Kind) { change(it => it.add(Step { kind })) }
+
+pub fn remove(id: Int) { change(it => it.remove(id)) }
+
+pub fn set(id: Int, step: Step) { change(it => it.set(id, step)) }
+
+pub fn move(id: Int, to: Size) { change(it => it.move(id, to)) }
+
+pub fn slide(chip: Chip, seconds: Seconds) {
+  if @sliding != chip.id { @history.record(@sequence) }
+  @sliding = chip.id
+  @sequence.set(chip.id, Step { ..chip.step, seconds })
+}
+
+pub fn end_slide() { @sliding = none }
+
+pub fn undo() {
+  end_slide()
+  @history.undo(edit @sequence)
+}
+
+pub fn redo() {
+  end_slide()
+  @history.redo(edit @sequence)
+}

@@ -1,9 +1,9 @@
 // What one step of a sequence asks of a log.
 import ./runs { Kind, Log, start, tenths_per_second }
 
-pub const max_seconds = 60
+pub const max_seconds = 30
 
-pub type Seconds = Int where 1 <= it <= max_seconds, "Give from 1 to 60 seconds."
+pub type Seconds = Int where 1 <= it <= max_seconds, "Give from 1 to 30 seconds."
 
 // A step's time counts from the last event that an earlier step matched. It asks either that its
 // kind of event happens within that time, with none of the kinds in `without` on the way, or that

@@ -5,6 +5,8 @@ import ./steps { Step }
 // The kind's name as it's written in the middle of a sentence.
 pub fn noun(kind: Kind) -> Text { kind.label.lower_ascii() }
 
+pub fn either(kinds: [Kind]) -> Text { kinds.map(kind => noun(kind)).join(" or ") }
+
 // Names what the step at this index counts its time from.
 pub fn origin(steps: [Step], index: Size) -> Text {
   earlier = steps[..index].last_where(step => not step.is_absent) else return "the run's start"
@@ -37,7 +39,6 @@ fn clause(steps: [Step], index: Size) -> Text {
   }
 
   of = if is_plain { "" } else { " of {origin(steps, index)}" }
-  forbidden = step.without.map(kind => noun(kind)).join(" or ")
-  between = if forbidden.is_empty() { "" } else { " with no {forbidden} in between" }
+  between = if step.without.is_empty() { "" } else { " with no {either(step.without)} in between" }
   "{name} within {step.seconds} s{of}{between}"
 }

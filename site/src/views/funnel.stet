@@ -4,7 +4,7 @@ import ../rules/narrowing { Tally }
 pub view Source(total: Size) {
   <div class="funnel">
     <Ribbon from={total} to={total} total={total}/>
-    <p class="survivors"><strong>"{total}"</strong> " runs searched"</p>
+    <p class="survivors"><strong>"{total}"</strong> " runs"</p>
   </div>
 }
 

@@ -1,0 +1,12 @@
+// What the page's tests read back.
+import test_tabs { BrowserTab, css }
+
+// The runs that were searched, and then those left after each step.
+pub fn counts(tab: BrowserTab) -> List<Text> { tab.texts(css(".survivors strong")) }
+
+pub fn sentence(tab: BrowserTab) -> Text { tab.texts(css(".sentence")).join("") }
+
+pub fn pick_example(tab: BrowserTab, question: Str) {
+  tab.click("Examples")
+  tab.click(question)
+}

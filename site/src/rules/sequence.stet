@@ -1,0 +1,45 @@
+// The row of chips that the engineer arranges.
+import ./steps { Step }
+
+pub const max_steps = 6
+
+// The id stays with a chip while it's edited and moved.
+pub data Chip { key id: Int, step: Step }
+
+pub type Sequence { pub readonly chips: List<Chip> = [], next_id: Int = 0 }
+  claim @chips.size <= max_steps
+
+// Steps beyond the most that a sequence can have are left out.
+pub fn Sequence.of(steps: [Step]) -> Sequence {
+  var sequence = Sequence {}
+  for step in steps { sequence.add(step) }
+  sequence
+}
+
+pub fn Sequence.steps(self) -> List<Step> { @chips.map(chip => chip.step) }
+
+pub fn Sequence.is_full(self) -> Bool { @chips.size == max_steps }
+
+pub fn Sequence.add(edit self, step: Step) {
+  if @is_full() { return }
+  @chips.push(Chip { id: @next_id, step })
+  @next_id += 1
+}
+
+pub fn Sequence.remove(edit self, id: Int) { @chips.retain(chip => chip.id != id) }
+
+pub fn Sequence.set(edit self, id: Int, step: Step) {
+  index = @chips.find_where(chip => chip.id == id) else return
+  @chips[index].step = step
+}
+
+pub fn Sequence.move(edit self, id: Int, to: Size) {
+  index = @chips.find_where(chip => chip.id == id) else return
+  chip = @chips.remove(index)
+  @chips.insert(min(to, @chips.size), chip)
+}
+
+// Adds the item if it's missing, and otherwise takes it out. The result is in the order of `all`.
+pub fn toggled<T: Equal + Copy>(chosen: [T], item: T, all: [T]) -> List<T> {
+  all.filter(other => chosen.has(other) != (other == item))
+}

@@ -1,0 +1,57 @@
+.builder { overflow: hidden; }
+
+.tray { display: flex; align-items: baseline; gap: 12px; padding: 10px 14px; border-bottom: 1px solid var(--border); }
+.tray h2 { flex: none; margin: 0; font-size: 0.85rem; }
+.chips { display: flex; flex-wrap: wrap; gap: 4px; }
+
+.chip {
+  --event-size: 20px;
+  gap: 4px;
+  height: auto;
+  min-height: 0;
+  padding: 3px 7px 3px 3px;
+  border: 1px solid color-mix(in srgb, var(--kind) 30%, var(--card));
+  border-radius: 99px;
+  background: color-mix(in srgb, var(--kind) 7%, var(--card));
+  box-shadow: none;
+  font-size: 0.77rem;
+}
+
+.chip:hover:enabled { background: color-mix(in srgb, var(--kind) 20%, var(--card)); }
+
+.track { display: flex; outline: none; }
+
+.source { display: flex; flex: 0 0 130px; flex-direction: column; justify-content: space-between; gap: 10px; padding-bottom: 8px; }
+.source > p { display: grid; gap: 6px; margin: 0; padding: 14px; color: var(--muted-foreground); font-size: 0.85rem; }
+.source > p :global(svg) { width: 30px; height: 30px; stroke-width: 1.5; }
+
+.invitation { display: grid; flex: 1; place-items: center; margin: 14px; border: 1.5px dashed var(--border); border-radius: var(--radius); color: var(--muted-foreground); }
+
+.track :global(.steps) { display: flex; flex: 1; flex-wrap: wrap; gap: 0; min-width: 0; margin: 0; padding: 0; }
+
+.track :global(.sortable-row) {
+  position: relative;
+  display: flex;
+  flex: 1 1 190px;
+  flex-direction: column;
+  align-items: stretch;
+  justify-content: space-between;
+  gap: 8px;
+  min-width: 0;
+  padding: 0 0 8px;
+  border: 0;
+  border-inline-start: 1px solid var(--border);
+  border-radius: 0;
+  background: var(--card);
+}
+
+.track :global(.sortable-handle) { position: absolute; top: 8px; left: 8px; margin: 0; }
+
+@media (max-width: 720px) {
+  .tray, .track { flex-direction: column; }
+  .tray { align-items: stretch; gap: 6px; }
+  .source { flex-basis: auto; }
+  .source > p { display: none; }
+  .invitation { padding: 20px; }
+  .track :global(.sortable-row) { flex-basis: 100%; border-inline-start: 0; border-top: 1px solid var(--border); }
+}

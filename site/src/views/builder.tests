@@ -1,0 +1,86 @@
+// The counts in these tests come from a separate brute-force search of the same 600 runs.
+import test_tabs { css, open_tab, role }
+import ../page_helpers { counts, pick_example, sentence }
+
+with test_tabs
+
+test "the brief's sequence can be built from nothing" {
+  tab = open_tab("/")
+  tab.click("Clear the steps")
+  expect counts(tab) == ["600"] and tab.is_visible("Pick an event above to begin a sequence.")
+  for name in ["Tight turn", "Wheel slip", "Stop"] { tab.click("Add {name}") }
+  tab.type("Step 2 seconds", "3")
+  tab.press("enter")
+  tab.click("Step 3: events that mustn't come in between")
+  tab.click("No obstacle seen")
+  expect sentence(tab)
+    == "Tight turn, then wheel slip within 3 s, "
+      + "then stop within 5 s with no obstacle seen in between."
+  expect counts(tab) == ["600", "572", "296", "53"]
+}
+
+test "a step can be turned into another event, and into an absence" {
+  tab = open_tab("/")
+  tab.click("Remove step 1")
+  tab.click("Step 2 event")
+  tab.click(role(:option, "Traction control"))
+  tab.click("Step 2 doesn't happen")
+  tab.type("Step 2 time limit", "4")
+  expect sentence(tab) == "Wheel slip, then no traction control for 4 s."
+  expect counts(tab) == ["600", "325", "114"]
+}
+
+test "a step that's moved to the front and back keeps its limit" {
+  tab = open_tab("/")
+  before = sentence(tab)
+  for key in ["left", "right"] {
+    tab.press_in("Move Wheel slip", "space")
+    tab.press(key)
+    tab.press("space")
+    expect sentence(tab).starts_with("Wheel slip, then tight turn within 5 s,") == (key == "left")
+  }
+
+  expect sentence(tab) == before
+}
+
+test "a limit that isn't from 1 to 30 seconds changes nothing" {
+  tab = open_tab("/")
+  for typed in ["0", "31", "-2", "soon", ""] {
+    tab.type("Step 2 seconds", typed)
+    tab.press("enter")
+    expect counts(tab) == ["600", "572", "296", "53"] and tab.is_disabled("Undo")
+  }
+}
+
+test "a seventh step can't be added" {
+  tab = open_tab("/")
+  for _ in 0..3 { tab.click("Add Restart") }
+  expect tab.is_disabled("Add Ramp") and tab.is_visible("6 steps is the most")
+  tab.click("Remove step 6")
+  expect not tab.is_disabled("Add Ramp")
+}
+
+test "Undo takes back one change at a time, and Redo makes it again" {
+  tab = open_tab("/")
+  pick_example(tab, "Stalls, and stays stuck")
+  expect counts(tab) == ["600", "572", "296", "53", "27"]
+  tab.click("Clear the steps")
+  tab.click("Undo")
+  expect counts(tab).size == 5
+  tab.press("ctrl+z")
+  expect counts(tab).size == 4 and tab.is_disabled("Undo")
+  tab.click("Redo")
+  expect counts(tab).size == 5
+}
+
+test "a whole drag of a slider is one change" {
+  tab = open_tab("/")
+  slider = "Step 2 time limit"
+  tab.point_at(slider, 30.0, 10.0)
+  tab.pointer_down()
+  for x in [50.0, 70.0, 90.0] { tab.point_at(slider, x, 10.0) }
+  tab.pointer_up()
+  expect tab.value("Step 2 seconds") != "3"
+  tab.click("Undo")
+  expect tab.value("Step 2 seconds") == "3" and tab.is_disabled("Undo")
+}

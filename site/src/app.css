@@ -17,7 +17,11 @@ hgroup p { margin: 0; color: var(--muted-foreground); font-size: 0.85rem; }
 
 .tools { display: flex; gap: 4px; margin-inline-start: auto; }
 
-main { display: grid; grid-template-columns: minmax(0, 1fr); gap: 14px; padding: 14px var(--gutter) 40px; }
+main { display: grid; grid-template-columns: 210px minmax(0, 1fr); align-items: start; gap: 14px; padding: 14px var(--gutter) 40px; }
+
+@media (max-width: 1000px) {
+  main { grid-template-columns: minmax(0, 1fr); }
+}
 
 @media (max-width: 720px) {
   .page { --gutter: 10px; }

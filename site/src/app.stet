@@ -6,6 +6,7 @@ import ./finder
 import ./rules/examples { Example }
 import ./rules/wording
 import ./views/builder { Builder }
+import ./views/facets { FacetPanel }
 
 type Command = undo | redo
 
@@ -27,6 +28,7 @@ view Page() {
     <Masthead/>
     <main>
       <Builder/>
+      <FacetPanel/>
       <p class="sentence">{wording.sentence(finder.steps)}</p>
     </main>
     <tooltips.Tooltips/>

@@ -1,13 +1,14 @@
 // What the engineer is searching for, and all that follows from it.
 import extra/undo
 import ./rules/examples { Example }
-import ./rules/narrowing
-import ./rules/runs { Kind }
-import ./rules/sequence { Chip, Sequence }
+import ./rules/narrowing { Facets }
+import ./rules/runs { Floor, Kind, Load }
+import ./rules/sequence { Chip, Sequence, toggled }
 import ./rules/steps { Seconds, Step }
 import ./rules/trials
 
 pub var sequence = Sequence.of(Example.stall.steps())
+pub var facets = Facets {}
 var history = undo.History<Sequence>.new()
 
 // The chip whose slider is being dragged. All of one drag is a single step for Undo.
@@ -18,7 +19,10 @@ pub live can_redo = @history.can_redo()
 
 pub live runs = trials.made_up_runs()
 pub live steps = @sequence.steps()
-pub live outcomes = @runs.map(run => narrowing.judge(run, @steps))
+pub live all_outcomes = @runs.map(run => narrowing.judge(run, @steps))
+
+// The runs that the facets let through.
+pub live outcomes = @all_outcomes.filter(outcome => @facets.admits(outcome.run))
 
 fn change(make_change: fn(edit Sequence)) {
   end_slide()
@@ -54,3 +58,9 @@ pub fn redo() {
   end_slide()
   @history.redo(edit @sequence)
 }
+
+pub fn toggle_floor(floor: Floor) { @facets.floors = toggled(@facets.floors, floor, Floor.all) }
+
+pub fn toggle_load(load: Load) { @facets.loads = toggled(@facets.loads, load, Load.all) }
+
+pub fn clear_facets() { @facets = Facets {} }

@@ -1,4 +1,4 @@
-.builder { overflow: hidden; }
+.builder { grid-column: 1 / -1; overflow: hidden; }
 
 .tray { display: flex; align-items: baseline; gap: 12px; padding: 10px 14px; border-bottom: 1px solid var(--border); }
 .tray h2 { flex: none; margin: 0; font-size: 0.85rem; }

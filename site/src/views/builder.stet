@@ -2,7 +2,7 @@
 import icons { Icon }
 import extra/sortable { Sortable }
 import ../finder
-import ../rules/narrowing
+import ../rules/narrowing { Facets }
 import ../rules/runs { Kind }
 import ../rules/sequence { max_steps }
 import ./chips { Badge }
@@ -14,7 +14,14 @@ pub view Builder() {
     <Palette/>
     <div class="track" tabindex="-1">
       <div class="source">
-        <p><Icon name={icons.warehouse}/>"Warehouse trials"</p>
+        <p>
+          <Icon name={icons.warehouse}/>
+          if finder.facets == Facets {} {
+            "All the trials"
+          } else {
+            "Only the ticked floors and loads"
+          }
+        </p>
         <funnel.Source total={finder.outcomes.size}/>
       </div>
       if finder.steps.is_empty() {

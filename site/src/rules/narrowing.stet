@@ -1,29 +1,38 @@
 // How a sequence and the facets narrow the runs, and the counts that the page shows for that.
-import ./matching { Finding, Trail, Verdict, follows, is_match, is_unfinished, search }
+import ./attempts { Attempt, conclude }
+import ./matching { Trail, Verdict, follows, is_match, is_unfinished, search }
 import ./runs { Floor, Load, Run }
 import ./steps { Step }
 
-// A run, with what the search found in it.
-pub data Outcome { run: Run, finding: Finding, verdict: Verdict }
-
-// How many steps the run survived.
-pub fn Outcome.depth(self) -> Size { @finding.furthest.size }
+// What the search found in a run. `depth` is how many steps it survived, and `attempt` is the one
+// that best explains the verdict.
+pub data Outcome { run: Run, verdict: Verdict, depth: Size, attempt: Attempt }
 
 pub fn judge(run: Run, steps: [Step]) -> Outcome {
   claim result.run == run
   claim (result.verdict == :matched) == any trail: Trail { is_match(run.log, steps, trail) }
-  claim if result.verdict == :matched { is_match(run.log, steps, result.finding.furthest) }
+  claim if result.verdict == :matched { is_match(run.log, steps, result.attempt.trail) }
   claim (result.verdict == :ruled_out) == every trail: Trail {
     not is_match(run.log, steps, trail) and not is_unfinished(run.log, steps, trail)
   }
 
-  claim follows(run.log, steps, result.finding.furthest)
+  claim follows(run.log, steps, result.attempt.trail)
+  claim any trail: Trail {
+    follows(run.log, steps, trail) and trail.size == result.depth
+  }
+
   claim every trail: Trail {
-    if follows(run.log, steps, trail) { trail.size <= result.depth() }
+    if follows(run.log, steps, trail) { trail.size <= result.depth }
   }
 
   finding = search(run.log, steps)
-  Outcome { run, finding, verdict: finding.verdict(steps) }
+  verdict = finding.verdict(steps)
+  trail = match finding.unfinished {
+    some(unfinished) if verdict == :undecided => unfinished
+    else => finding.furthest
+  }
+
+  Outcome { run, verdict, depth: finding.furthest.size, attempt: conclude(run.log, steps, trail) }
 }
 
 // What became of the runs that reached one step.
@@ -32,16 +41,16 @@ pub data Tally { reached: Size, survived: Size, ruled_out: Size, undecided: Size
 // Counts the runs at the step with this index. A run that falls is counted once, at the step where
 // its furthest attempt ended.
 pub fn tally(outcomes: [Outcome], index: Size) -> Tally {
-  claim result.reached == outcomes.count(it => it.depth() >= index)
-  claim result.survived == outcomes.count(it => it.depth() > index)
-  claim result.undecided == outcomes.count(it => it.depth() == index and it.verdict == :undecided)
+  claim result.reached == outcomes.count(it => it.depth >= index)
+  claim result.survived == outcomes.count(it => it.depth > index)
+  claim result.undecided == outcomes.count(it => it.depth == index and it.verdict == :undecided)
   claim result.reached == result.survived + result.ruled_out + result.undecided
 
   var (survived, ruled_out, undecided) = (0, 0, 0)
   for outcome in outcomes {
-    if outcome.depth() > index {
+    if outcome.depth > index {
       survived += 1
-    } else if outcome.depth() == index {
+    } else if outcome.depth == index {
       if outcome.verdict == :undecided { undecided += 1 } else { ruled_out += 1 }
     }
   }

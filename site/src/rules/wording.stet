@@ -1,5 +1,7 @@
 // The page's sentences about steps and times.
-import ./runs { Kind }
+import ./attempts { Attempt }
+import ./matching { tip }
+import ./runs { Kind, Log }
 import ./steps { Step }
 
 // The kind's name as it's written in the middle of a sentence.
@@ -41,4 +43,30 @@ fn clause(steps: [Step], index: Size) -> Text {
   of = if is_plain { "" } else { " of {origin(steps, index)}" }
   between = if step.without.is_empty() { "" } else { " with no {either(step.without)} in between" }
   "{name} within {step.seconds} s{of}{between}"
+}
+
+// Writes tenths as seconds, as in "2.5 s".
+pub fn seconds(tenths: Size) -> Text { "{tenths / 10}.{tenths % 10} s" }
+
+// Writes a time in a run, as in "1:02.5".
+pub fn clock(tenths: Size) -> Text {
+  "{tenths / 600}:{(tenths / 10 % 60).zero_pad(2)}.{tenths % 10}"
+}
+
+// Says how an attempt ended.
+pub fn reason(log: Log, steps: [Step], attempt: Attempt) -> Text {
+  index = attempt.trail.size
+  step = steps.get(index) else return "Passed every step"
+  since = log.time_at(tip(attempt.trail))
+  from = origin(steps, index)
+  match attempt.fate {
+    :completed => "Passed every step"
+    :never_began => "No {noun(step.kind)} in the log"
+    :missed => "No {noun(step.kind)} within {step.seconds} s of {from}"
+    :spoiled(place) => {
+      event = log.events[place]
+      "{event.kind.label} {seconds(event.at - since)} after {from}"
+    }
+    :cut_short => "Log ends {seconds(log.length - since)} into the {step.seconds} s after {from}"
+  }
 }

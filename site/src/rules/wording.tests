@@ -1,4 +1,5 @@
-import ./samples { event, no, stall }
+import ./narrowing { judge }
+import ./samples { event, no, run_of, stall }
 
 test "a sequence reads as a sentence" {
   expect sentence(stall())
@@ -13,3 +14,35 @@ test "a step after an absence says what it counts from" {
   expect sentence([no(:turn, 8), event(:ramp, without: [:stop])])
     == "No tight turn for 8 s after the run's start, then ramp."
 }
+
+fn reason_for(log: Str, steps: [Step]) -> Text {
+  run = run_of(1, log)
+  reason(run.log, steps, judge(run, steps).attempt)
+}
+
+test "each way for an attempt to end has its reason" {
+  expect reason_for("turn 10, slip 20, stop 30, end 30", stall()) == "Passed every step"
+  expect reason_for("slip 20, end 90", stall()) == "No tight turn in the log"
+  expect reason_for("turn 10, slip 20, stop 71, end 90", stall())
+    == "No stop within 5 s of the wheel slip"
+  expect reason_for("turn 10, slip 20, obstacle 32, stop 40, end 90", stall())
+    == "Obstacle seen 1.2 s after the wheel slip"
+  expect reason_for("turn 10, slip 20, end 45", stall())
+    == "Log ends 2.5 s into the 5 s after the wheel slip"
+  expect reason_for("stop 10, restart 55, end 60", [event(:stop), no(:restart, 10)])
+    == "Restart 4.5 s after the stop"
+}
+
+test "an event is only said to be missing if the log is long enough to show that" {
+  expect reason_for("turn 10, slip 20, obstacle 32, end 70", stall())
+    == "No stop within 5 s of the wheel slip"
+  expect reason_for("turn 10, slip 20, obstacle 32, end 69", stall())
+    == "Obstacle seen 1.2 s after the wheel slip"
+}
+
+test "an undecided run is explained by its unfinished attempt, and not its furthest" {
+  expect reason_for("turn 10, slip 20, turn 190, end 200", stall())
+    == "Log ends 1.0 s into the 3 s after the tight turn"
+}
+
+expect clock(625) == "1:02.5" and clock(0) == "0:00.0"

@@ -1,0 +1,57 @@
+// How one attempt at a sequence ended, so that the page can say why.
+import ./matching { Trail, tip }
+import ./runs { Log, Tenths, start }
+import ./steps { Step }
+
+pub type Fate =
+  | completed
+  | never_began          // The log doesn't have the sequence's first event.
+  | missed               // The next step's event didn't come in time.
+  | spoiled(place: Int)  // An event came that the next step forbids.
+  | cut_short
+
+pub data Attempt { trail: Trail, fate: Fate }
+
+// The trail has to be complete, or unfinished, or else unable to go any further.
+pub fn conclude(log: Log, steps: [Step], trail: Trail) -> Attempt {
+  require start <= tip(trail) < log.events.size
+  claim result.trail == trail
+
+  step = steps.get(trail.size) else return Attempt { trail, fate: :completed }
+  Attempt { trail, fate: fate_at(log, step, tip(trail)) }
+}
+
+fn fate_at(log: Log, step: Step, from: Int) -> Fate {
+  require start <= from < log.events.size
+
+  // The page never says that an event didn't come unless the log shows that.
+  claim if result == :missed {
+    step.deadline(log, from) <= log.length and every i in from + 1..log.events.size {
+      log.events[i].kind != step.kind or log.events[i].at > step.deadline(log, from)
+    }
+  }
+
+  claim if step.is_cut_short(log, from) { result == :cut_short }
+
+  if not step.is_absent {
+    if from == start { return :never_began }
+    if Step { ..step, is_absent: true }.leads(log, from, from) { return :missed }
+  }
+
+  if step.spoiler(log, from) is some(place) { :spoiled(place) } else { :cut_short }
+}
+
+// The places of the events that the attempt used, in order.
+pub fn Attempt.used(self) -> List<Int> {
+  var places = List<Int>()
+  for place in @trail {
+    if place != tip(places) { places.push(place) }
+  }
+
+  places
+}
+
+// The time of the attempt's first event, which timelines are lined up on.
+pub fn Attempt.zero(self, log: Log) -> Tenths {
+  log.time_at(@trail.first_where(place => place != start) else start)
+}

@@ -4,9 +4,9 @@ import widgets/shortcuts
 import widgets/tooltips
 import ./finder
 import ./rules/examples { Example }
-import ./rules/wording
 import ./views/builder { Builder }
 import ./views/facets { FacetPanel }
+import ./views/results { Results }
 
 type Command = undo | redo
 
@@ -29,7 +29,7 @@ view Page() {
     <main>
       <Builder/>
       <FacetPanel/>
-      <p class="sentence">{wording.sentence(finder.steps)}</p>
+      <Results/>
     </main>
     <tooltips.Tooltips/>
   </div>

@@ -10,3 +10,6 @@ pub fn pick_example(tab: BrowserTab, question: Str) {
   tab.click("Examples")
   tab.click(question)
 }
+
+// The selector of one run's row in a list.
+pub fn row(id: Int) -> Text { ".run[data-id='{id}']" }

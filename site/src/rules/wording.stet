@@ -70,3 +70,12 @@ pub fn reason(log: Log, steps: [Step], attempt: Attempt) -> Text {
     :cut_short => "Log ends {seconds(log.length - since)} into the {step.seconds} s after {from}"
   }
 }
+
+// Tells an attempt in words, for those who can't see its lane.
+pub fn story(log: Log, steps: [Step], attempt: Attempt) -> Text {
+  events = attempt.used().map(place => {
+    "{log.events[place].kind.label} at {clock(log.events[place].at)}. "
+  })
+
+  "{events.join("")}{reason(log, steps, attempt)}."
+}

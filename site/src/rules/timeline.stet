@@ -1,0 +1,94 @@
+// Lays out an attempt along a timeline. Every time here is in tenths of a second from the attempt's
+// first event, so that different runs line up.
+import ./attempts { Attempt }
+import ./matching { tip }
+import ./narrowing { Outcome }
+import ./runs { Kind, Log, start }
+import ./steps { Step }
+
+// The stretch of time that's shown.
+pub data Window { from: Int, to: Int } where from < to
+
+const lead_in = 30
+const lead_out = 50
+
+// The shortest window that has every one of these attempts, with some time on each side.
+pub fn window_for(outcomes: [Outcome], steps: [Step]) -> Window {
+  longest = outcomes.map(it => reach(it.run.log, steps, it.attempt)).max() else 0
+  Window { from: -lead_in, to: (max(longest, 20) + lead_out).ceil_div(10) * 10 }
+}
+
+// The last moment that the attempt looked at.
+pub fn reach(log: Log, steps: [Step], attempt: Attempt) -> Int {
+  spans(log, steps, attempt).map(span => span.to).max() else 0
+}
+
+// How far across the window a time is, from 0 to 100. A time outside it is at the nearer edge.
+pub fn Window.percent(self, time: Int) -> F64 {
+  100.0 * F64(time.clamp(@from, @to) - @from) / F64(@to - @from)
+}
+
+pub fn Window.has(self, time: Int) -> Bool { @from <= time <= @to }
+
+// Round times to label, with no more than `most` gaps across the window.
+pub fn Window.ticks(self, most: Int) -> List<Int> {
+  gap = [10, 20, 50, 100, 200, 300].first_where(gap => gap * most >= @to - @from) else 600
+  var times = List<Int>()
+  for count in @from.ceil_div(gap)..@to.ceil_div(gap) { times.push(count * gap) }
+  times
+}
+
+pub type Role = used | spoiler | bystander
+
+pub data Mark { key place: Int, kind: Kind, at: Int, role: Role }
+
+pub fn marks(log: Log, attempt: Attempt) -> List<Mark> {
+  zero = attempt.zero(log)
+  List.filled_by(log.events.size, place => {
+    event = log.events[place]
+    Mark { place, kind: event.kind, at: event.at - zero, role: role_of(place, attempt) }
+  })
+}
+
+fn role_of(place: Int, attempt: Attempt) -> Role {
+  if attempt.trail.has(place) { return :used }
+  if attempt.fate == :spoiled(place) { :spoiler } else { :bystander }
+}
+
+// What a step found in the time that it looked at.
+pub type Finding = arrived | absent | spoiled | unknown
+
+pub data Span { kind: Kind, from: Int, to: Int, finding: Finding }
+
+// Returns a span for each step that the attempt waited on, including the one that it failed at.
+pub fn spans(log: Log, steps: [Step], attempt: Attempt) -> List<Span> {
+  zero = attempt.zero(log)
+  var found = List<Span>()
+  for index, step in steps[..min(attempt.trail.size + 1, steps.size)] {
+    from = tip(attempt.trail[..index])
+    if from == start and not step.is_absent { continue }
+    deadline = step.deadline(log, from)
+    (end, finding) = match (attempt.trail.get(index), attempt.fate) {
+      (some(to), _) if not step.is_absent => (Int(log.time_at(to)), Finding.arrived)
+      (none, :spoiled(place)) => (Int(log.time_at(place)), Finding.spoiled)
+      (none, :cut_short) => (deadline, Finding.unknown)
+      else => (deadline, Finding.absent)
+    }
+
+    found.push(Span { kind: step.kind, from: log.time_at(from) - zero, to: end - zero, finding })
+  }
+
+  found
+}
+
+// The stretches of the log in which the robot stood still, in the log's own time.
+pub fn standstills(log: Log) -> List<(Int, Int)> {
+  var found = List<(Int, Int)>()
+  for place, event in log.events {
+    if event.kind is not :stop | :dock { continue }
+    restart = log.events[place..].first_where(later => later.kind == :restart)
+    found.push((event.at, restart?.at else log.length))
+  }
+
+  found
+}

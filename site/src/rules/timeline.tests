@@ -1,0 +1,41 @@
+import ./narrowing { judge }
+import ./samples { event, log_of, no, run_of, stall }
+
+fn spans_in(log: Str, steps: [Step]) -> List<(Int, Int, Finding)> {
+  outcome = judge(run_of(1, log), steps)
+  spans(outcome.run.log, steps, outcome.attempt).map(span => (span.from, span.to, span.finding))
+}
+
+test "marks are timed from the attempt's first event, and show which were used" {
+  outcome =
+    judge(run_of(1, "ramp 80, turn 100, slip 120, obstacle 125, stop 130, end 300"), stall())
+  expect marks(outcome.run.log, outcome.attempt).map(mark => (mark.at, mark.role))
+    == [(-20, :bystander), (0, :used), (20, :used), (25, :spoiler), (30, :bystander)]
+}
+
+test "each step's span runs to its event, to what spoiled it, or else to its deadline" {
+  stuck = stall() + [no(:restart, 10)]
+  expect spans_in("turn 100, slip 120, stop 150, end 300", stuck)
+    == [(0, 20, :arrived), (20, 50, :arrived), (50, 150, :absent)]
+  expect spans_in("turn 100, slip 120, stop 150, restart 170, end 300", stuck)[2]
+    == (50, 70, :spoiled)
+  expect spans_in("turn 100, slip 120, end 300", stuck) == [(0, 20, :arrived), (20, 70, :absent)]
+  expect spans_in("turn 100, slip 120, end 130", stuck) == [(0, 20, :arrived), (20, 70, :unknown)]
+  expect spans_in("ramp 100, end 130", stuck) == []
+  expect spans_in("ramp 100, end 130", [no(:turn, 4), event(:ramp)]) == [(-100, -60, :absent)]
+}
+
+test "the window has room for the longest attempt" {
+  outcomes = ["turn 0, slip 10, stop 20, end 99", "turn 50, slip 80, stop 124, end 200"].map(
+    log => judge(run_of(1, log), stall())
+  )
+  window = window_for(outcomes, stall())
+  expect window == Window { from: -30, to: 130 }
+  expect window.ticks(8) == [-20, 0, 20, 40, 60, 80, 100, 120]
+  expect [-99, 10, 130, 999].map(time => window.percent(time)) == [0.0, 25.0, 100.0, 100.0]
+}
+
+test "a robot stands still from a stop until it restarts, or its log ends" {
+  expect standstills(log_of("stop 10, restart 30, stop 50, help 70, end 90"))
+    == [(10, 30), (50, 90)]
+}

@@ -1,0 +1,7 @@
+.run { display: grid; grid-template-columns: var(--name-width) minmax(0, 1fr); align-items: center; width: 100%; padding: 0 14px; text-align: start; }
+
+.about { display: grid; line-height: 1.25; white-space: nowrap; }
+.id { margin-inline-end: 5px; font-size: 0.85rem; font-variant-numeric: tabular-nums; }
+small { color: var(--muted-foreground); font-size: 0.72rem; font-weight: 400; }
+.ending.delivered { color: var(--good); }
+.ending.rescued { color: var(--bad); }

@@ -1,0 +1,21 @@
+// A run in a list, with its name and its lane.
+import ../finder
+import ../rules/narrowing { Outcome }
+import ../rules/timeline { Window }
+import ./lane { Lane }
+
+pub view RunRow(outcome: Outcome, window: Window) {
+  run = outcome.run
+
+  <div class="run" data-id={run.id}>
+    <span class="about">
+      <span>
+        <strong class="id">"#{run.id}"</strong> <small class="ending {run.ending.name}">
+          {run.ending.label}
+        </small>
+      </span>
+      <small class="setting">"{run.floor.label} · {run.load.label}"</small>
+    </span>
+    <Lane run={run} steps={finder.steps} attempt={outcome.attempt} window={window}/>
+  </div>
+}

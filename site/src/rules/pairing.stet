@@ -1,0 +1,124 @@
+// Finds each match a twin, which is a run that began alike but ended well.
+import ./matching { tip }
+import ./narrowing { Outcome }
+import ./runs { Floor, Load, start }
+
+// A run that ends too soon is never offered, since it can't show that the sequence didn't happen.
+pub fn can_be_twin(outcome: Outcome) -> Bool {
+  has_begun = tip(outcome.attempt.trail) != start
+  has_begun and outcome.verdict == :ruled_out and outcome.run.ending == :delivered
+}
+
+// Both are indexes in the list of outcomes.
+pub data Pair { key matched: Size, twin: Size? }
+
+pub spec fn is_taken(pairs: [Pair], twin: Int) -> Bool {
+  any pair in pairs { pair.twin == twin }
+}
+
+pub spec fn has_no_repeats(pairs: [Pair]) -> Bool {
+  every later, pair in pairs {
+    every earlier in 0..later { pair.twin is none or pair.twin != pairs[earlier].twin }
+  }
+}
+
+// Lists the matches, quickest first, and gives each the likest twin that's still free.
+pub fn pair_up(outcomes: [Outcome]) -> List<Pair> {
+  claim is_permutation(result.map(pair => pair.matched), matches_in(outcomes))
+  claim every pair in result {
+    if pair.twin is some(twin) { twin < outcomes.size and can_be_twin(outcomes[twin]) }
+  }
+
+  // No run is offered twice, and a match only goes without once every possible twin is taken.
+  claim has_no_repeats(result)
+  claim if result.any(pair => pair.twin is none) {
+    every index, outcome in outcomes {
+      if can_be_twin(outcome) { is_taken(result, index) }
+    }
+  }
+
+  profiles = outcomes.map(outcome => profile_of(outcome))
+  var is_free = outcomes.map(outcome => can_be_twin(outcome))
+  var pairs = List<Pair>()
+  order = matches_in(outcomes).sorted_by(index => profiles[index].times.last() else 0)
+  for done, matched in order {
+    invariant pairs.map(pair => pair.matched) == order[..done] and is_free.size == outcomes.size
+    invariant every index, free in is_free {
+      if free {
+        can_be_twin(outcomes[index])
+      } else {
+        not can_be_twin(outcomes[index]) or is_taken(pairs, index)
+      }
+    }
+
+    invariant every pair in pairs {
+      match pair.twin {
+        some(twin) => twin < outcomes.size and can_be_twin(outcomes[twin]) and not is_free[twin]
+        none => every free in is_free { not free }
+      }
+    }
+
+    invariant has_no_repeats(pairs)
+
+    twin = likest(profiles[matched], profiles, is_free)
+    if twin is some(index) { is_free[index] = false }
+    pairs.push(Pair { matched, twin })
+  }
+
+  pairs
+}
+
+fn matches_in(outcomes: [Outcome]) -> List<Size> {
+  claim result == range_list(0, outcomes.size).filter(index => outcomes[index].verdict == :matched)
+
+  var found = List<Size>()
+  for index, outcome in outcomes {
+    if outcome.verdict == :matched { found.push(index) }
+  }
+
+  found
+}
+
+// What two runs are compared by. `times` are those of the attempt's events, from its first, and
+// `stops` counts the robot's stops in the while after that.
+data Profile { depth: Int, stops: Int, floor: Floor, load: Load, times: List<Int> }
+
+const aftermath = 150
+
+fn profile_of(outcome: Outcome) -> Profile {
+  log = outcome.run.log
+  zero = outcome.attempt.zero(log)
+  Profile {
+    depth: outcome.depth,
+    stops: log.events.count(event => event.kind == :stop and 0 <= event.at - zero <= aftermath),
+    floor: outcome.run.floor,
+    load: outcome.run.load,
+    times: outcome.attempt.used().map(place => log.time_at(place) - zero),
+  }
+}
+
+// The likest twin shares the most steps. After that it's the least eventful, then the nearest in
+// floor and load, and then the nearest in timing.
+fn unlikeness(matched: Profile, twin: Profile) -> (Int, Int, Int, Int) {
+  setting = Int(matched.floor != twin.floor) + Int(matched.load != twin.load)
+  var timing = 0
+  for index, time in twin.times { timing += (time - matched.times[index]).abs() }
+  (-twin.depth, twin.stops, setting, timing)
+}
+
+fn likest(matched: Profile, profiles: [Profile], is_free: [Bool]) -> Size? {
+  claim if result is some(index) { index < is_free.size and is_free[index] }
+  claim if result is none {
+    every free in is_free { not free }
+  }
+
+  var best: (Size, (Int, Int, Int, Int))? = none
+  for index, free in is_free {
+    if not free { continue }
+    score = unlikeness(matched, profiles[index])
+    if best is some((_, least)) and least <= score { continue }
+    best = (index, score)
+  }
+
+  best?.0
+}

@@ -1,0 +1,51 @@
+import ./narrowing { judge }
+import ./runs { Run }
+import ./samples { run_of, stall }
+
+const stalled = "turn 10, slip 20, stop 50, end 300"
+const slipped = "turn 10, slip 20, dock 280, end 300"
+
+fn ids(runs: [Run]) -> List<(Int, Int?)> {
+  pair_up(runs.map(run => judge(run, stall())))
+    .map(pair => (runs[pair.matched].id, pair.twin.map(index => runs[index].id)))
+}
+
+// Checks that `better` is chosen, whichever of the two comes first.
+fn is_preferred(better: Run, worse: Run) -> Bool {
+  expected = [(1, some(better.id))]
+  ids([run_of(1, stalled), better, worse]) == expected
+    and ids([worse, better, run_of(1, stalled)]) == expected
+}
+
+test "a twin began alike, was ruled out, and was delivered" {
+  expect ids([run_of(1, stalled), run_of(2, slipped)]) == [(1, some(2))]
+  never_began = "slip 20, dock 280, end 300"
+  ended_badly = "turn 10, slip 20, help 280, end 300"
+  ended_too_soon = "turn 10, slip 20, dock 40, end 69"
+  for log in [never_began, ended_badly, ended_too_soon] {
+    expect ids([run_of(1, stalled), run_of(2, log)]) == [(1, none)]
+  }
+}
+
+test "a match that ended well isn't a twin" {
+  recovered = "turn 10, slip 20, stop 60, restart 90, dock 280, end 300"
+  expect ids([run_of(1, stalled), run_of(2, recovered)]) == [(1, none), (2, none)]
+}
+
+test "the quickest match comes first, and no twin is used twice" {
+  quick = "turn 100, slip 110, stop 120, end 300"
+  expect ids([run_of(1, stalled), run_of(2, slipped), run_of(3, quick)])
+    == [(3, some(2)), (1, none)]
+}
+
+test "twins are ranked by steps shared, then stops, then floor and load, then timing" {
+  braked = "turn 10, slip 20, obstacle 25, stop 30, restart 60, dock 280, end 300"
+  slipped_late = "turn 10, slip 39, dock 280, end 300"
+  expect is_preferred(run_of(2, braked, floor: :steel), run_of(3, "turn 10, dock 280, end 300"))
+  expect is_preferred(run_of(2, slipped, floor: :steel), run_of(3, braked))
+  expect is_preferred(run_of(2, slipped_late), run_of(3, slipped, load: :light))
+  expect is_preferred(run_of(2, slipped_late), run_of(3, slipped, floor: :steel))
+  expect is_preferred(run_of(2, "turn 90, slip 101, dock 280, end 300"), run_of(3, slipped_late))
+}
+
+expect ids([]) == []

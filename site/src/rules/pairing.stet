@@ -22,7 +22,7 @@ pub spec fn has_no_repeats(pairs: [Pair]) -> Bool {
   }
 }
 
-// Lists the matches, quickest first, and gives each the likest twin that's still free.
+// Lists the matches, quickest first, and gives each the closest twin that's still free.
 pub fn pair_up(outcomes: [Outcome]) -> List<Pair> {
   claim is_permutation(result.map(pair => pair.matched), matches_in(outcomes))
   claim every pair in result {
@@ -60,7 +60,7 @@ pub fn pair_up(outcomes: [Outcome]) -> List<Pair> {
 
     invariant has_no_repeats(pairs)
 
-    twin = likest(profiles[matched], profiles, is_free)
+    twin = closest(profiles[matched], profiles, is_free)
     if twin is some(index) { is_free[index] = false }
     pairs.push(Pair { matched, twin })
   }
@@ -97,7 +97,7 @@ fn profile_of(outcome: Outcome) -> Profile {
   }
 }
 
-// The likest twin shares the most steps. After that it's the least eventful, then the nearest in
+// The closest twin shares the most steps. After that it's the least eventful, then the nearest in
 // floor and load, and then the nearest in timing.
 fn unlikeness(matched: Profile, twin: Profile) -> (Int, Int, Int, Int) {
   setting = Int(matched.floor != twin.floor) + Int(matched.load != twin.load)
@@ -106,7 +106,7 @@ fn unlikeness(matched: Profile, twin: Profile) -> (Int, Int, Int, Int) {
   (-twin.depth, twin.stops, setting, timing)
 }
 
-fn likest(matched: Profile, profiles: [Profile], is_free: [Bool]) -> Size? {
+fn closest(matched: Profile, profiles: [Profile], is_free: [Bool]) -> Size? {
   claim if result is some(index) { index < is_free.size and is_free[index] }
   claim if result is none {
     every free in is_free { not free }

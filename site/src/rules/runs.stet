@@ -35,7 +35,7 @@ pub table Load | label: Str {
 
 pub table Ending | label: Str {
   delivered      | "Delivered"
-  rescued        | "Needed rescue"
+  rescued        | "Rescued"
   cut_off        | "Log cut off"
 }
 

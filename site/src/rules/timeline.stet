@@ -81,11 +81,11 @@ pub fn spans(log: Log, steps: [Step], attempt: Attempt) -> List<Span> {
   found
 }
 
-// The stretches of the log in which the robot stood still, in the log's own time.
+// The stretches of the log in which the robot was stopped, in the log's own time.
 pub fn standstills(log: Log) -> List<(Int, Int)> {
   var found = List<(Int, Int)>()
   for place, event in log.events {
-    if event.kind is not :stop | :dock { continue }
+    if event.kind != :stop { continue }
     restart = log.events[place..].first_where(later => later.kind == :restart)
     found.push((event.at, restart?.at else log.length))
   }

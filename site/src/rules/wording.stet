@@ -1,6 +1,6 @@
 // The page's sentences about steps and times.
 import ./attempts { Attempt }
-import ./matching { tip }
+import ./matching { Verdict, tip }
 import ./runs { Kind, Log }
 import ./steps { Step }
 
@@ -43,6 +43,12 @@ fn clause(steps: [Step], index: Size) -> Text {
   of = if is_plain { "" } else { " of {origin(steps, index)}" }
   between = if step.without.is_empty() { "" } else { " with no {either(step.without)} in between" }
   "{name} within {step.seconds} s{of}{between}"
+}
+
+pub table verdict_name(verdict: Verdict) -> Str {
+  :matched   => "Matched"
+  :undecided => "Too soon to tell"
+  :ruled_out => "Ruled out"
 }
 
 // Writes tenths as seconds, as in "2.5 s".

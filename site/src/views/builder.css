@@ -45,7 +45,7 @@
   background: var(--card);
 }
 
-.track :global(.sortable-handle) { position: absolute; top: 8px; left: 8px; margin: 0; }
+.track :global(.sortable-handle) { position: absolute; top: 3px; left: 1px; margin: 0; }
 
 @media (max-width: 720px) {
   .tray, .track { flex-direction: column; }

@@ -22,7 +22,7 @@ pub view Builder() {
             "Only the ticked floors and loads"
           }
         </p>
-        <funnel.Source total={finder.outcomes.size}/>
+        <funnel.Source/>
       </div>
       if finder.steps.is_empty() {
         <p class="invitation">"Pick an event above to begin a sequence."</p>
@@ -68,7 +68,7 @@ view Steps() {
     view row(chip) {
       index = finder.sequence.chips.find_where(other => other.id == chip.id) else return
       <StepCard chip={chip} index={index}/>
-      <funnel.Segment tally={narrowing.tally(finder.outcomes, index)} total={finder.outcomes.size}/>
+      <funnel.Segment index={index}/>
     }
   </Sortable>
 }

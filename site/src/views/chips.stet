@@ -6,11 +6,11 @@ fn icon_for(kind: Kind) -> icons.Drawing {
   match kind {
     :turn => icons.corner_up_right
     :ramp => icons.triangle_right
-    :shift => icons.package_open
+    :shift => icons.package
     :slip => icons.waves
     :traction => icons.shield_check
     :obstacle => icons.traffic_cone
-    :stop => icons.octagon_pause
+    :stop => icons.square
     :restart => icons.play
     :dropout => icons.wifi_off
     :reconnect => icons.wifi

@@ -9,3 +9,5 @@
 .survivors { color: var(--muted-foreground); font-size: 0.85rem; }
 .survivors strong { color: var(--foreground); font-size: 1.6rem; font-variant-numeric: tabular-nums; }
 .losses { display: flex; gap: 10px; color: var(--muted-foreground); font-size: 0.78rem; }
+.losses button { height: auto; min-height: 0; color: inherit; font-size: inherit; font-weight: 400; text-decoration: underline dotted; text-underline-offset: 3px; white-space: nowrap; }
+.losses button:hover { color: var(--foreground); }

@@ -1,28 +1,52 @@
 // The ribbon under the steps, which narrows with the number of runs that are left.
-import ../rules/narrowing { Tally }
+import ../browsing
+import ../finder
+import ../rules/matching { Verdict }
+import ../rules/narrowing
+import ../rules/wording
 
-pub view Source(total: Size) {
+pub view Source() {
+  total = finder.outcomes.size
+
   <div class="funnel">
-    <Ribbon from={total} to={total} total={total}/>
+    <Ribbon from={total} to={total}/>
     <p class="survivors"><strong>"{total}"</strong> " runs"</p>
   </div>
 }
 
-pub view Segment(tally: Tally, total: Size) {
+pub view Segment(index: Size) {
+  live tally = narrowing.tally(finder.outcomes, index)
+
   <div class="funnel">
-    <Ribbon from={tally.reached} to={tally.survived} total={total}/>
-    <p class="survivors"><strong>"{tally.survived}"</strong> " left"</p>
+    <Ribbon from={@tally.reached} to={@tally.survived}/>
+    <p class="survivors"><strong>"{@tally.survived}"</strong> " left"</p>
     <p class="losses">
-      <span>"{tally.ruled_out} ruled out"</span>
-      if tally.undecided > 0 { <span>"{tally.undecided} too soon to tell"</span> }
+      <Loss verdict={:ruled_out} count={@tally.ruled_out} index={index}/>
+      <Loss verdict={:undecided} count={@tally.undecided} index={index}/>
     </p>
   </div>
 }
 
+// A count of runs that fell at a step, which lists them when it's pressed.
+view Loss(verdict: Verdict, count: Size, index: Size) {
+  if count == 0 { return }
+
+  words = "{count} {wording.verdict_name(verdict).lower_ascii()}"
+
+  <button
+    class="link"
+    aria-label="{words} at step {index + 1}"
+    on.click={browsing.show(verdict, step: index)}
+  >
+    {words}
+  </button>
+}
+
 // It's 100 units high when every run is left.
-view Ribbon(from: Size, to: Size, total: Size) {
-  left = 100.0 - 100.0 * F64(from) / F64(max(total, 1))
-  right = 100.0 - 100.0 * F64(to) / F64(max(total, 1))
+view Ribbon(from: Size, to: Size) {
+  total = F64(max(finder.outcomes.size, 1))
+  left = 100.0 - 100.0 * F64(from) / total
+  right = 100.0 - 100.0 * F64(to) / total
 
   <svg class="ribbon" viewBox="0 0 100 100" preserveAspectRatio="none" aria-hidden="true">
     <path class="lost" d="M0 {left} H100 V100 H0 Z"/>

@@ -16,7 +16,7 @@
   background: repeating-linear-gradient(135deg, var(--border) 0 1.5px, transparent 1.5px 6px);
 }
 
-.wait { height: 14px; border: 1px dashed var(--kind); background: color-mix(in srgb, var(--kind) 9%, transparent); }
+.wait { height: 14px; border: 1px dashed color-mix(in srgb, var(--kind) 65%, var(--card)); }
 .wait.arrived { height: 6px; border: 0; background: color-mix(in srgb, var(--kind) 60%, var(--card)); }
 .wait.unknown { --kind: var(--muted-foreground); }
 

@@ -1,4 +1,16 @@
-.results { --name-width: 132px; }
+.results { --name-width: 124px; container-type: inline-size; min-height: 320px; padding-bottom: 8px; }
 
-.scale { padding-inline: calc(14px + var(--name-width)) 14px; }
-ul { margin: 0; padding: 0; list-style: none; }
+.sentence { margin: 0; padding: 12px 14px 2px; font-weight: 600; }
+
+.results :global([role="tablist"]) { padding-inline: 14px; }
+.results :global([role="tabpanel"]) { margin: 0; padding: 0; }
+.results :global(.empty) { margin: 14px; }
+
+.results :global(.heads) { position: sticky; top: 0; z-index: 1; border-bottom: 1px solid var(--border); background: var(--card); }
+.results :global(.lanes) { margin: 0; padding: 0; list-style: none; }
+.results :global(.lanes > :is(.pair, .miss)) { margin: 0; border-bottom: 1px solid color-mix(in srgb, var(--border) 55%, transparent); }
+
+/* On a phone, a run's name goes above its lane. */
+@media (max-width: 560px) {
+  .results { --name-width: 0px; }
+}

@@ -1,21 +1,39 @@
 // The panel of runs that the search found.
+import widgets/tabs
+import ../browsing
 import ../finder
-import ../rules/timeline
+import ../rules/matching { Verdict }
 import ../rules/wording
-import ./lane { Axis }
-import ./run_row { RunRow }
+import ./matches { Matches }
+import ./misses { Misses }
 
 pub view Results() {
-  live matches = finder.outcomes.filter(outcome => outcome.verdict == :matched)
-  live window = timeline.window_for(@matches, finder.steps)
-
   <section class="panel results" aria-label="Results">
-    <p class="sentence">{wording.sentence(finder.steps)}</p>
-    <div class="scale"><Axis window={@window}/></div>
-    <ul class="matches">
-      for outcome in @matches key outcome.run.id row_height 43 {
-        <li><RunRow outcome={outcome} window={@window}/></li>
-      }
-    </ul>
+    if finder.steps.is_empty() {
+      <p class="empty">
+        "Add a step, or pick one of the examples, and the runs will line up here."
+      </p>
+    } else {
+      <p class="sentence">{wording.sentence(finder.steps)}</p>
+      <VerdictTabs/>
+      <tabs.Panel id="verdicts">
+        if browsing.verdict == :matched { <Matches/> } else { <Misses/> }
+      </tabs.Panel>
+    }
   </section>
+}
+
+view VerdictTabs() {
+  <tabs.Tabs
+    id="verdicts"
+    aria-label="Verdict"
+    items={Verdict.all}
+    selected={browsing.verdict}
+    on.select={browsing.show(value)}
+  >
+    view label(verdict) {
+      "{wording.verdict_name(verdict)} "
+      <span class="badge">"{finder.outcomes.count(outcome => outcome.verdict == verdict)}"</span>
+    }
+  </tabs.Tabs>
 }

@@ -1,5 +1,5 @@
 // The runs in these tests were found by a separate brute-force search, and read by hand.
-import test_tabs { BrowserTab, css, open_tab }
+import test_tabs { BrowserTab, css, open_tab, role }
 import ../page_helpers { row }
 
 with test_tabs
@@ -11,8 +11,8 @@ fn middle(tab: BrowserTab, target: Str) -> F64 {
 
 // Reads an element's time off the first axis, in tenths of a second, as a person would.
 fn time_of(tab: BrowserTab, selector: Str) -> F64 {
-  zero = middle(tab, css(".axis span", text: "0"))
-  ten_seconds = middle(tab, css(".axis span", text: "+10 s")) - zero
+  zero = middle(tab, css(".heads > :first-child .axis span", text: "0"))
+  ten_seconds = middle(tab, css(".heads > :first-child .axis span", text: "+10 s")) - zero
   (100.0 * (middle(tab, css(selector)) - zero) / ten_seconds).round()
 }
 
@@ -27,4 +27,65 @@ test "a match's lane has its events where the axis says" {
   expect time_of(tab, "{lane} .bystander .kind-slip") == 37.0
   expect time_of(tab, "{lane} .used .kind-stop") == 49.0
   expect tab.count(css("{lane} .mark")) == 5
+}
+
+test "a lane shows where a log ends, and how long the step would have waited" {
+  tab = open_tab("/")
+  tab.click("27 too soon to tell at step 3")
+  lane = "{row(1002)} .lane"
+  expect time_of(tab, "{lane} .deadline .question") == 66.0
+
+  // The hatching runs from the end of the log at 3.3 s to the end of the window at 13 s.
+  expect (time_of(tab, "{lane} .unlogged") - 81.5).abs() <= 0.5
+}
+
+test "the quickest match is beside a run that slipped in the same way and drove on" {
+  tab = open_tab("/")
+  expect tab.texts(css(".matches .id"))[..2] == ["#1470", "#1395"]
+  expect tab.texts(css("{row(1395)} small")) == ["Delivered", "Epoxy · Empty"]
+  expect tab.attribute(css("{row(1395)} .lane"), "aria-label")
+    == "Tight turn at 0:12.5. Wheel slip at 0:13.5. No stop within 5 s of the wheel slip."
+  expect tab.texts(css(".alike")) == ["the closest 53 of 420"]
+  expect tab.texts(css("[role=tab]")) == ["Matched 53", "Too soon to tell 30", "Ruled out 517"]
+}
+
+test "the facets narrow the matches and their twins" {
+  tab = open_tab("/")
+  for name in ["Rubber mat", "Heavy"] { tab.click(name) }
+  expect tab.texts(css(".matches .run:first-child .id")).sorted()
+    == ["#1123", "#1142", "#1199", "#1293", "#1297", "#1315", "#1404", "#1513"]
+
+  // Seven runs slipped and were ruled out. #1536 slipped too, but its log ends too soon.
+  twins = tab.texts(css(".matches .run:last-child .id"))
+  expect twins[..7].sorted() == ["#1011", "#1017", "#1059", "#1111", "#1360", "#1425", "#1534"]
+  expect twins.size == 8 and not twins.has("#1536")
+}
+
+test "a step's losses can be listed, each with its reason" {
+  tab = open_tab("/")
+  tab.click("3 too soon to tell at step 2")
+  expect tab.texts(css(".misses .id")) == ["#1445", "#1467", "#1575"]
+  expect tab.texts(css(".reason"))
+    == ["1.0", "2.0", "1.7"].map(time => "Log ends {time} s into the 3 s after the tight turn")
+  tab.click("At step 1")
+  expect tab.is_visible("There are no such runs.")
+  tab.click("28 ruled out at step 1")
+  expect tab.texts(css(".reason"))[0] == "No tight turn in the log"
+}
+
+test "removing the step whose losses are listed goes back to those of any step" {
+  tab = open_tab("/")
+  tab.click("216 ruled out at step 3")
+  tab.click("Remove step 3")
+  expect tab.attribute(role(:button, "At any step"), "aria-pressed") == "true"
+}
+
+test "the page says so when there's nothing to match or to compare" {
+  tab = open_tab("/")
+  for name in ["Rubber mat", "Empty"] { tab.click(name) }
+  expect tab.has_text(css(".results"), "No run matches.")
+  for name in ["Remove step 3", "Remove step 2"] { tab.click(name) }
+  expect tab.texts(css(".no-twin"))[0] == "No run began alike and ended well"
+  tab.click("Remove step 1")
+  expect tab.has_text(css(".results"), "Add a step, or pick one of the examples")
 }

@@ -5,3 +5,8 @@
 small { color: var(--muted-foreground); font-size: 0.72rem; font-weight: 400; }
 .ending.delivered { color: var(--good); }
 .ending.rescued { color: var(--bad); }
+
+@media (max-width: 560px) {
+  .run { grid-template-columns: minmax(0, 1fr); }
+  .about { display: flex; align-items: baseline; justify-content: space-between; margin-bottom: -6px; padding-top: 6px; }
+}

@@ -1,0 +1,55 @@
+// The matches, each beside its twin.
+import ../browsing
+import ../finder
+import ../rules/narrowing { Outcome }
+import ../rules/pairing
+import ../rules/timeline
+import ./lane { Axis }
+import ./run_row { RunRow }
+
+pub view Matches() {
+  live matches = browsing.pairs.map(pair => finder.outcomes[pair.matched])
+  live twins: List<Outcome> =
+    browsing.pairs.filter_map(pair => pair.twin.map(index => finder.outcomes[index]))
+  live window = timeline.window_for(@matches + @twins, finder.steps)
+  live alike = finder.outcomes.count(outcome => pairing.can_be_twin(outcome))
+
+  if @matches.is_empty() {
+    <p class="empty">
+      "No run matches. Loosen a time limit, or see under Ruled out how close the others came."
+    </p>
+    return
+  }
+
+  <div class="pair heads">
+    <div class="head">
+      <h2>"Matches " <small>"quickest first"</small></h2>
+      <Axis window={@window}/>
+    </div>
+    <div class="head">
+      <h2>
+        "Began alike, ended well "
+        <small class="alike">"the closest {@twins.size} of {@alike}"</small>
+      </h2>
+      <Axis window={@window}/>
+    </div>
+  </div>
+  <ul class="lanes matches">
+    for pair in browsing.pairs key finder.outcomes[pair.matched].run.id row_height 43 {
+      <li class="pair">
+        <RunRow outcome={finder.outcomes[pair.matched]} window={@window}/>
+        if pair.twin is some(twin) {
+          <RunRow outcome={finder.outcomes[twin]} window={@window}/>
+        } else {
+          <p class="no-twin">
+            if @alike == 0 {
+              "No run began alike and ended well"
+            } else {
+              "No more runs to compare"
+            }
+          </p>
+        }
+      </li>
+    }
+  </ul>
+}

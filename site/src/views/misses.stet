@@ -1,0 +1,54 @@
+// The runs that didn't match, each with the reason.
+import ../browsing
+import ../finder
+import ../rules/timeline
+import ../rules/wording
+import ./lane { Axis }
+import ./run_row { RunRow }
+
+pub view Misses() {
+  live window = timeline.window_for(browsing.listed, finder.steps)
+
+  <div class="intro">
+    <p>
+      if browsing.verdict == :undecided {
+        "These logs end while a step is still waiting. They prove nothing either way, so they're "
+        "neither matches nor comparisons."
+      } else {
+        "Every attempt in these runs failed. Each lane shows the one that got furthest."
+      }
+    </p>
+    <StepChoice/>
+  </div>
+  if browsing.listed.is_empty() {
+    <p class="empty">"There are no such runs."</p>
+    return
+  }
+
+  <div class="miss heads"><div class="scale"><Axis window={@window}/></div></div>
+  <ul class="lanes misses">
+    for outcome in browsing.listed key outcome.run.id row_height 43 {
+      <li class="miss">
+        <RunRow outcome={outcome} window={@window}/>
+        <p class="reason">{wording.reason(outcome.run.log, finder.steps, outcome.attempt)}</p>
+      </li>
+    }
+  </ul>
+}
+
+view StepChoice() {
+  <div class="segmented" role="group" aria-label="Where the runs fell">
+    <button aria-pressed={browsing.chosen_step is none} on.click={browsing.show(browsing.verdict)}>
+      "At any step"
+    </button>
+    for index in 0..finder.steps.size {
+      <button
+        aria-label="At step {index + 1}"
+        aria-pressed={browsing.chosen_step == index}
+        on.click={browsing.show(browsing.verdict, step: index)}
+      >
+        "{index + 1}"
+      </button>
+    }
+  </div>
+}

@@ -19,7 +19,10 @@ hgroup p { margin: 0; color: var(--muted-foreground); font-size: 0.85rem; }
 
 main { display: grid; grid-template-columns: 210px minmax(0, 1fr); align-items: start; gap: 14px; padding: 14px var(--gutter) 40px; }
 
+.sidebar { position: sticky; top: 14px; display: grid; gap: 14px; }
+
 @media (max-width: 1000px) {
+  .sidebar { display: contents; }
   main { grid-template-columns: minmax(0, 1fr); }
 }
 

@@ -6,6 +6,7 @@ import ./finder
 import ./rules/examples { Example }
 import ./views/builder { Builder }
 import ./views/facets { FacetPanel }
+import ./views/key { Key }
 import ./views/results { Results }
 
 type Command = undo | redo
@@ -28,7 +29,7 @@ view Page() {
     <Masthead/>
     <main>
       <Builder/>
-      <FacetPanel/>
+      <div class="sidebar"><FacetPanel/><Key/></div>
       <Results/>
     </main>
     <tooltips.Tooltips/>

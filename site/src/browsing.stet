@@ -1,8 +1,10 @@
 // Which of the results the engineer is looking at.
 import ./finder
+import ./rules/clues
 import ./rules/matching { Verdict }
 import ./rules/narrowing { Outcome }
 import ./rules/pairing
+import ./rules/runs { Kind }
 
 pub var verdict = Verdict.matched
 
@@ -13,6 +15,17 @@ pub live chosen_step = finder.sequence.chips.find_where(chip => chip.id == @chos
 
 pub live pairs = pairing.pair_up(finder.outcomes)
 
+pub live found_clues = clues.clues(finder.outcomes, @pairs, finder.steps)
+
+// The kind of event to pick out in the lanes. That lasts only while its clue is there to undo it.
+var chosen_clue: Kind? = none
+
+pub live spotlight = if @verdict == :matched {
+  @found_clues.first_where(clue => clue.kind == @chosen_clue)?.kind
+} else {
+  none
+}
+
 // The runs that have the chosen verdict, with those that got furthest first.
 pub live listed: List<Outcome> = finder.outcomes
   .filter(it => it.verdict == @verdict and (@chosen_step is none or @chosen_step == it.depth))
@@ -21,4 +34,8 @@ pub live listed: List<Outcome> = finder.outcomes
 pub fn show(verdict: Verdict, step: Size? = none) {
   @verdict = verdict
   @chosen_chip = step.map(index => finder.sequence.chips[index].id)
+}
+
+pub fn toggle_spotlight(kind: Kind) {
+  @chosen_clue = if @spotlight == kind { none } else { kind }
 }

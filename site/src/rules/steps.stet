@@ -47,6 +47,8 @@ pub fn Step.forbids(self, kind: Kind) -> Bool {
   if @is_absent { kind == @kind } else { @without.has(kind) }
 }
 
+pub fn Step.names(self, kind: Kind) -> Bool { kind == @kind or @forbids(kind) }
+
 // Returns the first event after `from` that comes within the step's time and is forbidden by it.
 pub fn Step.spoiler(self, log: Log, from: Int) -> Int? {
   require start <= from < log.events.size

@@ -9,7 +9,7 @@ import ./steps { Step }
 // The stretch of time that's shown.
 pub data Window { from: Int, to: Int } where from < to
 
-const lead_in = 30
+pub const lead_in = 30
 const lead_out = 50
 
 // The shortest window that has every one of these attempts, with some time on each side.

@@ -12,6 +12,8 @@
 
 .event :global(svg) { width: 62%; height: 62%; stroke-width: 2.5; }
 
+.faint { background: color-mix(in srgb, var(--kind) 20%, var(--card)); color: var(--kind); }
+
 .absent { background: var(--card); color: var(--kind); box-shadow: inset 0 0 0 1.5px var(--kind); }
 
 .absent::after {

@@ -10,7 +10,7 @@ fn icon_for(kind: Kind) -> icons.Drawing {
     :slip => icons.waves
     :traction => icons.shield_check
     :obstacle => icons.traffic_cone
-    :stop => icons.square
+    :stop => icons.hand
     :restart => icons.play
     :dropout => icons.wifi_off
     :reconnect => icons.wifi
@@ -20,6 +20,8 @@ fn icon_for(kind: Kind) -> icons.Drawing {
 }
 
 // A round badge. It's hollow and struck through for an event that doesn't happen.
-pub view Badge(kind: Kind, is_absent: Bool = false) {
-  <span class="event kind-{kind.name}" class.absent={is_absent}><Icon name={icon_for(kind)}/></span>
+pub view Badge(kind: Kind, is_absent: Bool = false, is_faint: Bool = false) {
+  <span class="event kind-{kind.name}" class.absent={is_absent} class.faint={is_faint}>
+    <Icon name={icon_for(kind)}/>
+  </span>
 }

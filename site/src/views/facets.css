@@ -1,4 +1,4 @@
-.facets { position: sticky; top: 14px; display: grid; gap: 16px; padding: 14px; }
+.facets { display: grid; gap: 16px; padding: 14px; }
 
 fieldset { display: grid; gap: 9px; align-content: start; min-width: 0; margin: 0; padding: 0; border: 0; }
 legend { display: flex; align-items: baseline; justify-content: space-between; width: 100%; margin-bottom: 8px; padding: 0; font-weight: 600; }
@@ -14,7 +14,7 @@ legend small { color: var(--muted-foreground); font-weight: 400; }
 .bar span { display: block; height: 100%; background: var(--ribbon); transition: width 0.25s; }
 
 @media (max-width: 1000px) {
-  .facets { position: static; grid-template-columns: repeat(auto-fit, minmax(160px, 1fr)); gap: 12px; }
+  .facets { grid-template-columns: repeat(auto-fit, minmax(160px, 1fr)); gap: 12px; }
   .facets > button { grid-column: 1 / -1; }
   .facets > button:disabled { display: none; }
 }

@@ -24,7 +24,7 @@
 .mark.used { z-index: 2; }
 .mark.spoiler { z-index: 3; box-shadow: 0 0 0 3.5px var(--foreground); }
 .mark.bystander { --event-size: 16px; z-index: 1; }
-.mark.bystander :global(.event) { background: color-mix(in srgb, var(--kind) 20%, var(--card)); color: var(--kind); }
+.mark.spotlit { --event-size: 20px; z-index: 4; box-shadow: 0 0 0 4px color-mix(in srgb, var(--foreground) 22%, transparent); }
 .mark.deadline { --event-size: 20px; z-index: 1; }
 
 .question { display: grid; place-items: center; width: 20px; height: 20px; border: 1.5px dashed var(--muted-foreground); border-radius: 50%; background: var(--card); font-size: 0.78rem; font-weight: 700; line-height: 1; }

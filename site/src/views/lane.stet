@@ -1,4 +1,5 @@
 // One run's events along a timeline, and the axis that lanes share.
+import ../browsing
 import ../rules/attempts { Attempt }
 import ../rules/runs { Run }
 import ../rules/steps { Step }
@@ -69,11 +70,14 @@ view Wait(span: Span, window: Window) {
 }
 
 view EventMark(mark: Mark, window: Window, zero: Int) {
+  is_spotlit = browsing.spotlight == mark.kind
+
   <span
     class="mark {mark.role.name}"
+    class.spotlit={is_spotlit}
     style.left="{window.percent(mark.at)}%"
     data-tip="{mark.kind.label} at {wording.clock(zero + mark.at)}"
   >
-    <Badge kind={mark.kind}/>
+    <Badge kind={mark.kind} is_faint={mark.role == :bystander and not is_spotlit}/>
   </span>
 }

@@ -4,6 +4,7 @@ import ../finder
 import ../rules/narrowing { Outcome }
 import ../rules/pairing
 import ../rules/timeline
+import ./clues { Clues }
 import ./lane { Axis }
 import ./run_row { RunRow }
 
@@ -21,6 +22,7 @@ pub view Matches() {
     return
   }
 
+  <Clues/>
   <div class="pair heads">
     <div class="head">
       <h2>"Matches " <small>"quickest first"</small></h2>

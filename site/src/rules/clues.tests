@@ -1,0 +1,32 @@
+import ./narrowing { judge }
+import ./pairing { pair_up }
+import ./samples { run_of, stall }
+
+// Finds the clues in some copies of one match and one twin.
+fn clues_in(matched: Str, twin: Str, copies: Size = 5) -> List<Clue> {
+  logs = List.filled(copies, matched) + List.filled(copies, twin)
+  outcomes = logs.map(log => judge(run_of(1, log), stall()))
+  clues(outcomes, pair_up(outcomes), stall())
+}
+
+const shifted = "turn 100, shift 105, slip 110, stop 130, help 131, end 300"
+const gripped = "ramp 69, turn 100, slip 110, traction 130, dock 280, end 300"
+
+test "only other events, from 3 s before the match to its end, are clues" {
+  expect clues_in(shifted, gripped) == [
+    Clue { kind: :shift, in_matches: 5, in_twins: 0, pairs: 5 },
+    Clue { kind: :traction, in_matches: 0, in_twins: 5, pairs: 5 },
+  ]
+}
+
+test "an event that both sides have is no clue" {
+  expect clues_in(shifted, "shift 70, turn 100, slip 110, dock 280, end 300") == []
+}
+
+test "four pairs are too few" { expect clues_in(shifted, gripped, copies: 4) == [] }
+
+test "a twin whose log ends before its match does isn't compared" {
+  slow = "turn 100, shift 105, slip 130, stop 180, end 300"
+  expect clues_in(slow, "turn 100, slip 110, dock 170, end 179") == []
+  expect clues_in(slow, "turn 100, slip 110, dock 170, end 180").size == 2
+}

@@ -1,0 +1,23 @@
+// The counts in these tests come from a separate count over the same pairs of runs.
+import test_tabs { css, open_tab }
+import ../page_helpers { pick_example, row }
+
+with test_tabs
+
+test "the clues give away the fault that's hidden in the trials" {
+  tab = open_tab("/")
+  expect tab.texts(css(".clue strong")) == ["Traction control", "Load shift"]
+  expect tab.texts(css(".clue .words"))
+    == ["1 of 53 matches", "46 of 53 beside them", "38 of 53 matches", "17 of 53 beside them"]
+}
+
+test "a clue is picked out in the lanes until it's pressed again, or goes away" {
+  tab = open_tab("/")
+  for expected in [1, 0, 1] {
+    tab.click(css(".clue.kind-traction"))
+    expect tab.count(css("{row(1395)} .spotlit")) == expected
+  }
+
+  pick_example(tab, "Slips with no traction control")
+  expect tab.count(css(".spotlit")) == 0
+}

@@ -1,5 +1,5 @@
 // How one attempt at a sequence ended, so that the page can say why.
-import ./matching { Trail, tip }
+import ./matching { Trail, openings, search, tip }
 import ./runs { Log, Tenths, start }
 import ./steps { Step }
 
@@ -11,6 +11,16 @@ pub type Fate =
   | cut_short
 
 pub data Attempt { trail: Trail, fate: Fate }
+
+// Returns how the sequence fared from each event that it could begin with.
+pub fn each_attempt(log: Log, steps: [Step]) -> List<Attempt> {
+  var attempts = List<Attempt>()
+  for seed in openings(log, steps) {
+    attempts.push(conclude(log, steps, search(log, steps, seed: seed).evidence(steps)))
+  }
+
+  attempts
+}
 
 // The trail has to be complete, or unfinished, or else unable to go any further.
 pub fn conclude(log: Log, steps: [Step], trail: Trail) -> Attempt {

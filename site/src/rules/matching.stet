@@ -40,38 +40,57 @@ pub fn Finding.verdict(self, steps: [Step]) -> Verdict {
   if @unfinished is none { :ruled_out } else { :undecided }
 }
 
-// Follows every attempt at once, a step at a time, so that none can hide another.
-pub fn search(log: Log, steps: [Step]) -> Finding {
-  claim follows(log, steps, result.furthest)
+// The trail that explains the verdict.
+pub fn Finding.evidence(self, steps: [Step]) -> Trail {
+  if @furthest.size == steps.size { @furthest } else { @unfinished else @furthest }
+}
+
+// Whether the trail passes its steps, and begins as `seed` does.
+pub spec fn carries_on(log: Log, steps: [Step], seed: [Int], trail: [Int]) -> Bool {
+  follows(log, steps, trail)
+    and seed.size <= trail.size
+    and every i in 0..seed.size { trail[i] == seed[i] }
+}
+
+// Follows every attempt at once, a step at a time, so that none can hide another. With a `seed`, it
+// follows only those that begin that way.
+pub fn search(log: Log, steps: [Step], seed: Trail = []) -> Finding {
+  proved require follows(log, steps, seed)
+  claim carries_on(log, steps, seed, result.furthest)
   claim every trail: Trail {
-    if follows(log, steps, trail) { trail.size <= result.furthest.size }
+    if carries_on(log, steps, seed, trail) { trail.size <= result.furthest.size }
   }
 
   claim if result.unfinished is some(trail) { is_unfinished(log, steps, trail) }
   claim if result.unfinished is none {
-    every trail: Trail { not is_unfinished(log, steps, trail) }
+    every trail: Trail {
+      if carries_on(log, steps, seed, trail) { not is_unfinished(log, steps, trail) }
+    }
   }
 
-  var trails: List<Trail> = [[]]
-  var finding = Finding { furthest: [] }
-  for done, step in steps {
-    invariant stands_for_all(log, steps, done, trails)
-    invariant finding.furthest.size == done and follows(log, steps, finding.furthest)
+  var trails: List<Trail> = [seed]
+  var finding = Finding { furthest: seed }
+  for done in seed.size..steps.size {
+    invariant stands_for_all(log, steps, seed, done, trails)
+    invariant finding.furthest.size == done and carries_on(log, steps, seed, finding.furthest)
     invariant if finding.unfinished is some(trail) { is_unfinished(log, steps, trail) }
     invariant if finding.unfinished is none {
       every trail: Trail {
-        if trail.size < done { not is_unfinished(log, steps, trail) }
+        if trail.size < done and carries_on(log, steps, seed, trail) {
+          not is_unfinished(log, steps, trail)
+        }
       }
     }
 
+    step = steps[done]
     if trails.last_where(trail => step.is_cut_short(log, tip(trail))) is some(trail) {
       finding.unfinished = trail
     }
 
     longer = advance(log, step, trails)
-    proof advancing_loses_none(log, steps, done, trails, longer)
+    proof advancing_loses_none(log, steps, seed, done, trails, longer)
     if longer.is_empty() {
-      proof none_goes_further(log, steps, done + 1, longer)
+      proof none_goes_further(log, steps, seed, done + 1, longer)
       break
     }
 
@@ -80,6 +99,23 @@ pub fn search(log: Log, steps: [Step]) -> Finding {
   }
 
   finding
+}
+
+// Returns a seed for each event that the sequence can begin with, in the order of the log.
+pub fn openings(log: Log, steps: [Step]) -> List<Trail> {
+  claim every seed in result { follows(log, steps, seed) }
+
+  var trails: List<Trail> = [[]]
+  for done, step in steps {
+    invariant stands_for_all(log, steps, [], done, trails)
+
+    longer = advance(log, step, trails)
+    proof advancing_loses_none(log, steps, [], done, trails, longer)
+    trails = longer
+    if not step.is_absent { break }
+  }
+
+  trails
 }
 
 // Takes the trails one step further. What can follow a trail depends only on its tip, so one is

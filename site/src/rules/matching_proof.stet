@@ -16,68 +16,77 @@ spec fn grows_from(log: Log, step: Step, trails: [Trail], grown: Trail) -> Bool 
 }
 
 // Each kept trail passes `done` steps, and any trail that does so ends where a kept one ends.
-spec fn stands_for_all(log: Log, steps: [Step], done: Int, kept: [Trail]) -> Bool {
+spec fn stands_for_all(log: Log, steps: [Step], seed: [Int], done: Int, kept: [Trail]) -> Bool {
   (every trail in kept {
-    trail.size == done and follows(log, steps, trail) and log.has_place(tip(trail))
+    trail.size == done and carries_on(log, steps, seed, trail) and log.has_place(tip(trail))
   })
     and every trail: Trail {
-      if trail.size == done and follows(log, steps, trail) { has_tip(kept, tip(trail)) }
+      if trail.size == done and carries_on(log, steps, seed, trail) { has_tip(kept, tip(trail)) }
     }
 }
 
-proof fn shortens(log: Log, steps: [Step], trail: [Int], size: Int) {
-  require follows(log, steps, trail) and 0 <= size <= trail.size
-  claim follows(log, steps, trail[..size])
+proof fn shortens(log: Log, steps: [Step], seed: [Int], trail: [Int], size: Int) {
+  require carries_on(log, steps, seed, trail) and seed.size <= size <= trail.size
+  claim carries_on(log, steps, seed, trail[..size])
   claim if size < trail.size { fits(log, steps[size], tip(trail[..size]), trail[size]) }
 }
 
-proof fn lengthens(log: Log, steps: [Step], trail: [Int], grown: [Int]) {
-  require follows(log, steps, trail) and trail.size < steps.size
+proof fn lengthens(log: Log, steps: [Step], seed: [Int], trail: [Int], grown: [Int]) {
+  require carries_on(log, steps, seed, trail) and trail.size < steps.size
   require grown == trail + [tip(grown)] and fits(log, steps[trail.size], tip(trail), tip(grown))
-  claim follows(log, steps, grown) and log.has_place(tip(grown))
+  claim carries_on(log, steps, seed, grown) and log.has_place(tip(grown))
 }
 
-proof fn advancing_loses_none(log: Log, steps: [Step], done: Int, kept: [Trail], longer: [Trail]) {
-  require 0 <= done < steps.size and stands_for_all(log, steps, done, kept)
+proof fn advancing_loses_none(
+  log: Log,
+  steps: [Step],
+  seed: [Int],
+  done: Int,
+  kept: [Trail],
+  longer: [Trail],
+) {
+  require seed.size <= done < steps.size and stands_for_all(log, steps, seed, done, kept)
   require every grown in longer { grows_from(log, steps[done], kept, grown) }
   require every to in start..log.events.size {
     if can_reach(log, steps[done], kept, to) { has_tip(longer, to) }
   }
 
-  claim stands_for_all(log, steps, done + 1, longer)
+  claim stands_for_all(log, steps, seed, done + 1, longer)
 
   prove every grown in longer {
-    grown.size == done + 1 and follows(log, steps, grown) and log.has_place(tip(grown))
+    grown.size == done + 1 and carries_on(log, steps, seed, grown) and log.has_place(tip(grown))
   } by {
     prove every trail in kept {
       if grown == trail + [tip(grown)] and fits(log, steps[done], tip(trail), tip(grown)) {
-        follows(log, steps, grown) and log.has_place(tip(grown))
+        carries_on(log, steps, seed, grown) and log.has_place(tip(grown))
       }
     } by {
-      lengthens(log, steps, trail, grown)
+      lengthens(log, steps, seed, trail, grown)
     }
   }
 
   prove every trail: Trail {
-    if trail.size == done + 1 and follows(log, steps, trail) { has_tip(longer, tip(trail)) }
+    if trail.size == done + 1 and carries_on(log, steps, seed, trail) {
+      has_tip(longer, tip(trail))
+    }
   } by {
-    shortens(log, steps, trail, done)
+    shortens(log, steps, seed, trail, done)
     prove has_tip(kept, tip(trail[..done]))
     prove can_reach(log, steps[done], kept, tip(trail))
   }
 }
 
-proof fn none_goes_further(log: Log, steps: [Step], done: Int, kept: [Trail]) {
-  require done >= 0 and kept.is_empty() and stands_for_all(log, steps, done, kept)
+proof fn none_goes_further(log: Log, steps: [Step], seed: [Int], done: Int, kept: [Trail]) {
+  require done >= seed.size and kept.is_empty() and stands_for_all(log, steps, seed, done, kept)
   claim every trail: Trail {
-    if follows(log, steps, trail) { trail.size < done }
+    if carries_on(log, steps, seed, trail) { trail.size < done }
   }
 
   prove every trail: Trail {
-    if trail.size >= done { not follows(log, steps, trail) }
+    if trail.size >= done { not carries_on(log, steps, seed, trail) }
   } by {
-    if follows(log, steps, trail) {
-      shortens(log, steps, trail, done)
+    if carries_on(log, steps, seed, trail) {
+      shortens(log, steps, seed, trail, done)
       prove has_tip(kept, tip(trail[..done]))
     }
   }

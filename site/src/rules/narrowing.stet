@@ -26,13 +26,8 @@ pub fn judge(run: Run, steps: [Step]) -> Outcome {
   }
 
   finding = search(run.log, steps)
-  verdict = finding.verdict(steps)
-  trail = match finding.unfinished {
-    some(unfinished) if verdict == :undecided => unfinished
-    else => finding.furthest
-  }
-
-  Outcome { run, verdict, depth: finding.furthest.size, attempt: conclude(run.log, steps, trail) }
+  attempt = conclude(run.log, steps, finding.evidence(steps))
+  Outcome { run, verdict: finding.verdict(steps), depth: finding.furthest.size, attempt }
 }
 
 // What became of the runs that reached one step.

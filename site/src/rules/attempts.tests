@@ -1,0 +1,24 @@
+import ./samples { event, log_of, no, stall }
+
+test "each turn begins an attempt of its own" {
+  log = log_of(
+    "turn 0, turn 100, slip 110, obstacle 115, stop 120, turn 200, slip 210, stop 220, turn 290, end 300"
+  )
+  expect each_attempt(log, stall()) == [
+    Attempt { trail: [0], fate: :missed },
+    Attempt { trail: [1, 2], fate: :spoiled(3) },
+    Attempt { trail: [5, 6, 7], fate: :completed },
+    Attempt { trail: [8], fate: :cut_short },
+  ]
+}
+
+test "a log without the first event has no attempts" {
+  expect each_attempt(log_of("slip 10, end 90"), stall()) == []
+}
+
+test "an absence uses no event" {
+  steps = [no(:ramp, 1), event(:stop), no(:restart, 2), event(:help)]
+  [attempt] =
+    each_attempt(log_of("turn 5, stop 20, help 60, end 90"), steps) else panic("there's one")
+  expect attempt.trail == [start, 1, 1, 2] and attempt.used() == [1, 2]
+}

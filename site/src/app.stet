@@ -2,10 +2,12 @@ import icons { Icon }
 import widgets/menus
 import widgets/shortcuts
 import widgets/tooltips
+import ./browsing
 import ./finder
 import ./rules/examples { Example }
 import ./views/builder { Builder }
 import ./views/facets { FacetPanel }
+import ./views/inspector { Inspector }
 import ./views/key { Key }
 import ./views/results { Results }
 
@@ -32,6 +34,7 @@ view Page() {
       <div class="sidebar"><FacetPanel/><Key/></div>
       <Results/>
     </main>
+    if not browsing.opened.is_empty() { <Inspector outcomes={browsing.opened}/> }
     <tooltips.Tooltips/>
   </div>
 }

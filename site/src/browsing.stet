@@ -31,6 +31,14 @@ pub live listed: List<Outcome> = finder.outcomes
   .filter(it => it.verdict == @verdict and (@chosen_step is none or @chosen_step == it.depth))
   .sorted_by(it => -it.depth)
 
+// The ids of the runs that are open for a closer look: one run, or a match and its twin.
+var opened_ids: List<Int> = []
+pub live opened = @opened_ids.filter_map(id => finder.outcomes.first_where(it => it.run.id == id))
+
+pub fn open(ids: [Int]) { @opened_ids = ids }
+
+pub fn close() { @opened_ids = [] }
+
 pub fn show(verdict: Verdict, step: Size? = none) {
   @verdict = verdict
   @chosen_chip = step.map(index => finder.sequence.chips[index].id)

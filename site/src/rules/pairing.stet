@@ -12,6 +12,10 @@ pub fn can_be_twin(outcome: Outcome) -> Bool {
 // Both are indexes in the list of outcomes.
 pub data Pair { key matched: Size, twin: Size? }
 
+pub fn Pair.members(self) -> List<Size> {
+  if @twin is some(twin) { [@matched, twin] } else { [@matched] }
+}
+
 pub spec fn is_taken(pairs: [Pair], twin: Int) -> Bool {
   any pair in pairs { pair.twin == twin }
 }

@@ -14,7 +14,11 @@ const lead_out = 50
 
 // The shortest window that has every one of these attempts, with some time on each side.
 pub fn window_for(outcomes: [Outcome], steps: [Step]) -> Window {
-  longest = outcomes.map(it => reach(it.run.log, steps, it.attempt)).max() else 0
+  Window.around(outcomes.map(it => reach(it.run.log, steps, it.attempt)))
+}
+
+pub fn Window.around(reaches: [Int]) -> Window {
+  longest = reaches.max() else 0
   Window { from: -lead_in, to: (max(longest, 20) + lead_out).ceil_div(10) * 10 }
 }
 

@@ -25,7 +25,7 @@ pub view Matches() {
   <Clues/>
   <div class="pair heads">
     <div class="head">
-      <h2>"Matches " <small>"quickest first"</small></h2>
+      <h2>"Matches " <small>"quickest first · press one to look closer"</small></h2>
       <Axis window={@window}/>
     </div>
     <div class="head">
@@ -39,10 +39,11 @@ pub view Matches() {
   <ul class="lanes matches">
     for pair in browsing.pairs key finder.outcomes[pair.matched].run.id row_height 43 {
       <li class="pair">
-        <RunRow outcome={finder.outcomes[pair.matched]} window={@window}/>
-        if pair.twin is some(twin) {
-          <RunRow outcome={finder.outcomes[twin]} window={@window}/>
-        } else {
+        ids = pair.members().map(index => finder.outcomes[index].run.id)
+        for index in pair.members() {
+          <RunRow outcome={finder.outcomes[index]} window={@window} on.open={browsing.open(ids)}/>
+        }
+        if pair.twin is none {
           <p class="no-twin">
             if @alike == 0 {
               "No run began alike and ended well"

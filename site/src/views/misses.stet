@@ -29,7 +29,7 @@ pub view Misses() {
   <ul class="lanes misses">
     for outcome in browsing.listed key outcome.run.id row_height 43 {
       <li class="miss">
-        <RunRow outcome={outcome} window={@window}/>
+        <RunRow outcome={outcome} window={@window} on.open={browsing.open([outcome.run.id])}/>
         <p class="reason">{wording.reason(outcome.run.log, finder.steps, outcome.attempt)}</p>
       </li>
     }

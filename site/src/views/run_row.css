@@ -1,4 +1,6 @@
 .run { display: grid; grid-template-columns: var(--name-width) minmax(0, 1fr); align-items: center; width: 100%; padding: 0 14px; text-align: start; }
+.run { gap: 0; border: 0; border-radius: 0; outline-offset: -2px; cursor: pointer; }
+.run:hover { background: color-mix(in srgb, var(--ribbon) 13%, transparent); }
 
 .about { display: grid; line-height: 1.25; white-space: nowrap; }
 .id { margin-inline-end: 5px; font-size: 0.85rem; font-variant-numeric: tabular-nums; }

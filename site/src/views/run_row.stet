@@ -1,13 +1,13 @@
-// A run in a list, with its name and its lane.
+// A run in a list, with its name and its lane. Pressing it opens the run.
 import ../finder
 import ../rules/narrowing { Outcome }
 import ../rules/timeline { Window }
 import ./lane { Lane }
 
-pub view RunRow(outcome: Outcome, window: Window) {
+pub view RunRow(outcome: Outcome, window: Window, on.open) {
   run = outcome.run
 
-  <div class="run" data-id={run.id}>
+  <button class="plain run" data-id={run.id} on.click={on.open()}>
     <span class="about">
       <span>
         <strong class="id">"#{run.id}"</strong> <small class="ending {run.ending.name}">
@@ -17,5 +17,5 @@ pub view RunRow(outcome: Outcome, window: Window) {
       <small class="setting">"{run.floor.label} · {run.load.label}"</small>
     </span>
     <Lane run={run} steps={finder.steps} attempt={outcome.attempt} window={window}/>
-  </div>
+  </button>
 }

@@ -85,14 +85,18 @@ pub fn Route.points(self, from: Int, to: Int) -> Text {
 // A rectangle of the floor, in meters.
 pub data Area { x: F64, y: F64, width: F64, height: F64 }
 
-pub const aspect = 2.2
-const margin = 2.0
+const aspect = 2.2
+const margin = 1.5
+
+// The badges for a route's events stand above it.
+const headroom = 1.5
 
 // The part of the floor to show, which has room for all of these routes.
 pub fn area_around(routes: [Route]) -> Area {
   poses = routes.flat_map(route => route.poses)
   (left, right) = extent(poses.map(it => it.x))
-  (top, bottom) = extent(poses.map(it => it.y))
+  (highest, bottom) = extent(poses.map(it => it.y))
+  top = highest - headroom
   width = max(right - left + 2.0 * margin, (bottom - top + 2.0 * margin) * aspect)
   height = width / aspect
   Area { x: (left + right - width) / 2.0, y: (top + bottom - height) / 2.0, width, height }

@@ -1,6 +1,6 @@
 // Lays out an attempt along a timeline. Every time here is in tenths of a second from the attempt's
 // first event, so that different runs line up.
-import ./attempts { Attempt }
+import ./attempts { Attempt, each_attempt }
 import ./matching { tip }
 import ./narrowing { Outcome }
 import ./runs { Kind, Log, start }
@@ -17,7 +17,16 @@ pub fn window_for(outcomes: [Outcome], steps: [Step]) -> Window {
   Window.around(outcomes.map(it => reach(it.run.log, steps, it.attempt)))
 }
 
-pub fn Window.around(reaches: [Int]) -> Window {
+// The same, for all the attempts in these runs and not just those that explain their verdicts.
+pub fn window_for_every_attempt(outcomes: [Outcome], steps: [Step]) -> Window {
+  Window.around(outcomes.flat_map(it => {
+    (each_attempt(it.run.log, steps) + [it.attempt]).map(
+      attempt => reach(it.run.log, steps, attempt)
+    )
+  }))
+}
+
+fn Window.around(reaches: [Int]) -> Window {
   longest = reaches.max() else 0
   Window { from: -lead_in, to: (max(longest, 20) + lead_out).ceil_div(10) * 10 }
 }

@@ -54,6 +54,11 @@ pub table verdict_name(verdict: Verdict) -> Str {
 // Writes tenths as seconds, as in "2.5 s".
 pub fn seconds(tenths: Size) -> Text { "{tenths / 10}.{tenths % 10} s" }
 
+// Writes a time before or after an attempt's first event, as in "+2.5 s".
+pub fn offset(tenths: Int) -> Text {
+  "{if tenths < 0 { "−" } else { "+" }}{seconds(tenths.abs())}"
+}
+
 // Writes a time in a run, as in "1:02.5".
 pub fn clock(tenths: Size) -> Text {
   "{tenths / 600}:{(tenths / 10 % 60).zero_pad(2)}.{tenths % 10}"

@@ -5,13 +5,21 @@ import ../browsing
 import ../finder
 import ../rules/attempts { each_attempt }
 import ../rules/narrowing { Outcome }
-import ../rules/runs { Run }
+import ../rules/route { Route }
 import ../rules/timeline { Window }
 import ../rules/wording
 import ./chips { Badge }
+import ./floor_plan { FloorPlan }
 import ./lane { Axis, Lane }
+import ./transport { Transport }
 
 pub view Inspector(outcomes: List<Outcome>) {
+  live window = timeline.window_for_every_attempt(outcomes, finder.steps)
+  live routes = outcomes.map(it => Route(it.run.log, it.attempt.zero(it.run.log), @window))
+  live area = route.area_around(@routes)
+  live shelves = route.shelves(@area, @routes)
+  var now = F64(-timeline.lead_in)
+
   title = "Run {outcomes.map(it => "#{it.run.id}").join(" beside ")}"
 
   <dialog.Dialog
@@ -22,19 +30,31 @@ pub view Inspector(outcomes: List<Outcome>) {
   >
     <header>
       <h2>{title}</h2>
+      <Transport now={edit @now} window={@window}/>
       <button class="ghost icon" aria-label="Close" on.click={browsing.close()}>
         <Icon name={icons.x}/>
       </button>
     </header>
     <div class="sides">
-      for outcome in outcomes key outcome.run.id {
+      for index, outcome in outcomes key outcome.run.id {
         <article data-id={outcome.run.id}>
           <Summary outcome={outcome}/>
-          <Attempts run={outcome.run}/>
+          <FloorPlan
+            outcome={outcome}
+            route={@routes[index]}
+            area={@area}
+            shelves={@shelves}
+            window={@window}
+            now={@now}
+          />
+          <Attempts outcome={outcome} window={@window} now={@now}/>
           <WholeLog outcome={outcome}/>
         </article>
       }
     </div>
+    <p class="caveat">
+      "The logs have no positions, so each route is only a sketch from the events."
+    </p>
   </dialog.Dialog>
 }
 
@@ -51,22 +71,32 @@ view Summary(outcome: Outcome) {
   <p class="facts">{facts.join(" · ")}</p>
 }
 
-view Attempts(run: Run) {
-  live attempts = each_attempt(run.log, finder.steps)
-  live window = Window.around(@attempts.map(it => timeline.reach(run.log, finder.steps, it)))
+// The attempt that's being replayed has a line at the present moment.
+view Attempts(outcome: Outcome, window: Window, now: F64) {
+  live run = outcome.run
+  live attempts = each_attempt(@run.log, finder.steps)
 
   if @attempts.is_empty() {
     <p class="facts">"The sequence never begins in this run."</p>
     return
   }
 
-  <div class="attempt"><strong>"Attempt"</strong><Axis window={@window} most_ticks={6}/></div>
+  <div class="attempt"><strong>"Attempt"</strong><Axis window={window} most_ticks={8}/></div>
   <ol>
     for index, attempt in @attempts key index {
-      <li class="attempt" class.completed={attempt.fate == :completed}>
-        <span class="when">{wording.clock(attempt.zero(run.log))}</span>
-        <Lane run={run} steps={finder.steps} attempt={attempt} window={@window}/>
-        <span class="fate">{wording.reason(run.log, finder.steps, attempt)}</span>
+      is_replayed = attempt.used().first() == outcome.attempt.used().first()
+      <li class="attempt" class.replayed={is_replayed}>
+        <span class="when">{wording.clock(attempt.zero(@run.log))}</span>
+        <Lane
+          run={@run}
+          steps={finder.steps}
+          attempt={attempt}
+          window={window}
+          now={if is_replayed { now } else { none }}
+        />
+        <span class="fate" class.completed={attempt.fate == :completed}>
+          {wording.reason(@run.log, finder.steps, attempt)}
+        </span>
       </li>
     }
   </ol>

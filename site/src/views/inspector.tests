@@ -1,5 +1,5 @@
 // What these tests expect was read by hand from each run's log.
-import test_tabs { css, open_tab }
+import test_tabs { BrowserTab, css, open_tab, wait }
 import ../page_helpers { row }
 
 with test_tabs
@@ -35,4 +35,57 @@ test "a run that was cut off opens by itself, with its whole log" {
   expect tab.texts(css("dialog h3")) == ["#1002 Too soon to tell"]
   tab.click("The whole log: 5 events in 0:18.8")
   expect tab.texts(css(".log .when")) == ["0:06.2", "0:07.4", "0:08.4", "0:15.5", "0:17.1"]
+}
+
+fn scrub_to(tab: BrowserTab, tenths: Int) { tab.type("Time in the replay", "{tenths}") }
+
+test "the replay shows what each robot was doing at the chosen time" {
+  tab = open_tab("/")
+  tab.click(css(row(1470)))
+  scrub_to(tab, 23)
+  expect tab.texts(css("figcaption")) == ["Driving", "Driving"]
+  scrub_to(tab, 24)
+  expect tab.texts(css("figcaption")) == ["Standing still", "Driving"]
+  expect tab.texts(css(".now")) == ["+2.4 s"]
+  expect tab.count(css("[data-id='1470'] .pin")) == 3
+  expect tab.count(css("[data-id='1395'] .pin .kind-traction")) == 1
+
+  stalled = css("[data-id='1470'] .robot")
+  where_it_stopped = tab.attribute(stalled, "transform")
+  scrub_to(tab, 82)
+  expect tab.attribute(stalled, "transform") == where_it_stopped
+  scrub_to(tab, 90)
+  expect tab.attribute(stalled, "transform") != where_it_stopped
+  expect tab.texts(css(".replayed .when")) == ["0:10.7", "0:12.5"]
+}
+
+test "a replay doesn't guess at what came after the log" {
+  tab = open_tab("/")
+  tab.click(css(row(1593)))
+  scrub_to(tab, 37)
+  expect tab.texts(css("figcaption"))[0] == "The log has ended"
+}
+
+test "a replay plays to its end, starts over, and stops when it's scrubbed" {
+  tab = open_tab("/")
+  tab.set_frame_rate(10)
+  tab.click(css(row(1470)))
+  wait(10s)
+
+  // The twin waited for a stop until 6 s, and the replay goes on for 5 s after that.
+  expect tab.texts(css(".now")) == ["+11.0 s"]
+  tab.click("Play")
+  wait(1s)
+  expect tab.texts(css(".now"))[0].starts_with("−1.")
+  scrub_to(tab, 50)
+  wait(1s)
+  expect tab.texts(css(".now")) == ["+5.0 s"] and tab.is_visible("Play")
+}
+
+test "a replay waits to be played for someone who wants less motion" {
+  tab = open_tab("/")
+  tab.set_reduced_motion(true)
+  tab.click(css(row(1470)))
+  wait(1s)
+  expect tab.texts(css(".now")) == ["−3.0 s"]
 }

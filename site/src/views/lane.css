@@ -7,6 +7,7 @@
 .lane > :global(*) { position: absolute; top: 50%; translate: 0 -50%; }
 
 .rule { height: 100%; border-left: 1px solid var(--border); }
+.playhead { z-index: 5; height: 32px; border-left: 2px solid var(--primary-text); margin-left: -1px; }
 .moving { height: 2px; background: color-mix(in srgb, var(--muted-foreground) 40%, var(--card)); }
 .standing { height: 4px; background: radial-gradient(circle, var(--bad) 1.2px, var(--card) 1.7px) 0 50% / 6px 4px; }
 

@@ -17,7 +17,7 @@ pub view Axis(window: Window, most_ticks: Int = 9) {
   </div>
 }
 
-pub view Lane(run: Run, steps: [Step], attempt: Attempt, window: Window) {
+pub view Lane(run: Run, steps: [Step], attempt: Attempt, window: Window, now: F64? = none) {
   log = run.log
   zero = attempt.zero(log)
   end = log.length - zero
@@ -34,6 +34,12 @@ pub view Lane(run: Run, steps: [Step], attempt: Attempt, window: Window) {
     }
     for mark in timeline.marks(log, attempt) if window.has(mark.at) {
       <EventMark mark={mark} window={window} zero={zero}/>
+    }
+    if now is some(time) {
+      <span
+        class="playhead"
+        style.left="{window.percent(time.to_int_clamped(window.from, window.to))}%"
+      ></span>
     }
   </span>
 }

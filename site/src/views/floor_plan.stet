@@ -1,0 +1,99 @@
+// A robot on the warehouse floor, seen from above, at one moment of a replay.
+import ../rules/narrowing { Outcome }
+import ../rules/route { Area, Pose, Route, Status, status_at }
+import ../rules/runs { Load }
+import ../rules/timeline { Mark, Window }
+import ./chips { Badge }
+
+// A slip shakes the robot, and marks the floor, for this many tenths of a second.
+const slip_time = 8
+
+pub view FloorPlan(
+  outcome: Outcome,
+  route: Route,
+  area: Area,
+  shelves: List<Area>,
+  window: Window,
+  now: F64,
+) {
+  live marks = timeline.marks(outcome.run.log, outcome.attempt).filter(mark => window.has(mark.at))
+  live tenths = now.floor().to_int_clamped(window.from, window.to)
+  live past = @marks.filter(mark => mark.at <= @tenths)
+  live status = status_at(outcome.run.log, outcome.attempt.zero(outcome.run.log) + @tenths)
+  live is_slipping = @past.any(mark => mark.kind == :slip and @tenths < mark.at + slip_time)
+
+  <figure class="plan floor-{outcome.run.floor.name}">
+    <svg viewBox="{area.x} {area.y} {area.width} {area.height}" aria-hidden="true">
+      for index, shelf in shelves key index { <Shelf shelf={shelf} index={index}/> }
+      <polyline class="ahead" points={route.points(@tenths, window.to)}/>
+      <polyline class="behind" points={route.points(window.from, @tenths)}/>
+      for mark in @past if mark.kind == :slip {
+        <polyline class="skid" points={route.points(mark.at, min(mark.at + slip_time, @tenths))}/>
+      }
+      <Robot
+        pose={route.pose_at(now)}
+        wobble={if @is_slipping and @status == :driving { 16.0 * (now * 1.6).sin() } else { 0.0 }}
+        load={outcome.run.load}
+        status={@status}
+      />
+    </svg>
+    <Pins marks={@past} route={route} area={area}/>
+    <figcaption class={@status.name}>{@status.label}</figcaption>
+  </figure>
+}
+
+view Shelf(shelf: Area, index: Int) {
+  <rect class="shelf" x={shelf.x} y={shelf.y} width={shelf.width} height={shelf.height} rx="0.08"/>
+  for slot in 0..3 if (index * 7 + slot * 3) % 5 != 0 {
+    <rect
+      class="carton"
+      x={shelf.x + 0.15 + 0.67 * F64(slot)}
+      y={shelf.y + 0.17}
+      width="0.56"
+      height="0.56"
+      rx="0.05"
+    />
+  }
+}
+
+view Robot(pose: Pose, wobble: F64, load: Load, status: Status) {
+  <g
+    class="robot {status.name}"
+    transform="translate({pose.x} {pose.y}) rotate({pose.heading + wobble})"
+  >
+    <circle class="glow" r="1"/>
+    <path class="beam" d="M0.5 -0.2 L1.9 -0.65 V0.65 L0.5 0.2 Z"/>
+    <rect class="wheels" x="-0.28" y="-0.52" width="0.5" height="1.04" rx="0.08"/>
+    <rect class="body" x="-0.58" y="-0.42" width="1.16" height="0.84" rx="0.22"/>
+    <rect class="wheels" x="0.36" y="-0.22" width="0.1" height="0.44" rx="0.05"/>
+    if load != :empty {
+      side = if load == :heavy { 0.64 } else { 0.38 }
+      <rect
+        class="cargo"
+        x={-0.1 - side / 2.0}
+        y={-side / 2.0}
+        width={side}
+        height={side}
+        rx="0.04"
+      />
+    }
+  </g>
+}
+
+// A badge beside each place where something has happened. Those that would overlap are stacked.
+view Pins(marks: List<Mark>, route: Route, area: Area) {
+  live places = marks.map(mark => route.pose_at(F64(mark.at)))
+
+  for index, mark in marks key mark.place {
+    place = @places[index]
+    crowd = @places[..index].count(it => (it.x - place.x).hypot(it.y - place.y) < area.width / 25.0)
+    <span
+      class="pin"
+      style.left="{100.0 * (place.x - area.x) / area.width}%"
+      style.top="{100.0 * (place.y - area.y) / area.height}%"
+      style.margin-top="{-28 - 20 * crowd}px"
+    >
+      <Badge kind={mark.kind}/>
+    </span>
+  }
+}

@@ -1,7 +1,9 @@
 import icons { Icon }
 import widgets/menus
 import widgets/shortcuts
+import widgets/toasts
 import widgets/tooltips
+import ./address
 import ./browsing
 import ./finder
 import ./rules/examples { Example }
@@ -35,6 +37,7 @@ view Page() {
       <Results/>
     </main>
     if not browsing.opened.is_empty() { <Inspector outcomes={browsing.opened}/> }
+    <toasts.ToastList/>
     <tooltips.Tooltips/>
   </div>
 }
@@ -73,6 +76,7 @@ view Masthead() {
         disabled={finder.steps.is_empty()}
         on.click={finder.use_steps([])}
       />
+      <Tool name="Copy a link to this search" icon={icons.link} on.click={address.copy_link()}/>
     </div>
   </header>
 }

@@ -1,14 +1,19 @@
 // What the engineer is searching for, and all that follows from it.
+import router
 import extra/undo
 import ./rules/examples { Example }
+import ./rules/link
 import ./rules/narrowing { Facets }
 import ./rules/runs { Floor, Kind, Load }
 import ./rules/sequence { Chip, Sequence, toggled }
 import ./rules/steps { Seconds, Step }
 import ./rules/trials
 
-pub var sequence = Sequence.of(Example.stall.steps())
-pub var facets = Facets {}
+// The page opens on the search in its address, if there is one.
+pub var sequence = Sequence.of(linked_steps() else Example.stall.steps())
+pub var facets = link.read_facets(router.query("only") else "")
+pub var was_link_damaged = router.query("steps") is not none and linked_steps() is none
+
 var history = undo.History<Sequence>.new()
 
 // The chip whose slider is being dragged. All of one drag is a single step for Undo.
@@ -23,6 +28,8 @@ pub live all_outcomes = @runs.map(run => narrowing.judge(run, @steps))
 
 // The runs that the facets let through.
 pub live outcomes = @all_outcomes.filter(outcome => @facets.admits(outcome.run))
+
+fn linked_steps() -> List<Step>? { link.read_steps(try router.query("steps")) }
 
 fn change(make_change: fn(edit Sequence)) {
   end_slide()

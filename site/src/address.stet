@@ -1,0 +1,38 @@
+// Keeps the search in the page's address, so that it outlasts a reload and can be sent to someone.
+import browser
+import router
+import widgets/toasts
+import ./finder
+import ./rules/link
+
+task follow_search {
+  restart on finder.steps, finder.facets
+
+  steps = link.write_steps(finder.steps)
+  only = link.write_facets(finder.facets)
+  if only.is_empty() {
+    router.replace("?steps={steps}")
+  } else {
+    router.replace("?steps={steps}&only={only}")
+  }
+}
+
+task warn_of_damage {
+  if finder.was_link_damaged {
+    toasts.show(
+      "That link's sequence couldn't be read, so this is an example.",
+      kind: :warning,
+      duration: 10s,
+    )
+  }
+}
+
+pub action copy_link() {
+  skip if running
+
+  if await Clipboard.write(window.location.href) {
+    toasts.show("Copied a link to this search.", kind: :success)
+  } else {
+    toasts.show("This browser wouldn't copy it. The address bar has the same link.", kind: :error)
+  }
+}

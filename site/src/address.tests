@@ -1,0 +1,36 @@
+import test_tabs { open_tab }
+import ./page_helpers { counts, sentence }
+
+with test_tabs
+
+const damage_warning = "That link's sequence couldn't be read, so this is an example."
+
+test "a search outlasts a reload" {
+  tab = open_tab("/")
+  for name in ["Remove step 1", "Step 2 doesn't happen", "Epoxy", "Heavy"] { tab.click(name) }
+  before = counts(tab)
+  tab.reload()
+  expect sentence(tab) == "Wheel slip, then no stop for 5 s." and counts(tab) == before
+  expect tab.is_checked("Epoxy") and tab.is_checked("Heavy")
+}
+
+test "an empty sequence stays empty after a reload" {
+  tab = open_tab("/")
+  tab.click("Clear the steps")
+  tab.reload()
+  expect counts(tab) == ["600"] and not tab.is_visible(damage_warning)
+}
+
+test "the link that's copied is a whole address for the present search" {
+  tab = open_tab("/?steps=obstacle-5_no-stop-3")
+  expect counts(tab) == ["600", "425", "29"]
+  tab.click("Heavy")
+  tab.click("Copy a link to this search")
+  link = tab.copied() else ""
+  expect link.starts_with("http") and link.ends_with("/?steps=obstacle-5_no-stop-3&only=heavy")
+}
+
+test "a damaged link says so, and opens the first example" {
+  tab = open_tab("/?steps=turn-5_sli")
+  expect tab.is_visible(damage_warning) and counts(tab) == ["600", "572", "296", "53"]
+}

@@ -1,0 +1,29 @@
+import ./samples { no, stall }
+
+expect write_steps(stall() + [no(:restart, 12)]) == "turn-5_slip-3_stop-5-obstacle_no-restart-12"
+
+test "any sequence reads back as it was written" (drawn: List<Step>) {
+  // The page keeps what's forbidden in the order of the kinds, with no repeats.
+  steps = drawn[..min(drawn.size, max_steps)].map(step => Step {
+    ..step,
+    without: Kind.all.filter(kind => step.without.has(kind)),
+  })
+
+  expect read_steps(write_steps(steps)) == steps
+}
+
+test "any facets read back as they were written" (drawn: Facets) {
+  facets = Facets {
+    floors: Floor.all.filter(it => drawn.floors.has(it)),
+    loads: Load.all.filter(it => drawn.loads.has(it)),
+  }
+
+  expect read_facets(write_facets(facets)) == facets
+}
+
+test "a damaged sequence isn't read" {
+  too_long = List.filled(7, "turn-5").join("_")
+  for text in ["turn", "turn-0", "turn-31", "fly-5", "turn-5_", "turn-5-fly", "no-", too_long] {
+    expect read_steps(text) is none
+  }
+}

@@ -6,7 +6,8 @@ import ./rules/narrowing { Outcome }
 import ./rules/pairing
 import ./rules/runs { Kind }
 
-pub var verdict = Verdict.matched
+// The verdict whose runs are listed, or none for the table of all runs.
+pub var verdict: Verdict? = :matched
 
 // The chip whose losses are listed, or none for those of every step.
 var chosen_chip: Int? = none
@@ -39,7 +40,7 @@ pub fn open(ids: [Int]) { @opened_ids = ids }
 
 pub fn close() { @opened_ids = [] }
 
-pub fn show(verdict: Verdict, step: Size? = none) {
+pub fn show(verdict: Verdict?, step: Size? = none) {
   @verdict = verdict
   @chosen_chip = step.map(index => finder.sequence.chips[index].id)
 }

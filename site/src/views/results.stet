@@ -6,6 +6,9 @@ import ../rules/matching { Verdict }
 import ../rules/wording
 import ./matches { Matches }
 import ./misses { Misses }
+import ./run_table { RunTable }
+
+const choices: List<Verdict?> = [:matched, :undecided, :ruled_out, none]
 
 pub view Results() {
   <section class="panel results" aria-label="Results">
@@ -17,7 +20,11 @@ pub view Results() {
       <p class="sentence">{wording.sentence(finder.steps)}</p>
       <VerdictTabs/>
       <tabs.Panel id="verdicts">
-        if browsing.verdict == :matched { <Matches/> } else { <Misses/> }
+        match browsing.verdict {
+          some(:matched) => <Matches/>
+          some(_) => <Misses/>
+          none => <RunTable/>
+        }
       </tabs.Panel>
     }
   </section>
@@ -27,13 +34,14 @@ view VerdictTabs() {
   <tabs.Tabs
     id="verdicts"
     aria-label="Verdict"
-    items={Verdict.all}
+    items={choices}
     selected={browsing.verdict}
     on.select={browsing.show(value)}
   >
-    view label(verdict) {
-      "{wording.verdict_name(verdict)} "
-      <span class="badge">"{finder.outcomes.count(outcome => outcome.verdict == verdict)}"</span>
+    view label(choice) {
+      count = finder.outcomes.count(outcome => choice is none or choice == outcome.verdict)
+      if choice is some(verdict) { "{wording.verdict_name(verdict)} " } else { "All runs " }
+      <span class="badge">"{count}"</span>
     }
   </tabs.Tabs>
 }

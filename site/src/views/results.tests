@@ -46,7 +46,8 @@ test "the quickest match is beside a run that slipped in the same way and drove 
   expect tab.attribute(css("{row(1395)} .lane"), "aria-label")
     == "Tight turn at 0:12.5. Wheel slip at 0:13.5. No stop within 5 s of the wheel slip."
   expect tab.texts(css(".alike")) == ["the closest 53 of 420"]
-  expect tab.texts(css("[role=tab]")) == ["Matched 53", "Too soon to tell 30", "Ruled out 517"]
+  expect tab.texts(css("[role=tab]"))
+    == ["Matched 53", "Too soon to tell 30", "Ruled out 517", "All runs 600"]
 }
 
 test "the facets narrow the matches and their twins" {

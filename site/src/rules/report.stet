@@ -1,0 +1,54 @@
+// A line for each run, for the table of all runs and the file that it saves.
+import csv
+import fields
+import ./narrowing { Outcome }
+import ./steps { Step }
+import ./wording
+
+pub data Line {
+  id: Int,
+  run: Text,
+  robot: Text,
+  floor: Text,
+  load: Text,
+  ending: Text,
+  verdict: Text,
+  steps: Int,
+  why: Text,
+}
+
+pub Line is fields.Fields
+
+pub fn line_for(outcome: Outcome, steps: [Step]) -> Line {
+  run = outcome.run
+  Line {
+    id: run.id,
+    run: "#{run.id}",
+    robot: run.robot,
+    floor: run.floor.label,
+    load: run.load.label,
+    ending: run.ending.label,
+    verdict: wording.verdict_name(outcome.verdict),
+    steps: outcome.depth,
+    why: wording.reason(run.log, steps, outcome.attempt),
+  }
+}
+
+pub fn to_csv(lines: [Line]) -> Text {
+  var writer = csv.Writer.for_people(',')
+  writer.write_row(["Run", "Robot", "Floor", "Load", "Ending", "Verdict", "Steps passed", "Why"])
+  for it in lines {
+    writer.write_row([
+      "{it.id}",
+      it.robot,
+      it.floor,
+      it.load,
+      it.ending,
+      it.verdict,
+      "{it.steps}",
+      it.why,
+    ])
+  }
+
+  writer.take_text()
+}

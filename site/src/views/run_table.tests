@@ -1,0 +1,34 @@
+import test_tabs { css, open_tab }
+
+with test_tabs
+
+test "a run can be looked up by its number, and opened" {
+  tab = open_tab("/")
+  tab.click("All runs 600")
+  tab.type(css(".all-runs input[type=search]"), "#1395")
+  expect tab.texts(css("tbody td")) == [
+    "#1395",
+    "Ada",
+    "Epoxy",
+    "Empty",
+    "Delivered",
+    "Ruled out",
+    "2",
+    "No stop within 5 s of the wheel slip",
+  ]
+  tab.click("#1395")
+  expect tab.texts(css("dialog h3")) == ["#1395 Ruled out"]
+}
+
+test "the saved file has every row that the table's search lets through, from all its pages" {
+  tab = open_tab("/")
+  tab.click("All runs 600")
+  tab.type(css(".all-runs input[type=search]"), "matched")
+  tab.click("Save as CSV")
+  lines = tab.downloads()[0].text().lines()
+  expect lines.size == 1 + 53
+  expect lines[..2] == [
+    "Run,Robot,Floor,Load,Ending,Verdict,Steps passed,Why",
+    "1035,Gus,Epoxy,Heavy,Rescued,Matched,3,Passed every step",
+  ]
+}

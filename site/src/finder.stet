@@ -5,7 +5,7 @@ import ./rules/examples { Example }
 import ./rules/link
 import ./rules/narrowing { Facets }
 import ./rules/runs { Floor, Kind, Load }
-import ./rules/sequence { Chip, Sequence, toggled }
+import ./rules/sequence { Sequence, toggled }
 import ./rules/steps { Seconds, Step }
 import ./rules/trials
 
@@ -16,10 +16,10 @@ pub var was_link_damaged = router.query("steps") is not none and linked_steps() 
 
 var history = undo.History<Sequence>.new()
 
-// The chip whose slider is being dragged. All of one drag is a single step for Undo.
-var sliding: Int? = none
+// The sequence as it was before the present drag of a slider, which is all one change for Undo.
+var before_slide: Sequence? = none
 
-pub live can_undo = @history.can_undo()
+pub live can_undo = @history.can_undo() or @before_slide is some(before) and before != @sequence
 pub live can_redo = @history.can_redo()
 
 pub live runs = trials.made_up_runs()
@@ -44,17 +44,19 @@ pub fn add(kind: Kind) { change(it => it.add(Step { kind })) }
 
 pub fn remove(id: Int) { change(it => it.remove(id)) }
 
-pub fn set(id: Int, step: Step) { change(it => it.set(id, step)) }
+pub fn alter(id: Int, make_change: fn(edit Step)) { change(it => it.alter(id, make_change)) }
 
 pub fn move(id: Int, to: Size) { change(it => it.move(id, to)) }
 
-pub fn slide(chip: Chip, seconds: Seconds) {
-  if @sliding != chip.id { @history.record(@sequence) }
-  @sliding = chip.id
-  @sequence.set(chip.id, Step { ..chip.step, seconds })
+pub fn slide(id: Int, seconds: Seconds) {
+  if @before_slide is none { @before_slide = @sequence }
+  @sequence.alter(id, step => step.seconds = seconds)
 }
 
-pub fn end_slide() { @sliding = none }
+pub fn end_slide() {
+  before = @before_slide.take() else return
+  if before != @sequence { @history.record(before) }
+}
 
 pub fn undo() {
   end_slide()

@@ -28,9 +28,9 @@ pub fn Sequence.add(edit self, step: Step) {
 
 pub fn Sequence.remove(edit self, id: Int) { @chips.retain(chip => chip.id != id) }
 
-pub fn Sequence.set(edit self, id: Int, step: Step) {
+pub fn Sequence.alter(edit self, id: Int, make_change: fn(edit Step)) {
   index = @chips.find_where(chip => chip.id == id) else return
-  @chips[index].step = step
+  make_change(edit @chips[index].step)
 }
 
 pub fn Sequence.move(edit self, id: Int, to: Size) {

@@ -5,14 +5,14 @@ test "a chip keeps its id when others are moved, removed and added" {
   sequence.move(2, 0)
   sequence.remove(0)
   sequence.add(event(:help))
-  sequence.set(1, event(:ramp))
+  sequence.alter(1, step => step.kind = :ramp)
   expect sequence.chips.map(chip => (chip.id, chip.step.kind))
     == [(2, :stop), (1, :ramp), (3, :help)]
 }
 
 test "a change to a chip that has gone does nothing" {
   var sequence = Sequence.of(stall())
-  sequence.set(9, event(:ramp))
+  sequence.alter(9, step => step.kind = :ramp)
   sequence.move(9, 0)
   expect sequence.steps() == stall()
 }

@@ -1,5 +1,5 @@
 // The counts in these tests come from a separate brute-force search of the same 600 runs.
-import test_tabs { css, open_tab, role }
+import test_tabs { css, open_tab, role, wait }
 import ../page_helpers { counts, pick_example, sentence }
 
 with test_tabs
@@ -83,4 +83,37 @@ test "a whole drag of a slider is one change" {
   expect tab.value("Step 2 seconds") != "3"
   tab.click("Undo")
   expect tab.value("Step 2 seconds") == "3" and tab.is_disabled("Undo")
+}
+
+test "a slider that's dragged away and back leaves nothing to undo" {
+  tab = open_tab("/?steps=turn-5_slip-1")
+  slider = "Step 2 time limit"
+  tab.point_at(slider, 4.0, 10.0)
+  tab.pointer_down()
+  tab.point_at(slider, 90.0, 10.0)
+  expect not tab.is_disabled("Undo")
+  tab.point_at(slider, 4.0, 10.0)
+  tab.pointer_up()
+  expect tab.value("Step 2 seconds") == "1" and tab.is_disabled("Undo")
+}
+
+test "a limit that's typed and left is kept along with the next change" {
+  tab = open_tab("/?steps=stop-5_restart-5")
+  tab.type("Step 2 seconds", "12")
+  tab.click("Step 2 doesn't happen")
+  expect sentence(tab) == "Stop, then no restart for 12 s."
+}
+
+test "a drag reorders the steps, unless Escape cancels it" {
+  tab = open_tab("/?steps=stop-5_slip-3")
+  for is_canceled in [true, false] {
+    tab.point_at("Move Wheel slip", 10.0, 10.0)
+    tab.pointer_down()
+    for x in [200.0, 20.0] { tab.point_at(css(".track"), 130.0 + x, 20.0) }
+    wait(500ms)
+    if is_canceled { tab.press("escape") }
+    tab.pointer_up()
+    wait(500ms)
+    expect sentence(tab).starts_with("Stop,") == is_canceled
+  }
 }

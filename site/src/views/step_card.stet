@@ -4,7 +4,7 @@ import widgets/menus
 import ../finder
 import ../rules/runs { Kind }
 import ../rules/sequence { Chip, toggled }
-import ../rules/steps { Step, max_seconds }
+import ../rules/steps { max_seconds }
 import ../rules/wording
 import ./chips { Badge }
 
@@ -32,7 +32,7 @@ pub view StepCard(chip: Chip, index: Size) {
         <button
           aria-label="{name} {words}"
           aria-pressed={step.is_absent == is_absent}
-          on.click={finder.set(chip.id, Step { ..step, is_absent })}
+          on.click={finder.alter(chip.id, it => it.is_absent = is_absent)}
         >
           {words}
         </button>
@@ -58,7 +58,7 @@ view KindPicker(chip: Chip, name: Str) {
     for kind in Kind.all {
       <menus.Option
         selected={kind == step.kind}
-        on.click={finder.set(chip.id, Step { ..step, kind })}
+        on.click={finder.alter(chip.id, it => it.kind = kind)}
       >
         <Badge kind={kind}/>
         {kind.label}
@@ -76,7 +76,7 @@ view Limit(chip: Chip, name: Str, origin: Str) {
       inputmode="numeric"
       aria-label="{name} seconds"
       value={step.seconds}
-      on.change={finder.set(chip.id, Step { ..step, seconds: value })}
+      on.change={finder.alter(chip.id, it => it.seconds = value)}
     />
     if step.is_absent { " s after {origin}" } else { " s of {origin}" }
   </p>
@@ -86,7 +86,7 @@ view Limit(chip: Chip, name: Str, origin: Str) {
     min="1"
     max={max_seconds}
     value={step.seconds}
-    on.input={finder.slide(chip, value)}
+    on.input={finder.slide(chip.id, value)}
     on.change={finder.end_slide()}
   />
 }
@@ -107,10 +107,7 @@ view Between(chip: Chip, name: Str) {
     for kind in Kind.all {
       <menus.CheckboxItem
         checked={step.without.has(kind)}
-        on.click={finder.set(chip.id, Step {
-          ..step,
-          without: toggled(step.without, kind, Kind.all),
-        })}
+        on.click={finder.alter(chip.id, it => it.without = toggled(it.without, kind, Kind.all))}
       >
         <Badge kind={kind} is_absent={true}/>
         "No {wording.noun(kind)}"

@@ -1,5 +1,6 @@
 // The counts in these tests come from a separate brute-force search of the same 600 runs.
-import test_tabs { css, open_tab }
+import test_tabs { css, open_tab, wait }
+import ./page_helpers { counts, pick_example }
 
 with test_tabs
 
@@ -13,4 +14,30 @@ test "the page opens on the brief's question, with the count that survives each 
     "216 ruled out",
     "27 too soon to tell",
   ]
+}
+
+test "every example finds runs" {
+  tab = open_tab("/")
+  found = Example.all.map(example => {
+    pick_example(tab, example.question)
+    counts(tab).last() else ""
+  })
+
+  expect found == ["53", "27", "114", "29", "20"]
+}
+
+test "on a phone the page fits, and a step's losses are brought into view" {
+  tab = open_tab("/")
+  tab.resize(390, 800)
+  expect not tab.overflows_horizontally(css("html"))
+  tab.click("28 ruled out at step 1")
+  wait(1s)
+  expect 0.0 < tab.bounding_box(css("[role=tablist]")).y < 700.0
+}
+
+test "no random session makes the page panic" {
+  set_time_limit(120s)
+  tab = open_tab("/")
+  tab.set_frame_rate(4)
+  tab.run_random_steps(60)
 }

@@ -34,23 +34,24 @@ pub view Builder() {
 }
 
 view Palette() {
-  <div class="tray">
-    <h2>
-      if finder.sequence.is_full() { "{max_steps} steps is the most" } else { "Add" }
-    </h2>
-    <div class="chips">
-      for kind in Kind.all {
-        <button
-          class="chip kind-{kind.name}"
-          aria-label="Add {kind.label}"
-          disabled={finder.sequence.is_full()}
-          on.click={finder.add(kind)}
-        >
-          <Badge kind={kind}/>
-          {kind.label}
-        </button>
-      }
-    </div>
+  <div class="tray" tabindex="-1">
+    <h2>"Add"</h2>
+    if finder.sequence.is_full() {
+      <p>"A sequence has at most {max_steps} steps. Remove one to add another."</p>
+    } else {
+      <div class="chips">
+        for kind in Kind.all {
+          <button
+            class="chip kind-{kind.name}"
+            aria-label="Add {kind.label}"
+            on.click={finder.add(kind)}
+          >
+            <Badge kind={kind}/>
+            {kind.label}
+          </button>
+        }
+      </div>
+    }
   </div>
 }
 

@@ -55,9 +55,10 @@ test "a limit that isn't from 1 to 30 seconds changes nothing" {
 test "a seventh step can't be added" {
   tab = open_tab("/")
   for _ in 0..3 { tab.click("Add Restart") }
-  expect tab.is_disabled("Add Ramp") and tab.is_visible("6 steps is the most")
+  expect not tab.is_visible("Add Ramp")
+  expect tab.is_visible("A sequence has at most 6 steps. Remove one to add another.")
   tab.click("Remove step 6")
-  expect not tab.is_disabled("Add Ramp")
+  expect tab.is_visible("Add Ramp")
 }
 
 test "Undo takes back one change at a time, and Redo makes it again" {

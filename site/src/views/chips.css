@@ -24,3 +24,5 @@
   background: var(--kind);
   rotate: -45deg;
 }
+
+.question { border: 1.5px dashed var(--muted-foreground); background: var(--card); color: var(--foreground); font-size: 0.78rem; font-weight: 700; line-height: 1; }

@@ -25,3 +25,6 @@ pub view Badge(kind: Kind, is_absent: Bool = false, is_faint: Bool = false) {
     <Icon name={icon_for(kind)}/>
   </span>
 }
+
+// Stands in for an event that the log ended too soon to show or to rule out.
+pub view Unknown() { <span class="event question">"?"</span> }

@@ -14,7 +14,7 @@ legend small { color: var(--muted-foreground); font-weight: 400; }
 .bar span { display: block; height: 100%; background: var(--ribbon); transition: width 0.25s; }
 
 @media (max-width: 1000px) {
-  .facets { grid-template-columns: repeat(auto-fit, minmax(160px, 1fr)); gap: 12px; }
+  .facets { grid-template-columns: repeat(auto-fit, minmax(155px, 1fr)); gap: 12px 20px; }
   .facets > button { grid-column: 1 / -1; }
   .facets > button:disabled { display: none; }
 }

@@ -36,7 +36,10 @@ view Loss(verdict: Verdict, count: Size, index: Size) {
   <button
     class="link"
     aria-label="{words} at step {index + 1}"
-    on.click={browsing.show(verdict, step: index)}
+    on.click={
+      browsing.show(verdict, step: index)
+      Window.scroll_into_view("verdicts")
+    }
   >
     {words}
   </button>

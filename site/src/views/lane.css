@@ -27,5 +27,3 @@
 .mark.bystander { --event-size: 16px; z-index: 1; }
 .mark.spotlit { --event-size: 20px; z-index: 4; box-shadow: 0 0 0 4px color-mix(in srgb, var(--foreground) 22%, transparent); }
 .mark.deadline { --event-size: 20px; z-index: 1; }
-
-.question { display: grid; place-items: center; width: 20px; height: 20px; border: 1.5px dashed var(--muted-foreground); border-radius: 50%; background: var(--card); font-size: 0.78rem; font-weight: 700; line-height: 1; }

@@ -5,7 +5,7 @@ import ../rules/runs { Run }
 import ../rules/steps { Step }
 import ../rules/timeline { Mark, Span, Window }
 import ../rules/wording
-import ./chips { Badge }
+import ./chips { Badge, Unknown }
 
 pub view Axis(window: Window, most_ticks: Int = 9) {
   <div class="axis" aria-hidden="true">
@@ -69,7 +69,7 @@ view Wait(span: Span, window: Window) {
       if span.finding == :absent {
         <Badge kind={span.kind} is_absent={true}/>
       } else {
-        <span class="question">"?"</span>
+        <Unknown/>
       }
     </span>
   }

@@ -15,7 +15,7 @@ pub view Misses() {
         "These logs end while a step is still waiting. They prove nothing either way, so they're "
         "neither matches nor comparisons."
       } else {
-        "Every attempt in these runs failed. Each lane shows the one that got furthest."
+        "Every attempt that these logs recorded failed. Each lane shows the one that got furthest."
       }
     </p>
     <StepChoice/>

@@ -2,7 +2,7 @@
 
 .sentence { margin: 0; padding: 12px 14px 2px; font-weight: 600; }
 
-.results :global([role="tablist"]) { padding-inline: 14px; }
+.results :global([role="tablist"]) { flex-wrap: wrap; row-gap: 0; padding-inline: 14px; scroll-margin-bottom: 220px; }
 .results :global([role="tabpanel"]) { margin: 0; padding: 0; }
 .results :global(.empty) { margin: 14px; }
 

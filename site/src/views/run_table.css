@@ -1,1 +1,1 @@
-.all-runs { padding: 12px 14px 4px; font-size: 0.9rem; }
+.all-runs { --background: var(--card); padding: 12px 14px 4px; font-size: 0.9rem; }

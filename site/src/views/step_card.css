@@ -1,4 +1,4 @@
-.step { display: flex; flex-wrap: wrap; align-items: center; gap: 6px 10px; padding: 6px 14px 0; }
+.step { display: flex; flex-wrap: wrap; align-items: center; gap: 6px 10px; padding: 6px 12px 0; }
 
 header { display: flex; flex-basis: 100%; align-items: center; justify-content: space-between; margin-inline: 20px -8px; }
 .order { color: var(--muted-foreground); font-size: 0.72rem; font-weight: 600; letter-spacing: 0.06em; text-transform: uppercase; }
@@ -19,18 +19,21 @@ header { display: flex; flex-basis: 100%; align-items: center; justify-content: 
 
 .name { flex: 1; overflow: hidden; text-align: start; text-overflow: ellipsis; white-space: nowrap; }
 
-.segmented button { min-height: 26px; height: 26px; padding-inline: 7px; font-size: 0.78rem; }
+.segmented button { min-height: 26px; height: 26px; padding-inline: 6px; font-size: 0.78rem; }
 
 .clause { flex: 1 1 190px; margin: 0; color: var(--muted-foreground); font-size: 0.85rem; }
 .clause input { display: inline-block; width: 2.4em; height: 26px; min-height: 0; padding: 0; color: var(--foreground); font-weight: 600; text-align: center; }
 
-input[type="range"] { flex: 1 1 130px; width: 0; height: 20px; min-height: 0; accent-color: var(--kind); }
+.forbidden { flex: 1 1 110px; }
+
+input[type="range"] { flex: 1 1 130px; width: 0; height: 20px; min-height: 0; }
 
 .step :global(.between) {
   --event-size: 18px;
   flex-basis: 100%;
+  flex-wrap: wrap;
   justify-content: start;
-  gap: 4px;
+  gap: 2px 5px;
   height: auto;
   min-height: 28px;
   padding: 3px 8px;

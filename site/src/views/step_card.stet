@@ -53,7 +53,9 @@ view KindPicker(chip: Chip, name: Str) {
   <menus.Select class="kind" aria-label="{name} event">
     view label() {
       <Badge kind={step.kind} is_absent={step.is_absent}/>
-      <span class="name">{step.kind.label}</span>
+      <span class="name">
+        if step.is_absent { "No {wording.noun(step.kind)}" } else { {step.kind.label} }
+      </span>
     }
     for kind in Kind.all {
       <menus.Option
@@ -98,10 +100,10 @@ view Between(chip: Chip, name: Str) {
     view label() {
       if step.without.is_empty() {
         <Icon name={icons.circle_slash}/>
-        <span>"Forbid something in between"</span>
+        <span class="forbidden">"Forbid something in between"</span>
       } else {
         for kind in step.without { <Badge kind={kind} is_absent={true}/> }
-        <span>"no {wording.either(step.without)} in between"</span>
+        <span class="forbidden">"no {wording.either(step.without)} in between"</span>
       }
     }
     for kind in Kind.all {

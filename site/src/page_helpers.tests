@@ -13,3 +13,8 @@ pub fn pick_example(tab: BrowserTab, question: Str) {
 
 // The selector of one run's row in a list.
 pub fn row(id: Int) -> Text { ".run[data-id='{id}']" }
+
+// How much of a bar is filled, to the nearest percent.
+pub fn filled(tab: BrowserTab, bar: Str) -> F64 {
+  (100.0 * tab.bounding_box(css("{bar} > span")).width / tab.bounding_box(css(bar)).width).round()
+}

@@ -118,3 +118,12 @@ test "a drag reorders the steps, unless Escape cancels it" {
     expect sentence(tab).starts_with("Stop,") == is_canceled
   }
 }
+
+test "the ribbon narrows from the runs that reach a step to those that survive it" {
+  tab = open_tab("/")
+  outline = tab.attribute(css(".steps > :nth-child(3) .ribbon .left"), "d") else ""
+  words = outline.words().list()
+
+  // 296 and 53 of 600 runs are 49 and 9 of the ribbon's 100 units, which count from the top.
+  expect [words[1], words[7]].map(y => (y.to_float() else 0.0).round()) == [51.0, 91.0]
+}

@@ -1,6 +1,6 @@
 // The counts in these tests come from a separate count over the same pairs of runs.
 import test_tabs { css, open_tab }
-import ../page_helpers { pick_example, row }
+import ../page_helpers { filled, pick_example, row }
 
 with test_tabs
 
@@ -20,4 +20,10 @@ test "a clue is picked out in the lanes until it's pressed again, or goes away" 
 
   pick_example(tab, "Slips with no traction control")
   expect tab.count(css(".spotlit")) == 0
+}
+
+test "a clue's bars are its two shares" {
+  tab = open_tab("/")
+  expect filled(tab, ".clue.kind-shift .side:nth-last-child(2) .bar") == 71.0
+  expect filled(tab, ".clue.kind-shift .side:last-child .bar") == 32.0
 }

@@ -1,6 +1,6 @@
 // The counts in these tests come from a separate brute-force search of the same 600 runs.
 import test_tabs { css, open_tab }
-import ../page_helpers { counts }
+import ../page_helpers { counts, filled }
 
 with test_tabs
 
@@ -20,4 +20,10 @@ test "ticking narrows the funnel and the other facet, until it's cleared" {
   expect counts(tab) == ["49", "47", "39", "10"]
   tab.click("Any floor or load")
   expect counts(tab) == ["600", "572", "296", "53"] and not tab.is_checked("Epoxy")
+}
+
+test "a facet's bar is the share of its runs that match" {
+  tab = open_tab("/")
+  expect filled(tab, ".facet:has([aria-label=Epoxy]) .bar") == 18.0
+  expect filled(tab, ".facet:has([aria-label=Heavy]) .bar") == 15.0
 }

@@ -9,11 +9,18 @@ fn middle(tab: BrowserTab, target: Str) -> F64 {
   box.x + box.width / 2.0
 }
 
-// Reads an element's time off the first axis, in tenths of a second, as a person would.
-fn time_of(tab: BrowserTab, selector: Str) -> F64 {
+// Reads a time off the first axis, in tenths of a second, as a person would.
+fn time_at(tab: BrowserTab, x: F64) -> F64 {
   zero = middle(tab, css(".heads > :first-child .axis span", text: "0"))
   ten_seconds = middle(tab, css(".heads > :first-child .axis span", text: "+10 s")) - zero
-  (100.0 * (middle(tab, css(selector)) - zero) / ten_seconds).round()
+  (100.0 * (x - zero) / ten_seconds).round()
+}
+
+fn time_of(tab: BrowserTab, selector: Str) -> F64 { time_at(tab, middle(tab, css(selector))) }
+
+fn ends_of(tab: BrowserTab, selector: Str) -> (F64, F64) {
+  box = tab.bounding_box(css(selector))
+  (time_at(tab, box.x), time_at(tab, box.x + box.width))
 }
 
 test "a match's lane has its events where the axis says" {
@@ -34,9 +41,14 @@ test "a lane shows where a log ends, and how long the step would have waited" {
   tab.click("27 too soon to tell at step 3")
   lane = "{row(1002)} .lane"
   expect time_of(tab, "{lane} .deadline .question") == 66.0
+  expect ends_of(tab, "{lane} .wait.unknown") == (16.0, 66.0)
+  expect ends_of(tab, "{lane} .unlogged") == (33.0, 130.0)
+}
 
-  // The hatching runs from the end of the log at 3.3 s to the end of the window at 13 s.
-  expect (time_of(tab, "{lane} .unlogged") - 81.5).abs() <= 0.5
+test "a lane shows each wait, and how long the robot stood still" {
+  tab = open_tab("/")
+  expect ends_of(tab, "{row(1470)} .wait.kind-stop") == (10.0, 24.0)
+  expect ends_of(tab, "{row(1470)} .standing") == (24.0, 82.0)
 }
 
 test "the quickest match is beside a run that slipped in the same way and drove on" {

@@ -18,3 +18,9 @@ pub fn row(id: Int) -> Text { ".run[data-id='{id}']" }
 pub fn filled(tab: BrowserTab, bar: Str) -> F64 {
   (100.0 * tab.bounding_box(css("{bar} > span")).width / tab.bounding_box(css(bar)).width).round()
 }
+
+// How far across the window the middle of an element is.
+pub fn middle(tab: BrowserTab, target: Str) -> F64 {
+  box = tab.bounding_box(target)
+  box.x + box.width / 2.0
+}

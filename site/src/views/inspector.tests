@@ -1,6 +1,6 @@
 // What these tests expect was read by hand from each run's log.
 import test_tabs { BrowserTab, css, open_tab, wait }
-import ../page_helpers { row }
+import ../page_helpers { middle, row }
 
 with test_tabs
 
@@ -57,6 +57,22 @@ test "the replay shows what each robot was doing at the chosen time" {
   scrub_to(tab, 90)
   expect tab.attribute(stalled, "transform") != where_it_stopped
   expect tab.texts(css(".replayed .when")) == ["0:10.7", "0:12.5"]
+}
+
+test "the stop's pin, the robot and the lane's line all agree, and the twin drives on" {
+  tab = open_tab("/")
+  tab.click(css(row(1470)))
+  scrub_to(tab, 24)
+  run = "article[data-id='1470']"
+  robot = middle(tab, css("{run} .robot .body"))
+  expect (middle(tab, css("{run} .pin .kind-stop")) - robot).abs() < 2.0
+  stop = middle(tab, css("{run} .used .kind-stop"))
+  expect (middle(tab, css("{run} .playhead")) - stop).abs() < 2.0
+
+  twin = css("article[data-id='1395'] .robot .body")
+  before = middle(tab, twin)
+  scrub_to(tab, 60)
+  expect middle(tab, twin) > before + 50.0
 }
 
 test "a replay doesn't guess at what came after the log" {

@@ -1,13 +1,8 @@
 // The runs in these tests were found by a separate brute-force search, and read by hand.
 import test_tabs { BrowserTab, css, open_tab, role }
-import ../page_helpers { row }
+import ../page_helpers { middle, row }
 
 with test_tabs
-
-fn middle(tab: BrowserTab, target: Str) -> F64 {
-  box = tab.bounding_box(target)
-  box.x + box.width / 2.0
-}
 
 // Reads a time off the first axis, in tenths of a second, as a person would.
 fn time_at(tab: BrowserTab, x: F64) -> F64 {
@@ -72,6 +67,8 @@ test "the facets narrow the matches and their twins" {
   twins = tab.texts(css(".matches .run:last-child .id"))
   expect twins[..7].sorted() == ["#1011", "#1017", "#1059", "#1111", "#1360", "#1425", "#1534"]
   expect twins.size == 8 and not twins.has("#1536")
+  expect tab.texts(css(".alike")) == ["the closest 8 of 29"]
+  expect tab.texts(css("[role=tab] .badge")) == ["8", "1", "40", "49"]
 }
 
 test "a step's losses can be listed, each with its reason" {
@@ -84,6 +81,13 @@ test "a step's losses can be listed, each with its reason" {
   expect tab.is_visible("There are no such runs.")
   tab.click("28 ruled out at step 1")
   expect tab.texts(css(".reason"))[0] == "No tight turn in the log"
+}
+
+test "of the runs that were ruled out, those that got furthest come first" {
+  tab = open_tab("/")
+  tab.click("Ruled out 517")
+  expect tab.texts(css(".misses .id"))[..2] == ["#1001", "#1004"]
+  expect tab.texts(css(".reason"))[0] == "Obstacle seen 1.7 s after the wheel slip"
 }
 
 test "removing the step whose losses are listed goes back to those of any step" {

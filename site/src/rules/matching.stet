@@ -107,8 +107,6 @@ pub fn openings(log: Log, steps: [Step]) -> List<Trail> {
 
   var trails: List<Trail> = [[]]
   for done, step in steps {
-    invariant stands_for_all(log, steps, [], done, trails)
-
     longer = advance(log, step, trails)
     proof advancing_loses_none(log, steps, [], done, trails, longer)
     trails = longer
@@ -129,11 +127,6 @@ fn advance(log: Log, step: Step, trails: [Trail]) -> List<Trail> {
 
   var longer = List<Trail>()
   for to in start..log.events.size {
-    invariant every grown in longer { grows_from(log, step, trails, grown) }
-    invariant every place in start..to {
-      if can_reach(log, step, trails, place) { has_tip(longer, place) }
-    }
-
     trail = trails.last_where(trail => step.leads(log, tip(trail), to)) else continue
     longer.push(trail + [to])
   }

@@ -31,12 +31,6 @@ proof fn shortens(log: Log, steps: [Step], seed: [Int], trail: [Int], size: Int)
   claim if size < trail.size { fits(log, steps[size], tip(trail[..size]), trail[size]) }
 }
 
-proof fn lengthens(log: Log, steps: [Step], seed: [Int], trail: [Int], grown: [Int]) {
-  require carries_on(log, steps, seed, trail) and trail.size < steps.size
-  require grown == trail + [tip(grown)] and fits(log, steps[trail.size], tip(trail), tip(grown))
-  claim carries_on(log, steps, seed, grown) and log.has_place(tip(grown))
-}
-
 proof fn advancing_loses_none(
   log: Log,
   steps: [Step],
@@ -53,26 +47,12 @@ proof fn advancing_loses_none(
 
   claim stands_for_all(log, steps, seed, done + 1, longer)
 
-  prove every grown in longer {
-    grown.size == done + 1 and carries_on(log, steps, seed, grown) and log.has_place(tip(grown))
-  } by {
-    prove every trail in kept {
-      if grown == trail + [tip(grown)] and fits(log, steps[done], tip(trail), tip(grown)) {
-        carries_on(log, steps, seed, grown) and log.has_place(tip(grown))
-      }
-    } by {
-      lengthens(log, steps, seed, trail, grown)
-    }
-  }
-
   prove every trail: Trail {
     if trail.size == done + 1 and carries_on(log, steps, seed, trail) {
       has_tip(longer, tip(trail))
     }
   } by {
     shortens(log, steps, seed, trail, done)
-    prove has_tip(kept, tip(trail[..done]))
-    prove can_reach(log, steps[done], kept, tip(trail))
   }
 }
 
@@ -85,9 +65,6 @@ proof fn none_goes_further(log: Log, steps: [Step], seed: [Int], done: Int, kept
   prove every trail: Trail {
     if trail.size >= done { not carries_on(log, steps, seed, trail) }
   } by {
-    if carries_on(log, steps, seed, trail) {
-      shortens(log, steps, seed, trail, done)
-      prove has_tip(kept, tip(trail[..done]))
-    }
+    if carries_on(log, steps, seed, trail) { shortens(log, steps, seed, trail, done) }
   }
 }

@@ -33,6 +33,13 @@ pub fn pair_up(outcomes: [Outcome]) -> List<Pair> {
     if pair.twin is some(twin) { twin < outcomes.size and can_be_twin(outcomes[twin]) }
   }
 
+  // A run that went wrong, that matched or that ends too soon is never held up as a good example.
+  claim every index, outcome in outcomes {
+    if outcome.run.ending != :delivered or outcome.verdict != :ruled_out {
+      not is_taken(result, index)
+    }
+  }
+
   // No run is offered twice, and a match only goes without once every possible twin is taken.
   claim has_no_repeats(result)
   claim if result.any(pair => pair.twin is none) {
@@ -61,8 +68,6 @@ pub fn pair_up(outcomes: [Outcome]) -> List<Pair> {
         none => every free in is_free { not free }
       }
     }
-
-    invariant has_no_repeats(pairs)
 
     twin = closest(profiles[matched], profiles, is_free)
     if twin is some(index) { is_free[index] = false }

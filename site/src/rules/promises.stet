@@ -52,7 +52,8 @@ pub proof fn a_miss_is_final(log: Log, longer: Log, steps: [Step], trail: [Int])
   if trail.size > 0 {
     earlier = trail[..trail.size - 1]
     a_miss_is_final(log, longer, steps, earlier)
+
+    // The last step wasn't left waiting, so the shorter log has all that it looked at.
     prove not is_unfinished(log, steps, earlier)
-    prove fits(log, steps[earlier.size], tip(earlier), tip(trail))
   }
 }

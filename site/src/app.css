@@ -9,7 +9,17 @@
   color: var(--foreground);
 }
 
-.logo { display: grid; flex: none; place-items: center; width: 38px; height: 38px; border-radius: 10px; background: #f5a524; color: #171b22; }
+.logo {
+  display: grid;
+  flex: none;
+  place-items: center;
+  width: 38px;
+  height: 38px;
+  border-radius: 10px;
+  background: #f5a524;
+  color: #171b22;
+}
+
 .logo :global(svg) { width: 24px; height: 24px; }
 
 h1 { margin: 0; font-size: 1.15rem; line-height: 1.25; }
@@ -17,7 +27,13 @@ hgroup p { margin: 0; color: var(--muted-foreground); font-size: 0.85rem; }
 
 .tools { display: flex; gap: 4px; margin-inline-start: auto; }
 
-main { display: grid; grid-template-columns: 210px minmax(0, 1fr); align-items: start; gap: 14px; padding: 14px var(--gutter) 40px; }
+main {
+  display: grid;
+  grid-template-columns: 210px minmax(0, 1fr);
+  align-items: start;
+  gap: 14px;
+  padding: 14px var(--gutter) 40px;
+}
 
 .sidebar { position: sticky; top: 14px; display: grid; gap: 14px; }
 

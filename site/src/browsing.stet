@@ -18,7 +18,7 @@ pub live pairs = pairing.pair_up(finder.outcomes)
 
 pub live found_clues = clues.clues(finder.outcomes, @pairs, finder.steps)
 
-// The kind of event to pick out in the lanes. That lasts only while its clue is there to undo it.
+// The kind of event to pick out in the lanes. It shows only while its clue is there to turn it off.
 var chosen_clue: Kind? = none
 
 pub live spotlight = if @verdict == :matched {

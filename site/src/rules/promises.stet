@@ -1,8 +1,8 @@
 // What an engineer relies on, said without the definition of a step. If that definition had a
 // mistake, the search would share it, but these would fail.
-import ./matching { follows, is_match, is_unfinished, tip }
+import ./matching { follows, is_match, is_unfinished }
 import ./runs { Log, start }
-import ./steps { Step, fits }
+import ./steps { Step }
 
 // Whether `longer` is a log that this run might have had, if the recording had gone on.
 spec fn continues(longer: Log, log: Log) -> Bool {

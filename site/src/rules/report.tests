@@ -42,7 +42,7 @@ test "whatever the sequence, all that's shown of a run agrees with its verdict" 
     // No lane draws an absence beyond the end of its log.
     end = log.length - outcome.attempt.zero(log)
     for span in timeline.spans(log, steps, outcome.attempt) {
-      expect (span.to > end) == (span.finding == :unknown)
+      expect (span.to > end) == (span.observed == :unknown)
     }
   }
 

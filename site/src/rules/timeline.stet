@@ -69,9 +69,9 @@ fn role_of(place: Int, attempt: Attempt) -> Role {
 }
 
 // What a step found in the time that it looked at.
-pub type Finding = arrived | absent | spoiled | unknown
+pub type Observation = arrived | absent | spoiled | unknown
 
-pub data Span { kind: Kind, from: Int, to: Int, finding: Finding }
+pub data Span { kind: Kind, from: Int, to: Int, observed: Observation }
 
 // Returns a span for each step that the attempt waited on, including the one that it failed at.
 pub fn spans(log: Log, steps: [Step], attempt: Attempt) -> List<Span> {
@@ -81,14 +81,14 @@ pub fn spans(log: Log, steps: [Step], attempt: Attempt) -> List<Span> {
     from = tip(attempt.trail[..index])
     if from == start and not step.is_absent { continue }
     deadline = step.deadline(log, from)
-    (end, finding) = match (attempt.trail.get(index), attempt.fate) {
-      (some(to), _) if not step.is_absent => (Int(log.time_at(to)), Finding.arrived)
-      (none, :spoiled(place)) => (Int(log.time_at(place)), Finding.spoiled)
-      (none, :cut_short) => (deadline, Finding.unknown)
-      else => (deadline, Finding.absent)
+    (end, observed) = match (attempt.trail.get(index), attempt.fate) {
+      (some(to), _) if not step.is_absent => (Int(log.time_at(to)), Observation.arrived)
+      (none, :spoiled(place)) => (Int(log.time_at(place)), Observation.spoiled)
+      (none, :cut_short) => (deadline, Observation.unknown)
+      else => (deadline, Observation.absent)
     }
 
-    found.push(Span { kind: step.kind, from: log.time_at(from) - zero, to: end - zero, finding })
+    found.push(Span { kind: step.kind, from: log.time_at(from) - zero, to: end - zero, observed })
   }
 
   found

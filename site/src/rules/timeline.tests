@@ -1,9 +1,9 @@
 import ./narrowing { judge }
 import ./samples { event, log_of, no, run_of, stall }
 
-fn spans_in(log: Str, steps: [Step]) -> List<(Int, Int, Finding)> {
+fn spans_in(log: Str, steps: [Step]) -> List<(Int, Int, Observation)> {
   outcome = judge(run_of(1, log), steps)
-  spans(outcome.run.log, steps, outcome.attempt).map(span => (span.from, span.to, span.finding))
+  spans(outcome.run.log, steps, outcome.attempt).map(span => (span.from, span.to, span.observed))
 }
 
 test "marks are timed from the attempt's first event, and show which were used" {

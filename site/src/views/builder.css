@@ -1,6 +1,15 @@
 .builder { grid-column: 1 / -1; overflow: hidden; }
 
-.tray { display: flex; align-items: center; gap: 12px; min-height: 49px; outline: none; padding: 10px 14px; border-bottom: 1px solid var(--border); }
+.tray {
+  display: flex;
+  align-items: center;
+  gap: 12px;
+  min-height: 49px;
+  outline: none;
+  padding: 10px 14px;
+  border-bottom: 1px solid var(--border);
+}
+
 .tray h2 { flex: none; margin: 0; font-size: 0.85rem; }
 .tray p { margin: 0; color: var(--muted-foreground); font-size: 0.85rem; }
 .chips { display: flex; flex-wrap: wrap; gap: 4px; }
@@ -22,13 +31,45 @@
 
 .track { display: flex; overflow-x: auto; outline: none; }
 
-.source { display: flex; flex: 0 0 112px; flex-direction: column; justify-content: space-between; gap: 10px; padding-bottom: 8px; }
-.source > p { display: grid; gap: 6px; margin: 0; padding: 14px; color: var(--muted-foreground); font-size: 0.85rem; }
+.source {
+  display: flex;
+  flex: 0 0 112px;
+  flex-direction: column;
+  justify-content: space-between;
+  gap: 10px;
+  padding-bottom: 8px;
+}
+
+.source > p {
+  display: grid;
+  gap: 6px;
+  margin: 0;
+  padding: 14px;
+  color: var(--muted-foreground);
+  font-size: 0.85rem;
+}
+
 .source > p :global(svg) { width: 30px; height: 30px; stroke-width: 1.5; }
 
-.invitation { display: grid; flex: 1; place-items: center; margin: 14px; border: 1.5px dashed var(--border); border-radius: var(--radius); color: var(--muted-foreground); }
+.invitation {
+  display: grid;
+  flex: 1;
+  place-items: center;
+  margin: 14px;
+  border: 1.5px dashed var(--border);
+  border-radius: var(--radius);
+  color: var(--muted-foreground);
+}
 
-.track :global(.steps) { display: flex; flex: 1; flex-wrap: nowrap; gap: 0; min-width: 0; margin: 0; padding: 0; }
+.track :global(.steps) {
+  display: flex;
+  flex: 1;
+  flex-wrap: nowrap;
+  gap: 0;
+  min-width: 0;
+  margin: 0;
+  padding: 0;
+}
 
 .track :global(.sortable-row) {
   position: relative;
@@ -62,5 +103,10 @@
   .source > p { display: none; }
   .invitation { padding: 20px; }
   .track :global(.steps) { flex-wrap: wrap; }
-  .track :global(.sortable-row) { flex-basis: 100%; border-inline-start: 0; border-top: 1px solid var(--border); }
+
+  .track :global(.sortable-row) {
+    flex-basis: 100%;
+    border-inline-start: 0;
+    border-top: 1px solid var(--border);
+  }
 }

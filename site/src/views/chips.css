@@ -25,4 +25,11 @@
   rotate: -45deg;
 }
 
-.question { border: 1.5px dashed var(--muted-foreground); background: var(--card); color: var(--foreground); font-size: 0.78rem; font-weight: 700; line-height: 1; }
+.question {
+  border: 1.5px dashed var(--muted-foreground);
+  background: var(--card);
+  color: var(--foreground);
+  font-size: 0.78rem;
+  font-weight: 700;
+  line-height: 1;
+}

@@ -1,10 +1,33 @@
-.plan { position: relative; margin: 0 0 10px; overflow: hidden; border: 1px solid var(--border); border-radius: 10px; background: var(--texture, none), var(--floor); }
+.plan {
+  position: relative;
+  margin: 0 0 10px;
+  overflow: hidden;
+  border: 1px solid var(--border);
+  border-radius: 10px;
+  background: var(--texture, none), var(--floor);
+}
+
 .plan > svg { display: block; width: 100%; }
 
-.floor-concrete { --floor: light-dark(#e6e4df, #2a2a28); --texture: radial-gradient(#8883 0.7px, transparent 1px) 0 0 / 11px 9px; }
-.floor-epoxy { --floor: light-dark(#dbe8ee, #1c2a33); --texture: linear-gradient(115deg, transparent 35%, light-dark(#fff8, #fff1) 50%, transparent 65%); }
-.floor-steel { --floor: light-dark(#dde0e5, #24282f); --texture: repeating-linear-gradient(45deg, #8882 0 1px, transparent 1px 8px); }
-.floor-rubber { --floor: light-dark(#d5d8d6, #1d201f); --texture: radial-gradient(#8883 2px, transparent 2.5px) 0 0 / 10px 10px; }
+.floor-concrete {
+  --floor: light-dark(#e6e4df, #2a2a28);
+  --texture: radial-gradient(#8883 0.7px, transparent 1px) 0 0 / 11px 9px;
+}
+
+.floor-epoxy {
+  --floor: light-dark(#dbe8ee, #1c2a33);
+  --texture: linear-gradient(115deg, transparent 35%, light-dark(#fff8, #fff1) 50%, transparent 65%);
+}
+
+.floor-steel {
+  --floor: light-dark(#dde0e5, #24282f);
+  --texture: repeating-linear-gradient(45deg, #8882 0 1px, transparent 1px 8px);
+}
+
+.floor-rubber {
+  --floor: light-dark(#d5d8d6, #1d201f);
+  --texture: radial-gradient(#8883 2px, transparent 2.5px) 0 0 / 10px 10px;
+}
 
 .shelf { fill: light-dark(#aab3c0, #3a4350); opacity: 0.6; }
 .carton { fill: light-dark(#dcc39b, #6b5a40); opacity: 0.85; }
@@ -23,9 +46,27 @@ polyline { fill: none; stroke: var(--foreground); stroke-linecap: round; stroke-
 .robot.stopped .glow { opacity: 0.3; }
 .robot.unlogged, .robot.waiting { opacity: 0.3; }
 
-.pin { position: absolute; display: flex; translate: -50% -50%; border-radius: 50%; outline: 1.5px solid var(--card); }
+.pin {
+  position: absolute;
+  display: flex;
+  translate: -50% -50%;
+  border-radius: 50%;
+  outline: 1.5px solid var(--card);
+}
 
-figcaption { position: absolute; right: 8px; bottom: 8px; margin: 0; padding: 2px 9px; border-radius: 99px; background: var(--card); color: var(--foreground); font-size: 0.8rem; font-weight: 600; }
+figcaption {
+  position: absolute;
+  right: 8px;
+  bottom: 8px;
+  margin: 0;
+  padding: 2px 9px;
+  border-radius: 99px;
+  background: var(--card);
+  color: var(--foreground);
+  font-size: 0.8rem;
+  font-weight: 600;
+}
+
 figcaption.stopped { color: var(--bad); }
 figcaption.driving, figcaption.docked { color: var(--good); }
 

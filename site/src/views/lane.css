@@ -1,15 +1,35 @@
 .axis { position: relative; height: 20px; color: var(--muted-foreground); font-size: 0.72rem; }
 .axis span { position: absolute; translate: -50%; white-space: nowrap; }
-.axis span::after { content: ""; position: absolute; top: 16px; left: 50%; height: 4px; border-left: 1px solid var(--input); }
+
+.axis span::after {
+  content: "";
+  position: absolute;
+  top: 16px;
+  left: 50%;
+  height: 4px;
+  border-left: 1px solid var(--input);
+}
+
 .axis .zero { color: var(--foreground); font-weight: 700; }
 
 .lane { position: relative; isolation: isolate; display: block; height: 42px; }
 .lane > :global(*) { position: absolute; top: 50%; translate: 0 -50%; }
 
 .rule { height: 100%; border-left: 1px solid var(--border); }
-.playhead { z-index: 5; height: 32px; border-left: 2px solid var(--primary-text); margin-left: -1px; }
+
+.playhead {
+  z-index: 5;
+  height: 32px;
+  border-left: 2px solid var(--primary-text);
+  margin-left: -1px;
+}
+
 .moving { height: 2px; background: color-mix(in srgb, var(--muted-foreground) 40%, var(--card)); }
-.standing { height: 4px; background: radial-gradient(circle, var(--bad) 1.2px, var(--card) 1.7px) 0 50% / 6px 4px; }
+
+.standing {
+  height: 4px;
+  background: radial-gradient(circle, var(--bad) 1.2px, var(--card) 1.7px) 0 50% / 6px 4px;
+}
 
 .unlogged {
   height: 26px;
@@ -18,12 +38,30 @@
 }
 
 .wait { height: 14px; border: 1px dashed color-mix(in srgb, var(--kind) 65%, var(--card)); }
-.wait.arrived { height: 6px; border: 0; background: color-mix(in srgb, var(--kind) 60%, var(--card)); }
+
+.wait.arrived {
+  height: 6px;
+  border: 0;
+  background: color-mix(in srgb, var(--kind) 60%, var(--card));
+}
+
 .wait.unknown { --kind: var(--muted-foreground); }
 
-.lane > .mark { display: flex; translate: -50% -50%; border-radius: 50%; outline: 1.5px solid var(--card); }
+.lane > .mark {
+  display: flex;
+  translate: -50% -50%;
+  border-radius: 50%;
+  outline: 1.5px solid var(--card);
+}
+
 .mark.used { z-index: 2; }
 .mark.spoiler { z-index: 3; box-shadow: 0 0 0 3.5px var(--foreground); }
 .mark.bystander { --event-size: 16px; z-index: 1; }
-.mark.spotlit { --event-size: 20px; z-index: 4; box-shadow: 0 0 0 4px color-mix(in srgb, var(--foreground) 22%, transparent); }
+
+.mark.spotlit {
+  --event-size: 20px;
+  z-index: 4;
+  box-shadow: 0 0 0 4px color-mix(in srgb, var(--foreground) 22%, transparent);
+}
+
 .mark.deadline { --event-size: 20px; z-index: 1; }

@@ -54,19 +54,19 @@ view Stretch(window: Window, from: Int, to: Int, ...span) {
 // The time that a step waited. If its event didn't come, a hollow badge stands at the deadline.
 view Wait(span: Span, window: Window) {
   <Stretch
-    class="wait {span.finding.name} kind-{span.kind.name}"
+    class="wait {span.observed.name} kind-{span.kind.name}"
     window={window}
     from={span.from}
     to={span.to}
   />
-  if window.has(span.to) and span.finding is :absent | :unknown {
-    name = wording.noun(span.kind)
+  if window.has(span.to) and span.observed is :absent | :unknown {
+    is_absent = span.observed == :absent
     <span
       class="mark deadline"
       style.left="{window.percent(span.to)}%"
-      data-tip={if span.finding == :absent { "No {name} by here" } else { "The log ends too soon" }}
+      data-tip={if is_absent { "No {wording.noun(span.kind)} by here" } else { "Too soon to tell" }}
     >
-      if span.finding == :absent {
+      if is_absent {
         <Badge kind={span.kind} is_absent={true}/>
       } else {
         <Unknown/>

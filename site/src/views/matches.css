@@ -10,11 +10,24 @@
 h2 { margin: 0 0 2px; font-size: 0.92rem; }
 h2 small { color: var(--muted-foreground); font-size: 0.78rem; font-weight: 400; }
 
-.no-twin { display: grid; align-items: center; min-height: 30px; margin: 0; padding-inline: 14px; color: var(--muted-foreground); font-size: 0.8rem; }
+.no-twin {
+  display: grid;
+  align-items: center;
+  min-height: 30px;
+  margin: 0;
+  padding-inline: 14px;
+  color: var(--muted-foreground);
+  font-size: 0.8rem;
+}
 
 /* In a narrow panel each twin goes under its match, and the two share one axis. */
 @container (max-width: 900px) {
   .pair { grid-template-columns: minmax(0, 1fr); }
-  .pair > :global(:last-child) { border-inline-start: 0; background: color-mix(in srgb, var(--good) 8%, transparent); }
+
+  .pair > :global(:last-child) {
+    border-inline-start: 0;
+    background: color-mix(in srgb, var(--good) 8%, transparent);
+  }
+
   .head:first-child :global(.axis) { display: none; }
 }

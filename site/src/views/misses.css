@@ -1,4 +1,11 @@
-.intro { display: flex; flex-wrap: wrap; align-items: center; gap: 8px 16px; padding: 10px 14px 4px; }
+.intro {
+  display: flex;
+  flex-wrap: wrap;
+  align-items: center;
+  gap: 8px 16px;
+  padding: 10px 14px 4px;
+}
+
 .intro p { flex: 1 1 300px; margin: 0; color: var(--muted-foreground); font-size: 0.85rem; }
 
 .miss { display: grid; grid-template-columns: minmax(0, 1fr) 300px; align-items: center; }

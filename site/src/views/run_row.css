@@ -1,5 +1,17 @@
-.run { display: grid; grid-template-columns: var(--name-width) minmax(0, 1fr); align-items: center; width: 100%; padding: 0 14px; text-align: start; }
-.run { gap: 0; border: 0; border-radius: 0; outline-offset: -2px; cursor: pointer; }
+.run {
+  display: grid;
+  grid-template-columns: var(--name-width) minmax(0, 1fr);
+  align-items: center;
+  gap: 0;
+  width: 100%;
+  padding: 0 14px;
+  border: 0;
+  border-radius: 0;
+  outline-offset: -2px;
+  text-align: start;
+  cursor: pointer;
+}
+
 .run:hover { background: color-mix(in srgb, var(--ribbon) 13%, transparent); }
 
 .about { display: grid; line-height: 1.25; white-space: nowrap; }
@@ -10,5 +22,12 @@ small { color: var(--muted-foreground); font-size: 0.72rem; font-weight: 400; }
 
 @media (max-width: 560px) {
   .run { grid-template-columns: minmax(0, 1fr); }
-  .about { display: flex; align-items: baseline; justify-content: space-between; margin-bottom: -6px; padding-top: 6px; }
+
+  .about {
+    display: flex;
+    align-items: baseline;
+    justify-content: space-between;
+    margin-bottom: -6px;
+    padding-top: 6px;
+  }
 }

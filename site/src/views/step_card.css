@@ -1,7 +1,20 @@
 .step { display: flex; flex-wrap: wrap; align-items: center; gap: 6px 10px; padding: 6px 12px 0; }
 
-header { display: flex; flex-basis: 100%; align-items: center; justify-content: space-between; margin-inline: 20px -8px; }
-.order { color: var(--muted-foreground); font-size: 0.72rem; font-weight: 600; letter-spacing: 0.06em; text-transform: uppercase; }
+header {
+  display: flex;
+  flex-basis: 100%;
+  align-items: center;
+  justify-content: space-between;
+  margin-inline: 20px -8px;
+}
+
+.order {
+  color: var(--muted-foreground);
+  font-size: 0.72rem;
+  font-weight: 600;
+  letter-spacing: 0.06em;
+  text-transform: uppercase;
+}
 
 .step :global(.kind) {
   --event-size: 26px;
@@ -17,12 +30,28 @@ header { display: flex; flex-basis: 100%; align-items: center; justify-content: 
   font-weight: 600;
 }
 
-.name { flex: 1; overflow: hidden; text-align: start; text-overflow: ellipsis; white-space: nowrap; }
+.name {
+  flex: 1;
+  overflow: hidden;
+  text-align: start;
+  text-overflow: ellipsis;
+  white-space: nowrap;
+}
 
 .segmented button { min-height: 26px; height: 26px; padding-inline: 6px; font-size: 0.78rem; }
 
 .clause { flex: 1 1 190px; margin: 0; color: var(--muted-foreground); font-size: 0.85rem; }
-.clause input { display: inline-block; width: 2.4em; height: 26px; min-height: 0; padding: 0; color: var(--foreground); font-weight: 600; text-align: center; }
+
+.clause input {
+  display: inline-block;
+  width: 2.4em;
+  height: 26px;
+  min-height: 0;
+  padding: 0;
+  color: var(--foreground);
+  font-weight: 600;
+  text-align: center;
+}
 
 .forbidden { flex: 1 1 110px; }
 

@@ -34,7 +34,7 @@
 .unlogged {
   height: 26px;
   border-left: 2px solid var(--muted-foreground);
-  background: repeating-linear-gradient(135deg, var(--border) 0 1.5px, transparent 1.5px 6px);
+  background: repeating-linear-gradient(135deg, #8885 0 1.5px, transparent 1.5px 6px);
 }
 
 .wait { height: 14px; border: 1px dashed color-mix(in srgb, var(--kind) 65%, var(--card)); }

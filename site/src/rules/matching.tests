@@ -1,4 +1,6 @@
-import ./runs { Event, Kind }
+import random
+import ./generated { crowded_log, few_kinds, sequence_of }
+import ./model
 import ./samples { event, log_of, no, stall }
 
 fn verdict_on(log: Str, steps: [Step]) -> Verdict { search(log_of(log), steps).verdict(steps) }
@@ -59,50 +61,19 @@ test "a sequence that begins with an absence counts from the start of the run" {
 
 test "an empty log has no events to match" { expect verdict_on("end 0", stall()) == :ruled_out }
 
-// Few kinds and short gaps make for logs that are full of ties, repeats and exact limits.
-type Few = Int where 0 <= it <= 2
-data DrawnStep { kind: Few, is_absent: Bool, seconds: Few, without: Few? }
-
-// A slow model, which tries every choice of events and returns the most steps that any passes.
-fn most_steps(log: Log, steps: [Step], used: Int, time: Int) -> Int {
-  step = steps.first() else return 0
-  deadline = time + 10 * step.seconds
-  later = log.events[used..]
-  if step.is_absent {
-    was_seen = later.any(it => it.kind == step.kind and it.at <= deadline)
-    if was_seen or log.length < deadline { return 0 }
-    return 1 + most_steps(log, steps[1..], used, time)
+test "the search has the verdict and depth that trying every choice gives" (seed: u32) {
+  var rng = random.new(seed)
+  for _ in 0..50 {
+    log = crowded_log(edit rng)
+    steps = sequence_of(edit rng, few_kinds, 3)
+    finding = search(log, steps)
+    expect model.Judgment { verdict: finding.verdict(steps), depth: finding.furthest.size }
+      == model.judge(log, steps)
   }
-
-  var most = 0
-  for i, it in later {
-    is_clear = later[..i].all(between => not step.without.has(between.kind))
-    if it.kind == step.kind and (used == 0 or it.at <= deadline and is_clear) {
-      most = max(most, 1 + most_steps(log, steps[1..], used + i + 1, it.at))
-    }
-  }
-
-  most
 }
 
-test "the search gets as far as trying every choice does" (
-  gaps: List<(Few, Few)>,
-  tail: Few,
-  drawn: List<DrawnStep>,
-) {
-  var events = List<Event>(), now = 0
-  for (gap, kind) in gaps[..min(gaps.size, 12)] {
-    now += 10 * gap
-    events.push(Event { at: now, kind: Kind.all[kind] })
-  }
-
-  log = Log { events, length: now + 10 * tail }
-  steps = drawn[..min(drawn.size, 5)].map(it => Step {
-    kind: Kind.all[it.kind],
-    is_absent: it.is_absent,
-    seconds: it.seconds + 1,
-    without: if it.without is some(kind) { [Kind.all[kind]] } else { [] },
-  })
-
-  expect search(log, steps).furthest.size == most_steps(log, steps, 0, 0)
+test "with no steps, any log matches" {
+  log = log_of("turn 10, end 20")
+  expect search(log, []).verdict([]) == :matched
+  expect model.judge(log, []) == model.Judgment { verdict: :matched, depth: 0 }
 }

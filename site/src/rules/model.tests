@@ -1,0 +1,60 @@
+// A slow and plain version of README.md's rules, for tests to compare the page with. It shares only
+// types with the real code, so that one slip can't change both. Keep it that way.
+import ./matching { Verdict }
+import ./runs { Event, Log }
+import ./steps { Step }
+
+// An attempt has an entry for each step that it passed: the index of the last event that it had
+// used by then, or -1 if it had used none.
+fn last_used(attempt: [Int]) -> Int { attempt.last() else -1 }
+
+// Every entry that the step could add to an attempt whose last event is `from`.
+fn ways_on(log: Log, step: Step, from: Int) -> List<Int> {
+  deadline = (if from < 0 { 0 } else { log.events[from].at }) + 10 * step.seconds
+  later = log.events[from + 1..]
+  if step.is_absent {
+    was_seen = later.any(it => it.kind == step.kind and it.at <= deadline)
+    return if was_seen or log.length < deadline { [] } else { [from] }
+  }
+
+  var ways = List<Int>()
+  for i, it in later {
+    is_clear = later[..i].all(between => not step.without.has(between.kind))
+    if it.kind == step.kind and (from < 0 or it.at <= deadline and is_clear) {
+      ways.push(from + 1 + i)
+    }
+  }
+
+  ways
+}
+
+// Tries every choice of events, and returns each attempt at every stage that it reached.
+fn attempts_from(log: Log, steps: [Step], attempt: List<Int>) -> List<List<Int>> {
+  var found: List<List<Int>> = [attempt]
+  step = steps.get(attempt.size) else return found
+  for way in ways_on(log, step, last_used(attempt)) {
+    found += attempts_from(log, steps, attempt + [way])
+  }
+
+  found
+}
+
+// Lets the recording go on in the way that suits the next step best, and sees whether that helps.
+fn is_waiting(log: Log, steps: [Step], attempt: [Int]) -> Bool {
+  step = steps.get(attempt.size) else return false
+  from = last_used(attempt)
+  if from < 0 and not step.is_absent { return false }
+  var events = copy log.events
+  if not step.is_absent { events.push(Event { at: log.length + 1, kind: step.kind }) }
+  ways_on(Log { events, length: log.length + 1000 }, step, from) != ways_on(log, step, from)
+}
+
+pub data Judgment { verdict: Verdict, depth: Int }
+
+pub fn judge(log: Log, steps: [Step]) -> Judgment {
+  attempts = attempts_from(log, steps, [])
+  depth = attempts.map(it => it.size).max() else 0
+  if depth == steps.size { return Judgment { verdict: :matched, depth } }
+  is_open = attempts.any(it => is_waiting(log, steps, it))
+  Judgment { verdict: if is_open { :undecided } else { :ruled_out }, depth }
+}

@@ -1,6 +1,6 @@
 // What an engineer relies on, said without the definition of a step. If that definition had a
 // mistake, the search would share it, but these would fail.
-import ./matching { follows, is_match, is_unfinished }
+import ./matching { follows, is_match, is_unfinished, tip }
 import ./runs { Log, start }
 import ./steps { Step }
 
@@ -32,6 +32,60 @@ proof fn never_goes_back(log: Log, steps: [Step], trail: [Int], first: Int, seco
   if first < second { never_goes_back(log, steps, trail, first, second - 1) }
 }
 
+// Each event of a match comes within its limit of the event before it, with nothing forbidden in
+// between, however many absences stand between their steps.
+pub proof fn limits_are_kept(log: Log, steps: [Step], trail: [Int], first: Int, second: Int) {
+  require is_match(log, steps, trail) and are_neighbors(steps, first, second)
+  require not steps[second].is_absent
+  claim log.events[trail[second]].at - log.events[trail[first]].at <= 10 * steps[second].seconds
+  claim every place in trail[first] + 1..trail[second] {
+    not steps[second].without.has(log.events[place].kind)
+  }
+
+  absences_stay_put(log, steps, trail, first, second - 1)
+}
+
+// The log covers all of an absence's time, and doesn't have that event in it.
+pub proof fn absences_are_seen(log: Log, steps: [Step], trail: [Int], first: Int, second: Int) {
+  require is_match(log, steps, trail) and are_neighbors(steps, first, second)
+  require steps[second].is_absent
+
+  spec deadline = log.events[trail[first]].at + 10 * steps[second].seconds
+  claim deadline <= log.length
+  claim every place, event in log.events {
+    if place > trail[first] and event.at <= deadline { event.kind != steps[second].kind }
+  }
+
+  absences_stay_put(log, steps, trail, first, second - 1)
+}
+
+// So it does for an absence that comes before the first event, which counts from the run's start.
+pub proof fn early_absences_are_seen(log: Log, steps: [Step], trail: [Int], index: Int) {
+  require is_match(log, steps, trail) and 0 <= index < steps.size
+  require every i in 0..=index { steps[i].is_absent }
+  claim 10 * steps[index].seconds <= log.length
+  claim every event in log.events {
+    if event.at <= 10 * steps[index].seconds { event.kind != steps[index].kind }
+  }
+
+  absences_stay_put(log, steps, trail, 0, index)
+}
+
+// Whether `first` is the last step before `second` that asks for an event.
+spec fn are_neighbors(steps: [Step], first: Int, second: Int) -> Bool {
+  0 <= first < second < steps.size
+    and not steps[first].is_absent
+    and every i in first + 1..second { steps[i].is_absent }
+}
+
+proof fn absences_stay_put(log: Log, steps: [Step], trail: [Int], first: Int, last: Int) {
+  require follows(log, steps, trail) and 0 <= first <= last < trail.size
+  require every i in first + 1..=last { steps[i].is_absent }
+  claim trail[last] == trail[first]
+
+  if first < last { absences_stay_put(log, steps, trail, first, last - 1) }
+}
+
 // A match never rests on the log having ended. It would stand whatever had happened next.
 pub proof fn a_match_is_final(log: Log, longer: Log, steps: [Step], trail: [Int]) {
   require continues(longer, log) and is_match(log, steps, trail)
@@ -55,5 +109,24 @@ pub proof fn a_miss_is_final(log: Log, longer: Log, steps: [Step], trail: [Int])
 
     // The last step wasn't left waiting, so the shorter log has all that it looked at.
     prove not is_unfinished(log, steps, earlier)
+  }
+}
+
+// "Too soon to tell" is never said needlessly. An unfinished attempt still has time left, and would
+// have gone a step further if its event had come next, or for an absence, if nothing had.
+pub proof fn an_unfinished_attempt_is_open(log: Log, longer: Log, steps: [Step], trail: [Int]) {
+  require is_unfinished(log, steps, trail) and continues(longer, log)
+
+  spec step = steps[trail.size]
+  spec deadline = log.time_at(tip(trail)) + 10 * step.seconds
+  spec next = log.events.size
+  claim log.length < deadline
+  claim step.is_absent or tip(trail) != start
+  claim if step.is_absent and longer.events.size == next and deadline <= longer.length {
+    follows(longer, steps, trail + [tip(trail)])
+  }
+
+  claim if not step.is_absent and longer.events.get(next) is some(event) {
+    if event.kind == step.kind and event.at <= deadline { follows(longer, steps, trail + [next]) }
   }
 }

@@ -52,6 +52,30 @@ pub spec fn carries_on(log: Log, steps: [Step], seed: [Int], trail: [Int]) -> Bo
     and every i in 0..seed.size { trail[i] == seed[i] }
 }
 
+// Whether each step of `other` led to a place no later than the same step of `trail` did.
+pub spec fn is_no_later(other: [Int], trail: [Int]) -> Bool {
+  other.size == trail.size and every i in 0..trail.size { other[i] <= trail[i] }
+}
+
+// Of the attempts that passed as many steps, the one to show is the first to reach its last event.
+// Its other events are then as late as they can be, so that it has no false start.
+pub spec fn is_first_there(log: Log, steps: [Step], seed: [Int], trail: [Int]) -> Bool {
+  every other: Trail {
+    if carries_on(log, steps, seed, other) and other.size == trail.size {
+      tip(trail) < tip(other) or tip(trail) == tip(other) and is_no_later(other, trail)
+    }
+  }
+}
+
+// Of the unfinished attempts, the one to show passed the most steps, and each as late as any did.
+pub spec fn is_last_waiting(log: Log, steps: [Step], seed: [Int], trail: [Int]) -> Bool {
+  is_unfinished(log, steps, trail) and every other: Trail {
+    if carries_on(log, steps, seed, other) and is_unfinished(log, steps, other) {
+      other.size < trail.size or is_no_later(other, trail)
+    }
+  }
+}
+
 // Follows every attempt at once, a step at a time, so that none can hide another. With a `seed`, it
 // follows only those that begin that way.
 pub fn search(log: Log, steps: [Step], seed: Trail = []) -> Finding {
@@ -61,7 +85,8 @@ pub fn search(log: Log, steps: [Step], seed: Trail = []) -> Finding {
     if carries_on(log, steps, seed, trail) { trail.size <= result.furthest.size }
   }
 
-  claim if result.unfinished is some(trail) { is_unfinished(log, steps, trail) }
+  claim is_first_there(log, steps, seed, result.furthest)
+  claim if result.unfinished is some(trail) { is_last_waiting(log, steps, seed, trail) }
   claim if result.unfinished is none {
     every trail: Trail {
       if carries_on(log, steps, seed, trail) { not is_unfinished(log, steps, trail) }
@@ -73,22 +98,19 @@ pub fn search(log: Log, steps: [Step], seed: Trail = []) -> Finding {
   for done in seed.size..steps.size {
     invariant stands_for_all(log, steps, seed, done, trails)
     invariant finding.furthest.size == done and carries_on(log, steps, seed, finding.furthest)
-    invariant if finding.unfinished is some(trail) { is_unfinished(log, steps, trail) }
-    invariant if finding.unfinished is none {
-      every trail: Trail {
-        if trail.size < done and carries_on(log, steps, seed, trail) {
-          not is_unfinished(log, steps, trail)
-        }
-      }
-    }
+    invariant is_by_tip(trails) and are_latest(log, steps, seed, trails)
+    invariant is_first_there(log, steps, seed, finding.furthest)
+    invariant stands_for_waiting(log, steps, seed, done, finding.unfinished)
 
     step = steps[done]
     if trails.last_where(trail => step.is_cut_short(log, tip(trail))) is some(trail) {
       finding.unfinished = trail
     }
 
+    prove stands_for_waiting(log, steps, seed, done + 1, finding.unfinished)
     longer = advance(log, step, trails)
     proof advancing_loses_none(log, steps, seed, done, trails, longer)
+    proof advancing_keeps_latest(log, steps, seed, done, trails, longer)
     if longer.is_empty() {
       proof none_goes_further(log, steps, seed, done + 1, longer)
       break
@@ -125,8 +147,15 @@ fn advance(log: Log, step: Step, trails: [Trail]) -> List<Trail> {
     if can_reach(log, step, trails, to) { has_tip(result, to) }
   }
 
+  claim is_by_tip(result)
+  claim if is_by_tip(trails) {
+    every grown in result { grows_from_nearest(log, step, trails, grown) }
+  }
+
   var longer = List<Trail>()
   for to in start..log.events.size {
+    invariant is_by_tip(longer) and every grown in longer { tip(grown) < to }
+
     trail = trails.last_where(trail => step.leads(log, tip(trail), to)) else continue
     longer.push(trail + [to])
   }

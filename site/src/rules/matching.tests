@@ -35,6 +35,26 @@ test "an earlier event is tried when the nearest one leads nowhere" {
   expect search(log, steps).furthest == [0, 0, 3]
 }
 
+test "of several matches, the first to reach its last event is shown, even if another is quicker" {
+  log = log_of("turn 10, slip 30, stop 70, stop 75, turn 200, slip 201, stop 202, end 300")
+  expect search(log, stall()).furthest == [0, 1, 2]
+}
+
+test "a match is shown with the latest events that lead to its last" {
+  log = log_of("turn 0, turn 10, slip 20, slip 25, turn 28, stop 40, end 200")
+  expect search(log, stall()).furthest == [1, 3, 5]
+}
+
+test "of the failed attempts that got furthest, the first is shown" {
+  log = log_of("turn 0, turn 100, slip 110, turn 200, slip 210, end 300")
+  expect search(log, stall()) == Finding { furthest: [1, 2] }
+}
+
+test "of the unfinished attempts, the latest of those that got furthest is shown" {
+  log = log_of("turn 0, slip 10, slip 15, turn 20, end 25")
+  expect search(log, stall()).unfinished == [0, 2]
+}
+
 test "a log that ends too soon proves neither an absence nor a miss" {
   stuck = [event(:stop), no(:restart, 10)]
   expect verdict_on("stop 20, end 120", stuck) == :matched
@@ -61,19 +81,22 @@ test "a sequence that begins with an absence counts from the start of the run" {
 
 test "an empty log has no events to match" { expect verdict_on("end 0", stall()) == :ruled_out }
 
-test "the search has the verdict and depth that trying every choice gives" (seed: u32) {
+test "the search has the verdict, depth and attempt that trying every choice gives" (seed: u32) {
   var rng = random.new(seed)
   for _ in 0..50 {
     log = crowded_log(edit rng)
     steps = sequence_of(edit rng, few_kinds, 3)
     finding = search(log, steps)
-    expect model.Judgment { verdict: finding.verdict(steps), depth: finding.furthest.size }
-      == model.judge(log, steps)
+    expect model.judge(log, steps) == model.Judgment {
+      verdict: finding.verdict(steps),
+      depth: finding.furthest.size,
+      shown: finding.evidence(steps),
+    }
   }
 }
 
 test "with no steps, any log matches" {
   log = log_of("turn 10, end 20")
   expect search(log, []).verdict([]) == :matched
-  expect model.judge(log, []) == model.Judgment { verdict: :matched, depth: 0 }
+  expect model.judge(log, []) == model.Judgment { verdict: :matched, depth: 0, shown: [] }
 }

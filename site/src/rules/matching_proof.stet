@@ -1,4 +1,5 @@
-// Why the search may keep just one trail for each place, and still miss no match.
+// Why the search may keep just one trail for each place, and still miss no match, and why
+// the one that it keeps is the one to show.
 part of matching
 
 spec fn has_tip(trails: [Trail], place: Int) -> Bool {
@@ -67,4 +68,110 @@ proof fn none_goes_further(log: Log, steps: [Step], seed: [Int], done: Int, kept
   } by {
     if carries_on(log, steps, seed, trail) { shortens(log, steps, seed, trail, done) }
   }
+}
+
+spec fn is_by_tip(trails: [Trail]) -> Bool {
+  every later, trail in trails {
+    every earlier in 0..later { tip(trails[earlier]) < tip(trail) }
+  }
+}
+
+spec fn grows_from_nearest(log: Log, step: Step, trails: [Trail], grown: Trail) -> Bool {
+  grown.size > 0 and every trail in trails {
+    if fits(log, step, tip(trail), tip(grown)) { tip(trail) <= tip(grown[..grown.size - 1]) }
+  }
+}
+
+// Any trail that ends no later than a kept one is no later than it at every step.
+spec fn are_latest(log: Log, steps: [Step], seed: [Int], kept: [Trail]) -> Bool {
+  every trail in kept {
+    every other: Trail {
+      if carries_on(log, steps, seed, other) and other.size == trail.size {
+        if tip(other) <= tip(trail) { is_no_later(other, trail) }
+      }
+    }
+  }
+}
+
+// `found` is the one to show of the unfinished attempts that passed fewer than `done` steps.
+spec fn stands_for_waiting(log: Log, steps: [Step], seed: [Int], done: Int, found: Trail?) -> Bool {
+  (if found is some(trail) { trail.size < done and is_unfinished(log, steps, trail) })
+    and every other: Trail {
+      if other.size < done
+          and carries_on(log, steps, seed, other)
+          and is_unfinished(log, steps, other) {
+        found is some(trail) and (other.size < trail.size or is_no_later(other, trail))
+      }
+    }
+}
+
+// A trail leaves the start at its first step that asks for an event.
+pub proof fn begins_with_an_event(log: Log, steps: [Step], trail: [Int]) {
+  require follows(log, steps, trail)
+  claim (tip(trail) == start) == every i in 0..trail.size { steps[i].is_absent }
+
+  if trail.size > 0 { begins_with_an_event(log, steps, trail[..trail.size - 1]) }
+}
+
+proof fn advancing_keeps_latest(
+  log: Log,
+  steps: [Step],
+  seed: [Int],
+  done: Int,
+  kept: [Trail],
+  longer: [Trail],
+) {
+  require seed.size <= done < steps.size and stands_for_all(log, steps, seed, done, kept)
+  require are_latest(log, steps, seed, kept)
+  require every grown in longer {
+    grows_from(log, steps[done], kept, grown) and grows_from_nearest(log, steps[done], kept, grown)
+  }
+
+  claim are_latest(log, steps, seed, longer)
+
+  prove every grown in longer {
+    every other: Trail {
+      if carries_on(log, steps, seed, other)
+          and other.size == done + 1
+          and tip(other) <= tip(grown) {
+        is_no_later(other, grown)
+      }
+    }
+  } by {
+    never_crosses(log, steps, seed, done, kept, grown, other)
+  }
+}
+
+// If the other trail's last step began later than the kept one's and ended no later, it would lie
+// inside it. It would then have been a nearer place to grow from.
+proof fn never_crosses(
+  log: Log,
+  steps: [Step],
+  seed: [Int],
+  done: Int,
+  kept: [Trail],
+  grown: Trail,
+  other: Trail,
+) {
+  require seed.size <= done < steps.size and stands_for_all(log, steps, seed, done, kept)
+  require are_latest(log, steps, seed, kept)
+  require grows_from(log, steps[done], kept, grown)
+  require grows_from_nearest(log, steps[done], kept, grown)
+  require carries_on(log, steps, seed, other) and other.size == done + 1
+  require tip(other) <= tip(grown)
+  claim is_no_later(other, grown)
+
+  shortens(log, steps, seed, other, done)
+  prove any trail in kept { trail == grown[..done] }
+  prove follows(log, steps, grown[..done])
+  prove fits(log, steps[done], tip(grown[..done]), tip(grown))
+  begins_with_an_event(log, steps, other[..done])
+  begins_with_an_event(log, steps, grown[..done])
+  prove has_tip(kept, tip(other[..done]))
+  prove if tip(other[..done]) > tip(grown[..done]) {
+    fits(log, steps[done], tip(other[..done]), tip(grown))
+  }
+
+  prove tip(other[..done]) <= tip(grown[..done])
+  prove is_no_later(other[..done], grown[..done])
 }

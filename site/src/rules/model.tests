@@ -49,12 +49,21 @@ fn is_waiting(log: Log, steps: [Step], attempt: [Int]) -> Bool {
   ways_on(Log { events, length: log.length + 1000 }, step, from) != ways_on(log, step, from)
 }
 
-pub data Judgment { verdict: Verdict, depth: Int }
+// Orders attempts so that the one whose events are latest, from its last backward, comes last.
+fn lateness(attempt: [Int]) -> List<Int> { attempt.reversed() }
+
+// `shown` is the attempt that the run's lane has.
+pub data Judgment { verdict: Verdict, depth: Int, shown: List<Int> }
 
 pub fn judge(log: Log, steps: [Step]) -> Judgment {
   attempts = attempts_from(log, steps, [])
   depth = attempts.map(it => it.size).max() else 0
-  if depth == steps.size { return Judgment { verdict: :matched, depth } }
-  is_open = attempts.any(it => is_waiting(log, steps, it))
-  Judgment { verdict: if is_open { :undecided } else { :ruled_out }, depth }
+  waiting = attempts.filter(it => is_waiting(log, steps, it))
+  if depth < steps.size and waiting.max_by(it => (it.size, lateness(it))) is some(shown) {
+    return Judgment { verdict: :undecided, depth, shown }
+  }
+
+  furthest = attempts.filter(it => it.size == depth)
+  shown = furthest.max_by(it => (-last_used(it), lateness(it))) else panic("one got that far")
+  Judgment { verdict: if depth == steps.size { :matched } else { :ruled_out }, depth, shown }
 }

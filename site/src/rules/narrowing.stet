@@ -1,6 +1,8 @@
 // How a sequence and the facets narrow the runs, and the counts that the page shows for that.
 import ./attempts { Attempt, conclude }
-import ./matching { Trail, Verdict, follows, is_match, is_unfinished, search }
+import ./matching {
+  Trail, Verdict, follows, is_first_there, is_last_waiting, is_match, is_unfinished, search,
+}
 import ./runs { Floor, Load, Run }
 import ./steps { Step }
 
@@ -23,6 +25,14 @@ pub fn judge(run: Run, steps: [Step]) -> Outcome {
 
   claim every trail: Trail {
     if follows(run.log, steps, trail) { trail.size <= result.depth }
+  }
+
+  // Which attempt is shown, when a run has several.
+  claim if result.verdict == :undecided {
+    is_last_waiting(run.log, steps, [], result.attempt.trail)
+  } else {
+    result.attempt.trail.size == result.depth
+      and is_first_there(run.log, steps, [], result.attempt.trail)
   }
 
   finding = search(run.log, steps)

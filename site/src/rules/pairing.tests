@@ -1,6 +1,6 @@
 import ./narrowing { judge }
 import ./runs { Run }
-import ./samples { run_of, stall }
+import ./samples { event, no, run_of, stall }
 
 const stalled = "turn 10, slip 20, stop 50, end 300"
 const slipped = "turn 10, slip 20, dock 280, end 300"
@@ -25,6 +25,13 @@ test "a twin began alike, was ruled out, and was delivered" {
   for log in [never_began, ended_badly, ended_too_soon] {
     expect ids([run_of(1, stalled), run_of(2, log)]) == [(1, none)]
   }
+}
+
+test "a run that passed only an absence before the first event hasn't begun alike" {
+  steps = [no(:ramp, 1), event(:turn), event(:stop)]
+  expect not can_be_twin(judge(run_of(1, "dock 280, end 300"), steps))
+  expect not can_be_twin(judge(run_of(1, "ramp 5, turn 20, dock 280, end 300"), steps))
+  expect can_be_twin(judge(run_of(1, "turn 20, dock 280, end 300"), steps))
 }
 
 test "a match that ended well isn't a twin" {

@@ -1,7 +1,9 @@
 // What an engineer relies on, said without the definition of a step. If that definition had a
 // mistake, the search would share it, but these would fail.
-import ./matching { follows, is_match, is_unfinished, tip }
-import ./runs { Log, start }
+import ./matching { begins_with_an_event, follows, is_match, is_unfinished, tip }
+import ./narrowing { judge }
+import ./pairing { can_be_twin }
+import ./runs { Log, Run, start }
 import ./steps { Step }
 
 // Whether `longer` is a log that this run might have had, if the recording had gone on.
@@ -129,4 +131,29 @@ pub proof fn an_unfinished_attempt_is_open(log: Log, longer: Log, steps: [Step],
   claim if not step.is_absent and longer.events.get(next) is some(event) {
     if event.kind == step.kind and event.at <= deadline { follows(longer, steps, trail + [next]) }
   }
+}
+
+// Whether the run began as the sequence does, provably didn't go on that way, and ended well.
+spec fn is_fair_twin(run: Run, steps: [Step]) -> Bool {
+  run.ending == :delivered
+    and (any trail: List<Int> {
+      follows(run.log, steps, trail) and any i in 0..trail.size { not steps[i].is_absent }
+    })
+    and every trail: List<Int> {
+      not is_match(run.log, steps, trail) and not is_unfinished(run.log, steps, trail)
+    }
+}
+
+// The claims of `pair_up` rest on `can_be_twin`, so this says from the log alone what that admits.
+pub proof fn twins_are_fair(run: Run, steps: [Step]) {
+  claim can_be_twin(judge(run, steps)) == is_fair_twin(run, steps)
+
+  begins_with_an_event(run.log, steps, judge(run, steps).attempt.trail)
+}
+
+// So nobody is asked to compare a stall after a turn with a run that never turned.
+pub proof fn a_twin_has_the_first_event(run: Run, steps: [Step], first: Int) {
+  require is_fair_twin(run, steps) and 0 <= first < steps.size and not steps[first].is_absent
+  require every i in 0..first { steps[i].is_absent }
+  claim any event in run.log.events { event.kind == steps[first].kind }
 }

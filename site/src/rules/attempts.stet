@@ -51,10 +51,29 @@ fn fate_at(log: Log, step: Step, from: Int) -> Fate {
   if step.spoiler(log, from) is some(place) { :spoiled(place) } else { :cut_short }
 }
 
+pub spec fn goes_forward(trail: [Int]) -> Bool {
+  every later, place in trail {
+    start <= place and every earlier in 0..later { trail[earlier] <= place }
+  }
+}
+
+// Whether `places` has each of the trail's events once, in order.
+spec fn lists_places(places: [Int], trail: [Int]) -> Bool {
+  (every place in trail { place == start or places.has(place) }) and every later, place in places {
+    place != start and trail.has(place) and every earlier in 0..later { places[earlier] < place }
+  }
+}
+
 // The places of the events that the attempt used, in order.
 pub fn Attempt.used(self) -> List<Int> {
+  claim if goes_forward(@trail) { lists_places(result, @trail) }
+
   var places = List<Int>()
-  for place in @trail {
+  for done, place in @trail {
+    invariant if goes_forward(@trail) {
+      lists_places(places, @trail[..done]) and tip(places) == tip(@trail[..done])
+    }
+
     if place != tip(places) { places.push(place) }
   }
 
@@ -63,5 +82,12 @@ pub fn Attempt.used(self) -> List<Int> {
 
 // The time of the attempt's first event, which timelines are lined up on.
 pub fn Attempt.zero(self, log: Log) -> Tenths {
+  claim if @trail.all(place => place == start) { result == 0 }
+  claim every i, place in @trail {
+    if place != start and @trail[..i].all(earlier => earlier == start) {
+      result == log.events[place].at
+    }
+  }
+
   log.time_at(@trail.first_where(place => place != start) else start)
 }

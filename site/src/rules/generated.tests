@@ -1,7 +1,8 @@
 // Logs and sequences that a seed repeats, for comparing the real code with the model.
 import random
-import ./runs { Event, Kind, Log }
+import ./runs { Ending, Event, Floor, Kind, Load, Log, Run }
 import ./steps { Seconds, Step }
+import ./trials { made_up_runs }
 
 // Few kinds and short gaps make for logs that are full of ties, repeats and exact limits.
 pub const few_kinds: List<Kind> = [:turn, :slip, :stop]
@@ -33,4 +34,29 @@ pub fn sequence_of(edit rng: random.Rng, kinds: [Kind], longest: Seconds) -> Lis
   }
 
   steps
+}
+
+pub data Search { runs: List<Run>, steps: List<Step> }
+
+const all_trials = made_up_runs()
+
+// These kinds come close together in the trials, so sequences of them get some way.
+const common_kinds: List<Kind> = [:turn, :slip, :traction, :obstacle, :stop, :restart]
+
+// Searches either some of the real trials, or runs that are full of ties.
+pub fn search_of(seed: u32) -> Search {
+  var rng = random.new(seed)
+  if rng.chance(0.5) {
+    from = rng.below(all_trials.size - 120)
+    return Search { runs: all_trials[from..from + 120], steps: sequence_of(edit rng, common_kinds, 30) }
+  }
+
+  var runs = List<Run>()
+  for id in 0..60 {
+    (floor, load) = (pick(edit rng, Floor.all), pick(edit rng, Load.all))
+    ending = if rng.chance(0.8) { Ending.delivered } else { pick(edit rng, Ending.all) }
+    runs.push(Run { id, robot: "Ada", floor, load, ending, log: crowded_log(edit rng) })
+  }
+
+  Search { runs, steps: sequence_of(edit rng, few_kinds, 2) }
 }

@@ -1,7 +1,7 @@
 // A slow and plain version of README.md's rules, for tests to compare the page with. It shares only
 // types with the real code, so that one slip can't change both. Keep it that way.
 import ./matching { Verdict }
-import ./runs { Event, Log }
+import ./runs { Event, Log, Run }
 import ./steps { Step }
 
 // An attempt has an entry for each step that it passed: the index of the last event that it had
@@ -66,4 +66,48 @@ pub fn judge(log: Log, steps: [Step]) -> Judgment {
   furthest = attempts.filter(it => it.size == depth)
   shown = furthest.max_by(it => (-last_used(it), lateness(it))) else panic("one got that far")
   Judgment { verdict: if depth == steps.size { :matched } else { :ruled_out }, depth, shown }
+}
+
+// A run with its judgment, and the times of the events in the attempt that's shown.
+pub data Case { run: Run, judgment: Judgment, times: List<Int> }
+
+pub fn case_of(run: Run, steps: [Step]) -> Case {
+  judgment = judge(run.log, steps)
+  var times = List<Int>()
+  for index, place in judgment.shown {
+    if not steps[index].is_absent { times.push(run.log.events[place].at) }
+  }
+
+  Case { run, judgment, times }
+}
+
+pub fn could_be_twin(case: Case) -> Bool {
+  case.times.size > 0 and case.judgment.verdict == :ruled_out and case.run.ending == :delivered
+}
+
+// The twin with the lowest rank is chosen.
+fn rank(matched: Case, twin: Case) -> List<Int> {
+  zero = twin.times[0]
+  stops = twin.run.log.events.count(it => it.kind == :stop and zero <= it.at <= zero + 150)
+  shared = [matched.run.floor == twin.run.floor, matched.run.load == twin.run.load].count(it => it)
+  var drift = 0
+  for i, time in twin.times { drift += (time - zero - (matched.times[i] - matched.times[0])).abs() }
+  [-twin.judgment.depth, stops, -shared, drift, twin.run.id]
+}
+
+// Each match with its twin, in the order that they're listed. Ids have to rise through the list.
+pub fn pairs(cases: [Case]) -> List<(Case, Case?)> {
+  matches = cases
+    .filter(it => it.judgment.verdict == :matched)
+    .sorted_by(it => ((it.times.last() else 0) - (it.times.first() else 0), it.run.id))
+
+  var free = cases.filter(it => could_be_twin(it))
+  var found = List<(Case, Case?)>()
+  for matched in matches {
+    twin = copy free.min_by(it => rank(matched, it))
+    free.retain(it => it.run.id != twin?.run.id)
+    found.push((matched, twin))
+  }
+
+  found
 }

@@ -3,6 +3,8 @@ import ./matching { tip }
 import ./narrowing { Outcome }
 import ./runs { Floor, Load, start }
 
+part ranking
+
 // A run that ends too soon is never offered, since it can't show that the sequence didn't happen.
 pub fn can_be_twin(outcome: Outcome) -> Bool {
   has_begun = tip(outcome.attempt.trail) != start
@@ -48,10 +50,17 @@ pub fn pair_up(outcomes: [Outcome]) -> List<Pair> {
     }
   }
 
+  // The quickest match chooses first, and each takes the closest run that's left.
+  claim every turn in 1..result.size {
+    comes_before(outcomes, result[turn - 1].matched, result[turn].matched)
+  }
+
+  claim every turn, pair in result { took_the_best(outcomes, result[..turn], pair) }
+
   profiles = outcomes.map(outcome => profile_of(outcome))
   var is_free = outcomes.map(outcome => can_be_twin(outcome))
   var pairs = List<Pair>()
-  order = matches_in(outcomes).sorted_by(index => profiles[index].times.last() else 0)
+  order = matches_in(outcomes).sorted_by(index => (profiles[index].times.last() else 0, index))
   for done, matched in order {
     invariant pairs.map(pair => pair.matched) == order[..done] and is_free.size == outcomes.size
     invariant every index, free in is_free {
@@ -69,7 +78,10 @@ pub fn pair_up(outcomes: [Outcome]) -> List<Pair> {
       }
     }
 
+    invariant every turn, pair in pairs { took_the_best(outcomes, pairs[..turn], pair) }
+
     twin = closest(profiles[matched], profiles, is_free)
+    prove took_the_best(outcomes, pairs, Pair { matched, twin })
     if twin is some(index) { is_free[index] = false }
     pairs.push(Pair { matched, twin })
   }
@@ -95,6 +107,8 @@ data Profile { depth: Int, stops: Int, floor: Floor, load: Load, times: List<Int
 const aftermath = 150
 
 fn profile_of(outcome: Outcome) -> Profile {
+  claim describes(result, outcome)
+
   log = outcome.run.log
   zero = outcome.attempt.zero(log)
   Profile {
@@ -109,6 +123,8 @@ fn profile_of(outcome: Outcome) -> Profile {
 // The closest twin shares the most steps. After that it's the least eventful, then the nearest in
 // floor and load, and then the nearest in timing.
 fn unlikeness(matched: Profile, twin: Profile) -> (Int, Int, Int, Int) {
+  claim result == score_of(matched, twin)
+
   setting = Int(matched.floor != twin.floor) + Int(matched.load != twin.load)
   var timing = 0
   for index, time in twin.times { timing += (time - matched.times[index]).abs() }
@@ -116,13 +132,24 @@ fn unlikeness(matched: Profile, twin: Profile) -> (Int, Int, Int, Int) {
 }
 
 fn closest(matched: Profile, profiles: [Profile], is_free: [Bool]) -> Size? {
+  require profiles.size == is_free.size
   claim if result is some(index) { index < is_free.size and is_free[index] }
   claim if result is none {
     every free in is_free { not free }
   }
 
+  claim if result is some(index) { beats_all(matched, profiles, is_free, index) }
+
   var best: (Size, (Int, Int, Int, Int))? = none
   for index, free in is_free {
+    invariant match best {
+      some((place, least)) => place < index
+        and is_free[place]
+        and least == score_of(matched, profiles[place])
+        and beats_all(matched, profiles, is_free[..index], place)
+      none => every earlier in 0..index { not is_free[earlier] }
+    }
+
     if not free { continue }
     score = unlikeness(matched, profiles[index])
     if best is some((_, least)) and least <= score { continue }

@@ -1,3 +1,5 @@
+import ./generated { Search, search_of }
+import ./model
 import ./narrowing { judge }
 import ./runs { Run }
 import ./samples { event, no, run_of, stall }
@@ -53,6 +55,36 @@ test "twins are ranked by steps shared, then stops, then floor and load, then ti
   expect is_preferred(run_of(2, slipped_late), run_of(3, slipped, load: :light))
   expect is_preferred(run_of(2, slipped_late), run_of(3, slipped, floor: :steel))
   expect is_preferred(run_of(2, "turn 90, slip 101, dock 280, end 300"), run_of(3, slipped_late))
+}
+
+test "only the stops in the 15 s from a twin's first event count against it" {
+  elsewhere = run_of(3, slipped, floor: :steel)
+  for (log, is_counted) in [
+    ("stop 99, turn 100, slip 110, dock 280, end 300", false),
+    ("turn 100, stop 100, slip 110, dock 280, end 300", true),
+    ("turn 100, slip 110, stop 250, dock 280, end 300", true),
+    ("turn 100, slip 110, stop 251, dock 280, end 300", false),
+  ] {
+    nearby = run_of(2, log)
+    expect if is_counted {
+      is_preferred(elsewhere, nearby)
+    } else {
+      is_preferred(nearby, elsewhere)
+    }
+  }
+}
+
+test "a tie between matches, or between twins, goes to the earlier run" {
+  runs = [run_of(1, slipped), run_of(2, stalled), run_of(3, stalled), run_of(4, slipped)]
+  expect ids(runs) == [(2, some(1)), (3, some(4))]
+}
+
+test "the matches come in the model's order, and have its twins" (seed: u32) {
+  Search { runs, steps } = search_of(seed)
+  found = pair_up(runs.map(run => judge(run, steps)))
+  expected = model.pairs(runs.map(run => model.case_of(run, steps)))
+  expect found.map(pair => (runs[pair.matched].id, pair.twin.map(index => runs[index].id)))
+    == expected.map(((matched, twin)) => (matched.run.id, twin?.run.id))
 }
 
 expect ids([]) == []

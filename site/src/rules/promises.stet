@@ -1,5 +1,6 @@
 // What an engineer relies on, said without the definition of a step. If that definition had a
 // mistake, the search would share it, but these would fail.
+import ./attempts { goes_forward }
 import ./matching { begins_with_an_event, follows, is_match, is_unfinished, tip }
 import ./narrowing { judge }
 import ./pairing { can_be_twin }
@@ -32,6 +33,18 @@ proof fn never_goes_back(log: Log, steps: [Step], trail: [Int], first: Int, seco
   claim trail[first] <= trail[second]
 
   if first < second { never_goes_back(log, steps, trail, first, second - 1) }
+}
+
+// The same goes for an attempt that failed, so `Attempt.used` lists each of its events once.
+pub proof fn attempts_go_forward(log: Log, steps: [Step], trail: [Int]) {
+  require follows(log, steps, trail)
+  claim goes_forward(trail)
+
+  prove every later, place in trail {
+    every earlier in 0..later { trail[earlier] <= place }
+  } by {
+    never_goes_back(log, steps, trail, earlier, later)
+  }
 }
 
 // Each event of a match comes within its limit of the event before it, with nothing forbidden in

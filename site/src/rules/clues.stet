@@ -2,7 +2,7 @@
 import ./narrowing { Outcome }
 import ./pairing { Pair }
 import ./runs { Kind }
-import ./steps { Step }
+import ./steps { Step, mentions }
 import ./timeline
 
 // Of the `pairs` that were compared, how many have this kind of event on each side.
@@ -30,7 +30,7 @@ pub fn clues(outcomes: [Outcome], pairs: [Pair], steps: [Step]) -> List<Clue> {
     }
   }
 
-  found.retain(clue => clue.is_telling() and not steps.any(step => step.names(clue.kind)))
+  found.retain(clue => clue.is_telling() and not mentions(steps, clue.kind))
   found.sort_by(clue => -clue.gap())
   found.truncate(most_clues)
   found

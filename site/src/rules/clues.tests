@@ -1,12 +1,12 @@
 import ./narrowing { judge }
 import ./pairing { pair_up }
-import ./samples { run_of, stall }
+import ./samples { event, no, run_of, stall }
 
 // Finds the clues in some copies of one match and one twin.
-fn clues_in(matched: Str, twin: Str, copies: Size = 5) -> List<Clue> {
+fn clues_in(matched: Str, twin: Str, copies: Size = 5, steps: [Step] = stall()) -> List<Clue> {
   logs = List.filled(copies, matched) + List.filled(copies, twin)
-  outcomes = logs.map(log => judge(run_of(1, log), stall()))
-  clues(outcomes, pair_up(outcomes), stall())
+  outcomes = logs.map(log => judge(run_of(1, log), steps))
+  clues(outcomes, pair_up(outcomes), steps)
 }
 
 const shifted = "turn 100, shift 105, slip 110, stop 130, help 131, end 300"
@@ -29,4 +29,20 @@ test "a twin whose log ends before its match does isn't compared" {
   slow = "turn 100, shift 105, slip 130, stop 180, end 300"
   expect clues_in(slow, "turn 100, slip 110, dock 170, end 179") == []
   expect clues_in(slow, "turn 100, slip 110, dock 170, end 180").size == 2
+}
+
+test "an event that the sequence forbids is no clue, unless that's a leftover which it ignores" {
+  cases: List<(List<Step>, Bool)> = [
+    ([event(:turn), event(:slip), event(:stop, without: [:traction])], false),
+    ([event(:turn, without: [:traction]), event(:slip), event(:stop)], true),
+    ([no(:dock, 1), event(:turn, without: [:traction]), event(:slip), event(:stop)], true),
+    (
+      [event(:turn), Step { ..no(:dock, 1), without: [:traction] }, event(:slip), event(:stop)],
+      true,
+    ),
+  ]
+
+  for (steps, is_clue) in cases {
+    expect clues_in(shifted, gripped, steps: steps).any(clue => clue.kind == :traction) == is_clue
+  }
 }

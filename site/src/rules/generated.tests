@@ -48,7 +48,10 @@ pub fn search_of(seed: u32) -> Search {
   var rng = random.new(seed)
   if rng.chance(0.5) {
     from = rng.below(all_trials.size - 120)
-    return Search { runs: all_trials[from..from + 120], steps: sequence_of(edit rng, common_kinds, 30) }
+    return Search {
+      runs: all_trials[from..from + 120],
+      steps: sequence_of(edit rng, common_kinds, 30),
+    }
   }
 
   var runs = List<Run>()

@@ -91,7 +91,10 @@ fn rank(matched: Case, twin: Case) -> List<Int> {
   stops = twin.run.log.events.count(it => it.kind == :stop and zero <= it.at <= zero + 150)
   shared = [matched.run.floor == twin.run.floor, matched.run.load == twin.run.load].count(it => it)
   var drift = 0
-  for i, time in twin.times { drift += (time - zero - (matched.times[i] - matched.times[0])).abs() }
+  for i, time in twin.times {
+    drift += (time - zero - (matched.times[i] - matched.times[0])).abs()
+  }
+
   [-twin.judgment.depth, stops, -shared, drift, twin.run.id]
 }
 

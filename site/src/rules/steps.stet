@@ -47,7 +47,20 @@ pub fn Step.forbids(self, kind: Kind) -> Bool {
   if @is_absent { kind == @kind } else { @without.has(kind) }
 }
 
-pub fn Step.names(self, kind: Kind) -> Bool { kind == @kind or @forbids(kind) }
+// Whether the step at this index is the sequence's first event, which has no time limit.
+pub fn is_opening(steps: [Step], index: Size) -> Bool {
+  steps.find_where(step => not step.is_absent) == index
+}
+
+// Whether the sequence asks anything about this kind of event. A step that's moved to the front
+// keeps its `without` in case it's moved back, but that has no effect there and isn't shown.
+pub fn mentions(steps: [Step], kind: Kind) -> Bool {
+  for index, step in steps {
+    if step.kind == kind or step.forbids(kind) and not is_opening(steps, index) { return true }
+  }
+
+  false
+}
 
 // Returns the first event after `from` that comes within the step's time and is forbidden by it.
 pub fn Step.spoiler(self, log: Log, from: Int) -> Int? {

@@ -2,7 +2,7 @@
 import ./attempts { Attempt }
 import ./matching { Verdict, tip }
 import ./runs { Kind, Log }
-import ./steps { Step }
+import ./steps { Step, is_opening }
 
 // The kind's name as it's written in the middle of a sentence.
 pub fn noun(kind: Kind) -> Text { kind.label.lower_ascii() }
@@ -13,11 +13,6 @@ pub fn either(kinds: [Kind]) -> Text { kinds.map(kind => noun(kind)).join(" or "
 pub fn origin(steps: [Step], index: Size) -> Text {
   earlier = steps[..index].last_where(step => not step.is_absent) else return "the run's start"
   "the {noun(earlier.kind)}"
-}
-
-// Whether the step at this index is the sequence's first event, which has no time limit.
-pub fn is_opening(steps: [Step], index: Size) -> Bool {
-  steps.find_where(step => not step.is_absent) == index
 }
 
 // Says a whole sequence in one sentence.

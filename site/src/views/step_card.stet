@@ -4,7 +4,7 @@ import widgets/menus
 import ../finder
 import ../rules/runs { Kind }
 import ../rules/sequence { Chip, toggled }
-import ../rules/steps { max_seconds }
+import ../rules/steps { is_opening, max_seconds }
 import ../rules/wording
 import ./chips { Badge }
 
@@ -38,7 +38,7 @@ pub view StepCard(chip: Chip, index: Size) {
         </button>
       }
     </div>
-    if wording.is_opening(finder.steps, index) {
+    if is_opening(finder.steps, index) {
       <p class="clause">"at any point in the run"</p>
     } else {
       <Limit chip={chip} name={name} origin={wording.origin(finder.steps, index)}/>

@@ -5,6 +5,8 @@ import ./runs { Kind }
 import ./steps { Step, mentions }
 import ./timeline
 
+part clue_rules
+
 // Of the `pairs` that were compared, how many have this kind of event on each side.
 pub data Clue { key kind: Kind, in_matches: Int, in_twins: Int, pairs: Int }
 
@@ -17,19 +19,59 @@ const most_clues = 3
 // the match. A twin whose log ends sooner can't show that an event was absent, so its pair is left
 // out. The strongest clue comes first.
 pub fn clues(outcomes: [Outcome], pairs: [Pair], steps: [Step]) -> List<Clue> {
+  claim every clue in result {
+    is_true(outcomes, pairs, steps, clue) and deserves_a_place(steps, clue)
+  }
+
+  claim result.size <= 3
+  claim every later, clue in result {
+    every earlier in 0..later {
+      result[earlier].kind != clue.kind and strength(result[earlier]) >= strength(clue)
+    }
+  }
+
+  // A clue is only left out for three that are as strong.
+  claim every clue: Clue {
+    if is_true(outcomes, pairs, steps, clue) and deserves_a_place(steps, clue) {
+      result.has(clue) or result.size == 3 and strength(result[2]) >= strength(clue)
+    }
+  }
+
+  strongest(count_each_kind(outcomes, pairs, steps), steps)
+}
+
+fn count_each_kind(outcomes: [Outcome], pairs: [Pair], steps: [Step]) -> List<Clue> {
+  claim result.map(clue => clue.kind) == Kind.all
+  claim every clue in result { is_true(outcomes, pairs, steps, clue) }
+
   var found = Kind.all.map(kind => Clue { kind, in_matches: 0, in_twins: 0, pairs: 0 })
-  for pair in pairs {
+  for done, pair in pairs {
+    invariant found.size == Kind.all.size
+    invariant every i, clue in found {
+      clue.kind == Kind.all[i] and is_true(outcomes, pairs[..done], steps, clue)
+    }
+
     matched = outcomes[pair.matched]
     twin = outcomes[pair.twin else continue]
     until = timeline.reach(matched.run.log, steps, matched.attempt)
     if twin.attempt.zero(twin.run.log) + until > twin.run.log.length { continue }
-    for edit clue in found {
+    for next, edit clue in found {
+      invariant found.size == Kind.all.size
+      invariant every i, it in found {
+        it.kind == Kind.all[i]
+          and is_true(outcomes, pairs[..if i < next { done + 1 } else { done }], steps, it)
+      }
+
       clue.in_matches += Int(has_event(matched, clue.kind, until))
       clue.in_twins += Int(has_event(twin, clue.kind, until))
       clue.pairs += 1
     }
   }
 
+  found
+}
+
+fn strongest(take found: List<Clue>, steps: [Step]) -> List<Clue> {
   found.retain(clue => clue.is_telling() and not mentions(steps, clue.kind))
   found.sort_by(clue => -clue.gap())
   found.truncate(most_clues)
@@ -37,6 +79,8 @@ pub fn clues(outcomes: [Outcome], pairs: [Pair], steps: [Step]) -> List<Clue> {
 }
 
 fn has_event(outcome: Outcome, kind: Kind, until: Int) -> Bool {
+  claim result == shows(outcome, kind, until)
+
   zero = outcome.attempt.zero(outcome.run.log)
   outcome.run.log.events.any(it => it.kind == kind and -timeline.lead_in <= it.at - zero <= until)
 }

@@ -1,3 +1,5 @@
+import ./generated { Search, search_of }
+import ./model
 import ./narrowing { judge }
 import ./pairing { pair_up }
 import ./samples { event, no, run_of, stall }
@@ -45,4 +47,35 @@ test "an event that the sequence forbids is no clue, unless that's a leftover wh
   for (steps, is_clue) in cases {
     expect clues_in(shifted, gripped, steps: steps).any(clue => clue.kind == :traction) == is_clue
   }
+}
+
+test "the two sides have to differ in a fifth of the pairs" {
+  for (total, expected) in [(10, 1), (11, 0)] {
+    logs = List.filled(2, "turn 100, shift 105, slip 110, stop 130, end 300")
+      + List.filled(total - 2, "turn 100, slip 110, stop 130, end 300")
+      + List.filled(total, "turn 100, slip 110, dock 280, end 300")
+
+    outcomes = logs.map(log => judge(run_of(1, log), stall()))
+    expect clues(outcomes, pair_up(outcomes), stall()).size == expected
+  }
+}
+
+test "there are three clues at most, and a tie goes by the order of the chips" {
+  busy = "dropout 90, ramp 95, turn 100, shift 105, slip 110, stop 130, end 300"
+  expect clues_in(busy, gripped).map(clue => clue.kind) == [:ramp, :shift, :traction]
+}
+
+test "a match that ends with an absence is read to the end of that" {
+  stuck = stall() + [no(:restart, 10)]
+  for (time, expected) in [(230, 1), (231, 0)] {
+    matched = "turn 100, slip 110, stop 130, help {time}, end 300"
+    expect clues_in(matched, "turn 100, slip 110, dock 280, end 300", steps: stuck).size == expected
+  }
+}
+
+test "the clues are the model's" (seed: u32) {
+  Search { runs, steps } = search_of(seed)
+  outcomes = runs.map(run => judge(run, steps))
+  expect clues(outcomes, pair_up(outcomes), steps)
+    == model.clues(model.pairs(runs.map(run => model.case_of(run, steps))), steps)
 }

@@ -1,7 +1,8 @@
 // A slow and plain version of README.md's rules, for tests to compare the page with. It shares only
 // types with the real code, so that one slip can't change both. Keep it that way.
+import ./clues { Clue }
 import ./matching { Verdict }
-import ./runs { Event, Log, Run }
+import ./runs { Event, Kind, Log, Run }
 import ./steps { Step }
 
 // An attempt has an entry for each step that it passed: the index of the last event that it had
@@ -113,4 +114,44 @@ pub fn pairs(cases: [Case]) -> List<(Case, Case?)> {
   }
 
   found
+}
+
+// The time from a match's first event to its last, or to the end of an absence if that's later.
+fn length_of(matched: Case, steps: [Step]) -> Int {
+  var latest_event = 0, end = 0
+  for index, step in steps {
+    if not step.is_absent { latest_event = matched.run.log.events[matched.judgment.shown[index]].at }
+    end = max(end, latest_event + if step.is_absent { 10 * step.seconds } else { 0 })
+  }
+
+  end - matched.times[0]
+}
+
+fn has_kind(case: Case, kind: Kind, length: Int) -> Bool {
+  case.run.log.events.any(it => it.kind == kind and -30 <= it.at - case.times[0] <= length)
+}
+
+pub fn clues(paired: [(Case, Case?)], steps: [Step]) -> List<Clue> {
+  var named = steps.map(step => step.kind)
+  for index, step in steps.filter(step => not step.is_absent) {
+    if index > 0 { named += step.without }
+  }
+
+  var found = List<Clue>()
+  for kind in Kind.all {
+    var clue = Clue { kind, in_matches: 0, in_twins: 0, pairs: 0 }
+    for (matched, other) in paired {
+      twin = other else continue
+      length = length_of(matched, steps)
+      if twin.run.log.length - twin.times[0] < length { continue }
+      clue.pairs += 1
+      if has_kind(matched, kind, length) { clue.in_matches += 1 }
+      if has_kind(twin, kind, length) { clue.in_twins += 1 }
+    }
+
+    is_wide = 5 * (clue.in_matches - clue.in_twins).abs() >= clue.pairs
+    if clue.pairs >= 5 and is_wide and not named.has(kind) { found.push(clue) }
+  }
+
+  found.sorted_by(it => -(it.in_matches - it.in_twins).abs())[..min(found.size, 3)]
 }

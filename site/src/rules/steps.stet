@@ -55,6 +55,13 @@ pub fn is_opening(steps: [Step], index: Size) -> Bool {
 // Whether the sequence asks anything about this kind of event. A step that's moved to the front
 // keeps its `without` in case it's moved back, but that has no effect there and isn't shown.
 pub fn mentions(steps: [Step], kind: Kind) -> Bool {
+  claim result == any index, step in steps {
+    step.kind == kind
+      or not step.is_absent
+        and step.without.has(kind)
+        and steps[..index].any(it => not it.is_absent)
+  }
+
   for index, step in steps {
     if step.kind == kind or step.forbids(kind) and not is_opening(steps, index) { return true }
   }

@@ -16,6 +16,15 @@ test "a log without the first event has no attempts" {
   expect each_attempt(log_of("slip 10, end 90"), stall()) == []
 }
 
+test "an absence at the front begins with the run, so it's listed even if it doesn't pass" {
+  steps = [no(:ramp, 1), no(:stop, 30), event(:turn)]
+  expect each_attempt(log_of("turn 50, end 188"), steps)
+    == [Attempt { trail: [start], fate: :cut_short }]
+  expect each_attempt(log_of("ramp 10, turn 50, end 400"), steps)
+    == [Attempt { trail: [], fate: :spoiled(0) }]
+  expect each_attempt(log_of("slip 10, end 400"), steps) == []
+}
+
 test "an absence uses no event" {
   steps = [no(:ramp, 1), event(:stop), no(:restart, 2), event(:help)]
   [attempt] =

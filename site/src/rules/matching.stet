@@ -123,7 +123,8 @@ pub fn search(log: Log, steps: [Step], seed: Trail = []) -> Finding {
   finding
 }
 
-// Returns a seed for each event that the sequence can begin with, in the order of the log.
+// Returns a seed for each event that the sequence can begin with, in the order of the log. If an
+// absence before that event doesn't pass, the only seed is the attempt that stopped there.
 pub fn openings(log: Log, steps: [Step]) -> List<Trail> {
   claim every seed in result { follows(log, steps, seed) }
 
@@ -131,6 +132,7 @@ pub fn openings(log: Log, steps: [Step]) -> List<Trail> {
   for done, step in steps {
     longer = advance(log, step, trails)
     proof advancing_loses_none(log, steps, [], done, trails, longer)
+    if step.is_absent and longer.is_empty() { break }
     trails = longer
     if not step.is_absent { break }
   }

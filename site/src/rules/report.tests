@@ -37,7 +37,9 @@ test "whatever the sequence, all that's shown of a run agrees with its verdict" 
 
     fates = each_attempt(log, steps).map(attempt => attempt.fate)
     expect fates.has(:completed) == (outcome.verdict == :matched)
-    if outcome.verdict == :ruled_out { expect not fates.has(:cut_short) }
+    if outcome.verdict != :matched {
+      expect fates.has(:cut_short) == (outcome.verdict == :undecided)
+    }
 
     // No lane draws an absence beyond the end of its log.
     end = log.length - outcome.attempt.zero(log)

@@ -37,6 +37,20 @@ test "a run that was cut off opens by itself, with its whole log" {
   expect tab.texts(css(".log .when")) == ["0:06.2", "0:07.4", "0:08.4", "0:15.5", "0:17.1"]
 }
 
+test "a run that's cut off during an opening absence shows that, and not that it never began" {
+  never_begins = "The sequence never begins in this run."
+  tab = open_tab("/?steps=no-stop-30")
+  tab.click(css("[role=tab]:nth-child(2)"))
+  tab.click(css(row(1002)))
+  expect tab.texts(css(".fate")) == ["Log ends 18.8 s into the 30 s after the run's start"]
+  expect not tab.is_visible(never_begins)
+
+  tab.visit("/?steps=stop-5")
+  tab.click(css("[role=tab]:nth-child(3)"))
+  tab.click(css(row(1002)))
+  expect tab.is_visible(never_begins)
+}
+
 fn scrub_to(tab: BrowserTab, tenths: Int) { tab.type("Time in the replay", "{tenths}") }
 
 test "the replay shows what each robot was doing at the chosen time" {

@@ -1,5 +1,5 @@
 // How one attempt at a sequence ended, so that the page can say why.
-import ./matching { Trail, openings, search, tip }
+import ./matching { Trail, follows, is_over, is_unfinished, openings, search, tip }
 import ./runs { Log, Tenths, start }
 import ./steps { Step }
 
@@ -12,8 +12,38 @@ pub type Fate =
 
 pub data Attempt { trail: Trail, fate: Fate }
 
+// Whether the log bears out the attempt, and the reason that the page gives for how it ended.
+pub spec fn is_borne_out(log: Log, steps: [Step], attempt: Attempt) -> Bool {
+  if not follows(log, steps, attempt.trail) { return false }
+  step = steps.get(attempt.trail.size) else return attempt.fate == :completed
+  from = tip(attempt.trail)
+  deadline = (if from == start { 0 } else { log.events[from].at }) + 10 * step.seconds
+  is_waiting = is_unfinished(log, steps, attempt.trail)
+  match attempt.fate {
+    :completed => false
+    :never_began => not is_waiting and every event in log.events { event.kind != step.kind }
+    :missed => not is_waiting
+      and not step.is_absent
+      and deadline <= log.length
+      and every i in from + 1..log.events.size {
+        log.events[i].kind != step.kind or log.events[i].at > deadline
+      }
+    :spoiled(place) => not is_waiting
+      and from < place < log.events.size
+      and log.events[place].at <= deadline
+      and if step.is_absent {
+        log.events[place].kind == step.kind
+      } else {
+        step.without.has(log.events[place].kind)
+      }
+    :cut_short => is_waiting
+  }
+}
+
 // Returns how the sequence fared from each event that it could begin with.
 pub fn each_attempt(log: Log, steps: [Step]) -> List<Attempt> {
+  claim every attempt in result { is_borne_out(log, steps, attempt) }
+
   var attempts = List<Attempt>()
   for seed in openings(log, steps) {
     attempts.push(conclude(log, steps, search(log, steps, seed: seed).evidence(steps)))
@@ -22,10 +52,9 @@ pub fn each_attempt(log: Log, steps: [Step]) -> List<Attempt> {
   attempts
 }
 
-// The trail has to be complete, or unfinished, or else unable to go any further.
 pub fn conclude(log: Log, steps: [Step], trail: Trail) -> Attempt {
-  require start <= tip(trail) < log.events.size
-  claim result.trail == trail
+  proved require follows(log, steps, trail) and is_over(log, steps, trail)
+  claim result.trail == trail and is_borne_out(log, steps, result)
 
   step = steps.get(trail.size) else return Attempt { trail, fate: :completed }
   Attempt { trail, fate: fate_at(log, step, tip(trail)) }

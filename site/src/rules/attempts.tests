@@ -1,4 +1,9 @@
-import ./samples { event, log_of, no, stall }
+import random
+import ./generated { crowded_log, few_kinds, sequence_of }
+import ./model
+import ./narrowing { judge }
+import ./runs { Run }
+import ./samples { event, log_of, no, run_of, stall }
 
 test "each turn begins an attempt of its own" {
   log = log_of(
@@ -30,4 +35,17 @@ test "an absence uses no event" {
   [attempt] =
     each_attempt(log_of("turn 5, stop 20, help 60, end 90"), steps) else panic("there's one")
   expect attempt.trail == [start, 1, 1, 2] and attempt.used() == [1, 2]
+}
+
+test "a run's attempts are the model's, and include the one in its lane" (seed: u32) {
+  var rng = random.new(seed)
+  for _ in 0..30 {
+    log = crowded_log(edit rng)
+    steps = sequence_of(edit rng, few_kinds, 3)
+    listed = each_attempt(log, steps)
+    expect listed.map(it => it.trail) == model.listed_attempts(log, steps)
+
+    shown = judge(Run { ..run_of(1, "end 0"), log }, steps).attempt
+    expect if shown.fate == :never_began { listed.is_empty() } else { listed.has(shown) }
+  }
 }

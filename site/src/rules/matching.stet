@@ -29,6 +29,12 @@ pub spec fn is_unfinished(log: Log, steps: [Step], trail: [Int]) -> Bool {
     and steps[trail.size].is_cut_short(log, tip(trail))
 }
 
+// Whether the attempt is complete, or unfinished, or else unable to go any further.
+pub spec fn is_over(log: Log, steps: [Step], trail: [Int]) -> Bool {
+  step = steps.get(trail.size) else return true
+  is_unfinished(log, steps, trail) or every to in start..log.events.size { not fits(log, step, tip(trail), to) }
+}
+
 // `furthest` is an attempt that got through as many steps as any did. `unfinished` is one that the
 // end of the log interrupted, if there was any.
 pub data Finding { furthest: Trail, unfinished: Trail? = none }
@@ -85,7 +91,7 @@ pub fn search(log: Log, steps: [Step], seed: Trail = []) -> Finding {
     if carries_on(log, steps, seed, trail) { trail.size <= result.furthest.size }
   }
 
-  claim is_first_there(log, steps, seed, result.furthest)
+  claim is_over(log, steps, result.furthest) and is_first_there(log, steps, seed, result.furthest)
   claim if result.unfinished is some(trail) { is_last_waiting(log, steps, seed, trail) }
   claim if result.unfinished is none {
     every trail: Trail {

@@ -56,8 +56,10 @@ fn lateness(attempt: [Int]) -> List<Int> { attempt.reversed() }
 // `shown` is the attempt that the run's lane has.
 pub data Judgment { verdict: Verdict, depth: Int, shown: List<Int> }
 
-pub fn judge(log: Log, steps: [Step]) -> Judgment {
-  attempts = attempts_from(log, steps, [])
+pub fn judge(log: Log, steps: [Step]) -> Judgment { judge_from(log, steps, []) }
+
+fn judge_from(log: Log, steps: [Step], beginning: List<Int>) -> Judgment {
+  attempts = attempts_from(log, steps, beginning)
   depth = attempts.map(it => it.size).max() else 0
   waiting = attempts.filter(it => is_waiting(log, steps, it))
   if depth < steps.size and waiting.max_by(it => (it.size, lateness(it))) is some(shown) {
@@ -67,6 +69,17 @@ pub fn judge(log: Log, steps: [Step]) -> Judgment {
   furthest = attempts.filter(it => it.size == depth)
   shown = furthest.max_by(it => (-last_used(it), lateness(it))) else panic("one got that far")
   Judgment { verdict: if depth == steps.size { :matched } else { :ruled_out }, depth, shown }
+}
+
+// The attempts that are listed when a run is opened. There's one from each event that can begin the
+// sequence, unless the run never gets past the absences before that.
+pub fn listed_attempts(log: Log, steps: [Step]) -> List<List<Int>> {
+  absences = steps.find_where(step => not step.is_absent) else steps.size
+  whole = judge(log, steps)
+  if whole.depth < absences or absences == steps.size { return [whole.shown] }
+  attempts_from(log, steps, [])
+    .filter(it => it.size == absences + 1)
+    .map(it => judge_from(log, steps, it).shown)
 }
 
 // A run with its judgment, and the times of the events in the attempt that's shown.

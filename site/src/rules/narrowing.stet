@@ -1,5 +1,5 @@
 // How a sequence and the facets narrow the runs, and the counts that the page shows for that.
-import ./attempts { Attempt, conclude }
+import ./attempts { Attempt, conclude, is_borne_out }
 import ./matching {
   Trail, Verdict, follows, is_first_there, is_last_waiting, is_match, is_unfinished, search,
 }
@@ -34,6 +34,11 @@ pub fn judge(run: Run, steps: [Step]) -> Outcome {
     result.attempt.trail.size == result.depth
       and is_first_there(run.log, steps, [], result.attempt.trail)
   }
+
+  // The reason that's given is true, and agrees with the verdict.
+  claim is_borne_out(run.log, steps, result.attempt)
+  claim (result.attempt.fate == :completed) == (result.verdict == :matched)
+  claim (result.attempt.fate == :cut_short) == (result.verdict == :undecided)
 
   finding = search(run.log, steps)
   attempt = conclude(run.log, steps, finding.evidence(steps))

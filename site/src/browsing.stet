@@ -28,9 +28,11 @@ pub live spotlight = if @verdict == :matched {
 }
 
 // The runs that have the chosen verdict, with those that got furthest first.
-pub live listed: List<Outcome> = finder.outcomes
-  .filter(it => it.verdict == @verdict and (@chosen_step is none or @chosen_step == it.depth))
-  .sorted_by(it => -it.depth)
+pub live listed: List<Outcome> = if @verdict is some(verdict) {
+  narrowing.listed(finder.outcomes, verdict, @chosen_step)
+} else {
+  []
+}
 
 // The ids of the runs that are open for a closer look: one run, or a match and its twin.
 var opened_ids: List<Int> = []

@@ -27,7 +27,7 @@ pub live steps = @sequence.steps()
 pub live all_outcomes = @runs.map(run => narrowing.judge(run, @steps))
 
 // The runs that the facets let through.
-pub live outcomes = @all_outcomes.filter(outcome => @facets.admits(outcome.run))
+pub live outcomes = @facets.narrow(@all_outcomes)
 
 fn linked_steps() -> List<Step>? { link.read_steps(try router.query("steps")) }
 

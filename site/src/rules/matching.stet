@@ -32,7 +32,8 @@ pub spec fn is_unfinished(log: Log, steps: [Step], trail: [Int]) -> Bool {
 // Whether the attempt is complete, or unfinished, or else unable to go any further.
 pub spec fn is_over(log: Log, steps: [Step], trail: [Int]) -> Bool {
   step = steps.get(trail.size) else return true
-  is_unfinished(log, steps, trail) or every to in start..log.events.size { not fits(log, step, tip(trail), to) }
+  is_unfinished(log, steps, trail)
+    or every to in start..log.events.size { not fits(log, step, tip(trail), to) }
 }
 
 // `furthest` is an attempt that got through as many steps as any did. `unfinished` is one that the

@@ -133,7 +133,10 @@ pub fn pairs(cases: [Case]) -> List<(Case, Case?)> {
 fn length_of(matched: Case, steps: [Step]) -> Int {
   var latest_event = 0, end = 0
   for index, step in steps {
-    if not step.is_absent { latest_event = matched.run.log.events[matched.judgment.shown[index]].at }
+    if not step.is_absent {
+      latest_event = matched.run.log.events[matched.judgment.shown[index]].at
+    }
+
     end = max(end, latest_event + if step.is_absent { 10 * step.seconds } else { 0 })
   }
 

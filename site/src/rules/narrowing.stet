@@ -68,10 +68,47 @@ pub fn tally(outcomes: [Outcome], index: Size) -> Tally {
   Tally { reached: survived + ruled_out + undecided, survived, ruled_out, undecided }
 }
 
+// The runs with this verdict that fell at this step, or at any, with the furthest first.
+pub fn listed(outcomes: [Outcome], verdict: Verdict, step: Size?) -> List<Outcome> {
+  claim is_permutation(
+    result,
+    outcomes.filter(it => it.verdict == verdict and it.depth == (step else it.depth)),
+  )
+  claim every i in 1..result.size { result[i - 1].depth >= result[i].depth }
+
+  outcomes
+    .filter(it => it.verdict == verdict and (step is none or step == it.depth))
+    .sorted_by(it => -it.depth)
+}
+
+// Pressing a step's losses lists as many runs as the number that was pressed. No match falls.
+pub proof fn losses_are_listed(outcomes: [Outcome], index: Size) {
+  require every it in outcomes {
+    if it.verdict == :matched { it.depth > index }
+  }
+
+  claim listed(outcomes, :ruled_out, index).size == tally(outcomes, index).ruled_out
+  claim listed(outcomes, :undecided, index).size == tally(outcomes, index).undecided
+}
+
 // The floors and loads that are ticked. A facet with nothing ticked lets every run through.
 pub data Facets { floors: List<Floor> = [], loads: List<Load> = [] }
 
+spec fn is_left_out<T: Exact>(ticked: [T], value: T) -> Bool {
+  ticked.size > 0 and every tick in ticked { tick != value }
+}
+
+pub fn Facets.narrow(self, outcomes: [Outcome]) -> List<Outcome> {
+  claim result == outcomes.filter(
+    it => not is_left_out(@floors, it.run.floor) and not is_left_out(@loads, it.run.load)
+  )
+
+  outcomes.filter(it => @admits(it.run))
+}
+
 pub fn Facets.admits(self, run: Run) -> Bool {
+  claim result == not (is_left_out(@floors, run.floor) or is_left_out(@loads, run.load))
+
   (@floors.is_empty() or @floors.has(run.floor)) and (@loads.is_empty() or @loads.has(run.load))
 }
 
@@ -80,10 +117,22 @@ pub data Share { matches: Size, runs: Size }
 // How the runs on one floor fared. The other facet applies but this one doesn't, so that a floor
 // shows what ticking it would bring in.
 pub fn Facets.floor_share(self, outcomes: [Outcome], floor: Floor) -> Share {
+  claim result.runs
+    == outcomes.count(it => it.run.floor == floor and not is_left_out(@loads, it.run.load))
+  claim result.matches == outcomes.count(
+    it => it.verdict == :matched and it.run.floor == floor and not is_left_out(@loads, it.run.load)
+  )
+
   Facets { floors: [floor], loads: @loads }.share(outcomes)
 }
 
 pub fn Facets.load_share(self, outcomes: [Outcome], load: Load) -> Share {
+  claim result.runs
+    == outcomes.count(it => it.run.load == load and not is_left_out(@floors, it.run.floor))
+  claim result.matches == outcomes.count(
+    it => it.verdict == :matched and it.run.load == load and not is_left_out(@floors, it.run.floor)
+  )
+
   Facets { floors: @floors, loads: [load] }.share(outcomes)
 }
 

@@ -20,6 +20,14 @@ test "each step counts runs, and not attempts" {
   expect tally(all, 2) == Tally { reached: 4, survived: 2, ruled_out: 1, undecided: 1 }
 }
 
+test "the runs that fell are listed with the furthest first, and otherwise in their own order" {
+  backward = outcomes().reversed()
+  expect listed(backward, :ruled_out, none).map(it => it.run.id) == [3, 5, 6]
+  expect listed(backward, :ruled_out, 1).map(it => it.run.id) == [5]
+  expect listed(backward, :undecided, 1) == []
+  expect listed(backward, :matched, none).map(it => it.run.id) == [2, 1]
+}
+
 test "ticks in one facet widen the choice, and ticks in two narrow it" {
   ids = outcomes()
     .map(it => it.run)

@@ -7,12 +7,23 @@ pub const max_steps = 6
 pub data Chip { key id: Int, step: Step }
 
 pub type Sequence { pub readonly chips: List<Chip> = [], next_id: Int = 0 }
-  claim @chips.size <= max_steps
+  claim @chips.size <= 6
+  // No two chips share an id, so a change to one can't land on another.
+  claim every later, chip in @chips {
+    chip.id < @next_id and every earlier in 0..later { @chips[earlier].id != chip.id }
+  }
 
 // Steps beyond the most that a sequence can have are left out.
 pub fn Sequence.of(steps: [Step]) -> Sequence {
+  claim result.steps() == steps[..min(steps.size, 6)]
+
   var sequence = Sequence {}
-  for step in steps { sequence.add(step) }
+  for done, step in steps {
+    invariant sequence.steps() == steps[..min(done, 6)]
+
+    sequence.add(step)
+  }
+
   sequence
 }
 
@@ -21,6 +32,9 @@ pub fn Sequence.steps(self) -> List<Step> { @chips.map(chip => chip.step) }
 pub fn Sequence.is_full(self) -> Bool { @chips.size == max_steps }
 
 pub fn Sequence.add(edit self, step: Step) {
+  claim @steps()
+    == if (old @chips).size < 6 { (old self).steps() + [step] } else { (old self).steps() }
+
   if @is_full() { return }
   @chips.push(Chip { id: @next_id, step })
   @next_id += 1
@@ -34,6 +48,11 @@ pub fn Sequence.alter(edit self, id: Int, make_change: fn(edit Step)) {
 }
 
 pub fn Sequence.move(edit self, id: Int, to: Size) {
+  claim is_permutation(@chips, old @chips)
+  claim every chip in old @chips {
+    if chip.id == id { @chips[min(to, @chips.size - 1)] == chip }
+  }
+
   index = @chips.find_where(chip => chip.id == id) else return
   chip = @chips.remove(index)
   @chips.insert(min(to, @chips.size), chip)

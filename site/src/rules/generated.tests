@@ -41,7 +41,7 @@ pub data Search { runs: List<Run>, steps: List<Step> }
 const all_trials = made_up_runs()
 
 // These kinds come close together in the trials, so sequences of them get some way.
-const common_kinds: List<Kind> = [:turn, :slip, :traction, :obstacle, :stop, :restart]
+pub const common_kinds: List<Kind> = [:turn, :slip, :traction, :obstacle, :stop, :restart]
 
 // Searches either some of the real trials, or runs that are full of ties.
 pub fn search_of(seed: u32) -> Search {

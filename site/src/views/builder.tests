@@ -1,4 +1,4 @@
-// The counts in these tests come from a separate brute-force search of the same 600 runs.
+// The slow model gives the same counts as these tests have. See against_model.tests.
 import test_tabs { css, open_tab, role, wait }
 import ../page_helpers { counts, pick_example, sentence }
 

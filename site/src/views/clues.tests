@@ -1,4 +1,4 @@
-// The counts in these tests come from a separate count over the same pairs of runs.
+// The slow model gives the same counts as these tests have. See against_model.tests.
 import test_tabs { css, open_tab }
 import ../page_helpers { filled, pick_example, row }
 

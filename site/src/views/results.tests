@@ -1,4 +1,4 @@
-// The runs in these tests were found by a separate brute-force search, and read by hand.
+// The logs in these tests were read by hand. See against_model.tests for the counts and the order.
 import test_tabs { BrowserTab, css, open_tab, role }
 import ../page_helpers { middle, row }
 

@@ -35,7 +35,15 @@ test "the window has room for the longest attempt" {
   expect [-99, 10, 130, 999].map(time => window.percent(time)) == [0.0, 25.0, 100.0, 100.0]
 }
 
+test "a closer look has room for every attempt, and even the shortest window has 7 s after 0" {
+  outcomes = [judge(run_of(1, "turn 0, slip 5, stop 10, turn 100, slip 130, end 300"), stall())]
+  expect window_for(outcomes, stall()) == Window { from: -30, to: 70 }
+  expect window_for_every_attempt(outcomes, stall()) == Window { from: -30, to: 130 }
+}
+
 test "a robot stands still from a stop until it restarts, or its log ends" {
   expect standstills(log_of("stop 10, restart 30, stop 50, help 70, end 90"))
     == [(10, 30), (50, 90)]
+  expect standstills(log_of("stop 10, restart 30, stop 50, restart 70, end 90"))
+    == [(10, 30), (50, 70)]
 }

@@ -8,6 +8,11 @@ test "a sequence reads as a sentence" {
   expect sentence([]) == ""
 }
 
+test "a step that forbids two events is spoiled by either, and says so" {
+  expect sentence([event(:turn), event(:stop, without: [:ramp, :obstacle])])
+    == "Tight turn, then stop within 5 s with no ramp or obstacle seen in between."
+}
+
 test "a step after an absence says what it counts from" {
   expect sentence([event(:stop), no(:restart, 10), event(:help, within: 20)])
     == "Stop, then no restart for 10 s, then call for help within 20 s of the stop."

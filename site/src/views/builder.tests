@@ -30,6 +30,17 @@ test "a step can be turned into another event, and into an absence" {
   expect counts(tab) == ["600", "325", "114"]
 }
 
+test "each step says what its time counts from, and the first event has no limit" {
+  tab = open_tab("/?steps=no-ramp-2_turn-5_no-obstacle-4_slip-3_stop-5")
+  expect tab.texts(css(".step .clause")).map(text => text.words().list().join(" ")) == [
+    "for s after the run's start",
+    "at any point in the run",
+    "for s after the tight turn",
+    "within s of the tight turn",
+    "within s of the wheel slip",
+  ]
+}
+
 test "a step that's moved to the front and back keeps its limit" {
   tab = open_tab("/")
   before = sentence(tab)

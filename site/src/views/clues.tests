@@ -22,6 +22,13 @@ test "a clue is picked out in the lanes until it's pressed again, or goes away" 
   expect tab.count(css(".spotlit")) == 0
 }
 
+test "a clue isn't picked out in a list that has no button to turn it off" {
+  tab = open_tab("/")
+  tab.click(css(".clue.kind-traction"))
+  tab.click("Ruled out 517")
+  expect tab.count(css(".misses .kind-traction")) > 0 and tab.count(css(".spotlit")) == 0
+}
+
 test "a clue's bars are its two shares" {
   tab = open_tab("/")
   expect filled(tab, ".clue.kind-shift .side:nth-last-child(2) .bar") == 71.0

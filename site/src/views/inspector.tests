@@ -37,6 +37,14 @@ test "a run that was cut off opens by itself, with its whole log" {
   expect tab.texts(css(".log .when")) == ["0:06.2", "0:07.4", "0:08.4", "0:15.5", "0:17.1"]
 }
 
+test "the whole log picks out the events that the match used" {
+  tab = open_tab("/")
+  tab.click(css(row(1470)))
+  run = "article[data-id='1470']"
+  tab.click(css("{run} summary"))
+  expect tab.texts(css("{run} .log li:not(:has(.faint)) .when")) == ["0:10.7", "0:11.7", "0:13.1"]
+}
+
 test "a run that's cut off during an opening absence shows that, and not that it never began" {
   never_begins = "The sequence never begins in this run."
   tab = open_tab("/?steps=no-stop-30")

@@ -46,6 +46,33 @@ test "a lane shows each wait, and how long the robot stood still" {
   expect ends_of(tab, "{row(1470)} .standing") == (24.0, 82.0)
 }
 
+test "the timeline has room for a twin that waited longer than any match took" {
+  tab = open_tab("/?steps=slip-5_traction-20&only=rubber")
+  expect tab.texts(css(".matches .id"))[..2] == ["#1017", "#1052"]
+  axis = ".heads > :last-child .axis span"
+  deadline = middle(tab, css("{row(1052)} .deadline"))
+  expect (deadline - middle(tab, css(axis, text: "+20 s"))).abs() < 2.0
+}
+
+test "a lane's marks tell an event that didn't come from one that it's too soon to know about" {
+  tab = open_tab("/")
+  expect tab.attribute(css("{row(1395)} .deadline"), "data-tip") == "No stop by here"
+  expect tab.count(css("{row(1395)} .deadline .absent.kind-stop")) == 1
+  expect tab.attribute(css("{row(1470)} .used:has(.kind-stop)"), "data-tip") == "Stop at 0:13.1"
+  tab.click("27 too soon to tell at step 3")
+  expect tab.attribute(css("{row(1002)} .deadline"), "data-tip") == "Too soon to tell"
+}
+
+test "only the runs that were ruled out are said to have failed" {
+  tab = open_tab("/")
+  tab.click("Too soon to tell 30")
+  expect tab.texts(css(".intro > p"))[0]
+    .starts_with("These logs end while a step is still waiting.")
+  tab.click("Ruled out 517")
+  expect tab.texts(css(".intro > p"))[0]
+    .starts_with("Every attempt that these logs recorded failed.")
+}
+
 test "the quickest match is beside a run that slipped in the same way and drove on" {
   tab = open_tab("/")
   expect tab.texts(css(".matches .id"))[..2] == ["#1470", "#1395"]

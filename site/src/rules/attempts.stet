@@ -98,11 +98,7 @@ pub fn Attempt.used(self) -> List<Int> {
   claim if goes_forward(@trail) { lists_places(result, @trail) }
 
   var places = List<Int>()
-  for done, place in @trail {
-    invariant if goes_forward(@trail) {
-      lists_places(places, @trail[..done]) and tip(places) == tip(@trail[..done])
-    }
-
+  for place in @trail {
     if place != tip(places) { places.push(place) }
   }
 

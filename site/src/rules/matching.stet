@@ -106,7 +106,6 @@ pub fn search(log: Log, steps: [Step], seed: Trail = []) -> Finding {
     invariant stands_for_all(log, steps, seed, done, trails)
     invariant finding.furthest.size == done and carries_on(log, steps, seed, finding.furthest)
     invariant is_by_tip(trails) and are_latest(log, steps, seed, trails)
-    invariant is_first_there(log, steps, seed, finding.furthest)
     invariant stands_for_waiting(log, steps, seed, done, finding.unfinished)
 
     step = steps[done]

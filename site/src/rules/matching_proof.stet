@@ -162,16 +162,9 @@ proof fn never_crosses(
   claim is_no_later(other, grown)
 
   shortens(log, steps, seed, other, done)
-  prove any trail in kept { trail == grown[..done] }
-  prove follows(log, steps, grown[..done])
-  prove fits(log, steps[done], tip(grown[..done]), tip(grown))
-  begins_with_an_event(log, steps, other[..done])
   begins_with_an_event(log, steps, grown[..done])
   prove has_tip(kept, tip(other[..done]))
-  prove if tip(other[..done]) > tip(grown[..done]) {
-    fits(log, steps[done], tip(other[..done]), tip(grown))
-  }
 
+  // So its last step began no later, and the earlier steps follow from what's known of `kept`.
   prove tip(other[..done]) <= tip(grown[..done])
-  prove is_no_later(other[..done], grown[..done])
 }

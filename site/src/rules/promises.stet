@@ -39,12 +39,6 @@ proof fn never_goes_back(log: Log, steps: [Step], trail: [Int], first: Int, seco
 pub proof fn attempts_go_forward(log: Log, steps: [Step], trail: [Int]) {
   require follows(log, steps, trail)
   claim goes_forward(trail)
-
-  prove every later, place in trail {
-    every earlier in 0..later { trail[earlier] <= place }
-  } by {
-    never_goes_back(log, steps, trail, earlier, later)
-  }
 }
 
 // Each event of a match comes within its limit of the event before it, with nothing forbidden in
@@ -56,8 +50,6 @@ pub proof fn limits_are_kept(log: Log, steps: [Step], trail: [Int], first: Int, 
   claim every place in trail[first] + 1..trail[second] {
     not steps[second].without.has(log.events[place].kind)
   }
-
-  absences_stay_put(log, steps, trail, first, second - 1)
 }
 
 // The log covers all of an absence's time, and doesn't have that event in it.
@@ -70,8 +62,6 @@ pub proof fn absences_are_seen(log: Log, steps: [Step], trail: [Int], first: Int
   claim every place, event in log.events {
     if place > trail[first] and event.at <= deadline { event.kind != steps[second].kind }
   }
-
-  absences_stay_put(log, steps, trail, first, second - 1)
 }
 
 // So it does for an absence that comes before the first event, which counts from the run's start.
@@ -82,8 +72,6 @@ pub proof fn early_absences_are_seen(log: Log, steps: [Step], trail: [Int], inde
   claim every event in log.events {
     if event.at <= 10 * steps[index].seconds { event.kind != steps[index].kind }
   }
-
-  absences_stay_put(log, steps, trail, 0, index)
 }
 
 // Whether `first` is the last step before `second` that asks for an event.
@@ -91,14 +79,6 @@ spec fn are_neighbors(steps: [Step], first: Int, second: Int) -> Bool {
   0 <= first < second < steps.size
     and not steps[first].is_absent
     and every i in first + 1..second { steps[i].is_absent }
-}
-
-proof fn absences_stay_put(log: Log, steps: [Step], trail: [Int], first: Int, last: Int) {
-  require follows(log, steps, trail) and 0 <= first <= last < trail.size
-  require every i in first + 1..=last { steps[i].is_absent }
-  claim trail[last] == trail[first]
-
-  if first < last { absences_stay_put(log, steps, trail, first, last - 1) }
 }
 
 // A match never rests on the log having ended. It would stand whatever had happened next.

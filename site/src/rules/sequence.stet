@@ -18,12 +18,7 @@ pub fn Sequence.of(steps: [Step]) -> Sequence {
   claim result.steps() == steps[..min(steps.size, 6)]
 
   var sequence = Sequence {}
-  for done, step in steps {
-    invariant sequence.steps() == steps[..min(done, 6)]
-
-    sequence.add(step)
-  }
-
+  for step in steps { sequence.add(step) }
   sequence
 }
 

@@ -59,6 +59,15 @@ test "a run that's cut off during an opening absence shows that, and not that it
   expect tab.is_visible(never_begins)
 }
 
+test "a run shows the attempt that it's counted for, even if the same turn left another waiting" {
+  tab = open_tab("/?steps=turn-5_slip-12_stop-5&only=rubber_light")
+  tab.click(css(".steps > :nth-child(3) .losses > :last-child"))
+  tab.click(css(row(1311)))
+  waiting = "Log ends 8.9 s into the 12 s after the tight turn"
+  expect tab.texts(css(".fate")) == ["No stop within 5 s of the wheel slip", waiting]
+  expect tab.texts(css(".replayed .fate")) == [waiting]
+}
+
 fn scrub_to(tab: BrowserTab, tenths: Int) { tab.type("Time in the replay", "{tenths}") }
 
 test "the replay shows what each robot was doing at the chosen time" {

@@ -1,5 +1,5 @@
 // How one attempt at a sequence ended, so that the page can say why.
-import ./matching { Trail, follows, is_over, is_unfinished, openings, search, tip }
+import ./matching { Trail, carries_on, follows, is_over, is_unfinished, openings, search, tip }
 import ./runs { Log, Tenths, start }
 import ./steps { Step }
 
@@ -40,9 +40,19 @@ pub spec fn is_borne_out(log: Log, steps: [Step], attempt: Attempt) -> Bool {
   }
 }
 
+// Whether one of these attempts begins as `seed` does, and got as far as any that begins that way.
+spec fn has_furthest(log: Log, steps: [Step], seed: Trail, attempts: [Attempt]) -> Bool {
+  any attempt in attempts {
+    carries_on(log, steps, seed, attempt.trail) and every trail: Trail {
+      if carries_on(log, steps, seed, trail) { trail.size <= attempt.trail.size }
+    }
+  }
+}
+
 // Returns how the sequence fared from each event that it could begin with.
 pub fn each_attempt(log: Log, steps: [Step]) -> List<Attempt> {
   claim every attempt in result { is_borne_out(log, steps, attempt) }
+  claim every seed in openings(log, steps) { has_furthest(log, steps, seed, result) }
 
   var attempts = List<Attempt>()
   for seed in openings(log, steps) {

@@ -49,3 +49,13 @@ test "a run's attempts are the model's, and include the one in its lane" (seed: 
     expect if shown.fate == :never_began { listed.is_empty() } else { listed.has(shown) }
   }
 }
+
+test "a run's attempts bear out the number of steps that it's counted for" (seed: u32) {
+  var rng = random.new(seed)
+  for _ in 0..30 {
+    log = crowded_log(edit rng)
+    steps = sequence_of(edit rng, few_kinds, 3)
+    furthest = each_attempt(log, steps).map(it => it.trail.size).max() else continue
+    expect furthest == model.judge(log, steps).depth
+  }
+}

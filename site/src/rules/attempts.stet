@@ -54,9 +54,20 @@ pub fn each_attempt(log: Log, steps: [Step]) -> List<Attempt> {
   claim every attempt in result { is_borne_out(log, steps, attempt) }
   claim every seed in openings(log, steps) { has_furthest(log, steps, seed, result) }
 
+  seeds = openings(log, steps)
   var attempts = List<Attempt>()
-  for seed in openings(log, steps) {
-    attempts.push(conclude(log, steps, search(log, steps, seed: seed).evidence(steps)))
+  for done, seed in seeds {
+    invariant every earlier in seeds[..done] { has_furthest(log, steps, earlier, attempts) }
+
+    finding = search(log, steps, seed: seed)
+    evidence = finding.evidence(steps)
+
+    // An attempt can fail at a late step while the same beginning still waits at an early one.
+    if evidence.size < finding.furthest.size {
+      attempts.push(conclude(log, steps, finding.furthest))
+    }
+
+    attempts.push(conclude(log, steps, evidence))
   }
 
   attempts

@@ -66,12 +66,22 @@ fn judge_from(log: Log, steps: [Step], beginning: List<Int>) -> Judgment {
     return Judgment { verdict: :undecided, depth, shown }
   }
 
-  furthest = attempts.filter(it => it.size == depth)
-  shown = furthest.max_by(it => (-last_used(it), lateness(it))) else panic("one got that far")
+  shown = furthest_of(attempts)
   Judgment { verdict: if depth == steps.size { :matched } else { :ruled_out }, depth, shown }
 }
 
-// The attempts that are listed when a run is opened. There's one from each event that can begin the
+fn furthest_of(attempts: [List<Int>]) -> List<Int> {
+  attempts.max_by(it => (it.size, -last_used(it), lateness(it))) else panic("there's an attempt")
+}
+
+// The attempt that explains this beginning's verdict, after the furthest if that passed more steps.
+fn listed_from(log: Log, steps: [Step], beginning: List<Int>) -> List<List<Int>> {
+  furthest = furthest_of(attempts_from(log, steps, beginning))
+  shown = judge_from(log, steps, beginning).shown
+  if furthest.size > shown.size { [furthest, shown] } else { [shown] }
+}
+
+// The attempts that are listed when a run is opened. They come from each event that can begin the
 // sequence, unless the run never gets past the absences before that.
 pub fn listed_attempts(log: Log, steps: [Step]) -> List<List<Int>> {
   absences = steps.find_where(step => not step.is_absent) else steps.size
@@ -79,7 +89,7 @@ pub fn listed_attempts(log: Log, steps: [Step]) -> List<List<Int>> {
   if whole.depth < absences or absences == steps.size { return [whole.shown] }
   attempts_from(log, steps, [])
     .filter(it => it.size == absences + 1)
-    .map(it => judge_from(log, steps, it).shown)
+    .flat_map(it => listed_from(log, steps, it))
 }
 
 // A run with its judgment, and the times of the events in the attempt that's shown.

@@ -84,7 +84,7 @@ view Attempts(outcome: Outcome, window: Window, now: F64) {
   <div class="attempt"><strong>"Attempt"</strong><Axis window={window} most_ticks={8}/></div>
   <ol>
     for index, attempt in @attempts key index {
-      is_replayed = attempt.used().first() == outcome.attempt.used().first()
+      is_replayed = attempt == outcome.attempt
       <li class="attempt" class.replayed={is_replayed}>
         <span class="when">{wording.clock(attempt.zero(@run.log))}</span>
         <Lane

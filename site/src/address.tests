@@ -34,3 +34,9 @@ test "a damaged link says so, and opens the first example" {
   tab = open_tab("/?steps=turn-5_sli")
   expect tab.is_visible(damage_warning) and counts(tab) == ["600", "572", "296", "53"]
 }
+
+test "a link whose floors and loads are damaged says so, and searches them all" {
+  tab = open_tab("/?steps=turn-5_slip-3&only=epoxy_heavy.")
+  expect tab.is_visible("That link's floors and loads couldn't be read, so this searches them all.")
+  expect counts(tab) == ["600", "572", "296"] and not tab.is_visible(damage_warning)
+}

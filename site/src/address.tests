@@ -40,3 +40,17 @@ test "a link whose floors and loads are damaged says so, and searches them all" 
   expect tab.is_visible("That link's floors and loads couldn't be read, so this searches them all.")
   expect counts(tab) == ["600", "572", "296"] and not tab.is_visible(damage_warning)
 }
+
+test "a stray character anywhere in a link's search is never passed over in silence" {
+  (steps, only) = ("turn-5_no-stop-12", "epoxy_heavy")
+  links = strayed(steps).map(it => "/?steps={it}&only={only}")
+    + strayed(only).map(it => "/?steps={steps}&only={it}")
+
+  expect not open_tab("/?steps={steps}&only={only}").screen().contains("couldn't be read")
+  expect open_tab(each(links)).screen().contains("couldn't be read")
+}
+
+// The text with a full stop put in at each place in turn.
+fn strayed(text: Str) -> List<Text> {
+  List.filled_by(text.size + 1, at => "{text[..at]}.{text[at..]}")
+}

@@ -18,14 +18,16 @@ task follow_search {
 }
 
 task warn_of_damage {
-  if finder.was_link_damaged {
-    toasts.show(
-      "That link's sequence couldn't be read, so this is an example.",
-      kind: :warning,
-      duration: 10s,
-    )
+  if finder.were_steps_damaged {
+    warn("That link's sequence couldn't be read, so this is an example.")
+  }
+
+  if finder.were_facets_damaged {
+    warn("That link's floors and loads couldn't be read, so this searches them all.")
   }
 }
+
+fn warn(message: Str) { toasts.show(message, kind: :warning, duration: 10s) }
 
 pub action copy_link() {
   skip if running

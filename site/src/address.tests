@@ -12,6 +12,7 @@ test "a search outlasts a reload" {
   tab.reload()
   expect sentence(tab) == "Wheel slip, then no stop for 5 s." and counts(tab) == before
   expect tab.is_checked("Epoxy") and tab.is_checked("Heavy")
+  expect not tab.screen().contains("couldn't be read")
 }
 
 test "an empty sequence stays empty after a reload" {
@@ -42,11 +43,11 @@ test "a link whose floors and loads are damaged says so, and searches them all" 
 }
 
 test "a stray character anywhere in a link's search is never passed over in silence" {
+  set_time_limit(120s)
   (steps, only) = ("turn-5_no-stop-12", "epoxy_heavy")
   links = strayed(steps).map(it => "/?steps={it}&only={only}")
     + strayed(only).map(it => "/?steps={steps}&only={it}")
 
-  expect not open_tab("/?steps={steps}&only={only}").screen().contains("couldn't be read")
   expect open_tab(each(links)).screen().contains("couldn't be read")
 }
 

@@ -11,8 +11,9 @@ import ./rules/trials
 
 // The page opens on the search in its address, if there is one.
 pub var sequence = Sequence.of(linked_steps() else Example.stall.steps())
-pub var facets = link.read_facets(router.query("only") else "")
-pub var was_link_damaged = router.query("steps") is not none and linked_steps() is none
+pub var facets = linked_facets() else Facets {}
+pub var were_steps_damaged = router.query("steps") is not none and linked_steps() is none
+pub var were_facets_damaged = linked_facets() is none
 
 var history = undo.History<Sequence>.new()
 
@@ -30,6 +31,8 @@ pub live all_outcomes = @runs.map(run => narrowing.judge(run, @steps))
 pub live outcomes = @facets.narrow(@all_outcomes)
 
 fn linked_steps() -> List<Step>? { link.read_steps(try router.query("steps")) }
+
+fn linked_facets() -> Facets? { link.read_facets(router.query("only") else "") }
 
 fn change(make_change: fn(edit Sequence)) {
   end_slide()

@@ -37,9 +37,14 @@ pub fn write_facets(facets: Facets) -> Text {
   (facets.floors.map(it => "{it.name}") + facets.loads.map(it => "{it.name}")).join("_")
 }
 
-// A word that's neither a floor nor a load is skipped.
-pub fn read_facets(text: Str) -> Facets {
+// Returns none if any word is neither a floor nor a load.
+pub fn read_facets(text: Str) -> Facets? {
+  if text.is_empty() { return Facets {} }
   words = text.split('_').list()
+  if words.any(word => Floor.from_name(word) is none and Load.from_name(word) is none) {
+    return none
+  }
+
   Facets {
     floors: Floor.all.filter(it => words.has(it.name)),
     loads: Load.all.filter(it => words.has(it.name)),

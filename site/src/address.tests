@@ -55,3 +55,13 @@ test "a stray character anywhere in a link's search is never passed over in sile
 fn strayed(text: Str) -> List<Text> {
   List.filled_by(text.size + 1, at => "{text[..at]}.{text[at..]}")
 }
+
+test "the link that's copied after Back is still the search that's on the screen" {
+  tab = open_tab("/?steps=turn-5")
+  tab.visit("/?steps=turn-5#top")
+  tab.click("Add Stop")
+  tab.back()
+  tab.click("Copy a link to this search")
+  expect sentence(tab) == "Tight turn, then stop within 5 s."
+  expect (tab.copied() else "").ends_with("/?steps=turn-5_stop-5")
+}

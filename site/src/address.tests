@@ -65,3 +65,18 @@ test "the link that's copied after Back is still the search that's on the screen
   expect sentence(tab) == "Tight turn, then stop within 5 s."
   expect (tab.copied() else "").ends_with("/?steps=turn-5_stop-5")
 }
+
+test "wherever the history is moved to, a reload keeps the search that was on the screen" {
+  set_time_limit(120s)
+  tab = open_tab("/?steps=turn-5")
+  for (fragment, change) in [("a", "Add Stop"), ("b", "Epoxy"), ("c", "Add Restart")] {
+    tab.visit("{tab.address()}#{fragment}")
+    tab.click(change)
+  }
+
+  for _ in 0..each(1, 2, 3) { tab.back() }
+  if each(false, true) { tab.forward() }
+  before = (sentence(tab), counts(tab))
+  tab.reload()
+  expect (sentence(tab), counts(tab)) == before
+}

@@ -6,10 +6,12 @@ import ./finder
 import ./rules/link
 
 task follow_search {
-  restart on finder.steps, finder.facets
+  // Back and Forward can change the address without loading the page again.
+  restart on finder.steps, finder.facets, router.url
 
   steps = link.write_steps(finder.steps)
   only = link.write_facets(finder.facets)
+  if router.query("steps") == steps and (router.query("only") else "") == only { return }
   if only.is_empty() {
     router.replace("?steps={steps}")
   } else {

@@ -133,3 +133,24 @@ test "the page says so when there's nothing to match or to compare" {
   tab.click("Remove step 1")
   expect tab.has_text(css(".results"), "Add a step, or pick one of the examples")
 }
+
+// Whether each run is clear of the heading that stays on screen, as the focus goes up the list.
+fn focus_stays_in_sight(tab: BrowserTab) -> Bool {
+  tab.set_frame_rate(10)
+  tab.focus(css(".lanes > li:first-of-type .run:first-child"))
+  for _ in 0..24 { tab.press("tab") }
+  for _ in 0..24 {
+    tab.press("shift+tab")
+    heading = tab.bounding_box(css(".heads"))
+    if tab.bounding_box(css(".run:focus")).y + 1.0 < heading.y + heading.height { return false }
+  }
+
+  true
+}
+
+test "Shift+Tab doesn't take the focus under the heading of the matches" {
+  set_time_limit(120s)
+  tab = open_tab("/")
+  tab.resize(1280, 400)
+  expect focus_stays_in_sight(tab)
+}

@@ -154,3 +154,11 @@ test "Shift+Tab doesn't take the focus under the heading of the matches" {
   tab.resize(1280, 400)
   expect focus_stays_in_sight(tab)
 }
+
+test "nor under that of any list of lanes, on any width of screen" {
+  set_time_limit(120s)
+  tab = open_tab("/")
+  tab.click(each("Matched 53", "Too soon to tell 30", "Ruled out 517"))
+  tab.resize(each(320, 800, 1280), 400)
+  expect focus_stays_in_sight(tab)
+}

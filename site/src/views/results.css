@@ -25,6 +25,9 @@
   background: var(--card);
 }
 
+/* A run that takes the focus is scrolled clear of those headings, which are tallest on a phone. */
+.results :global(.run) { scroll-margin-top: 8rem; }
+
 .results :global(.lanes) { margin: 0; padding: 0; list-style: none; }
 
 .results :global(.lanes > :is(.pair, .miss)) {

@@ -73,6 +73,21 @@ test "only the runs that were ruled out are said to have failed" {
     .starts_with("Every attempt that these logs recorded failed.")
 }
 
+test "a log that fails a later step isn't said to prove nothing" {
+  // #1013 restarts within 10 s of both its stops, and its log ends while step 2 is waiting.
+  tab = open_tab("/?steps=stop-5_no-help-30_no-restart-10")
+  tab.click("Too soon to tell 184")
+  expect tab.texts(css(".misses .id")).has("#1013")
+  expect tab.texts(css(".intro > p"))[0]
+    .ends_with("neither matches nor comparisons, even if a later step would have failed.")
+}
+
+test "a match that was delivered isn't put beside the words that no such run ended well" {
+  tab = open_tab("/?steps=turn-5")
+  expect tab.texts(css(".matches .ending")).has("Delivered")
+  expect tab.texts(css(".no-twin"))[0] == "No ruled-out run began alike and ended well"
+}
+
 test "the quickest match is beside a run that slipped in the same way and drove on" {
   tab = open_tab("/")
   expect tab.texts(css(".matches .id"))[..2] == ["#1470", "#1395"]

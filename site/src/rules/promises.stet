@@ -107,8 +107,8 @@ pub proof fn a_miss_is_final(log: Log, longer: Log, steps: [Step], trail: [Int])
   }
 }
 
-// "Too soon to tell" is never said needlessly. An unfinished attempt still has time left, and would
-// have gone a step further if its event had come next, or for an absence, if nothing had.
+// An unfinished attempt still has time left, and would have gone a step further if its event had
+// come next, or for an absence, if nothing had. A later step may still be bound to fail.
 pub proof fn an_unfinished_attempt_is_open(log: Log, longer: Log, steps: [Step], trail: [Int]) {
   require is_unfinished(log, steps, trail) and continues(longer, log)
 

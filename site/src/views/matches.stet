@@ -46,7 +46,7 @@ pub view Matches() {
         if pair.twin is none {
           <p class="no-twin">
             if @alike == 0 {
-              "No run began alike and ended well"
+              "No ruled-out run began alike and ended well"
             } else {
               "No more runs to compare"
             }

@@ -12,8 +12,8 @@ pub view Misses() {
   <div class="intro">
     <p>
       if browsing.verdict == :undecided {
-        "These logs end while a step is still waiting. They prove nothing either way, so they're "
-        "neither matches nor comparisons."
+        "These logs end while a step is still waiting. They're neither matches nor "
+        "comparisons, even if a later step would have failed."
       } else {
         "Every attempt that these logs recorded failed. Each lane shows the one that got furthest."
       }

@@ -144,7 +144,7 @@ test "the page says so when there's nothing to match or to compare" {
   for name in ["Rubber mat", "Empty"] { tab.click(name) }
   expect tab.has_text(css(".results"), "No run matches.")
   for name in ["Remove step 3", "Remove step 2"] { tab.click(name) }
-  expect tab.texts(css(".no-twin"))[0] == "No run began alike and ended well"
+  expect tab.texts(css(".no-twin"))[0] == "No ruled-out run began alike and ended well"
   tab.click("Remove step 1")
   expect tab.has_text(css(".results"), "Add a step, or pick one of the examples")
 }

@@ -12,9 +12,12 @@ pub type Fate =
 
 pub data Attempt { trail: Trail, fate: Fate }
 
-// Whether the log bears out the attempt, and the reason that the page gives for how it ended.
+// Whether the log bears out the attempt, that it ended there, and the reason that the page gives.
 pub spec fn is_borne_out(log: Log, steps: [Step], attempt: Attempt) -> Bool {
-  if not follows(log, steps, attempt.trail) { return false }
+  if not follows(log, steps, attempt.trail) or not is_over(log, steps, attempt.trail) {
+    return false
+  }
+
   step = steps.get(attempt.trail.size) else return attempt.fate == :completed
   from = tip(attempt.trail)
   deadline = (if from == start { 0 } else { log.events[from].at }) + 10 * step.seconds

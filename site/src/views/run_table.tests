@@ -32,3 +32,11 @@ test "the saved file has every row that the table's search lets through, from al
     "1035,Gus,Epoxy,Heavy,Rescued,Matched,3,Passed every step",
   ]
 }
+
+test "a run whose log was cut off before its first turn is too soon to tell, and says when" {
+  tab = open_tab("/")
+  tab.click("All runs 600")
+  tab.type(css(".all-runs input[type=search]"), "#1204")
+  expect tab.texts(css("tbody td"))[4..]
+    == ["Log cut off", "Too soon to tell", "0", "No tight turn before the log was cut off at 7.5 s"]
+}

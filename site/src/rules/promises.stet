@@ -87,6 +87,12 @@ pub proof fn a_match_is_final(log: Log, longer: Log, steps: [Step], trail: [Int]
   claim is_match(longer, steps, trail)
 }
 
+// A run whose log was cut off is never ruled out if the lost part could have made it a match.
+pub proof fn a_lost_match_is_not_ruled_out(run: Run, longer: Log, steps: [Step], trail: [Int]) {
+  require run.ending == :cut_off and continues(longer, run.log) and is_match(longer, steps, trail)
+  claim judge(run, steps).verdict != :ruled_out
+}
+
 // Nor does ruling a run out. If no attempt was unfinished, then nothing that might have happened
 // next could take an attempt any further. Only one that began after the end could do better.
 pub proof fn a_miss_is_final(log: Log, longer: Log, steps: [Step], trail: [Int]) {

@@ -8,11 +8,12 @@ test "the page opens on the brief's question, with the count that survives each 
   tab = open_tab("/")
   expect tab.texts(css(".survivors strong")) == ["600", "572", "296", "53"]
   expect tab.texts(css(".losses > *")) == [
-    "28 ruled out",
-    "273 ruled out",
-    "3 too soon to tell",
-    "216 ruled out",
-    "27 too soon to tell",
+    "15 ruled out",
+    "13 too soon to tell",
+    "251 ruled out",
+    "25 too soon to tell",
+    "205 ruled out",
+    "38 too soon to tell",
   ]
 }
 
@@ -30,7 +31,7 @@ test "on a phone the page fits, and a step's losses are brought into view" {
   tab = open_tab("/")
   tab.resize(390, 800)
   expect not tab.overflows_horizontally(css("html"))
-  tab.click("28 ruled out at step 1")
+  tab.click("15 ruled out at step 1")
   wait(1s)
   expect 0.0 < tab.bounding_box(css("[role=tablist]")).y < 700.0
 }

@@ -1,9 +1,8 @@
 import random
-import ./generated { crowded_log, few_kinds, sequence_of }
+import ./generated { crowded_run, few_kinds, sequence_of }
 import ./model
 import ./narrowing { judge }
-import ./runs { Run }
-import ./samples { event, log_of, no, run_of, stall }
+import ./samples { event, log_of, no, stall }
 
 test "each turn begins an attempt of its own" {
   log = log_of(
@@ -40,12 +39,12 @@ test "an absence uses no event" {
 test "a run's attempts are the model's, and include the one in its lane" (seed: u32) {
   var rng = random.new(seed)
   for _ in 0..30 {
-    log = crowded_log(edit rng)
+    run = crowded_run(edit rng)
     steps = sequence_of(edit rng, few_kinds, 3)
-    listed = each_attempt(log, steps)
-    expect listed.map(it => it.trail) == model.listed_attempts(log, steps)
+    listed = each_attempt(run.log, steps)
+    expect listed.map(it => it.trail) == model.listed_attempts(run, steps)
 
-    shown = judge(Run { ..run_of(1, "end 0"), log }, steps).attempt
+    shown = judge(run, steps).attempt
     expect if shown.fate == :never_began { listed.is_empty() } else { listed.has(shown) }
   }
 }
@@ -53,9 +52,9 @@ test "a run's attempts are the model's, and include the one in its lane" (seed: 
 test "a run's attempts bear out the number of steps that it's counted for" (seed: u32) {
   var rng = random.new(seed)
   for _ in 0..30 {
-    log = crowded_log(edit rng)
+    run = crowded_run(edit rng)
     steps = sequence_of(edit rng, few_kinds, 3)
-    furthest = each_attempt(log, steps).map(it => it.trail.size).max() else continue
-    expect furthest == model.judge(log, steps).depth
+    furthest = each_attempt(run.log, steps).map(it => it.trail.size).max() else continue
+    expect furthest == model.judge(run, steps).depth
   }
 }

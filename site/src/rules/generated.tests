@@ -10,7 +10,7 @@ const gaps: List<Int> = [0, 0, 1, 9, 10, 10, 20]
 
 fn pick<T: Copy>(edit rng: random.Rng, items: [T]) -> T { items[rng.below(items.size)] }
 
-pub fn crowded_log(edit rng: random.Rng) -> Log {
+fn crowded_log(edit rng: random.Rng) -> Log {
   var events = List<Event>(), now = 0
   for _ in 0..rng.between(0, 12) {
     now += pick(edit rng, gaps)
@@ -18,6 +18,12 @@ pub fn crowded_log(edit rng: random.Rng) -> Log {
   }
 
   Log { events, length: now + pick(edit rng, gaps) + pick(edit rng, gaps) }
+}
+
+pub fn crowded_run(edit rng: random.Rng, id: Int = 1) -> Run {
+  (floor, load) = (pick(edit rng, Floor.all), pick(edit rng, Load.all))
+  ending = if rng.chance(0.3) { Ending.delivered } else { pick(edit rng, Ending.all) }
+  Run { id, robot: "Ada", floor, load, ending, log: crowded_log(edit rng) }
 }
 
 // From one to six steps, which name only these kinds.
@@ -55,11 +61,6 @@ pub fn search_of(seed: u32) -> Search {
   }
 
   var runs = List<Run>()
-  for id in 0..60 {
-    (floor, load) = (pick(edit rng, Floor.all), pick(edit rng, Load.all))
-    ending = if rng.chance(0.8) { Ending.delivered } else { pick(edit rng, Ending.all) }
-    runs.push(Run { id, robot: "Ada", floor, load, ending, log: crowded_log(edit rng) })
-  }
-
+  for id in 0..90 { runs.push(crowded_run(edit rng, id: id)) }
   Search { runs, steps: sequence_of(edit rng, few_kinds, 2) }
 }

@@ -1,6 +1,6 @@
 // The search of one log for a sequence of steps.
-import ./runs { Log, start }
-import ./steps { Step, fits }
+import ./runs { Log, Run, start }
+import ./steps { Step, breaks_early_absence, fits }
 
 part matching_proof
 
@@ -42,9 +42,14 @@ pub data Finding { furthest: Trail, unfinished: Trail? = none }
 
 pub type Verdict = matched | undecided | ruled_out
 
-pub fn Finding.verdict(self, steps: [Step]) -> Verdict {
+// Whether a whole new attempt could have begun in the part of the log that was lost.
+pub fn may_begin_unseen(run: Run, steps: [Step]) -> Bool {
+  run.ending == :cut_off and not breaks_early_absence(run.log, steps)
+}
+
+pub fn Finding.verdict(self, run: Run, steps: [Step]) -> Verdict {
   if @furthest.size == steps.size { return :matched }
-  if @unfinished is none { :ruled_out } else { :undecided }
+  if @unfinished is not none or may_begin_unseen(run, steps) { :undecided } else { :ruled_out }
 }
 
 // The trail that explains the verdict.

@@ -1,9 +1,12 @@
 import random
-import ./generated { crowded_log, few_kinds, sequence_of }
+import ./generated { crowded_run, few_kinds, sequence_of }
 import ./model
-import ./samples { event, log_of, no, stall }
+import ./samples { event, log_of, no, run_of, stall }
 
-fn verdict_on(log: Str, steps: [Step]) -> Verdict { search(log_of(log), steps).verdict(steps) }
+fn verdict_on(log: Str, steps: [Step]) -> Verdict {
+  run = run_of(1, log)
+  search(run.log, steps).verdict(run, steps)
+}
 
 test "a match gives the event that each step used" {
   log = log_of("ramp 5, turn 10, shift 15, slip 20, stop 50, end 200")
@@ -79,16 +82,30 @@ test "a sequence that begins with an absence counts from the start of the run" {
   expect verdict_on("end 49", [no(:turn, 5)]) == :undecided
 }
 
+test "a log that was cut off is too soon to tell, even with no attempt waiting" {
+  for log in ["cut 0", "slip 10, cut 200", "turn 10, slip 20, obstacle 25, cut 200"] {
+    expect verdict_on(log, stall()) == :undecided
+  }
+
+  expect verdict_on("turn 10, slip 20, stop 30, cut 30", stall()) == :matched
+}
+
+test "it's ruled out only if it breaks an absence that counts from the run's start" {
+  expect verdict_on("ramp 50, cut 60", [no(:ramp, 5), event(:turn)]) == :ruled_out
+  expect verdict_on("ramp 51, cut 60", [no(:ramp, 5), event(:turn)]) == :undecided
+  expect verdict_on("turn 0, ramp 50, cut 60", [event(:turn), no(:ramp, 5)]) == :undecided
+}
+
 test "an empty log has no events to match" { expect verdict_on("end 0", stall()) == :ruled_out }
 
 test "the search has the verdict, depth and attempt that trying every choice gives" (seed: u32) {
   var rng = random.new(seed)
   for _ in 0..50 {
-    log = crowded_log(edit rng)
+    run = crowded_run(edit rng)
     steps = sequence_of(edit rng, few_kinds, 3)
-    finding = search(log, steps)
-    expect model.judge(log, steps) == model.Judgment {
-      verdict: finding.verdict(steps),
+    finding = search(run.log, steps)
+    expect model.judge(run, steps) == model.Judgment {
+      verdict: finding.verdict(run, steps),
       depth: finding.furthest.size,
       shown: finding.evidence(steps),
     }
@@ -96,7 +113,7 @@ test "the search has the verdict, depth and attempt that trying every choice giv
 }
 
 test "with no steps, any log matches" {
-  log = log_of("turn 10, end 20")
-  expect search(log, []).verdict([]) == :matched
-  expect model.judge(log, []) == model.Judgment { verdict: :matched, depth: 0, shown: [] }
+  run = run_of(1, "turn 10, end 20")
+  expect search(run.log, []).verdict(run, []) == :matched
+  expect model.judge(run, []) == model.Judgment { verdict: :matched, depth: 0, shown: [] }
 }

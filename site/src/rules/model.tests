@@ -56,18 +56,33 @@ fn lateness(attempt: [Int]) -> List<Int> { attempt.reversed() }
 // `shown` is the attempt that the run's lane has.
 pub data Judgment { verdict: Verdict, depth: Int, shown: List<Int> }
 
-pub fn judge(log: Log, steps: [Step]) -> Judgment { judge_from(log, steps, []) }
+pub fn judge(run: Run, steps: [Step]) -> Judgment {
+  attempts = attempts_from(run.log, steps, [])
+  depth = furthest_of(attempts).size
+  shown = shown_of(run, steps, attempts)
+  if depth == steps.size { return Judgment { verdict: :matched, depth, shown } }
+  is_open = is_waiting(run.log, steps, shown)
+    or run.ending == :cut_off and not breaks_an_absence_from_the_start(run.log, steps)
 
-fn judge_from(log: Log, steps: [Step], beginning: List<Int>) -> Judgment {
-  attempts = attempts_from(log, steps, beginning)
-  depth = attempts.map(it => it.size).max() else 0
-  waiting = attempts.filter(it => is_waiting(log, steps, it))
-  if depth < steps.size and waiting.max_by(it => (it.size, lateness(it))) is some(shown) {
-    return Judgment { verdict: :undecided, depth, shown }
-  }
+  Judgment { verdict: if is_open { :undecided } else { :ruled_out }, depth, shown }
+}
 
-  shown = furthest_of(attempts)
-  Judgment { verdict: if depth == steps.size { :matched } else { :ruled_out }, depth, shown }
+fn leading_absences(steps: [Step]) -> Int {
+  steps.find_where(it => not it.is_absent) else steps.size
+}
+
+fn breaks_an_absence_from_the_start(log: Log, steps: [Step]) -> Bool {
+  steps[..leading_absences(steps)].any(step => {
+    log.events.any(it => it.kind == step.kind and it.at <= 10 * step.seconds)
+  })
+}
+
+// A match, or else a waiting attempt, or else the furthest.
+fn shown_of(run: Run, steps: [Step], attempts: [List<Int>]) -> List<Int> {
+  furthest = furthest_of(attempts)
+  if furthest.size == steps.size { return furthest }
+  waiting = attempts.filter(it => is_waiting(run.log, steps, it))
+  waiting.max_by(it => (it.size, lateness(it))) else furthest
 }
 
 fn furthest_of(attempts: [List<Int>]) -> List<Int> {
@@ -75,28 +90,28 @@ fn furthest_of(attempts: [List<Int>]) -> List<Int> {
 }
 
 // The attempt that explains this beginning's verdict, after the furthest if that passed more steps.
-fn listed_from(log: Log, steps: [Step], beginning: List<Int>) -> List<List<Int>> {
-  furthest = furthest_of(attempts_from(log, steps, beginning))
-  shown = judge_from(log, steps, beginning).shown
+fn listed_from(run: Run, steps: [Step], beginning: List<Int>) -> List<List<Int>> {
+  attempts = attempts_from(run.log, steps, beginning)
+  (furthest, shown) = (furthest_of(attempts), shown_of(run, steps, attempts))
   if furthest.size > shown.size { [furthest, shown] } else { [shown] }
 }
 
 // The attempts that are listed when a run is opened. They come from each event that can begin the
 // sequence, unless the run never gets past the absences before that.
-pub fn listed_attempts(log: Log, steps: [Step]) -> List<List<Int>> {
-  absences = steps.find_where(step => not step.is_absent) else steps.size
-  whole = judge(log, steps)
+pub fn listed_attempts(run: Run, steps: [Step]) -> List<List<Int>> {
+  absences = leading_absences(steps)
+  whole = judge(run, steps)
   if whole.depth < absences or absences == steps.size { return [whole.shown] }
-  attempts_from(log, steps, [])
+  attempts_from(run.log, steps, [])
     .filter(it => it.size == absences + 1)
-    .flat_map(it => listed_from(log, steps, it))
+    .flat_map(it => listed_from(run, steps, it))
 }
 
 // A run with its judgment, and the times of the events in the attempt that's shown.
 pub data Case { run: Run, judgment: Judgment, times: List<Int> }
 
 pub fn case_of(run: Run, steps: [Step]) -> Case {
-  judgment = judge(run.log, steps)
+  judgment = judge(run, steps)
   var times = List<Int>()
   for index, place in judgment.shown {
     if not steps[index].is_absent { times.push(run.log.events[place].at) }

@@ -1,7 +1,8 @@
 // How a sequence and the facets narrow the runs, and the counts that the page shows for that.
 import ./attempts { Attempt, conclude, is_borne_out }
 import ./matching {
-  Trail, Verdict, follows, is_first_there, is_last_waiting, is_match, is_unfinished, search,
+  Trail, Verdict, follows, is_first_there, is_last_waiting, is_match, is_unfinished,
+  may_begin_unseen, search,
 }
 import ./runs { Floor, Load, Run }
 import ./steps { Step }
@@ -14,9 +15,9 @@ pub fn judge(run: Run, steps: [Step]) -> Outcome {
   claim result.run == run
   claim (result.verdict == :matched) == any trail: Trail { is_match(run.log, steps, trail) }
   claim if result.verdict == :matched { is_match(run.log, steps, result.attempt.trail) }
-  claim (result.verdict == :ruled_out) == every trail: Trail {
-    not is_match(run.log, steps, trail) and not is_unfinished(run.log, steps, trail)
-  }
+  spec is_any_waiting = any trail: Trail { is_unfinished(run.log, steps, trail) }
+  claim (result.verdict == :undecided)
+    == (result.verdict != :matched and (is_any_waiting or may_begin_unseen(run, steps)))
 
   claim follows(run.log, steps, result.attempt.trail)
   claim any trail: Trail {
@@ -28,7 +29,7 @@ pub fn judge(run: Run, steps: [Step]) -> Outcome {
   }
 
   // Which attempt is shown, when a run has several.
-  claim if result.verdict == :undecided {
+  claim if result.verdict == :undecided and is_any_waiting {
     is_last_waiting(run.log, steps, [], result.attempt.trail)
   } else {
     result.attempt.trail.size == result.depth
@@ -38,11 +39,11 @@ pub fn judge(run: Run, steps: [Step]) -> Outcome {
   // The reason that's given is true, and agrees with the verdict.
   claim is_borne_out(run.log, steps, result.attempt)
   claim (result.attempt.fate == :completed) == (result.verdict == :matched)
-  claim (result.attempt.fate == :cut_short) == (result.verdict == :undecided)
+  claim (result.attempt.fate == :cut_short) == (result.verdict == :undecided and is_any_waiting)
 
   finding = search(run.log, steps)
   attempt = conclude(run.log, steps, finding.evidence(steps))
-  Outcome { run, verdict: finding.verdict(steps), depth: finding.furthest.size, attempt }
+  Outcome { run, verdict: finding.verdict(run, steps), depth: finding.furthest.size, attempt }
 }
 
 // What became of the runs that reached one step.

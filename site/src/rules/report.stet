@@ -30,7 +30,7 @@ pub fn line_for(outcome: Outcome, steps: [Step]) -> Line {
     ending: run.ending.label,
     verdict: wording.verdict_name(outcome.verdict),
     steps: outcome.depth,
-    why: wording.reason(run.log, steps, outcome.attempt),
+    why: wording.reason(outcome, steps, outcome.attempt),
   }
 }
 

@@ -33,12 +33,14 @@ test "whatever the sequence, all that's shown of a run agrees with its verdict" 
     log = outcome.run.log
     why = line_for(outcome, steps).why
     expect (why == "Passed every step") == (outcome.verdict == :matched)
-    expect why.starts_with("Log ends") == (outcome.verdict == :undecided)
+    is_cut_off = why.ends_with("the log was cut off at {wording.seconds(log.length)}")
+    expect (why.starts_with("Log ends") or is_cut_off) == (outcome.verdict == :undecided)
+    expect not is_cut_off or outcome.run.ending == :cut_off
 
     fates = each_attempt(log, steps).map(attempt => attempt.fate)
     expect fates.has(:completed) == (outcome.verdict == :matched)
     if outcome.verdict != :matched {
-      expect fates.has(:cut_short) == (outcome.verdict == :undecided)
+      expect fates.has(:cut_short) == (outcome.verdict == :undecided and not is_cut_off)
     }
 
     // No lane draws an absence beyond the end of its log.

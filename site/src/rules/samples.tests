@@ -2,13 +2,14 @@
 import ./runs { Ending, Event, Floor, Kind, Load, Log, Run }
 import ./steps { Seconds, Step }
 
-// Reads a log such as "turn 10, slip 25, end 90", whose times are in tenths of a second.
+// Reads a log such as "turn 10, slip 25, end 90", whose times are in tenths of a second. One that
+// was cut off has "cut" in place of "end".
 pub fn log_of(text: Str) -> Log {
   var events = List<Event>()
   for entry in text.split(',') {
     [name, time] = entry.words().list() else panic("an entry is a name and a time")
     at = Size(time.to_int() else panic("a time is a number"))
-    if name == "end" { return Log { events, length: at } }
+    if name is "end" | "cut" { return Log { events, length: at } }
     events.push(Event { at, kind: Kind.from_name(name) else panic("there's no such kind") })
   }
 
@@ -22,7 +23,8 @@ pub fn event(kind: Kind, within: Seconds = 5, without: [Kind] = []) -> Step {
 pub fn no(kind: Kind, seconds: Seconds) -> Step { Step { kind, is_absent: true, seconds } }
 
 pub fn run_of(id: Int, log: Str, floor: Floor = :epoxy, load: Load = :heavy) -> Run {
-  ending: Ending = if log.contains("dock") { :delivered } else { :cut_off }
+  finish: Ending = if log.contains("dock") { :delivered } else { :rescued }
+  ending: Ending = if log.contains("cut") { :cut_off } else { finish }
   Run { id, robot: "Ada", floor, load, ending, log: log_of(log) }
 }
 

@@ -83,6 +83,21 @@ pub fn Step.spoiler(self, log: Log, from: Int) -> Int? {
   none
 }
 
+// Whether the log breaks an absence that counts from the run's start. No later event can undo that.
+pub fn breaks_early_absence(log: Log, steps: [Step]) -> Bool {
+  claim result == any index, step in steps {
+    (every i in 0..=index { steps[i].is_absent })
+      and any event in log.events { event.kind == step.kind and event.at <= 10 * step.seconds }
+  }
+
+  for step in steps {
+    if not step.is_absent { break }
+    if step.spoiler(log, start) is not none { return true }
+  }
+
+  false
+}
+
 pub fn Step.leads(self, log: Log, from: Int, to: Int) -> Bool {
   require start <= from < log.events.size and start <= to < log.events.size
   claim result == fits(log, self, from, to)

@@ -1,7 +1,8 @@
 // The page's sentences about steps and times.
 import ./attempts { Attempt }
 import ./matching { Verdict, tip }
-import ./runs { Kind, Log }
+import ./narrowing { Outcome }
+import ./runs { Kind, Run }
 import ./steps { Step, is_opening }
 
 // The kind's name as it's written in the middle of a sentence.
@@ -59,14 +60,26 @@ pub fn clock(tenths: Size) -> Text {
   "{tenths / 600}:{(tenths / 10 % 60).zero_pad(2)}.{tenths % 10}"
 }
 
-// Says how an attempt ended.
-pub fn reason(log: Log, steps: [Step], attempt: Attempt) -> Text {
+// Says how one of a run's attempts ended. If it's the one that stands for a run that's too soon to
+// tell, and it isn't waiting, then only the lost part of the log explains the verdict.
+pub fn reason(outcome: Outcome, steps: [Step], attempt: Attempt) -> Text {
+  words = fate_words(outcome.run, steps, attempt)
+  is_explained = outcome.verdict != :undecided or attempt.fate is :cut_short | :never_began
+  if is_explained or attempt != outcome.attempt { return words }
+  "{words}, and {cut_off(outcome.run)}"
+}
+
+fn cut_off(run: Run) -> Text { "the log was cut off at {seconds(run.log.length)}" }
+
+fn fate_words(run: Run, steps: [Step], attempt: Attempt) -> Text {
+  log = run.log
   index = attempt.trail.size
   step = steps.get(index) else return "Passed every step"
   since = log.time_at(tip(attempt.trail))
   from = origin(steps, index)
   match attempt.fate {
     :completed => "Passed every step"
+    :never_began if run.ending == :cut_off => "No {noun(step.kind)} before {cut_off(run)}"
     :never_began => "No {noun(step.kind)} in the log"
     :missed => "No {noun(step.kind)} within {step.seconds} s of {from}"
     :spoiled(place) => {
@@ -78,10 +91,11 @@ pub fn reason(log: Log, steps: [Step], attempt: Attempt) -> Text {
 }
 
 // Tells an attempt in words, for those who can't see its lane.
-pub fn story(log: Log, steps: [Step], attempt: Attempt) -> Text {
+pub fn story(outcome: Outcome, steps: [Step], attempt: Attempt) -> Text {
+  log = outcome.run.log
   events = attempt.used().map(place => {
     "{log.events[place].kind.label} at {clock(log.events[place].at)}. "
   })
 
-  "{events.join("")}{reason(log, steps, attempt)}."
+  "{events.join("")}{reason(outcome, steps, attempt)}."
 }

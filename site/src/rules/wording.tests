@@ -21,8 +21,8 @@ test "a step after an absence says what it counts from" {
 }
 
 fn reason_for(log: Str, steps: [Step]) -> Text {
-  run = run_of(1, log)
-  reason(run.log, steps, judge(run, steps).attempt)
+  outcome = judge(run_of(1, log), steps)
+  reason(outcome, steps, outcome.attempt)
 }
 
 test "each way for an attempt to end has its reason" {
@@ -48,6 +48,15 @@ test "an event is only said to be missing if the log is long enough to show that
 test "an undecided run is explained by its unfinished attempt, and not its furthest" {
   expect reason_for("turn 10, slip 20, turn 190, end 200", stall())
     == "Log ends 1.0 s into the 3 s after the tight turn"
+}
+
+test "with no attempt waiting, a run that's too soon to tell says when its log was cut off" {
+  expect reason_for("slip 20, cut 75", stall())
+    == "No tight turn before the log was cut off at 7.5 s"
+  expect reason_for("turn 10, slip 20, turn 100, cut 625", stall())
+    == "No stop within 5 s of the wheel slip, and the log was cut off at 62.5 s"
+  expect reason_for("ramp 20, cut 75", [no(:ramp, 5), event(:turn)])
+    == "Ramp 2.0 s after the run's start"
 }
 
 expect clock(625) == "1:02.5" and clock(0) == "0:00.0"

@@ -25,7 +25,7 @@ test "a clue is picked out in the lanes until it's pressed again, or goes away" 
 test "a clue isn't picked out in a list that has no button to turn it off" {
   tab = open_tab("/")
   tab.click(css(".clue.kind-traction"))
-  tab.click("Ruled out 517")
+  tab.click("Ruled out 471")
   expect tab.count(css(".misses .kind-traction")) > 0 and tab.count(css(".spotlit")) == 0
 }
 

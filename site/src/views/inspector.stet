@@ -77,7 +77,13 @@ view Attempts(outcome: Outcome, window: Window, now: F64) {
   live attempts = each_attempt(@run.log, finder.steps)
 
   if @attempts.is_empty() {
-    <p class="facts">"The sequence never begins in this run."</p>
+    <p class="facts">
+      if @run.ending == :cut_off {
+        "{wording.reason(outcome, finder.steps, outcome.attempt)}."
+      } else {
+        "The sequence never begins in this run."
+      }
+    </p>
     return
   }
 
@@ -88,14 +94,14 @@ view Attempts(outcome: Outcome, window: Window, now: F64) {
       <li class="attempt" class.replayed={is_replayed}>
         <span class="when">{wording.clock(attempt.zero(@run.log))}</span>
         <Lane
-          run={@run}
+          outcome={outcome}
           steps={finder.steps}
           attempt={attempt}
           window={window}
           now={if is_replayed { now } else { none }}
         />
         <span class="fate" class.completed={attempt.fate == :completed}>
-          {wording.reason(@run.log, finder.steps, attempt)}
+          {wording.reason(outcome, finder.steps, attempt)}
         </span>
       </li>
     }

@@ -30,7 +30,7 @@ test "either run of a pair opens both, until the dialog is closed" {
 
 test "a run that was cut off opens by itself, with its whole log" {
   tab = open_tab("/")
-  tab.click("27 too soon to tell at step 3")
+  tab.click("38 too soon to tell at step 3")
   tab.click(css(row(1002)))
   expect tab.texts(css("dialog h3")) == ["#1002 Too soon to tell"]
   tab.click("The whole log: 5 events in 0:18.8")
@@ -55,8 +55,20 @@ test "a run that's cut off during an opening absence shows that, and not that it
 
   tab.visit("/?steps=stop-5")
   tab.click(css("[role=tab]:nth-child(3)"))
-  tab.click(css(row(1002)))
+  tab.click(css(".misses > li:first-of-type .run"))
   expect tab.is_visible(never_begins)
+}
+
+test "a run that's too soon to tell with no attempt waiting says when its log was cut off" {
+  tab = open_tab("/")
+  tab.click("13 too soon to tell at step 1")
+  tab.click(css(row(1204)))
+  expect tab.texts(css("dialog .facts"))[1] == "No tight turn before the log was cut off at 7.5 s."
+  tab.click("Close")
+  tab.click("38 too soon to tell at step 3")
+  tab.click(css(row(1001)))
+  expect tab.texts(css(".replayed .fate"))
+    == ["Obstacle seen 1.7 s after the wheel slip, and the log was cut off at 79.0 s"]
 }
 
 test "a run shows the attempt that it's counted for, even if the same turn left another waiting" {

@@ -1,7 +1,7 @@
 // One run's events along a timeline, and the axis that lanes share.
 import ../browsing
 import ../rules/attempts { Attempt }
-import ../rules/runs { Run }
+import ../rules/narrowing { Outcome }
 import ../rules/steps { Step }
 import ../rules/timeline { Mark, Span, Window }
 import ../rules/wording
@@ -17,12 +17,12 @@ pub view Axis(window: Window, most_ticks: Int = 9) {
   </div>
 }
 
-pub view Lane(run: Run, steps: [Step], attempt: Attempt, window: Window, now: F64? = none) {
-  log = run.log
+pub view Lane(outcome: Outcome, steps: [Step], attempt: Attempt, window: Window, now: F64? = none) {
+  log = outcome.run.log
   zero = attempt.zero(log)
   end = log.length - zero
 
-  <span class="lane" role="img" aria-label={wording.story(log, steps, attempt)}>
+  <span class="lane" role="img" aria-label={wording.story(outcome, steps, attempt)}>
     <span class="rule" style.left="{window.percent(0)}%"></span>
     <Stretch class="moving" window={window} from={-zero} to={end}/>
     for (from, to) in timeline.standstills(log) key from {

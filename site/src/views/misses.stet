@@ -12,8 +12,8 @@ pub view Misses() {
   <div class="intro">
     <p>
       if browsing.verdict == :undecided {
-        "These logs end while a step is still waiting. They're neither matches nor "
-        "comparisons, even if a later step would have failed."
+        "These logs were cut off, and may have lost a match, or else end while a step is still "
+        "waiting. They're neither matches nor comparisons, even if a later step would have failed."
       } else {
         "Every attempt that these logs recorded failed. Each lane shows the one that got furthest."
       }
@@ -30,7 +30,7 @@ pub view Misses() {
     for outcome in browsing.listed key outcome.run.id row_height 43 {
       <li class="miss">
         <RunRow outcome={outcome} window={@window} on.open={browsing.open([outcome.run.id])}/>
-        <p class="reason">{wording.reason(outcome.run.log, finder.steps, outcome.attempt)}</p>
+        <p class="reason">{wording.reason(outcome, finder.steps, outcome.attempt)}</p>
       </li>
     }
   </ul>

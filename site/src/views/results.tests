@@ -33,7 +33,7 @@ test "a match's lane has its events where the axis says" {
 
 test "a lane shows where a log ends, and how long the step would have waited" {
   tab = open_tab("/")
-  tab.click("27 too soon to tell at step 3")
+  tab.click("38 too soon to tell at step 3")
   lane = "{row(1002)} .lane"
   expect time_of(tab, "{lane} .deadline .question") == 66.0
   expect ends_of(tab, "{lane} .wait.unknown") == (16.0, 66.0)
@@ -59,16 +59,16 @@ test "a lane's marks tell an event that didn't come from one that it's too soon 
   expect tab.attribute(css("{row(1395)} .deadline"), "data-tip") == "No stop by here"
   expect tab.count(css("{row(1395)} .deadline .absent.kind-stop")) == 1
   expect tab.attribute(css("{row(1470)} .used:has(.kind-stop)"), "data-tip") == "Stop at 0:13.1"
-  tab.click("27 too soon to tell at step 3")
+  tab.click("38 too soon to tell at step 3")
   expect tab.attribute(css("{row(1002)} .deadline"), "data-tip") == "Too soon to tell"
 }
 
 test "only the runs that were ruled out are said to have failed" {
   tab = open_tab("/")
-  tab.click("Too soon to tell 30")
+  tab.click("Too soon to tell 76")
   expect tab.texts(css(".intro > p"))[0]
-    .starts_with("These logs end while a step is still waiting.")
-  tab.click("Ruled out 517")
+    .starts_with("These logs were cut off, and may have lost a match")
+  tab.click("Ruled out 471")
   expect tab.texts(css(".intro > p"))[0]
     .starts_with("Every attempt that these logs recorded failed.")
 }
@@ -76,7 +76,7 @@ test "only the runs that were ruled out are said to have failed" {
 test "a log that fails a later step isn't said to prove nothing" {
   // #1013 restarts within 10 s of both its stops, and its log ends while step 2 is waiting.
   tab = open_tab("/?steps=stop-5_no-help-30_no-restart-10")
-  tab.click("Too soon to tell 184")
+  tab.click(css("[role=tab]:nth-child(2)"))
   expect tab.texts(css(".misses .id")).has("#1013")
   expect tab.texts(css(".intro > p"))[0]
     .ends_with("neither matches nor comparisons, even if a later step would have failed.")
@@ -96,7 +96,7 @@ test "the quickest match is beside a run that slipped in the same way and drove 
     == "Tight turn at 0:12.5. Wheel slip at 0:13.5. No stop within 5 s of the wheel slip."
   expect tab.texts(css(".alike")) == ["the closest 53 of 420"]
   expect tab.texts(css("[role=tab]"))
-    == ["Matched 53", "Too soon to tell 30", "Ruled out 517", "All runs 600"]
+    == ["Matched 53", "Too soon to tell 76", "Ruled out 471", "All runs 600"]
 }
 
 test "the facets narrow the matches and their twins" {
@@ -110,31 +110,36 @@ test "the facets narrow the matches and their twins" {
   expect twins[..7].sorted() == ["#1011", "#1017", "#1059", "#1111", "#1360", "#1425", "#1534"]
   expect twins.size == 8 and not twins.has("#1536")
   expect tab.texts(css(".alike")) == ["the closest 8 of 29"]
-  expect tab.texts(css("[role=tab] .badge")) == ["8", "1", "40", "49"]
+  expect tab.texts(css("[role=tab] .badge")) == ["8", "8", "33", "49"]
 }
 
 test "a step's losses can be listed, each with its reason" {
   tab = open_tab("/")
-  tab.click("3 too soon to tell at step 2")
-  expect tab.texts(css(".misses .id")) == ["#1445", "#1467", "#1575"]
-  expect tab.texts(css(".reason"))
+  tab.click("25 too soon to tell at step 2")
+  listed = tab.texts(css(".misses .id"))
+  expect listed.size == 25 and listed[0] == "#1009"
+  expect [1445, 1467, 1575].flat_map(id => tab.texts(css("{row(id)} + .reason")))
     == ["1.0", "2.0", "1.7"].map(time => "Log ends {time} s into the 3 s after the tight turn")
   tab.click("At step 1")
-  expect tab.is_visible("There are no such runs.")
-  tab.click("28 ruled out at step 1")
+  expect tab.texts(css("{row(1204)} + .reason"))
+    == ["No tight turn before the log was cut off at 7.5 s"]
+  tab.click("15 ruled out at step 1")
   expect tab.texts(css(".reason"))[0] == "No tight turn in the log"
+  tab.visit("/?steps=no-turn-1")
+  tab.click("Ruled out 0")
+  expect tab.is_visible("There are no such runs.")
 }
 
 test "of the runs that were ruled out, those that got furthest come first" {
   tab = open_tab("/")
-  tab.click("Ruled out 517")
-  expect tab.texts(css(".misses .id"))[..2] == ["#1001", "#1004"]
-  expect tab.texts(css(".reason"))[0] == "Obstacle seen 1.7 s after the wheel slip"
+  tab.click("Ruled out 471")
+  expect tab.texts(css(".misses .id"))[..2] == ["#1004", "#1007"]
+  expect tab.texts(css(".reason"))[0] == "No stop within 5 s of the wheel slip"
 }
 
 test "removing the step whose losses are listed goes back to those of any step" {
   tab = open_tab("/")
-  tab.click("216 ruled out at step 3")
+  tab.click("205 ruled out at step 3")
   tab.click("Remove step 3")
   expect tab.attribute(role(:button, "At any step"), "aria-pressed") == "true"
 }
@@ -173,7 +178,7 @@ test "Shift+Tab doesn't take the focus under the heading of the matches" {
 test "nor under that of any list of lanes, on any width of screen" {
   set_time_limit(120s)
   tab = open_tab("/")
-  tab.click(each("Matched 53", "Too soon to tell 30", "Ruled out 517"))
+  tab.click(each("Matched 53", "Too soon to tell 76", "Ruled out 471"))
   tab.resize(each(320, 800, 1280), 400)
   expect focus_stays_in_sight(tab)
 }

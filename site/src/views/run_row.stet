@@ -16,6 +16,6 @@ pub view RunRow(outcome: Outcome, window: Window, on.open) {
       </span>
       <small class="setting">"{run.floor.label} · {run.load.label}"</small>
     </span>
-    <Lane run={run} steps={finder.steps} attempt={outcome.attempt} window={window}/>
+    <Lane outcome={outcome} steps={finder.steps} attempt={outcome.attempt} window={window}/>
   </button>
 }

@@ -1,46 +1,75 @@
 // How one attempt at a sequence ended, so that the page can say why.
-import ./matching { Trail, carries_on, follows, is_over, is_unfinished, openings, search, tip }
-import ./runs { Log, Tenths, start }
+import ./matching { Trail, carries_on, follows, is_over, is_waiting, openings, search, tip, waits }
+import ./outlook { dead_end, has_hope, is_stuck, might_extend }
+import ./runs { Log, Run, Tenths, start }
 import ./steps { Step }
 
 pub type Fate =
   | completed
   | never_began          // The log doesn't have the sequence's first event.
   | missed               // The next step's event didn't come in time.
+  | finished_first       // It hadn't come when the run finished, before the limit was up.
   | spoiled(place: Int)  // An event came that the next step forbids.
-  | cut_short
+  | cut_short            // The log ends while the attempt is waiting.
+  | uncovered            // It ends during an absence, but the attempt isn't waiting.
 
-pub data Attempt { trail: Trail, fate: Fate }
+// How an attempt that stopped at an absence would fail, even if that absence held.
+pub data Failure { trail: Trail, fate: Fate }
 
-// Whether the log bears out the attempt, that it ended there, and the reason that the page gives.
-pub spec fn is_borne_out(log: Log, steps: [Step], attempt: Attempt) -> Bool {
-  if not follows(log, steps, attempt.trail) or not is_over(log, steps, attempt.trail) {
-    return false
+pub data Attempt { trail: Trail, fate: Fate, later: Failure? = none }
+
+// The attempt taken on to its later failure, if it has one.
+pub fn Attempt.played_out(self) -> Attempt {
+  failure = @later else return self
+  Attempt { trail: failure.trail, fate: failure.fate }
+}
+
+// Whether the log shows that the step, counting from this place, failed in this way.
+spec fn shows_failure(run: Run, step: Step, from: Int, fate: Fate) -> Bool {
+  log = run.log
+  deadline = (if from == start { 0 } else { log.events[from].at }) + 10 * step.seconds
+  is_missing = not step.is_absent and from != start and every i in from + 1..log.events.size {
+    log.events[i].kind != step.kind or log.events[i].at > deadline
   }
 
-  step = steps.get(attempt.trail.size) else return attempt.fate == :completed
-  from = tip(attempt.trail)
-  deadline = (if from == start { 0 } else { log.events[from].at }) + 10 * step.seconds
-  is_waiting = is_unfinished(log, steps, attempt.trail)
-  match attempt.fate {
-    :completed => false
-    :never_began => not is_waiting and every event in log.events { event.kind != step.kind }
-    :missed => not is_waiting
-      and not step.is_absent
-      and deadline <= log.length
-      and every i in from + 1..log.events.size {
-        log.events[i].kind != step.kind or log.events[i].at > deadline
-      }
-    :spoiled(place) => not is_waiting
-      and from < place < log.events.size
+  match fate {
+    :never_began => every event in log.events { event.kind != step.kind }
+    :missed => is_missing and deadline <= log.length
+    :finished_first => is_missing and deadline > log.length and run.ending != :cut_off
+    :spoiled(place) => from < place < log.events.size
       and log.events[place].at <= deadline
       and if step.is_absent {
         log.events[place].kind == step.kind
       } else {
         step.without.has(log.events[place].kind)
       }
-    :cut_short => is_waiting
+    :completed | :cut_short | :uncovered => false
   }
+}
+
+// Whether the log bears out the attempt, that it ended there, and the reason that the page gives.
+pub spec fn is_borne_out(run: Run, steps: [Step], attempt: Attempt) -> Bool {
+  trail = attempt.trail
+  if not follows(run.log, steps, trail) or not is_over(run, steps, trail) { return false }
+  step = steps.get(trail.size) else return attempt.fate == :completed and attempt.later is none
+  is_uncovered = step.is_absent and step.is_cut_short(run.log, tip(trail))
+  is_bound_to_fail = is_uncovered and not has_hope(run, steps, trail.size, tip(trail))
+  is_later_true = match attempt.later {
+    none => not is_bound_to_fail
+    some(end) => is_bound_to_fail
+      and might_extend(run.log, steps, trail, end.trail)
+      and is_stuck(run, steps, end.trail)
+      and shows_failure(run, steps[end.trail.size], tip(end.trail), end.fate)
+  }
+
+  is_later_true
+    and if is_waiting(run, steps, trail) {
+      attempt.fate == :cut_short
+    } else if is_uncovered {
+      attempt.fate == :uncovered and is_bound_to_fail
+    } else {
+      shows_failure(run, step, tip(trail), attempt.fate)
+    }
 }
 
 // Whether one of these attempts begins as `seed` does, and got as far as any that begins that way.
@@ -53,55 +82,61 @@ spec fn has_furthest(log: Log, steps: [Step], seed: Trail, attempts: [Attempt]) 
 }
 
 // Returns how the sequence fared from each event that it could begin with.
-pub fn each_attempt(log: Log, steps: [Step]) -> List<Attempt> {
-  claim every attempt in result { is_borne_out(log, steps, attempt) }
-  claim every seed in openings(log, steps) { has_furthest(log, steps, seed, result) }
+pub fn each_attempt(run: Run, steps: [Step]) -> List<Attempt> {
+  claim every attempt in result { is_borne_out(run, steps, attempt) }
+  claim every seed in openings(run.log, steps) { has_furthest(run.log, steps, seed, result) }
 
-  seeds = openings(log, steps)
+  seeds = openings(run.log, steps)
   var attempts = List<Attempt>()
   for done, seed in seeds {
-    invariant every earlier in seeds[..done] { has_furthest(log, steps, earlier, attempts) }
+    invariant every earlier in seeds[..done] { has_furthest(run.log, steps, earlier, attempts) }
 
-    finding = search(log, steps, seed: seed)
+    finding = search(run, steps, seed: seed)
     evidence = finding.evidence(steps)
 
     // An attempt can fail at a late step while the same beginning still waits at an early one.
     if evidence.size < finding.furthest.size {
-      attempts.push(conclude(log, steps, finding.furthest))
+      attempts.push(conclude(run, steps, finding.furthest))
     }
 
-    attempts.push(conclude(log, steps, evidence))
+    attempts.push(conclude(run, steps, evidence))
   }
 
   attempts
 }
 
-pub fn conclude(log: Log, steps: [Step], trail: Trail) -> Attempt {
-  proved require follows(log, steps, trail) and is_over(log, steps, trail)
-  claim result.trail == trail and is_borne_out(log, steps, result)
+pub fn conclude(run: Run, steps: [Step], trail: Trail) -> Attempt {
+  proved require follows(run.log, steps, trail) and is_over(run, steps, trail)
+  claim result.trail == trail and is_borne_out(run, steps, result)
 
   step = steps.get(trail.size) else return Attempt { trail, fate: :completed }
-  Attempt { trail, fate: fate_at(log, step, tip(trail)) }
+  fate = if waits(run, steps, trail) { Fate.cut_short } else { fate_at(run.log, step, tip(trail)) }
+  if fate is :cut_short | :uncovered and dead_end(run, steps, trail) is some(end) {
+    later = Failure { trail: end, fate: fate_at(run.log, steps[end.size], tip(end)) }
+    return Attempt { trail, fate, later }
+  }
+
+  Attempt { trail, fate }
 }
 
+// Why a step didn't pass, for an attempt that isn't waiting on it.
 fn fate_at(log: Log, step: Step, from: Int) -> Fate {
   require start <= from < log.events.size
 
-  // The page never says that an event didn't come unless the log shows that.
+  // The page never says that an event didn't come in time unless the log shows that.
   claim if result == :missed {
     step.deadline(log, from) <= log.length and every i in from + 1..log.events.size {
       log.events[i].kind != step.kind or log.events[i].at > step.deadline(log, from)
     }
   }
 
-  claim if step.is_cut_short(log, from) { result == :cut_short }
-
   if not step.is_absent {
     if from == start { return :never_began }
     if Step { ..step, is_absent: true }.leads(log, from, from) { return :missed }
   }
 
-  if step.spoiler(log, from) is some(place) { :spoiled(place) } else { :cut_short }
+  if step.spoiler(log, from) is some(place) { return :spoiled(place) }
+  if step.is_absent { :uncovered } else { :finished_first }
 }
 
 pub spec fn goes_forward(trail: [Int]) -> Bool {

@@ -2,13 +2,14 @@ import random
 import ./generated { crowded_run, few_kinds, sequence_of }
 import ./model
 import ./narrowing { judge }
-import ./samples { event, log_of, no, stall }
+import ./samples { event, no, run_of, stall }
 
 test "each turn begins an attempt of its own" {
-  log = log_of(
-    "turn 0, turn 100, slip 110, obstacle 115, stop 120, turn 200, slip 210, stop 220, turn 290, end 300"
+  run = run_of(
+    1,
+    "turn 0, turn 100, slip 110, obstacle 115, stop 120, turn 200, slip 210, stop 220, turn 290, cut 300",
   )
-  expect each_attempt(log, stall()) == [
+  expect each_attempt(run, stall()) == [
     Attempt { trail: [0], fate: :missed },
     Attempt { trail: [1, 2], fate: :spoiled(3) },
     Attempt { trail: [5, 6, 7], fate: :completed },
@@ -17,22 +18,29 @@ test "each turn begins an attempt of its own" {
 }
 
 test "a log without the first event has no attempts" {
-  expect each_attempt(log_of("slip 10, end 90"), stall()) == []
+  expect each_attempt(run_of(1, "slip 10, end 90"), stall()) == []
 }
 
 test "an absence at the front begins with the run, so it's listed even if it doesn't pass" {
   steps = [no(:ramp, 1), no(:stop, 30), event(:turn)]
-  expect each_attempt(log_of("turn 50, end 188"), steps)
+  expect each_attempt(run_of(1, "turn 50, end 188"), steps)
     == [Attempt { trail: [start], fate: :cut_short }]
-  expect each_attempt(log_of("ramp 10, turn 50, end 400"), steps)
+  expect each_attempt(run_of(1, "ramp 10, turn 50, end 400"), steps)
     == [Attempt { trail: [], fate: :spoiled(0) }]
-  expect each_attempt(log_of("slip 10, end 400"), steps) == []
+  expect each_attempt(run_of(1, "slip 10, end 400"), steps) == []
+}
+
+test "an attempt that's bound to fail is taken past an uncovered absence, as far as it can go" {
+  steps = [event(:stop), no(:help, 30), event(:restart), event(:turn, within: 1), no(:slip, 5)]
+  run = run_of(1, "stop 0, restart 10, restart 30, turn 40, slip 60, end 90")
+  later = Failure { trail: [0, 0, 2, 3], fate: :spoiled(4) }
+  expect each_attempt(run, steps) == [Attempt { trail: [0], fate: :uncovered, later }]
 }
 
 test "an absence uses no event" {
   steps = [no(:ramp, 1), event(:stop), no(:restart, 2), event(:help)]
   [attempt] =
-    each_attempt(log_of("turn 5, stop 20, help 60, end 90"), steps) else panic("there's one")
+    each_attempt(run_of(1, "turn 5, stop 20, help 60, end 90"), steps) else panic("there's one")
   expect attempt.trail == [start, 1, 1, 2] and attempt.used() == [1, 2]
 }
 
@@ -41,8 +49,12 @@ test "a run's attempts are the model's, and include the one in its lane" (seed: 
   for _ in 0..30 {
     run = crowded_run(edit rng)
     steps = sequence_of(edit rng, few_kinds, 3)
-    listed = each_attempt(run.log, steps)
+    listed = each_attempt(run, steps)
     expect listed.map(it => it.trail) == model.listed_attempts(run, steps)
+
+    for it in listed {
+      expect it.later.map(end => Int(end.trail.size)) == model.later_failure(run, steps, it.trail)
+    }
 
     shown = judge(run, steps).attempt
     expect if shown.fate == :never_began { listed.is_empty() } else { listed.has(shown) }
@@ -54,7 +66,7 @@ test "a run's attempts bear out the number of steps that it's counted for" (seed
   for _ in 0..30 {
     run = crowded_run(edit rng)
     steps = sequence_of(edit rng, few_kinds, 3)
-    furthest = each_attempt(run.log, steps).map(it => it.trail.size).max() else continue
+    furthest = each_attempt(run, steps).map(it => it.trail.size).max() else continue
     expect furthest == model.judge(run, steps).depth
   }
 }

@@ -1,4 +1,5 @@
 // The search of one log for a sequence of steps.
+import ./outlook { dead_end, has_hope }
 import ./runs { Log, Run, start }
 import ./steps { Step, breaks_early_absence, fits }
 
@@ -22,23 +23,41 @@ pub spec fn is_match(log: Log, steps: [Step], trail: [Int]) -> Bool {
 }
 
 // Whether the log ends while this attempt is waiting on its next step.
-pub spec fn is_unfinished(log: Log, steps: [Step], trail: [Int]) -> Bool {
+pub spec fn is_waiting(run: Run, steps: [Step], trail: [Int]) -> Bool {
   trail.size < steps.size
-    and follows(log, steps, trail)
-    and log.has_place(tip(trail))
-    and steps[trail.size].is_cut_short(log, tip(trail))
+    and follows(run.log, steps, trail)
+    and run.log.has_place(tip(trail))
+    and waits_at(run, steps, trail.size, tip(trail))
 }
 
-// Whether the attempt is complete, or unfinished, or else unable to go any further.
-pub spec fn is_over(log: Log, steps: [Step], trail: [Int]) -> Bool {
+// If the log was cut off, any attempt that has used an event waits on a step that's cut short.
+// Otherwise it can only wait on an absence, and only if it isn't bound to fail later.
+pub spec fn waits_at(run: Run, steps: [Step], index: Int, from: Int) -> Bool {
+  steps[index].is_cut_short(run.log, from)
+    and (run.ending == :cut_off and from != start
+      or steps[index].is_absent and has_hope(run, steps, index, from))
+}
+
+pub fn waits(run: Run, steps: [Step], trail: Trail) -> Bool {
+  require trail.size < steps.size and start <= tip(trail) < run.log.events.size
+  claim result == waits_at(run, steps, trail.size, tip(trail))
+
+  step = steps[trail.size]
+  if not step.is_cut_short(run.log, tip(trail)) { return false }
+  if run.ending == :cut_off and tip(trail) != start { return true }
+  step.is_absent and dead_end(run, steps, trail) is none
+}
+
+// Whether the attempt is complete, or waiting, or else unable to go any further.
+pub spec fn is_over(run: Run, steps: [Step], trail: [Int]) -> Bool {
   step = steps.get(trail.size) else return true
-  is_unfinished(log, steps, trail)
-    or every to in start..log.events.size { not fits(log, step, tip(trail), to) }
+  is_waiting(run, steps, trail)
+    or every to in start..run.log.events.size { not fits(run.log, step, tip(trail), to) }
 }
 
-// `furthest` is an attempt that got through as many steps as any did. `unfinished` is one that the
-// end of the log interrupted, if there was any.
-pub data Finding { furthest: Trail, unfinished: Trail? = none }
+// `furthest` is an attempt that got through as many steps as any did. `waiting` is one that the
+// end of the log left waiting, if there was any.
+pub data Finding { furthest: Trail, waiting: Trail? = none }
 
 pub type Verdict = matched | undecided | ruled_out
 
@@ -49,12 +68,12 @@ pub fn may_begin_unseen(run: Run, steps: [Step]) -> Bool {
 
 pub fn Finding.verdict(self, run: Run, steps: [Step]) -> Verdict {
   if @furthest.size == steps.size { return :matched }
-  if @unfinished is not none or may_begin_unseen(run, steps) { :undecided } else { :ruled_out }
+  if @waiting is not none or may_begin_unseen(run, steps) { :undecided } else { :ruled_out }
 }
 
 // The trail that explains the verdict.
 pub fn Finding.evidence(self, steps: [Step]) -> Trail {
-  if @furthest.size == steps.size { @furthest } else { @unfinished else @furthest }
+  if @furthest.size == steps.size { @furthest } else { @waiting else @furthest }
 }
 
 // Whether the trail passes its steps, and begins as `seed` does.
@@ -79,10 +98,10 @@ pub spec fn is_first_there(log: Log, steps: [Step], seed: [Int], trail: [Int]) -
   }
 }
 
-// Of the unfinished attempts, the one to show passed the most steps, and each as late as any did.
-pub spec fn is_last_waiting(log: Log, steps: [Step], seed: [Int], trail: [Int]) -> Bool {
-  is_unfinished(log, steps, trail) and every other: Trail {
-    if carries_on(log, steps, seed, other) and is_unfinished(log, steps, other) {
+// Of the waiting attempts, the one to show passed the most steps, and each as late as any did.
+pub spec fn is_last_waiting(run: Run, steps: [Step], seed: [Int], trail: [Int]) -> Bool {
+  is_waiting(run, steps, trail) and every other: Trail {
+    if carries_on(run.log, steps, seed, other) and is_waiting(run, steps, other) {
       other.size < trail.size or is_no_later(other, trail)
     }
   }
@@ -90,35 +109,37 @@ pub spec fn is_last_waiting(log: Log, steps: [Step], seed: [Int], trail: [Int]) 
 
 // Follows every attempt at once, a step at a time, so that none can hide another. With a `seed`, it
 // follows only those that begin that way.
-pub fn search(log: Log, steps: [Step], seed: Trail = []) -> Finding {
-  proved require follows(log, steps, seed)
-  claim carries_on(log, steps, seed, result.furthest)
+pub fn search(run: Run, steps: [Step], seed: Trail = []) -> Finding {
+  proved require follows(run.log, steps, seed)
+  claim carries_on(run.log, steps, seed, result.furthest)
   claim every trail: Trail {
-    if carries_on(log, steps, seed, trail) { trail.size <= result.furthest.size }
+    if carries_on(run.log, steps, seed, trail) { trail.size <= result.furthest.size }
   }
 
-  claim is_over(log, steps, result.furthest) and is_first_there(log, steps, seed, result.furthest)
-  claim if result.unfinished is some(trail) { is_last_waiting(log, steps, seed, trail) }
-  claim if result.unfinished is none {
+  claim is_over(run, steps, result.furthest)
+    and is_first_there(run.log, steps, seed, result.furthest)
+  claim if result.waiting is some(trail) { is_last_waiting(run, steps, seed, trail) }
+  claim if result.waiting is none {
     every trail: Trail {
-      if carries_on(log, steps, seed, trail) { not is_unfinished(log, steps, trail) }
+      if carries_on(run.log, steps, seed, trail) { not is_waiting(run, steps, trail) }
     }
   }
 
+  log = run.log
   var trails: List<Trail> = [seed]
   var finding = Finding { furthest: seed }
   for done in seed.size..steps.size {
     invariant stands_for_all(log, steps, seed, done, trails)
     invariant finding.furthest.size == done and carries_on(log, steps, seed, finding.furthest)
     invariant is_by_tip(trails) and are_latest(log, steps, seed, trails)
-    invariant stands_for_waiting(log, steps, seed, done, finding.unfinished)
+    invariant stands_for_waiting(run, steps, seed, done, finding.waiting)
 
     step = steps[done]
-    if trails.last_where(trail => step.is_cut_short(log, tip(trail))) is some(trail) {
-      finding.unfinished = trail
+    if trails.last_where(trail => waits(run, steps, trail)) is some(trail) {
+      finding.waiting = trail
     }
 
-    prove stands_for_waiting(log, steps, seed, done + 1, finding.unfinished)
+    prove stands_for_waiting(run, steps, seed, done + 1, finding.waiting)
     longer = advance(log, step, trails)
     proof advancing_loses_none(log, steps, seed, done, trails, longer)
     proof advancing_keeps_latest(log, steps, seed, done, trails, longer)

@@ -1,16 +1,16 @@
 import random
 import ./generated { crowded_run, few_kinds, sequence_of }
 import ./model
-import ./samples { event, log_of, no, run_of, stall }
+import ./samples { event, no, run_of, stall }
 
 fn verdict_on(log: Str, steps: [Step]) -> Verdict {
   run = run_of(1, log)
-  search(run.log, steps).verdict(run, steps)
+  search(run, steps).verdict(run, steps)
 }
 
 test "a match gives the event that each step used" {
-  log = log_of("ramp 5, turn 10, shift 15, slip 20, stop 50, end 200")
-  expect search(log, stall()) == Finding { furthest: [1, 3, 4] }
+  run = run_of(1, "ramp 5, turn 10, shift 15, slip 20, stop 50, end 200")
+  expect search(run, stall()) == Finding { furthest: [1, 3, 4] }
 }
 
 test "events in the wrong order don't match" {
@@ -20,42 +20,43 @@ test "events in the wrong order don't match" {
 test "one event can't stand for two steps" {
   twice = [event(:slip), event(:slip)]
   expect verdict_on("slip 10, end 200", twice) == :ruled_out
-  expect search(log_of("slip 10, slip 10, end 200"), twice).furthest == [0, 1]
+  expect search(run_of(1, "slip 10, slip 10, end 200"), twice).furthest == [0, 1]
 }
 
 test "a failed early attempt doesn't hide a later match" {
-  log = log_of("turn 10, slip 20, obstacle 25, stop 30, turn 300, slip 310, stop 320, end 500")
-  expect search(log, stall()).furthest == [4, 5, 6]
+  run = run_of(1, "turn 10, slip 20, obstacle 25, stop 30, turn 300, slip 310, stop 320, end 500")
+  expect search(run, stall()).furthest == [4, 5, 6]
 }
 
 test "a second slip after the same turn is tried when the first leads nowhere" {
-  expect search(log_of("turn 0, slip 5, slip 30, stop 75, end 200"), stall()).furthest == [0, 2, 3]
+  expect search(run_of(1, "turn 0, slip 5, slip 30, stop 75, end 200"), stall()).furthest
+    == [0, 2, 3]
 }
 
 test "an earlier event is tried when the nearest one leads nowhere" {
   steps = [event(:turn), no(:ramp, 2), event(:slip)]
-  log = log_of("turn 0, turn 15, ramp 30, slip 40, end 200")
-  expect search(log, steps).furthest == [0, 0, 3]
+  run = run_of(1, "turn 0, turn 15, ramp 30, slip 40, end 200")
+  expect search(run, steps).furthest == [0, 0, 3]
 }
 
 test "of several matches, the first to reach its last event is shown, even if another is quicker" {
-  log = log_of("turn 10, slip 30, stop 70, stop 75, turn 200, slip 201, stop 202, end 300")
-  expect search(log, stall()).furthest == [0, 1, 2]
+  run = run_of(1, "turn 10, slip 30, stop 70, stop 75, turn 200, slip 201, stop 202, end 300")
+  expect search(run, stall()).furthest == [0, 1, 2]
 }
 
 test "a match is shown with the latest events that lead to its last" {
-  log = log_of("turn 0, turn 10, slip 20, slip 25, turn 28, stop 40, end 200")
-  expect search(log, stall()).furthest == [1, 3, 5]
+  run = run_of(1, "turn 0, turn 10, slip 20, slip 25, turn 28, stop 40, end 200")
+  expect search(run, stall()).furthest == [1, 3, 5]
 }
 
 test "of the failed attempts that got furthest, the first is shown" {
-  log = log_of("turn 0, turn 100, slip 110, turn 200, slip 210, end 300")
-  expect search(log, stall()) == Finding { furthest: [1, 2] }
+  run = run_of(1, "turn 0, turn 100, slip 110, turn 200, slip 210, end 300")
+  expect search(run, stall()) == Finding { furthest: [1, 2] }
 }
 
-test "of the unfinished attempts, the latest of those that got furthest is shown" {
-  log = log_of("turn 0, slip 10, slip 15, turn 20, end 25")
-  expect search(log, stall()).unfinished == [0, 2]
+test "of the waiting attempts, the latest of those that got furthest is shown" {
+  run = run_of(1, "turn 0, slip 10, slip 15, turn 20, cut 25")
+  expect search(run, stall()).waiting == [0, 2]
 }
 
 test "a log that ends too soon proves neither an absence nor a miss" {
@@ -63,7 +64,7 @@ test "a log that ends too soon proves neither an absence nor a miss" {
   expect verdict_on("stop 20, end 120", stuck) == :matched
   expect verdict_on("stop 20, end 119", stuck) == :undecided
   expect verdict_on("turn 10, slip 20, end 70", stall()) == :ruled_out
-  expect verdict_on("turn 10, slip 20, end 69", stall()) == :undecided
+  expect verdict_on("turn 10, slip 20, cut 69", stall()) == :undecided
 }
 
 test "a short log still rules out an attempt that it saw spoiled" {
@@ -71,9 +72,9 @@ test "a short log still rules out an attempt that it saw spoiled" {
   expect verdict_on("turn 0, slip 20, obstacle 25, end 40", stall()) == :ruled_out
 }
 
-test "an unfinished attempt counts even if another got further" {
-  finding = search(log_of("turn 10, slip 20, turn 190, end 200"), stall())
-  expect finding == Finding { furthest: [0, 1], unfinished: [2] }
+test "a waiting attempt counts even if another got further" {
+  finding = search(run_of(1, "turn 10, slip 20, turn 190, cut 200"), stall())
+  expect finding == Finding { furthest: [0, 1], waiting: [2] }
 }
 
 test "a sequence that begins with an absence counts from the start of the run" {
@@ -96,6 +97,32 @@ test "it's ruled out only if it breaks an absence that counts from the run's sta
   expect verdict_on("turn 0, ramp 50, cut 60", [event(:turn), no(:ramp, 5)]) == :undecided
 }
 
+test "a run that finished has no more events, so it doesn't wait for one" {
+  expect verdict_on("turn 10, slip 20, end 69", stall()) == :ruled_out
+  expect search(run_of(1, "turn 10, slip 20, turn 190, end 200"), stall())
+    == Finding { furthest: [0, 1] }
+}
+
+test "it's too soon to tell only if it would match with nothing more happening" {
+  (stop, no_help) = (event(:stop), no(:help, 30))
+  log = "stop 10, restart 50, end 90"
+  expect verdict_on(log, [stop, no_help]) == :undecided
+  expect verdict_on(log, [stop, no_help, event(:restart)]) == :undecided
+  expect verdict_on(log, [stop, no_help, no(:restart, 3)]) == :undecided
+  expect verdict_on(log, [stop, no_help, no(:restart, 4)]) == :ruled_out
+  expect verdict_on(log, [stop, no_help, event(:turn, within: 30)]) == :ruled_out
+}
+
+test "only an attempt that would then have matched is waiting" {
+  steps = [event(:stop), no(:help, 30), no(:restart, 2)]
+  expect search(run_of(1, "stop 10, stop 50, restart 60, end 90"), steps).waiting == [0]
+  expect search(run_of(1, "stop 10, stop 50, restart 60, cut 90"), steps).waiting == [1]
+}
+
+test "an early absence that's broken rules out a cut-off run, even behind one that's uncovered" {
+  expect verdict_on("ramp 50, cut 60", [no(:turn, 30), no(:ramp, 5)]) == :ruled_out
+}
+
 test "an empty log has no events to match" { expect verdict_on("end 0", stall()) == :ruled_out }
 
 test "the search has the verdict, depth and attempt that trying every choice gives" (seed: u32) {
@@ -103,7 +130,7 @@ test "the search has the verdict, depth and attempt that trying every choice giv
   for _ in 0..50 {
     run = crowded_run(edit rng)
     steps = sequence_of(edit rng, few_kinds, 3)
-    finding = search(run.log, steps)
+    finding = search(run, steps)
     expect model.judge(run, steps) == model.Judgment {
       verdict: finding.verdict(run, steps),
       depth: finding.furthest.size,
@@ -114,6 +141,6 @@ test "the search has the verdict, depth and attempt that trying every choice giv
 
 test "with no steps, any log matches" {
   run = run_of(1, "turn 10, end 20")
-  expect search(run.log, []).verdict(run, []) == :matched
+  expect search(run, []).verdict(run, []) == :matched
   expect model.judge(run, []) == model.Judgment { verdict: :matched, depth: 0, shown: [] }
 }

@@ -93,13 +93,13 @@ spec fn are_latest(log: Log, steps: [Step], seed: [Int], kept: [Trail]) -> Bool 
   }
 }
 
-// `found` is the one to show of the unfinished attempts that passed fewer than `done` steps.
-spec fn stands_for_waiting(log: Log, steps: [Step], seed: [Int], done: Int, found: Trail?) -> Bool {
-  (if found is some(trail) { trail.size < done and is_unfinished(log, steps, trail) })
+// `found` is the one to show of the waiting attempts that passed fewer than `done` steps.
+spec fn stands_for_waiting(run: Run, steps: [Step], seed: [Int], done: Int, found: Trail?) -> Bool {
+  (if found is some(trail) { trail.size < done and is_waiting(run, steps, trail) })
     and every other: Trail {
       if other.size < done
-          and carries_on(log, steps, seed, other)
-          and is_unfinished(log, steps, other) {
+          and carries_on(run.log, steps, seed, other)
+          and is_waiting(run, steps, other) {
         found is some(trail) and (other.size < trail.size or is_no_later(other, trail))
       }
     }

@@ -40,14 +40,44 @@ fn attempts_from(log: Log, steps: [Step], attempt: List<Int>) -> List<List<Int>>
   found
 }
 
+// The log as it would be if it had gone on with nothing more happening.
+fn gone_quiet(log: Log) -> Log { Log { events: log.events, length: log.length + 1000 } }
+
 // Lets the recording go on in the way that suits the next step best, and sees whether that helps.
-fn is_waiting(log: Log, steps: [Step], attempt: [Int]) -> Bool {
+fn is_interrupted(log: Log, steps: [Step], attempt: [Int]) -> Bool {
   step = steps.get(attempt.size) else return false
   from = last_used(attempt)
   if from < 0 and not step.is_absent { return false }
   var events = copy log.events
   if not step.is_absent { events.push(Event { at: log.length + 1, kind: step.kind }) }
   ways_on(Log { events, length: log.length + 1000 }, step, from) != ways_on(log, step, from)
+}
+
+fn is_waiting(run: Run, steps: [Step], attempt: List<Int>) -> Bool {
+  if not is_interrupted(run.log, steps, attempt) { return false }
+  if run.ending == :cut_off { return not breaks_an_absence_from_the_start(run.log, steps) }
+  steps[attempt.size].is_absent and would_match(run.log, steps, attempt)
+}
+
+fn would_match(log: Log, steps: [Step], attempt: List<Int>) -> Bool {
+  attempts_from(gone_quiet(log), steps, attempt).any(it => it.size == steps.size)
+}
+
+// For an attempt that stops at an uncovered absence and is bound to fail, the most steps that it
+// could have passed.
+pub fn later_failure(run: Run, steps: [Step], attempt: List<Int>) -> Int? {
+  if not is_interrupted(run.log, steps, attempt) or not steps[attempt.size].is_absent {
+    return none
+  }
+
+  ways = attempts_from(gone_quiet(run.log), steps, attempt)
+  is_open = ways.any(way => {
+    step = steps.get(way.size) else return true
+    is_awaited = not step.is_absent and (last_used(way) < 0 or is_interrupted(run.log, steps, way))
+    run.ending == :cut_off and is_awaited
+  })
+
+  if is_open { none } else { furthest_of(ways).size }
 }
 
 // Orders attempts so that the one whose events are latest, from its last backward, comes last.
@@ -61,8 +91,11 @@ pub fn judge(run: Run, steps: [Step]) -> Judgment {
   depth = furthest_of(attempts).size
   shown = shown_of(run, steps, attempts)
   if depth == steps.size { return Judgment { verdict: :matched, depth, shown } }
-  is_open = is_waiting(run.log, steps, shown)
-    or run.ending == :cut_off and not breaks_an_absence_from_the_start(run.log, steps)
+  is_open = if run.ending == :cut_off {
+    not breaks_an_absence_from_the_start(run.log, steps)
+  } else {
+    would_match(run.log, steps, [])
+  }
 
   Judgment { verdict: if is_open { :undecided } else { :ruled_out }, depth, shown }
 }
@@ -81,7 +114,7 @@ fn breaks_an_absence_from_the_start(log: Log, steps: [Step]) -> Bool {
 fn shown_of(run: Run, steps: [Step], attempts: [List<Int>]) -> List<Int> {
   furthest = furthest_of(attempts)
   if furthest.size == steps.size { return furthest }
-  waiting = attempts.filter(it => is_waiting(run.log, steps, it))
+  waiting = attempts.filter(it => is_waiting(run, steps, it))
   waiting.max_by(it => (it.size, lateness(it))) else furthest
 }
 

@@ -1,8 +1,8 @@
 // How a sequence and the facets narrow the runs, and the counts that the page shows for that.
 import ./attempts { Attempt, conclude, is_borne_out }
 import ./matching {
-  Trail, Verdict, follows, is_first_there, is_last_waiting, is_match, is_unfinished,
-  may_begin_unseen, search,
+  Trail, Verdict, follows, is_first_there, is_last_waiting, is_match, is_waiting, may_begin_unseen,
+  search,
 }
 import ./runs { Floor, Load, Run }
 import ./steps { Step }
@@ -15,7 +15,7 @@ pub fn judge(run: Run, steps: [Step]) -> Outcome {
   claim result.run == run
   claim (result.verdict == :matched) == any trail: Trail { is_match(run.log, steps, trail) }
   claim if result.verdict == :matched { is_match(run.log, steps, result.attempt.trail) }
-  spec is_any_waiting = any trail: Trail { is_unfinished(run.log, steps, trail) }
+  spec is_any_waiting = any trail: Trail { is_waiting(run, steps, trail) }
   claim (result.verdict == :undecided)
     == (result.verdict != :matched and (is_any_waiting or may_begin_unseen(run, steps)))
 
@@ -30,19 +30,19 @@ pub fn judge(run: Run, steps: [Step]) -> Outcome {
 
   // Which attempt is shown, when a run has several.
   claim if result.verdict == :undecided and is_any_waiting {
-    is_last_waiting(run.log, steps, [], result.attempt.trail)
+    is_last_waiting(run, steps, [], result.attempt.trail)
   } else {
     result.attempt.trail.size == result.depth
       and is_first_there(run.log, steps, [], result.attempt.trail)
   }
 
   // The reason that's given is true, and agrees with the verdict.
-  claim is_borne_out(run.log, steps, result.attempt)
+  claim is_borne_out(run, steps, result.attempt)
   claim (result.attempt.fate == :completed) == (result.verdict == :matched)
   claim (result.attempt.fate == :cut_short) == (result.verdict == :undecided and is_any_waiting)
 
-  finding = search(run.log, steps)
-  attempt = conclude(run.log, steps, finding.evidence(steps))
+  finding = search(run, steps)
+  attempt = conclude(run, steps, finding.evidence(steps))
   Outcome { run, verdict: finding.verdict(run, steps), depth: finding.furthest.size, attempt }
 }
 

@@ -5,7 +5,7 @@ fn outcomes() -> List<Outcome> {
     run_of(1, "turn 10, slip 20, stop 30, end 200"),
     run_of(2, "turn 10, slip 20, stop 30, turn 100, slip 110, stop 120, end 200", load: :light),
     run_of(3, "turn 10, slip 20, obstacle 25, stop 30, end 200"),
-    run_of(4, "turn 10, slip 20, end 40", floor: :steel),
+    run_of(4, "turn 10, slip 20, cut 40", floor: :steel),
     run_of(5, "turn 10, end 200", floor: :steel, load: :light),
     run_of(6, "slip 20, stop 30, end 200"),
   ]

@@ -23,10 +23,17 @@ test "a twin began alike, was ruled out, and was delivered" {
   expect ids([run_of(1, stalled), run_of(2, slipped)]) == [(1, some(2))]
   never_began = "slip 20, dock 280, end 300"
   ended_badly = "turn 10, slip 20, help 280, end 300"
-  ended_too_soon = "turn 10, slip 20, dock 40, end 69"
+  ended_too_soon = "turn 10, slip 20, cut 69"
   for log in [never_began, ended_badly, ended_too_soon] {
     expect ids([run_of(1, stalled), run_of(2, log)]) == [(1, none)]
   }
+}
+
+test "a delivered run that finished within a limit is a twin, unless it was about to match" {
+  run = run_of(2, "turn 10, slip 20, dock 40, end 69")
+  expect ids([run_of(1, stalled), run]) == [(1, some(2))]
+  expect not can_be_twin(judge(run, [event(:turn), no(:stop, 10)]))
+  expect can_be_twin(judge(run, [event(:turn), no(:stop, 10), no(:slip, 1)]))
 }
 
 test "a run that passed only an absence before the first event hasn't begun alike" {

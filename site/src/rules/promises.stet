@@ -1,7 +1,7 @@
 // What an engineer relies on, said without the definition of a step. If that definition had a
 // mistake, the search would share it, but these would fail.
 import ./attempts { goes_forward }
-import ./matching { begins_with_an_event, follows, is_match, is_unfinished, tip }
+import ./matching { begins_with_an_event, follows, is_match, is_waiting, tip }
 import ./narrowing { judge }
 import ./pairing { can_be_twin }
 import ./runs { Log, Run, start }
@@ -93,31 +93,13 @@ pub proof fn a_lost_match_is_not_ruled_out(run: Run, longer: Log, steps: [Step],
   claim judge(run, steps).verdict != :ruled_out
 }
 
-// Nor does ruling a run out. If no attempt was unfinished, then nothing that might have happened
-// next could take an attempt any further. Only one that began after the end could do better.
-pub proof fn a_miss_is_final(log: Log, longer: Log, steps: [Step], trail: [Int]) {
-  require continues(longer, log) and follows(longer, steps, trail)
-  require every attempt: List<Int> { not is_unfinished(log, steps, attempt) }
-  require every i in 0..trail.size {
-    if i == 0 or trail[i - 1] == start { trail[i] < log.events.size }
-  }
+// A waiting attempt still has time left, and would have gone a step further if its event had come
+// next, or for an absence, if nothing had. In a cut-off run, a later step may still be bound to
+// fail.
+pub proof fn a_waiting_attempt_is_open(run: Run, longer: Log, steps: [Step], trail: [Int]) {
+  require is_waiting(run, steps, trail) and continues(longer, run.log)
 
-  claim follows(log, steps, trail)
-
-  if trail.size > 0 {
-    earlier = trail[..trail.size - 1]
-    a_miss_is_final(log, longer, steps, earlier)
-
-    // The last step wasn't left waiting, so the shorter log has all that it looked at.
-    prove not is_unfinished(log, steps, earlier)
-  }
-}
-
-// An unfinished attempt still has time left, and would have gone a step further if its event had
-// come next, or for an absence, if nothing had. A later step may still be bound to fail.
-pub proof fn an_unfinished_attempt_is_open(log: Log, longer: Log, steps: [Step], trail: [Int]) {
-  require is_unfinished(log, steps, trail) and continues(longer, log)
-
+  spec log = run.log
   spec step = steps[trail.size]
   spec deadline = log.time_at(tip(trail)) + 10 * step.seconds
   spec next = log.events.size
@@ -139,7 +121,7 @@ spec fn is_fair_twin(run: Run, steps: [Step]) -> Bool {
       follows(run.log, steps, trail) and any i in 0..trail.size { not steps[i].is_absent }
     })
     and every trail: List<Int> {
-      not is_match(run.log, steps, trail) and not is_unfinished(run.log, steps, trail)
+      not is_match(run.log, steps, trail) and not is_waiting(run, steps, trail)
     }
 }
 

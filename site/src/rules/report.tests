@@ -34,10 +34,15 @@ test "whatever the sequence, all that's shown of a run agrees with its verdict" 
     why = line_for(outcome, steps).why
     expect (why == "Passed every step") == (outcome.verdict == :matched)
     is_cut_off = why.ends_with("the log was cut off at {wording.seconds(log.length)}")
-    expect (why.starts_with("Log ends") or is_cut_off) == (outcome.verdict == :undecided)
-    expect not is_cut_off or outcome.run.ending == :cut_off
+    says_cut_off = why.starts_with("Log ends") or is_cut_off
+    expect (says_cut_off or why.ends_with("are up")) == (outcome.verdict == :undecided)
+    expect if outcome.run.ending == :cut_off {
+      not why.contains("finished")
+    } else {
+      not says_cut_off
+    }
 
-    fates = each_attempt(log, steps).map(attempt => attempt.fate)
+    fates = each_attempt(outcome.run, steps).map(attempt => attempt.fate)
     expect fates.has(:completed) == (outcome.verdict == :matched)
     if outcome.verdict != :matched {
       expect fates.has(:cut_short) == (outcome.verdict == :undecided and not is_cut_off)
@@ -47,6 +52,7 @@ test "whatever the sequence, all that's shown of a run agrees with its verdict" 
     end = log.length - outcome.attempt.zero(log)
     for span in timeline.spans(log, steps, outcome.attempt) {
       expect (span.to > end) == (span.observed == :unknown)
+      expect span.observed != :unknown or outcome.verdict == :undecided
     }
   }
 

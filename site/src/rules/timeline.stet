@@ -20,9 +20,7 @@ pub fn window_for(outcomes: [Outcome], steps: [Step]) -> Window {
 // The same, for all the attempts in these runs and not just those that explain their verdicts.
 pub fn window_for_every_attempt(outcomes: [Outcome], steps: [Step]) -> Window {
   Window.around(outcomes.flat_map(it => {
-    (each_attempt(it.run.log, steps) + [it.attempt]).map(
-      attempt => reach(it.run.log, steps, attempt)
-    )
+    (each_attempt(it.run, steps) + [it.attempt]).map(attempt => reach(it.run.log, steps, attempt))
   }))
 }
 
@@ -57,9 +55,10 @@ pub data Mark { key place: Int, kind: Kind, at: Int, role: Role }
 
 pub fn marks(log: Log, attempt: Attempt) -> List<Mark> {
   zero = attempt.zero(log)
+  played = attempt.played_out()
   List.filled_by(log.events.size, place => {
     event = log.events[place]
-    Mark { place, kind: event.kind, at: event.at - zero, role: role_of(place, attempt) }
+    Mark { place, kind: event.kind, at: event.at - zero, role: role_of(place, played) }
   })
 }
 
@@ -68,24 +67,29 @@ fn role_of(place: Int, attempt: Attempt) -> Role {
   if attempt.fate == :spoiled(place) { :spoiler } else { :bystander }
 }
 
-// What a step found in the time that it looked at.
-pub type Observation = arrived | absent | spoiled | unknown
+// What a step found in the time that it looked at. An absence that outlasts the log is `unknown` if
+// the attempt is waiting, and otherwise `uncovered`.
+pub type Observation = arrived | absent | spoiled | unknown | uncovered
 
 pub data Span { kind: Kind, from: Int, to: Int, observed: Observation }
 
 // Returns a span for each step that the attempt waited on, including the one that it failed at.
+// Only a waiting attempt has one that goes past the end of the log.
 pub fn spans(log: Log, steps: [Step], attempt: Attempt) -> List<Span> {
   zero = attempt.zero(log)
+  played = attempt.played_out()
   var found = List<Span>()
-  for index, step in steps[..min(attempt.trail.size + 1, steps.size)] {
-    from = tip(attempt.trail[..index])
+  for index, step in steps[..min(played.trail.size + 1, steps.size)] {
+    from = tip(played.trail[..index])
     if from == start and not step.is_absent { continue }
     deadline = step.deadline(log, from)
-    (end, observed) = match (attempt.trail.get(index), attempt.fate) {
+    (end, observed) = match (played.trail.get(index), played.fate) {
       (some(to), _) if not step.is_absent => (Int(log.time_at(to)), Observation.arrived)
       (none, :spoiled(place)) => (Int(log.time_at(place)), Observation.spoiled)
-      (none, :cut_short) => (deadline, Observation.unknown)
-      else => (deadline, Observation.absent)
+      (none, :finished_first) => (Int(log.length), Observation.absent)
+      _ if deadline <= log.length => (deadline, Observation.absent)
+      _ if attempt.fate == :cut_short => (deadline, Observation.unknown)
+      else => (Int(log.length), Observation.uncovered)
     }
 
     found.push(Span { kind: step.kind, from: log.time_at(from) - zero, to: end - zero, observed })

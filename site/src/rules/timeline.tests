@@ -20,9 +20,22 @@ test "each step's span runs to its event, to what spoiled it, or else to its dea
   expect spans_in("turn 100, slip 120, stop 150, restart 170, end 300", stuck)[2]
     == (50, 70, :spoiled)
   expect spans_in("turn 100, slip 120, end 300", stuck) == [(0, 20, :arrived), (20, 70, :absent)]
-  expect spans_in("turn 100, slip 120, end 130", stuck) == [(0, 20, :arrived), (20, 70, :unknown)]
+  expect spans_in("turn 100, slip 120, cut 130", stuck) == [(0, 20, :arrived), (20, 70, :unknown)]
+  expect spans_in("turn 100, slip 120, end 130", stuck) == [(0, 20, :arrived), (20, 30, :absent)]
   expect spans_in("ramp 100, end 130", stuck) == []
   expect spans_in("ramp 100, end 130", [no(:turn, 4), event(:ramp)]) == [(-100, -60, :absent)]
+}
+
+test "an attempt that's bound to fail is drawn up to that failure" {
+  steps = [event(:stop), no(:help, 30), event(:restart), no(:turn, 5)]
+  onward: List<(Int, Int, Observation)> = [(0, 20, :arrived), (20, 40, :spoiled)]
+  finished = spans_in("stop 0, restart 20, turn 40, end 90", steps)
+  expect finished[0] == (0, 90, :uncovered) and finished[1..] == onward
+  cut_off = spans_in("stop 0, restart 20, turn 40, cut 90", steps)
+  expect cut_off[0] == (0, 300, :unknown) and cut_off[1..] == onward
+
+  outcome = judge(run_of(1, "stop 0, restart 20, turn 40, end 90"), steps)
+  expect marks(outcome.run.log, outcome.attempt).map(mark => mark.role) == [:used, :used, :spoiler]
 }
 
 test "the window has room for the longest attempt" {

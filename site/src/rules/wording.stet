@@ -60,40 +60,51 @@ pub fn clock(tenths: Size) -> Text {
   "{tenths / 600}:{(tenths / 10 % 60).zero_pad(2)}.{tenths % 10}"
 }
 
-// Says how one of a run's attempts ended. If it's the one that stands for a run that's too soon to
-// tell, and it isn't waiting, then only the lost part of the log explains the verdict.
+// Says how one of a run's attempts ended, or how it's bound to.
 pub fn reason(outcome: Outcome, steps: [Step], attempt: Attempt) -> Text {
-  words = fate_words(outcome.run, steps, attempt)
-  is_explained = outcome.verdict != :undecided or attempt.fate is :cut_short | :never_began
-  if is_explained or attempt != outcome.attempt { return words }
-  "{words}, and {cut_off(outcome.run)}"
+  run = outcome.run
+  words = fate_words(run, steps, attempt.played_out())
+  if attempt.fate == :cut_short {
+    if attempt.later is none { return words }
+    return "{fate_words(run, steps, attempt)}, but a later step fails: {words.lower_ascii()}"
+  }
+
+  // With no attempt waiting, only the lost part of its log makes a run too soon to tell.
+  is_lost = outcome.verdict == :undecided and attempt == outcome.attempt
+  if is_lost and attempt.fate != :never_began { "{words}, and {cut_off(run)}" } else { words }
 }
 
 fn cut_off(run: Run) -> Text { "the log was cut off at {seconds(run.log.length)}" }
 
 fn fate_words(run: Run, steps: [Step], attempt: Attempt) -> Text {
-  log = run.log
   index = attempt.trail.size
   step = steps.get(index) else return "Passed every step"
-  since = log.time_at(tip(attempt.trail))
+  since = run.log.time_at(tip(attempt.trail))
   from = origin(steps, index)
+  rest = seconds(run.log.length - since)
+  is_cut_off = run.ending == :cut_off
   match attempt.fate {
     :completed => "Passed every step"
-    :never_began if run.ending == :cut_off => "No {noun(step.kind)} before {cut_off(run)}"
+    :never_began if is_cut_off => "No {noun(step.kind)} before {cut_off(run)}"
     :never_began => "No {noun(step.kind)} in the log"
     :missed => "No {noun(step.kind)} within {step.seconds} s of {from}"
+    :finished_first => "Run finished {rest} after {from} with no {noun(step.kind)}"
     :spoiled(place) => {
-      event = log.events[place]
+      event = run.log.events[place]
       "{event.kind.label} {seconds(event.at - since)} after {from}"
     }
-    :cut_short => "Log ends {seconds(log.length - since)} into the {step.seconds} s after {from}"
+    :cut_short | :uncovered => if is_cut_off {
+      "Log ends {rest} into the {step.seconds} s after {from}"
+    } else {
+      "Run finished {rest} after {from}, so its log ends before the {step.seconds} s are up"
+    }
   }
 }
 
 // Tells an attempt in words, for those who can't see its lane.
 pub fn story(outcome: Outcome, steps: [Step], attempt: Attempt) -> Text {
   log = outcome.run.log
-  events = attempt.used().map(place => {
+  events = attempt.played_out().used().map(place => {
     "{log.events[place].kind.label} at {clock(log.events[place].at)}. "
   })
 

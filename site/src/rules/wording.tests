@@ -32,7 +32,7 @@ test "each way for an attempt to end has its reason" {
     == "No stop within 5 s of the wheel slip"
   expect reason_for("turn 10, slip 20, obstacle 32, stop 40, end 90", stall())
     == "Obstacle seen 1.2 s after the wheel slip"
-  expect reason_for("turn 10, slip 20, end 45", stall())
+  expect reason_for("turn 10, slip 20, cut 45", stall())
     == "Log ends 2.5 s into the 5 s after the wheel slip"
   expect reason_for("stop 10, restart 55, end 60", [event(:stop), no(:restart, 10)])
     == "Restart 4.5 s after the stop"
@@ -45,8 +45,8 @@ test "an event is only said to be missing if the log is long enough to show that
     == "Obstacle seen 1.2 s after the wheel slip"
 }
 
-test "an undecided run is explained by its unfinished attempt, and not its furthest" {
-  expect reason_for("turn 10, slip 20, turn 190, end 200", stall())
+test "an undecided run is explained by its waiting attempt, and not its furthest" {
+  expect reason_for("turn 10, slip 20, turn 190, cut 200", stall())
     == "Log ends 1.0 s into the 3 s after the tight turn"
 }
 
@@ -57,6 +57,34 @@ test "with no attempt waiting, a run that's too soon to tell says when its log w
     == "No stop within 5 s of the wheel slip, and the log was cut off at 62.5 s"
   expect reason_for("ramp 20, cut 75", [no(:ramp, 5), event(:turn)])
     == "Ramp 2.0 s after the run's start"
+}
+
+test "a run that finished before a limit was up says so, and how long after" {
+  expect reason_for("turn 10, slip 20, end 69", stall())
+    == "Run finished 4.9 s after the wheel slip with no stop"
+  expect reason_for("stop 10, end 60", [event(:stop), no(:restart, 10)])
+    == "Run finished 5.0 s after the stop, so its log ends before the 10 s are up"
+}
+
+test "an attempt that stops at an uncovered absence and is bound to fail gives that failure" {
+  log = "stop 10, restart 51, end 90"
+  for (last, expected) in [
+    (no(:restart, 10), "Restart 4.1 s after the stop"),
+    (event(:turn), "No tight turn within 5 s of the stop"),
+    (event(:turn, within: 9), "Run finished 8.0 s after the stop with no tight turn"),
+  ] {
+    expect reason_for(log, [event(:stop), no(:help, 30), last]) == expected
+  }
+
+  expect reason_for(log, [no(:help, 30), event(:turn)]) == "No tight turn in the log"
+}
+
+test "in a cut-off log it's still waiting, and is bound to fail only if nothing lost could help" {
+  log = "stop 10, restart 51, cut 90"
+  waiting = "Log ends 8.0 s into the 30 s after the stop"
+  expect reason_for(log, [event(:stop), no(:help, 30), event(:turn, within: 9)]) == waiting
+  expect reason_for(log, [event(:stop), no(:help, 30), no(:restart, 10)])
+    == "{waiting}, but a later step fails: restart 4.1 s after the stop"
 }
 
 expect clock(625) == "1:02.5" and clock(0) == "0:00.0"

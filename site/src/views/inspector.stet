@@ -74,7 +74,7 @@ view Summary(outcome: Outcome) {
 // The attempt that's being replayed has a line at the present moment.
 view Attempts(outcome: Outcome, window: Window, now: F64) {
   live run = outcome.run
-  live attempts = each_attempt(@run.log, finder.steps)
+  live attempts = each_attempt(@run, finder.steps)
 
   if @attempts.is_empty() {
     <p class="facts">
@@ -110,6 +110,7 @@ view Attempts(outcome: Outcome, window: Window, now: F64) {
 
 view WholeLog(outcome: Outcome) {
   log = outcome.run.log
+  used = outcome.attempt.played_out().used()
 
   <details>
     <summary>
@@ -119,7 +120,7 @@ view WholeLog(outcome: Outcome) {
       for place, event in log.events key place {
         <li>
           <span class="when">{wording.clock(event.at)}</span>
-          <Badge kind={event.kind} is_faint={not outcome.attempt.trail.has(place)}/>
+          <Badge kind={event.kind} is_faint={not used.has(place)}/>
           " {event.kind.label}"
         </li>
       }

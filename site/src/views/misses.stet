@@ -12,10 +12,11 @@ pub view Misses() {
   <div class="intro">
     <p>
       if browsing.verdict == :undecided {
-        "These logs were cut off, and may have lost a match, or else end while a step is still "
-        "waiting. They're neither matches nor comparisons, even if a later step would have failed."
+        "These runs are neither matches nor comparisons. Either the log was cut off, and may have "
+        "lost a match, or the run finished during an absence, and would match if its log went on."
       } else {
-        "Every attempt that these logs recorded failed. Each lane shows the one that got furthest."
+        "These runs finished with every attempt failed or bound to fail, or broke an absence that "
+        "counts from the start. Each lane shows the attempt that got furthest, and where it fails."
       }
     </p>
     <StepChoice/>

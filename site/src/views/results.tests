@@ -66,20 +66,23 @@ test "a lane's marks tell an event that didn't come from one that it's too soon 
 test "only the runs that were ruled out are said to have failed" {
   tab = open_tab("/")
   tab.click("Too soon to tell 76")
-  expect tab.texts(css(".intro > p"))[0]
-    .starts_with("These logs were cut off, and may have lost a match")
+  expect tab.texts(css(".intro > p")) == [
+    "These runs are neither matches nor comparisons. Either the log was cut off, and may have "
+      + "lost a match, or the run finished during an absence, and would match if its log went on.",
+  ]
   tab.click("Ruled out 471")
   expect tab.texts(css(".intro > p"))[0]
-    .starts_with("Every attempt that these logs recorded failed.")
+    .starts_with("These runs finished with every attempt failed or bound to fail, or broke an")
 }
 
-test "a log that fails a later step isn't said to prove nothing" {
-  // #1013 restarts within 10 s of both its stops, and its log ends while step 2 is waiting.
+test "a finished run that fails a later step is ruled out, though its log ends during an absence" {
+  // #1013 restarts within 10 s of both its stops, and its log ends 16 s after the second.
   tab = open_tab("/?steps=stop-5_no-help-30_no-restart-10")
-  tab.click(css("[role=tab]:nth-child(2)"))
-  expect tab.texts(css(".misses .id")).has("#1013")
-  expect tab.texts(css(".intro > p"))[0]
-    .ends_with("neither matches nor comparisons, even if a later step would have failed.")
+  tab.click("Too soon to tell 92")
+  listed = tab.texts(css(".misses .id"))
+  expect listed.has("#1014") and not listed.has("#1013")
+  tab.click("Ruled out 454")
+  expect tab.texts(css("{row(1013)} + .reason")) == ["Restart 6.2 s after the stop"]
 }
 
 test "a match that was delivered isn't put beside the words that no such run ended well" {

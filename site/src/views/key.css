@@ -21,6 +21,8 @@ p {
   background: repeating-linear-gradient(135deg, var(--input) 0 1px, transparent 1px 5px);
 }
 
+.finished { height: 18px; border-left: 4px double var(--muted-foreground); }
+
 @media (max-width: 1000px) {
   .key { order: 1; }
 }

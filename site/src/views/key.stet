@@ -9,6 +9,7 @@ pub view Key() {
     <p><span class="sample"><Unknown/></span>"Too soon to tell"</p>
     <p><span class="sample spoiler"><Badge kind={:obstacle}/></span>"Spoiled a step"</p>
     <p><span class="sample"><span class="standing"></span></span>"Standing still"</p>
-    <p><span class="sample"><span class="unlogged"></span></span>"After the log ends"</p>
+    <p><span class="sample"><span class="unlogged"></span></span>"The log was cut off"</p>
+    <p><span class="sample"><span class="finished"></span></span>"The run finished"</p>
   </section>
 }

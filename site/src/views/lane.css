@@ -37,6 +37,8 @@
   background: repeating-linear-gradient(135deg, #8885 0 1.5px, transparent 1.5px 6px);
 }
 
+.finished { height: 26px; border-left: 4px double var(--muted-foreground); }
+
 .wait { height: 14px; border: 1px dashed color-mix(in srgb, var(--kind) 65%, var(--card)); }
 
 .wait.arrived {

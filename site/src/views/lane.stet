@@ -28,7 +28,12 @@ pub view Lane(outcome: Outcome, steps: [Step], attempt: Attempt, window: Window,
     for (from, to) in timeline.standstills(log) key from {
       <Stretch class="standing" window={window} from={from - zero} to={to - zero}/>
     }
-    <Stretch class="unlogged" window={window} from={end} to={window.to}/>
+    <Stretch
+      class={if outcome.run.ending == :cut_off { "unlogged" } else { "finished" }}
+      window={window}
+      from={end}
+      to={window.to}
+    />
     for index, span in timeline.spans(log, steps, attempt) key index {
       <Wait span={span} window={window}/>
     }
@@ -51,7 +56,8 @@ view Stretch(window: Window, from: Int, to: Int, ...span) {
   }
 }
 
-// The time that a step waited. If its event didn't come, a hollow badge stands at the deadline.
+// The time that a step waited. If its event didn't come, a hollow badge stands at the deadline, or
+// where the run finished. An uncovered absence has none, since it wasn't passed.
 view Wait(span: Span, window: Window) {
   <Stretch
     class="wait {span.observed.name} kind-{span.kind.name}"

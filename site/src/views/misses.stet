@@ -13,7 +13,8 @@ pub view Misses() {
     <p>
       if browsing.verdict == :undecided {
         "These runs are neither matches nor comparisons. Either the log was cut off, and may have "
-        "lost a match, or the run finished during an absence, and would match if its log went on."
+        "lost a match, or the run finished during an absence, and would match had its log gone on "
+        "with nothing more happening."
       } else {
         "These runs finished with every attempt failed or bound to fail, or broke an absence that "
         "counts from the start. Each lane shows the attempt that got furthest, and where it fails."

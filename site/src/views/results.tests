@@ -38,6 +38,19 @@ test "a lane shows where a log ends, and how long the step would have waited" {
   expect time_of(tab, "{lane} .deadline .question") == 66.0
   expect ends_of(tab, "{lane} .wait.unknown") == (16.0, 66.0)
   expect ends_of(tab, "{lane} .unlogged") == (33.0, 130.0)
+  expect tab.count(css("{lane} .finished")) == 0
+}
+
+test "a lane shows where a run finished, and that nothing was lost or awaited after that" {
+  tab = open_tab("/?steps=turn-5_slip-30-obstacle_stop-5-obstacle&only=rubber_empty")
+  tab.click(css(".steps > :nth-child(2) .losses > :first-child"))
+  lane = "{row(1114)} .lane"
+  expect ends_of(tab, "{lane} .finished").0 == 122.0
+  expect ends_of(tab, "{lane} .wait") == (0.0, 122.0)
+  expect time_of(tab, "{lane} .deadline .absent.kind-slip") == 122.0
+  expect tab.count(css(".misses :is(.unlogged, .question)")) == 0
+  expect tab.texts(css(".key p:has(.unlogged, .finished)"))
+    == ["The log was cut off", "The run finished"]
 }
 
 test "a lane shows each wait, and how long the robot stood still" {
@@ -68,7 +81,8 @@ test "only the runs that were ruled out are said to have failed" {
   tab.click("Too soon to tell 76")
   expect tab.texts(css(".intro > p")) == [
     "These runs are neither matches nor comparisons. Either the log was cut off, and may have "
-      + "lost a match, or the run finished during an absence, and would match if its log went on.",
+      + "lost a match, or the run finished during an absence, and would match had its log gone on "
+      + "with nothing more happening.",
   ]
   tab.click("Ruled out 471")
   expect tab.texts(css(".intro > p"))[0]

@@ -157,17 +157,26 @@ pub fn could_be_twin(case: Case) -> Bool {
   case.times.size > 0 and case.judgment.verdict == :ruled_out and case.run.ending == :delivered
 }
 
+pub fn stalls(log: Log) -> Int {
+  var count = 0
+  for i, it in log.events {
+    has_cause = log.events[..i].any(seen => seen.kind == :obstacle and it.at - seen.at <= 30)
+    if it.kind == :stop and not has_cause { count += 1 }
+  }
+
+  count
+}
+
 // The twin with the lowest rank is chosen.
 fn rank(matched: Case, twin: Case) -> List<Int> {
   zero = twin.times[0]
-  stops = twin.run.log.events.count(it => it.kind == :stop and zero <= it.at <= zero + 150)
   shared = [matched.run.floor == twin.run.floor, matched.run.load == twin.run.load].count(it => it)
   var drift = 0
   for i, time in twin.times {
     drift += (time - zero - (matched.times[i] - matched.times[0])).abs()
   }
 
-  [-twin.judgment.depth, stops, -shared, drift, twin.run.id]
+  [-twin.judgment.depth, stalls(twin.run.log), -shared, drift, twin.run.id]
 }
 
 // Each match with its twin, in the order that they're listed. Ids have to rise through the list.

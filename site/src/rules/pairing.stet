@@ -1,7 +1,7 @@
 // Finds each match a twin, which is a run that began alike but ended well.
 import ./matching { tip }
 import ./narrowing { Outcome }
-import ./runs { Floor, Load, start }
+import ./runs { Floor, Load, Log, start }
 
 part ranking
 
@@ -100,11 +100,25 @@ fn matches_in(outcomes: [Outcome]) -> List<Size> {
   found
 }
 
-// What two runs are compared by. `times` are those of the attempt's events, from its first, and
-// `stops` counts the robot's stops in the while after that.
-data Profile { depth: Int, stops: Int, floor: Floor, load: Load, times: List<Int> }
+// What two runs are compared by. `times` are those of the attempt's events, from its first.
+data Profile { depth: Int, stalls: Int, floor: Floor, load: Load, times: List<Int> }
 
-const aftermath = 150
+// A stop is a stall, unless an obstacle was logged before it and no more than this long ago.
+const braking_time = 30
+
+fn count_stalls(log: Log) -> Int {
+  claim result == stalls_in(log)
+
+  var stalls = 0
+  for place, event in log.events {
+    if event.kind != :stop { continue }
+    obstacle = log.events[..place].last_where(earlier => earlier.kind == :obstacle)
+    if obstacle is some(seen) and event.at - seen.at <= braking_time { continue }
+    stalls += 1
+  }
+
+  stalls
+}
 
 fn profile_of(outcome: Outcome) -> Profile {
   claim describes(result, outcome)
@@ -113,22 +127,22 @@ fn profile_of(outcome: Outcome) -> Profile {
   zero = outcome.attempt.zero(log)
   Profile {
     depth: outcome.depth,
-    stops: log.events.count(event => event.kind == :stop and 0 <= event.at - zero <= aftermath),
+    stalls: count_stalls(log),
     floor: outcome.run.floor,
     load: outcome.run.load,
     times: outcome.attempt.used().map(place => log.time_at(place) - zero),
   }
 }
 
-// The closest twin shares the most steps. After that it's the least eventful, then the nearest in
-// floor and load, and then the nearest in timing.
+// The closest twin shares the most steps. After that it has the fewest stalls, then it's the
+// nearest in floor and load, and then the nearest in timing.
 fn unlikeness(matched: Profile, twin: Profile) -> (Int, Int, Int, Int) {
   claim result == score_of(matched, twin)
 
   setting = Int(matched.floor != twin.floor) + Int(matched.load != twin.load)
   var timing = 0
   for index, time in twin.times { timing += (time - matched.times[index]).abs() }
-  (-twin.depth, twin.stops, setting, timing)
+  (-twin.depth, twin.stalls, setting, timing)
 }
 
 fn closest(matched: Profile, profiles: [Profile], is_free: [Bool]) -> Size? {

@@ -1,8 +1,10 @@
+import ./examples { Example }
 import ./generated { Search, search_of }
 import ./model
 import ./narrowing { judge }
 import ./runs { Run }
 import ./samples { event, no, run_of, stall }
+import ./trials { made_up_runs }
 
 const stalled = "turn 10, slip 20, stop 50, end 300"
 const slipped = "turn 10, slip 20, dock 280, end 300"
@@ -54,23 +56,29 @@ test "the quickest match comes first, and no twin is used twice" {
     == [(3, some(2)), (1, none)]
 }
 
-test "twins are ranked by steps shared, then stops, then floor and load, then timing" {
-  braked = "turn 10, slip 20, obstacle 25, stop 30, restart 60, dock 280, end 300"
+test "twins are ranked by steps shared, then stalls, then floor and load, then timing" {
+  stalled_later = "turn 10, slip 20, stop 200, restart 230, dock 280, end 300"
   slipped_late = "turn 10, slip 39, dock 280, end 300"
-  expect is_preferred(run_of(2, braked, floor: :steel), run_of(3, "turn 10, dock 280, end 300"))
-  expect is_preferred(run_of(2, slipped, floor: :steel), run_of(3, braked))
+  expect is_preferred(
+    run_of(2, stalled_later, floor: :steel),
+    run_of(3, "turn 10, dock 280, end 300"),
+  )
+  expect is_preferred(run_of(2, slipped, floor: :steel), run_of(3, stalled_later))
   expect is_preferred(run_of(2, slipped_late), run_of(3, slipped, load: :light))
   expect is_preferred(run_of(2, slipped_late), run_of(3, slipped, floor: :steel))
   expect is_preferred(run_of(2, "turn 90, slip 101, dock 280, end 300"), run_of(3, slipped_late))
 }
 
-test "only the stops in the 15 s from a twin's first event count against it" {
+test "a stop anywhere in a twin's log counts against it, unless it braked for an obstacle" {
   elsewhere = run_of(3, slipped, floor: :steel)
   for (log, is_counted) in [
-    ("stop 99, turn 100, slip 110, dock 280, end 300", false),
-    ("turn 100, stop 100, slip 110, dock 280, end 300", true),
-    ("turn 100, slip 110, stop 250, dock 280, end 300", true),
-    ("turn 100, slip 110, stop 251, dock 280, end 300", false),
+    ("stop 0, turn 100, slip 110, dock 280, end 300", true),
+    ("turn 100, slip 110, stop 900, dock 980, end 999", true),
+    ("turn 100, slip 110, obstacle 120, stop 150, dock 280, end 300", false),
+    ("turn 100, slip 110, obstacle 120, stop 151, dock 280, end 300", true),
+    ("turn 100, slip 110, obstacle 200, stop 200, dock 280, end 300", false),
+    ("turn 100, slip 110, stop 200, obstacle 200, dock 280, end 300", true),
+    ("obstacle 0, obstacle 50, stop 60, stop 80, turn 100, slip 110, dock 280, end 300", false),
   ] {
     nearby = run_of(2, log)
     expect if is_counted {
@@ -92,6 +100,14 @@ test "the matches come in the model's order, and have its twins" (seed: u32) {
   expected = model.pairs(runs.map(run => model.case_of(run, steps)))
   expect found.map(pair => (runs[pair.matched].id, pair.twin.map(index => runs[index].id)))
     == expected.map(((matched, twin)) => (matched.run.id, twin?.run.id))
+}
+
+test "no twin in the opening example stalled, though #1059 would do otherwise" {
+  outcomes = made_up_runs().map(run => judge(run, Example.stall.steps()))
+  twins = pair_up(outcomes).filter_map(pair => pair.twin).map(index => outcomes[index].run)
+  expect twins.size == 53 and twins.all(run => model.stalls(run.log) == 0)
+  expect outcomes.any(it => it.run.id == 1059 and can_be_twin(it))
+  expect twins.all(run => run.id != 1059)
 }
 
 expect ids([]) == []

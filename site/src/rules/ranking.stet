@@ -14,10 +14,14 @@ spec fn comes_before(outcomes: [Outcome], first: Int, second: Int) -> Bool {
   (duration(outcomes[first]), first) <= (duration(outcomes[second]), second)
 }
 
-// The stops in the 15 seconds from an attempt's first event.
-spec fn early_stops(outcome: Outcome) -> Int {
-  first = outcome.attempt.zero(outcome.run.log)
-  outcome.run.log.events.count(it => it.kind == :stop and first <= it.at <= first + 150)
+spec fn is_stall(log: Log, place: Int) -> Bool {
+  log.events[place].kind == :stop and every earlier in 0..place {
+    log.events[earlier].kind != :obstacle or log.events[earlier].at + 30 < log.events[place].at
+  }
+}
+
+spec fn stalls_in(log: Log) -> Int {
+  range_list(0, log.events.size).count(place => is_stall(log, place))
 }
 
 spec fn settings_shared(matched: Outcome, twin: Outcome) -> Int {
@@ -35,7 +39,10 @@ spec fn distance(a: [Int], b: [Int]) -> Int {
 spec fn is_no_worse(outcomes: [Outcome], matched: Int, twin: Int, rival: Int) -> Bool {
   (m, a, b) = (outcomes[matched], outcomes[twin], outcomes[rival])
   if a.depth != b.depth { return a.depth > b.depth }
-  if early_stops(a) != early_stops(b) { return early_stops(a) < early_stops(b) }
+  if stalls_in(a.run.log) != stalls_in(b.run.log) {
+    return stalls_in(a.run.log) < stalls_in(b.run.log)
+  }
+
   if settings_shared(m, a) != settings_shared(m, b) {
     return settings_shared(m, a) > settings_shared(m, b)
   }
@@ -56,7 +63,7 @@ spec fn took_the_best(outcomes: [Outcome], earlier: [Pair], pair: Pair) -> Bool 
 // The rest is for the proof, and shows that comparing profiles ranks the runs themselves.
 spec fn describes(profile: Profile, outcome: Outcome) -> Bool {
   profile.depth == outcome.depth
-    and profile.stops == early_stops(outcome)
+    and profile.stalls == stalls_in(outcome.run.log)
     and profile.floor == outcome.run.floor
     and profile.load == outcome.run.load
     and profile.times == offsets(outcome)
@@ -64,7 +71,7 @@ spec fn describes(profile: Profile, outcome: Outcome) -> Bool {
 
 spec fn score_of(matched: Profile, twin: Profile) -> (Int, Int, Int, Int) {
   setting = Int(matched.floor != twin.floor) + Int(matched.load != twin.load)
-  (-twin.depth, twin.stops, setting, distance(matched.times, twin.times))
+  (-twin.depth, twin.stalls, setting, distance(matched.times, twin.times))
 }
 
 spec fn beats_all(matched: Profile, profiles: [Profile], is_free: [Bool], best: Int) -> Bool {

@@ -8,7 +8,7 @@ test "the clues give away the fault that's hidden in the trials" {
   tab = open_tab("/")
   expect tab.texts(css(".clue strong")) == ["Traction control", "Load shift"]
   expect tab.texts(css(".clue .words"))
-    == ["1 of 53 matches", "46 of 53 beside them", "38 of 53 matches", "17 of 53 beside them"]
+    == ["1 of 53 matches", "46 of 53 beside them", "38 of 53 matches", "20 of 53 beside them"]
 }
 
 test "a clue is picked out in the lanes until it's pressed again, or goes away" {
@@ -32,5 +32,5 @@ test "a clue isn't picked out in a list that has no button to turn it off" {
 test "a clue's bars are its two shares" {
   tab = open_tab("/")
   expect filled(tab, ".clue.kind-shift .side:nth-last-child(2) .bar") == 71.0
-  expect filled(tab, ".clue.kind-shift .side:last-child .bar") == 32.0
+  expect filled(tab, ".clue.kind-shift .side:last-child .bar") == 37.0
 }

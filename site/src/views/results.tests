@@ -107,7 +107,8 @@ test "a match that was delivered isn't put beside the words that no such run end
 
 test "the quickest match is beside a run that slipped in the same way and drove on" {
   tab = open_tab("/")
-  expect tab.texts(css(".matches .id"))[..2] == ["#1470", "#1395"]
+  expect tab.texts(css(".matches .id"))[..8]
+    == ["#1470", "#1395", "#1212", "#1495", "#1593", "#1162", "#1141", "#1387"]
   expect tab.texts(css("{row(1395)} small")) == ["Delivered", "Epoxy · Empty"]
   expect tab.attribute(css("{row(1395)} .lane"), "aria-label")
     == "Tight turn at 0:12.5. Wheel slip at 0:13.5. No stop within 5 s of the wheel slip."

@@ -16,11 +16,19 @@ pub fn origin(steps: [Step], index: Size) -> Text {
   "the {noun(earlier.kind)}"
 }
 
+// The word that a step is headed with. The one after an absence needn't wait for that to end.
+pub fn heading(steps: [Step], index: Size) -> Str {
+  if index == 0 { "First" } else if steps[index - 1].is_absent { "And" } else { "Then" }
+}
+
 // Says a whole sequence in one sentence.
 pub fn sentence(steps: [Step]) -> Text {
-  var clauses = List<Text>()
-  for index in 0..steps.size { clauses.push(clause(steps, index)) }
-  text = clauses.join(", then ")
+  var text = ""
+  for index in 0..steps.size {
+    if index > 0 { text.add(", {heading(steps, index).lower_ascii()} ") }
+    text.add(clause(steps, index))
+  }
+
   if text.is_empty() { "" } else { "{text[..1].upper_ascii()}{text[1..]}." }
 }
 

@@ -13,11 +13,14 @@ test "a step that forbids two events is spoiled by either, and says so" {
     == "Tight turn, then stop within 5 s with no ramp or obstacle seen in between."
 }
 
-test "a step after an absence says what it counts from" {
+test "a step after an absence is joined with \"and\", and says what it counts from" {
   expect sentence([event(:stop), no(:restart, 10), event(:help, within: 20)])
-    == "Stop, then no restart for 10 s, then call for help within 20 s of the stop."
+    == "Stop, then no restart for 10 s, and call for help within 20 s of the stop."
   expect sentence([no(:turn, 8), event(:ramp, without: [:stop])])
-    == "No tight turn for 8 s after the run's start, then ramp."
+    == "No tight turn for 8 s after the run's start, and ramp."
+  expect sentence([event(:stop), no(:help, 9), no(:restart, 8), event(:turn), event(:slip)])
+    == "Stop, then no call for help for 9 s, and no restart for 8 s after the stop, "
+      + "and tight turn within 5 s of the stop, then wheel slip within 5 s."
 }
 
 fn reason_for(log: Str, steps: [Step]) -> Text {

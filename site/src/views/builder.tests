@@ -41,6 +41,17 @@ test "each step says what its time counts from, and the first event has no limit
   ]
 }
 
+test "the step after an absence is headed And, since it may happen during it" {
+  tab = open_tab("/?steps=slip-5_no-traction-10_stop-10")
+  expect counts(tab).last() == "88"
+  expect tab.texts(css(".step .order")) == ["First", "Then", "And"]
+  expect sentence(tab)
+    == "Wheel slip, then no traction control for 10 s, and stop within 10 s of the wheel slip."
+  tab.click("Step 1 doesn't happen")
+  tab.click("Step 2 happens")
+  expect tab.texts(css(".step .order")) == ["First", "And", "Then"]
+}
+
 test "a step that's moved to the front and back keeps its limit" {
   tab = open_tab("/")
   before = sentence(tab)

@@ -14,9 +14,7 @@ pub view StepCard(chip: Chip, index: Size) {
 
   <div class="step kind-{step.kind.name}">
     <header>
-      <span class="order">
-        if index == 0 { "First" } else { "Then" }
-      </span>
+      <span class="order">{wording.heading(finder.steps, index)}</span>
       <button
         class="ghost icon small"
         aria-label="Remove step {index + 1}"

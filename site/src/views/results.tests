@@ -1,6 +1,6 @@
 // The logs in these tests were read by hand. See against_model.tests for the counts and the order.
 import test_tabs { BrowserTab, css, open_tab, role }
-import ../page_helpers { middle, row }
+import ../page_helpers { middle, pick_example, row }
 
 with test_tabs
 
@@ -159,7 +159,19 @@ test "removing the step whose losses are listed goes back to those of any step" 
   tab = open_tab("/")
   tab.click("205 ruled out at step 3")
   tab.click("Remove step 3")
-  expect tab.attribute(role(:button, "At any step"), "aria-pressed") == "true"
+  expect lists_any_step(tab)
+}
+
+fn lists_any_step(tab: BrowserTab) -> Bool {
+  tab.attribute(role(:button, "At any step"), "aria-pressed") == "true"
+}
+
+test "choosing an example goes back to the losses of any step" {
+  tab = open_tab("/")
+  tab.click("205 ruled out at step 3")
+  pick_example(tab, "Loses its signal for good")
+  expect lists_any_step(tab) and tab.is_visible("Ruled out 498")
+  expect tab.attribute(css(".misses > li:first-of-type"), "aria-setsize") == "498"
 }
 
 test "the page says so when there's nothing to match or to compare" {

@@ -1,6 +1,7 @@
 // The logs in these tests were read by hand. See against_model.tests for the counts and the order.
 import test_tabs { BrowserTab, css, open_tab, role }
 import ../page_helpers { middle, pick_example, row }
+import ../rules/examples { Example }
 
 with test_tabs
 
@@ -172,6 +173,26 @@ test "choosing an example goes back to the losses of any step" {
   pick_example(tab, "Loses its signal for good")
   expect lists_any_step(tab) and tab.is_visible("Ruled out 498")
   expect tab.attribute(css(".misses > li:first-of-type"), "aria-setsize") == "498"
+}
+
+test "a chosen step never carries over to a sequence that replaces its own" {
+  set_time_limit(120s)
+  tab = open_tab("/")
+  tab.click("Ruled out 471")
+
+  // The first example is the one that's already open.
+  for example in Example.all {
+    tab.click("At step 2")
+    expect not lists_any_step(tab)
+    pick_example(tab, example.question)
+    expect lists_any_step(tab)
+  }
+
+  for presses in ["Undo", "Redo", "Clear the steps,Add Stop,Add Restart"] {
+    tab.click("At step 1")
+    for name in presses.split(',') { tab.click(name) }
+    expect lists_any_step(tab)
+  }
 }
 
 test "the page says so when there's nothing to match or to compare" {

@@ -53,7 +53,7 @@ view Masthead() {
       <menus.Menu>
         view label() { <Icon name={icons.lightbulb}/>"Examples" }
         for example in Example.all {
-          <menus.MenuItem on.click={finder.use_steps(example.steps())}>
+          <menus.MenuItem on.click={browsing.start_over(example.steps())}>
             {example.question}
           </menus.MenuItem>
         }
@@ -74,7 +74,7 @@ view Masthead() {
         name="Clear the steps"
         icon={icons.eraser}
         disabled={finder.steps.is_empty()}
-        on.click={finder.use_steps([])}
+        on.click={browsing.start_over([])}
       />
       <Tool name="Copy a link to this search" icon={icons.link} on.click={address.copy_link()}/>
     </div>

@@ -5,6 +5,7 @@ import ./rules/matching { Verdict }
 import ./rules/narrowing { Outcome }
 import ./rules/pairing
 import ./rules/runs { Kind }
+import ./rules/steps { Step }
 
 // The verdict whose runs are listed, or none for the table of all runs.
 pub var verdict: Verdict? = :matched
@@ -45,6 +46,12 @@ pub fn close() { @opened_ids = [] }
 pub fn show(verdict: Verdict?, step: Size? = none) {
   @verdict = verdict
   @chosen_chip = step.map(index => finder.sequence.chips[index].id)
+}
+
+// Begins another search, and lists its losses at any step.
+pub fn start_over(steps: [Step]) {
+  finder.use_steps(steps)
+  @chosen_chip = none
 }
 
 pub fn toggle_spotlight(kind: Kind) {

@@ -40,7 +40,7 @@ fn change(make_change: fn(edit Sequence)) {
 }
 
 pub fn use_steps(steps: [Step]) {
-  if steps != @steps { change(it => it = Sequence.of(steps)) }
+  if steps != @steps { change(it => it.start_over(steps)) }
 }
 
 pub fn add(kind: Kind) { change(it => it.add(Step { kind })) }

@@ -13,13 +13,25 @@ pub type Sequence { pub readonly chips: List<Chip> = [], next_id: Int = 0 }
     chip.id < @next_id and every earlier in 0..later { @chips[earlier].id != chip.id }
   }
 
-// Steps beyond the most that a sequence can have are left out.
 pub fn Sequence.of(steps: [Step]) -> Sequence {
   claim result.steps() == steps[..min(steps.size, 6)]
 
   var sequence = Sequence {}
-  for step in steps { sequence.add(step) }
+  sequence.start_over(steps)
   sequence
+}
+
+// Steps beyond the most that a sequence can have are left out.
+pub fn Sequence.start_over(edit self, steps: [Step]) {
+  claim @steps() == steps[..min(steps.size, 6)]
+
+  // No new chip can be taken for one that was there before.
+  claim every chip in @chips {
+    every earlier in old @chips { chip.id != earlier.id }
+  }
+
+  @chips.clear()
+  for step in steps { @add(step) }
 }
 
 pub fn Sequence.steps(self) -> List<Step> { @chips.map(chip => chip.step) }

@@ -74,6 +74,30 @@ test "a limit that isn't from 1 to 30 seconds changes nothing" {
   }
 }
 
+test "a limit that's refused says what it must be, whether it's entered or left" {
+  set_time_limit(120s)
+  tab = open_tab("/?steps=turn-5_slip-3")
+  for key in ["tab", "enter"] {
+    for typed in ["45", "31", "0", "-2", "2.5", "soon", "", "99999999999999999999"] {
+      tab.type("Step 2 seconds", typed)
+      tab.press(key)
+      expect tab.is_visible("A time limit must be a whole number of seconds from 1 to 30.")
+      expect tab.value("Step 2 seconds") == "3" and not tab.screen().contains("isn't valid")
+      tab.click("Dismiss")
+    }
+  }
+}
+
+test "a limit is taken with spaces around it, and in any script's digits" {
+  tab = open_tab("/?steps=turn-5_slip-3")
+  for (typed, seconds) in [("1", 1), (" 30 ", 30), ("+07", 7), ("１２", 12), ("١٥", 15)] {
+    tab.type("Step 2 seconds", typed)
+    tab.press("enter")
+    expect sentence(tab) == "Tight turn, then wheel slip within {seconds} s."
+    expect not tab.is_visible("Dismiss")
+  }
+}
+
 test "a seventh step can't be added" {
   tab = open_tab("/")
   for _ in 0..3 { tab.click("Add Restart") }

@@ -1,9 +1,20 @@
 // What one step of a sequence asks of a log.
+import unicode
 import ./runs { Kind, Log, start, tenths_per_second }
 
 pub const max_seconds = 30
 
-pub type Seconds = Int where 1 <= it <= max_seconds, "Give from 1 to 30 seconds."
+pub type Seconds = Int where 1 <= it <= max_seconds
+
+// Reads a limit as someone has typed it, in the digits of any script.
+pub fn read_seconds(typed: Str) -> Seconds? {
+  var plain = ""
+  for char in unicode.trim(typed).chars {
+    if unicode.digit_value(char) is some(digit) { plain.add("{digit}") } else { plain.push_char(char) }
+  }
+
+  Seconds.of(try plain.to_int())
+}
 
 // A step's time counts from the last event that an earlier step matched. It asks either that its
 // kind of event happens within that time, with none of the kinds in `without` on the way, or that

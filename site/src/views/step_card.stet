@@ -1,10 +1,11 @@
 // One chip of the sequence, with the controls for its event and its time limit.
 import icons { Icon }
 import widgets/menus
+import widgets/toasts
 import ../finder
 import ../rules/runs { Kind }
 import ../rules/sequence { Chip, toggled }
-import ../rules/steps { is_opening, max_seconds }
+import ../rules/steps { is_opening, max_seconds, read_seconds }
 import ../rules/wording
 import ./chips { Badge }
 
@@ -67,6 +68,15 @@ view KindPicker(chip: Chip, name: Str) {
   </menus.Select>
 }
 
+// The field holds text, since one that holds a number refuses the rest without saying why.
+fn enter_limit(id: Int, typed: Str) {
+  if read_seconds(typed) is some(seconds) {
+    finder.alter(id, it => it.seconds = seconds)
+  } else {
+    toasts.show("A time limit must be a whole number of seconds from 1 to {max_seconds}.", kind: :error)
+  }
+}
+
 view Limit(chip: Chip, name: Str, origin: Str) {
   step = chip.step
 
@@ -75,8 +85,8 @@ view Limit(chip: Chip, name: Str, origin: Str) {
     <input
       inputmode="numeric"
       aria-label="{name} seconds"
-      value={step.seconds}
-      on.change={finder.alter(chip.id, it => it.seconds = value)}
+      value="{step.seconds}"
+      on.change={enter_limit(chip.id, value)}
     />
     if step.is_absent { " s after {origin}" } else { " s of {origin}" }
   </p>

@@ -173,3 +173,9 @@ test "the ribbon narrows from the runs that reach a step to those that survive i
   // 296 and 53 of 600 runs are 49 and 9 of the ribbon's 100 units, which count from the top.
   expect [words[1], words[7]].map(y => (y.to_float() else 0.0).round()) == [51.0, 91.0]
 }
+
+test "a step's whole name shows in a wide window" {
+  tab = open_tab("/?steps=slip-5_no-traction-4")
+  tab.resize(1400, 900)
+  expect not tab.overflows_horizontally(css(".step .name", text: "No traction control"))
+}

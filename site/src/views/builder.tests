@@ -179,3 +179,17 @@ test "a step's whole name shows in a wide window" {
   tab.resize(1400, 900)
   expect not tab.overflows_horizontally(css(".step .name", text: "No traction control"))
 }
+
+test "so does the longest name, with any number of steps and on any width of screen" {
+  set_time_limit(120s)
+  count = each(1..7)
+  tab = open_tab("/?steps={List.filled(count, "no-traction-4").join("_")}&only=rubber_empty")
+  for width in [320, 390, 721, 900, 1024, 1280, 1400, 1920] {
+    tab.resize(width, 900)
+    picker = ".steps > :nth-child({count}) .kind"
+    expect not tab.overflows_horizontally(css("{picker} .name"))
+    (name, frame) = (tab.bounding_box(css("{picker} .name")), tab.bounding_box(css(picker)))
+    expect name.x + name.width <= frame.x + frame.width and name.height <= frame.height
+    expect not tab.overflows_horizontally(css(".steps > :nth-child({count}) .step"))
+  }
+}

@@ -193,3 +193,11 @@ test "so does the longest name, with any number of steps and on any width of scr
     expect not tab.overflows_horizontally(css(".steps > :nth-child({count}) .step"))
   }
 }
+
+test "so does the name with the longest word, in the narrowest card" {
+  tab = open_tab("/?steps=no-reconnect-4_turn-5_slip-5_stop-5_restart-5_dock-5")
+  tab.resize(900, 900)
+  picker = ".steps > :first-child .kind"
+  expect not tab.overflows_horizontally(css(picker))
+  expect not tab.overflows_horizontally(css("{picker} .name"))
+}

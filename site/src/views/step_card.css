@@ -18,11 +18,13 @@ header {
 
 .step :global(.kind) {
   --event-size: 26px;
-  flex: 1 1 150px;
+  flex: 1 1 auto;
   justify-content: start;
   gap: 7px;
-  min-width: 0;
-  height: 36px;
+  min-width: min(150px, 100%);
+  height: auto;
+  min-height: 36px;
+  padding-block: 2px;
   padding-inline-start: 4px;
   border: 1.5px solid color-mix(in srgb, var(--kind) 55%, var(--card));
   border-radius: 99px;
@@ -30,13 +32,7 @@ header {
   font-weight: 600;
 }
 
-.name {
-  flex: 1;
-  overflow: hidden;
-  text-align: start;
-  text-overflow: ellipsis;
-  white-space: nowrap;
-}
+.name { flex: 1; line-height: 1.1; text-align: start; white-space: normal; }
 
 .segmented button { min-height: 26px; height: 26px; padding-inline: 6px; font-size: 0.78rem; }
 

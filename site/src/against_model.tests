@@ -64,7 +64,11 @@ fn check_page(steps: [Step], floors: [Floor], loads: [Load]) {
   expect begins(tab.texts(css(".matches .id")), ids)
   if not pairs.is_empty() {
     alike = cases.count(it => model.could_be_twin(it))
-    expect tab.texts(css(".alike")) == ["the closest {min(pairs.size, alike)} of {alike}"]
+    if alike == 0 {
+      expect tab.count(css(".alike")) == 0 and tab.count(css(".no-twin")) == 1
+    } else {
+      expect tab.texts(css(".alike")) == ["the closest {min(pairs.size, alike)} of {alike}"]
+    }
   }
 
   clues = model.clues(pairs, steps)

@@ -100,10 +100,28 @@ test "a finished run that fails a later step is ruled out, though its log ends d
   expect tab.texts(css("{row(1013)} + .reason")) == ["Restart 6.2 s after the stop"]
 }
 
-test "a match that was delivered isn't put beside the words that no such run ended well" {
-  tab = open_tab("/?steps=turn-5")
-  expect tab.texts(css(".matches .ending")).has("Delivered")
-  expect tab.texts(css(".no-twin"))[0] == "No ruled-out run began alike and ended well"
+test "when no run can be a twin, the page says why once" {
+  for (search, why) in [
+    (
+      "no-turn-30_no-obstacle-10",
+      "A sequence with only absences gives no twins, since a twin has to share its first event.",
+    ),
+    ("no-ramp-2_turn-5", "There are no twins to compare: every run that begins this way matches."),
+    (
+      "help-5_no-restart-1",
+      "There are no twins to compare: no ruled-out run began alike and ended well.",
+    ),
+  ] {
+    tab = open_tab("/?steps={search}")
+    expect tab.count(css(".matches .run")) > 1
+    expect tab.texts(css(".no-twin")) == [why] and tab.count(css(".alike")) == 0
+  }
+}
+
+test "when the twins only run out, each match that goes without says so" {
+  tab = open_tab("/?steps=turn-5_slip-3&only=epoxy_heavy")
+  expect tab.count(css(".alike")) == 1 and tab.count(css(".no-twin")) > 1
+  expect tab.texts(css(".no-twin")).all(text => text == "No more runs to compare")
 }
 
 test "the quickest match is beside a run that slipped in the same way and drove on" {
@@ -200,7 +218,8 @@ test "the page says so when there's nothing to match or to compare" {
   for name in ["Rubber mat", "Empty"] { tab.click(name) }
   expect tab.has_text(css(".results"), "No run matches.")
   for name in ["Remove step 3", "Remove step 2"] { tab.click(name) }
-  expect tab.texts(css(".no-twin"))[0] == "No ruled-out run began alike and ended well"
+  expect tab.texts(css(".no-twin"))
+    == ["There are no twins to compare: every run that begins this way matches."]
   tab.click("Remove step 1")
   expect tab.has_text(css(".results"), "Add a step, or pick one of the examples")
 }

@@ -49,6 +49,17 @@ fn clause(steps: [Step], index: Size) -> Text {
   "{name} within {step.seconds} s{of}{between}"
 }
 
+// Says why no run can be a twin, for a search in which none can.
+pub fn why_no_twins(steps: [Step]) -> Str {
+  if steps.all(step => step.is_absent) {
+    "A sequence with only absences gives no twins, since a twin has to share its first event."
+  } else if is_opening(steps, steps.size - 1) {
+    "There are no twins to compare: every run that begins this way matches."
+  } else {
+    "There are no twins to compare: no ruled-out run began alike and ended well."
+  }
+}
+
 pub table verdict_name(verdict: Verdict) -> Str {
   :matched   => "Matched"
   :undecided => "Too soon to tell"

@@ -1,6 +1,6 @@
-.pair { display: grid; grid-template-columns: repeat(2, minmax(0, 1fr)); }
+.twinned { display: grid; grid-template-columns: repeat(2, minmax(0, 1fr)); }
 
-.pair > :global(:last-child) {
+.twinned > :global(:last-child) {
   border-inline-start: 1px solid var(--border);
   background: color-mix(in srgb, var(--good) 4%, transparent);
 }
@@ -22,12 +22,12 @@ h2 small { color: var(--muted-foreground); font-size: 0.78rem; font-weight: 400;
 
 /* In a narrow panel each twin goes under its match, and the two share one axis. */
 @container (max-width: 900px) {
-  .pair { grid-template-columns: minmax(0, 1fr); }
+  .twinned { grid-template-columns: minmax(0, 1fr); }
 
-  .pair > :global(:last-child) {
+  .twinned > :global(:last-child) {
     border-inline-start: 0;
     background: color-mix(in srgb, var(--good) 8%, transparent);
   }
 
-  .head:first-child :global(.axis) { display: none; }
+  .twinned > .head:first-child :global(.axis) { display: none; }
 }

@@ -4,6 +4,7 @@ import ../finder
 import ../rules/narrowing { Outcome }
 import ../rules/pairing
 import ../rules/timeline
+import ../rules/wording
 import ./clues { Clues }
 import ./lane { Axis }
 import ./run_row { RunRow }
@@ -23,35 +24,30 @@ pub view Matches() {
   }
 
   <Clues/>
-  <div class="pair heads">
+  if @alike == 0 { <p class="no-twin">{wording.why_no_twins(finder.steps)}</p> }
+  <div class="pair heads" class.twinned={@alike > 0}>
     <div class="head">
       <h2>"Matches " <small>"quickest first · press one to look closer"</small></h2>
       <Axis window={@window}/>
     </div>
-    <div class="head">
-      <h2>
-        "Began alike, ended well "
-        <small class="alike">"the closest {@twins.size} of {@alike}"</small>
-      </h2>
-      <Axis window={@window}/>
-    </div>
+    if @alike > 0 {
+      <div class="head">
+        <h2>
+          "Began alike, ended well "
+          <small class="alike">"the closest {@twins.size} of {@alike}"</small>
+        </h2>
+        <Axis window={@window}/>
+      </div>
+    }
   </div>
   <ul class="lanes matches">
     for pair in browsing.pairs key finder.outcomes[pair.matched].run.id row_height 43 {
-      <li class="pair">
+      <li class="pair" class.twinned={@alike > 0}>
         ids = pair.members().map(index => finder.outcomes[index].run.id)
         for index in pair.members() {
           <RunRow outcome={finder.outcomes[index]} window={@window} on.open={browsing.open(ids)}/>
         }
-        if pair.twin is none {
-          <p class="no-twin">
-            if @alike == 0 {
-              "No ruled-out run began alike and ended well"
-            } else {
-              "No more runs to compare"
-            }
-          </p>
-        }
+        if pair.twin is none and @alike > 0 { <p class="no-twin">"No more runs to compare"</p> }
       </li>
     }
   </ul>

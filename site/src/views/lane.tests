@@ -1,5 +1,11 @@
 import test_tabs { BrowserTab, css, open_tab }
 import ../page_helpers { middle, row }
+import ../rules/link
+import ../rules/model
+import ../rules/runs { Run }
+import ../rules/steps { Step }
+import ../rules/trials { made_up_runs }
+import ../rules/wording
 
 with test_tabs
 
@@ -11,4 +17,63 @@ test "with long limits, the badges of a match's events don't hide one another" {
   tab.resize(1400, 900)
   places = ["turn", "slip", "stop"].map(name => middle(tab, css("{row(1470)} .used .kind-{name}")))
   expect places[1] - places[0] >= badge_width and places[2] - places[1] >= badge_width
+}
+
+// Reads the scale off the axis, as a person would.
+fn pixels_per_tenth(tab: BrowserTab) -> F64 {
+  axis = ".heads > :last-child .axis"
+  label = tab.texts(css("{axis} > :last-child"))[0]
+  seconds = label.replace("+", "").replace(" s", "").to_float() else panic("it's a time")
+  (middle(tab, css("{axis} > :last-child")) - middle(tab, css("{axis} .zero"))) / (10.0 * seconds)
+}
+
+// The middles of the badges that could cover a used one, in the order of the log and then the
+// steps.
+fn bold_badges(tab: BrowserTab, run: Run, steps: [Step]) -> List<F64> {
+  events = run.log.events.map(it => {
+    ":is(.used, .spoiler, .spotlit)[data-tip='{it.kind.label} at {wording.clock(it.at)}']"
+  })
+
+  (events + steps.map(step => ".deadline:has(.kind-{step.kind.name})"))
+    .map(selector => css("{row(run.id)} {selector}"))
+    .filter(target => tab.count(target) > 0)
+    .map(target => middle(tab, target))
+}
+
+fn check_lane(tab: BrowserTab, run: Run, steps: [Step]) {
+  lane = tab.bounding_box(css("{row(run.id)} .lane"))
+  places = bold_badges(tab, run, steps).sorted_by(x => x.round().to_int() else 0)
+  for i, x in places {
+    expect lane.x <= x <= lane.x + lane.width + 0.1
+    expect i == 0 or x - places[i - 1] >= badge_width
+  }
+
+  times = model.case_of(run, steps).times
+  expect tab.count(css("{row(run.id)} .used")) == times.size
+  zero = tab.bounding_box(css("{row(run.id)} .rule")).x
+  scale = pixels_per_tenth(tab)
+  for i, step in steps.filter(step => not step.is_absent)[..times.size] {
+    tick = middle(tab, css("{row(run.id)} .tick.kind-{step.kind.name}"))
+    expect (tick - zero - scale * F64(times[i] - times[0])).abs() < 1.0
+  }
+}
+
+test "no badge hides an event that a step used, and a tick marks its true time" {
+  set_time_limit(120s)
+  search = each(
+    "turn-5_shift-30_slip-30_traction-30_obstacle-30_stop-30",
+    "turn-5_slip-30_no-restart-2_stop-30-obstacle_no-dock-30",
+    "ramp-5_turn-30_slip-30_obstacle-30_stop-30_restart-30",
+  )
+
+  steps = link.read_steps(search) else panic("it's a sequence")
+  runs = made_up_runs()
+  tab = open_tab("/?steps={search}")
+  if tab.count(css(".clue")) > 0 { tab.click(css(".clue:first-of-type")) }
+  for width in [1400, 390] {
+    tab.resize(width, 3000)
+    for id in tab.texts(css(".matches .id"))[..6] {
+      check_lane(tab, runs.first_where(run => "#{run.id}" == id) else panic("it's a run"), steps)
+    }
+  }
 }

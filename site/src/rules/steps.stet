@@ -10,7 +10,11 @@ pub type Seconds = Int where 1 <= it <= max_seconds
 pub fn read_seconds(typed: Str) -> Seconds? {
   var plain = ""
   for char in unicode.trim(typed).chars {
-    if unicode.digit_value(char) is some(digit) { plain.add("{digit}") } else { plain.push_char(char) }
+    if unicode.digit_value(char) is some(digit) {
+      plain.add("{digit}")
+    } else {
+      plain.push_char(char)
+    }
   }
 
   Seconds.of(try plain.to_int())

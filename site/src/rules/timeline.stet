@@ -98,6 +98,25 @@ pub fn spans(log: Log, steps: [Step], attempt: Attempt) -> List<Span> {
   found
 }
 
+// A badge that has to stay in sight. It's for an event, or for the end of a span in which none
+// came.
+pub type Subject = event(Mark) | deadline(Span)
+
+pub data Callout { kind: Kind, at: Int, subject: Subject }
+
+// The badges in the window that explain an attempt, and those of the kind that's picked out, from
+// the earliest to the latest.
+pub fn callouts(marks: [Mark], spans: [Span], spotlight: Kind?, window: Window) -> List<Callout> {
+  events = marks
+    .filter(it => it.role != :bystander or it.kind == spotlight)
+    .map(it => Callout { kind: it.kind, at: it.at, subject: :event(it) })
+  deadlines = spans
+    .filter(it => it.observed is :absent | :unknown)
+    .map(it => Callout { kind: it.kind, at: it.to, subject: :deadline(it) })
+
+  (events + deadlines).filter(callout => window.has(callout.at)).sorted_by(callout => callout.at)
+}
+
 // The stretches of the log in which the robot was stopped, in the log's own time.
 pub fn standstills(log: Log) -> List<(Int, Int)> {
   var found = List<(Int, Int)>()

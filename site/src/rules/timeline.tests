@@ -54,6 +54,21 @@ test "a closer look has room for every attempt, and even the shortest window has
   expect window_for_every_attempt(outcomes, stall()) == Window { from: -30, to: 130 }
 }
 
+test "the badges that have to stay in sight are in order, with the kind that's picked out" {
+  steps = [event(:turn), no(:ramp, 1), event(:stop, without: [:obstacle])]
+  log = "shift 10, turn 100, shift 105, slip 110, obstacle 120, stop 130, end 300"
+  outcome = judge(run_of(1, log), steps)
+  found = callouts(
+    marks(outcome.run.log, outcome.attempt),
+    spans(outcome.run.log, steps, outcome.attempt),
+    :shift,
+    Window { from: -30, to: 70 },
+  )
+
+  expect found.map(it => (it.kind, it.at))
+    == [(:turn, 0), (:shift, 5), (:ramp, 10), (:obstacle, 20)]
+}
+
 test "a robot stands still from a stop until it restarts, or its log ends" {
   expect standstills(log_of("stop 10, restart 30, stop 50, help 70, end 90"))
     == [(10, 30), (50, 90)]

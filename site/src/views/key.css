@@ -12,6 +12,7 @@ p {
 
 .sample { display: grid; place-items: center; width: 26px; }
 .spoiler > :global(*) { outline: 2px solid var(--foreground); outline-offset: 1px; }
+.tick { height: 6px; border-left: 2px solid var(--kind); }
 .standing { width: 24px; border-top: 3px dotted var(--bad); }
 
 .unlogged {

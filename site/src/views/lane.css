@@ -37,7 +37,7 @@
   background: repeating-linear-gradient(135deg, #8885 0 1.5px, transparent 1.5px 6px);
 }
 
-.finished { height: 26px; border-left: 4px double var(--muted-foreground); }
+.finished { height: 34px; border-left: 4px double var(--muted-foreground); }
 
 .wait { height: 14px; border: 1px dashed color-mix(in srgb, var(--kind) 65%, var(--card)); }
 
@@ -49,7 +49,48 @@
 
 .wait.unknown { --kind: var(--muted-foreground); }
 
-.lane > .mark {
+/* A callout is at its true time, unless it has to clear the one before or leave room for those after. */
+.callouts { --gap: min(23px, 100% / var(--count)); --free: 0px; }
+.callouts, .callout, .later-callouts { display: contents; }
+
+.callout {
+  --wanted: max(var(--at), var(--free));
+  --left: min(var(--wanted), 100% - var(--later) * var(--gap));
+}
+
+.later-callouts { --free: calc(var(--wanted) + var(--gap)); }
+
+.tick {
+  position: absolute;
+  top: 1px;
+  left: var(--at);
+  height: 4px;
+  border-left: 2px solid var(--kind);
+  translate: -50%;
+}
+
+/* One of these two has a width, depending on which way the badge has moved. */
+.leader::before, .leader::after {
+  content: "";
+  position: absolute;
+  top: 4px;
+  height: 6px;
+  background: linear-gradient(
+    var(--across),
+    transparent calc(50% - 1px),
+    var(--kind) 50%,
+    transparent calc(50% + 1px)
+  );
+}
+
+.leader { display: contents; }
+.leader::before { --across: to top right; left: var(--at); right: calc(100% - var(--left)); }
+.leader::after { --across: to top left; left: var(--left); right: calc(100% - var(--at)); }
+
+.lane .mark {
+  position: absolute;
+  top: 50%;
+  left: var(--left);
   display: flex;
   translate: -50% -50%;
   border-radius: 50%;

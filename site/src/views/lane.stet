@@ -3,7 +3,7 @@ import ../browsing
 import ../rules/attempts { Attempt }
 import ../rules/narrowing { Outcome }
 import ../rules/steps { Step }
-import ../rules/timeline { Mark, Span, Window }
+import ../rules/timeline { Mark, Callout, Span, Window }
 import ../rules/wording
 import ./chips { Badge, Unknown }
 
@@ -21,6 +21,9 @@ pub view Lane(outcome: Outcome, steps: [Step], attempt: Attempt, window: Window,
   log = outcome.run.log
   zero = attempt.zero(log)
   end = log.length - zero
+  spans = timeline.spans(log, steps, attempt)
+  marks = timeline.marks(log, attempt)
+  callouts = timeline.callouts(marks, spans, browsing.spotlight, window)
 
   <span class="lane" role="img" aria-label={wording.story(outcome, steps, attempt)}>
     <span class="rule" style.left="{window.percent(0)}%"></span>
@@ -34,12 +37,21 @@ pub view Lane(outcome: Outcome, steps: [Step], attempt: Attempt, window: Window,
       from={end}
       to={window.to}
     />
-    for index, span in timeline.spans(log, steps, attempt) key index {
-      <Wait span={span} window={window}/>
+    for index, span in spans key index {
+      <Stretch
+        class="wait {span.observed.name} kind-{span.kind.name}"
+        window={window}
+        from={span.from}
+        to={span.to}
+      />
     }
-    for mark in timeline.marks(log, attempt) if window.has(mark.at) {
-      <EventMark mark={mark} window={window} zero={zero}/>
+    for mark in marks
+        if window.has(mark.at) and not callouts.any(callout => callout.subject == :event(mark)) {
+      <EventMark mark={mark} zero={zero} style.left="{window.percent(mark.at)}%"/>
     }
+    <span class="callouts" style.--count="{max(callouts.size, 1)}">
+      <Callouts callouts={callouts} window={window} zero={zero}/>
+    </span>
     if now is some(time) {
       <span
         class="playhead"
@@ -56,39 +68,48 @@ view Stretch(window: Window, from: Int, to: Int, ...span) {
   }
 }
 
-// The time that a step waited. If its event didn't come, a hollow badge stands at the deadline, or
-// where the run finished. An uncovered absence has none, since it wasn't passed.
-view Wait(span: Span, window: Window) {
-  <Stretch
-    class="wait {span.observed.name} kind-{span.kind.name}"
-    window={window}
-    from={span.from}
-    to={span.to}
-  />
-  if window.has(span.to) and span.observed is :absent | :unknown {
-    is_absent = span.observed == :absent
-    <span
-      class="mark deadline"
-      style.left="{window.percent(span.to)}%"
-      data-tip={if is_absent { "No {wording.noun(span.kind)} by here" } else { "Too soon to tell" }}
-    >
-      if is_absent {
-        <Badge kind={span.kind} is_absent={true}/>
-      } else {
-        <Unknown/>
-      }
+// Badges that move aside for each other, each with a line to a tick at its true time. Only the
+// style sheet knows how much room there is, so each is drawn inside the one before, to inherit its
+// place.
+view Callouts(callouts: [Callout], window: Window, zero: Int) {
+  callout = callouts.first() else return
+
+  <span
+    class="callout"
+    style.--at="{window.percent(callout.at)}%"
+    style.--later="{callouts.size - 1}"
+  >
+    <span class="tick kind-{callout.kind.name}"></span>
+    <span class="leader kind-{callout.kind.name}"></span>
+    match callout.subject {
+      :event(mark) => <EventMark mark={mark} zero={zero}/>
+      :deadline(span) => <DeadlineMark span={span}/>
+    }
+    <span class="later-callouts">
+      <Callouts callouts={callouts[1..]} window={window} zero={zero}/>
     </span>
+  </span>
+}
+
+// If a step's event didn't come, a hollow badge stands at the deadline, or where the run finished.
+view DeadlineMark(span: Span) {
+  if span.observed == :absent {
+    <span class="mark deadline" data-tip="No {wording.noun(span.kind)} by here">
+      <Badge kind={span.kind} is_absent={true}/>
+    </span>
+  } else {
+    <span class="mark deadline" data-tip="Too soon to tell"><Unknown/></span>
   }
 }
 
-view EventMark(mark: Mark, window: Window, zero: Int) {
+view EventMark(mark: Mark, zero: Int, ...span) {
   is_spotlit = browsing.spotlight == mark.kind
 
   <span
     class="mark {mark.role.name}"
     class.spotlit={is_spotlit}
-    style.left="{window.percent(mark.at)}%"
     data-tip="{mark.kind.label} at {wording.clock(zero + mark.at)}"
+    ...
   >
     <Badge kind={mark.kind} is_faint={mark.role == :bystander and not is_spotlit}/>
   </span>

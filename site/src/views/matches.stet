@@ -24,7 +24,9 @@ pub view Matches() {
   }
 
   <Clues/>
-  if @alike == 0 { <p class="no-twin">{wording.why_no_twins(finder.steps)}</p> }
+  if @alike == 0 {
+    <p class="no-twin">{wording.why_no_twins(finder.steps)}</p>
+  }
   <div class="pair heads" class.twinned={@alike > 0}>
     <div class="head">
       <h2>"Matches " <small>"quickest first · press one to look closer"</small></h2>

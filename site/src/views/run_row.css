@@ -27,7 +27,6 @@ small { color: var(--muted-foreground); font-size: 0.72rem; font-weight: 400; }
     display: flex;
     align-items: baseline;
     justify-content: space-between;
-    margin-bottom: -6px;
     padding-top: 6px;
   }
 }

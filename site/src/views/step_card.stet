@@ -73,7 +73,10 @@ fn enter_limit(id: Int, typed: Str) {
   if read_seconds(typed) is some(seconds) {
     finder.alter(id, it => it.seconds = seconds)
   } else {
-    toasts.show("A time limit must be a whole number of seconds from 1 to {max_seconds}.", kind: :error)
+    toasts.show(
+      "A time limit must be a whole number of seconds from 1 to {max_seconds}.",
+      kind: :error,
+    )
   }
 }
 

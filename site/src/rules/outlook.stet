@@ -58,6 +58,13 @@ pub fn dead_end(run: Run, steps: [Step], trail: Trail) -> Trail? {
   if may_be_lost(run, step, from) { return none }
   var furthest = trail
   for to in from + 1..run.log.events.size {
+    invariant might_extend(run.log, steps, trail, furthest)
+    invariant if furthest.size > trail.size {
+      is_stuck(run, steps, furthest)
+    } else {
+      every earlier in start..to { not fits(run.log, step, from, earlier) }
+    }
+
     if not step.leads(run.log, from, to) { continue }
     end = try dead_end(run, steps, copy trail + [to])
     if end.size > furthest.size { furthest = end }

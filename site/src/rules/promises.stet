@@ -1,11 +1,14 @@
 // What an engineer relies on, said without the definition of a step. If that definition had a
 // mistake, the search would share it, but these would fail.
-import ./attempts { goes_forward }
-import ./matching { begins_with_an_event, follows, is_match, is_waiting, tip }
+import ./attempts { Attempt, goes_forward, is_borne_out }
+import ./matching { Trail, begins_with_an_event, carries_on, follows, is_match, is_waiting, tip }
 import ./narrowing { judge }
+import ./outlook { has_hope, may_be_lost, might_fit }
 import ./pairing { can_be_twin }
 import ./runs { Log, Run, start }
-import ./steps { Step }
+import ./steps { Step, breaks_early_absence, fits }
+
+part promises_proof
 
 // Whether `longer` is a log that this run might have had, if the recording had gone on.
 spec fn continues(longer: Log, log: Log) -> Bool {
@@ -91,6 +94,100 @@ pub proof fn a_match_is_final(log: Log, longer: Log, steps: [Step], trail: [Int]
 pub proof fn a_lost_match_is_not_ruled_out(run: Run, longer: Log, steps: [Step], trail: [Int]) {
   require run.ending == :cut_off and continues(longer, run.log) and is_match(longer, steps, trail)
   claim judge(run, steps).verdict != :ruled_out
+}
+
+// It's too soon to tell whenever it has no match, unless it breaks an absence from the run's start.
+pub proof fn a_cut_off_run_stays_open(run: Run, steps: [Step]) {
+  require run.ending == :cut_off
+  claim (judge(run, steps).verdict == :ruled_out) == breaks_early_absence(run.log, steps)
+
+  prove every broken in 0..steps.size {
+    if is_broken_early(run.log, steps, broken) { judge(run, steps).verdict == :ruled_out }
+  } by {
+    no_attempt_gets_past(run, steps, broken, judge(run, steps).attempt.trail)
+  }
+}
+
+// Whether `quiet` is this log gone on for longer than any limit, with nothing more happening.
+spec fn is_gone_quiet(quiet: Log, log: Log) -> Bool {
+  quiet.events == log.events and quiet.length >= log.length + 300
+}
+
+// Whether some match in this log begins as the attempt does.
+spec fn would_match(log: Log, steps: [Step], attempt: [Int]) -> Bool {
+  any trail: Trail {
+    is_match(log, steps, trail) and carries_on(log, steps, attempt, trail)
+  }
+}
+
+// A run that finished is ruled out exactly when it wouldn't match even then.
+pub proof fn a_finished_run_has_no_more_events(run: Run, quiet: Log, steps: [Step]) {
+  require run.ending != :cut_off and is_gone_quiet(quiet, run.log)
+  claim (judge(run, steps).verdict == :ruled_out) == not would_match(quiet, steps, [])
+
+  hope_decides(run, steps)
+  if has_hope(run, steps, 0, start) { hope_leads_to_a_match(run, quiet, steps, []) }
+  prove every trail: Trail {
+    if is_match(quiet, steps, trail) { has_hope(run, steps, 0, start) }
+  } by {
+    a_match_had_hope(run, quiet, steps, trail, 0)
+  }
+}
+
+// If it's too soon to tell, the attempt that's shown is one that would then have matched.
+pub proof fn a_finished_run_waits_to_match(run: Run, quiet: Log, steps: [Step]) {
+  require run.ending != :cut_off and is_gone_quiet(quiet, run.log)
+  require judge(run, steps).verdict == :undecided
+  claim would_match(quiet, steps, judge(run, steps).attempt.trail)
+
+  hope_leads_to_a_match(run, quiet, steps, judge(run, steps).attempt.trail)
+}
+
+// Whether the run might have had this longer log. Only one that was cut off can gain events.
+spec fn could_go_on(run: Run, longer: Log) -> Bool {
+  continues(longer, run.log) and (run.ending == :cut_off or longer.events == run.log.events)
+}
+
+// An attempt that's given a later failure couldn't have matched, however its log had gone on.
+pub proof fn a_later_failure_is_certain(run: Run, longer: Log, steps: [Step], attempt: Attempt) {
+  require could_go_on(run, longer)
+  require is_borne_out(run, steps, attempt) and attempt.later is not none
+  claim not would_match(longer, steps, attempt.trail)
+
+  prove every trail: Trail {
+    not (is_match(longer, steps, trail) and carries_on(longer, steps, attempt.trail, trail))
+  } by {
+    if is_match(longer, steps, trail) and carries_on(longer, steps, attempt.trail, trail) {
+      a_match_had_hope(run, longer, steps, trail, attempt.trail.size)
+    }
+  }
+}
+
+// Which of two neighboring absences comes first makes no difference to any verdict.
+pub proof fn absences_can_swap(run: Run, steps: [Step], swapped: [Step], first: Int) {
+  require are_swapped(steps, swapped, first)
+  claim judge(run, steps).verdict == judge(run, swapped).verdict
+
+  swapping_loses_nothing(run, steps, swapped, first)
+  swapping_loses_nothing(run, swapped, steps, first)
+  if run.ending == :cut_off {
+    a_cut_off_run_stays_open(run, steps)
+    a_cut_off_run_stays_open(run, swapped)
+  } else {
+    hope_decides(run, steps)
+    hope_decides(run, swapped)
+    swapping_keeps_hope(run, steps, swapped, first, 0, start)
+  }
+}
+
+spec fn are_swapped(steps: [Step], swapped: [Step], first: Int) -> Bool {
+  0 <= first < steps.size - 1
+    and steps[first].is_absent
+    and steps[first + 1].is_absent
+    and swapped.size == steps.size
+    and every i, step in swapped {
+      step == steps[if i == first { first + 1 } else if i == first + 1 { first } else { i }]
+    }
 }
 
 // A waiting attempt still has time left, and would have gone a step further if its event had come

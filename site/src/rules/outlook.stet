@@ -58,7 +58,6 @@ pub fn dead_end(run: Run, steps: [Step], trail: Trail) -> Trail? {
   if may_be_lost(run, step, from) { return none }
   var furthest = trail
   for to in from + 1..run.log.events.size {
-    invariant might_extend(run.log, steps, trail, furthest)
     invariant if furthest.size > trail.size {
       is_stuck(run, steps, furthest)
     } else {

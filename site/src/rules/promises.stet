@@ -3,7 +3,7 @@
 import ./attempts { Attempt, goes_forward, is_borne_out }
 import ./matching { Trail, begins_with_an_event, carries_on, follows, is_match, is_waiting, tip }
 import ./narrowing { judge }
-import ./outlook { has_hope, may_be_lost, might_fit }
+import ./outlook { has_hope, might_fit }
 import ./pairing { can_be_twin }
 import ./runs { Log, Run, start }
 import ./steps { Step, breaks_early_absence, fits }
@@ -170,6 +170,8 @@ pub proof fn absences_can_swap(run: Run, steps: [Step], swapped: [Step], first: 
 
   swapping_loses_nothing(run, steps, swapped, first)
   swapping_loses_nothing(run, swapped, steps, first)
+
+  // Both verdicts come down to something that the order doesn't change.
   if run.ending == :cut_off {
     a_cut_off_run_stays_open(run, steps)
     a_cut_off_run_stays_open(run, swapped)

@@ -9,13 +9,7 @@ proof fn a_match_had_hope(run: Run, longer: Log, steps: [Step], trail: [Int], in
   decreases steps.size - index
 
   if index < steps.size {
-    prove fits(longer, steps[index], tip(trail[..index]), trail[index])
-    if run.log.has_place(trail[index]) {
-      a_match_had_hope(run, longer, steps, trail, index + 1)
-      prove might_fit(run.log, steps[index], tip(trail[..index]), trail[index])
-    } else {
-      prove may_be_lost(run, steps[index], tip(trail[..index]))
-    }
+    if run.log.has_place(trail[index]) { a_match_had_hope(run, longer, steps, trail, index + 1) }
   }
 }
 
@@ -29,11 +23,8 @@ proof fn hope_leads_to_a_match(run: Run, quiet: Log, steps: [Step], trail: Trail
     prove every to in start..run.log.events.size {
       if is_hopeful_step(run, steps, trail, to) { would_match(quiet, steps, trail) }
     } by {
-      prove fits(quiet, steps[trail.size], tip(trail), to)
       hope_leads_to_a_match(run, quiet, steps, trail + [to])
     }
-  } else {
-    prove carries_on(quiet, steps, trail, trail)
   }
 }
 
@@ -64,7 +55,6 @@ proof fn hope_goes_back(run: Run, steps: [Step], trail: [Int]) {
 
   if trail.size > 0 {
     earlier = trail[..trail.size - 1]
-    prove is_hopeful_step(run, steps, earlier, tip(trail))
     hope_goes_back(run, steps, earlier)
   }
 }
@@ -121,6 +111,8 @@ proof fn swapping_keeps_hope(
 
   if index == first {
     swapping_keeps_hope(run, steps, swapped, first, index + 2, from)
+
+    // In either order, there's hope if neither absence is broken and there's hope after them.
     hope_at_an_absence(run, steps, index, from)
     hope_at_an_absence(run, steps, index + 1, from)
     hope_at_an_absence(run, swapped, index, from)

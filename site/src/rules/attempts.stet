@@ -130,6 +130,8 @@ fn fate_at(log: Log, step: Step, from: Int) -> Fate {
     }
   }
 
+  claim if step.is_cut_short(log, from) { result is :uncovered | :finished_first }
+
   if not step.is_absent {
     if from == start { return :never_began }
     if Step { ..step, is_absent: true }.leads(log, from, from) { return :missed }

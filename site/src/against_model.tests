@@ -8,9 +8,8 @@ import ./rules/generated { common_kinds, sequence_of }
 import ./rules/link
 import ./rules/matching { Verdict }
 import ./rules/model { Case }
-import ./rules/runs { Floor, Load }
 import ./rules/steps { Step }
-import ./rules/trials { made_up_runs }
+import ./rules/trials { Floor, Load, made_up_runs }
 
 with test_tabs
 
@@ -42,13 +41,14 @@ fn check_page(steps: [Step], floors: [Floor], loads: [Load]) {
   tab = open_tab("/?steps={link.write_steps(steps)}&only={only}")
 
   all = made_up_runs().map(run => model.case_of(run, steps))
-  on_floors = all.filter(it => floors.is_empty() or floors.has(it.run.floor))
-  with_loads = all.filter(it => loads.is_empty() or loads.has(it.run.load))
-  cases = on_floors.filter(it => loads.is_empty() or loads.has(it.run.load))
+  on_floors =
+    all.filter(it => floors.is_empty() or floors.any(floor => floor.label == it.run.floor))
+  with_loads = all.filter(it => loads.is_empty() or loads.any(load => load.label == it.run.load))
+  cases = on_floors.filter(it => loads.is_empty() or loads.any(load => load.label == it.run.load))
   expect tab.texts(css(".floors .share"))
-    == Floor.all.map(floor => share(with_loads.filter(it => it.run.floor == floor)))
+    == Floor.all.map(floor => share(with_loads.filter(it => it.run.floor == floor.label)))
   expect tab.texts(css(".loads .share"))
-    == Load.all.map(load => share(on_floors.filter(it => it.run.load == load)))
+    == Load.all.map(load => share(on_floors.filter(it => it.run.load == load.label)))
 
   expect counts(tab)
     == List.filled_by(steps.size + 1, depth => "{cases.count(it => it.judgment.depth >= depth)}")
@@ -90,7 +90,7 @@ fn check_page(steps: [Step], floors: [Floor], loads: [Load]) {
   expect saved == cases.map(it => {
     run = it.run
     verdict = ["Matched", "Too soon to tell", "Ruled out"][Int(it.judgment.verdict)]
-    facts = "{run.robot},{run.floor.label},{run.load.label},{run.ending.label}"
+    facts = "{run.robot},{run.floor},{run.load},{run.ending.label}"
     "{run.id},{facts},{verdict},{it.judgment.depth}"
   })
 }

@@ -4,7 +4,7 @@ import extra/undo
 import ./rules/examples { Example }
 import ./rules/link
 import ./rules/narrowing { Facets }
-import ./rules/runs { Floor, Kind, Load }
+import ./rules/runs { Kind }
 import ./rules/sequence { Sequence, toggled }
 import ./rules/steps { Seconds, Step }
 import ./rules/trials
@@ -23,9 +23,9 @@ var before_slide: Sequence? = none
 pub live can_undo = @history.can_undo() or @before_slide is some(before) and before != @sequence
 pub live can_redo = @history.can_redo()
 
-pub live runs = trials.made_up_runs()
+pub live logbook = trials.made_up_logbook()
 pub live steps = @sequence.steps()
-pub live all_outcomes = @runs.map(run => narrowing.judge(run, @steps))
+pub live all_outcomes = @logbook.runs.map(run => narrowing.judge(run, @steps))
 
 // The runs that the facets let through.
 pub live outcomes = @facets.narrow(@all_outcomes)
@@ -71,8 +71,10 @@ pub fn redo() {
   @history.redo(edit @sequence)
 }
 
-pub fn toggle_floor(floor: Floor) { @facets.floors = toggled(@facets.floors, floor, Floor.all) }
+pub fn toggle_floor(floor: Text) {
+  @facets.floors = toggled(@facets.floors, floor, @logbook.floors)
+}
 
-pub fn toggle_load(load: Load) { @facets.loads = toggled(@facets.loads, load, Load.all) }
+pub fn toggle_load(load: Text) { @facets.loads = toggled(@facets.loads, load, @logbook.loads) }
 
 pub fn clear_facets() { @facets = Facets {} }

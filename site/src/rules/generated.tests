@@ -1,8 +1,8 @@
 // Logs and sequences that a seed repeats, for comparing the real code with the model.
 import random
-import ./runs { Ending, Event, Floor, Kind, Load, Log, Run }
+import ./runs { Ending, Event, Kind, Log, Run }
 import ./steps { Seconds, Step }
-import ./trials { made_up_runs }
+import ./trials { Floor, Load, made_up_runs }
 
 // Few kinds and short gaps make for logs that are full of ties, repeats and exact limits.
 pub const few_kinds: List<Kind> = [:turn, :slip, :stop]
@@ -21,9 +21,9 @@ fn crowded_log(edit rng: random.Rng) -> Log {
 }
 
 pub fn crowded_run(edit rng: random.Rng, id: Int = 1) -> Run {
-  (floor, load) = (pick(edit rng, Floor.all), pick(edit rng, Load.all))
+  (floor, load) = (pick(edit rng, Floor.all).label, pick(edit rng, Load.all).label)
   ending = if rng.chance(0.3) { Ending.delivered } else { pick(edit rng, Ending.all) }
-  Run { id, robot: "Ada", floor, load, ending, log: crowded_log(edit rng) }
+  Run { id, name: "#{id}", robot: "Ada", floor, load, ending, log: crowded_log(edit rng) }
 }
 
 // From one to six steps, which name only these kinds.

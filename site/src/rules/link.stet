@@ -1,9 +1,10 @@
 // A search as it's written in the page's address. "turn-5_slip-3-obstacle_no-restart-12" has three
 // steps, each with its kind, its seconds and then what it forbids in between.
 import ./narrowing { Facets }
-import ./runs { Floor, Kind, Load }
+import ./runs { Kind }
 import ./sequence { max_steps }
 import ./steps { Seconds, Step }
+import ./trials { Floor, Load }
 
 pub fn write_steps(steps: [Step]) -> Text { steps.map(step => write_step(step)).join("_") }
 
@@ -33,8 +34,11 @@ fn read_step(text: Str) -> Step? {
   }
 }
 
+// An address names only the made-up trials' floors and loads.
 pub fn write_facets(facets: Facets) -> Text {
-  (facets.floors.map(it => "{it.name}") + facets.loads.map(it => "{it.name}")).join("_")
+  floors = Floor.all.filter(it => facets.floors.has(it.label)).map(it => "{it.name}")
+  loads = Load.all.filter(it => facets.loads.has(it.label)).map(it => "{it.name}")
+  (floors + loads).join("_")
 }
 
 // Returns none if any word is neither a floor nor a load.
@@ -46,7 +50,7 @@ pub fn read_facets(text: Str) -> Facets? {
   }
 
   Facets {
-    floors: Floor.all.filter(it => words.has(it.name)),
-    loads: Load.all.filter(it => words.has(it.name)),
+    floors: Floor.all.filter(it => words.has(it.name)).map(it => "{it.label}"),
+    loads: Load.all.filter(it => words.has(it.name)).map(it => "{it.label}"),
   }
 }

@@ -12,10 +12,10 @@ test "any sequence reads back as it was written" (drawn: List<Step>) {
   expect read_steps(write_steps(steps)) == steps
 }
 
-test "any facets read back as they were written" (drawn: Facets) {
+test "any facets read back as they were written" (floors: List<Floor>, loads: List<Load>) {
   facets = Facets {
-    floors: Floor.all.filter(it => drawn.floors.has(it)),
-    loads: Load.all.filter(it => drawn.loads.has(it)),
+    floors: Floor.all.filter(it => floors.has(it)).map(it => "{it.label}"),
+    loads: Load.all.filter(it => loads.has(it)).map(it => "{it.label}"),
   }
 
   expect read_facets(write_facets(facets)) == facets

@@ -4,7 +4,7 @@ import ./matching {
   Trail, Verdict, follows, is_first_there, is_last_waiting, is_match, is_waiting, may_begin_unseen,
   search,
 }
-import ./runs { Floor, Load, Run }
+import ./runs { Run }
 import ./steps { Step }
 
 // What the search found in a run. `depth` is how many steps it survived, and `attempt` is the one
@@ -93,7 +93,7 @@ pub proof fn losses_are_listed(outcomes: [Outcome], index: Size) {
 }
 
 // The floors and loads that are ticked. A facet with nothing ticked lets every run through.
-pub data Facets { floors: List<Floor> = [], loads: List<Load> = [] }
+pub data Facets { floors: List<Text> = [], loads: List<Text> = [] }
 
 spec fn is_left_out<T: Exact>(ticked: [T], value: T) -> Bool {
   ticked.size > 0 and every tick in ticked { tick != value }
@@ -117,7 +117,7 @@ pub data Share { matches: Size, runs: Size }
 
 // How the runs on one floor fared. The other facet applies but this one doesn't, so that a floor
 // shows what ticking it would bring in.
-pub fn Facets.floor_share(self, outcomes: [Outcome], floor: Floor) -> Share {
+pub fn Facets.floor_share(self, outcomes: [Outcome], floor: Text) -> Share {
   claim result.runs
     == outcomes.count(it => it.run.floor == floor and not is_left_out(@loads, it.run.load))
   claim result.matches == outcomes.count(
@@ -127,7 +127,7 @@ pub fn Facets.floor_share(self, outcomes: [Outcome], floor: Floor) -> Share {
   Facets { floors: [floor], loads: @loads }.share(outcomes)
 }
 
-pub fn Facets.load_share(self, outcomes: [Outcome], load: Load) -> Share {
+pub fn Facets.load_share(self, outcomes: [Outcome], load: Text) -> Share {
   claim result.runs
     == outcomes.count(it => it.run.load == load and not is_left_out(@floors, it.run.floor))
   claim result.matches == outcomes.count(

@@ -3,10 +3,10 @@ import ./samples { run_of, stall }
 fn outcomes() -> List<Outcome> {
   runs = [
     run_of(1, "turn 10, slip 20, stop 30, end 200"),
-    run_of(2, "turn 10, slip 20, stop 30, turn 100, slip 110, stop 120, end 200", load: :light),
+    run_of(2, "turn 10, slip 20, stop 30, turn 100, slip 110, stop 120, end 200", load: "Light"),
     run_of(3, "turn 10, slip 20, obstacle 25, stop 30, end 200"),
-    run_of(4, "turn 10, slip 20, cut 40", floor: :steel),
-    run_of(5, "turn 10, end 200", floor: :steel, load: :light),
+    run_of(4, "turn 10, slip 20, cut 40", floor: "Steel deck"),
+    run_of(5, "turn 10, end 200", floor: "Steel deck", load: "Light"),
     run_of(6, "slip 20, stop 30, end 200"),
   ]
 
@@ -32,7 +32,7 @@ test "ticks in one facet widen the choice, and ticks in two narrow it" {
   ids = outcomes()
     .map(it => it.run)
     .filter(run => {
-      Facets { floors: [:epoxy, :steel], loads: [:light] }.admits(run)
+      Facets { floors: ["Epoxy", "Steel deck"], loads: ["Light"] }.admits(run)
     })
     .map(run => run.id)
 
@@ -40,8 +40,8 @@ test "ticks in one facet widen the choice, and ticks in two narrow it" {
 }
 
 test "a facet's counts follow the other facet, and not itself" {
-  facets = Facets { floors: [:steel], loads: [:heavy] }
-  expect facets.floor_share(outcomes(), :epoxy) == Share { matches: 1, runs: 3 }
-  expect facets.floor_share(outcomes(), :rubber) == Share { matches: 0, runs: 0 }
-  expect facets.load_share(outcomes(), :light) == Share { matches: 0, runs: 1 }
+  facets = Facets { floors: ["Steel deck"], loads: ["Heavy"] }
+  expect facets.floor_share(outcomes(), "Epoxy") == Share { matches: 1, runs: 3 }
+  expect facets.floor_share(outcomes(), "Rubber mat") == Share { matches: 0, runs: 0 }
+  expect facets.load_share(outcomes(), "Light") == Share { matches: 0, runs: 1 }
 }

@@ -1,7 +1,7 @@
 // Finds each match a twin, which is a run that began alike but ended well.
 import ./matching { tip }
 import ./narrowing { Outcome }
-import ./runs { Floor, Load, Log, start }
+import ./runs { Log, start }
 
 part ranking
 
@@ -101,7 +101,7 @@ fn matches_in(outcomes: [Outcome]) -> List<Size> {
 }
 
 // What two runs are compared by. `times` are those of the attempt's events, from its first.
-data Profile { depth: Int, stalls: Int, floor: Floor, load: Load, times: List<Int> }
+data Profile { depth: Int, stalls: Int, floor: Text, load: Text, times: List<Int> }
 
 // A stop is a stall, unless an obstacle was logged before it and no more than this long ago.
 const braking_time = 30

@@ -60,17 +60,17 @@ test "twins are ranked by steps shared, then stalls, then floor and load, then t
   stalled_later = "turn 10, slip 20, stop 200, restart 230, dock 280, end 300"
   slipped_late = "turn 10, slip 39, dock 280, end 300"
   expect is_preferred(
-    run_of(2, stalled_later, floor: :steel),
+    run_of(2, stalled_later, floor: "Steel deck"),
     run_of(3, "turn 10, dock 280, end 300"),
   )
-  expect is_preferred(run_of(2, slipped, floor: :steel), run_of(3, stalled_later))
-  expect is_preferred(run_of(2, slipped_late), run_of(3, slipped, load: :light))
-  expect is_preferred(run_of(2, slipped_late), run_of(3, slipped, floor: :steel))
+  expect is_preferred(run_of(2, slipped, floor: "Steel deck"), run_of(3, stalled_later))
+  expect is_preferred(run_of(2, slipped_late), run_of(3, slipped, load: "Light"))
+  expect is_preferred(run_of(2, slipped_late), run_of(3, slipped, floor: "Steel deck"))
   expect is_preferred(run_of(2, "turn 90, slip 101, dock 280, end 300"), run_of(3, slipped_late))
 }
 
 test "a stop anywhere in a twin's log counts against it, unless it braked for an obstacle" {
-  elsewhere = run_of(3, slipped, floor: :steel)
+  elsewhere = run_of(3, slipped, floor: "Steel deck")
   for (log, is_counted) in [
     ("stop 0, turn 100, slip 110, dock 280, end 300", true),
     ("turn 100, slip 110, stop 900, dock 980, end 999", true),

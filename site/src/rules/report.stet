@@ -23,10 +23,10 @@ pub fn line_for(outcome: Outcome, steps: [Step]) -> Line {
   run = outcome.run
   Line {
     id: run.id,
-    run: "#{run.id}",
+    run: run.name,
     robot: run.robot,
-    floor: run.floor.label,
-    load: run.load.label,
+    floor: run.floor,
+    load: run.load,
     ending: run.ending.label,
     verdict: wording.verdict_name(outcome.verdict),
     steps: outcome.depth,

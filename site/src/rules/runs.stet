@@ -20,19 +20,6 @@ pub table Kind | label: Str {
   dock         | "Docking"
 }
 
-pub table Floor | label: Str {
-  concrete      | "Concrete"
-  epoxy         | "Epoxy"
-  steel         | "Steel deck"
-  rubber        | "Rubber mat"
-}
-
-pub table Load | label: Str {
-  empty        | "Empty"
-  light        | "Light"
-  heavy        | "Heavy"
-}
-
 pub table Ending | label: Str {
   delivered      | "Delivered"
   rescued        | "Rescued"
@@ -70,4 +57,15 @@ pub fn Log.time_at(self, place: Int) -> Tenths {
   if place == start { 0 } else { @events[place].at }
 }
 
-pub data Run { key id: Int, robot: Text, floor: Floor, load: Load, ending: Ending, log: Log }
+pub data Run {
+  key id: Int,
+  name: Text,
+  robot: Text,
+  floor: Text,
+  load: Text,
+  ending: Ending,
+  log: Log,
+}
+
+// All the runs that can be searched, with their floors and loads in the order of the facets.
+pub data Logbook { runs: List<Run> = [], floors: List<Text> = [], loads: List<Text> = [] }

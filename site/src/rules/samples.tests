@@ -1,5 +1,5 @@
 // Short ways to write logs and steps in tests.
-import ./runs { Ending, Event, Floor, Kind, Load, Log, Run }
+import ./runs { Ending, Event, Kind, Log, Run }
 import ./steps { Seconds, Step }
 
 // Reads a log such as "turn 10, slip 25, end 90", whose times are in tenths of a second. One that
@@ -22,10 +22,10 @@ pub fn event(kind: Kind, within: Seconds = 5, without: [Kind] = []) -> Step {
 
 pub fn no(kind: Kind, seconds: Seconds) -> Step { Step { kind, is_absent: true, seconds } }
 
-pub fn run_of(id: Int, log: Str, floor: Floor = :epoxy, load: Load = :heavy) -> Run {
+pub fn run_of(id: Int, log: Str, floor: Str = "Epoxy", load: Str = "Heavy") -> Run {
   finish: Ending = if log.contains("dock") { :delivered } else { :rescued }
   ending: Ending = if log.contains("cut") { :cut_off } else { finish }
-  Run { id, robot: "Ada", floor, load, ending, log: log_of(log) }
+  Run { id, name: "#{id}", robot: "Ada", floor, load, ending, log: log_of(log) }
 }
 
 // The brief's own sequence.

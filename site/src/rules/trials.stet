@@ -1,7 +1,7 @@
 // The made-up trials. They hide a fault for someone to find: a load that shifts in a turn tends to
 // keep traction control from engaging, and a robot that slips without it tends to stall.
 import random
-import ./runs { Ending, Event, Floor, Kind, Load, Log, Run, Tenths }
+import ./runs { Ending, Event, Kind, Log, Logbook, Run, Tenths }
 
 const run_count = 600
 const first_id = 1001
@@ -10,6 +10,23 @@ const first_id = 1001
 const seed = 2027
 
 const robots: List<Text> = ["Ada", "Bolt", "Cleo", "Dash", "Echo", "Fig", "Gus", "Hex"]
+
+pub table Floor | label: Str {
+  concrete      | "Concrete"
+  epoxy         | "Epoxy"
+  steel         | "Steel deck"
+  rubber        | "Rubber mat"
+}
+
+pub table Load | label: Str {
+  empty        | "Empty"
+  light        | "Light"
+  heavy        | "Heavy"
+}
+
+pub fn Floor.labeled(label: Str) -> Floor? { Floor.all.first_where(it => it.label == label) }
+
+pub fn Load.labeled(label: Str) -> Load? { Load.all.first_where(it => it.label == label) }
 
 table slip_chance(floor: Floor) -> F64 {
   :concrete => 0.1
@@ -39,6 +56,14 @@ type Drive {
   is_stranded: Bool = false,
 }
 
+pub fn made_up_logbook() -> Logbook {
+  Logbook {
+    runs: made_up_runs(),
+    floors: Floor.all.map(it => "{it.label}"),
+    loads: Load.all.map(it => "{it.label}"),
+  }
+}
+
 pub fn made_up_runs() -> List<Run> { List.filled_by(run_count, index => made_up_run(index)) }
 
 fn made_up_run(index: Int) -> Run {
@@ -50,7 +75,8 @@ fn made_up_run(index: Int) -> Run {
   drive.follow_route()
   ending = drive.finish()
   log = Log { events: drive.events, length: drive.now }
-  Run { id: first_id + index, robot, floor, load, ending, log }
+  id = first_id + index
+  Run { id, name: "#{id}", robot, floor: floor.label, load: load.label, ending, log }
 }
 
 // Logs an event, from `least` to `most` tenths of a second after the last.

@@ -20,7 +20,7 @@ test "every kind of event, and every floor with every load, turns up" {
 
   for floor in Floor.all {
     for load in Load.all {
-      expect runs.count(run => run.floor == floor and run.load == load) >= 20
+      expect runs.count(run => run.floor == floor.label and run.load == load.label) >= 20
     }
   }
 }

@@ -1,15 +1,14 @@
 // The floors and loads to narrow the runs by, with the share of each that matches.
 import ../finder
 import ../rules/narrowing { Facets, Share }
-import ../rules/runs { Floor, Load }
 
 pub view FacetPanel() {
   <aside class="panel facets" aria-label="Floor and load">
     <fieldset class="floors">
       <legend>"Floor" <small>"matches"</small></legend>
-      for floor in Floor.all {
+      for floor in finder.logbook.floors {
         <Facet
-          label={floor.label}
+          label={floor}
           is_ticked={finder.facets.floors.has(floor)}
           share={finder.facets.floor_share(finder.all_outcomes, floor)}
           on.toggle={finder.toggle_floor(floor)}
@@ -18,9 +17,9 @@ pub view FacetPanel() {
     </fieldset>
     <fieldset class="loads">
       <legend>"Load" <small>"matches"</small></legend>
-      for load in Load.all {
+      for load in finder.logbook.loads {
         <Facet
-          label={load.label}
+          label={load}
           is_ticked={finder.facets.loads.has(load)}
           share={finder.facets.load_share(finder.all_outcomes, load)}
           on.toggle={finder.toggle_load(load)}

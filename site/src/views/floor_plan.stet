@@ -1,8 +1,8 @@
 // A robot on the warehouse floor, seen from above, at one moment of a replay.
 import ../rules/narrowing { Outcome }
 import ../rules/route { Area, Pose, Route, Status, status_at }
-import ../rules/runs { Load }
 import ../rules/timeline { Mark, Window }
+import ../rules/trials { Floor, Load }
 import ./chips { Badge }
 
 // A slip shakes the robot, and marks the floor, for this many tenths of a second.
@@ -22,7 +22,11 @@ pub view FloorPlan(
   live status = status_at(outcome.run.log, outcome.attempt.zero(outcome.run.log) + @tenths)
   live is_slipping = @past.any(mark => mark.kind == :slip and @tenths < mark.at + slip_time)
 
-  <figure class="plan floor-{outcome.run.floor.name}">
+  // A floor or a load that the made-up trials don't have is drawn as the plainest that they do.
+  floor = Floor.labeled(outcome.run.floor) else Floor.concrete
+  load = Load.labeled(outcome.run.load) else Load.light
+
+  <figure class="plan floor-{floor.name}">
     <svg viewBox="{area.x} {area.y} {area.width} {area.height}" aria-hidden="true">
       for index, shelf in shelves key index { <Shelf shelf={shelf} index={index}/> }
       <polyline class="ahead" points={route.points(@tenths, window.to)}/>
@@ -33,7 +37,7 @@ pub view FloorPlan(
       <Robot
         pose={route.pose_at(now)}
         wobble={if @is_slipping and @status == :driving { 16.0 * (now * 1.6).sin() } else { 0.0 }}
-        load={outcome.run.load}
+        load={load}
         status={@status}
       />
     </svg>

@@ -20,7 +20,7 @@ pub view Inspector(outcomes: List<Outcome>) {
   live shelves = route.shelves(@area, @routes)
   var now = F64(-timeline.lead_in)
 
-  title = "Run {outcomes.map(it => "#{it.run.id}").join(" beside ")}"
+  title = "Run {outcomes.map(it => it.run.name).join(" beside ")}"
 
   <dialog.Dialog
     class="inspector"
@@ -60,10 +60,10 @@ pub view Inspector(outcomes: List<Outcome>) {
 
 view Summary(outcome: Outcome) {
   run = outcome.run
-  facts = [run.robot, run.floor.label, run.load.label, run.ending.label]
+  facts = [run.robot, run.floor, run.load, run.ending.label]
 
   <h3>
-    "#{run.id} "
+    "{run.name} "
     <span class="badge" class.primary={outcome.verdict == :matched}>
       {wording.verdict_name(outcome.verdict)}
     </span>

@@ -10,11 +10,11 @@ pub view RunRow(outcome: Outcome, window: Window, on.open) {
   <button class="plain run" data-id={run.id} on.click={on.open()}>
     <span class="about">
       <span>
-        <strong class="id">"#{run.id}"</strong> <small class="ending {run.ending.name}">
+        <strong class="id">{run.name}</strong> <small class="ending {run.ending.name}">
           {run.ending.label}
         </small>
       </span>
-      <small class="setting">"{run.floor.label} · {run.load.label}"</small>
+      <small class="setting">"{run.floor} · {run.load}"</small>
     </span>
     <Lane outcome={outcome} steps={finder.steps} attempt={outcome.attempt} window={window}/>
   </button>

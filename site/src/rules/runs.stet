@@ -20,10 +20,11 @@ pub table Kind | label: Str {
   dock         | "Docking"
 }
 
-pub table Ending | label: Str {
-  delivered      | "Delivered"
-  rescued        | "Rescued"
-  cut_off        | "Log cut off"
+// `word` is what a file of logs calls it.
+pub table Ending | label: Str    | word: Str {
+  delivered      | "Delivered"   | "delivered"
+  rescued        | "Rescued"     | "rescued"
+  cut_off        | "Log cut off" | "cut off"
 }
 
 pub data Event { at: Tenths, kind: Kind }

@@ -32,3 +32,29 @@ pub fn run_of(id: Int, log: Str, floor: Str = "Epoxy", load: Str = "Heavy") -> R
 pub fn stall() -> List<Step> {
   [event(:turn), event(:slip, within: 3), event(:stop, within: 5, without: [:obstacle])]
 }
+
+// The lines of the owner's own sample of a file of logs.
+pub const sample_lines: List<Text> = [
+  "Run,Robot,Floor,Load,Time,Event,Note",
+  "A-1,Kit,Mezzanine,250 kg,10,Tight turn,",
+  "B-2,Lux,Mezzanine,250 kg,4,TURN,",
+  "A-1,Kit,Mezzanine,250 kg,18,stop,\"left wheel, again\"",
+  "A-1,Kit,Mezzanine,250 kg,13,slip,",
+  "B-2,Lux,Mezzanine,250 kg,5.5,slip,",
+  "B-2,Lux,Mezzanine,250 kg,40,delivered,",
+  "A-1,Kit,Mezzanine,250 kg,60,rescued,",
+  "C-3,Kit,Cold store,Empty,2,turn,",
+  "C-3,Kit,Cold store,Empty,3,slip,",
+  "C-3,Kit,Cold store,Empty,6.9,battery,",
+]
+
+pub fn sample_file() -> Text { "{sample_lines.join("\n")}\n" }
+
+// The same, with faults on lines 4, 6 and 12.
+pub fn faulty_file() -> Text {
+  sample_file().replace(",18,", ",18.25,").replace("Mezzanine,250 kg,5.5", "Dock,250 kg,5.5")
+    + "B-2,Lux,Mezzanine,250 kg,40.1,stop,\n"
+}
+
+// A file with just the six columns, in their usual order.
+pub fn file_of(rows: [Text]) -> Text { "Run,Robot,Floor,Load,Time,Event\n{rows.join("\n")}\n" }

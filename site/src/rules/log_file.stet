@@ -1,0 +1,156 @@
+// Gathers a file's rows into runs, or refuses the whole file.
+import unicode
+import ./log_rows { Column, Fault, Row, over_limit, quoted, read_sheet }
+import ./runs { Ending, Event, Log, Logbook, Run, Tenths }
+
+pub const max_runs = 2000
+pub const max_events = 500
+pub const max_facet_names = 20
+pub const max_name_length = 40
+
+const most_faults = 10
+
+// An event that isn't searched, as it was first spelt.
+pub data Unsearched { name: Text, rows: Int }
+
+pub data Contents { logbook: Logbook, unsearched: List<Unsearched> }
+
+// `faults` has the first of them, and `count` says how many were found.
+pub data Refusal { faults: List<Fault>, count: Int = 1 }
+
+pub fn read_logs(text: Str) -> Contents fails Refusal {
+  sheet = read_sheet(text)
+  var faults = sheet.faults + faults_between(sheet.rows)
+  if faults.is_empty() {
+    if not sheet.rows.is_empty() { return gather(sheet.rows) }
+    faults.push(Fault { message: "The file has no runs." })
+  }
+
+  faults.sort_by(fault => fault.line else 0)
+  fail Refusal { faults: faults.first_items(most_faults), count: faults.size }
+}
+
+// The faults that only show when rows are compared.
+fn faults_between(rows: [Row]) -> List<Fault> {
+  var faults = List<Fault>()
+  for column in [Column.run, :robot, :floor, :load] { faults += faults_in_names(rows, column) }
+  for name, own in rows.group_by(row => row.run) {
+    if not name.is_empty() { faults += faults_in_run(name, own) }
+  }
+
+  faults
+}
+
+fn name_in(row: Row, column: Column) -> Str {
+  match column {
+    :run => row.run
+    :robot => row.robot
+    :floor => row.floor
+    :load => row.load
+    :time | :event => panic("those columns don't hold names")
+  }
+}
+
+table most_names(column: Column) -> Int? {
+  :run            => max_runs
+  :floor or :load => max_facet_names
+  else            => none
+}
+
+// A name is only blamed where it first appears.
+fn faults_in_names(rows: [Row], column: Column) -> List<Fault> {
+  var faults = List<Fault>(), seen = Set<Text>()
+  for row in rows {
+    name = name_in(row, column)
+    if name.is_empty() or seen.has(name) { continue }
+    if most_names(column) == seen.size {
+      faults.push(over_limit(row.line, "{seen.size.with_commas()} {column.name}s"))
+    }
+
+    if unicode.grapheme_count(name) > max_name_length {
+      faults.push(over_limit(row.line, "{max_name_length} characters in a {column.name}'s name"))
+    }
+
+    seen.add(name)
+  }
+
+  faults
+}
+
+fn faults_in_run(name: Str, rows: [Row]) -> List<Fault> {
+  var faults = List<Fault>()
+  for column in [Column.robot, :floor, :load] {
+    first = rows.first_where(row => not name_in(row, column).is_empty()) else continue
+    for row in rows {
+      (was, now) = (name_in(first, column), name_in(row, column))
+      if now.is_empty() or now == was { continue }
+      change = "from {quoted(was)} on line {first.line} to {quoted(now)}"
+      message = "Run {quoted(name)} changes its {column.name} {change}."
+      faults.push(Fault { line: row.line, message })
+    }
+  }
+
+  if rows.first_where(row => row.entry is :ending(_)) is some(ending) {
+    for row in rows {
+      if row.entry is :ending(_) and row.line != ending.line {
+        message = "Run {quoted(name)} already has an ending, on line {ending.line}."
+        faults.push(Fault { line: row.line, message })
+      } else if row.at is some(at) and ending.at is some(end) and at > end {
+        message = "This row is timed after the ending of run {quoted(name)}, on line {ending.line}."
+        faults.push(Fault { line: row.line, message })
+      }
+    }
+  }
+
+  if rows.filter(row => row.entry is :event(_)).get(max_events) is some(row) {
+    faults.push(over_limit(row.line, "{max_events} searched events in a run"))
+  }
+
+  faults
+}
+
+fn gather(rows: [Row]) -> Contents {
+  var runs = List<Run>()
+  for _, own in rows.group_by(row => row.run) { runs.push(run_from(runs.size, own)) }
+  floors = runs.group_by(run => run.floor).keys()
+  loads = runs.group_by(run => run.load).keys()
+  Contents { logbook: Logbook { runs, floors, loads }, unsearched: count_unsearched(rows) }
+}
+
+fn time_of(row: Row) -> Tenths { row.at else panic("a bad time refuses the file") }
+
+fn event_in(row: Row) -> Event? {
+  :event(kind) = row.entry else return none
+  Event { at: time_of(row), kind }
+}
+
+fn ending_in(row: Row) -> Ending? {
+  :ending(ending) = row.entry else return none
+  ending
+}
+
+// No row comes after a run's ending, so with one or without, its log is as long as its latest row.
+fn run_from(id: Int, rows: [Row]) -> Run {
+  first = rows.first() else panic("a run has a row")
+  events = rows.filter_map(row => event_in(row)).sorted_by(event => event.at)
+  length = rows.map(row => time_of(row)).max() else panic("a run has a row")
+  Run {
+    id,
+    name: first.run,
+    robot: first.robot,
+    floor: first.floor,
+    load: first.load,
+    ending: rows.filter_map(row => ending_in(row)).first() else :cut_off,
+    log: Log { events, length },
+  }
+}
+
+fn count_unsearched(rows: [Row]) -> List<Unsearched> {
+  var found = Map<Text, Unsearched>()
+  for row in rows {
+    :other(name) = row.entry else continue
+    found.get_or_insert(unicode.fold_full(name), Unsearched { name, rows: 0 }).rows += 1
+  }
+
+  found.values()
+}

@@ -2,13 +2,19 @@
 import unicode
 import ./log_rows { Column, Fault, Row, over_limit, quoted, read_sheet }
 import ./runs { Ending, Event, Log, Logbook, Run, Tenths }
+import ./saving
 
+pub const max_megabytes = 50
 pub const max_runs = 2000
 pub const max_events = 500
 pub const max_facet_names = 20
 pub const max_name_length = 40
 
+const max_bytes = max_megabytes * 1_000_000
 const most_faults = 10
+
+// Saving can lengthen a row by a few bytes, as when "x" gives way to "cut off", but not by ten.
+const most_growth = 10 * log_rows.max_rows
 
 // An event that isn't searched, as it was first spelt.
 pub data Unsearched { name: Text, rows: Int }
@@ -17,6 +23,23 @@ pub data Contents { logbook: Logbook, unsearched: List<Unsearched> }
 
 // `faults` has the first of them, and `count` says how many were found.
 pub data Refusal { faults: List<Fault>, count: Int = 1 }
+
+pub fn Refusal.of(message: Str) -> Refusal { Refusal { faults: [Fault { message }] } }
+
+fn too_large() -> Refusal { Refusal { faults: [over_limit(none, "{max_megabytes} MB")] } }
+
+// Refuses a file that's too large to be worth reading.
+pub fn check_size(bytes: Int) {
+  if bytes > max_bytes + most_growth { fail too_large() }
+}
+
+// Saved logs always have to open again, so they alone may be a little over the limit.
+pub fn read_file(text: Str, bytes: Int) -> Contents fails Refusal {
+  if bytes <= max_bytes { return read_logs(text) }
+  contents = read_logs(text) catch _ { fail too_large() }
+  if saving.write_logs(contents.logbook.runs) != text { fail too_large() }
+  contents
+}
 
 pub fn read_logs(text: Str) -> Contents fails Refusal {
   sheet = read_sheet(text)

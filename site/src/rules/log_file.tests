@@ -148,3 +148,20 @@ test "a file gives the runs that a plain reading of its rows does, or is refused
     expect run.log == Log { events, length } and run.ending == ending
   }
 }
+
+test "a file may have 50 MB, and only logs that were saved may have a little more" {
+  too_large = Refusal.of("A file may have at most 50 MB.")
+  runs = read_file(sample_file(), 50_000_000).logbook.runs
+  expect read_file(saving.write_logs(runs), 50_000_001).logbook.runs == runs
+  for text in [sample_file(), faulty_file()] {
+    _ = read_file(text, 50_000_001) catch refusal {
+      expect refusal == too_large
+      continue
+    }
+
+    panic("it's too large")
+  }
+
+  expect check_size(51_000_000) succeeds
+  expect check_size(51_000_001) fails Refusal { .. }
+}

@@ -1,0 +1,53 @@
+// Writes runs as a file of logs. It's as brief as the form allows, so that logs which were within
+// the limits when they were opened still are.
+import csv
+import ./log_rows { Column, Entry }
+import ./runs { Run, Tenths, tenths_per_second }
+
+pub fn write_logs(runs: [Run]) -> Text {
+  // A mark to keep a spreadsheet from running a name as a formula would change that name.
+  var writer = csv.Writer.for_programs(',', line_ending: :lf)
+  writer.write_row(Column.all.map(column => "{column.label}"))
+  for run in runs {
+    for (at, entry) in entries_of(run) {
+      writer.write_row([
+        run.name,
+        run.robot,
+        run.floor,
+        run.load,
+        write_time(at),
+        write_entry(entry),
+      ])
+    }
+  }
+
+  writer.take_text()
+}
+
+// A log that was cut off at its last event needs no ending, and its file may have no room for one.
+pub fn entries_of(run: Run) -> List<(Tenths, Entry)> {
+  var entries = run.log.events.map(event => (event.at, Entry.event(event.kind)))
+  if run.ending != :cut_off or run.log.events.last()?.at != run.log.length {
+    entries.push((run.log.length, :ending(run.ending)))
+  }
+
+  entries
+}
+
+fn write_time(at: Tenths) -> Text {
+  (seconds, tenth) = (at / tenths_per_second, at % tenths_per_second)
+  if tenth == 0 { "{seconds}" } else { "{seconds}.{tenth}" }
+}
+
+fn write_entry(entry: Entry) -> Text {
+  match entry {
+    :event(kind) => kind.name
+    :ending(ending) => ending.word
+    :other(name) => name
+  }
+}
+
+// Excel garbles a CSV file that isn't ASCII, unless it begins with a byte order mark.
+pub fn marked(text: Str) -> Text {
+  if text.char_count() == text.size { text } else { "\u{feff}{text}" }
+}

@@ -1,4 +1,5 @@
-.page { --gutter: max(20px, (100% - 1480px) / 2); }
+/* It fills the window, so that a file can be dropped anywhere. */
+.page { --gutter: max(20px, (100% - 1480px) / 2); min-height: 100dvh; }
 
 .masthead {
   display: flex;

@@ -1,4 +1,5 @@
 import icons { Icon }
+import uploads
 import widgets/menus
 import widgets/shortcuts
 import widgets/toasts
@@ -6,11 +7,13 @@ import widgets/tooltips
 import ./address
 import ./browsing
 import ./finder
+import ./opening
 import ./rules/examples { Example }
 import ./views/builder { Builder }
 import ./views/facets { FacetPanel }
 import ./views/inspector { Inspector }
 import ./views/key { Key }
+import ./views/logs { Faults, Logs }
 import ./views/results { Results }
 
 type Command = undo | redo
@@ -23,8 +26,9 @@ const commands: List<shortcuts.Command<Command>> = [
 view Page() {
   var listener = shortcuts.Listener()
 
-  <div
+  <uploads.DropZone
     class="page"
+    on.files={opening.open_files(value)}
     on.keydown={match @listener.press(event, commands) else return {
       :undo => finder.undo()
       :redo => finder.redo()
@@ -32,14 +36,16 @@ view Page() {
   >
     <Masthead/>
     <main>
+      <Logs/>
+      if browsing.opened.is_empty() { <Faults/> }
       <Builder/>
-      <div class="sidebar"><FacetPanel/><Key/></div>
+      if finder.has_logs { <div class="sidebar"><FacetPanel/><Key/></div> }
       <Results/>
     </main>
     if not browsing.opened.is_empty() { <Inspector outcomes={browsing.opened}/> }
     <toasts.ToastList/>
     <tooltips.Tooltips/>
-  </div>
+  </uploads.DropZone>
 }
 
 view Masthead() {
@@ -47,7 +53,7 @@ view Masthead() {
     <span class="logo"><Icon name={icons.bot}/></span>
     <hgroup>
       <h1>"Robot Trial Run Finder"</h1>
-      <p>"Search made-up warehouse trials by what happened, and what didn't."</p>
+      <p>"Search warehouse trials by what happened, and what didn't."</p>
     </hgroup>
     <div class="tools">
       <menus.Menu>

@@ -1,10 +1,8 @@
 // Runs whose logs were cut off, and runs that finished. The figures are the owner's.
 import test_tabs { BrowserTab, css, open_tab }
+import ./page_helpers { totals }
 
 with test_tabs
-
-// The runs that matched, that are too soon to tell and that are ruled out.
-fn totals(tab: BrowserTab) -> List<Text> { tab.texts(css("[role=tab] .badge"))[..3] }
 
 // A run's verdict, the steps that it passed and the reason, which the table and the file both have.
 fn look_up(tab: BrowserTab, id: Int) -> List<Text> {

@@ -3,17 +3,26 @@ import router
 import extra/undo
 import ./rules/examples { Example }
 import ./rules/link
+import ./rules/log_file { Contents }
 import ./rules/narrowing { Facets }
-import ./rules/runs { Kind }
+import ./rules/runs { Kind, Logbook }
 import ./rules/sequence { Sequence, toggled }
 import ./rules/steps { Seconds, Step }
 import ./rules/trials
 
+// A file is `awaited` when the address says that its steps were asked of one, and none is open.
+pub type Source = made_up | awaited | file(name: Text, contents: Contents)
+
 // The page opens on the search in its address, if there is one.
+pub var source: Source = if is_linked_to_a_file() { :awaited } else { :made_up }
 pub var sequence = Sequence.of(linked_steps() else Example.stall.steps())
 pub var facets = linked_facets() else Facets {}
 pub var were_steps_damaged = router.query("steps") is not none and linked_steps() is none
 pub var were_facets_damaged = linked_facets() is none
+
+// How often the source has changed. What was typed or ticked for one's runs isn't kept for the
+// next.
+pub var source_count = 0
 
 var history = undo.History<Sequence>.new()
 
@@ -23,7 +32,14 @@ var before_slide: Sequence? = none
 pub live can_undo = @history.can_undo() or @before_slide is some(before) and before != @sequence
 pub live can_redo = @history.can_redo()
 
-pub live logbook = trials.made_up_logbook()
+pub live has_logs = @source is not :awaited
+
+pub live logbook = match @source {
+  :made_up => trials.made_up_logbook()
+  :awaited => Logbook {}
+  :file(_, contents) => contents.logbook
+}
+
 pub live steps = @sequence.steps()
 pub live all_outcomes = @logbook.runs.map(run => narrowing.judge(run, @steps))
 
@@ -32,7 +48,17 @@ pub live outcomes = @facets.narrow(@all_outcomes)
 
 fn linked_steps() -> List<Step>? { link.read_steps(try router.query("steps")) }
 
-fn linked_facets() -> Facets? { link.read_facets(router.query("only") else "") }
+fn is_linked_to_a_file() -> Bool { router.query("logs") is not none }
+
+fn linked_facets() -> Facets? {
+  if is_linked_to_a_file() { Facets {} } else { link.read_facets(router.query("only") else "") }
+}
+
+pub fn use_source(take source: Source) {
+  @source = source
+  @source_count += 1
+  clear_facets()
+}
 
 fn change(make_change: fn(edit Sequence)) {
   end_slide()

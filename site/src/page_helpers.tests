@@ -4,6 +4,9 @@ import test_tabs { BrowserTab, css }
 // The runs that were searched, and then those left after each step.
 pub fn counts(tab: BrowserTab) -> List<Text> { tab.texts(css(".survivors strong")) }
 
+// The runs that matched, that are too soon to tell and that are ruled out.
+pub fn totals(tab: BrowserTab) -> List<Text> { tab.texts(css("[role=tab] .badge"))[..3] }
+
 pub fn sentence(tab: BrowserTab) -> Text { tab.texts(css(".sentence")).join("") }
 
 pub fn pick_example(tab: BrowserTab, question: Str) {
@@ -24,3 +27,11 @@ pub fn middle(tab: BrowserTab, target: Str) -> F64 {
   box = tab.bounding_box(target)
   box.x + box.width / 2.0
 }
+
+pub fn open_logs(tab: BrowserTab, text: Str, name: Str = "week 2.csv") {
+  tab.add_file(name, "text/csv", text.bytes)
+  tab.type(css("input[type=file]"), name)
+}
+
+// Each floor and then each load, with its share of matches.
+pub fn facets(tab: BrowserTab) -> List<Text> { tab.texts(css(".facet")) }

@@ -34,12 +34,13 @@ pub fn line_for(outcome: Outcome, steps: [Step]) -> Line {
   }
 }
 
-pub fn to_csv(lines: [Line]) -> Text {
+// A made-up run goes by its bare number.
+pub fn to_csv(lines: [Line], are_made_up: Bool) -> Text {
   var writer = csv.Writer.for_people(',')
   writer.write_row(["Run", "Robot", "Floor", "Load", "Ending", "Verdict", "Steps passed", "Why"])
   for it in lines {
     writer.write_row([
-      "{it.id}",
+      if are_made_up { "{it.id}" } else { it.run },
       it.robot,
       it.floor,
       it.load,

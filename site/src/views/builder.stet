@@ -16,13 +16,15 @@ pub view Builder() {
       <div class="source">
         <p>
           <Icon name={icons.warehouse}/>
-          if finder.facets == Facets {} {
+          if not finder.has_logs {
+            "No logs yet"
+          } else if finder.facets == Facets {} {
             "All the trials"
           } else {
             "Only the ticked floors and loads"
           }
         </p>
-        <funnel.Source/>
+        if finder.has_logs { <funnel.Source/> }
       </div>
       if finder.steps.is_empty() {
         <p class="invitation">"Pick an event above to begin a sequence."</p>
@@ -69,7 +71,7 @@ view Steps() {
     view row(chip) {
       index = finder.sequence.chips.find_where(other => other.id == chip.id) else return
       <StepCard chip={chip} index={index}/>
-      <funnel.Segment index={index}/>
+      if finder.has_logs { <funnel.Segment index={index}/> }
     }
   </Sortable>
 }

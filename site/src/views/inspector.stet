@@ -11,6 +11,7 @@ import ../rules/wording
 import ./chips { Badge }
 import ./floor_plan { FloorPlan }
 import ./lane { Axis, Lane }
+import ./logs { Faults }
 import ./transport { Transport }
 
 pub view Inspector(outcomes: List<Outcome>) {
@@ -35,6 +36,8 @@ pub view Inspector(outcomes: List<Outcome>) {
         <Icon name={icons.x}/>
       </button>
     </header>
+    // A file can be dropped here too, and this dialog covers the page's own message.
+    <Faults/>
     <div class="sides">
       for index, outcome in outcomes key outcome.run.id {
         <article data-id={outcome.run.id}>

@@ -5,6 +5,8 @@
   padding-bottom: 8px;
 }
 
+.awaiting { grid-column: 1 / -1; min-height: 0; padding: 0; }
+
 .sentence { margin: 0; padding: 12px 14px 2px; font-weight: 600; }
 
 .results :global([role="tablist"]) {

@@ -11,8 +11,13 @@ import ./run_table { RunTable }
 const choices: List<Verdict?> = [:matched, :undecided, :ruled_out, none]
 
 pub view Results() {
-  <section class="panel results" aria-label="Results">
-    if finder.steps.is_empty() {
+  <section class="panel results" class.awaiting={not finder.has_logs} aria-label="Results">
+    if not finder.has_logs {
+      <p class="empty">
+        "These steps were asked of a file, which a link doesn't keep. Open the file again, or "
+        "choose the made-up trials."
+      </p>
+    } else if finder.steps.is_empty() {
       <p class="empty">
         "Add a step, or pick one of the examples, and the runs will line up here."
       </p>
@@ -23,7 +28,7 @@ pub view Results() {
         match browsing.verdict {
           some(:matched) => <Matches/>
           some(_) => <Misses/>
-          none => <RunTable/>
+          none => <RunTable key={finder.source_count}/>
         }
       </tabs.Panel>
     }

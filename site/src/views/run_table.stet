@@ -5,6 +5,7 @@ import extra/data_table { DataTable, column }
 import ../browsing
 import ../finder
 import ../rules/report
+import ../rules/saving
 
 pub view RunTable() {
   live columns = [
@@ -21,7 +22,8 @@ pub view RunTable() {
   live table = data_table.table(@lines, line => line.run, @columns)
 
   fn download() {
-    Files.download(File([report.to_csv(@table.matching_rows())], "trial-runs.csv"))
+    text = report.to_csv(@table.matching_rows(), finder.source is :made_up)
+    Files.download(File([saving.marked(text)], "trial-runs.csv"))
   }
 
   <div class="all-runs">

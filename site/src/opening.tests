@@ -1,0 +1,126 @@
+// The cases and their figures are the owner's.
+import test_tabs { BrowserTab, TabStorageArea, css, open_tab, wait }
+import ./page_helpers { counts, facets, open_logs, row, totals }
+import ./rules/samples { faulty_file, file_of, sample_file, sample_lines }
+
+with test_tabs
+
+const opening_steps = "/?steps=turn-5_slip-3-obstacle_stop-5-obstacle"
+
+fn faults(tab: BrowserTab) -> List<Text> { tab.texts(css(".refusal li")) }
+
+test "a file's runs replace the made-up ones, with the same steps and no facet ticked" {
+  tab = open_tab("/")
+  tab.click("Epoxy")
+  open_logs(tab, sample_file())
+  expect tab.texts(css(".which")) == ["Searching week 2.csv"]
+  expect counts(tab) == ["3", "3", "3", "1"] and totals(tab) == ["1", "1", "1"]
+  expect tab.texts(css(".matches .id")) == ["A-1", "B-2"]
+  expect facets(tab) == ["Mezzanine 1 of 2", "Cold store 0 of 1", "250 kg 1 of 2", "Empty 0 of 1"]
+  tab.click("Too soon to tell 1")
+  expect tab.texts(css(".misses .id")) == ["C-3"]
+  expect tab.texts(css(".reason")) == ["Log ends 3.9 s into the 5 s after the wheel slip"]
+
+  // The made-up trials have a load of this name too.
+  tab.click("Empty")
+  expect counts(tab)[0] == "1" and tab.address() == "{opening_steps}&logs=file"
+  tab.click("Use the made-up trials")
+  expect counts(tab) == ["600", "572", "296", "53"] and tab.address() == opening_steps
+}
+
+test "events that share a time count in the file's order" {
+  obstacle = "A-1,Kit,Mezzanine,250 kg,18,obstacle,"
+  tab = open_tab("/")
+  open_logs(tab, sample_file() + obstacle)
+  expect totals(tab) == ["1", "1", "1"]
+  open_logs(tab, "{sample_lines[0]}\n{obstacle}\n{sample_lines[1..].join("\n")}")
+  expect totals(tab) == ["0", "1", "2"]
+  tab.click("2 ruled out at step 3")
+  expect tab.texts(css("{row(0)} .id")) == ["A-1"]
+  expect tab.texts(css("{row(0)} + .reason")) == ["Obstacle seen 5.0 s after the wheel slip"]
+}
+
+test "a refused file changes nothing but the message, which stays until it's dismissed" {
+  tab = open_tab("/")
+  open_logs(tab, sample_file())
+  tab.click("Mezzanine")
+  before = tab.screen()
+  open_logs(tab, faulty_file(), name: "copy.csv")
+  expect tab.is_visible("copy.csv wasn't opened")
+  expect faults(tab).map(it => it.cut(':').0) == ["Line 4", "Line 6", "Line 12"]
+  expect tab.is_checked("Mezzanine") and counts(tab)[0] == "2"
+  open_logs(tab, sample_lines[0])
+  expect faults(tab) == ["The file has no runs."]
+  open_logs(tab, sample_file().replace("Time", "When"))
+  wait(10m)
+  expect faults(tab) == ["Line 1: The header has no Time column."]
+  tab.click("Dismiss")
+  expect tab.screen() == before
+}
+
+test "ten faults are listed, until another file is opened" {
+  tab = open_tab("/")
+  open_logs(tab, file_of(List.filled(11, "A,K,F,L,soon,turn")))
+  expect faults(tab).size == 10 and tab.is_visible("Those are the first 10 faults.")
+  open_logs(tab, "\u{feff}{sample_file()}")
+  expect faults(tab) == [] and counts(tab)[0] == "3"
+}
+
+test "a file that isn't UTF-8 is refused, and so are two at once" {
+  tab = open_tab("/")
+  tab.add_file("latin.csv", "text/csv", concat([sample_file(), "D,Zo", [0xeb], ",F,L,1,turn,"]))
+  tab.add_file("good.csv", "text/csv", sample_file().bytes)
+  tab.drop_files(css(".masthead"), ["latin.csv"])
+  expect faults(tab) == ["The file can't be read as UTF-8 text."]
+  tab.drop_files(css(".results"), ["good.csv", "latin.csv"])
+  expect faults(tab) == ["Only one file can be open at a time."] and counts(tab)[0] == "600"
+}
+
+test "a file that's dropped on an opened run closes it, unless it's refused" {
+  tab = open_tab("/")
+  open_logs(tab, sample_file())
+  tab.click(css(row(0)))
+  expect tab.texts(css("dialog h2")) == ["Run A-1 beside B-2"]
+  tab.add_file("bad.csv", "text/csv", faulty_file().bytes)
+  tab.drop_files(css("dialog"), ["bad.csv"])
+  expect tab.count(css("dialog .refusal li")) == 3 and faults(tab).size == 3
+  tab.drop_files(css("dialog"), ["week 2.csv"])
+  expect tab.count(css("dialog")) == 0 and faults(tab) == []
+}
+
+test "the table of all runs starts afresh for a file, and saves its runs by name" {
+  tab = open_tab("/")
+  tab.click("All runs 600")
+  tab.type(css(".all-runs input[type=search]"), "Ada")
+  open_logs(tab, sample_file())
+  expect tab.texts(css("tbody td:first-child")) == ["A-1", "B-2", "C-3"]
+  tab.click("Save as CSV")
+  expect tab.downloads()[0].text().lines()[1]
+    == "A-1,Kit,Mezzanine,250 kg,Rescued,Matched,3,Passed every step"
+}
+
+test "a reload keeps the steps and nothing of the file, and asks for it" {
+  tab = open_tab("/")
+  open_logs(tab, sample_file())
+  tab.click("Mezzanine")
+  tab.reload()
+  expect tab.address() == "{opening_steps}&logs=file"
+  expect [TabStorageArea.local, :session, :device, :tab, :unsent].flat_map(
+    it => tab.stored_keys(it)
+  ) == []
+  expect tab.count(css(".step")) == 3 and counts(tab) == [] and facets(tab) == []
+  expect tab.has_text(css(".results"), "Open the file again, or choose the made-up trials.")
+  tab.click("Use the made-up trials")
+  expect totals(tab)[0] == "53"
+  tab.reload()
+  expect totals(tab)[0] == "53"
+}
+
+test "a link's steps can be changed while it waits for its file, and are then asked of that" {
+  tab = open_tab("/?steps=turn-5_slip-3&logs=file&only=empty")
+  tab.click("Add Stop")
+  open_logs(tab, faulty_file())
+  expect tab.address() == "/?steps=turn-5_slip-3_stop-5&logs=file" and counts(tab) == []
+  open_logs(tab, sample_file())
+  expect counts(tab) == ["3", "3", "3", "1"]
+}

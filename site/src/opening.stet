@@ -1,7 +1,9 @@
-// Opens files of logs, and goes back to the made-up trials.
+// Opens and saves files of logs, and goes back to the made-up trials.
+import browser
 import ./browsing
 import ./finder { Source }
 import ./rules/log_file { Contents, Refusal }
+import ./rules/saving
 
 // The last file that was refused, until that's dismissed or another is opened.
 pub data Refused { name: Text, refusal: Refusal }
@@ -44,4 +46,8 @@ pub fn use_made_up_trials() {
 fn use_source(take source: Source) {
   browsing.close()
   finder.use_source(source)
+}
+
+pub fn save_logs() {
+  Files.download(File([saving.marked(saving.write_logs(finder.logbook.runs))], "trial-logs.csv"))
 }

@@ -9,6 +9,16 @@ const opening_steps = "/?steps=turn-5_slip-3-obstacle_stop-5-obstacle"
 
 fn faults(tab: BrowserTab) -> List<Text> { tab.texts(css(".refusal li")) }
 
+fn unsearched(tab: BrowserTab) -> List<Text> { tab.texts(css(".unsearched li")) }
+
+fn save_and_open(tab: BrowserTab) {
+  tab.click("Save logs")
+  saved = tab.downloads().last() else panic("a file was saved")
+  tab.add_file(saved.name, "text/csv", saved.body)
+  tab.drop_files(css(".masthead"), [saved.name])
+  expect tab.texts(css(".which")) == ["Searching trial-logs.csv"]
+}
+
 test "a file's runs replace the made-up ones, with the same steps and no facet ticked" {
   tab = open_tab("/")
   tab.click("Epoxy")
@@ -17,6 +27,7 @@ test "a file's runs replace the made-up ones, with the same steps and no facet t
   expect counts(tab) == ["3", "3", "3", "1"] and totals(tab) == ["1", "1", "1"]
   expect tab.texts(css(".matches .id")) == ["A-1", "B-2"]
   expect facets(tab) == ["Mezzanine 1 of 2", "Cold store 0 of 1", "250 kg 1 of 2", "Empty 0 of 1"]
+  expect unsearched(tab) == ["battery (1 row)"]
   tab.click("Too soon to tell 1")
   expect tab.texts(css(".misses .id")) == ["C-3"]
   expect tab.texts(css(".reason")) == ["Log ends 3.9 s into the 5 s after the wheel slip"]
@@ -26,6 +37,7 @@ test "a file's runs replace the made-up ones, with the same steps and no facet t
   expect counts(tab)[0] == "1" and tab.address() == "{opening_steps}&logs=file"
   tab.click("Use the made-up trials")
   expect counts(tab) == ["600", "572", "296", "53"] and tab.address() == opening_steps
+  expect unsearched(tab) == []
 }
 
 test "events that share a time count in the file's order" {
@@ -109,6 +121,7 @@ test "a reload keeps the steps and nothing of the file, and asks for it" {
     it => tab.stored_keys(it)
   ) == []
   expect tab.count(css(".step")) == 3 and counts(tab) == [] and facets(tab) == []
+  expect tab.is_disabled("Save logs")
   expect tab.has_text(css(".results"), "Open the file again, or choose the made-up trials.")
   tab.click("Use the made-up trials")
   expect totals(tab)[0] == "53"
@@ -123,4 +136,40 @@ test "a link's steps can be changed while it waits for its file, and are then as
   expect tab.address() == "/?steps=turn-5_slip-3_stop-5&logs=file" and counts(tab) == []
   open_logs(tab, sample_file())
   expect counts(tab) == ["3", "3", "3", "1"]
+}
+
+test "an event that isn't searched shows how long a log went on, and saving keeps that" {
+  tab = open_tab("/?steps=slip-5_no-stop-4")
+  open_logs(tab, sample_file())
+  expect totals(tab) == ["2", "1", "0"]
+  open_logs(tab, sample_file().replace("6.9", "7"))
+  expect totals(tab) == ["3", "0", "0"] and unsearched(tab) == ["battery (1 row)"]
+  save_and_open(tab)
+  expect totals(tab) == ["3", "0", "0"] and unsearched(tab) == []
+}
+
+test "the made-up trials are saved whatever the facets, and give the same answers as a file" {
+  tab = open_tab("/")
+  tab.click("Epoxy")
+  save_and_open(tab)
+  expect counts(tab) == ["600", "572", "296", "53"] and totals(tab) == ["53", "76", "471"]
+  expect tab.texts(css(".matches .id"))[..2] == ["#1470", "#1395"]
+  expect facets(tab).has("Epoxy 25 of 141")
+  expect tab.texts(css(".clue.kind-traction .words")) == ["1 of 53 matches", "46 of 53 beside them"]
+}
+
+test "the last of thousands of names that aren't searched can be scrolled to" {
+  tab = open_tab("/")
+  open_logs(tab, file_of(List.filled_by(4000, i => "A,K,F,L,1,code {i / 2}")))
+  expect unsearched(tab)[0] == "code 0 (2 rows)"
+  for _ in 0..3 { tab.scroll_by(css(".unsearched .names"), 0.0, 100_000.0) }
+  expect unsearched(tab).last() == "code 1999 (2 rows)"
+}
+
+test "the page explains the file's form, with an example that opens" {
+  tab = open_tab("/")
+  tab.click("File format")
+  expect tab.has_text(css(".file-form"), "Signal loss (dropout)")
+  open_logs(tab, tab.texts(css(".file-form pre"))[0].replace(" A-1", "\nA-1"))
+  expect counts(tab) == ["1", "1", "0", "0"] and unsearched(tab) == []
 }

@@ -10,3 +10,10 @@
 .refusal header button { flex: none; }
 .refusal ul { margin: 6px 0 0; padding: 0; list-style: none; }
 .refusal :is(li, p) { margin: 2px 0 0; }
+
+.unsearched { display: flex; flex-wrap: wrap; gap: 2px 14px; padding: 7px 14px; border-top: 1px solid var(--border); }
+.unsearched h2 { margin: 0; font-size: inherit; line-height: inherit; }
+.names { flex: 1 1 220px; min-width: 0; max-height: 8.5em; overflow-y: auto; }
+.names ul { margin: 0; padding: 0; list-style: none; }
+.name { margin: 0; overflow-wrap: anywhere; }
+.name span { color: var(--muted-foreground); }

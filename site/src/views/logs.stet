@@ -3,9 +3,13 @@ import icons { Icon }
 import uploads
 import ../finder
 import ../opening
+import ../rules/log_file { Unsearched }
 import ../rules/log_rows { shortened }
+import ./file_form { FileForm }
 
 pub view Logs() {
+  var is_explaining = false
+
   <section class="panel logs" aria-label="Logs" tabindex="-1">
     <div class="bar">
       <p class="which" role="status">
@@ -33,8 +37,41 @@ pub view Logs() {
         <Icon name={icons.folder_open}/>
         "Open logs"
       </uploads.FileButton>
+      <button class="small" disabled={not finder.has_logs} on.click={opening.save_logs()}>
+        <Icon name={icons.download}/>
+        "Save logs"
+      </button>
+      <button
+        class="ghost small"
+        aria-expanded={@is_explaining}
+        on.click={@is_explaining = not @is_explaining}
+      >
+        <Icon name={icons.info}/>
+        "File format"
+      </button>
     </div>
+    if @is_explaining { <FileForm/> }
+    if finder.source is :file(_, contents) and not contents.unsearched.is_empty() {
+      <NotSearched events={contents.unsearched}/>
+    }
   </section>
+}
+
+// Every row of a file could have a name of its own.
+view NotSearched(events: List<Unsearched>) {
+  <div class="unsearched">
+    <h2>"Not searched"</h2>
+    <div class="names" role="group" aria-label="Events that aren't searched" tabindex="0">
+      <ul>
+        for index, event in events key index row_height 20 {
+          <li class="name">
+            "{shortened(event.name)} "
+            <span>"({event.rows.with_noun("row", "rows")})"</span>
+          </li>
+        }
+      </ul>
+    </div>
+  </div>
 }
 
 pub view Faults() {

@@ -1,0 +1,53 @@
+// Explains what a file of logs has to look like.
+import ../rules/log_file { max_events, max_facet_names, max_megabytes, max_name_length, max_runs }
+import ../rules/log_rows { max_rows, max_time }
+import ../rules/runs { Kind }
+
+const example = """
+  Run,Robot,Floor,Load,Time,Event
+  A-1,Kit,Mezzanine,250 kg,10,Tight turn
+  A-1,Kit,Mezzanine,250 kg,13.5,slip
+  A-1,Kit,Mezzanine,250 kg,60,delivered
+  """
+
+pub view FileForm() {
+  <div class="file-form">
+    <div>
+      <p>
+        "Choose a CSV file in UTF-8 with Open logs, or drop one on the page. Nothing from it is "
+        "stored or sent anywhere. For a longer sample than this, save the made-up trials."
+      </p>
+      <pre>{example}</pre>
+      <p>
+        "The header names these six columns, in any order. Other columns, blank lines and spaces "
+        "around a cell are ignored, and so is case in the names of columns and events. A row is one "
+        "event. Rows may come in any order, but events that share a time keep the file's."
+      </p>
+    </div>
+    <dl>
+      <dt>"Run, Robot, Floor and Load"</dt>
+      <dd>"Names of your choosing. A run keeps the same robot, floor and load."</dd>
+      <dt>"Time"</dt>
+      <dd>"Seconds from the run's start, from 0 to {max_time.with_commas()}, in whole tenths."</dd>
+      <dt>"Event"</dt>
+      <dd>
+        "One of these, by either name: {Kind.all.map(kind => both_names(kind)).join(", ")}."
+      </dd>
+      <dd>
+        "Or the run's one ending, which no row is timed after: delivered, rescued or cut off. A run "
+        "with none was cut off at its latest row's time. Any other event isn't searched, but shows "
+        "that the log was still running."
+      </dd>
+      <dt>"Limits"</dt>
+      <dd>
+        "{max_megabytes} MB, {max_rows.with_commas()} rows, {max_runs.with_commas()} runs, "
+        "{max_events} searched events in a run, {max_facet_names} floors, {max_facet_names} loads, "
+        "and {max_name_length} characters in a name."
+      </dd>
+    </dl>
+  </div>
+}
+
+fn both_names(kind: Kind) -> Text {
+  if kind.label.equals_no_case_ascii(kind.name) { kind.label } else { "{kind.label} ({kind.name})" }
+}

@@ -53,7 +53,7 @@ test "a run's attempts are the model's, and include the one in its lane" (seed: 
     expect listed.map(it => it.trail) == model.listed_attempts(run, steps)
 
     for it in listed {
-      expect it.later.map(end => Int(end.trail.size)) == model.later_failure(run, steps, it.trail)
+      expect it.later?.trail == model.later_failure(run, steps, it.trail)
     }
 
     shown = judge(run, steps).attempt
@@ -68,5 +68,17 @@ test "a run's attempts bear out the number of steps that it's counted for" (seed
     steps = sequence_of(edit rng, few_kinds, 3)
     furthest = each_attempt(run, steps).map(it => it.trail.size).max() else continue
     expect furthest == model.judge(run, steps).depth
+  }
+}
+
+test "a later failure is the model's, where a long absence leaves many ways to go on" (seed: u32) {
+  var rng = random.new(seed)
+  for _ in 0..30 {
+    run = crowded_run(edit rng)
+    steps = [event(:turn), no(:help, 30)] + sequence_of(edit rng, few_kinds, 3).first_items(4)
+    expect judge(run, steps).attempt.trail == model.judge(run, steps).shown
+    for it in each_attempt(run, steps) {
+      expect it.later?.trail == model.later_failure(run, steps, it.trail)
+    }
   }
 }

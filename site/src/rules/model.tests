@@ -63,9 +63,9 @@ fn would_match(log: Log, steps: [Step], attempt: List<Int>) -> Bool {
   attempts_from(gone_quiet(log), steps, attempt).any(it => it.size == steps.size)
 }
 
-// For an attempt that stops at an uncovered absence and is bound to fail, the most steps that it
-// could have passed.
-pub fn later_failure(run: Run, steps: [Step], attempt: List<Int>) -> Int? {
+// For an attempt that stops at an uncovered absence and is bound to fail, the way of going on that
+// passes the most steps, and of those the one whose events are earliest.
+pub fn later_failure(run: Run, steps: [Step], attempt: List<Int>) -> List<Int>? {
   if not is_interrupted(run.log, steps, attempt) or not steps[attempt.size].is_absent {
     return none
   }
@@ -77,7 +77,7 @@ pub fn later_failure(run: Run, steps: [Step], attempt: List<Int>) -> Int? {
     run.ending == :cut_off and is_awaited
   })
 
-  if is_open { none } else { furthest_of(ways).size }
+  if is_open { none } else { ways.min_by(way => (-way.size, copy way)) }
 }
 
 // Orders attempts so that the one whose events are latest, from its last backward, comes last.

@@ -1,6 +1,6 @@
 // How one attempt at a sequence ended, so that the page can say why.
 import ./matching { Trail, carries_on, follows, is_over, is_waiting, openings, search, tip, waits }
-import ./outlook { dead_end, has_hope, is_stuck, might_extend }
+import ./outlook { Outlook, dead_end, has_hope, is_stuck, might_extend }
 import ./runs { Log, Run, Tenths, start }
 import ./steps { Step }
 
@@ -86,32 +86,39 @@ pub fn each_attempt(run: Run, steps: [Step]) -> List<Attempt> {
   claim every attempt in result { is_borne_out(run, steps, attempt) }
   claim every seed in openings(run.log, steps) { has_furthest(run.log, steps, seed, result) }
 
+  outlook = Outlook(run, steps)
   seeds = openings(run.log, steps)
   var attempts = List<Attempt>()
   for done, seed in seeds {
     invariant every earlier in seeds[..done] { has_furthest(run.log, steps, earlier, attempts) }
 
-    finding = search(run, steps, seed: seed)
+    finding = search(run, steps, outlook, seed: seed)
     evidence = finding.evidence(steps)
 
     // An attempt can fail at a late step while the same beginning still waits at an early one.
     if evidence.size < finding.furthest.size {
-      attempts.push(conclude(run, steps, finding.furthest))
+      attempts.push(conclude(run, steps, outlook, finding.furthest))
     }
 
-    attempts.push(conclude(run, steps, evidence))
+    attempts.push(conclude(run, steps, outlook, evidence))
   }
 
   attempts
 }
 
-pub fn conclude(run: Run, steps: [Step], trail: Trail) -> Attempt {
+pub fn conclude(run: Run, steps: [Step], outlook: Outlook, trail: Trail) -> Attempt {
+  proved require outlook.is_for(run, steps)
   proved require follows(run.log, steps, trail) and is_over(run, steps, trail)
   claim result.trail == trail and is_borne_out(run, steps, result)
 
   step = steps.get(trail.size) else return Attempt { trail, fate: :completed }
-  fate = if waits(run, steps, trail) { Fate.cut_short } else { fate_at(run.log, step, tip(trail)) }
-  if fate is :cut_short | :uncovered and dead_end(run, steps, trail) is some(end) {
+  fate = if waits(run, steps, outlook, trail) {
+    Fate.cut_short
+  } else {
+    fate_at(run.log, step, tip(trail))
+  }
+
+  if fate is :cut_short | :uncovered and dead_end(run, steps, outlook, trail) is some(end) {
     later = Failure { trail: end, fate: fate_at(run.log, steps[end.size], tip(end)) }
     return Attempt { trail, fate, later }
   }

@@ -82,3 +82,15 @@ test "a later failure is the model's, where a long absence leaves many ways to g
     }
   }
 }
+
+test "a sensor that chatters doesn't make the search try every way through" {
+  slips = List.filled_by(499, at => "slip {at}").join(", ")
+  run = run_of(1, "{slips}, end 500")
+  slip = event(:slip, within: 30)
+  steps = [slip, no(:help, 30), slip, slip, slip, event(:dock, within: 30)]
+  outcome = judge(run, steps)
+  expect outcome.verdict == :ruled_out and outcome.depth == 5
+  attempts = each_attempt(run, steps)
+  later = Failure { trail: [300, 300, 301, 302, 303], fate: :finished_first }
+  expect attempts.size == 499 and attempts[300] == Attempt { trail: [300], fate: :uncovered, later }
+}

@@ -1,5 +1,5 @@
 // The search of one log for a sequence of steps.
-import ./outlook { dead_end, has_hope }
+import ./outlook { Outlook, are_spoilers, has_hope }
 import ./runs { Log, Run, start }
 import ./steps { Step, breaks_early_absence, fits }
 
@@ -38,14 +38,19 @@ pub spec fn waits_at(run: Run, steps: [Step], index: Int, from: Int) -> Bool {
       or steps[index].is_absent and has_hope(run, steps, index, from))
 }
 
-pub fn waits(run: Run, steps: [Step], trail: Trail) -> Bool {
+pub fn waits(run: Run, steps: [Step], outlook: Outlook, trail: Trail) -> Bool {
   require trail.size < steps.size and start <= tip(trail) < run.log.events.size
+  proved require outlook.is_for(run, steps)
   claim result == waits_at(run, steps, trail.size, tip(trail))
 
-  step = steps[trail.size]
-  if not step.is_cut_short(run.log, tip(trail)) { return false }
-  if run.ending == :cut_off and tip(trail) != start { return true }
-  step.is_absent and dead_end(run, steps, trail) is none
+  (index, from) = (trail.size, tip(trail))
+  step = steps[index]
+  if not step.outlasts(run.log, from) or outlook.spoilers[index][from + 1] is not none {
+    return false
+  }
+
+  if run.ending == :cut_off and from != start { return true }
+  step.is_absent and not outlook.is_hopeless(index, from)
 }
 
 // Whether the attempt is complete, or waiting, or else unable to go any further.
@@ -109,8 +114,8 @@ pub spec fn is_last_waiting(run: Run, steps: [Step], seed: [Int], trail: [Int]) 
 
 // Follows every attempt at once, a step at a time, so that none can hide another. With a `seed`, it
 // follows only those that begin that way.
-pub fn search(run: Run, steps: [Step], seed: Trail = []) -> Finding {
-  proved require follows(run.log, steps, seed)
+pub fn search(run: Run, steps: [Step], outlook: Outlook, seed: Trail = []) -> Finding {
+  proved require outlook.is_for(run, steps) and follows(run.log, steps, seed)
   claim carries_on(run.log, steps, seed, result.furthest)
   claim every trail: Trail {
     if carries_on(run.log, steps, seed, trail) { trail.size <= result.furthest.size }
@@ -135,12 +140,12 @@ pub fn search(run: Run, steps: [Step], seed: Trail = []) -> Finding {
     invariant stands_for_waiting(run, steps, seed, done, finding.waiting)
 
     step = steps[done]
-    if trails.last_where(trail => waits(run, steps, trail)) is some(trail) {
+    if trails.last_where(trail => waits(run, steps, outlook, trail)) is some(trail) {
       finding.waiting = trail
     }
 
     prove stands_for_waiting(run, steps, seed, done + 1, finding.waiting)
-    longer = advance(log, step, trails)
+    longer = advance(log, step, outlook.spoilers[done], trails)
     proof advancing_loses_none(log, steps, seed, done, trails, longer)
     proof advancing_keeps_latest(log, steps, seed, done, trails, longer)
     if longer.is_empty() {
@@ -162,7 +167,7 @@ pub fn openings(log: Log, steps: [Step]) -> List<Trail> {
 
   var trails: List<Trail> = [[]]
   for done, step in steps {
-    longer = advance(log, step, trails)
+    longer = advance(log, step, step.spoilers(log), trails)
     proof advancing_loses_none(log, steps, [], done, trails, longer)
     if step.is_absent and longer.is_empty() { break }
     trails = longer
@@ -174,24 +179,28 @@ pub fn openings(log: Log, steps: [Step]) -> List<Trail> {
 
 // Takes the trails one step further. What can follow a trail depends only on its tip, so one is
 // kept for each place that can be reached. That's the one from the nearest place before it.
-fn advance(log: Log, step: Step, trails: [Trail]) -> List<Trail> {
-  require every trail in trails { start <= tip(trail) < log.events.size }
+fn advance(log: Log, step: Step, spoilers: [Int?], trails: [Trail]) -> List<Trail> {
+  proved require every trail in trails { start <= tip(trail) < log.events.size }
+  proved require are_spoilers(log, step, spoilers) and is_by_tip(trails)
+  proved require every trail in trails { tip(trail) != start or trails.size == 1 }
   claim every grown in result { grows_from(log, step, trails, grown) }
   claim every to in start..log.events.size {
     if can_reach(log, step, trails, to) { has_tip(result, to) }
   }
 
   claim is_by_tip(result)
-  claim if is_by_tip(trails) {
-    every grown in result { grows_from_nearest(log, step, trails, grown) }
-  }
+  claim every grown in result { grows_from_nearest(log, step, trails, grown) }
 
-  var longer = List<Trail>()
+  var longer = List<Trail>(), behind = 0
   for to in start..log.events.size {
     invariant is_by_tip(longer) and every grown in longer { tip(grown) < to }
 
-    trail = trails.last_where(trail => step.leads(log, tip(trail), to)) else continue
-    longer.push(trail + [to])
+    // If the step doesn't lead here from the nearest trail, it doesn't from any.
+    nearest_place = if step.is_absent { to } else { to - 1 }
+    while behind < trails.size and tip(trails[behind]) <= nearest_place { behind += 1 }
+    if behind == 0 { continue }
+    trail = trails[behind - 1]
+    if step.leads_given(log, tip(trail), to, spoilers[tip(trail) + 1]) { longer.push(trail + [to]) }
   }
 
   longer

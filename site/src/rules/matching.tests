@@ -3,14 +3,16 @@ import ./generated { crowded_run, few_kinds, sequence_of }
 import ./model
 import ./samples { event, no, run_of, stall }
 
+fn finding_in(run: Run, steps: [Step]) -> Finding { search(run, steps, Outlook(run, steps)) }
+
 fn verdict_on(log: Str, steps: [Step]) -> Verdict {
   run = run_of(1, log)
-  search(run, steps).verdict(run, steps)
+  finding_in(run, steps).verdict(run, steps)
 }
 
 test "a match gives the event that each step used" {
   run = run_of(1, "ramp 5, turn 10, shift 15, slip 20, stop 50, end 200")
-  expect search(run, stall()) == Finding { furthest: [1, 3, 4] }
+  expect finding_in(run, stall()) == Finding { furthest: [1, 3, 4] }
 }
 
 test "events in the wrong order don't match" {
@@ -20,43 +22,43 @@ test "events in the wrong order don't match" {
 test "one event can't stand for two steps" {
   twice = [event(:slip), event(:slip)]
   expect verdict_on("slip 10, end 200", twice) == :ruled_out
-  expect search(run_of(1, "slip 10, slip 10, end 200"), twice).furthest == [0, 1]
+  expect finding_in(run_of(1, "slip 10, slip 10, end 200"), twice).furthest == [0, 1]
 }
 
 test "a failed early attempt doesn't hide a later match" {
   run = run_of(1, "turn 10, slip 20, obstacle 25, stop 30, turn 300, slip 310, stop 320, end 500")
-  expect search(run, stall()).furthest == [4, 5, 6]
+  expect finding_in(run, stall()).furthest == [4, 5, 6]
 }
 
 test "a second slip after the same turn is tried when the first leads nowhere" {
-  expect search(run_of(1, "turn 0, slip 5, slip 30, stop 75, end 200"), stall()).furthest
+  expect finding_in(run_of(1, "turn 0, slip 5, slip 30, stop 75, end 200"), stall()).furthest
     == [0, 2, 3]
 }
 
 test "an earlier event is tried when the nearest one leads nowhere" {
   steps = [event(:turn), no(:ramp, 2), event(:slip)]
   run = run_of(1, "turn 0, turn 15, ramp 30, slip 40, end 200")
-  expect search(run, steps).furthest == [0, 0, 3]
+  expect finding_in(run, steps).furthest == [0, 0, 3]
 }
 
 test "of several matches, the first to reach its last event is shown, even if another is quicker" {
   run = run_of(1, "turn 10, slip 30, stop 70, stop 75, turn 200, slip 201, stop 202, end 300")
-  expect search(run, stall()).furthest == [0, 1, 2]
+  expect finding_in(run, stall()).furthest == [0, 1, 2]
 }
 
 test "a match is shown with the latest events that lead to its last" {
   run = run_of(1, "turn 0, turn 10, slip 20, slip 25, turn 28, stop 40, end 200")
-  expect search(run, stall()).furthest == [1, 3, 5]
+  expect finding_in(run, stall()).furthest == [1, 3, 5]
 }
 
 test "of the failed attempts that got furthest, the first is shown" {
   run = run_of(1, "turn 0, turn 100, slip 110, turn 200, slip 210, end 300")
-  expect search(run, stall()) == Finding { furthest: [1, 2] }
+  expect finding_in(run, stall()) == Finding { furthest: [1, 2] }
 }
 
 test "of the waiting attempts, the latest of those that got furthest is shown" {
   run = run_of(1, "turn 0, slip 10, slip 15, turn 20, cut 25")
-  expect search(run, stall()).waiting == [0, 2]
+  expect finding_in(run, stall()).waiting == [0, 2]
 }
 
 test "a log that ends too soon proves neither an absence nor a miss" {
@@ -73,7 +75,7 @@ test "a short log still rules out an attempt that it saw spoiled" {
 }
 
 test "a waiting attempt counts even if another got further" {
-  finding = search(run_of(1, "turn 10, slip 20, turn 190, cut 200"), stall())
+  finding = finding_in(run_of(1, "turn 10, slip 20, turn 190, cut 200"), stall())
   expect finding == Finding { furthest: [0, 1], waiting: [2] }
 }
 
@@ -99,7 +101,7 @@ test "it's ruled out only if it breaks an absence that counts from the run's sta
 
 test "a run that finished has no more events, so it doesn't wait for one" {
   expect verdict_on("turn 10, slip 20, end 69", stall()) == :ruled_out
-  expect search(run_of(1, "turn 10, slip 20, turn 190, end 200"), stall())
+  expect finding_in(run_of(1, "turn 10, slip 20, turn 190, end 200"), stall())
     == Finding { furthest: [0, 1] }
 }
 
@@ -115,8 +117,8 @@ test "it's too soon to tell only if it would match with nothing more happening" 
 
 test "only an attempt that would then have matched is waiting" {
   steps = [event(:stop), no(:help, 30), no(:restart, 2)]
-  expect search(run_of(1, "stop 10, stop 50, restart 60, end 90"), steps).waiting == [0]
-  expect search(run_of(1, "stop 10, stop 50, restart 60, cut 90"), steps).waiting == [1]
+  expect finding_in(run_of(1, "stop 10, stop 50, restart 60, end 90"), steps).waiting == [0]
+  expect finding_in(run_of(1, "stop 10, stop 50, restart 60, cut 90"), steps).waiting == [1]
 }
 
 test "an early absence that's broken rules out a cut-off run, even behind one that's uncovered" {
@@ -130,7 +132,7 @@ test "the search has the verdict, depth and attempt that trying every choice giv
   for _ in 0..50 {
     run = crowded_run(edit rng)
     steps = sequence_of(edit rng, few_kinds, 3)
-    finding = search(run, steps)
+    finding = finding_in(run, steps)
     expect model.judge(run, steps) == model.Judgment {
       verdict: finding.verdict(run, steps),
       depth: finding.furthest.size,
@@ -141,6 +143,6 @@ test "the search has the verdict, depth and attempt that trying every choice giv
 
 test "with no steps, any log matches" {
   run = run_of(1, "turn 10, end 20")
-  expect search(run, []).verdict(run, []) == :matched
+  expect finding_in(run, []).verdict(run, []) == :matched
   expect model.judge(run, []) == model.Judgment { verdict: :matched, depth: 0, shown: [] }
 }

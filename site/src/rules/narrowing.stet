@@ -4,6 +4,7 @@ import ./matching {
   Trail, Verdict, follows, is_first_there, is_last_waiting, is_match, is_waiting, may_begin_unseen,
   search,
 }
+import ./outlook { Outlook }
 import ./runs { Run }
 import ./steps { Step }
 
@@ -41,8 +42,9 @@ pub fn judge(run: Run, steps: [Step]) -> Outcome {
   claim (result.attempt.fate == :completed) == (result.verdict == :matched)
   claim (result.attempt.fate == :cut_short) == (result.verdict == :undecided and is_any_waiting)
 
-  finding = search(run, steps)
-  attempt = conclude(run, steps, finding.evidence(steps))
+  outlook = Outlook(run, steps)
+  finding = search(run, steps, outlook)
+  attempt = conclude(run, steps, outlook, finding.evidence(steps))
   Outcome { run, verdict: finding.verdict(run, steps), depth: finding.furthest.size, attempt }
 }
 

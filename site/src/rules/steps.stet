@@ -98,6 +98,24 @@ pub fn Step.spoiler(self, log: Log, from: Int) -> Int? {
   none
 }
 
+// The spoiler for every place in one pass, with that of `start` first.
+pub fn Step.spoilers(self, log: Log) -> List<Int?> {
+  claim result.size == log.events.size + 1
+  claim every from in start..log.events.size { result[from + 1] == @spoiler(log, from) }
+
+  var found: List<Int?> = List.filled(log.events.size + 1, none)
+  var next: Int? = none
+  for from in reverse start..log.events.size {
+    if next is some(place) and log.events[place].at <= @deadline(log, from) {
+      found[from + 1] = place
+    }
+
+    if from != start and @forbids(log.events[from].kind) { next = from }
+  }
+
+  found
+}
+
 // Whether the log breaks an absence that counts from the run's start. No later event can undo that.
 pub fn breaks_early_absence(log: Log, steps: [Step]) -> Bool {
   claim result == any index, step in steps {
@@ -117,15 +135,24 @@ pub fn Step.leads(self, log: Log, from: Int, to: Int) -> Bool {
   require start <= from < log.events.size and start <= to < log.events.size
   claim result == fits(log, self, from, to)
 
+  @leads_given(log, from, to, @spoiler(log, from))
+}
+
+// The same, for a caller that already knows the spoiler, and so takes no longer in a long log.
+pub fn Step.leads_given(self, log: Log, from: Int, to: Int, spoiler: Int?) -> Bool {
+  require start <= from < log.events.size and start <= to < log.events.size
+  proved require spoiler == @spoiler(log, from)
+  claim result == fits(log, self, from, to)
+
   if @is_absent {
-    return to == from and @deadline(log, from) <= log.length and @spoiler(log, from) is none
+    return to == from and @deadline(log, from) <= log.length and spoiler is none
   }
 
   if to <= from or log.events[to].kind != @kind { return false }
   if from == start { return true }
 
   // A step may forbid its own kind, to ask for the very next one, so `to` itself spoils nothing.
-  log.events[to].at <= @deadline(log, from) and (@spoiler(log, from) else to) >= to
+  log.events[to].at <= @deadline(log, from) and (spoiler else to) >= to
 }
 
 // Whether the log ends while the step is still waiting, so that it could have gone either way. The
@@ -133,6 +160,12 @@ pub fn Step.leads(self, log: Log, from: Int, to: Int) -> Bool {
 pub fn Step.is_cut_short(self, log: Log, from: Int) -> Bool {
   require start <= from < log.events.size
 
+  @outlasts(log, from) and @spoiler(log, from) is none
+}
+
+pub fn Step.outlasts(self, log: Log, from: Int) -> Bool {
+  require start <= from < log.events.size
+
   is_waiting = @is_absent or from != start
-  is_waiting and @deadline(log, from) > log.length and @spoiler(log, from) is none
+  is_waiting and @deadline(log, from) > log.length
 }

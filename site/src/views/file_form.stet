@@ -30,9 +30,7 @@ pub view FileForm() {
       <dt>"Time"</dt>
       <dd>"Seconds from the run's start, from 0 to {max_time.with_commas()}, in whole tenths."</dd>
       <dt>"Event"</dt>
-      <dd>
-        "One of these, by either name: {Kind.all.map(kind => both_names(kind)).join(", ")}."
-      </dd>
+      <dd>"One of these, by either name: {Kind.all.map(kind => both_names(kind)).join(", ")}."</dd>
       <dd>
         "Or the run's one ending, which no row is timed after: delivered, rescued or cut off. A run "
         "with none was cut off at its latest row's time. Any other event isn't searched, but shows "

@@ -41,6 +41,9 @@ pub fn Window.percent(self, time: Int) -> F64 {
 
 pub fn Window.has(self, time: Int) -> Bool { @from <= time <= @to }
 
+// A shorter gap than this is lost among the dots that show a robot standing still.
+pub fn Window.least_gap(self) -> Int { (@to - @from).ceil_div(64) }
+
 // Round times to label, with no more than `most` gaps across the window.
 pub fn Window.ticks(self, most: Int) -> List<Int> {
   gap = [10, 20, 50, 100, 200, 300].first_where(gap => gap * most >= @to - @from) else 600
@@ -65,6 +68,39 @@ pub fn marks(log: Log, attempt: Attempt) -> List<Mark> {
 fn role_of(place: Int, attempt: Attempt) -> Role {
   if attempt.trail.has(place) { return :used }
   if attempt.fate == :spoiled(place) { :spoiler } else { :bystander }
+}
+
+// A lane has no room for more badges than these, besides those that explain its attempt.
+const most_bystanders = 32
+const most_picked_out = 10
+
+// The marks in the window that get a badge. If there are too many, the kinds share the room, and
+// one that has more than its share keeps the first in each stretch. So chatter hides no rare event.
+pub fn badged(marks: [Mark], window: Window, spotlight: Kind? = none) -> List<Mark> {
+  shown = marks.filter(mark => window.has(mark.at))
+  var counts = List.filled(Kind.all.size, 0)
+  for mark in shown {
+    if mark.role == :bystander { counts[Int(mark.kind)] += 1 }
+  }
+
+  kinds = if counts.sum() > most_bystanders { counts.count(it => it > 0) } else { 1 }
+  var last_stretch = List.filled(Kind.all.size, -1), kept = List<Mark>()
+  for mark in shown {
+    kind = Int(mark.kind)
+    share = min(
+      most_bystanders / kinds,
+      if mark.kind == spotlight { most_picked_out } else { most_bystanders },
+    )
+    if mark.role == :bystander and counts[kind] > share {
+      stretch = (mark.at - window.from) * share / (window.to - window.from + 1)
+      if stretch == last_stretch[kind] { continue }
+      last_stretch[kind] = stretch
+    }
+
+    kept.push(mark)
+  }
+
+  kept
 }
 
 // What a step found in the time that it looked at. An absence that outlasts the log is `unknown` if
@@ -117,14 +153,20 @@ pub fn callouts(marks: [Mark], spans: [Span], spotlight: Kind?, window: Window) 
   (events + deadlines).filter(callout => window.has(callout.at)).sorted_by(callout => callout.at)
 }
 
-// The stretches of the log in which the robot was stopped, in the log's own time.
-pub fn standstills(log: Log) -> List<(Int, Int)> {
+// The stretches of the log in which the robot was stopped, in the log's own time. Those with less
+// than `least_gap` between them are joined.
+pub fn standstills(log: Log, least_gap: Int = 0) -> List<(Int, Int)> {
   var found = List<(Int, Int)>()
-  for place, event in log.events {
-    if event.kind != :stop { continue }
-    restart = log.events[place..].first_where(later => later.kind == :restart)
-    found.push((event.at, restart?.at else log.length))
+  var since: Int? = none
+  for event in log.events {
+    if event.kind == :stop and since is none {
+      is_joined = found.last() is some((_, end)) and event.at - end < least_gap
+      since = if is_joined { found.pop()?.0 } else { event.at }
+    }
+
+    if event.kind == :restart and since.take() is some(stop) { found.push((stop, event.at)) }
   }
 
+  if since is some(stop) { found.push((stop, log.length)) }
   found
 }

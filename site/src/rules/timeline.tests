@@ -1,5 +1,6 @@
 import ./narrowing { judge }
 import ./samples { event, log_of, no, run_of, stall }
+import ./trials { made_up_runs }
 
 fn spans_in(log: Str, steps: [Step]) -> List<(Int, Int, Observation)> {
   outcome = judge(run_of(1, log), steps)
@@ -74,4 +75,44 @@ test "a robot stands still from a stop until it restarts, or its log ends" {
     == [(10, 30), (50, 90)]
   expect standstills(log_of("stop 10, restart 30, stop 50, restart 70, end 90"))
     == [(10, 30), (50, 70)]
+}
+
+test "a stop while it's already standing begins nothing new" {
+  expect standstills(log_of("restart 5, stop 10, stop 10, stop 20, restart 30, restart 40, end 90"))
+    == [(10, 30)]
+}
+
+test "chatter is thinned to what a lane has room for, and hides no other event" {
+  slips = List.filled_by(400, i => "slip {i / 4}").join(", ")
+  outcome = judge(run_of(1, "turn 0, {slips}, ramp 99, ramp 99, stop 99, end 300"), stall())
+  all = marks(outcome.run.log, outcome.attempt)
+  window = Window { from: -30, to: 129 }
+
+  // Three kinds get 10 stretches each, and the slips cross 8 of those.
+  for spotlight in [Kind.ramp, :slip] {
+    kept = badged(all, window, spotlight: spotlight)
+    expect kept.filter(it => it.role == :used) == all.filter(it => it.role == :used)
+    expect kept.count(it => it.kind == :ramp) == 2
+    expect kept.count(it => it.kind == :slip and it.role == :bystander) == 8
+  }
+}
+
+test "every event in the made-up trials keeps its badge" {
+  for run in made_up_runs() {
+    all = marks(run.log, Attempt { trail: [], fate: :never_began })
+    for kind in Kind.all {
+      expect badged(all, Window { from: 0, to: run.log.length }, spotlight: kind) == all
+    }
+  }
+}
+
+test "a kind that's picked out has ten badges at most, since those push the others aside" {
+  all = List.filled_by(20, place => Mark { place, kind: :slip, at: place, role: :bystander })
+  window = Window { from: 0, to: 19 }
+  expect badged(all, window) == all and badged(all, window, spotlight: :slip).size == 10
+}
+
+test "standstills are joined only across a gap that's too short to see" {
+  log = log_of("stop 10, restart 20, stop 22, restart 30, stop 33, restart 40, stop 40, end 90")
+  expect standstills(log, least_gap: 3) == [(10, 30), (33, 90)]
 }

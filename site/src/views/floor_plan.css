@@ -29,8 +29,9 @@
   --texture: radial-gradient(#8883 2px, transparent 2.5px) 0 0 / 10px 10px;
 }
 
-.shelf { fill: light-dark(#aab3c0, #3a4350); opacity: 0.6; }
-.carton { fill: light-dark(#dcc39b, #6b5a40); opacity: 0.85; }
+.shelf, .carton { fill: currentColor; stroke: currentColor; stroke-linejoin: round; }
+.shelf { color: light-dark(#aab3c0, #3a4350); stroke-width: 0.16; opacity: 0.6; }
+.carton { color: light-dark(#dcc39b, #6b5a40); stroke-width: 0.1; opacity: 0.85; }
 
 polyline { fill: none; stroke: var(--foreground); stroke-linecap: round; stroke-linejoin: round; }
 .ahead { stroke-width: 0.05; opacity: 0.18; }

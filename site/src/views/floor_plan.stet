@@ -16,7 +16,7 @@ pub view FloorPlan(
   window: Window,
   now: F64,
 ) {
-  live marks = timeline.marks(outcome.run.log, outcome.attempt).filter(mark => window.has(mark.at))
+  live marks = timeline.badged(timeline.marks(outcome.run.log, outcome.attempt), window)
   live tenths = now.floor().to_int_clamped(window.from, window.to)
   live past = @marks.filter(mark => mark.at <= @tenths)
   live status = status_at(outcome.run.log, outcome.attempt.zero(outcome.run.log) + @tenths)
@@ -28,7 +28,7 @@ pub view FloorPlan(
 
   <figure class="plan floor-{floor.name}">
     <svg viewBox="{area.x} {area.y} {area.width} {area.height}" aria-hidden="true">
-      for index, shelf in shelves key index { <Shelf shelf={shelf} index={index}/> }
+      <Shelves shelves={shelves}/>
       <polyline class="ahead" points={route.points(@tenths, window.to)}/>
       <polyline class="behind" points={route.points(window.from, @tenths)}/>
       for mark in @past if mark.kind == :slip {
@@ -46,18 +46,30 @@ pub view FloorPlan(
   </figure>
 }
 
-view Shelf(shelf: Area, index: Int) {
-  <rect class="shelf" x={shelf.x} y={shelf.y} width={shelf.width} height={shelf.height} rx="0.08"/>
-  for slot in 0..3 if (index * 7 + slot * 3) % 5 != 0 {
-    <rect
-      class="carton"
-      x={shelf.x + 0.15 + 0.67 * F64(slot)}
-      y={shelf.y + 0.17}
-      width="0.56"
-      height="0.56"
-      rx="0.05"
-    />
+// A long route has thousands of shelves around it, so they're all one shape.
+view Shelves(shelves: List<Area>) {
+  <path class="shelf" d={shelves.map(shelf => outline(shelf, 0.08)).join("")}/>
+  <path class="carton" d={cartons_on(shelves).map(carton => outline(carton, 0.05)).join("")}/>
+}
+
+fn cartons_on(shelves: [Area]) -> List<Area> {
+  var cartons = List<Area>()
+  for index, shelf in shelves {
+    for slot in 0..3 {
+      if (index * 7 + slot * 3) % 5 == 0 { continue }
+      (x, y) = (shelf.x + 0.15 + 0.67 * F64(slot), shelf.y + 0.17)
+      cartons.push(Area { x, y, width: 0.56, height: 0.56 })
+    }
   }
+
+  cartons
+}
+
+// It leaves room for a stroke of this radius, which rounds the corners.
+fn outline(box: Area, radius: F64) -> Text {
+  (width, height) =
+    ((box.width - 2.0 * radius).to_fixed(2), (box.height - 2.0 * radius).to_fixed(2))
+  "M{(box.x + radius).to_fixed(2)} {(box.y + radius).to_fixed(2)}h{width}v{height}h-{width}z"
 }
 
 view Robot(pose: Pose, wobble: F64, load: Load, status: Status) {

@@ -45,6 +45,8 @@ ol { margin: 0; padding: 0; list-style: none; }
 .replayed { background: color-mix(in srgb, var(--ribbon) 10%, transparent); }
 .fate.completed { color: var(--foreground); font-weight: 600; }
 
+.more { margin-top: 10px; }
+
 details { margin-top: 10px; font-size: 0.85rem; }
 .log { --event-size: 18px; columns: 170px; }
 

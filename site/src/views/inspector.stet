@@ -56,7 +56,8 @@ pub view Inspector(outcomes: List<Outcome>) {
       }
     </div>
     <p class="caveat">
-      "The logs have no positions, so each route is only a sketch from the events."
+      "The logs have no positions, so each route is only a sketch from the events. Where events "
+      "crowd together, not all have a badge, but the whole log lists them."
     </p>
   </dialog.Dialog>
 }
@@ -74,10 +75,18 @@ view Summary(outcome: Outcome) {
   <p class="facts">{facts.join(" · ")}</p>
 }
 
+// A sensor that chatters begins hundreds of attempts, which are slow to draw and bury the one
+// that's replayed. So only that and this many are listed at first.
+const first_attempts = 20
+
 // The attempt that's being replayed has a line at the present moment.
 view Attempts(outcome: Outcome, window: Window, now: F64) {
   live run = outcome.run
   live attempts = each_attempt(@run, finder.steps)
+  var shows_all = false
+  live shown: List<Int> = List
+    .filled_by(@attempts.size, index => index)
+    .filter(index => @shows_all or index < first_attempts or @attempts[index] == outcome.attempt)
 
   if @attempts.is_empty() {
     <p class="facts">
@@ -92,7 +101,8 @@ view Attempts(outcome: Outcome, window: Window, now: F64) {
 
   <div class="attempt"><strong>"Attempt"</strong><Axis window={window} most_ticks={8}/></div>
   <ol>
-    for index, attempt in @attempts key index {
+    for index in @shown row_height 58 {
+      attempt = @attempts[index]
       is_replayed = attempt == outcome.attempt
       <li class="attempt" class.replayed={is_replayed}>
         <span class="when">{wording.clock(attempt.zero(@run.log))}</span>
@@ -109,6 +119,11 @@ view Attempts(outcome: Outcome, window: Window, now: F64) {
       </li>
     }
   </ol>
+  if @shown.size < @attempts.size {
+    <button class="small more" on.click={@shows_all = true}>
+      "Show all {@attempts.size} attempts"
+    </button>
+  }
 }
 
 view WholeLog(outcome: Outcome) {

@@ -1,6 +1,7 @@
 // What these tests expect was read by hand from each run's log.
 import test_tabs { BrowserTab, css, open_tab, wait }
-import ../page_helpers { middle, row }
+import ../page_helpers { middle, open_logs, row }
+import ../rules/samples { file_of }
 
 with test_tabs
 
@@ -147,4 +148,18 @@ test "a replay waits to be played for someone who wants less motion" {
   tab.click(css(row(1470)))
   wait(1s)
   expect tab.texts(css(".now")) == ["−3.0 s"]
+}
+
+test "of hundreds of attempts, the first and the one that's replayed are listed, and then all" {
+  tab = open_tab("/?steps=slip-5_stop-1")
+  tab.set_reduced_motion(true)
+  slips = List.filled_by(300, i => "A,K,F,L,{i},slip")
+  open_logs(tab, file_of(slips + ["A,K,F,L,250.5,stop", "A,K,F,L,250.5,stop"]))
+  tab.click(css(row(0)))
+  expect tab.count(css("li.attempt")) == 21 and tab.texts(css(".replayed .when")) == ["4:10.0"]
+  expect tab.count(css(".replayed .standing")) == 1
+  tab.click("Show all 300 attempts")
+  for _ in 0..3 { tab.scroll_by(css("dialog"), 0.0, 100_000.0) }
+  expect tab.texts(css(".attempt .when")).last() == "4:59.0"
+  expect tab.is_visible("The whole log: 302 events in 4:59.0")
 }

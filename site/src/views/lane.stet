@@ -22,13 +22,13 @@ pub view Lane(outcome: Outcome, steps: [Step], attempt: Attempt, window: Window,
   zero = attempt.zero(log)
   end = log.length - zero
   spans = timeline.spans(log, steps, attempt)
-  marks = timeline.marks(log, attempt)
+  marks = timeline.badged(timeline.marks(log, attempt), window, spotlight: browsing.spotlight)
   callouts = timeline.callouts(marks, spans, browsing.spotlight, window)
 
   <span class="lane" role="img" aria-label={wording.story(outcome, steps, attempt)}>
     <span class="rule" style.left="{window.percent(0)}%"></span>
     <Stretch class="moving" window={window} from={-zero} to={end}/>
-    for (from, to) in timeline.standstills(log) key from {
+    for index, (from, to) in timeline.standstills(log, least_gap: window.least_gap()) key index {
       <Stretch class="standing" window={window} from={from - zero} to={to - zero}/>
     }
     <Stretch
@@ -45,8 +45,7 @@ pub view Lane(outcome: Outcome, steps: [Step], attempt: Attempt, window: Window,
         to={span.to}
       />
     }
-    for mark in marks
-        if window.has(mark.at) and not callouts.any(callout => callout.subject == :event(mark)) {
+    for mark in marks if not callouts.any(callout => callout.subject == :event(mark)) {
       <EventMark mark={mark} zero={zero} style.left="{window.percent(mark.at)}%"/>
     }
     <span class="callouts" style.--count="{max(callouts.size, 1)}">

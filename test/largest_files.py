@@ -1,0 +1,224 @@
+#!/usr/bin/env python3
+"""Opens the largest files that the limits allow in the built page, and times it in Chromium.
+
+A page test's clock is simulated, so it can't do this. The limit is put on the time that the page's
+thread worked, and so leaves out any wait for the tests that are running beside this one.
+"""
+import fcntl
+import functools
+import http.server
+import json
+import os
+import shutil
+import subprocess
+import sys
+import tempfile
+import threading
+
+MOST_SECONDS = 2.0
+KINDS = "turn ramp shift slip traction obstacle stop restart dropout reconnect help dock".split()
+
+
+class Page:
+    """Drives one tab by the DevTools protocol, which Chromium speaks on descriptors 3 and 4."""
+
+    def __init__(self, chromium, folder, site):
+        self.folder, self.site, self.session, self.sent, self.unread = folder, site, None, 0, b""
+        (commands, self.writer), (self.reader, replies) = os.pipe(), os.pipe()
+
+        def connect():
+            spare = [fcntl.fcntl(end, fcntl.F_DUPFD, 10) for end in (commands, replies)]
+            os.dup2(spare[0], 3)
+            os.dup2(spare[1], 4)
+
+        flags = ["--headless", "--no-sandbox", "--remote-debugging-pipe", "--window-size=1400,1200"]
+        self.process = subprocess.Popen(
+            [chromium, *flags, f"--user-data-dir={folder}/profile"],
+            preexec_fn=connect, close_fds=False, stderr=subprocess.DEVNULL,
+        )
+        os.close(commands)
+        os.close(replies)
+        target = self.call("Target.createTarget", url="about:blank")
+        self.session = self.call("Target.attachToTarget", flatten=True, **target)["sessionId"]
+        self.call("Performance.enable", timeDomain="threadTicks")
+
+    def call(self, method, **params):
+        self.sent += 1
+        session = {"sessionId": self.session} if self.session else {}
+        command = {"id": self.sent, "method": method, "params": params, **session}
+        os.write(self.writer, json.dumps(command).encode() + b"\0")
+        while True:
+            while b"\0" not in self.unread:
+                self.unread += os.read(self.reader, 1 << 16) or sys.exit("Chromium has stopped")
+            message, self.unread = self.unread.split(b"\0", 1)
+            reply = json.loads(message)
+            if reply.get("id") == self.sent:
+                return reply["result"] if "result" in reply else sys.exit(str(reply))
+
+    def run(self, code, by_value=True):
+        reply = self.call("Runtime.evaluate", expression=code, awaitPromise=True, returnByValue=by_value)
+        assert "exceptionDetails" not in reply, (code, reply)
+        return reply["result"].get("value" if by_value else "objectId")
+
+    def texts(self, selector):
+        return self.run(f"[...document.querySelectorAll({selector!r})].map(it => it.textContent)")
+
+    def wait_for(self, condition):
+        frame = "await new Promise(requestAnimationFrame)"
+        self.run(f"(async () => {{ while (!({condition})) {frame}; {frame}; {frame}; {frame} }})()")
+
+    def work_done(self):
+        metrics = self.call("Performance.getMetrics")["metrics"]
+        return next(metric["value"] for metric in metrics if metric["name"] == "TaskDuration")
+
+    def visit(self, steps):
+        self.call("Page.navigate", url=f"{self.site}/?steps={steps}&logs=file")
+        self.wait_for("document.querySelector('.awaiting')")
+
+    def open(self, name, text):
+        path = f"{self.folder}/{name}"
+        with open(path, "w", encoding="utf-8") as file:
+            file.write(text)
+        field = self.run("document.querySelector('input[type=file]')", by_value=False)
+        before = self.work_done()
+        self.call("DOM.setFileInputFiles", files=[path], objectId=field)
+        self.wait_for(f"document.querySelector('main').textContent.includes({name!r})")
+        print(f"{self.work_done() - before:5.2f} s  {name}, {os.path.getsize(path):,} bytes", flush=True)
+
+    def press(self, selector):
+        before = self.work_done()
+        self.run(f"document.querySelector({selector!r}).click()")
+        self.wait_for("true")
+        seconds = self.work_done() - before
+        print(f"{seconds:5.2f} s    {selector}", flush=True)
+        return seconds
+
+    def change_a_step(self):
+        def there_and_back():
+            return max(self.press('[aria-label="Remove step 6"]'), self.press('[aria-label="Undo"]'))
+
+        expect_quick(there_and_back)
+
+    def open_a_run(self, names):
+        def open_and_close():
+            seconds = self.press(".lanes .run")
+            assert self.texts("dialog h2") == ["Run " + " beside ".join(names)]
+            assert self.texts("dialog .fate")
+            self.press('dialog [aria-label="Close"]')
+            return seconds
+
+        expect_quick(open_and_close)
+
+    def expect_totals(self, *totals):
+        found = self.texts("[role=tab] .badge")[:3]
+        assert found == [str(total) for total in totals], found
+
+
+def expect_quick(timed):
+    """The same work varies by half on a busy machine, so this goes by the best of three."""
+    assert any(timed() <= MOST_SECONDS for _ in range(3)), f"That took over {MOST_SECONDS} s"
+
+
+def file_of(runs):
+    """Each run is its first four cells, and a list of its times in tenths with their events."""
+    rows = [f"{names},{at / 10},{event}\n" for names, events in runs for at, event in events]
+    return "Run,Robot,Floor,Load,Time,Event\n" + "".join(rows)
+
+
+def the_owners_case(page):
+    events = [(at, "slip") for at in range(499)] + [(500, "delivered")]
+    text = file_of((f"R{run},Kit,Epoxy,Heavy", events) for run in range(200))
+    page.visit("slip-5_no-help-30_slip-30_slip-30_slip-30_dock-30")
+    page.open("slips.csv", text)
+    page.change_a_step()
+    page.expect_totals(0, 0, 200)
+    page.press('[aria-label="200 ruled out at step 6"]')
+    page.open_a_run(["R0"])
+    page.open("one-more.csv", text + "R0,Kit,Epoxy,Heavy,1,battery\n")
+    assert page.texts(".refusal li") == ["A file may have at most 100,000 rows under its header."]
+
+
+def pairs_that_chatter(page, name, steps, time_of, kinds, pairs=100):
+    """Only the even runs dock, and they have load shifts where the others have the last of kinds."""
+    def events_of(run):
+        own = kinds[:-1] + [kinds[-1] if run % 2 else "shift"]
+        events = [(time_of(i), own[i % len(own)]) for i in range(498)]
+        return events + [(time_of(498), "help" if run % 2 else "dock"), (9000, "delivered")]
+
+    page.visit(steps)
+    page.open(name, file_of((f"R{run},Kit,Epoxy,Heavy", events_of(run)) for run in range(2 * pairs)))
+    page.change_a_step()
+    page.expect_totals(pairs, 0, pairs)
+    page.press(".clue.kind-shift")
+    page.change_a_step()
+    page.open_a_run(["R0", "R1"])
+
+
+def the_most_runs(page):
+    def run_of(run):
+        names = [f"{number:W>40}" for number in (run, run, run % 20, run // 100)]
+        events = [(i * (1 + run % 7), "slip") for i in range(48)]
+        return ",".join(names), events + [(340, "help" if run % 2 else "dock"), (864000, "delivered")]
+
+    lines = file_of(map(run_of, range(2000))).splitlines()
+    room = 50_000_000 - sum(len(line) + 2 for line in lines)
+    text = "".join(f"{line},{'n' * (room // len(lines))}\n" for line in lines)
+    text += " " * (50_000_000 - len(text))
+    page.visit("slip-5_slip-30_slip-30_slip-30_slip-30_dock-30")
+    page.open("fullest.csv", text)
+    page.change_a_step()
+    page.expect_totals(1000, 0, 1000)
+    page.press("[role=tab]:last-child")
+    page.change_a_step()
+    page.open("one-byte-more.csv", text + " ")
+    assert page.texts(".refusal li") == ["A file may have at most 50 MB."]
+
+
+def the_most_names(page):
+    page.visit("slip-5_slip-30_slip-30_slip-30_slip-30_dock-30")
+    page.open("codes.csv", file_of([("R,Kit,Epoxy,Heavy", [(i, f"code {i}") for i in range(100_000)])]))
+    page.change_a_step()
+    assert page.texts(".unsearched li")[0] == "code 0 (1 row)"
+
+
+def try_them_all(page):
+    the_owners_case(page)
+    slips = "slip-5_slip-30_slip-30_slip-30_slip-30_dock-30"
+    pairs_that_chatter(page, "all-at-once.csv", slips, lambda i: 0, ["slip"] * 9 + ["ramp"])
+    pairs_that_chatter(page, "a-clue-chatters.csv", slips, lambda i: i // 2, ["slip"] * 2 + ["ramp"])
+
+    # A list of up to 64 rows is drawn whole, so these have nearly that many pairs and attempts.
+    stops = ["slip"] + ["stop", "restart"] * 3 + ["ramp"]
+    pairs_that_chatter(page, "stop-and-go.csv", slips, lambda i: 3 * i, stops, pairs=64)
+    others = [kind for kind in KINDS if kind not in ("shift", "help", "dock")]
+    pairs_that_chatter(page, "every-kind.csv", slips, lambda i: 3 * i, others, pairs=64)
+    the_most_runs(page)
+    the_most_names(page)
+
+
+class Quiet(http.server.SimpleHTTPRequestHandler):
+    def log_message(self, *_):
+        pass
+
+
+def main():
+    names = [os.environ.get("CHROME"), os.environ.get("CHROME_PATH"), "chromium", "google-chrome"]
+    chromium = next(filter(None, (name and shutil.which(name) for name in names)), None)
+    assert chromium, "Chromium isn't on the PATH"
+    handler = functools.partial(Quiet, directory=os.environ["SITE"])
+    server = http.server.ThreadingHTTPServer(("127.0.0.1", 0), handler)
+    with tempfile.TemporaryDirectory(ignore_cleanup_errors=True) as folder:
+        page = Page(chromium, folder, f"http://127.0.0.1:{server.server_port}")
+        threading.Thread(target=server.serve_forever, daemon=True).start()
+        watchdog = threading.Timer(600, page.process.kill)
+        watchdog.start()
+        try:
+            try_them_all(page)
+        finally:
+            watchdog.cancel()
+            page.process.terminate()
+            page.process.wait()
+
+
+if __name__ == "__main__":
+    main()

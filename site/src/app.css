@@ -36,7 +36,15 @@ main {
   padding: 14px var(--gutter) 40px;
 }
 
-.sidebar { position: sticky; top: 14px; display: grid; gap: 14px; }
+/* With 20 floors and 20 loads it's taller than the window. */
+.sidebar {
+  position: sticky;
+  top: 14px;
+  display: grid;
+  gap: 14px;
+  max-height: calc(100dvh - 28px);
+  overflow-y: auto;
+}
 
 @media (max-width: 1000px) {
   .sidebar { display: contents; }

@@ -24,11 +24,12 @@ legend small { color: var(--muted-foreground); font-weight: 400; }
 
 .facet {
   display: grid;
-  grid-template-columns: auto 1fr auto;
+  grid-template-columns: auto minmax(0, 1fr) auto;
   align-items: center;
   gap: 3px 7px;
   font-size: 0.85rem;
   font-weight: 400;
+  overflow-wrap: anywhere;
   cursor: pointer;
 }
 

@@ -3,6 +3,7 @@
   max-width: none;
   max-height: calc(100dvh - 24px);
   padding: 14px 20px 20px;
+  overflow-wrap: anywhere;
 }
 
 .inspector.single { width: min(680px, 100vw - 20px); }
@@ -16,7 +17,16 @@ header {
   margin: 0 0 14px;
 }
 
-h2 { margin: 0; font-size: 1.1rem; }
+/* Each side has its run's name in full. */
+h2 {
+  max-width: min(28em, 100% - 64px);
+  margin: 0;
+  overflow: hidden;
+  font-size: 1.1rem;
+  text-overflow: ellipsis;
+  white-space: nowrap;
+}
+
 h3 { margin: 0; font-size: 1rem; }
 
 .sides {
@@ -29,7 +39,13 @@ article { min-width: 0; }
 .facts { margin: 2px 0 8px; color: var(--muted-foreground); font-size: 0.85rem; }
 
 ol { margin: 0; padding: 0; list-style: none; }
-.when { color: var(--muted-foreground); font-size: 0.8rem; font-variant-numeric: tabular-nums; }
+
+.when {
+  color: var(--muted-foreground);
+  font-size: 0.8rem;
+  font-variant-numeric: tabular-nums;
+  white-space: nowrap;
+}
 
 .attempt {
   display: grid;

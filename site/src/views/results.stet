@@ -11,7 +11,16 @@ import ./run_table { RunTable }
 const choices: List<Verdict?> = [:matched, :undecided, :ruled_out, none]
 
 pub view Results() {
-  <section class="panel results" class.awaiting={not finder.has_logs} aria-label="Results">
+  live has_long_names = finder.logbook.runs.any(run => {
+    run.name.char_count() > 6 or run.floor.char_count() + run.load.char_count() > 16
+  })
+
+  <section
+    class="panel results"
+    class.long-names={@has_long_names}
+    class.awaiting={not finder.has_logs}
+    aria-label="Results"
+  >
     if not finder.has_logs {
       <p class="empty">
         "These steps were asked of a file, which a link doesn't keep. Open the file again, or "

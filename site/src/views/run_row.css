@@ -14,7 +14,10 @@
 
 .run:hover { background: color-mix(in srgb, var(--ribbon) 13%, transparent); }
 
-.about { display: grid; line-height: 1.25; white-space: nowrap; }
+.about { display: grid; min-width: 0; line-height: 1.25; white-space: nowrap; }
+.title, .setting { padding-inline-end: 6px; }
+.title { display: flex; align-items: baseline; min-width: 0; }
+.id, .setting { overflow: hidden; text-overflow: ellipsis; }
 .id { margin-inline-end: 5px; font-size: 0.85rem; font-variant-numeric: tabular-nums; }
 small { color: var(--muted-foreground); font-size: 0.72rem; font-weight: 400; }
 .ending.delivered { color: var(--good); }
@@ -27,6 +30,9 @@ small { color: var(--muted-foreground); font-size: 0.72rem; font-weight: 400; }
     display: flex;
     align-items: baseline;
     justify-content: space-between;
+    gap: 12px;
     padding-top: 6px;
   }
+
+  .title, .setting { padding-inline-end: 0; }
 }

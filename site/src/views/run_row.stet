@@ -6,15 +6,19 @@ import ./lane { Lane }
 
 pub view RunRow(outcome: Outcome, window: Window, on.open) {
   run = outcome.run
+  setting = "{run.floor} · {run.load}"
 
   <button class="plain run" data-id={run.id} on.click={on.open()}>
-    <span class="about">
-      <span>
-        <strong class="id">{run.name}</strong> <small class="ending {run.ending.name}">
-          {run.ending.label}
-        </small>
+    // A file's names may be too long for the row.
+    <span
+      class="about"
+      data-tip={if finder.source is :made_up { none } else { "{run.name} · {setting}" }}
+    >
+      <span class="title">
+        <strong class="id">{run.name}</strong>
+        <small class="ending {run.ending.name}">{run.ending.label}</small>
       </span>
-      <small class="setting">"{run.floor} · {run.load}"</small>
+      <small class="setting">{setting}</small>
     </span>
     <Lane outcome={outcome} steps={finder.steps} attempt={outcome.attempt} window={window}/>
   </button>

@@ -30,7 +30,9 @@ pub view RunTable() {
     <DataTable table={@table} label="Runs" class="in-pane">
       view cell(line, field) {
         if field == "run" {
-          <button class="link" on.click={browsing.open([line.id])}>{line.run}</button>
+          <button class="link name" on.click={browsing.open([line.id])}>{line.run}</button>
+        } else if field is "robot" | "floor" | "load" {
+          <span class="name">{@table.cell_text(line, field)}</span>
         } else {
           {@table.cell_text(line, field)}
         }

@@ -75,6 +75,23 @@ spec fn is_true(run: Run, steps: [Step], index: Int, from: Int, way: Way) -> Boo
     })
 }
 
+// Each leader is one of the step's events from `first` on, and reaches further than the nearer
+// ones. Any other such event has a leader that's as near, and reaches as far.
+spec fn are_leaders(log: Log, step: Step, onward: [Way], first: Int, leaders: [Int]) -> Bool {
+  (every later, to in leaders {
+    first <= to < log.events.size
+      and log.events[to].kind == step.kind
+      and every earlier in 0..later { onward[leaders[earlier] + 1].reach > onward[to + 1].reach }
+  })
+    and every other in first..log.events.size {
+      if log.events[other].kind == step.kind {
+        any to in leaders {
+          to <= other and onward[to + 1].reach >= onward[other + 1].reach
+        }
+      }
+    }
+}
+
 pub fn Outlook.new(run: Run, steps: [Step]) -> Outlook {
   claim result.is_for(run, steps)
 
@@ -133,6 +150,16 @@ fn ways_to_event(
   // most one for each step, and no other is worth trying.
   var leaders = List<Int>()
   for from in reverse start..log.events.size {
+    invariant ways.size == log.events.size + 1
+      and are_leaders(log, step, onward, max(from, 0), leaders)
+    invariant every place in start..log.events.size {
+      if place >= from {
+        is_true(run, steps, index, place, ways[place + 1])
+      } else {
+        ways[place + 1] == Way { reach: index }
+      }
+    }
+
     spoiler = spoilers[from + 1]
     if run.ending == :cut_off and (from == start or step.outlasts(log, from) and spoiler is none) {
       ways[from + 1] = Way { reach: steps.size }
@@ -140,6 +167,7 @@ fn ways_to_event(
       ways[from + 1] = Way { reach: onward[to + 1].reach, next: to }
     }
 
+    prove is_true(run, steps, index, from, ways[from + 1])
     if from != start and log.events[from].kind == step.kind {
       leaders.retain(to => onward[to + 1].reach > onward[from + 1].reach)
       leaders.push(from)

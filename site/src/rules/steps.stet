@@ -106,6 +106,19 @@ pub fn Step.spoilers(self, log: Log) -> List<Int?> {
   var found: List<Int?> = List.filled(log.events.size + 1, none)
   var next: Int? = none
   for from in reverse start..log.events.size {
+    invariant found.size == log.events.size + 1
+    invariant every place in start..log.events.size {
+      found[place + 1] == if place >= from { @spoiler(log, place) } else { none }
+    }
+
+    invariant if next is some(place) {
+      max(from, 0) <= place < log.events.size and @forbids(log.events[place].kind)
+    }
+
+    invariant every place in max(from, 0)..(next else log.events.size) {
+      not @forbids(log.events[place].kind)
+    }
+
     if next is some(place) and log.events[place].at <= @deadline(log, from) {
       found[from + 1] = place
     }

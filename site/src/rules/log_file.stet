@@ -4,6 +4,8 @@ import ./log_rows { Column, Fault, Row, over_limit, quoted, read_sheet }
 import ./runs { Ending, Event, Log, Logbook, Run, Tenths }
 import ./saving
 
+part log_file_rules
+
 pub const max_megabytes = 50
 pub const max_runs = 2000
 pub const max_events = 500
@@ -133,6 +135,21 @@ fn faults_in_run(name: Str, rows: [Row]) -> List<Fault> {
 }
 
 fn gather(rows: [Row]) -> Contents {
+  // Each row belongs to just one run, which is made from its own rows alone.
+  claim every row in rows {
+    any run in result.logbook.runs { run.name == row.run }
+  }
+
+  claim every later, run in result.logbook.runs {
+    every earlier in 0..later { result.logbook.runs[earlier].name != run.name }
+  }
+
+  claim every run in result.logbook.runs {
+    is_made_from(run, rows.filter(row => row.run == run.name))
+  }
+
+  claim result.unsearched.sum(it => it.rows) == rows.count(row => row.entry is :other(_))
+
   var runs = List<Run>()
   for _, own in rows.group_by(row => row.run) { runs.push(run_from(runs.size, own)) }
   floors = runs.group_by(run => run.floor).keys()
@@ -154,6 +171,8 @@ fn ending_in(row: Row) -> Ending? {
 
 // No row comes after a run's ending, so with one or without, its log is as long as its latest row.
 fn run_from(id: Int, rows: [Row]) -> Run {
+  claim result.name == rows[0].run and is_made_from(result, rows)
+
   first = rows.first() else panic("a run has a row")
   events = rows.filter_map(row => event_in(row)).sorted_by(event => event.at)
   length = rows.map(row => time_of(row)).max() else panic("a run has a row")
@@ -169,8 +188,12 @@ fn run_from(id: Int, rows: [Row]) -> Run {
 }
 
 fn count_unsearched(rows: [Row]) -> List<Unsearched> {
+  claim result.sum(it => it.rows) == rows.count(row => row.entry is :other(_))
+
   var found = Map<Text, Unsearched>()
-  for row in rows {
+  for done, row in rows {
+    invariant found.values().sum(it => it.rows) == rows[..done].count(it => it.entry is :other(_))
+
     :other(name) = row.entry else continue
     found.get_or_insert(unicode.fold_full(name), Unsearched { name, rows: 0 }).rows += 1
   }

@@ -124,6 +124,7 @@ pub fn search(run: Run, steps: [Step], outlook: Outlook, seed: Trail = []) -> Fi
   claim is_over(run, steps, result.furthest)
     and is_first_there(run.log, steps, seed, result.furthest)
   claim if result.waiting is some(trail) { is_last_waiting(run, steps, seed, trail) }
+  claim if result.waiting is some(trail) { carries_on(run.log, steps, seed, trail) }
   claim if result.waiting is none {
     every trail: Trail {
       if carries_on(run.log, steps, seed, trail) { not is_waiting(run, steps, trail) }
@@ -138,6 +139,7 @@ pub fn search(run: Run, steps: [Step], outlook: Outlook, seed: Trail = []) -> Fi
     invariant finding.furthest.size == done and carries_on(log, steps, seed, finding.furthest)
     invariant is_by_tip(trails) and are_latest(log, steps, seed, trails)
     invariant stands_for_waiting(run, steps, seed, done, finding.waiting)
+    invariant if finding.waiting is some(trail) { carries_on(log, steps, seed, trail) }
 
     step = steps[done]
     if trails.last_where(trail => waits(run, steps, outlook, trail)) is some(trail) {

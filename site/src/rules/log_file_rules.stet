@@ -47,13 +47,7 @@ pub proof fn saving_adds_no_row(run: Run, rows: [Row]) {
   require is_made_from(run, rows)
   claim saving.entries_of(run).size <= rows.size
 
-  prove run.log.events.size == logged_events(rows).size
-  prove every row in rows {
-    if row.entry is :event(kind) and row.at is some(at) { run.log.events.has(Event { at, kind }) }
-  }
-
   only_events_are_logged(rows)
-  prove rows.all(row => row.entry is :event(_)) or logged_events(rows).size < rows.size
 }
 
 proof fn only_events_are_logged(rows: [Row]) {

@@ -139,7 +139,6 @@ pub fn search(run: Run, steps: [Step], outlook: Outlook, seed: Trail = []) -> Fi
     invariant finding.furthest.size == done and carries_on(log, steps, seed, finding.furthest)
     invariant is_by_tip(trails) and are_latest(log, steps, seed, trails)
     invariant stands_for_waiting(run, steps, seed, done, finding.waiting)
-    invariant if finding.waiting is some(trail) { carries_on(log, steps, seed, trail) }
 
     step = steps[done]
     if trails.last_where(trail => waits(run, steps, outlook, trail)) is some(trail) {

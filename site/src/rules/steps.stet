@@ -106,6 +106,7 @@ pub fn Step.spoilers(self, log: Log) -> List<Int?> {
   var found: List<Int?> = List.filled(log.events.size + 1, none)
   var next: Int? = none
   for from in reverse start..log.events.size {
+    // The places from `from` on are done, and `next` is the first forbidden event among them.
     invariant found.size == log.events.size + 1
     invariant every place in start..log.events.size {
       found[place + 1] == if place >= from { @spoiler(log, place) } else { none }

@@ -75,13 +75,16 @@ class Page:
         self.call("Page.navigate", url=f"{self.site}/?steps={steps}&logs=file")
         self.wait_for("document.querySelector('.awaiting')")
 
+    def choose(self, path):
+        field = self.run("document.querySelector('input[type=file]')", by_value=False)
+        self.call("DOM.setFileInputFiles", files=[path], objectId=field)
+
     def open(self, name, text):
         path = f"{self.folder}/{name}"
         with open(path, "w", encoding="utf-8") as file:
             file.write(text)
-        field = self.run("document.querySelector('input[type=file]')", by_value=False)
         before = self.work_done()
-        self.call("DOM.setFileInputFiles", files=[path], objectId=field)
+        self.choose(path)
         self.wait_for(f"document.querySelector('main').textContent.includes({name!r})")
         print(f"{self.work_done() - before:5.2f} s  {name}, {os.path.getsize(path):,} bytes", flush=True)
 
@@ -174,6 +177,15 @@ def the_most_runs(page):
     assert page.texts(".refusal li") == ["A file may have at most 50 MB."]
 
 
+def the_last_choice_wins(page):
+    """The fullest file is still being read when a small one is chosen."""
+    page.visit("slip-5")
+    page.choose(f"{page.folder}/fullest.csv")
+    page.open("small.csv", file_of([("R,Kit,Epoxy,Heavy", [(0, "slip")])]))
+    page.run("new Promise(resolve => setTimeout(resolve, 2000))")
+    assert page.texts(".which") == ["Searching small.csv"]
+
+
 def the_most_names(page):
     page.visit("slip-5_slip-30_slip-30_slip-30_slip-30_dock-30")
     page.open("codes.csv", file_of([("R,Kit,Epoxy,Heavy", [(i, f"code {i}") for i in range(100_000)])]))
@@ -193,6 +205,7 @@ def try_them_all(page):
     others = [kind for kind in KINDS if kind not in ("shift", "help", "dock")]
     pairs_that_chatter(page, "every-kind.csv", slips, lambda i: 3 * i, others, pairs=64)
     the_most_runs(page)
+    the_last_choice_wins(page)
     the_most_names(page)
 
 

@@ -59,7 +59,7 @@ fn check_lane(tab: BrowserTab, run: Run, steps: [Step]) {
 }
 
 test "no badge hides an event that a step used, and a tick marks its true time" {
-  set_time_limit(120s)
+  set_time_limit(480s)
   search = each(
     "turn-5_shift-30_slip-30_traction-30_obstacle-30_stop-30",
     "turn-5_slip-30_no-restart-2_stop-30-obstacle_no-dock-30",

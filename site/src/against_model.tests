@@ -40,6 +40,9 @@ fn check_page(steps: [Step], floors: [Floor], loads: [Load]) {
   only = (floors.map(it => "{it.name}") + loads.map(it => "{it.name}")).join("_")
   tab = open_tab("/?steps={link.write_steps(steps)}&only={only}")
 
+  // The window has to be tall enough for eight rows to be drawn under the tallest steps.
+  tab.resize(1280, 900)
+
   all = made_up_runs().map(run => model.case_of(run, steps))
   on_floors =
     all.filter(it => floors.is_empty() or floors.any(floor => floor.label == it.run.floor))

@@ -97,10 +97,9 @@ class Page:
         return seconds
 
     def change_a_step(self):
-        def there_and_back():
-            return max(self.press('[aria-label="Remove step 6"]'), self.press('[aria-label="Undo"]'))
-
-        expect_quick(there_and_back)
+        # The first change keeps the lanes, and the second has them all drawn afresh.
+        for change in ['[aria-label="Remove step 6"]', '[aria-label^="Step 3 doesn"]']:
+            expect_quick(lambda: max(self.press(change), self.press('[aria-label="Undo"]')))
 
     def open_a_run(self, names):
         def open_and_close():
@@ -199,11 +198,11 @@ def try_them_all(page):
     pairs_that_chatter(page, "all-at-once.csv", slips, lambda i: 0, ["slip"] * 9 + ["ramp"])
     pairs_that_chatter(page, "a-clue-chatters.csv", slips, lambda i: i // 2, ["slip"] * 2 + ["ramp"])
 
-    # A list of up to 64 rows is drawn whole, so these have nearly that many pairs and attempts.
+    # A list of up to about 4,000 pixels is drawn whole, so 92 pairs are slower than 100.
     stops = ["slip"] + ["stop", "restart"] * 3 + ["ramp"]
-    pairs_that_chatter(page, "stop-and-go.csv", slips, lambda i: 3 * i, stops, pairs=64)
+    pairs_that_chatter(page, "stop-and-go.csv", slips, lambda i: 3 * i, stops, pairs=92)
     others = [kind for kind in KINDS if kind not in ("shift", "help", "dock")]
-    pairs_that_chatter(page, "every-kind.csv", slips, lambda i: 3 * i, others, pairs=64)
+    pairs_that_chatter(page, "every-kind.csv", slips, lambda i: 3 * i, others, pairs=92)
     the_most_runs(page)
     the_last_choice_wins(page)
     the_most_names(page)

@@ -71,11 +71,11 @@ fn role_of(place: Int, attempt: Attempt) -> Role {
 }
 
 // A lane has no room for more badges than these, besides those that explain its attempt.
-const most_bystanders = 32
+pub const most_bystanders = 32
 const most_picked_out = 10
 
 // The marks in the window that get a badge. If there are too many, the kinds share the room, and
-// one that has more than its share keeps the first in each stretch. So chatter hides no rare event.
+// one that has more than its share keeps the first in each stretch. So a rare event keeps its own.
 pub fn badged(marks: [Mark], window: Window, spotlight: Kind? = none) -> List<Mark> {
   shown = marks.filter(mark => window.has(mark.at))
   var counts = List.filled(Kind.all.size, 0)

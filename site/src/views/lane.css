@@ -15,6 +15,9 @@
 .lane { position: relative; isolation: isolate; display: block; height: 42px; }
 .lane > :global(*) { position: absolute; top: 50%; translate: 0 -50%; }
 
+/* Such a lane isn't laid out until it's near the screen. Its badges may still overhang its ends. */
+.crowded { content-visibility: auto; overflow-clip-margin: 16px; }
+
 .rule { height: 100%; border-left: 1px solid var(--border); }
 
 .playhead {

@@ -25,7 +25,12 @@ pub view Lane(outcome: Outcome, steps: [Step], attempt: Attempt, window: Window,
   marks = timeline.badged(timeline.marks(log, attempt), window, spotlight: browsing.spotlight)
   callouts = timeline.callouts(marks, spans, browsing.spotlight, window)
 
-  <span class="lane" role="img" aria-label={wording.story(outcome, steps, attempt)}>
+  <span
+    class="lane"
+    class.crowded={log.events.size > timeline.most_bystanders}
+    role="img"
+    aria-label={wording.story(outcome, steps, attempt)}
+  >
     <span class="rule" style.left="{window.percent(0)}%"></span>
     <Stretch class="moving" window={window} from={-zero} to={end}/>
     for index, (from, to) in timeline.standstills(log, least_gap: window.least_gap()) key index {

@@ -1,7 +1,7 @@
 // How one attempt at a sequence ended, so that the page can say why.
 import ./matching { Trail, carries_on, follows, is_over, is_waiting, openings, search, tip, waits }
 import ./outlook { Outlook, dead_end, has_hope, is_stuck, might_extend }
-import ./runs { Log, Run, Tenths, start }
+import ./runs { Log, Milliseconds, Run, start }
 import ./steps { Step }
 
 pub type Fate =
@@ -27,7 +27,7 @@ pub fn Attempt.played_out(self) -> Attempt {
 // Whether the log shows that the step, counting from this place, failed in this way.
 spec fn shows_failure(run: Run, step: Step, from: Int, fate: Fate) -> Bool {
   log = run.log
-  deadline = (if from == start { 0 } else { log.events[from].at }) + 10 * step.seconds
+  deadline = (if from == start { 0 } else { log.events[from].at }) + 1000 * step.seconds
   is_missing = not step.is_absent and from != start and every i in from + 1..log.events.size {
     log.events[i].kind != step.kind or log.events[i].at > deadline
   }
@@ -174,7 +174,7 @@ pub fn Attempt.used(self) -> List<Int> {
 }
 
 // The time of the attempt's first event, which timelines are lined up on.
-pub fn Attempt.zero(self, log: Log) -> Tenths {
+pub fn Attempt.zero(self, log: Log) -> Milliseconds {
   claim if @trail.all(place => place == start) { result == 0 }
   claim every i, place in @trail {
     if place != start and @trail[..i].all(earlier => earlier == start) {

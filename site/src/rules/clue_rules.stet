@@ -16,7 +16,7 @@ spec fn is_compared(outcomes: [Outcome], steps: [Step], pair: Pair) -> Bool {
 spec fn shows(outcome: Outcome, kind: Kind, end: Int) -> Bool {
   first = outcome.attempt.zero(outcome.run.log)
   any event in outcome.run.log.events {
-    event.kind == kind and first - 30 <= event.at <= first + end
+    event.kind == kind and first - 3000 <= event.at <= first + end
   }
 }
 

@@ -1,7 +1,7 @@
 // Gathers a file's rows into runs, or refuses the whole file.
 import unicode
 import ./log_rows { Column, Fault, Row, over_limit, quoted, read_sheet }
-import ./runs { Ending, Event, Log, Logbook, Run, Tenths }
+import ./runs { Ending, Event, Log, Logbook, Milliseconds, Run }
 import ./saving
 
 part log_file_rules
@@ -157,7 +157,7 @@ fn gather(rows: [Row]) -> Contents {
   Contents { logbook: Logbook { runs, floors, loads }, unsearched: count_unsearched(rows) }
 }
 
-fn time_of(row: Row) -> Tenths { row.at else panic("a bad time refuses the file") }
+fn time_of(row: Row) -> Milliseconds { row.at else panic("a bad time refuses the file") }
 
 fn event_in(row: Row) -> Event? {
   :event(kind) = row.entry else return none

@@ -139,8 +139,8 @@ test "a file gives the runs that a plain reading of its rows does, or is refused
     var events = List<Event>(), length = 0, ending = Ending.cut_off
     for at in 0..=4 {
       for row in rows.filter(row => row.run == order[index] and row.at == at) {
-        length = at
-        if row.entry is :event(kind) { events.push(Event { at, kind }) }
+        length = 100 * at
+        if row.entry is :event(kind) { events.push(Event { at: length, kind }) }
         if row.entry is :ending(it) { ending = it }
       }
     }

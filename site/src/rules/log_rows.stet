@@ -1,7 +1,7 @@
 // Reads the rows of a file of logs, and finds the faults that a row can have by itself.
 import csv
 import unicode
-import ./runs { Ending, Kind, Tenths, tenths_per_second }
+import ./runs { Ending, Kind, Milliseconds, ms_per_second, ms_per_tenth }
 
 pub const max_rows = 100_000
 pub const max_time = 86_400
@@ -24,7 +24,7 @@ pub data Row {
   robot: Text,
   floor: Text,
   load: Text,
-  at: Tenths?,
+  at: Milliseconds?,
   entry: Entry,
 }
 
@@ -130,7 +130,7 @@ fn Sheet.read_row(edit self, header: Header, cells: [Text], line: Int) {
 }
 
 // Reads the digits themselves, so that no time is rounded.
-pub fn read_time(text: Str) -> Tenths? {
+pub fn read_time(text: Str) -> Milliseconds? {
   (whole, after_point) = text.cut('.')
   fraction = after_point else ""
   if whole.is_empty() and fraction.is_empty() { return none }
@@ -138,7 +138,7 @@ pub fn read_time(text: Str) -> Tenths? {
   tenth = if fraction.is_empty() { 0 } else { try fraction[0].to_digit(10) }
   if fraction.size > 1 and fraction.bytes[1..].any(digit => digit != '0') { return none }
   if (seconds, tenth) > (max_time, 0) { return none }
-  Tenths(seconds * tenths_per_second + tenth)
+  Milliseconds(seconds * ms_per_second + tenth * ms_per_tenth)
 }
 
 fn read_entry(cell: Str) -> Entry {

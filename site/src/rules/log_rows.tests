@@ -6,14 +6,14 @@ fn faults_in(lines: [Str]) -> List<(Int?, Text)> {
 
 test read_time {
   "0"                         => 0
-  "18"                        => 180
-  "18.2"                      => 182
-  "18.20"                     => 182
-  "018.2000"                  => 182
-  ".5"                        => 5
-  "5."                        => 50
-  "86400.0"                   => 864_000
-  "0000000000000000000000001" => 10
+  "18"                        => 18_000
+  "18.2"                      => 18_200
+  "18.20"                     => 18_200
+  "018.2000"                  => 18_200
+  ".5"                        => 500
+  "5."                        => 5000
+  "86400.0"                   => 86_400_000
+  "0000000000000000000000001" => 1000
 }
 
 test "a time that isn't whole tenths from 0 to 86,400 isn't read" {
@@ -26,7 +26,7 @@ test "a time that isn't whole tenths from 0 to 86,400 isn't read" {
 }
 
 test "every time reads back from its digits" (seconds: u16, tenth: u8) {
-  expect read_time("{seconds}.{tenth % 10}") == Int(seconds) * 10 + tenth % 10
+  expect read_time("{seconds}.{tenth % 10}") == Int(seconds) * 1000 + Int(tenth % 10) * 100
 }
 
 test "columns come in any order, and other columns, spaces, case and a mark are ignored" {
@@ -36,7 +36,16 @@ test "columns come in any order, and other columns, spaces, case and a mark are 
   )
 
   entry = Entry.event(:turn)
-  row = Row { line: 2, run: "a-1", robot: "kit", floor: "Cold, dry", load: "250 kg", at: 15, entry }
+  row = Row {
+    line: 2,
+    run: "a-1",
+    robot: "kit",
+    floor: "Cold, dry",
+    load: "250 kg",
+    at: 1500,
+    entry,
+  }
+
   expect sheet == Sheet { rows: [row] }
 }
 

@@ -11,7 +11,7 @@ fn last_used(attempt: [Int]) -> Int { attempt.last() else -1 }
 
 // Every entry that the step could add to an attempt whose last event is `from`.
 fn ways_on(log: Log, step: Step, from: Int) -> List<Int> {
-  deadline = (if from < 0 { 0 } else { log.events[from].at }) + 10 * step.seconds
+  deadline = (if from < 0 { 0 } else { log.events[from].at }) + 1000 * step.seconds
   later = log.events[from + 1..]
   if step.is_absent {
     was_seen = later.any(it => it.kind == step.kind and it.at <= deadline)
@@ -41,7 +41,7 @@ fn attempts_from(log: Log, steps: [Step], attempt: List<Int>) -> List<List<Int>>
 }
 
 // The log as it would be if it had gone on with nothing more happening.
-fn gone_quiet(log: Log) -> Log { Log { events: log.events, length: log.length + 1000 } }
+fn gone_quiet(log: Log) -> Log { Log { events: log.events, length: log.length + 100_000 } }
 
 // Lets the recording go on in the way that suits the next step best, and sees whether that helps.
 fn is_interrupted(log: Log, steps: [Step], attempt: [Int]) -> Bool {
@@ -50,7 +50,7 @@ fn is_interrupted(log: Log, steps: [Step], attempt: [Int]) -> Bool {
   if from < 0 and not step.is_absent { return false }
   var events = copy log.events
   if not step.is_absent { events.push(Event { at: log.length + 1, kind: step.kind }) }
-  ways_on(Log { events, length: log.length + 1000 }, step, from) != ways_on(log, step, from)
+  ways_on(Log { events, length: log.length + 100_000 }, step, from) != ways_on(log, step, from)
 }
 
 fn is_waiting(run: Run, steps: [Step], attempt: List<Int>) -> Bool {
@@ -106,7 +106,7 @@ fn leading_absences(steps: [Step]) -> Int {
 
 fn breaks_an_absence_from_the_start(log: Log, steps: [Step]) -> Bool {
   steps[..leading_absences(steps)].any(step => {
-    log.events.any(it => it.kind == step.kind and it.at <= 10 * step.seconds)
+    log.events.any(it => it.kind == step.kind and it.at <= 1000 * step.seconds)
   })
 }
 
@@ -160,7 +160,7 @@ pub fn could_be_twin(case: Case) -> Bool {
 pub fn stalls(log: Log) -> Int {
   var count = 0
   for i, it in log.events {
-    has_cause = log.events[..i].any(seen => seen.kind == :obstacle and it.at - seen.at <= 30)
+    has_cause = log.events[..i].any(seen => seen.kind == :obstacle and it.at - seen.at <= 3000)
     if it.kind == :stop and not has_cause { count += 1 }
   }
 
@@ -204,14 +204,14 @@ fn length_of(matched: Case, steps: [Step]) -> Int {
       latest_event = matched.run.log.events[matched.judgment.shown[index]].at
     }
 
-    end = max(end, latest_event + if step.is_absent { 10 * step.seconds } else { 0 })
+    end = max(end, latest_event + if step.is_absent { 1000 * step.seconds } else { 0 })
   }
 
   end - matched.times[0]
 }
 
 fn has_kind(case: Case, kind: Kind, length: Int) -> Bool {
-  case.run.log.events.any(it => it.kind == kind and -30 <= it.at - case.times[0] <= length)
+  case.run.log.events.any(it => it.kind == kind and -3000 <= it.at - case.times[0] <= length)
 }
 
 pub fn clues(paired: [(Case, Case?)], steps: [Step]) -> List<Clue> {

@@ -1,7 +1,7 @@
 // Finds each match a twin, which is a run that began alike but ended well.
 import ./matching { tip }
 import ./narrowing { Outcome }
-import ./runs { Log, start }
+import ./runs { Log, ms_per_second, start }
 
 part ranking
 
@@ -104,7 +104,7 @@ fn matches_in(outcomes: [Outcome]) -> List<Size> {
 data Profile { depth: Int, stalls: Int, floor: Text, load: Text, times: List<Int> }
 
 // A stop is a stall, unless an obstacle was logged before it and no more than this long ago.
-const braking_time = 30
+const braking_time = 3 * ms_per_second
 
 fn count_stalls(log: Log) -> Int {
   claim result == stalls_in(log)

@@ -49,7 +49,7 @@ pub proof fn attempts_go_forward(log: Log, steps: [Step], trail: [Int]) {
 pub proof fn limits_are_kept(log: Log, steps: [Step], trail: [Int], first: Int, second: Int) {
   require is_match(log, steps, trail) and are_neighbors(steps, first, second)
   require not steps[second].is_absent
-  claim log.events[trail[second]].at - log.events[trail[first]].at <= 10 * steps[second].seconds
+  claim log.events[trail[second]].at - log.events[trail[first]].at <= 1000 * steps[second].seconds
   claim every place in trail[first] + 1..trail[second] {
     not steps[second].without.has(log.events[place].kind)
   }
@@ -60,7 +60,7 @@ pub proof fn absences_are_seen(log: Log, steps: [Step], trail: [Int], first: Int
   require is_match(log, steps, trail) and are_neighbors(steps, first, second)
   require steps[second].is_absent
 
-  spec deadline = log.events[trail[first]].at + 10 * steps[second].seconds
+  spec deadline = log.events[trail[first]].at + 1000 * steps[second].seconds
   claim deadline <= log.length
   claim every place, event in log.events {
     if place > trail[first] and event.at <= deadline { event.kind != steps[second].kind }
@@ -71,9 +71,9 @@ pub proof fn absences_are_seen(log: Log, steps: [Step], trail: [Int], first: Int
 pub proof fn early_absences_are_seen(log: Log, steps: [Step], trail: [Int], index: Int) {
   require is_match(log, steps, trail) and 0 <= index < steps.size
   require every i in 0..=index { steps[i].is_absent }
-  claim 10 * steps[index].seconds <= log.length
+  claim 1000 * steps[index].seconds <= log.length
   claim every event in log.events {
-    if event.at <= 10 * steps[index].seconds { event.kind != steps[index].kind }
+    if event.at <= 1000 * steps[index].seconds { event.kind != steps[index].kind }
   }
 }
 
@@ -110,7 +110,7 @@ pub proof fn a_cut_off_run_stays_open(run: Run, steps: [Step]) {
 
 // Whether `quiet` is this log gone on for longer than any limit, with nothing more happening.
 spec fn is_gone_quiet(quiet: Log, log: Log) -> Bool {
-  quiet.events == log.events and quiet.length >= log.length + 300
+  quiet.events == log.events and quiet.length >= log.length + 30_000
 }
 
 // Whether some match in this log begins as the attempt does.
@@ -200,7 +200,7 @@ pub proof fn a_waiting_attempt_is_open(run: Run, longer: Log, steps: [Step], tra
 
   spec log = run.log
   spec step = steps[trail.size]
-  spec deadline = log.time_at(tip(trail)) + 10 * step.seconds
+  spec deadline = log.time_at(tip(trail)) + 1000 * step.seconds
   spec next = log.events.size
   claim log.length < deadline
   claim step.is_absent or tip(trail) != start

@@ -16,7 +16,7 @@ spec fn comes_before(outcomes: [Outcome], first: Int, second: Int) -> Bool {
 
 spec fn is_stall(log: Log, place: Int) -> Bool {
   log.events[place].kind == :stop and every earlier in 0..place {
-    log.events[earlier].kind != :obstacle or log.events[earlier].at + 30 < log.events[place].at
+    log.events[earlier].kind != :obstacle or log.events[earlier].at + 3000 < log.events[place].at
   }
 }
 

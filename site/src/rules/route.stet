@@ -1,7 +1,7 @@
 // Sketches where a robot drove. A log has no positions, so this takes it to drive at a meter a
 // second unless it's stopped, and to turn right and left by turns. As on a timeline, times count
 // from the attempt's first event.
-import ./runs { Log }
+import ./runs { Log, ms_per_tenth }
 import ./timeline { Window }
 
 pub table Status | label: Str {
@@ -37,10 +37,12 @@ const north = -90.0
 
 pub fn Route.new(log: Log, zero: Int, window: Window) -> Route {
   turns = log.events.filter(it => it.kind == :turn).map(it => it.at - zero)
+  tenths = (window.to - window.from) / ms_per_tenth
+  times = List.filled_by(tenths + 1, index => window.from + index * ms_per_tenth)
 
   // Most of a route should run across the page, so the robot heads east after time 0.
-  heading_at = List.filled_by(window.to - window.from + 1, index => {
-    turns_made = turns.count(at => at <= window.from + index) - turns.count(at => at <= 0)
+  heading_at = times.map(time => {
+    turns_made = turns.count(at => at <= time) - turns.count(at => at <= 0)
     if turns_made % 2 == 0 { east } else { north }
   })
 
@@ -48,10 +50,10 @@ pub fn Route.new(log: Log, zero: Int, window: Window) -> Route {
   var poses = List<Pose>()
   for index, wanted in heading_at {
     poses.push(pose)
-    if status_at(log, zero + window.from + index) == :driving { pose.drive_toward(wanted) }
+    if status_at(log, zero + times[index]) == :driving { pose.drive_toward(wanted) }
   }
 
-  origin = poses[-window.from]
+  origin = poses[-window.from / ms_per_tenth]
   Route { window, poses: poses.map(it => Pose { ..it, x: it.x - origin.x, y: it.y - origin.y }) }
 }
 
@@ -62,13 +64,16 @@ fn Pose.drive_toward(edit self, heading: F64) {
   @y += meters_per_tenth * angle.sin()
 }
 
-fn Route.index_of(self, time: Int) -> Int { time.clamp(@window.from, @window.to) - @window.from }
+fn Route.index_of(self, time: Int) -> Int {
+  (time.clamp(@window.from, @window.to) - @window.from) / ms_per_tenth
+}
 
 // The time may fall between two tenths, so that a replay is smooth.
 pub fn Route.pose_at(self, time: F64) -> Pose {
-  whole = time.floor().to_int_clamped(@window.from, @window.to)
-  (before, after) = (@poses[@index_of(whole)], @poses[@index_of(whole + 1)])
-  part = time - F64(whole)
+  tenths = time.floor().to_int_clamped(@window.from, @window.to).floor_div(ms_per_tenth)
+  whole = tenths * ms_per_tenth
+  (before, after) = (@poses[@index_of(whole)], @poses[@index_of(whole + ms_per_tenth)])
+  part = (time - F64(whole)) / F64(ms_per_tenth)
   Pose {
     x: before.x + (after.x - before.x) * part,
     y: before.y + (after.y - before.y) * part,

@@ -1,9 +1,19 @@
 // A trial run, and the log of events that its robot kept.
 
-// Times are whole tenths of a second, so that no limit depends on how a fraction is rounded.
-pub type Tenths = Size
+// Times are whole milliseconds, so that no limit depends on how a fraction is rounded.
+pub type Milliseconds = Size
 
-pub const tenths_per_second = 10
+pub const ms_per_second = 1000
+pub const ms_per_tenth = 100
+
+// The number of tenths of a second that a time is shown as. A half goes away from zero.
+pub fn nearest_tenths(time: Int) -> Int {
+  claim (100 * result - time).abs() <= 50
+  claim if (100 * result - time).abs() == 50 { (100 * result).abs() > time.abs() }
+
+  half = ms_per_tenth / 2
+  (if time < 0 { time - half } else { time + half }) / ms_per_tenth
+}
 
 pub table Kind | label: Str {
   turn         | "Tight turn"
@@ -27,13 +37,13 @@ pub table Ending | label: Str    | word: Str {
   cut_off        | "Log cut off" | "cut off"
 }
 
-pub data Event { at: Tenths, kind: Kind }
+pub data Event { at: Milliseconds, kind: Kind }
 
 // All that happened from the start of a run up to and including the time `length`. Nothing is known
 // about what came later. Events that share a time happened in the order that they're listed.
-pub data Log { events: List<Event>, length: Tenths } where is_in_order(events, length)
+pub data Log { events: List<Event>, length: Milliseconds } where is_in_order(events, length)
 
-fn is_in_order(events: [Event], length: Tenths) -> Bool {
+fn is_in_order(events: [Event], length: Milliseconds) -> Bool {
   claim result == every later, event in events {
     event.at <= length and every earlier in 0..later { events[earlier].at <= event.at }
   }
@@ -52,7 +62,7 @@ pub const start = -1
 
 pub spec fn Log.has_place(self, place: Int) -> Bool { start <= place < @events.size }
 
-pub fn Log.time_at(self, place: Int) -> Tenths {
+pub fn Log.time_at(self, place: Int) -> Milliseconds {
   require start <= place < @events.size
 
   if place == start { 0 } else { @events[place].at }

@@ -2,13 +2,14 @@
 import ./runs { Ending, Event, Kind, Log, Run }
 import ./steps { Seconds, Step }
 
-// Reads a log such as "turn 10, slip 25, end 90", whose times are in tenths of a second. One that
-// was cut off has "cut" in place of "end".
+// Reads a log such as "turn 10, slip 25, end 90", whose times are in tenths of a second unless
+// they're written as "2501ms". One that was cut off has "cut" in place of "end".
 pub fn log_of(text: Str) -> Log {
   var events = List<Event>()
   for entry in text.split(',') {
     [name, time] = entry.words().list() else panic("an entry is a name and a time")
-    at = Size(time.to_int() else panic("a time is a number"))
+    number = time.trim_suffix("ms").to_int() else panic("a time is a number")
+    at = Size(if time.ends_with("ms") { number } else { 100 * number })
     if name is "end" | "cut" { return Log { events, length: at } }
     events.push(Event { at, kind: Kind.from_name(name) else panic("there's no such kind") })
   }

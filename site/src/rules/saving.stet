@@ -2,7 +2,7 @@
 // the limits when they were opened still are.
 import csv
 import ./log_rows { Column, Entry }
-import ./runs { Run, Tenths, tenths_per_second }
+import ./runs { Milliseconds, Run, ms_per_second, ms_per_tenth }
 
 pub fn write_logs(runs: [Run]) -> Text {
   // A mark to keep a spreadsheet from running a name as a formula would change that name.
@@ -25,7 +25,7 @@ pub fn write_logs(runs: [Run]) -> Text {
 }
 
 // A log that was cut off at its last event needs no ending, and its file may have no room for one.
-pub fn entries_of(run: Run) -> List<(Tenths, Entry)> {
+pub fn entries_of(run: Run) -> List<(Milliseconds, Entry)> {
   var entries = run.log.events.map(event => (event.at, Entry.event(event.kind)))
   if run.ending != :cut_off or run.log.events.last()?.at != run.log.length {
     entries.push((run.log.length, :ending(run.ending)))
@@ -34,8 +34,8 @@ pub fn entries_of(run: Run) -> List<(Tenths, Entry)> {
   entries
 }
 
-fn write_time(at: Tenths) -> Text {
-  (seconds, tenth) = (at / tenths_per_second, at % tenths_per_second)
+fn write_time(at: Milliseconds) -> Text {
+  (seconds, tenth) = (at / ms_per_second, at % ms_per_second / ms_per_tenth)
   if tenth == 0 { "{seconds}" } else { "{seconds}.{tenth}" }
 }
 

@@ -1,6 +1,6 @@
 // What one step of a sequence asks of a log.
 import unicode
-import ./runs { Kind, Log, start, tenths_per_second }
+import ./runs { Kind, Log, ms_per_second, start }
 
 pub const max_seconds = 30
 
@@ -30,14 +30,14 @@ pub data Step {
   without: List<Kind> = [],
 }
 
-pub fn Step.limit(self) -> Int { @seconds * tenths_per_second }
+pub fn Step.limit(self) -> Int { @seconds * ms_per_second }
 
 // This is the definition that the search is proved against. It says whether the step can lead from
 // one place in the log to another. An absence uses no event, so it stays where it is.
 pub spec fn fits(log: Log, step: Step, from: Int, to: Int) -> Bool {
   if not log.has_place(from) or not log.has_place(to) { return false }
   began = if from == start { 0 } else { log.events[from].at }
-  deadline = began + step.seconds * 10
+  deadline = began + step.seconds * 1000
   if step.is_absent {
     return to == from and deadline <= log.length and every i in from + 1..log.events.size {
       log.events[i].kind != step.kind or log.events[i].at > deadline
@@ -134,7 +134,7 @@ pub fn Step.spoilers(self, log: Log) -> List<Int?> {
 pub fn breaks_early_absence(log: Log, steps: [Step]) -> Bool {
   claim result == any index, step in steps {
     (every i in 0..=index { steps[i].is_absent })
-      and any event in log.events { event.kind == step.kind and event.at <= 10 * step.seconds }
+      and any event in log.events { event.kind == step.kind and event.at <= 1000 * step.seconds }
   }
 
   for step in steps {

@@ -1,16 +1,16 @@
-// Lays out an attempt along a timeline. Every time here is in tenths of a second from the attempt's
+// Lays out an attempt along a timeline. Every time here is in milliseconds from the attempt's
 // first event, so that different runs line up.
 import ./attempts { Attempt, each_attempt }
 import ./matching { tip }
 import ./narrowing { Outcome }
-import ./runs { Kind, Log, start }
+import ./runs { Kind, Log, ms_per_second, ms_per_tenth, nearest_tenths, start }
 import ./steps { Step }
 
 // The stretch of time that's shown.
 pub data Window { from: Int, to: Int } where from < to
 
-pub const lead_in = 30
-const lead_out = 50
+pub const lead_in = 3 * ms_per_second
+const lead_out = 5 * ms_per_second
 
 // The shortest window that has every one of these attempts, with some time on each side.
 pub fn window_for(outcomes: [Outcome], steps: [Step]) -> Window {
@@ -25,8 +25,8 @@ pub fn window_for_every_attempt(outcomes: [Outcome], steps: [Step]) -> Window {
 }
 
 fn Window.around(reaches: [Int]) -> Window {
-  longest = reaches.max() else 0
-  Window { from: -lead_in, to: (max(longest, 20) + lead_out).ceil_div(10) * 10 }
+  longest = max(reaches.max() else 0, 2 * ms_per_second)
+  Window { from: -lead_in, to: (longest + lead_out).ceil_div(ms_per_second) * ms_per_second }
 }
 
 // The last moment that the attempt looked at.
@@ -41,12 +41,18 @@ pub fn Window.percent(self, time: Int) -> F64 {
 
 pub fn Window.has(self, time: Int) -> Bool { @from <= time <= @to }
 
+// The whole tenth of a second that a replay shows, when it has played up to `now`.
+pub fn Window.moment_at(self, now: F64) -> Int {
+  nearest_tenths(now.to_int_clamped(@from, @to)) * ms_per_tenth
+}
+
 // A shorter gap than this is lost among the dots that show a robot standing still.
 pub fn Window.least_gap(self) -> Int { (@to - @from).ceil_div(64) }
 
 // Round times to label, with no more than `most` gaps across the window.
 pub fn Window.ticks(self, most: Int) -> List<Int> {
-  gap = [10, 20, 50, 100, 200, 300].first_where(gap => gap * most >= @to - @from) else 600
+  gaps = [1000, 2000, 5000, 10_000, 20_000, 30_000]
+  gap = gaps.first_where(gap => gap * most >= @to - @from) else 60_000
   var times = List<Int>()
   for count in @from.ceil_div(gap)..@to.ceil_div(gap) { times.push(count * gap) }
   times
@@ -92,7 +98,8 @@ pub fn badged(marks: [Mark], window: Window, spotlight: Kind? = none) -> List<Ma
       if mark.kind == spotlight { most_picked_out } else { most_bystanders },
     )
     if mark.role == :bystander and counts[kind] > share {
-      stretch = (mark.at - window.from) * share / (window.to - window.from + 1)
+      // The stretches cover all of the window's last tenth, so that its very end is in one.
+      stretch = (mark.at - window.from) * share / (window.to - window.from + ms_per_tenth)
       if stretch == last_stretch[kind] { continue }
       last_stretch[kind] = stretch
     }

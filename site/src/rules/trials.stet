@@ -1,7 +1,7 @@
 // The made-up trials. They hide a fault for someone to find: a load that shifts in a turn tends to
 // keep traction control from engaging, and a robot that slips without it tends to stall.
 import random
-import ./runs { Ending, Event, Kind, Log, Logbook, Run, Tenths }
+import ./runs { Ending, Event, Kind, Log, Logbook, Milliseconds, Run, ms_per_tenth }
 
 const run_count = 600
 const first_id = 1001
@@ -52,7 +52,7 @@ type Drive {
   floor: Floor,
   load: Load,
   events: List<Event> = [],
-  now: Tenths = 0,
+  now: Milliseconds = 0,
   is_stranded: Bool = false,
 }
 
@@ -79,15 +79,20 @@ fn made_up_run(index: Int) -> Run {
   Run { id, name: "#{id}", robot, floor: floor.label, load: load.label, ending, log }
 }
 
-// Logs an event, from `least` to `most` tenths of a second after the last.
-fn Drive.record(edit self, kind: Kind, least: Tenths, most: Tenths) {
-  @now += @rng.between(least, most)
+// A time from `least` to `most` tenths of a second. The trials are timed in whole tenths.
+fn Drive.delay(edit self, least: Size, most: Size) -> Milliseconds {
+  ms_per_tenth * @rng.between(least, most)
+}
+
+// Logs an event, after such a delay.
+fn Drive.record(edit self, kind: Kind, least: Size, most: Size) {
+  @now += @delay(least, most)
   @events.push(Event { at: @now, kind })
 }
 
 fn Drive.follow_route(edit self) {
   for _ in 0..@rng.between(5, 8) {
-    @now += @rng.between(55, 110)
+    @now += @delay(55, 110)
     if @rng.chance(dropout_chance(@floor)) {
       @lose_signal()
     } else {
@@ -123,7 +128,7 @@ fn Drive.slip(edit self, has_shifted: Bool) {
   has_traction = @rng.chance(if has_shifted { 0.3 } else { 0.88 })
   if has_traction { @record(:traction, 6, 10) }
   if @rng.chance(0.12) {
-    @now += @rng.between(7, 20)
+    @now += @delay(7, 20)
     @meet_obstacle()
   } else if @rng.chance(if has_traction { 0.02 } else { 0.8 }) {
     @record(:stop, 12, 56)
@@ -161,13 +166,13 @@ fn Drive.call_for_help(edit self) {
 // Ends the log. Some logs are cut off, often just after a jolt, and lose all that came later.
 fn Drive.finish(edit self) -> Ending {
   if not @rng.chance(0.15) {
-    @now += @rng.between(20, 40)
+    @now += @delay(20, 40)
     return if @is_stranded { :rescued } else { :delivered }
   }
 
   jolts = @events.filter(event => event.kind is :slip | :stop)
   last = @rng.choice(jolts) else @events[0]
-  end = last.at + @rng.between(3, 45)
+  end = last.at + @delay(3, 45)
   @events.retain(event => event.at <= end)
   @now = end
   :cut_off

@@ -2,7 +2,7 @@
 import ./attempts { Attempt }
 import ./matching { Verdict, tip }
 import ./narrowing { Outcome }
-import ./runs { Kind, Run }
+import ./runs { Kind, Milliseconds, Run, nearest_tenths }
 import ./steps { Step, is_opening }
 
 // The kind's name as it's written in the middle of a sentence.
@@ -66,16 +66,20 @@ pub table verdict_name(verdict: Verdict) -> Str {
   :ruled_out => "Ruled out"
 }
 
-// Writes tenths as seconds, as in "2.5 s".
-pub fn seconds(tenths: Size) -> Text { "{tenths / 10}.{tenths % 10} s" }
+// Writes a time as seconds, as in "2.5 s".
+pub fn seconds(time: Milliseconds) -> Text {
+  tenths = nearest_tenths(time)
+  "{tenths / 10}.{tenths % 10} s"
+}
 
 // Writes a time before or after an attempt's first event, as in "+2.5 s".
-pub fn offset(tenths: Int) -> Text {
-  "{if tenths < 0 { "−" } else { "+" }}{seconds(tenths.abs())}"
+pub fn offset(time: Int) -> Text {
+  "{if nearest_tenths(time) < 0 { "−" } else { "+" }}{seconds(time.abs())}"
 }
 
 // Writes a time in a run, as in "1:02.5".
-pub fn clock(tenths: Size) -> Text {
+pub fn clock(time: Milliseconds) -> Text {
+  tenths = nearest_tenths(time)
   "{tenths / 600}:{(tenths / 10 % 60).zero_pad(2)}.{tenths % 10}"
 }
 

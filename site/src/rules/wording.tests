@@ -90,4 +90,30 @@ test "in a cut-off log it's still waiting, and is bound to fail only if nothing 
     == "{waiting}, but a later step fails: restart 4.1 s after the stop"
 }
 
-expect clock(625) == "1:02.5" and clock(0) == "0:00.0"
+test clock {
+  0          => "0:00.0"
+  62_500     => "1:02.5"
+  62_549     => "1:02.5"
+  62_550     => "1:02.6"
+  59_949     => "0:59.9"
+  59_950     => "1:00.0"
+  86_400_000 => "1440:00.0"
+}
+
+test offset {
+  -9950 => "−10.0 s"
+  -50   => "−0.1 s"
+  -49   => "+0.0 s"
+  49    => "+0.0 s"
+  50    => "+0.1 s"
+  250   => "+0.3 s"
+}
+
+test "a reason rounds the gap between two times, and not the times" {
+  expect reason_for("turn 10, slip 2049ms, obstacle 3051ms, stop 40, end 90", stall())
+    == "Obstacle seen 1.0 s after the wheel slip"
+  expect reason_for("turn 10, slip 20, cut 6999ms", stall())
+    == "Log ends 5.0 s into the 5 s after the wheel slip"
+  expect reason_for("slip 20, cut 9950ms", stall())
+    == "No tight turn before the log was cut off at 10.0 s"
+}

@@ -5,8 +5,8 @@ import ../rules/timeline { Mark, Window }
 import ../rules/trials { Floor, Load }
 import ./chips { Badge }
 
-// A slip shakes the robot, and marks the floor, for this many tenths of a second.
-const slip_time = 8
+// A slip shakes the robot, and marks the floor, for this many milliseconds.
+const slip_time = 800
 
 pub view FloorPlan(
   outcome: Outcome,
@@ -17,10 +17,10 @@ pub view FloorPlan(
   now: F64,
 ) {
   live marks = timeline.badged(timeline.marks(outcome.run.log, outcome.attempt), window)
-  live tenths = now.floor().to_int_clamped(window.from, window.to)
-  live past = @marks.filter(mark => mark.at <= @tenths)
-  live status = status_at(outcome.run.log, outcome.attempt.zero(outcome.run.log) + @tenths)
-  live is_slipping = @past.any(mark => mark.kind == :slip and @tenths < mark.at + slip_time)
+  live moment = window.moment_at(now)
+  live past = @marks.filter(mark => mark.at <= @moment)
+  live status = status_at(outcome.run.log, outcome.attempt.zero(outcome.run.log) + @moment)
+  live is_slipping = @past.any(mark => mark.kind == :slip and @moment < mark.at + slip_time)
 
   // A floor or a load that the made-up trials don't have is drawn as the plainest that they do.
   floor = Floor.labeled(outcome.run.floor) else Floor.concrete
@@ -29,14 +29,14 @@ pub view FloorPlan(
   <figure class="plan floor-{floor.name}">
     <svg viewBox="{area.x} {area.y} {area.width} {area.height}" aria-hidden="true">
       <Shelves shelves={shelves}/>
-      <polyline class="ahead" points={route.points(@tenths, window.to)}/>
-      <polyline class="behind" points={route.points(window.from, @tenths)}/>
+      <polyline class="ahead" points={route.points(@moment, window.to)}/>
+      <polyline class="behind" points={route.points(window.from, @moment)}/>
       for mark in @past if mark.kind == :slip {
-        <polyline class="skid" points={route.points(mark.at, min(mark.at + slip_time, @tenths))}/>
+        <polyline class="skid" points={route.points(mark.at, min(mark.at + slip_time, @moment))}/>
       }
       <Robot
         pose={route.pose_at(now)}
-        wobble={if @is_slipping and @status == :driving { 16.0 * (now * 1.6).sin() } else { 0.0 }}
+        wobble={if @is_slipping and @status == :driving { 16.0 * (now * 0.016).sin() } else { 0.0 }}
         load={load}
         status={@status}
       />

@@ -2,6 +2,7 @@
 import ../browsing
 import ../rules/attempts { Attempt }
 import ../rules/narrowing { Outcome }
+import ../rules/runs { ms_per_second }
 import ../rules/steps { Step }
 import ../rules/timeline { Mark, Callout, Span, Window }
 import ../rules/wording
@@ -10,8 +11,9 @@ import ./chips { Badge, Unknown }
 pub view Axis(window: Window, most_ticks: Int = 9) {
   <div class="axis" aria-hidden="true">
     for time in window.ticks(most_ticks) {
+      seconds = time / ms_per_second
       <span class.zero={time == 0} style.left="{window.percent(time)}%">
-        if time > 0 { "+{time / 10} s" } else if time < 0 { "−{-time / 10} s" } else { "0" }
+        if time > 0 { "+{seconds} s" } else if time < 0 { "−{-seconds} s" } else { "0" }
       </span>
     }
   </div>

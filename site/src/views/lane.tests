@@ -20,11 +20,11 @@ test "with long limits, the badges of a match's events don't hide one another" {
 }
 
 // Reads the scale off the axis, as a person would.
-fn pixels_per_tenth(tab: BrowserTab) -> F64 {
+fn pixels_per_millisecond(tab: BrowserTab) -> F64 {
   axis = ".heads > :last-child .axis"
   label = tab.texts(css("{axis} > :last-child"))[0]
   seconds = label.replace("+", "").replace(" s", "").to_float() else panic("it's a time")
-  (middle(tab, css("{axis} > :last-child")) - middle(tab, css("{axis} .zero"))) / (10.0 * seconds)
+  (middle(tab, css("{axis} > :last-child")) - middle(tab, css("{axis} .zero"))) / (1000.0 * seconds)
 }
 
 // The middles of the badges that could cover a used one, in the order of the log and then the
@@ -51,7 +51,7 @@ fn check_lane(tab: BrowserTab, run: Run, steps: [Step]) {
   times = model.case_of(run, steps).times
   expect tab.count(css("{row(run.id)} .used")) == times.size
   zero = tab.bounding_box(css("{row(run.id)} .rule")).x
-  scale = pixels_per_tenth(tab)
+  scale = pixels_per_millisecond(tab)
   for i, step in steps.filter(step => not step.is_absent)[..times.size] {
     tick = middle(tab, css("{row(run.id)} .tick.kind-{step.kind.name}"))
     expect (tick - zero - scale * F64(times[i] - times[0])).abs() < 1.0

@@ -1,15 +1,16 @@
-// The controls of a replay. `now` is in tenths of a second from the attempt's first event.
+// The controls of a replay. `now` is in milliseconds from the attempt's first event.
 import icons { Icon }
+import ../rules/runs { ms_per_tenth }
 import ../rules/timeline
 import ../rules/wording
 
 // A replay runs at twice the speed of the trial.
-const tenths_per_millisecond = 0.02
+const speed = 2.0
 
 pub view Transport(edit now: F64, window: timeline.Window) {
   var is_playing = not Window.matches_media("(prefers-reduced-motion: reduce)")
   live end = F64(window.to)
-  live tenths = @now.floor().to_int_clamped(window.from, window.to)
+  live moment = window.moment_at(@now)
 
   task play {
     run while @is_playing
@@ -20,7 +21,7 @@ pub view Transport(edit now: F64, window: timeline.Window) {
       frame = await Window.next_frame()
 
       // A hidden tab gets no frames, so a long gap mustn't skip the replay ahead.
-      @now = min(@now + min(frame - last_frame, 100.0) * tenths_per_millisecond, @end)
+      @now = min(@now + min(frame - last_frame, 100.0) * speed, @end)
       last_frame = frame
     }
 
@@ -31,18 +32,19 @@ pub view Transport(edit now: F64, window: timeline.Window) {
     <button class="primary" autofocus on.click={@is_playing = not @is_playing}>
       if @is_playing { <Icon name={icons.pause}/>"Pause" } else { <Icon name={icons.play}/>"Play" }
     </button>
+    // The slider counts tenths, so that each press of an arrow key shows on the clock.
     <input
       type="range"
       aria-label="Time in the replay"
-      aria-valuetext={wording.offset(@tenths)}
-      min={window.from}
-      max={window.to}
-      value={@tenths}
+      aria-valuetext={wording.offset(@moment)}
+      min={window.from / ms_per_tenth}
+      max={window.to / ms_per_tenth}
+      value={@moment / ms_per_tenth}
       on.input={
         @is_playing = false
-        @now = F64(value)
+        @now = F64(value * ms_per_tenth)
       }
     />
-    <span class="now">{wording.offset(@tenths)}</span>
+    <span class="now">{wording.offset(@moment)}</span>
   </div>
 }

@@ -59,7 +59,7 @@ test "a refused file changes nothing but the message, which stays until it's dis
   before = tab.screen()
   open_logs(tab, faulty_file(), name: "copy.csv")
   expect tab.is_visible("copy.csv wasn't opened")
-  expect faults(tab).map(it => it.cut(':').0) == ["Line 4", "Line 6", "Line 12"]
+  expect faults(tab).map(it => it.cut(':').0) == ["Line 6", "Line 12"]
   expect tab.is_checked("Mezzanine") and counts(tab)[0] == "2"
   open_logs(tab, sample_lines[0])
   expect faults(tab) == ["The file has no runs."]
@@ -95,7 +95,7 @@ test "a file that's dropped on an opened run closes it, unless it's refused" {
   expect tab.texts(css("dialog h2")) == ["Run A-1 beside B-2"]
   tab.add_file("bad.csv", "text/csv", faulty_file().bytes)
   tab.drop_files(css("dialog"), ["bad.csv"])
-  expect tab.count(css("dialog .refusal li")) == 3 and faults(tab).size == 3
+  expect tab.count(css("dialog .refusal li")) == 2 and faults(tab).size == 2
   tab.drop_files(css("dialog"), ["week 2.csv"])
   expect tab.count(css("dialog")) == 0 and faults(tab) == []
 }
@@ -170,6 +170,7 @@ test "the page explains the file's form, with an example that opens" {
   tab = open_tab("/")
   tab.click("File format")
   expect tab.has_text(css(".file-form"), "Signal loss (dropout)")
+  expect tab.has_text(css(".file-form"), "up to three places after the point, and only zeros after")
   open_logs(tab, tab.texts(css(".file-form pre"))[0].replace(" A-1", "\nA-1"))
   expect counts(tab) == ["1", "1", "0", "0"] and unsearched(tab) == []
 }

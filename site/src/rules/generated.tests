@@ -6,7 +6,7 @@ import ./trials { Floor, Load, made_up_runs }
 
 // Few kinds and short gaps make for logs that are full of ties, repeats and exact limits.
 pub const few_kinds: List<Kind> = [:turn, :slip, :stop]
-const gaps: List<Int> = [0, 0, 100, 900, 1000, 1000, 2000]
+const gaps: List<Int> = [0, 0, 1, 999, 1000, 1000, 2000]
 
 fn pick<T: Copy>(edit rng: random.Rng, items: [T]) -> T { items[rng.below(items.size)] }
 

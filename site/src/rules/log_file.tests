@@ -37,7 +37,6 @@ test "a row may share its time with the ending, on either side of it" {
 
 test "every fault is listed, by its line" {
   expect faults_in(faulty_file()) == [
-    (4, "The time “18.25” isn't seconds from 0 to 86,400, in whole tenths."),
     (6, "Run “B-2” changes its floor from “Mezzanine” on line 3 to “Dock”."),
     (12, "This row is timed after the ending of run “B-2”, on line 7."),
   ]
@@ -51,6 +50,11 @@ test "a late row is to blame even if the ending is further down, and so is a sec
     (5, "Run “A” changes its robot from “K” on line 2 to “J”."),
     (5, "Run “A” changes its load from “L” on line 2 to “M”."),
   ]
+}
+
+test "a row that's a millisecond after the ending is late" {
+  expect faults_in(file_of(["A,K,F,L,5.001,rescued", "A,K,F,L,5.0010,x", "A,K,F,L,5.002,x"]))
+    == [(4, "This row is timed after the ending of run “A”, on line 2.")]
 }
 
 test "an empty cell is one fault, and isn't taken for a name" {
@@ -115,7 +119,7 @@ test "a file gives the runs that a plain reading of its rows does, or is refused
       :battery => "battery"
     }
 
-    "{row.run.name},K,F,L,0.{row.at},{name}"
+    "{row.run.name},K,F,L,0.00{row.at},{name}"
   }))
 
   is_faulty = rows.is_empty() or rows.any(end => {
@@ -139,8 +143,8 @@ test "a file gives the runs that a plain reading of its rows does, or is refused
     var events = List<Event>(), length = 0, ending = Ending.cut_off
     for at in 0..=4 {
       for row in rows.filter(row => row.run == order[index] and row.at == at) {
-        length = 100 * at
-        if row.entry is :event(kind) { events.push(Event { at: length, kind }) }
+        length = at
+        if row.entry is :event(kind) { events.push(Event { at, kind }) }
         if row.entry is :ending(it) { ending = it }
       }
     }

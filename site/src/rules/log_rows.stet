@@ -1,10 +1,11 @@
 // Reads the rows of a file of logs, and finds the faults that a row can have by itself.
 import csv
 import unicode
-import ./runs { Ending, Kind, Milliseconds, ms_per_second, ms_per_tenth }
+import ./runs { Ending, Kind, Milliseconds, ms_per_second }
 
 pub const max_rows = 100_000
 pub const max_time = 86_400
+pub const time_places = "with up to three places after the point, and only zeros after those"
 
 pub table Column | label: Str {
   run            | "Run"
@@ -122,7 +123,7 @@ fn Sheet.read_row(edit self, header: Header, cells: [Text], line: Int) {
   [run, robot, floor, load, time, event] = wanted else panic("there are six columns")
   at = read_time(time)
   if at is none and not time.is_empty() {
-    rule = "seconds from 0 to {max_time.with_commas()}, in whole tenths"
+    rule = "seconds from 0 to {max_time.with_commas()}, {time_places}"
     @faults.push(Fault { line, message: "The time {quoted(time)} isn't {rule}." })
   }
 
@@ -135,10 +136,17 @@ pub fn read_time(text: Str) -> Milliseconds? {
   fraction = after_point else ""
   if whole.is_empty() and fraction.is_empty() { return none }
   seconds = if whole.is_empty() { 0 } else { try whole.parse_digits(10) }
-  tenth = if fraction.is_empty() { 0 } else { try fraction[0].to_digit(10) }
-  if fraction.size > 1 and fraction.bytes[1..].any(digit => digit != '0') { return none }
-  if (seconds, tenth) > (max_time, 0) { return none }
-  Milliseconds(seconds * ms_per_second + tenth * ms_per_tenth)
+  thousandths = 100 * (try digit_at(fraction, 0))
+    + 10 * (try digit_at(fraction, 1))
+    + (try digit_at(fraction, 2))
+  if fraction.size > 3 and fraction.bytes[3..].any(digit => digit != '0') { return none }
+  if (seconds, thousandths) > (max_time, 0) { return none }
+  Milliseconds(seconds * ms_per_second + thousandths)
+}
+
+// A place that a fraction leaves out is a zero.
+fn digit_at(fraction: Str, place: Size) -> Int? {
+  if place < fraction.size { fraction[place].to_digit(10) } else { 0 }
 }
 
 fn read_entry(cell: Str) -> Entry {

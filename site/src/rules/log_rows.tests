@@ -9,6 +9,13 @@ test read_time {
   "18"                        => 18_000
   "18.2"                      => 18_200
   "18.20"                     => 18_200
+  "18.25"                     => 18_250
+  "18.253"                    => 18_253
+  "18.2530"                   => 18_253
+  "18.003"                    => 18_003
+  ".001"                      => 1
+  "86399.999"                 => 86_399_999
+  "86400.000"                 => 86_400_000
   "018.2000"                  => 18_200
   ".5"                        => 500
   "5."                        => 5000
@@ -16,17 +23,23 @@ test read_time {
   "0000000000000000000000001" => 1000
 }
 
-test "a time that isn't whole tenths from 0 to 86,400 isn't read" {
+test "a time that isn't whole milliseconds from 0 to 86,400 isn't read" {
   for text in [
-    "18.25", "18.201", "18.2000000000000000001", "86400.1", "86401", "99999999999999999999999",
+    "18.2534", "18.2001", "18.2000000000000000001", "86400.001", "86400.1", "86401",
+    "99999999999999999999999", "1.2x", "1.25x", "1.253x", "1.25é", "1.+25", "1.-25", "1. 25",
     "-1", "-0.5", "+1", "1e2", "1_0", "1,5", "1.2.0", "1.x", "1.é", "0:18", "18 s", ".", "", "NaN",
   ] {
     expect read_time(text) is none
   }
 }
 
-test "every time reads back from its digits" (seconds: u16, tenth: u8) {
-  expect read_time("{seconds}.{tenth % 10}") == Int(seconds) * 1000 + Int(tenth % 10) * 100
+test "every time reads back from its digits" (seconds: u16, zeros: u8) {
+  for (places, unit) in [(1, 100), (2, 10), (3, 1)] {
+    for fraction in 0..1000 / unit {
+      text = "{seconds}.{fraction.zero_pad(places)}{"0".repeat(zeros % 4)}"
+      expect read_time(text) == Int(seconds) * 1000 + fraction * unit
+    }
+  }
 }
 
 test "columns come in any order, and other columns, spaces, case and a mark are ignored" {
@@ -77,14 +90,18 @@ test "each of the six columns has to be there once" {
 }
 
 test "each empty cell and bad time is a fault" {
-  expect faults_in([header, "A, ,F,\"\",,turn", ",K,,L,18.25,"]) == [
+  expect faults_in([header, "A, ,F,\"\",,turn", ",K,,L,18.2534,"]) == [
     (2, "The Robot cell is empty."),
     (2, "The Load cell is empty."),
     (2, "The Time cell is empty."),
     (3, "The Run cell is empty."),
     (3, "The Floor cell is empty."),
     (3, "The Event cell is empty."),
-    (3, "The time “18.25” isn't seconds from 0 to 86,400, in whole tenths."),
+    (
+      3,
+      "The time “18.2534” isn't seconds from 0 to 86,400, "
+        + "with up to three places after the point, and only zeros after those.",
+    ),
   ]
 }
 

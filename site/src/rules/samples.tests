@@ -51,7 +51,7 @@ pub const sample_lines: List<Text> = [
 
 pub fn sample_file() -> Text { "{sample_lines.join("\n")}\n" }
 
-// The same, with faults on lines 4, 6 and 12.
+// The same, with faults on lines 6 and 12. Line 4's time has two places, and is fine.
 pub fn faulty_file() -> Text {
   sample_file().replace(",18,", ",18.25,").replace("Mezzanine,250 kg,5.5", "Dock,250 kg,5.5")
     + "B-2,Lux,Mezzanine,250 kg,40.1,stop,\n"

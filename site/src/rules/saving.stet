@@ -2,7 +2,7 @@
 // the limits when they were opened still are.
 import csv
 import ./log_rows { Column, Entry }
-import ./runs { Milliseconds, Run, ms_per_second, ms_per_tenth }
+import ./runs { Milliseconds, Run, ms_per_second }
 
 pub fn write_logs(runs: [Run]) -> Text {
   // A mark to keep a spreadsheet from running a name as a formula would change that name.
@@ -34,9 +34,13 @@ pub fn entries_of(run: Run) -> List<(Milliseconds, Entry)> {
   entries
 }
 
+// Writes all of a time, with no zeros that it doesn't need.
 fn write_time(at: Milliseconds) -> Text {
-  (seconds, tenth) = (at / ms_per_second, at % ms_per_second / ms_per_tenth)
-  if tenth == 0 { "{seconds}" } else { "{seconds}.{tenth}" }
+  (seconds, thousandths) = (at / ms_per_second, at % ms_per_second)
+  if thousandths == 0 { return "{seconds}" }
+  if thousandths % 100 == 0 { return "{seconds}.{thousandths / 100}" }
+  if thousandths % 10 == 0 { return "{seconds}.{(thousandths / 10).zero_pad(2)}" }
+  "{seconds}.{thousandths.zero_pad(3)}"
 }
 
 fn write_entry(entry: Entry) -> Text {

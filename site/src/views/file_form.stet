@@ -1,12 +1,12 @@
 // Explains what a file of logs has to look like.
 import ../rules/log_file { max_events, max_facet_names, max_megabytes, max_name_length, max_runs }
-import ../rules/log_rows { max_rows, max_time }
+import ../rules/log_rows { max_rows, max_time, time_places }
 import ../rules/runs { Kind }
 
 const example = """
   Run,Robot,Floor,Load,Time,Event
   A-1,Kit,Mezzanine,250 kg,10,Tight turn
-  A-1,Kit,Mezzanine,250 kg,13.5,slip
+  A-1,Kit,Mezzanine,250 kg,13.527,slip
   A-1,Kit,Mezzanine,250 kg,60,delivered
   """
 
@@ -28,7 +28,11 @@ pub view FileForm() {
       <dt>"Run, Robot, Floor and Load"</dt>
       <dd>"Names of your choosing. A run keeps the same robot, floor and load."</dd>
       <dt>"Time"</dt>
-      <dd>"Seconds from the run's start, from 0 to {max_time.with_commas()}, in whole tenths."</dd>
+      <dd>
+        "Seconds from the run's start, from 0 to {max_time.with_commas()}, {time_places}. So 18, "
+        "18.253 and 18.2530 are fine, and 18.2534 isn't. The search goes by all three places, and "
+        "the page shows the nearest tenth."
+      </dd>
       <dt>"Event"</dt>
       <dd>"One of these, by either name: {Kind.all.map(kind => both_names(kind)).join(", ")}."</dd>
       <dd>

@@ -1,6 +1,6 @@
 // The cases and their figures are the owner's.
 import test_tabs { BrowserTab, TabStorageArea, css, open_tab, wait }
-import ./page_helpers { counts, facets, open_logs, row, totals }
+import ./page_helpers { counts, facets, open_logs, row, save_and_open, totals }
 import ./rules/samples { faulty_file, file_of, sample_file, sample_lines }
 
 with test_tabs
@@ -10,14 +10,6 @@ const opening_steps = "/?steps=turn-5_slip-3-obstacle_stop-5-obstacle"
 fn faults(tab: BrowserTab) -> List<Text> { tab.texts(css(".refusal li")) }
 
 fn unsearched(tab: BrowserTab) -> List<Text> { tab.texts(css(".unsearched li")) }
-
-fn save_and_open(tab: BrowserTab) {
-  tab.click("Save logs")
-  saved = tab.downloads().last() else panic("a file was saved")
-  tab.add_file(saved.name, "text/csv", saved.body)
-  tab.drop_files(css(".masthead"), [saved.name])
-  expect tab.texts(css(".which")) == ["Searching trial-logs.csv"]
-}
 
 test "a file's runs replace the made-up ones, with the same steps and no facet ticked" {
   tab = open_tab("/")

@@ -33,5 +33,13 @@ pub fn open_logs(tab: BrowserTab, text: Str, name: Str = "week 2.csv") {
   tab.type(css("input[type=file]"), name)
 }
 
+pub fn save_and_open(tab: BrowserTab) {
+  tab.click("Save logs")
+  saved = tab.downloads().last() else panic("a file was saved")
+  tab.add_file(saved.name, "text/csv", saved.body)
+  tab.drop_files(css(".masthead"), [saved.name])
+  expect tab.texts(css(".which")) == ["Searching trial-logs.csv"]
+}
+
 // Each floor and then each load, with its share of matches.
 pub fn facets(tab: BrowserTab) -> List<Text> { tab.texts(css(".facet")) }

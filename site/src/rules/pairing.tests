@@ -89,6 +89,16 @@ test "a stop anywhere in a twin's log counts against it, unless it braked for an
   }
 }
 
+test "a millisecond decides which match is quicker, which twin is nearer, and what's a stall" {
+  slower = "turn 10, slip 20, stop 5001ms, end 300"
+  expect ids([run_of(2, slower), run_of(1, stalled)]) == [(1, none), (2, none)]
+  expect is_preferred(run_of(2, slipped), run_of(3, "turn 10, slip 2001ms, dock 280, end 300"))
+  expect is_preferred(
+    run_of(2, "turn 10, slip 20, obstacle 120, stop 150, dock 280, end 300"),
+    run_of(3, "turn 10, slip 20, obstacle 120, stop 15001ms, dock 280, end 300"),
+  )
+}
+
 test "a tie between matches, or between twins, goes to the earlier run" {
   runs = [run_of(1, slipped), run_of(2, stalled), run_of(3, stalled), run_of(4, slipped)]
   expect ids(runs) == [(2, some(1)), (3, some(4))]

@@ -57,5 +57,22 @@ pub fn faulty_file() -> Text {
     + "B-2,Lux,Mezzanine,250 kg,40.1,stop,\n"
 }
 
+// The owner's sample of a file that's timed to the millisecond.
+pub fn millisecond_file() -> Text {
+  file_of([
+    "A-1,Kit,Mezzanine,250 kg,10.012,turn",
+    "A-1,Kit,Mezzanine,250 kg,12.231,slip",
+    "A-1,Kit,Mezzanine,250 kg,15.68,stop",
+    "A-1,Kit,Mezzanine,250 kg,59.971,rescued",
+    "B-2,Lux,Mezzanine,250 kg,4.003,turn",
+    "B-2,Lux,Mezzanine,250 kg,5.508,slip",
+    "B-2,Lux,Mezzanine,250 kg,7.79,obstacle",
+    "B-2,Lux,Mezzanine,250 kg,40.25,delivered",
+    "C-3,Kit,Cold store,Empty,2.104,turn",
+    "C-3,Kit,Cold store,Empty,3.3,slip",
+    "C-3,Kit,Cold store,Empty,6.017,battery",
+  ])
+}
+
 // A file with just the six columns, in their usual order.
 pub fn file_of(rows: [Text]) -> Text { "Run,Robot,Floor,Load,Time,Event\n{rows.join("\n")}\n" }

@@ -1,6 +1,6 @@
-import test_tabs { css, open_tab }
+import test_tabs { BrowserTab, css, open_tab }
 import ./page_helpers { open_logs, row }
-import ./rules/samples { file_of }
+import ./rules/samples { file_of, millisecond_file }
 
 with test_tabs
 
@@ -42,6 +42,65 @@ test "the longest names cover no lane, and make nothing wider than the screen" {
   tab.click("All runs 20")
   expect not tab.overflows_horizontally(css("html, .results"))
   expect tab.bounding_boxes(css("td .name")).all(box => box.width < 150.0)
+}
+
+// Whether the row has this text at the end of its name, with none of it cut off or covered.
+fn shows_end(tab: BrowserTab, id: Int, text: Str) -> Bool {
+  end = css("{row(id)} .end")
+  (box, title) = (tab.bounding_box(end), tab.bounding_box(css("{row(id)} .title")))
+  tab.texts(end) == [text]
+    and not tab.overflows_horizontally(end)
+    and title.x <= box.x
+    and box.x + box.width <= title.x + title.width
+    and not box.overlaps(tab.bounding_box(css("{row(id)} .ending")))
+}
+
+// The names and the widths are the owner's.
+test "a name that's too long for its row loses its middle, and a short one shows whole" {
+  name = "2027-01-07_AMR7_mezzanine_north_trial14"
+  tab = open_tab("/")
+  tab.resize(each(1400, 390), 900)
+  open_logs(tab, millisecond_file().replace("A-1", "{name}1").replace("B-2", "{name}2"))
+  for id in [0, 1] {
+    beginning = css("{row(id)} .beginning")
+    expect tab.texts(beginning) == ["2027-01-07_AMR7_mezzanine_north_tr"]
+    expect tab.overflows_horizontally(beginning) and tab.bounding_box(beginning).width > 80.0
+    expect shows_end(tab, id, "ial14{id + 1}")
+    expect tab.attribute(css("{row(id)} .about"), "data-tip")
+      == "{name}{id + 1} · Mezzanine · 250 kg"
+  }
+
+  tab.click("Too soon to tell 1")
+  expect tab.texts(css("{row(2)} .id")) == ["C-3"] and shows_end(tab, 2, "C-3")
+}
+
+test "the widest names keep their ends, beside a short floor or the widest" {
+  set_time_limit(120s)
+  tab = open_tab("/?steps=turn-5")
+  for (name, floor) in [
+    ("WWWWWW", "F"),
+    ("WWWWWW", longest_name(0)),
+    ("W".repeat(40), longest_name(0)),
+  ] {
+    open_logs(tab, file_of(["{name},K,{floor},{floor},1,turn"]))
+    for width in [320, 390, 600, 1400] {
+      tab.resize(width, 900)
+      expect shows_end(tab, 0, "WWWWWW")
+    }
+  }
+}
+
+test "a name that fits is in one piece, and keeps a space next to its last six characters" {
+  tab = open_tab("/?steps=turn-5")
+  open_logs(tab, file_of([
+    "Run 123456,K,F,L,1,turn",
+    "Run1 23456,K,F,L,1,turn",
+    "Run123456,K,F,L,1,turn",
+  ]))
+  expect not tab.overflows_horizontally(css(".beginning"))
+  [before, after, unspaced] =
+    tab.bounding_boxes(css(".id")).map(box => box.width) else panic("there are three")
+  expect (before - after).abs() < 0.1 and 2.0 < before - unspaced < 6.0
 }
 
 test "the last of 20 loads can be reached without scrolling past the runs" {

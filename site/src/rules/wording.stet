@@ -1,4 +1,5 @@
 // The page's sentences about steps and times.
+import unicode
 import ./attempts { Attempt }
 import ./matching { Verdict, tip }
 import ./narrowing { Outcome }
@@ -64,6 +65,12 @@ pub table verdict_name(verdict: Verdict) -> Str {
   :matched   => "Matched"
   :undecided => "Too soon to tell"
   :ruled_out => "Ruled out"
+}
+
+// Splits off the last six characters of a run's name, which its row always shows.
+pub fn split_name(name: Str) -> (Str, Str) {
+  beginning = unicode.first_graphemes(name, max(unicode.grapheme_count(name) - 6, 0))
+  (beginning, name[beginning.size..])
 }
 
 // Writes a time as seconds, as in "2.5 s".

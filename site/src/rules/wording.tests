@@ -90,6 +90,13 @@ test "in a cut-off log it's still waiting, and is bound to fail only if nothing 
     == "{waiting}, but a later step fails: restart 4.1 s after the stop"
 }
 
+test split_name {
+  "C-3"                      => ("", "C-3")
+  "2027-01-07_AMR7_trial141" => ("2027-01-07_AMR7_tr", "ial141")
+  "倉庫の試験走行"           => ("倉", "庫の試験走行")
+  "Zoe\u{301}e\u{301}-1412"  => ("Zoe\u{301}", "e\u{301}-1412")
+}
+
 test clock {
   0          => "0:00.0"
   62_500     => "1:02.5"

@@ -5,7 +5,7 @@
   padding-bottom: 8px;
 }
 
-.long-names { --name-width: clamp(124px, 19cqw, 260px); }
+.long-names { --name-width: clamp(172px, 19cqw, 260px); }
 .awaiting { grid-column: 1 / -1; min-height: 0; padding: 0; }
 
 .sentence { margin: 0; padding: 12px 14px 2px; font-weight: 600; }

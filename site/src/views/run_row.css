@@ -16,9 +16,22 @@
 
 .about { display: grid; min-width: 0; line-height: 1.25; white-space: nowrap; }
 .title, .setting { padding-inline-end: 6px; }
-.title { display: flex; align-items: baseline; min-width: 0; }
-.id, .setting { overflow: hidden; text-overflow: ellipsis; }
-.id { margin-inline-end: 5px; font-size: 0.85rem; font-variant-numeric: tabular-nums; }
+.title { display: flex; align-items: baseline; gap: 5px; overflow: hidden; }
+.beginning, .ending, .setting { overflow: hidden; text-overflow: ellipsis; }
+
+/* A name's beginning gives way first, and then how the run ended. The name's end never does. */
+.id {
+  display: grid;
+  grid-auto-flow: column;
+  flex: 1 0 min-content;
+  max-width: max-content;
+  font-size: 0.85rem;
+  font-variant-numeric: tabular-nums;
+}
+
+/* These have no width, and keep a space where the two parts meet from being dropped. */
+.beginning::after, .end::before { content: "\2060"; }
+
 small { color: var(--muted-foreground); font-size: 0.72rem; font-weight: 400; }
 .ending.delivered { color: var(--good); }
 .ending.rescued { color: var(--bad); }
@@ -27,7 +40,7 @@ small { color: var(--muted-foreground); font-size: 0.72rem; font-weight: 400; }
   .run { grid-template-columns: minmax(0, 1fr); }
 
   .about {
-    display: flex;
+    grid-auto-flow: column;
     align-items: baseline;
     justify-content: space-between;
     gap: 12px;

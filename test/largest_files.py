@@ -122,13 +122,13 @@ def expect_quick(timed):
 
 
 def file_of(runs):
-    """Each run is its first four cells, and a list of its times in tenths with their events."""
-    rows = [f"{names},{at / 10},{event}\n" for names, events in runs for at, event in events]
+    """Each run is its first four cells, and a list of its times in milliseconds with their events."""
+    rows = [f"{names},{at / 1000},{event}\n" for names, events in runs for at, event in events]
     return "Run,Robot,Floor,Load,Time,Event\n" + "".join(rows)
 
 
 def the_owners_case(page):
-    events = [(at, "slip") for at in range(499)] + [(500, "delivered")]
+    events = [(100 * i, "slip") for i in range(499)] + [(50_000, "delivered")]
     text = file_of((f"R{run},Kit,Epoxy,Heavy", events) for run in range(200))
     page.visit("slip-5_no-help-30_slip-30_slip-30_slip-30_dock-30")
     page.open("slips.csv", text)
@@ -145,7 +145,7 @@ def pairs_that_chatter(page, name, steps, time_of, kinds, pairs=100):
     def events_of(run):
         own = kinds[:-1] + [kinds[-1] if run % 2 else "shift"]
         events = [(time_of(i), own[i % len(own)]) for i in range(498)]
-        return events + [(time_of(498), "help" if run % 2 else "dock"), (9000, "delivered")]
+        return events + [(time_of(498), "help" if run % 2 else "dock"), (900_000, "delivered")]
 
     page.visit(steps)
     page.open(name, file_of((f"R{run},Kit,Epoxy,Heavy", events_of(run)) for run in range(2 * pairs)))
@@ -159,8 +159,8 @@ def pairs_that_chatter(page, name, steps, time_of, kinds, pairs=100):
 def the_most_runs(page):
     def run_of(run):
         names = [f"{number:W>40}" for number in (run, run, run % 20, run // 100)]
-        events = [(i * (1 + run % 7), "slip") for i in range(48)]
-        return ",".join(names), events + [(340, "help" if run % 2 else "dock"), (864000, "delivered")]
+        events = [(i * (100 * (1 + run % 7) + 1), "slip") for i in range(48)]
+        return ",".join(names), events + [(34_000, "help" if run % 2 else "dock"), (86_400_000, "delivered")]
 
     lines = file_of(map(run_of, range(2000))).splitlines()
     room = 50_000_000 - sum(len(line) + 2 for line in lines)
@@ -196,13 +196,15 @@ def try_them_all(page):
     the_owners_case(page)
     slips = "slip-5_slip-30_slip-30_slip-30_slip-30_dock-30"
     pairs_that_chatter(page, "all-at-once.csv", slips, lambda i: 0, ["slip"] * 9 + ["ramp"])
-    pairs_that_chatter(page, "a-clue-chatters.csv", slips, lambda i: i // 2, ["slip"] * 2 + ["ramp"])
+    pairs_that_chatter(page, "a-clue-chatters.csv", slips, lambda i: i // 2 * 100, ["slip"] * 2 + ["ramp"])
 
     # A list of up to about 4,000 pixels is drawn whole, so 92 pairs are slower than 100.
     stops = ["slip"] + ["stop", "restart"] * 3 + ["ramp"]
-    pairs_that_chatter(page, "stop-and-go.csv", slips, lambda i: 3 * i, stops, pairs=92)
+    pairs_that_chatter(page, "stop-and-go.csv", slips, lambda i: 300 * i, stops, pairs=92)
     others = [kind for kind in KINDS if kind not in ("shift", "help", "dock")]
-    pairs_that_chatter(page, "every-kind.csv", slips, lambda i: 3 * i, others, pairs=92)
+    pairs_that_chatter(page, "every-kind.csv", slips, lambda i: 300 * i, others, pairs=92)
+    pairs_that_chatter(page, "every-millisecond.csv", slips, lambda i: i, stops, pairs=92)
+    pairs_that_chatter(page, "between-tenths.csv", slips, lambda i: 301 * i, stops, pairs=92)
     the_most_runs(page)
     the_last_choice_wins(page)
     the_most_names(page)

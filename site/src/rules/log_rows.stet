@@ -132,6 +132,8 @@ fn Sheet.read_row(edit self, header: Header, cells: [Text], line: Int) {
 
 // Reads the digits themselves, so that no time is rounded.
 pub fn read_time(text: Str) -> Milliseconds? {
+  claim if result is some(at) { at <= 86_400_000 }
+
   (whole, after_point) = text.cut('.')
   fraction = after_point else ""
   if whole.is_empty() and fraction.is_empty() { return none }
@@ -147,6 +149,12 @@ pub fn read_time(text: Str) -> Milliseconds? {
 // A place that a fraction leaves out is a zero.
 fn digit_at(fraction: Str, place: Size) -> Int? {
   if place < fraction.size { fraction[place].to_digit(10) } else { 0 }
+}
+
+// A time is never refused for having three places, and none of them is lost.
+pub proof fn three_places_are_read(seconds: Size, thousandths: Size) {
+  require thousandths < 1000 and 1000 * seconds + thousandths <= 86_400_000
+  claim read_time("{seconds}.{thousandths.zero_pad(3)}") == some(1000 * seconds + thousandths)
 }
 
 fn read_entry(cell: Str) -> Entry {

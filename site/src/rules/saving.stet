@@ -1,7 +1,7 @@
 // Writes runs as a file of logs. It's as brief as the form allows, so that logs which were within
 // the limits when they were opened still are.
 import csv
-import ./log_rows { Column, Entry }
+import ./log_rows { Column, Entry, read_time }
 import ./runs { Milliseconds, Run, ms_per_second }
 
 pub fn write_logs(runs: [Run]) -> Text {
@@ -41,6 +41,12 @@ fn write_time(at: Milliseconds) -> Text {
   if thousandths % 100 == 0 { return "{seconds}.{thousandths / 100}" }
   if thousandths % 10 == 0 { return "{seconds}.{(thousandths / 10).zero_pad(2)}" }
   "{seconds}.{thousandths.zero_pad(3)}"
+}
+
+// Saving rounds no time.
+pub proof fn times_read_back(at: Milliseconds) {
+  require at <= 86_400_000
+  claim read_time(write_time(at)) == at
 }
 
 fn write_entry(entry: Entry) -> Text {

@@ -31,7 +31,8 @@ test "the longest names cover no lane, and make nothing wider than the screen" {
   expect not tab.overflows_horizontally(css("html, .logs, .facets, .facet, .results, .about"))
   lane = tab.bounding_box(css("{row(0)} .lane"))
   expect lane.width > 250.0
-  expect tab.bounding_boxes(css("{row(0)} :is(.id, small)")).all(box => not box.overlaps(lane))
+  expect tab.bounding_boxes(css("{row(0)} :is(.run-name, small)"))
+    .all(box => not box.overlaps(lane))
   expect tab.attribute(css("{row(0)} .about"), "data-tip")
     == List.filled(3, longest_name(0)).join(" · ")
 
@@ -44,15 +45,15 @@ test "the longest names cover no lane, and make nothing wider than the screen" {
   expect tab.bounding_boxes(css("td .name")).all(box => box.width < 150.0)
 }
 
-// Whether the row has this text at the end of its name, with none of it cut off or covered.
-fn shows_end(tab: BrowserTab, id: Int, text: Str) -> Bool {
-  end = css("{row(id)} .end")
-  (box, title) = (tab.bounding_box(end), tab.bounding_box(css("{row(id)} .title")))
-  tab.texts(end) == [text]
-    and not tab.overflows_horizontally(end)
-    and title.x <= box.x
-    and box.x + box.width <= title.x + title.width
-    and not box.overlaps(tab.bounding_box(css("{row(id)} .ending")))
+// Whether this part of a row's name has this text, with none of it cut off.
+fn shows(tab: BrowserTab, id: Int, part: Str, text: Str) -> Bool {
+  target = css("{row(id)} {part}")
+  box = tab.bounding_box(target)
+  frames = tab.bounding_boxes(css("{row(id)} :is(.title, .run-name, .shortened):has({part})"))
+  tab.texts(target) == [text] and frames.all(frame => {
+    frame.x <= box.x <= frame.x + frame.width - box.width + 0.1
+      and frame.y <= box.y <= frame.y + frame.height - box.height + 0.1
+  })
 }
 
 // The names and the widths are the owner's.
@@ -65,13 +66,13 @@ test "a name that's too long for its row loses its middle, and a short one shows
     beginning = css("{row(id)} .beginning")
     expect tab.texts(beginning) == ["2027-01-07_AMR7_mezzanine_north_tr"]
     expect tab.overflows_horizontally(beginning) and tab.bounding_box(beginning).width > 80.0
-    expect shows_end(tab, id, "ial14{id + 1}")
+    expect shows(tab, id, ".end", "ial14{id + 1}") and not shows(tab, id, ".id", "{name}{id + 1}")
     expect tab.attribute(css("{row(id)} .about"), "data-tip")
       == "{name}{id + 1} · Mezzanine · 250 kg"
   }
 
   tab.click("Too soon to tell 1")
-  expect tab.texts(css("{row(2)} .id")) == ["C-3"] and shows_end(tab, 2, "C-3")
+  expect shows(tab, 2, ".id", "C-3")
 }
 
 test "the widest names keep their ends, beside a short floor or the widest" {
@@ -85,22 +86,16 @@ test "the widest names keep their ends, beside a short floor or the widest" {
     open_logs(tab, file_of(["{name},K,{floor},{floor},1,turn"]))
     for width in [320, 390, 600, 1400] {
       tab.resize(width, 900)
-      expect shows_end(tab, 0, "WWWWWW")
+      expect shows(tab, 0, if name.size > 6 { ".end" } else { ".id" }, "WWWWWW")
     }
   }
 }
 
-test "a name that fits is in one piece, and keeps a space next to its last six characters" {
+test "a name that fits is shown in one piece, and only once" {
   tab = open_tab("/?steps=turn-5")
-  open_logs(tab, file_of([
-    "Run 123456,K,F,L,1,turn",
-    "Run1 23456,K,F,L,1,turn",
-    "Run123456,K,F,L,1,turn",
-  ]))
-  expect not tab.overflows_horizontally(css(".beginning"))
-  [before, after, unspaced] =
-    tab.bounding_boxes(css(".id")).map(box => box.width) else panic("there are three")
-  expect (before - after).abs() < 0.1 and 2.0 < before - unspaced < 6.0
+  tab.resize(each(1400, 390), 900)
+  open_logs(tab, file_of(["Run 123456,K,F,L,1,turn"]))
+  expect shows(tab, 0, ".id", "Run 123456") and tab.bounding_box(css(".shortened")).width == 0.0
 }
 
 test "the last of 20 loads can be reached without scrolling past the runs" {

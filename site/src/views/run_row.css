@@ -19,18 +19,23 @@
 .title { display: flex; align-items: baseline; gap: 5px; overflow: hidden; }
 .beginning, .ending, .setting { overflow: hidden; text-overflow: ellipsis; }
 
-/* A name's beginning gives way first, and then how the run ended. The name's end never does. */
-.id {
-  display: grid;
-  grid-auto-flow: column;
+/* A name that doesn't fit drops to a hidden second line, and the shortened one fills the first. */
+.run-name {
+  display: flex;
   flex: 1 0 min-content;
+  flex-wrap: wrap;
   max-width: max-content;
+  height: 1lh;
+  overflow: clip;
   font-size: 0.85rem;
   font-variant-numeric: tabular-nums;
 }
 
-/* These have no width, and keep a space where the two parts meet from being dropped. */
-.beginning::after, .end::before { content: "\2060"; }
+.shortened { display: flex; flex-grow: 1; width: 0; overflow: hidden; }
+
+/* Only its end can't break, so a name always gets that much room, even at the ending's expense. */
+.id { overflow-wrap: anywhere; white-space: normal; }
+.id span { white-space: nowrap; }
 
 small { color: var(--muted-foreground); font-size: 0.72rem; font-weight: 400; }
 .ending.delivered { color: var(--good); }

@@ -7,7 +7,6 @@ import ./lane { Lane }
 
 pub view RunRow(outcome: Outcome, window: Window, on.open) {
   run = outcome.run
-  (beginning, end) = wording.split_name(run.name)
   setting = "{run.floor} · {run.load}"
 
   <button class="plain run" data-id={run.id} on.click={on.open()}>
@@ -17,14 +16,26 @@ pub view RunRow(outcome: Outcome, window: Window, on.open) {
       data-tip={if finder.source is :made_up { none } else { "{run.name} · {setting}" }}
     >
       <span class="title">
-        <strong class="id" dir="auto" aria-label={run.name}>
-          if not beginning.is_empty() { <span class="beginning">{beginning}</span> }
-          <span class="end">{end}</span>
-        </strong>
+        <Name name={run.name}/>
         <small class="ending {run.ending.name}">{run.ending.label}</small>
       </span>
       <small class="setting">{setting}</small>
     </span>
     <Lane outcome={outcome} steps={finder.steps} attempt={outcome.attempt} window={window}/>
   </button>
+}
+
+// Only the style sheet knows whether the whole name fits, so it's given one without its middle too.
+view Name(name: Str) {
+  (beginning, end) = wording.split_name(name)
+
+  <span class="run-name" dir="auto">
+    if not beginning.is_empty() {
+      <strong class="shortened" aria-hidden="true">
+        <span class="beginning">{beginning}</span>
+        <span class="end">{end}</span>
+      </strong>
+    }
+    <strong class="id">{beginning}<span>{end}</span></strong>
+  </span>
 }

@@ -1,6 +1,7 @@
 // Gathers a file's rows into runs, or refuses the whole file.
 import unicode
 import ./log_rows { Column, Fault, Row, over_limit, quoted, read_sheet }
+import ./names { has_lookalikes }
 import ./runs { Ending, Event, Log, Logbook, Milliseconds, Run }
 import ./saving
 
@@ -21,7 +22,9 @@ const most_growth = 10 * log_rows.max_rows
 // An event that isn't searched, as it was first spelt.
 pub data Unsearched { name: Text, rows: Int }
 
-pub data Contents { logbook: Logbook, unsearched: List<Unsearched> }
+pub type Contents { pub readonly logbook: Logbook, pub readonly unsearched: List<Unsearched> }
+  // No two names in a column look the same.
+  claim not has_lookalikes(@logbook.runs)
 
 // `faults` has the first of them, and `count` says how many were found.
 pub data Refusal { faults: List<Fault>, count: Int = 1 }

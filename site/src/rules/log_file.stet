@@ -1,7 +1,7 @@
 // Gathers a file's rows into runs, or refuses the whole file.
 import unicode
 import ./log_rows { Column, Fault, Row, over_limit, quoted, read_sheet }
-import ./names { has_lookalikes }
+import ./names { are_confusable, has_lookalikes, look_of }
 import ./runs { Ending, Event, Log, Logbook, Milliseconds, Run }
 import ./saving
 
@@ -58,10 +58,16 @@ pub fn read_logs(text: Str) -> Contents fails Refusal {
   fail Refusal { faults: faults.first_items(most_faults), count: faults.size }
 }
 
+const name_columns: List<Column> = [:run, :robot, :floor, :load]
+
 // The faults that only show when rows are compared.
 fn faults_between(rows: [Row]) -> List<Fault> {
+  claim if result.is_empty() {
+    every column in name_columns { is_spelt_one_way(rows, column) }
+  }
+
   var faults = List<Fault>()
-  for column in [Column.run, :robot, :floor, :load] { faults += faults_in_names(rows, column) }
+  for column in name_columns { faults += faults_in_names(rows, column) }
   for name, own in rows.group_by(row => row.run) {
     if not name.is_empty() { faults += faults_in_run(name, own) }
   }
@@ -85,14 +91,34 @@ table most_names(column: Column) -> Int? {
   else            => none
 }
 
-// A name is only blamed where it first appears.
+// A name is only blamed where it first appears, and its later spellings don't count as more names.
 fn faults_in_names(rows: [Row], column: Column) -> List<Fault> {
-  var faults = List<Fault>(), seen = Set<Text>()
-  for row in rows {
+  claim if result.is_empty() { is_spelt_one_way(rows, column) }
+
+  var faults = List<Fault>(), seen = Set<Text>(), first_with_look = Map<Text, Row>()
+  for done, row in rows {
+    invariant every it in rows[..done] {
+      name_in(it, column) == "" or seen.has(name_in(it, column))
+    }
+
+    invariant if faults.is_empty() {
+      every it in seen {
+        first_with_look.get(look_of(it)) is some(first) and name_in(first, column) == it
+      }
+    }
+
     name = name_in(row, column)
     if name.is_empty() or seen.has(name) { continue }
-    if most_names(column) == seen.size {
-      faults.push(over_limit(row.line, "{seen.size.with_commas()} {column.name}s"))
+    look = look_of(name)
+    if first_with_look.get(look) is some(first) {
+      faults.push(lookalike(row, first, column))
+    } else {
+      count = first_with_look.size
+      if most_names(column) == count {
+        faults.push(over_limit(row.line, "{count.with_commas()} {column.name}s"))
+      }
+
+      first_with_look[look] = row
     }
 
     if unicode.grapheme_count(name) > max_name_length {
@@ -105,13 +131,25 @@ fn faults_in_names(rows: [Row], column: Column) -> List<Fault> {
   faults
 }
 
+fn lookalike(row: Row, first: Row, column: Column) -> Fault {
+  message = "The {column.name} {quoted(name_in(row, column))} looks the same as "
+    + "{quoted(name_in(first, column))} on line {first.line}, "
+    + "but its spaces, accents or invisible characters differ."
+
+  Fault { line: row.line, message }
+}
+
 fn faults_in_run(name: Str, rows: [Row]) -> List<Fault> {
   var faults = List<Fault>()
   for column in [Column.robot, :floor, :load] {
     first = rows.first_where(row => not name_in(row, column).is_empty()) else continue
+    was = name_in(first, column)
+    look = look_of(was)
     for row in rows {
-      (was, now) = (name_in(first, column), name_in(row, column))
-      if now.is_empty() or now == was { continue }
+      now = name_in(row, column)
+
+      // Another spelling of the same name has a fault of its own.
+      if now.is_empty() or now == was or look_of(now) == look { continue }
       change = "from {quoted(was)} on line {first.line} to {quoted(now)}"
       message = "Run {quoted(name)} changes its {column.name} {change}."
       faults.push(Fault { line: row.line, message })
@@ -138,6 +176,8 @@ fn faults_in_run(name: Str, rows: [Row]) -> List<Fault> {
 }
 
 fn gather(rows: [Row]) -> Contents {
+  proved require every column in name_columns { is_spelt_one_way(rows, column) }
+
   // Each row belongs to just one run, which is made from its own rows alone.
   claim every row in rows {
     any run in result.logbook.runs { run.name == row.run }
@@ -154,7 +194,14 @@ fn gather(rows: [Row]) -> Contents {
   claim result.unsearched.sum(it => it.rows) == rows.count(row => row.entry is :other(_))
 
   var runs = List<Run>()
-  for _, own in rows.group_by(row => row.run) { runs.push(run_from(runs.size, own)) }
+  for _, own in rows.group_by(row => row.run) {
+    invariant every run in runs {
+      any row in rows { has_names_of(run, row) }
+    }
+
+    runs.push(run_from(runs.size, own))
+  }
+
   floors = runs.group_by(run => run.floor).keys()
   loads = runs.group_by(run => run.load).keys()
   Contents { logbook: Logbook { runs, floors, loads }, unsearched: count_unsearched(rows) }
@@ -174,7 +221,7 @@ fn ending_in(row: Row) -> Ending? {
 
 // No row comes after a run's ending, so with one or without, its log is as long as its latest row.
 fn run_from(id: Int, rows: [Row]) -> Run {
-  claim result.name == rows[0].run and is_made_from(result, rows)
+  claim has_names_of(result, rows[0]) and is_made_from(result, rows)
 
   first = rows.first() else panic("a run has a row")
   events = rows.filter_map(row => event_in(row)).sorted_by(event => event.at)

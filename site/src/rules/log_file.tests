@@ -57,6 +57,26 @@ test "a row that's a millisecond after the ending is late" {
     == [(4, "This row is timed after the ending of run “A”, on line 2.")]
 }
 
+test "another spelling is one fault, and not also a change of floor or one floor too many" {
+  floors = List.filled_by(20, i => "{i},K,Bay {i},L,1,turn")
+  expect faults_in(file_of(floors + List.filled(2, "1,K,Bay\u{a0}1,L,2,slip"))) == [
+    (
+      22,
+      "The floor “Bay\u{a0}1” looks the same as “Bay 1” on line 3, "
+        + "but its spaces, accents or invisible characters differ.",
+    ),
+  ]
+}
+
+test "an invisible character doesn't hide the space around a cell" {
+  expect faults_in(file_of(["A,K,F,L,1,turn", "A \u{200b},K,F,L,2,slip"])).map(it => it.0) == [3]
+}
+
+test "letters that only resemble each other tell names apart, and so does a column" {
+  rows: List<Text> = ["A,K 1,F,L,1,turn", "\u{410},K 1,F,K\u{a0}1,1,turn"]
+  expect read_logs(file_of(rows)).logbook.runs.size == 2
+}
+
 test "an empty cell is one fault, and isn't taken for a name" {
   rows: List<Text> = ["A,,F,L,1,turn", "A,K,F,L,2,turn", ",K,F,L,1,turn", ",J,F,L,1,turn"]
   expect faults_in(file_of(rows)).map(it => it.0) == [2, 4, 5]

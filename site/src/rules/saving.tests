@@ -52,7 +52,7 @@ fn runs_named(names: [Text]) -> List<Run> {
 
 test "so do names that mean something to CSV or to a spreadsheet" {
   names: List<Text> = [
-    "=1+1", "'=1+1", "-5", "007", "a,b", "a, \"b\" ,c", "\"", "a\nb", "a\r\nb", "a\rb", "a\n\nb",
+    "=1+1", "'=1+1", "-5", "007", "a,b", "a, \"b\" ,c", "\"", "a\nb", "a\r\nc", "a\rd", "a\n\ne",
     "倉庫",
   ]
   expect reads_back(runs_named(names))

@@ -27,6 +27,12 @@ pub view FileForm() {
     <dl>
       <dt>"Run, Robot, Floor and Load"</dt>
       <dd>"Names of your choosing. A run keeps the same robot, floor and load."</dd>
+      <dd>
+        "A file is refused if two names in a column look the same: if they differ only in "
+        "zero-width characters, in how a stretch of white space is written, or in how an accent is "
+        "encoded. Case still tells names apart, and so do characters that only resemble each other, "
+        "such as a Latin and a Cyrillic A."
+      </dd>
       <dt>"Time"</dt>
       <dd>
         "Seconds from the run's start, from 0 to {max_time.with_commas()}, {time_places}. So 18, "

@@ -1,11 +1,13 @@
 import test_tabs { BrowserTab, css, open_tab }
-import ../page_helpers { middle, row }
+import ../page_helpers { middle, open_logs, row, totals }
 import ../rules/link
 import ../rules/model
 import ../rules/runs { Run }
+import ../rules/samples { file_of }
 import ../rules/steps { Step }
 import ../rules/trials { made_up_runs }
 import ../rules/wording
+import ./sight { Drawing }
 
 with test_tabs
 
@@ -76,4 +78,65 @@ test "no badge hides an event that a step used, and a tick marks its true time" 
       check_lane(tab, runs.first_where(run => "#{run.id}" == id) else panic("it's a run"), steps)
     }
   }
+}
+
+fn listed_lane(tab: BrowserTab, id: Int) -> Drawing { Drawing(tab, "{row(id)} .lane", row(id)) }
+
+fn replayed_lane(tab: BrowserTab, id: Int) -> Drawing {
+  attempt = "article[data-id='{id}'] .replayed"
+  Drawing(tab, "{attempt} .lane", attempt)
+}
+
+fn open_tall_tab(address: Str, width: Int) -> BrowserTab {
+  tab = open_tab(address)
+  tab.set_reduced_motion(true)
+  tab.resize(width, 3000)
+  tab
+}
+
+// The next three tests have the owner's cases.
+test "traction control just after a twin's slip is in sight, and so is a load shift amid chatter" {
+  set_time_limit(120s)
+  var rows: List<Text> = ["10,turn", "12,slip", "12.04,traction", "60,delivered"]
+  var badges: List<Text> = [
+    ".kind-turn", ".used > .kind-slip", ".kind-traction", ".absent.kind-stop",
+  ]
+  if each(false, true) {
+    rows += List.filled_by(50, i => "{(121 + i) / 10}.{(121 + i) % 10},slip") + ["12.05,shift"]
+    badges.push(".kind-shift")
+  }
+
+  tab = open_tall_tab("/", each(1400, 390))
+  open_logs(
+    tab,
+    file_of(
+      ["10,turn", "12,slip", "15,stop", "60,rescued"].map(it => "A,Kit,Epoxy,Heavy,{it}")
+        + rows.map(it => "B,Kit,Epoxy,Heavy,{it}")
+    ),
+  )
+
+  expect tab.texts(css(".matches .id")) == ["A", "B"]
+  for badge in badges { listed_lane(tab, 1).expect_in_sight(badge) }
+  tab.click(css(row(1)))
+  for badge in badges { replayed_lane(tab, 1).expect_in_sight(badge) }
+}
+
+test "a stop at a deadline isn't behind the crossed badge" {
+  set_time_limit(120s)
+  tab = open_tall_tab("/?steps=slip-5_no-traction-4", each(1400, 390))
+  expect totals(tab) == ["114", "70", "416"] and tab.count(css(".spotlit")) == 0
+  for _ in 0..20 {
+    if tab.count(css(row(1130))) == 0 { tab.scroll_by(css(".results"), 0.0, 1500.0) }
+  }
+
+  lane = listed_lane(tab, 1130)
+  for badge in [".kind-stop", ".absent.kind-traction"] { lane.expect_in_sight(badge) }
+}
+
+test "nor is a slip that came just too late" {
+  tab = open_tall_tab("/", 1400)
+  open_logs(tab, file_of(["10,turn", "13.04,slip", "59.971,delivered"].map(it => "A,K,F,L,{it}")))
+  tab.click("Ruled out 1")
+  lane = listed_lane(tab, 0)
+  for badge in [".bystander > .kind-slip", ".absent.kind-slip"] { lane.expect_in_sight(badge) }
 }

@@ -141,15 +141,32 @@ pub fn spans(log: Log, steps: [Step], attempt: Attempt) -> List<Span> {
   found
 }
 
+// Whether a drawing of these events has enough of them in sight.
+pub spec fn shows_enough(events: [Mark], in_sight: [Mark]) -> Bool {
+  every event in events {
+    (any seen in in_sight { seen.kind == event.kind })
+      and if events.size <= 8 or event.role != :bystander { in_sight.has(event) }
+  }
+}
+
 // A badge that has to stay in sight. It's for an event, or for the end of a span in which none
 // came.
 pub type Subject = event(Mark) | deadline(Span)
 
 pub data Callout { kind: Kind, at: Int, subject: Subject }
 
+pub fn Callout.mark(self) -> Mark? { if @subject is :event(mark) { mark } else { none } }
+
 // The badges in the window that explain an attempt, and those of the kind that's picked out, from
 // the earliest to the latest.
 pub fn callouts(marks: [Mark], spans: [Span], spotlight: Kind?, window: Window) -> List<Callout> {
+  claim shows_enough(marks.filter(it => window.has(it.at)), result.filter_map(it => it.mark()))
+  claim every span in spans {
+    if span.observed is :absent | :unknown and window.has(span.to) {
+      any callout in result { callout.subject == :deadline(span) }
+    }
+  }
+
   events = marks
     .filter(it => it.role != :bystander or it.kind == spotlight)
     .map(it => Callout { kind: it.kind, at: it.at, subject: :event(it) })

@@ -1,13 +1,15 @@
+import random
 import test_tabs { BrowserTab, css, open_tab }
 import ../page_helpers { middle, open_logs, row, totals }
 import ../rules/link
 import ../rules/model
-import ../rules/runs { Run }
+import ../rules/runs { Kind, Run }
 import ../rules/samples { file_of }
+import ../rules/saving { write_logs }
 import ../rules/steps { Step }
 import ../rules/trials { made_up_runs }
 import ../rules/wording
-import ./sight { Drawing }
+import ./sight { Drawing, boxes, bursty_run, fewest_in_sight }
 
 with test_tabs
 
@@ -139,4 +141,48 @@ test "nor is a slip that came just too late" {
   tab.click("Ruled out 1")
   lane = listed_lane(tab, 0)
   for badge in [".bystander > .kind-slip", ".absent.kind-slip"] { lane.expect_in_sight(badge) }
+}
+
+const explaining = ":is(.used, .spoiler, .deadline) > *"
+
+fn check_list(tab: BrowserTab, runs: [Run]) {
+  listed = tab.texts(css(".lanes .id")).map(name => runs[name.to_int() else panic("it's an id")])
+  (lanes, zeros) = (boxes(tab, ".lanes .lane"), boxes(tab, ".lanes .rule"))
+  drawing = Drawing(tab, ".lanes", ".results")
+  expect drawing.in_sight(explaining).size == tab.count(css(".lanes {explaining}"))
+  for kind in Kind.all {
+    seen = drawing.in_sight(".kind-{kind.name}:not(.absent)")
+    for index, run in listed {
+      expect seen.count(it => it.overlaps(lanes[index])) >= fewest_in_sight(run.log.events, kind)
+    }
+  }
+
+  (ticks, scale) = (boxes(tab, ".lanes .tick"), pixels_per_millisecond(tab))
+  for index, run in listed {
+    own = ticks.filter(it => it.overlaps(lanes[index])).map(it => it.x + it.width / 2.0)
+    ticked = run.log.events.filter(event => {
+      own.any(x => (x - zeros[index].x - scale * F64(event.at - 10_000)).abs() < 1.0)
+    })
+
+    for kind in Kind.all {
+      expect ticked.count(it => it.kind == kind) >= fewest_in_sight(run.log.events, kind)
+    }
+  }
+}
+
+test "however events crowd, each lane has in sight what it should, with ticks at their times" {
+  set_time_limit(240s)
+  width = each(1400, 390, 320)
+  var rng = random.new(width), runs = List<Run>()
+  for id in 0..36 {
+    runs.push(bursty_run(edit rng, id, [3, 7, 8, 9, 25, 90][id % 6]))
+  }
+
+  tab = open_tall_tab("/?steps=turn-5_slip-3_no-dock-1_no-help-1_no-ramp-2_stop-5-obstacle", width)
+  open_logs(tab, write_logs(runs))
+  expect not totals(tab).has("0")
+  for place in 1..=3 {
+    tab.click(css("[role=tab]:nth-child({place})"))
+    check_list(tab, runs)
+  }
 }

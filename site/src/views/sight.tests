@@ -1,5 +1,7 @@
 // Measures which badges can be seen, in a lane or on the replay's floor.
+import random
 import test_tabs { BoundingBox, BrowserTab, css }
+import ../rules/runs { Ending, Event, Kind, Log, Run }
 
 // A badge has a ring this wide in the page's color.
 const outline = 1.5
@@ -19,7 +21,7 @@ fn points_on(badge: BoundingBox) -> List<(F64, F64)> {
     .filter(((x, y)) => covers(badge, x, y, 0.0))
 }
 
-fn boxes(tab: BrowserTab, selector: Str) -> List<BoundingBox> {
+pub fn boxes(tab: BrowserTab, selector: Str) -> List<BoundingBox> {
   if tab.count(css(selector)) == 0 { [] } else { tab.bounding_boxes(css(selector)) }
 }
 
@@ -36,9 +38,9 @@ pub fn Drawing.new(tab: BrowserTab, selector: Str, frame: Str) -> Drawing {
   }
 }
 
-// How many such badges would have at least half showing, even if all the others were on top.
-pub fn Drawing.in_sight(self, which: Str) -> Int {
-  boxes(@tab, "{@selector} :not(.behind) > .event:is({which})").count(badge => {
+// Those of these badges that would have at least half showing, even if all the others were on top.
+pub fn Drawing.in_sight(self, which: Str) -> List<BoundingBox> {
+  boxes(@tab, "{@selector} :not(.behind) > .event:is({which})").filter(badge => {
     points = points_on(badge)
     seen = points.count(((x, y)) => {
       @frame.x <= x <= @frame.x + @frame.width
@@ -52,8 +54,32 @@ pub fn Drawing.in_sight(self, which: Str) -> Int {
 
 // Fails unless there's one such badge, it's in sight, and the browser has nothing over its middle.
 pub fn Drawing.expect_in_sight(self, which: Str) {
-  expect @in_sight(which) == 1
-  target = css("{@selector} :not(.behind) > .event:is({which})")
-  box = @tab.bounding_box(target)
+  found = @in_sight(which)
+  expect found.size == 1
+  (target, box) = (css("{@selector} :not(.behind) > .event:is({which})"), found[0])
   @tab.point_at(target, box.width / 2.0, box.height / 2.0)
+}
+
+// A run with one turn, at 10 s, and other events in a few bursts from 7 s to 17 s. So they're all
+// in any window that's lined up on the turn.
+pub fn bursty_run(edit rng: random.Rng, id: Int, size: Int) -> Run {
+  bursts = [7000, 9900, 10_000, 11_000, 12_000, 13_000, 16_800]
+  (from, to) = (rng.below(4), rng.between(4, 7))
+  var events: List<Event> = [Event { at: 10_000, kind: :turn }]
+  for _ in 1..size {
+    at = bursts[from + rng.below(to - from)] + [0, 1, 40, 200][rng.below(4)]
+    kind = if rng.chance(0.4) { Kind.slip } else { Kind.all[1 + rng.below(Kind.all.size - 1)] }
+    events.push(Event { at, kind })
+  }
+
+  events.sort_by(event => event.at)
+  ending = Ending.all[rng.below(3)]
+  length = if ending == :cut_off { events[size - 1].at } else { 60_000 }
+  Run { id, name: "{id}", robot: "K", floor: "F", load: "L", ending, log: Log { events, length } }
+}
+
+// How many badges of this kind have to be in sight, in a drawing of these events.
+pub fn fewest_in_sight(events: [Event], kind: Kind) -> Int {
+  count = events.count(event => event.kind == kind)
+  if events.size <= 8 { count } else { min(count, 1) }
 }

@@ -156,6 +156,21 @@ def pairs_that_chatter(page, name, steps, time_of, kinds, pairs=100):
     page.open_a_run(["R0", "R1"])
 
 
+def the_fullest_lanes(page, steps):
+    """A log that's too short to be thinned has the most badges that move aside for each other."""
+    def events_of(run):
+        others = [kind for kind in KINDS if kind not in ("slip", "shift", "dock")]
+        kinds = ["slip"] * 5 + others + ["ramp" if run % 2 else "shift"] * 10 + ["help"] * 6
+        events = [(100 * i, kind) for i, kind in enumerate(kinds)]
+        return events + [(4000, "help" if run % 2 else "dock"), (900_000, "delivered")]
+
+    page.visit(steps)
+    page.open("fullest-lanes.csv", file_of((f"R{run},Kit,Epoxy,Heavy", events_of(run)) for run in range(184)))
+    page.press(".clue.kind-shift")
+    page.change_a_step()
+    page.open_a_run(["R0", "R1"])
+
+
 def the_most_runs(page):
     def run_of(run):
         names = [f"{number:W>40}" for number in (run, run, run % 20, run // 100)]
@@ -205,6 +220,7 @@ def try_them_all(page):
     pairs_that_chatter(page, "every-kind.csv", slips, lambda i: 300 * i, others, pairs=92)
     pairs_that_chatter(page, "every-millisecond.csv", slips, lambda i: i, stops, pairs=92)
     pairs_that_chatter(page, "between-tenths.csv", slips, lambda i: 301 * i, stops, pairs=92)
+    the_fullest_lanes(page, slips)
     the_most_runs(page)
     the_last_choice_wins(page)
     the_most_names(page)

@@ -149,16 +149,38 @@ pub spec fn shows_enough(events: [Mark], in_sight: [Mark]) -> Bool {
   }
 }
 
+pub const few_events = 8
+
+// The marks that have to stay in sight: the earliest few, those that explain the attempt, and the
+// first of each kind.
+pub fn essential(marks: [Mark], earliest: Size) -> List<Mark> {
+  claim every index, mark in marks {
+    (any first in marks[..index + 1] { first.kind == mark.kind and result.has(first) })
+      and if index < earliest or mark.role != :bystander { result.has(mark) }
+  }
+
+  var kept = List<Mark>()
+  for index, mark in marks {
+    if index < earliest or mark.role != :bystander or not kept.any(it => it.kind == mark.kind) {
+      kept.push(mark)
+    }
+  }
+
+  kept
+}
+
 // A badge that has to stay in sight. It's for an event, or for the end of a span in which none
 // came.
 pub type Subject = event(Mark) | deadline(Span)
 
 pub data Callout { kind: Kind, at: Int, subject: Subject }
 
-pub fn Callout.mark(self) -> Mark? { if @subject is :event(mark) { mark } else { none } }
+pub fn Callout.mark(self) -> Mark? {
+  if @subject is :event(mark) { mark } else { none }
+}
 
-// The badges in the window that explain an attempt, and those of the kind that's picked out, from
-// the earliest to the latest.
+// The badges in the window that a lane keeps in sight, from the earliest to the latest. Those of
+// the kind that's picked out are among them.
 pub fn callouts(marks: [Mark], spans: [Span], spotlight: Kind?, window: Window) -> List<Callout> {
   claim shows_enough(marks.filter(it => window.has(it.at)), result.filter_map(it => it.mark()))
   claim every span in spans {
@@ -167,14 +189,30 @@ pub fn callouts(marks: [Mark], spans: [Span], spotlight: Kind?, window: Window) 
     }
   }
 
-  events = marks
-    .filter(it => it.role != :bystander or it.kind == spotlight)
+  shown = marks.filter(it => window.has(it.at))
+  needed = essential(shown, if shown.size <= few_events { few_events } else { 0 })
+  spec promised = needed
+  prove shows_enough(shown, promised)
+
+  picked_out = if spotlight is none { [] } else { badged(shown, window, spotlight: spotlight) }
+  events = (needed + picked_out.filter(it => it.kind == spotlight and not needed.has(it)))
+    .sorted_by(it => it.place)
     .map(it => Callout { kind: it.kind, at: it.at, subject: :event(it) })
+  prove every mark in promised {
+    any callout in events { callout.mark() == mark }
+  }
+
   deadlines = spans
-    .filter(it => it.observed is :absent | :unknown)
+    .filter(it => it.observed is :absent | :unknown and window.has(it.to))
     .map(it => Callout { kind: it.kind, at: it.to, subject: :deadline(it) })
 
-  (events + deadlines).filter(callout => window.has(callout.at)).sorted_by(callout => callout.at)
+  found = (events + deadlines).sorted_by(callout => callout.at)
+  prove every mark in promised {
+    any callout in found { callout.mark() == mark }
+  }
+
+  prove every mark in promised { found.filter_map(it => it.mark()).has(mark) }
+  found
 }
 
 // The stretches of the log in which the robot was stopped, in the log's own time. Those with less

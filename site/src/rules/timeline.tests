@@ -77,7 +77,15 @@ test "the badges that have to stay in sight are in order, with the kind that's p
   )
 
   expect found.map(it => (it.kind, it.at))
-    == [(:turn, 0), (:shift, 500), (:ramp, 1000), (:obstacle, 2000)]
+    == [(:turn, 0), (:shift, 500), (:slip, 1000), (:ramp, 1000), (:obstacle, 2000), (:stop, 3000)]
+}
+
+test "past eight events, only the first of a kind has to be in sight, unless it's picked out" {
+  all = List.filled_by(9, place => Mark { place, kind: :slip, at: 100 * place, role: :bystander })
+  (whole, shorter) = (Window { from: 0, to: 800 }, Window { from: 1, to: 800 })
+  expect callouts(all, [], none, shorter).size == 8
+  expect callouts(all, [], none, whole).map(it => it.at) == [0]
+  expect callouts(all, [], :slip, whole).size == 9
 }
 
 test "a robot stands still from a stop until it restarts, or its log ends" {

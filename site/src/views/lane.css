@@ -12,7 +12,16 @@
 
 .axis .zero { color: var(--foreground); font-weight: 700; }
 
-.lane { position: relative; isolation: isolate; display: block; height: 42px; }
+/* A unit is a pixel, unless the badges have to shrink to fit side by side. */
+.lane {
+  --unit: min(1px, 100% / var(--room));
+  --free: 0px;
+  position: relative;
+  isolation: isolate;
+  display: block;
+  height: 42px;
+}
+
 .lane > :global(*) { position: absolute; top: 50%; translate: 0 -50%; }
 
 /* Such a lane isn't laid out until it's near the screen. Its badges may still overhang its ends. */
@@ -53,15 +62,14 @@
 .wait.unknown { --kind: var(--muted-foreground); }
 
 /* A callout is at its true time, unless it has to clear the one before or leave room for those after. */
-.callouts { --gap: min(23px, 100% / var(--count)); --free: 0px; }
-.callouts, .callout, .later-callouts { display: contents; }
+.callout, .later-callouts { display: contents; }
 
 .callout {
   --wanted: max(var(--at), var(--free));
-  --left: min(var(--wanted), 100% - var(--later) * var(--gap));
+  --left: min(var(--wanted), 100% - var(--later) * var(--unit));
 }
 
-.later-callouts { --free: calc(var(--wanted) + var(--gap)); }
+.later-callouts { --free: var(--wanted) + var(--gap) * var(--unit); }
 
 .tick {
   position: absolute;
@@ -91,10 +99,14 @@
 .leader::after { --across: to top left; left: var(--left); right: calc(100% - var(--at)); }
 
 .lane .mark {
+  --event-size: 100%;
   position: absolute;
   top: 50%;
   left: var(--left);
   display: flex;
+  width: calc(var(--size, 22) * var(--unit));
+  min-height: 0;
+  aspect-ratio: 1;
   translate: -50% -50%;
   border-radius: 50%;
   outline: 1.5px solid var(--card);
@@ -102,12 +114,13 @@
 
 .mark.used { z-index: 2; }
 .mark.spoiler { z-index: 3; box-shadow: 0 0 0 3.5px var(--foreground); }
-.mark.bystander { --event-size: 16px; z-index: 1; }
+.mark.bystander { --size: 16; z-index: 1; }
 
 .mark.spotlit {
-  --event-size: 20px;
+  --size: 20;
   z-index: 4;
   box-shadow: 0 0 0 4px color-mix(in srgb, var(--foreground) 22%, transparent);
 }
 
-.mark.deadline { --event-size: 20px; z-index: 1; }
+.mark.deadline { --size: 20; z-index: 1; }
+.mark.behind { z-index: 0; }

@@ -24,12 +24,17 @@ pub view Lane(outcome: Outcome, steps: [Step], attempt: Attempt, window: Window,
   zero = attempt.zero(log)
   end = log.length - zero
   spans = timeline.spans(log, steps, attempt)
-  marks = timeline.badged(timeline.marks(log, attempt), window, spotlight: browsing.spotlight)
+  marks = timeline.marks(log, attempt)
+  badged = timeline.badged(marks, window, spotlight: browsing.spotlight)
   callouts = timeline.callouts(marks, spans, browsing.spotlight, window)
+  gaps = gaps_between(callouts)
 
   <span
     class="lane"
-    class.crowded={log.events.size > timeline.most_bystanders}
+    class.crowded={
+      log.events.size > timeline.most_bystanders or callouts.size > timeline.few_events
+    }
+    style.--room="{max(gaps.sum(), 1)}"
     role="img"
     aria-label={wording.story(outcome, steps, attempt)}
   >
@@ -52,12 +57,10 @@ pub view Lane(outcome: Outcome, steps: [Step], attempt: Attempt, window: Window,
         to={span.to}
       />
     }
-    for mark in marks if not callouts.any(callout => callout.subject == :event(mark)) {
-      <EventMark mark={mark} zero={zero} style.left="{window.percent(mark.at)}%"/>
+    for mark in badged if not callouts.any(callout => callout.mark() == mark) {
+      <EventMark class="behind" mark={mark} zero={zero} style.left="{window.percent(mark.at)}%"/>
     }
-    <span class="callouts" style.--count="{max(callouts.size, 1)}">
-      <Callouts callouts={callouts} window={window} zero={zero}/>
-    </span>
+    <Callouts callouts={callouts} gaps={gaps} window={window} zero={zero}/>
     if now is some(time) {
       <span
         class="playhead"
@@ -74,26 +77,38 @@ view Stretch(window: Window, from: Int, to: Int, ...span) {
   }
 }
 
+fn is_faint(mark: Mark) -> Bool { mark.role == :bystander and browsing.spotlight != mark.kind }
+
+// In pixels, with the ring that the style sheet draws around it.
+fn width_of(callout: Callout) -> Int {
+  mark = callout.mark() else return 23
+  if mark.role == :spoiler { 29 } else if is_faint(mark) { 17 } else { 23 }
+}
+
+// How far the middle of each badge has to be from the next, so that neither covers the other.
+fn gaps_between(callouts: [Callout]) -> List<Int> {
+  widths = callouts.map(callout => width_of(callout))
+  List.filled_by(max(widths.size - 1, 0), index => (widths[index] + widths[index + 1]) / 2)
+}
+
 // Badges that move aside for each other, each with a line to a tick at its true time. Only the
 // style sheet knows how much room there is, so each is drawn inside the one before, to inherit its
 // place.
-view Callouts(callouts: [Callout], window: Window, zero: Int) {
+view Callouts(callouts: [Callout], gaps: [Int], window: Window, zero: Int) {
   callout = callouts.first() else return
 
-  <span
-    class="callout"
-    style.--at="{window.percent(callout.at)}%"
-    style.--later="{callouts.size - 1}"
-  >
+  <span class="callout" style.--at="{window.percent(callout.at)}%" style.--later="{gaps.sum()}">
     <span class="tick kind-{callout.kind.name}"></span>
     <span class="leader kind-{callout.kind.name}"></span>
     match callout.subject {
       :event(mark) => <EventMark mark={mark} zero={zero}/>
       :deadline(span) => <DeadlineMark span={span}/>
     }
-    <span class="later-callouts">
-      <Callouts callouts={callouts[1..]} window={window} zero={zero}/>
-    </span>
+    if gaps.first() is some(gap) {
+      <span class="later-callouts" style.--gap="{gap}">
+        <Callouts callouts={callouts[1..]} gaps={gaps[1..]} window={window} zero={zero}/>
+      </span>
+    }
   </span>
 }
 
@@ -109,14 +124,12 @@ view DeadlineMark(span: Span) {
 }
 
 view EventMark(mark: Mark, zero: Int, ...span) {
-  is_spotlit = browsing.spotlight == mark.kind
-
   <span
     class="mark {mark.role.name}"
-    class.spotlit={is_spotlit}
+    class.spotlit={browsing.spotlight == mark.kind}
     data-tip="{mark.kind.label} at {wording.clock(zero + mark.at)}"
     ...
   >
-    <Badge kind={mark.kind} is_faint={mark.role == :bystander and not is_spotlit}/>
+    <Badge kind={mark.kind} is_faint={is_faint(mark)}/>
   </span>
 }

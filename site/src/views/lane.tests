@@ -57,7 +57,7 @@ fn check_lane(tab: BrowserTab, run: Run, steps: [Step]) {
   zero = tab.bounding_box(css("{row(run.id)} .rule")).x
   scale = pixels_per_millisecond(tab)
   for i, step in steps.filter(step => not step.is_absent)[..times.size] {
-    tick = middle(tab, css("{row(run.id)} .tick.kind-{step.kind.name}"))
+    tick = middle(tab, css("{row(run.id)} .tick.kind-{step.kind.name}:has(~ .used)"))
     expect (tick - zero - scale * F64(times[i] - times[0])).abs() < 1.0
   }
 }
@@ -131,8 +131,10 @@ test "a stop at a deadline isn't behind the crossed badge" {
     if tab.count(css(row(1130))) == 0 { tab.scroll_by(css(".results"), 0.0, 1500.0) }
   }
 
-  lane = listed_lane(tab, 1130)
-  for badge in [".kind-stop", ".absent.kind-traction"] { lane.expect_in_sight(badge) }
+  // Pointing at a badge may scroll the page, so the lane is measured afresh for each.
+  for badge in [".kind-stop", ".absent.kind-traction"] {
+    listed_lane(tab, 1130).expect_in_sight(badge)
+  }
 }
 
 test "nor is a slip that came just too late" {
@@ -185,4 +187,23 @@ test "however events crowd, each lane has in sight what it should, with ticks at
     tab.click(css("[role=tab]:nth-child({place})"))
     check_list(tab, runs)
   }
+}
+
+// Six slips make a match, among events of every kind, and only the matches' load shifts are a clue.
+test "the fullest lane fits the narrowest screen, with a clue picked out" {
+  set_time_limit(120s)
+  others = Kind.all.filter(kind => kind is not :slip | :shift).map(kind => "1,{kind.name}")
+  shifts = List.filled(10, "1,shift")
+  rows = List.filled_by(10, run => run).flat_map(run => {
+    own = if run < 5 { List.filled(6, "1,slip") + others + shifts } else { ["1,slip"] }
+    (own + ["60,delivered"]).map(it => "{run},K,F,L,{it}")
+  })
+
+  tab = open_tall_tab("/?steps=slip-5_slip-1_slip-1_slip-1_slip-1_slip-1", 320)
+  open_logs(tab, file_of(rows))
+  tab.click(css(".clue.kind-shift"))
+  tab.click(css(row(0)))
+  lane = replayed_lane(tab, 0)
+  expect lane.in_sight(".used > *").size == 6 and lane.in_sight(".spotlit > *").size == 10
+  expect lane.in_sight(".faint").size == others.size
 }

@@ -25,9 +25,9 @@ test "a match's lane has its events where the axis says" {
   expect tab.attribute(css(lane), "aria-label")
     == "Tight turn at 0:47.5. Wheel slip at 0:50.4. Stop at 0:52.4. Passed every step."
   expect time_of(tab, "{lane} .used .kind-turn") == 0.0
-  expect time_of(tab, "{lane} .bystander .kind-shift") == 6.0
+  expect time_of(tab, "{lane} .tick.kind-shift") == 6.0
   expect time_of(tab, "{lane} .used .kind-slip") == 29.0
-  expect time_of(tab, "{lane} .bystander .kind-slip") == 37.0
+  expect time_of(tab, "{lane} .tick.kind-slip:has(~ .bystander)") == 37.0
   expect time_of(tab, "{lane} .used .kind-stop") == 49.0
   expect tab.count(css("{lane} .mark")) == 5
 }

@@ -1,6 +1,8 @@
-// Where a time is given exactly, and not in tenths. The cases and their figures are the owner's.
+// Where a time is given exactly, and not in tenths. The first two tests have the owner's cases.
+import random
 import test_tabs { css, open_tab }
 import ./page_helpers { open_logs, row, totals }
+import ./rules/log_rows { read_time }
 import ./rules/samples { file_of }
 
 with test_tabs
@@ -43,4 +45,27 @@ test "the whole log shows that a slip came just too late, and its lane stays in 
   expect tab.texts(css("dialog summary")) == ["The whole log: 2 events in 0:59.971"]
   tab.click(css("dialog summary"))
   expect tab.texts(css(".log .when")) == ["0:10.0", "0:13.04"]
+}
+
+// Reads a time such as "1:02.5", which mustn't have a zero that it doesn't need.
+fn read_clock(text: Str) -> Int? {
+  (minutes, some(seconds)) = text.cut(':') else return none
+  expect seconds.find('.') == 2 and (seconds.ends_with(".0") or not seconds.ends_with("0"))
+  60_000 * (try minutes.to_int()) + (try read_time(seconds))
+}
+
+test "any time in the whole log reads back as the file had it" {
+  var rng = random.new(1), times = List<Int>()
+  for index in 0..200 {
+    unit = [1, 10, 100, 1000][index % 4]
+    times.push(unit * rng.below(86_400_000 / unit))
+  }
+
+  times.sort()
+  tab = open_tab("/?steps=dock-5")
+  open_logs(tab, file_of(times.map(at => "A,K,F,L,{at / 1000}.{(at % 1000).zero_pad(3)},dock")))
+  tab.click(css(row(0)))
+  tab.click(css("dialog summary"))
+  expect tab.texts(css(".log .when")).filter_map(it => read_clock(it)) == times
+  expect read_clock(tab.texts(css("dialog summary"))[0].cut_last(' ').1 else "") == times.last()
 }

@@ -1,5 +1,7 @@
+import ./log_rows { read_time }
 import ./narrowing { judge }
 import ./samples { event, no, run_of, stall }
+import ./steps { Seconds }
 
 test "a sequence reads as a sentence" {
   expect sentence(stall())
@@ -123,4 +125,36 @@ test "a reason rounds the gap between two times, and not the times" {
     == "Log ends 5.0 s into the 5 s after the wheel slip"
   expect reason_for("slip 20, cut 9950ms", stall())
     == "No tight turn before the log was cut off at 10.0 s"
+}
+
+type Shortfall = Int where 0 <= it <= 160
+
+test "whatever a reason's gap, it reads as under the limit just when it is" (
+  limit: Seconds,
+  short_by: Shortfall,
+  from: u16,
+) {
+  gap = 1000 * limit - short_by
+  (slip, end) = ("slip {from}ms", "{Int(from) + gap}ms")
+  absence = [event(:slip), no(:stop, limit)]
+  arrival = [event(:slip), event(:stop, within: limit, without: [:ramp])]
+  var reasons: List<Text> = [reason_for("{slip}, stop {end}, end 9000", absence)]
+  if short_by > 0 {
+    for steps in [absence, arrival] {
+      for last in ["end {end}", "cut {end}"] { reasons.push(reason_for("{slip}, {last}", steps)) }
+    }
+
+    reasons.push(reason_for("{slip}, ramp {end}, stop {end}, end 9000", arrival))
+  }
+
+  for words in reasons {
+    figure = words.words().list().first_where(it => it.has('.')) else panic("it gives a gap")
+    shown = read_time(figure) else panic("it's a time")
+    expect (shown < 1000 * limit) == (gap < 1000 * limit)
+    if short_by <= 50 {
+      expect shown == gap and (figure.ends_with(".0") or not figure.ends_with("0"))
+    } else {
+      expect (shown - gap).abs() <= 50 and figure.cut('.').1?.size == 1
+    }
+  }
 }

@@ -17,14 +17,14 @@ test "a file opens as the logger wrote it, and its reasons are in tenths" {
   expect tab.texts(css("tbody td:last-child"))[2] == reason
 }
 
-test "an opened pair has its times to the nearest tenth" {
+test "an opened pair has its whole logs' times exactly, and its attempts' to the nearest tenth" {
   tab = open_tab("/")
   open_logs(tab, millisecond_file())
   tab.click(css(row(0)))
   expect tab.texts(css("dialog summary"))
-    == ["The whole log: 3 events in 1:00.0", "The whole log: 3 events in 0:40.3"]
-  tab.click("The whole log: 3 events in 1:00.0")
-  expect tab.texts(css("article[data-id='0'] .log .when")) == ["0:10.0", "0:12.2", "0:15.7"]
+    == ["The whole log: 3 events in 0:59.971", "The whole log: 3 events in 0:40.25"]
+  tab.click("The whole log: 3 events in 0:59.971")
+  expect tab.texts(css("article[data-id='0'] .log .when")) == ["0:10.012", "0:12.231", "0:15.68"]
   expect tab.texts(css(".attempt .when")) == ["0:10.0", "0:04.0"]
 }
 

@@ -109,6 +109,14 @@ test clock {
   86_400_000 => "1440:00.0"
 }
 
+test exact_clock {
+  0      => "0:00.0"
+  13_040 => "0:13.04"
+  59_971 => "0:59.971"
+  62_005 => "1:02.005"
+  62_500 => "1:02.5"
+}
+
 test offset {
   -9950 => "−10.0 s"
   -50   => "−0.1 s"
@@ -122,9 +130,16 @@ test "a reason rounds the gap between two times, and not the times" {
   expect reason_for("turn 10, slip 2049ms, obstacle 3051ms, stop 40, end 90", stall())
     == "Obstacle seen 1.0 s after the wheel slip"
   expect reason_for("turn 10, slip 20, cut 6999ms", stall())
-    == "Log ends 5.0 s into the 5 s after the wheel slip"
+    == "Log ends 4.999 s into the 5 s after the wheel slip"
   expect reason_for("slip 20, cut 9950ms", stall())
     == "No tight turn before the log was cut off at 10.0 s"
+}
+
+test "a gap goes by the limit of the step that the reason is about" {
+  steps = [event(:stop), no(:help, 30), no(:restart, 4)]
+  expect reason_for("stop 0, restart 3960ms, cut 3990ms", steps)
+    == "Log ends 4.0 s into the 30 s after the stop, "
+      + "but a later step fails: restart 3.96 s after the stop"
 }
 
 type Shortfall = Int where 0 <= it <= 160

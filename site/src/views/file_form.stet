@@ -37,7 +37,8 @@ pub view FileForm() {
       <dd>
         "Seconds from the run's start, from 0 to {max_time.with_commas()}, {time_places}. So 18, "
         "18.253 and 18.2530 are fine, and 18.2534 isn't. The search goes by all three places, and "
-        "the page shows the nearest tenth."
+        "the page shows the nearest tenth, except in an opened run's whole log, and for a gap that "
+        "would round up to its limit."
       </dd>
       <dt>"Event"</dt>
       <dd>"One of these, by either name: {Kind.all.map(kind => both_names(kind)).join(", ")}."</dd>

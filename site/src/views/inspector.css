@@ -64,7 +64,10 @@ ol { margin: 0; padding: 0; list-style: none; }
 .more { margin-top: 10px; }
 
 details { margin-top: 10px; font-size: 0.85rem; }
-.log { --event-size: 18px; columns: 170px; }
+.log { --event-size: 18px; columns: 190px; }
+
+/* Times have from one to three places, and their badges should still line up. */
+.log .when { min-width: 7ch; }
 
 .log li {
   display: flex;

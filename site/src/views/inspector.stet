@@ -132,12 +132,13 @@ view WholeLog(outcome: Outcome) {
 
   <details>
     <summary>
-      "The whole log: {log.events.size.with_noun("event", "events")} in {wording.clock(log.length)}"
+      "The whole log: {log.events.size.with_noun("event", "events")} "
+      "in {wording.exact_clock(log.length)}"
     </summary>
     <ol class="log">
       for place, event in log.events key place {
         <li>
-          <span class="when">{wording.clock(event.at)}</span>
+          <span class="when">{wording.exact_clock(event.at)}</span>
           <Badge kind={event.kind} is_faint={not used.has(place)}/>
           " {event.kind.label}"
         </li>

@@ -9,7 +9,7 @@ import ../rules/saving { write_logs }
 import ../rules/steps { Step }
 import ../rules/trials { made_up_runs }
 import ../rules/wording
-import ./sight { Drawing, boxes, bursty_run, fewest_in_sight }
+import ./sight { Drawing, boxes, bursty_run, fewest_in_sight, open_tall_tab }
 
 with test_tabs
 
@@ -87,13 +87,6 @@ fn listed_lane(tab: BrowserTab, id: Int) -> Drawing { Drawing(tab, "{row(id)} .l
 fn replayed_lane(tab: BrowserTab, id: Int) -> Drawing {
   attempt = "article[data-id='{id}'] .replayed"
   Drawing(tab, "{attempt} .lane", attempt)
-}
-
-fn open_tall_tab(address: Str, width: Int) -> BrowserTab {
-  tab = open_tab(address)
-  tab.set_reduced_motion(true)
-  tab.resize(width, 3000)
-  tab
 }
 
 // The next three tests have the owner's cases.

@@ -1,7 +1,14 @@
 // Measures which badges can be seen, in a lane or on the replay's floor.
 import random
-import test_tabs { BoundingBox, BrowserTab, css }
+import test_tabs { BoundingBox, BrowserTab, css, open_tab }
 import ../rules/runs { Ending, Event, Kind, Log, Run }
+
+pub fn open_tall_tab(address: Str, width: Int) -> BrowserTab {
+  tab = open_tab(address)
+  tab.set_reduced_motion(true)
+  tab.resize(width, 3000)
+  tab
+}
 
 // A badge has a ring this wide in the page's color.
 const outline = 1.5

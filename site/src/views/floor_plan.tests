@@ -1,0 +1,42 @@
+import test_tabs { BrowserTab, css }
+import ../page_helpers { open_logs, pick_example, row }
+import ../rules/samples { file_of }
+import ./sight { Drawing, open_tall_tab }
+
+with test_tabs
+
+fn floor_of(tab: BrowserTab, id: Int) -> Drawing {
+  plan = "article[data-id='{id}'] .plan"
+  Drawing(tab, plan, plan)
+}
+
+fn scrub_to_the_end(tab: BrowserTab) {
+  tab.type("Time in the replay", tab.attribute("Time in the replay", "max") else "")
+}
+
+// The first two tests have the owner's cases.
+test "after four quick slips, the match's own stop has a pin in sight" {
+  set_time_limit(120s)
+  slips = ["11", "11.1", "11.2", "11.3"].map(time => "{time},slip")
+  a = (slips + ["10,turn", "11.5,stop", "60,rescued"]).map(it => "A,Kit,Epoxy,Heavy,{it}")
+  b = ["10,turn", "11,slip", "60,delivered"].map(it => "B,Kit,Epoxy,Heavy,{it}")
+  tab = open_tall_tab("/", each(1400, 390))
+  open_logs(tab, file_of(a + b))
+  tab.click(css(row(0)))
+  scrub_to_the_end(tab)
+  floor = floor_of(tab, 0)
+  expect floor.in_sight("*").size == 6
+  floor.expect_in_sight(".kind-stop")
+}
+
+test "a made-up twin's restart has a pin in sight" {
+  set_time_limit(120s)
+  tab = open_tall_tab("/", each(1400, 390))
+  pick_example(tab, "Stalls, and stays stuck")
+  tab.click(css(row(1282)))
+  expect tab.texts(css("dialog h2")) == ["Run #1282 beside #1082"]
+  scrub_to_the_end(tab)
+  floor = floor_of(tab, 1082)
+  expect floor.in_sight("*").size == 7
+  floor.expect_in_sight(".kind-restart")
+}

@@ -1,7 +1,10 @@
+import random
 import test_tabs { BrowserTab, css }
 import ../page_helpers { open_logs, pick_example, row }
+import ../rules/runs { Kind }
 import ../rules/samples { file_of }
-import ./sight { Drawing, open_tall_tab }
+import ../rules/saving { write_logs }
+import ./sight { Drawing, bursty_run, fewest_in_sight, open_tall_tab }
 
 with test_tabs
 
@@ -39,4 +42,27 @@ test "a made-up twin's restart has a pin in sight" {
   floor = floor_of(tab, 1082)
   expect floor.in_sight("*").size == 7
   floor.expect_in_sight(".kind-restart")
+}
+
+test "however events crowd, the floor has in sight what it should of those that it has reached" {
+  set_time_limit(240s)
+  width = each(1400, 390, 320)
+  var rng = random.new(width)
+  tab = open_tall_tab("/?steps=turn-5", width)
+  for size in [8, 20, 200] {
+    run = bursty_run(edit rng, 0, size)
+    open_logs(tab, write_logs([run]))
+    tab.click(css(row(0)))
+    for tenths in [0, 10, 70] {
+      tab.type("Time in the replay", "{tenths}")
+      reached = run.log.events.filter(event => event.at <= 10_000 + 100 * tenths)
+      floor = floor_of(tab, 0)
+      for kind in Kind.all {
+        seen = floor.in_sight(".kind-{kind.name}").size
+        expect fewest_in_sight(reached, kind) <= seen <= reached.count(it => it.kind == kind)
+      }
+    }
+
+    tab.click("Close")
+  }
 }

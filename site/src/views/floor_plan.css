@@ -1,5 +1,6 @@
 .plan {
   position: relative;
+  isolation: isolate;
   margin: 0 0 10px;
   overflow: hidden;
   border: 1px solid var(--border);
@@ -35,7 +36,7 @@
 
 polyline { fill: none; stroke: var(--foreground); stroke-linecap: round; stroke-linejoin: round; }
 .ahead { stroke-width: 0.05; opacity: 0.18; }
-.behind { stroke-width: 0.09; opacity: 0.6; }
+polyline.behind { stroke-width: 0.09; opacity: 0.6; }
 .skid { stroke-width: 0.7; stroke-dasharray: 0.08 0.1; stroke-linecap: butt; opacity: 0.3; }
 
 .body { fill: #f5a524; stroke: #171b22; stroke-width: 0.06; }
@@ -47,13 +48,21 @@ polyline { fill: none; stroke: var(--foreground); stroke-linecap: round; stroke-
 .robot.stopped .glow { opacity: 0.3; }
 .robot.unlogged, .robot.waiting { opacity: 0.3; }
 
+.stem { stroke: var(--kind); stroke-width: 1.5px; vector-effect: non-scaling-stroke; }
+
 .pin {
+  --event-size: 100%;
   position: absolute;
+  z-index: 1;
   display: flex;
+  width: min(22px, var(--room) - 1px);
+  aspect-ratio: 1;
   translate: -50% -50%;
   border-radius: 50%;
   outline: 1.5px solid var(--card);
 }
+
+.pin.behind { z-index: 0; }
 
 figcaption {
   position: absolute;

@@ -1,7 +1,8 @@
 // A robot on the warehouse floor, seen from above, at one moment of a replay.
 import ../rules/narrowing { Outcome }
+import ../rules/pins { Pin, floor_width, pin_room, pins_for }
 import ../rules/route { Area, Pose, Route, Status, status_at }
-import ../rules/timeline { Mark, Window }
+import ../rules/timeline { Window }
 import ../rules/trials { Floor, Load }
 import ./chips { Badge }
 
@@ -16,11 +17,12 @@ pub view FloorPlan(
   window: Window,
   now: F64,
 ) {
-  live marks = timeline.badged(timeline.marks(outcome.run.log, outcome.attempt), window)
+  live pins = pins_for(timeline.marks(outcome.run.log, outcome.attempt), window, route, area)
   live moment = window.moment_at(now)
-  live past = @marks.filter(mark => mark.at <= @moment)
+  live past = @pins.filter(pin => pin.mark.at <= @moment)
+  live slips = @past.map(pin => pin.mark).filter(mark => mark.kind == :slip)
   live status = status_at(outcome.run.log, outcome.attempt.zero(outcome.run.log) + @moment)
-  live is_slipping = @past.any(mark => mark.kind == :slip and @moment < mark.at + slip_time)
+  live is_slipping = @slips.any(mark => @moment < mark.at + slip_time)
 
   // A floor or a load that the made-up trials don't have is drawn as the plainest that they do.
   floor = Floor.labeled(outcome.run.floor) else Floor.concrete
@@ -31,9 +33,10 @@ pub view FloorPlan(
       <Shelves shelves={shelves}/>
       <polyline class="ahead" points={route.points(@moment, window.to)}/>
       <polyline class="behind" points={route.points(window.from, @moment)}/>
-      for mark in @past if mark.kind == :slip {
+      for mark in @slips {
         <polyline class="skid" points={route.points(mark.at, min(mark.at + slip_time, @moment))}/>
       }
+      <Stems pins={@past} area={area}/>
       <Robot
         pose={route.pose_at(now)}
         wobble={if @is_slipping and @status == :driving { 16.0 * (now * 0.016).sin() } else { 0.0 }}
@@ -41,7 +44,7 @@ pub view FloorPlan(
         status={@status}
       />
     </svg>
-    <Pins marks={@past} route={route} area={area}/>
+    <Pins pins={@past} area={area}/>
     <figcaption class={@status.name}>{@status.label}</figcaption>
   </figure>
 }
@@ -96,20 +99,34 @@ view Robot(pose: Pose, wobble: F64, load: Load, status: Status) {
   </g>
 }
 
-// A badge beside each place where something has happened. Those that would overlap are stacked.
-view Pins(marks: List<Mark>, route: Route, area: Area) {
-  live places = marks.map(mark => route.pose_at(F64(mark.at)))
+// A line from each pin that may have moved to where its event happened.
+view Stems(pins: List<Pin>, area: Area) {
+  <g transform="translate({area.x} {area.y}) scale({area.width / F64(floor_width)})">
+    for pin in pins if not pin.is_behind key pin.mark.place {
+      <line
+        class="stem kind-{pin.mark.kind.name}"
+        x1={pin.happened.x}
+        y1={pin.happened.y}
+        x2={pin.at.x}
+        y2={pin.at.y}
+      />
+    }
+  </g>
+}
 
-  for index, mark in marks key mark.place {
-    place = @places[index]
-    crowd = @places[..index].count(it => (it.x - place.x).hypot(it.y - place.y) < area.width / 25.0)
+view Pins(pins: List<Pin>, area: Area) {
+  for pin in pins key pin.mark.place {
     <span
       class="pin"
-      style.left="{100.0 * (place.x - area.x) / area.width}%"
-      style.top="{100.0 * (place.y - area.y) / area.height}%"
-      style.margin-top="{-28 - 20 * crowd}px"
+      class.behind={pin.is_behind}
+      style.left="{percent(pin.at.x)}%"
+      style.top="{percent(pin.at.y) * area.width / area.height}%"
+      style.--room="{percent(pin_room)}%"
     >
-      <Badge kind={mark.kind}/>
+      <Badge kind={pin.mark.kind}/>
     </span>
   }
 }
+
+// A length as a percentage of the floor's width.
+fn percent(length: Int) -> F64 { 100.0 * F64(length) / F64(floor_width) }

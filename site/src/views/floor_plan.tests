@@ -1,6 +1,6 @@
 import random
 import test_tabs { BrowserTab, css }
-import ../page_helpers { open_logs, pick_example, row }
+import ../page_helpers { middle, open_logs, pick_example, row }
 import ../rules/runs { Kind }
 import ../rules/samples { file_of }
 import ../rules/saving { write_logs }
@@ -30,6 +30,14 @@ test "after four quick slips, the match's own stop has a pin in sight" {
   floor = floor_of(tab, 0)
   expect floor.in_sight("*").size == 6
   floor.expect_in_sight(".kind-stop")
+
+  // The pin has moved aside, and its stem leads back to where the robot stopped.
+  stem = tab.bounding_box(css("article[data-id='0'] .stem.kind-stop"))
+  ends = ["article[data-id='0'] .body", "article[data-id='0'] .pin .kind-stop"].map(
+    target => middle(tab, css(target))
+  )
+  expect (stem.x - min(ends[0], ends[1])).abs() < 2.0
+  expect (stem.x + stem.width - max(ends[0], ends[1])).abs() < 2.0
 }
 
 test "a made-up twin's restart has a pin in sight" {

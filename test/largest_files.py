@@ -231,7 +231,7 @@ class Quiet(http.server.SimpleHTTPRequestHandler):
         pass
 
 
-def main():
+def with_page(work):
     names = [os.environ.get("CHROME"), os.environ.get("CHROME_PATH"), "chromium", "google-chrome"]
     chromium = next(filter(None, (name and shutil.which(name) for name in names)), None)
     assert chromium, "Chromium isn't on the PATH"
@@ -243,7 +243,7 @@ def main():
         watchdog = threading.Timer(600, page.process.kill)
         watchdog.start()
         try:
-            try_them_all(page)
+            work(page)
         finally:
             watchdog.cancel()
             page.process.terminate()
@@ -251,4 +251,4 @@ def main():
 
 
 if __name__ == "__main__":
-    main()
+    with_page(try_them_all)

@@ -5,5 +5,7 @@ limits site
   may connect to self
   // Nothing from a file of logs may be stored or sent.
   nobody may use Storage, Http
+  // The browser's own address can lag behind the search, so nothing may go by it.
+  nobody may use Address
 
 ui site/

@@ -1,5 +1,6 @@
 import test_tabs { open_tab }
-import ./page_helpers { counts, sentence }
+import ./page_helpers { counts, open_logs, sentence }
+import ./rules/samples { sample_file }
 
 with test_tabs
 
@@ -29,6 +30,14 @@ test "the link that's copied is a whole address for the present search" {
   tab.click("Copy a link to this search")
   link = tab.copied() else ""
   expect link.starts_with("http") and link.ends_with("/?steps=obstacle-5_no-stop-3&only=heavy")
+}
+
+test "the link for a file has its steps, and nothing from the file" {
+  tab = open_tab("/?steps=turn-5")
+  open_logs(tab, sample_file())
+  tab.click("Empty")
+  tab.click("Copy a link to this search")
+  expect (tab.copied() else "").ends_with("/?steps=turn-5&logs=file")
 }
 
 test "a damaged link says so, and opens the first example" {

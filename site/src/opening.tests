@@ -163,7 +163,15 @@ test "the page explains the file's form, with an example that opens" {
   tab.click("File format")
   expect tab.has_text(css(".file-form"), "Signal loss (dropout)")
   expect tab.has_text(css(".file-form"), "up to three places after the point, and only zeros after")
-  expect tab.has_text(css(".file-form"), "refused if two names in a column look the same")
+  for words in [
+    "refused if two names in a column look the same",
+    "A repeated row is another event",
+    "trusted through a signal loss",
+    "need a restart to show a robot moving off",
+  ] {
+    expect tab.has_text(css(".file-form"), words)
+  }
+
   open_logs(tab, tab.texts(css(".file-form pre"))[0].replace(" A-1", "\nA-1"))
   expect counts(tab) == ["1", "1", "0", "0"] and unsearched(tab) == []
 }

@@ -23,6 +23,11 @@ pub view FileForm() {
         "around a cell are ignored, and so is case in the names of columns and events. A row is one "
         "event. Rows may come in any order, but events that share a time keep the file's."
       </p>
+      <p>
+        "A repeated row is another event, so don't include the same rows twice. A log is trusted "
+        "through a signal loss, as if the robot kept it. The drawings need a restart to show a robot "
+        "moving off, after a stop or a docking."
+      </p>
     </div>
     <dl>
       <dt>"Run, Robot, Floor and Load"</dt>

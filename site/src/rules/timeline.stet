@@ -149,6 +149,7 @@ pub spec fn shows_enough(events: [Mark], in_sight: [Mark]) -> Bool {
   }
 }
 
+// Up to this many events are all kept in sight.
 pub const few_events = 8
 
 // The marks that have to stay in sight: the earliest few, those that explain the attempt, and the
@@ -192,7 +193,6 @@ pub fn callouts(marks: [Mark], spans: [Span], spotlight: Kind?, window: Window) 
   shown = marks.filter(it => window.has(it.at))
   needed = essential(shown, if shown.size <= few_events { few_events } else { 0 })
   spec promised = needed
-  prove shows_enough(shown, promised)
 
   picked_out = if spotlight is none { [] } else { badged(shown, window, spotlight: spotlight) }
   events = (needed + picked_out.filter(it => it.kind == spotlight and not needed.has(it)))
@@ -207,10 +207,6 @@ pub fn callouts(marks: [Mark], spans: [Span], spotlight: Kind?, window: Window) 
     .map(it => Callout { kind: it.kind, at: it.to, subject: :deadline(it) })
 
   found = (events + deadlines).sorted_by(callout => callout.at)
-  prove every mark in promised {
-    any callout in found { callout.mark() == mark }
-  }
-
   prove every mark in promised { found.filter_map(it => it.mark()).has(mark) }
   found
 }

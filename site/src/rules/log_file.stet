@@ -144,12 +144,13 @@ fn faults_in_run(name: Str, rows: [Row]) -> List<Fault> {
   for column in [Column.robot, :floor, :load] {
     first = rows.first_where(row => not name_in(row, column).is_empty()) else continue
     was = name_in(first, column)
+    others = rows.filter(row => not name_in(row, column).is_empty() and name_in(row, column) != was)
+    if others.is_empty() { continue }
     look = look_of(was)
-    for row in rows {
-      now = name_in(row, column)
-
+    for row in others {
       // Another spelling of the same name has a fault of its own.
-      if now.is_empty() or now == was or look_of(now) == look { continue }
+      now = name_in(row, column)
+      if look_of(now) == look { continue }
       change = "from {quoted(was)} on line {first.line} to {quoted(now)}"
       message = "Run {quoted(name)} changes its {column.name} {change}."
       faults.push(Fault { line: row.line, message })

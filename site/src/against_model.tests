@@ -2,7 +2,7 @@
 // The other page tests have their counts written out, and this is what those counts rest on.
 import random
 import test_tabs { css, open_tab }
-import ./page_helpers { counts }
+import ./page_helpers { counts, download }
 import ./rules/examples { Example }
 import ./rules/generated { common_kinds, sequence_of }
 import ./rules/link
@@ -88,8 +88,8 @@ fn check_page(steps: [Step], floors: [Floor], loads: [Load]) {
   }
 
   tab.click("All runs {cases.size}")
-  tab.click("Save as CSV")
-  saved = tab.downloads()[0].text().lines()[1..].map(line => line.split(',').list()[..7].join(","))
+  lines = download(tab, "Save as CSV").text().lines()
+  saved = lines[1..].map(line => line.split(',').list()[..7].join(","))
   expect saved == cases.map(it => {
     run = it.run
     verdict = ["Matched", "Too soon to tell", "Ruled out"][Int(it.judgment.verdict)]

@@ -1,6 +1,6 @@
-// Runs whose logs were cut off, and runs that finished. The figures are the owner's.
+// Runs whose logs were cut off, and runs that finished.
 import test_tabs { BrowserTab, css, open_tab }
-import ./page_helpers { totals }
+import ./page_helpers { download, totals }
 
 with test_tabs
 
@@ -9,8 +9,7 @@ fn look_up(tab: BrowserTab, id: Int) -> List<Text> {
   tab.click("All runs 600")
   tab.type(css(".all-runs input[type=search]"), "#{id}")
   cells = tab.texts(css("tbody td"))[5..]
-  tab.click("Save as CSV")
-  saved = tab.downloads().last() else panic("a file was saved")
+  saved = download(tab, "Save as CSV")
   expect saved.text().lines()[1].replace("\"", "").ends_with(cells.join(","))
   cells
 }

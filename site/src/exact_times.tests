@@ -3,27 +3,19 @@ import random
 import test_tabs { css, open_tab }
 import ./page_helpers { open_logs, row, totals }
 import ./rules/log_rows { read_time }
-import ./rules/samples { file_of }
+import ./rules/samples { file_of, rows_of }
 
 with test_tabs
 
 test "a gap that's under its limit is never rounded up to it" {
   tab = open_tab("/?steps=slip-5_no-stop-5")
-  open_logs(
-    tab,
-    file_of(
-      ["A", "B", "C", "D", "E"].map(run => "{run},Kit,Epoxy,Heavy,1,slip") + [
-        "A,Kit,Epoxy,Heavy,5.97,delivered",
-        "B,Kit,Epoxy,Heavy,5.96,battery",
-        "C,Kit,Epoxy,Heavy,5.949,battery",
-        "D,Kit,Epoxy,Heavy,5.999,stop",
-        "D,Kit,Epoxy,Heavy,60,delivered",
-        "E,Kit,Epoxy,Heavy,6,stop",
-        "E,Kit,Epoxy,Heavy,60,delivered",
-      ]
-    ),
-  )
+  rows = rows_of("A", ["1,slip", "5.97,delivered"])
+    + rows_of("B", ["1,slip", "5.96,battery"])
+    + rows_of("C", ["1,slip", "5.949,battery"])
+    + rows_of("D", ["1,slip", "5.999,stop", "60,delivered"])
+    + rows_of("E", ["1,slip", "6,stop", "60,delivered"])
 
+  open_logs(tab, file_of(rows))
   expect totals(tab) == ["0", "3", "2"]
   tab.click("All runs 5")
   expect tab.texts(css("tbody td:last-child")) == [
@@ -37,7 +29,7 @@ test "a gap that's under its limit is never rounded up to it" {
 
 test "the whole log shows that a slip came just too late, and its lane stays in tenths" {
   tab = open_tab("/")
-  open_logs(tab, file_of(["10,turn", "13.04,slip", "59.971,delivered"].map(it => "A,K,F,L,{it}")))
+  open_logs(tab, file_of(rows_of("A", ["10,turn", "13.04,slip", "59.971,delivered"])))
   tab.click("Ruled out 1")
   expect tab.texts(css(".reason")) == ["No wheel slip within 3 s of the tight turn"]
   expect tab.attribute(css(".lane .bystander"), "data-tip") == "Wheel slip at 0:13.0"
@@ -63,7 +55,8 @@ test "any time in the whole log reads back as the file had it" {
 
   times.sort()
   tab = open_tab("/?steps=dock-5")
-  open_logs(tab, file_of(times.map(at => "A,K,F,L,{at / 1000}.{(at % 1000).zero_pad(3)},dock")))
+  dockings = times.map(at => "{at / 1000}.{(at % 1000).zero_pad(3)},dock")
+  open_logs(tab, file_of(rows_of("A", dockings)))
   tab.click(css(row(0)))
   tab.click(css("dialog summary"))
   expect tab.texts(css(".log .when")).filter_map(it => read_clock(it)) == times

@@ -1,6 +1,7 @@
+// How the longest names fit on the page.
 import test_tabs { BrowserTab, css, open_tab }
 import ./page_helpers { open_logs, row }
-import ./rules/samples { file_of, millisecond_file }
+import ./rules/samples { file_of, millisecond_file, rows_of }
 
 with test_tabs
 
@@ -9,7 +10,7 @@ fn longest_name(number: Int) -> Text { "{number}".pad_start(40, fill: 'W') }
 // Every name is as wide as it can be, and the times as late. The even runs match.
 fn widest_file() -> Text {
   file_of(List.filled_by(20, run => run).flat_map(run => {
-    names = List.filled(4, longest_name(run)).join(",")
+    name = longest_name(run)
     last = if run % 2 == 0 { "stop" } else { "dock" }
     events = [
       "86000,turn",
@@ -18,7 +19,7 @@ fn widest_file() -> Text {
       "86003,{"x".repeat(300)}",
       "86400,delivered",
     ]
-    events.map(event => "{names},{event}")
+    rows_of(name, events, robot: name, floor: name, load: name)
   }))
 }
 
@@ -56,7 +57,6 @@ fn shows(tab: BrowserTab, id: Int, part: Str, text: Str) -> Bool {
   })
 }
 
-// The names and the widths are the owner's.
 test "a name that's too long for its row loses its middle, and a short one shows whole" {
   name = "2027-01-07_AMR7_mezzanine_north_trial14"
   tab = open_tab("/")
@@ -83,7 +83,7 @@ test "the widest names keep their ends, beside a short floor or the widest" {
     ("WWWWWW", longest_name(0)),
     ("W".repeat(40), longest_name(0)),
   ] {
-    open_logs(tab, file_of(["{name},K,{floor},{floor},1,turn"]))
+    open_logs(tab, file_of(rows_of(name, ["1,turn"], floor: floor, load: floor)))
     for width in [320, 390, 600, 1400] {
       tab.resize(width, 900)
       expect shows(tab, 0, if name.size > 6 { ".end" } else { ".id" }, "WWWWWW")
@@ -94,7 +94,7 @@ test "the widest names keep their ends, beside a short floor or the widest" {
 test "a name that fits is shown in one piece, and only once" {
   tab = open_tab("/?steps=turn-5")
   tab.resize(each(1400, 390), 900)
-  open_logs(tab, file_of(["Run 123456,K,F,L,1,turn"]))
+  open_logs(tab, file_of(rows_of("Run 123456", ["1,turn"], floor: "F", load: "L")))
   expect shows(tab, 0, ".id", "Run 123456") and tab.bounding_box(css(".shortened")).width == 0.0
 }
 

@@ -1,7 +1,7 @@
 // Files that are timed to the millisecond. The first four tests have the owner's cases and figures.
 import test_tabs { css, open_tab }
-import ./page_helpers { counts, open_logs, row, save_and_open, totals }
-import ./rules/samples { file_of, millisecond_file }
+import ./page_helpers { counts, faults, open_logs, opened, row, save_and_open, scrub_to, totals }
+import ./rules/samples { file_of, millisecond_file, rows_of }
 
 with test_tabs
 
@@ -24,7 +24,7 @@ test "an opened pair has its whole logs' times exactly, and its attempts' to the
   expect tab.texts(css("dialog summary"))
     == ["The whole log: 3 events in 0:59.971", "The whole log: 3 events in 0:40.25"]
   tab.click("The whole log: 3 events in 0:59.971")
-  expect tab.texts(css("article[data-id='0'] .log .when")) == ["0:10.012", "0:12.231", "0:15.68"]
+  expect tab.texts(css("{opened(0)} .log .when")) == ["0:10.012", "0:12.231", "0:15.68"]
   expect tab.texts(css(".attempt .when")) == ["0:10.0", "0:04.0"]
 }
 
@@ -46,23 +46,17 @@ test "only zeros may follow the third place, and no time may be past 86,400" {
   open_logs(tab, millisecond_file().replace("15.68", "15.6800").replace("59.971", "86400.000"))
   expect totals(tab) == ["1", "1", "1"]
   open_logs(tab, millisecond_file().replace("15.68", "15.6804").replace("59.971", "86400.5"))
-  expect tab.texts(css(".refusal li"))
-    == ["Line 4: The time “15.6804” {rule}", "Line 5: The time “86400.5” {rule}"]
+  expect faults(tab) == ["Line 4: The time “15.6804” {rule}", "Line 5: The time “86400.5” {rule}"]
 }
 
 // If its times were rounded to tenths, each of these runs would have another verdict.
 test "a millisecond decides a verdict, and still does once the logs are saved" {
   tab = open_tab("/?steps=slip-5_no-stop-4")
-  open_logs(tab, file_of([
-    "short,K,F,L,1.001,slip",
-    "short,K,F,L,5,battery",
-    "late stop,K,F,L,1,slip",
-    "late stop,K,F,L,5.001,stop",
-    "unsorted,K,F,L,1.002,stop",
-    "unsorted,K,F,L,1.001,slip",
-    "unsorted,K,F,L,9,delivered",
-  ]))
+  rows = rows_of("short", ["1.001,slip", "5,battery"])
+    + rows_of("late stop", ["1,slip", "5.001,stop"])
+    + rows_of("unsorted", ["1.002,stop", "1.001,slip", "9,delivered"])
 
+  open_logs(tab, file_of(rows))
   for _ in 0..2 {
     expect totals(tab) == ["1", "1", "1"] and tab.texts(css(".matches .id"))[0] == "late stop"
     save_and_open(tab)
@@ -76,7 +70,7 @@ test "the replay moves in tenths, and shows a stop once it has happened" {
   tab.click(css(row(0)))
 
   // A-1 stops 5.668 s after its turn.
-  tab.type("Time in the replay", "56")
+  scrub_to(tab, 5600)
   expect tab.texts(css(".now")) == ["+5.6 s"] and tab.texts(css("figcaption"))[0] == "Driving"
   tab.press_in("Time in the replay", "right")
   expect tab.texts(css(".now")) == ["+5.7 s"]

@@ -1,13 +1,11 @@
-// The cases and their figures are the owner's.
+// Opening a file of logs, and what the page then searches.
 import test_tabs { BrowserTab, TabStorageArea, css, open_tab, wait }
-import ./page_helpers { counts, facets, open_logs, row, save_and_open, totals }
-import ./rules/samples { faulty_file, file_of, sample_file, sample_lines }
+import ./page_helpers { counts, download, facets, faults, open_logs, row, save_and_open, totals }
+import ./rules/samples { faulty_file, file_of, rows_of, sample_file, sample_lines }
 
 with test_tabs
 
 const opening_steps = "/?steps=turn-5_slip-3-obstacle_stop-5-obstacle"
-
-fn faults(tab: BrowserTab) -> List<Text> { tab.texts(css(".refusal li")) }
 
 fn unsearched(tab: BrowserTab) -> List<Text> { tab.texts(css(".unsearched li")) }
 
@@ -64,7 +62,7 @@ test "a refused file changes nothing but the message, which stays until it's dis
 
 test "ten faults are listed, until another file is opened" {
   tab = open_tab("/")
-  open_logs(tab, file_of(List.filled(11, "A,K,F,L,soon,turn")))
+  open_logs(tab, file_of(rows_of("A", List.filled(11, "soon,turn"))))
   expect faults(tab).size == 10 and tab.is_visible("Those are the first 10 faults.")
   open_logs(tab, "\u{feff}{sample_file()}")
   expect faults(tab) == [] and counts(tab)[0] == "3"
@@ -98,8 +96,7 @@ test "the table of all runs starts afresh for a file, and saves its runs by name
   tab.type(css(".all-runs input[type=search]"), "Ada")
   open_logs(tab, sample_file())
   expect tab.texts(css("tbody td:first-child")) == ["A-1", "B-2", "C-3"]
-  tab.click("Save as CSV")
-  expect tab.downloads()[0].text().lines()[1]
+  expect download(tab, "Save as CSV").text().lines()[1]
     == "A-1,Kit,Mezzanine,250 kg,Rescued,Matched,3,Passed every step"
 }
 
@@ -152,7 +149,7 @@ test "the made-up trials are saved whatever the facets, and give the same answer
 
 test "the last of thousands of names that aren't searched can be scrolled to" {
   tab = open_tab("/")
-  open_logs(tab, file_of(List.filled_by(4000, i => "A,K,F,L,1,code {i / 2}")))
+  open_logs(tab, file_of(rows_of("A", List.filled_by(4000, i => "1,code {i / 2}"))))
   expect unsearched(tab)[0] == "code 0 (2 rows)"
   for _ in 0..3 { tab.scroll_by(css(".unsearched .names"), 0.0, 100_000.0) }
   expect unsearched(tab).last() == "code 1999 (2 rows)"

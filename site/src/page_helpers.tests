@@ -1,5 +1,5 @@
-// What the page's tests read back.
-import test_tabs { BrowserTab, css }
+// What the page's tests do and read back.
+import test_tabs { BrowserTab, TestFile, css }
 
 // The runs that were searched, and then those left after each step.
 pub fn counts(tab: BrowserTab) -> List<Text> { tab.texts(css(".survivors strong")) }
@@ -17,6 +17,9 @@ pub fn pick_example(tab: BrowserTab, question: Str) {
 // The selector of one run's row in a list.
 pub fn row(id: Int) -> Text { ".run[data-id='{id}']" }
 
+// The selector of an opened run.
+pub fn opened(id: Int) -> Text { "article[data-id='{id}']" }
+
 // How much of a bar is filled, to the nearest percent.
 pub fn filled(tab: BrowserTab, bar: Str) -> F64 {
   (100.0 * tab.bounding_box(css("{bar} > span")).width / tab.bounding_box(css(bar)).width).round()
@@ -33,9 +36,17 @@ pub fn open_logs(tab: BrowserTab, text: Str, name: Str = "week 2.csv") {
   tab.type(css("input[type=file]"), name)
 }
 
+// What's listed for a file that was refused.
+pub fn faults(tab: BrowserTab) -> List<Text> { tab.texts(css(".refusal li")) }
+
+// Presses a button that saves a file, and returns that file.
+pub fn download(tab: BrowserTab, button: Str) -> TestFile {
+  tab.click(button)
+  tab.downloads().last() else panic("a file was saved")
+}
+
 pub fn save_and_open(tab: BrowserTab) {
-  tab.click("Save logs")
-  saved = tab.downloads().last() else panic("a file was saved")
+  saved = download(tab, "Save logs")
   tab.add_file(saved.name, "text/csv", saved.body)
   tab.drop_files(css(".masthead"), [saved.name])
   expect tab.texts(css(".which")) == ["Searching trial-logs.csv"]
@@ -43,3 +54,12 @@ pub fn save_and_open(tab: BrowserTab) {
 
 // Each floor and then each load, with its share of matches.
 pub fn facets(tab: BrowserTab) -> List<Text> { tab.texts(css(".facet")) }
+
+// Moves the replay to a whole tenth of a second, which is given in milliseconds from the attempt's
+// first event.
+pub fn scrub_to(tab: BrowserTab, time: Int) { tab.type("Time in the replay", "{time / 100}") }
+
+// The latest time that the replay can be moved to.
+pub fn replay_end(tab: BrowserTab) -> Int {
+  100 * (tab.attribute("Time in the replay", "max")?.to_int() else panic("its slider has an end"))
+}

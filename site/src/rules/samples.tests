@@ -34,7 +34,8 @@ pub fn stall() -> List<Step> {
   [event(:turn), event(:slip, within: 3), event(:stop, within: 5, without: [:obstacle])]
 }
 
-// The lines of the owner's own sample of a file of logs.
+// A file with its rows out of order, and a column and an event that aren't searched. In the opening
+// example A-1 matches, B-2 is its twin, and C-3 is too soon to tell.
 pub const sample_lines: List<Text> = [
   "Run,Robot,Floor,Load,Time,Event,Note",
   "A-1,Kit,Mezzanine,250 kg,10,Tight turn,",
@@ -57,7 +58,7 @@ pub fn faulty_file() -> Text {
     + "B-2,Lux,Mezzanine,250 kg,40.1,stop,\n"
 }
 
-// The owner's sample of a file that's timed to the millisecond.
+// Three runs with the same names and verdicts, timed to the millisecond.
 pub fn millisecond_file() -> Text {
   file_of([
     "A-1,Kit,Mezzanine,250 kg,10.012,turn",
@@ -76,3 +77,14 @@ pub fn millisecond_file() -> Text {
 
 // A file with just the six columns, in their usual order.
 pub fn file_of(rows: [Text]) -> Text { "Run,Robot,Floor,Load,Time,Event\n{rows.join("\n")}\n" }
+
+// One run's rows for such a file. Each entry is a row's time and event, as in "10.5,slip".
+pub fn rows_of(
+  run: Str,
+  entries: [Text],
+  robot: Str = "Kit",
+  floor: Str = "Epoxy",
+  load: Str = "Heavy",
+) -> List<Text> {
+  entries.map(entry => "{run},{robot},{floor},{load},{entry}")
+}

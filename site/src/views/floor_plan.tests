@@ -1,41 +1,35 @@
 import random
 import test_tabs { BrowserTab, css }
-import ../page_helpers { middle, open_logs, pick_example, row }
+import ../page_helpers { middle, open_logs, opened, pick_example, replay_end, row, scrub_to }
 import ../rules/runs { Kind }
-import ../rules/samples { file_of }
+import ../rules/samples { file_of, rows_of }
 import ../rules/saving { write_logs }
 import ./sight { Drawing, bursty_run, fewest_in_sight, open_tall_tab }
 
 with test_tabs
 
 fn floor_of(tab: BrowserTab, id: Int) -> Drawing {
-  plan = "article[data-id='{id}'] .plan"
+  plan = "{opened(id)} .plan"
   Drawing(tab, plan, plan)
 }
 
-fn scrub_to_the_end(tab: BrowserTab) {
-  tab.type("Time in the replay", tab.attribute("Time in the replay", "max") else "")
-}
-
-// The first two tests have the owner's cases.
 test "after four quick slips, the match's own stop has a pin in sight" {
   set_time_limit(120s)
   slips = ["11", "11.1", "11.2", "11.3"].map(time => "{time},slip")
-  a = (slips + ["10,turn", "11.5,stop", "60,rescued"]).map(it => "A,Kit,Epoxy,Heavy,{it}")
-  b = ["10,turn", "11,slip", "60,delivered"].map(it => "B,Kit,Epoxy,Heavy,{it}")
+  a = rows_of("A", slips + ["10,turn", "11.5,stop", "60,rescued"])
+  b = rows_of("B", ["10,turn", "11,slip", "60,delivered"])
   tab = open_tall_tab("/", each(1400, 390))
   open_logs(tab, file_of(a + b))
   tab.click(css(row(0)))
-  scrub_to_the_end(tab)
+  scrub_to(tab, replay_end(tab))
   floor = floor_of(tab, 0)
   expect floor.in_sight("*").size == 6
   floor.expect_in_sight(".kind-stop")
 
   // The pin has moved aside, and its stem leads back to where the robot stopped.
-  stem = tab.bounding_box(css("article[data-id='0'] .stem.kind-stop"))
-  ends = ["article[data-id='0'] .body", "article[data-id='0'] .pin .kind-stop"].map(
-    target => middle(tab, css(target))
-  )
+  stem = tab.bounding_box(css("{opened(0)} .stem.kind-stop"))
+  ends =
+    ["{opened(0)} .body", "{opened(0)} .pin .kind-stop"].map(target => middle(tab, css(target)))
   expect (stem.x - min(ends[0], ends[1])).abs() < 2.0
   expect (stem.x + stem.width - max(ends[0], ends[1])).abs() < 2.0
 }
@@ -46,7 +40,7 @@ test "a made-up twin's restart has a pin in sight" {
   pick_example(tab, "Stalls, and stays stuck")
   tab.click(css(row(1282)))
   expect tab.texts(css("dialog h2")) == ["Run #1282 beside #1082"]
-  scrub_to_the_end(tab)
+  scrub_to(tab, replay_end(tab))
   floor = floor_of(tab, 1082)
   expect floor.in_sight("*").size == 7
   floor.expect_in_sight(".kind-restart")
@@ -61,9 +55,9 @@ test "however events crowd, the floor has in sight what it should of those that 
     run = bursty_run(edit rng, 0, size)
     open_logs(tab, write_logs([run]))
     tab.click(css(row(0)))
-    for tenths in [0, 10, 70] {
-      tab.type("Time in the replay", "{tenths}")
-      reached = run.log.events.filter(event => event.at <= 10_000 + 100 * tenths)
+    for time in [0, 1000, 7000] {
+      scrub_to(tab, time)
+      reached = run.log.events.filter(event => event.at <= 10_000 + time)
       floor = floor_of(tab, 0)
       for kind in Kind.all {
         seen = floor.in_sight(".kind-{kind.name}").size

@@ -1,7 +1,7 @@
 // What these tests expect was read by hand from each run's log.
-import test_tabs { BrowserTab, css, open_tab, wait }
-import ../page_helpers { middle, open_logs, row }
-import ../rules/samples { file_of }
+import test_tabs { css, open_tab, wait }
+import ../page_helpers { middle, open_logs, opened, row, scrub_to }
+import ../rules/samples { file_of, rows_of }
 
 with test_tabs
 
@@ -9,7 +9,7 @@ test "a run shows its failed attempts as well as the one that matched" {
   tab = open_tab("/")
   for name in ["Epoxy", "Light"] { tab.click(name) }
   tab.click(css(row(1198)))
-  run = "article[data-id='1198']"
+  run = opened(1198)
   expect tab.texts(css("{run} .facts")) == ["Dash · Epoxy · Light · Delivered"]
   expect tab.texts(css("{run} .attempt .when")) == ["0:32.3", "1:32.7", "1:55.8"]
   expect tab.texts(css("{run} .fate")) == [
@@ -41,7 +41,7 @@ test "a run that was cut off opens by itself, with its whole log" {
 test "the whole log picks out the events that the match used" {
   tab = open_tab("/")
   tab.click(css(row(1470)))
-  run = "article[data-id='1470']"
+  run = opened(1470)
   tab.click(css("{run} summary"))
   expect tab.texts(css("{run} .log li:not(:has(.faint)) .when")) == ["0:10.7", "0:11.7", "0:13.1"]
 }
@@ -81,24 +81,22 @@ test "a run shows the attempt that it's counted for, even if the same turn left 
   expect tab.texts(css(".replayed .fate")) == [waiting]
 }
 
-fn scrub_to(tab: BrowserTab, tenths: Int) { tab.type("Time in the replay", "{tenths}") }
-
 test "the replay shows what each robot was doing at the chosen time" {
   tab = open_tab("/")
   tab.click(css(row(1470)))
-  scrub_to(tab, 23)
+  scrub_to(tab, 2300)
   expect tab.texts(css("figcaption")) == ["Driving", "Driving"]
-  scrub_to(tab, 24)
+  scrub_to(tab, 2400)
   expect tab.texts(css("figcaption")) == ["Standing still", "Driving"]
   expect tab.texts(css(".now")) == ["+2.4 s"]
-  expect tab.count(css("[data-id='1470'] .pin")) == 3
-  expect tab.count(css("[data-id='1395'] .pin .kind-traction")) == 1
+  expect tab.count(css("{opened(1470)} .pin")) == 3
+  expect tab.count(css("{opened(1395)} .pin .kind-traction")) == 1
 
-  stalled = css("[data-id='1470'] .robot")
+  stalled = css("{opened(1470)} .robot")
   where_it_stopped = tab.attribute(stalled, "transform")
-  scrub_to(tab, 82)
+  scrub_to(tab, 8200)
   expect tab.attribute(stalled, "transform") == where_it_stopped
-  scrub_to(tab, 90)
+  scrub_to(tab, 9000)
   expect tab.attribute(stalled, "transform") != where_it_stopped
   expect tab.texts(css(".replayed .when")) == ["0:10.7", "0:12.5"]
 }
@@ -106,23 +104,23 @@ test "the replay shows what each robot was doing at the chosen time" {
 test "the stop's pin, the robot and the lane's line all agree, and the twin drives on" {
   tab = open_tab("/")
   tab.click(css(row(1470)))
-  scrub_to(tab, 24)
-  run = "article[data-id='1470']"
+  scrub_to(tab, 2400)
+  run = opened(1470)
   robot = middle(tab, css("{run} .robot .body"))
   expect (middle(tab, css("{run} .pin .kind-stop")) - robot).abs() < 2.0
   stop = middle(tab, css("{run} .used .kind-stop"))
   expect (middle(tab, css("{run} .playhead")) - stop).abs() < 2.0
 
-  twin = css("article[data-id='1395'] .robot .body")
+  twin = css("{opened(1395)} .robot .body")
   before = middle(tab, twin)
-  scrub_to(tab, 60)
+  scrub_to(tab, 6000)
   expect middle(tab, twin) > before + 50.0
 }
 
 test "a replay doesn't guess at what came after the log" {
   tab = open_tab("/")
   tab.click(css(row(1593)))
-  scrub_to(tab, 37)
+  scrub_to(tab, 3700)
   expect tab.texts(css("figcaption"))[0] == "The log has ended"
 }
 
@@ -137,7 +135,7 @@ test "a replay plays to its end, starts over, and stops when it's scrubbed" {
   tab.click("Play")
   wait(1s)
   expect tab.texts(css(".now"))[0].starts_with("−1.")
-  scrub_to(tab, 50)
+  scrub_to(tab, 5000)
   wait(1s)
   expect tab.texts(css(".now")) == ["+5.0 s"] and tab.is_visible("Play")
 }
@@ -153,8 +151,8 @@ test "a replay waits to be played for someone who wants less motion" {
 test "of hundreds of attempts, the first and the one that's replayed are listed, and then all" {
   tab = open_tab("/?steps=slip-5_stop-1")
   tab.set_reduced_motion(true)
-  slips = List.filled_by(300, i => "A,K,F,L,{i},slip")
-  open_logs(tab, file_of(slips + ["A,K,F,L,250.5,stop", "A,K,F,L,250.5,stop"]))
+  slips = List.filled_by(300, i => "{i},slip")
+  open_logs(tab, file_of(rows_of("A", slips + ["250.5,stop", "250.5,stop"])))
   tab.click(css(row(0)))
   expect tab.count(css("li.attempt")) == 21 and tab.texts(css(".replayed .when")) == ["4:10.0"]
   expect tab.count(css(".replayed .standing")) == 1

@@ -1,10 +1,10 @@
 import random
 import test_tabs { BrowserTab, css, open_tab }
-import ../page_helpers { middle, open_logs, row, totals }
+import ../page_helpers { middle, open_logs, opened, row, totals }
 import ../rules/link
 import ../rules/model
 import ../rules/runs { Kind, Run }
-import ../rules/samples { file_of }
+import ../rules/samples { file_of, rows_of }
 import ../rules/saving { write_logs }
 import ../rules/steps { Step }
 import ../rules/trials { made_up_runs }
@@ -85,11 +85,10 @@ test "no badge hides an event that a step used, and a tick marks its true time" 
 fn listed_lane(tab: BrowserTab, id: Int) -> Drawing { Drawing(tab, "{row(id)} .lane", row(id)) }
 
 fn replayed_lane(tab: BrowserTab, id: Int) -> Drawing {
-  attempt = "article[data-id='{id}'] .replayed"
+  attempt = "{opened(id)} .replayed"
   Drawing(tab, "{attempt} .lane", attempt)
 }
 
-// The next three tests have the owner's cases.
 test "traction control just after a twin's slip is in sight, and so is a load shift amid chatter" {
   set_time_limit(120s)
   var rows: List<Text> = ["10,turn", "12,slip", "12.04,traction", "60,delivered"]
@@ -102,14 +101,8 @@ test "traction control just after a twin's slip is in sight, and so is a load sh
   }
 
   tab = open_tall_tab("/", each(1400, 390))
-  open_logs(
-    tab,
-    file_of(
-      ["10,turn", "12,slip", "15,stop", "60,rescued"].map(it => "A,Kit,Epoxy,Heavy,{it}")
-        + rows.map(it => "B,Kit,Epoxy,Heavy,{it}")
-    ),
-  )
-
+  stalled = rows_of("A", ["10,turn", "12,slip", "15,stop", "60,rescued"])
+  open_logs(tab, file_of(stalled + rows_of("B", rows)))
   expect tab.texts(css(".matches .id")) == ["A", "B"]
   for badge in badges { listed_lane(tab, 1).expect_in_sight(badge) }
   tab.click(css(row(1)))
@@ -132,7 +125,7 @@ test "a stop at a deadline isn't behind the crossed badge" {
 
 test "nor is a slip that came just too late" {
   tab = open_tall_tab("/", 1400)
-  open_logs(tab, file_of(["10,turn", "13.04,slip", "59.971,delivered"].map(it => "A,K,F,L,{it}")))
+  open_logs(tab, file_of(rows_of("A", ["10,turn", "13.04,slip", "59.971,delivered"])))
   tab.click("Ruled out 1")
   lane = listed_lane(tab, 0)
   for badge in [".bystander > .kind-slip", ".absent.kind-slip"] { lane.expect_in_sight(badge) }
@@ -186,10 +179,10 @@ test "however events crowd, each lane has in sight what it should, with ticks at
 test "the fullest lane fits the narrowest screen, with a clue picked out" {
   set_time_limit(120s)
   others = Kind.all.filter(kind => kind is not :slip | :shift).map(kind => "1,{kind.name}")
-  shifts = List.filled(10, "1,shift")
+  shifts: List<Text> = List.filled(10, "1,shift")
   rows = List.filled_by(10, run => run).flat_map(run => {
-    own = if run < 5 { List.filled(6, "1,slip") + others + shifts } else { ["1,slip"] }
-    (own + ["60,delivered"]).map(it => "{run},K,F,L,{it}")
+    own: List<Text> = if run < 5 { List.filled(6, "1,slip") + others + shifts } else { ["1,slip"] }
+    rows_of("{run}", own + ["60,delivered"])
   })
 
   tab = open_tall_tab("/?steps=slip-5_slip-1_slip-1_slip-1_slip-1_slip-1", 320)

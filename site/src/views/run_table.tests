@@ -1,4 +1,5 @@
 import test_tabs { css, open_tab }
+import ../page_helpers { download }
 
 with test_tabs
 
@@ -24,8 +25,7 @@ test "the saved file has every row that the table's search lets through, from al
   tab = open_tab("/")
   tab.click("All runs 600")
   tab.type(css(".all-runs input[type=search]"), "matched")
-  tab.click("Save as CSV")
-  lines = tab.downloads()[0].text().lines()
+  lines = download(tab, "Save as CSV").text().lines()
   expect lines.size == 1 + 53
   expect lines[..2] == [
     "Run,Robot,Floor,Load,Ending,Verdict,Steps passed,Why",

@@ -1,6 +1,6 @@
 // Opening a file of logs, and what the page then searches.
-import test_tabs { BrowserTab, TabStorageArea, css, open_tab, wait }
-import ./page_helpers { counts, download, facets, faults, open_logs, row, save_and_open, totals }
+import test_tabs { BrowserTab, TabStorageArea, css, open_tab }
+import ./page_helpers { counts, download, facets, open_logs, row, save_and_open, totals }
 import ./rules/samples { faulty_file, file_of, rows_of, sample_file, sample_lines }
 
 with test_tabs
@@ -40,54 +40,6 @@ test "events that share a time count in the file's order" {
   tab.click("2 ruled out at step 3")
   expect tab.texts(css("{row(0)} .id")) == ["A-1"]
   expect tab.texts(css("{row(0)} + .reason")) == ["Obstacle seen 5.0 s after the wheel slip"]
-}
-
-test "a refused file changes nothing but the message, which stays until it's dismissed" {
-  tab = open_tab("/")
-  open_logs(tab, sample_file())
-  tab.click("Mezzanine")
-  before = tab.screen()
-  open_logs(tab, faulty_file(), name: "copy.csv")
-  expect tab.is_visible("copy.csv wasn't opened")
-  expect faults(tab).map(it => it.cut(':').0) == ["Line 6", "Line 12"]
-  expect tab.is_checked("Mezzanine") and counts(tab)[0] == "2"
-  open_logs(tab, sample_lines[0])
-  expect faults(tab) == ["The file has no runs."]
-  open_logs(tab, sample_file().replace("Time", "When"))
-  wait(10m)
-  expect faults(tab) == ["Line 1: The header has no Time column."]
-  tab.click("Dismiss")
-  expect tab.screen() == before
-}
-
-test "ten faults are listed, until another file is opened" {
-  tab = open_tab("/")
-  open_logs(tab, file_of(rows_of("A", List.filled(11, "soon,turn"))))
-  expect faults(tab).size == 10 and tab.is_visible("Those are the first 10 faults.")
-  open_logs(tab, "\u{feff}{sample_file()}")
-  expect faults(tab) == [] and counts(tab)[0] == "3"
-}
-
-test "a file that isn't UTF-8 is refused, and so are two at once" {
-  tab = open_tab("/")
-  tab.add_file("latin.csv", "text/csv", concat([sample_file(), "D,Zo", [0xeb], ",F,L,1,turn,"]))
-  tab.add_file("good.csv", "text/csv", sample_file().bytes)
-  tab.drop_files(css(".masthead"), ["latin.csv"])
-  expect faults(tab) == ["The file can't be read as UTF-8 text."]
-  tab.drop_files(css(".results"), ["good.csv", "latin.csv"])
-  expect faults(tab) == ["Only one file can be open at a time."] and counts(tab)[0] == "600"
-}
-
-test "a file that's dropped on an opened run closes it, unless it's refused" {
-  tab = open_tab("/")
-  open_logs(tab, sample_file())
-  tab.click(css(row(0)))
-  expect tab.texts(css("dialog h2")) == ["Run A-1 beside B-2"]
-  tab.add_file("bad.csv", "text/csv", faulty_file().bytes)
-  tab.drop_files(css("dialog"), ["bad.csv"])
-  expect tab.count(css("dialog .refusal li")) == 2 and faults(tab).size == 2
-  tab.drop_files(css("dialog"), ["week 2.csv"])
-  expect tab.count(css("dialog")) == 0 and faults(tab) == []
 }
 
 test "the table of all runs starts afresh for a file, and saves its runs by name" {

@@ -1,11 +1,59 @@
-// Where a time is given exactly, and not in tenths. The first two tests have the owner's cases.
+// Times are searched to the millisecond, and shown in tenths unless that would mislead.
 import random
 import test_tabs { css, open_tab }
-import ./page_helpers { open_logs, row, totals }
+import ./page_helpers { counts, open_logs, opened, row, save_and_open, totals }
 import ./rules/log_rows { read_time }
-import ./rules/samples { file_of, rows_of }
+import ./rules/samples { file_of, millisecond_file, rows_of }
 
 with test_tabs
+
+test "a file opens as the logger wrote it, and its reasons are in tenths" {
+  reason = "Log ends 2.7 s into the 5 s after the wheel slip"
+  tab = open_tab("/")
+  open_logs(tab, millisecond_file())
+  expect counts(tab) == ["3", "3", "3", "1"] and totals(tab) == ["1", "1", "1"]
+  expect tab.texts(css(".matches .id")) == ["A-1", "B-2"]
+  tab.click("Too soon to tell 1")
+  expect tab.texts(css(".misses .id")) == ["C-3"] and tab.texts(css(".reason")) == [reason]
+  tab.click("All runs 3")
+  expect tab.texts(css("tbody td:last-child"))[2] == reason
+}
+
+test "an absence needs the log to cover it" {
+  tab = open_tab("/?steps=slip-5_no-stop-2")
+  open_logs(tab, millisecond_file())
+  expect totals(tab) == ["3", "0", "0"]
+  tab.visit("/?steps=slip-5_no-stop-4")
+  open_logs(tab, millisecond_file())
+  expect totals(tab) == ["1", "1", "1"] and tab.texts(css(".matches .id")) == ["B-2"]
+  tab.click("Too soon to tell 1")
+  expect tab.texts(css(".misses .id")) == ["C-3"]
+}
+
+// If its times were rounded to tenths, each of these runs would have another verdict.
+test "a millisecond decides a verdict, and still does once the logs are saved" {
+  tab = open_tab("/?steps=slip-5_no-stop-4")
+  rows = rows_of("short", ["1.001,slip", "5,battery"])
+    + rows_of("late stop", ["1,slip", "5.001,stop"])
+    + rows_of("unsorted", ["1.002,stop", "1.001,slip", "9,delivered"])
+
+  open_logs(tab, file_of(rows))
+  for _ in 0..2 {
+    expect totals(tab) == ["1", "1", "1"] and tab.texts(css(".matches .id"))[0] == "late stop"
+    save_and_open(tab)
+  }
+}
+
+test "an opened pair has its whole logs' times exactly, and its attempts' to the nearest tenth" {
+  tab = open_tab("/")
+  open_logs(tab, millisecond_file())
+  tab.click(css(row(0)))
+  expect tab.texts(css("dialog summary"))
+    == ["The whole log: 3 events in 0:59.971", "The whole log: 3 events in 0:40.25"]
+  tab.click("The whole log: 3 events in 0:59.971")
+  expect tab.texts(css("{opened(0)} .log .when")) == ["0:10.012", "0:12.231", "0:15.68"]
+  expect tab.texts(css(".attempt .when")) == ["0:10.0", "0:04.0"]
+}
 
 test "a gap that's under its limit is never rounded up to it" {
   tab = open_tab("/?steps=slip-5_no-stop-5")

@@ -1,5 +1,5 @@
 // What the page's tests do and read back.
-import test_tabs { BrowserTab, TestFile, css }
+import test_tabs { BoundingBox, BrowserTab, TestFile, css }
 
 // The runs that were searched, and then those left after each step.
 pub fn counts(tab: BrowserTab) -> List<Text> { tab.texts(css(".survivors strong")) }
@@ -25,11 +25,11 @@ pub fn filled(tab: BrowserTab, bar: Str) -> F64 {
   (100.0 * tab.bounding_box(css("{bar} > span")).width / tab.bounding_box(css(bar)).width).round()
 }
 
-// How far across the window the middle of an element is.
-pub fn middle(tab: BrowserTab, target: Str) -> F64 {
-  box = tab.bounding_box(target)
-  box.x + box.width / 2.0
-}
+// How far across the window the middle of a box is.
+pub fn center(box: BoundingBox) -> F64 { box.x + box.width / 2.0 }
+
+// The same for an element.
+pub fn middle(tab: BrowserTab, target: Str) -> F64 { center(tab.bounding_box(target)) }
 
 pub fn open_logs(tab: BrowserTab, text: Str, name: Str = "week 2.csv") {
   tab.add_file(name, "text/csv", text.bytes)

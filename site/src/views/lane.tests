@@ -1,6 +1,7 @@
+// What a lane draws, and where. The logs of the made-up trials in these tests were read by hand.
 import random
 import test_tabs { BrowserTab, css, open_tab }
-import ../page_helpers { middle, open_logs, opened, row, totals }
+import ../page_helpers { center, middle, open_logs, opened, row, totals }
 import ../rules/link
 import ../rules/model
 import ../rules/runs { Kind, Run }
@@ -8,57 +9,138 @@ import ../rules/samples { file_of, rows_of }
 import ../rules/saving { write_logs }
 import ../rules/steps { Step }
 import ../rules/trials { made_up_runs }
-import ../rules/wording
 import ./sight { Drawing, boxes, bursty_run, fewest_in_sight, open_tall_tab }
 
 with test_tabs
 
-// How far apart the middles of two badges are when neither covers the other.
-const badge_width = 22.0
+// The axis over a list of lanes, read as a person would. Its labels give `times`, and `zero` is how
+// far across the window its 0 is.
+type Ruler { tab: BrowserTab, times: List<Int>, zero: F64, pixels_per_ms: F64 }
+
+// The matches have the first axis and their twins the last, which is all that a narrow panel keeps.
+type Side = first | last
+
+fn Ruler.new(tab: BrowserTab, side: Side) -> Ruler {
+  labels = css(".heads > :{side.name}-child .axis span")
+  times = tab.texts(labels).map(label => {
+    1000 * (label.replace("−", "-").replace(" s", "").to_int() else panic("a label is a time"))
+  })
+
+  places = tab.bounding_boxes(labels).map(box => center(box))
+  (zero, last) = (places[times.find(0) else panic("an axis has a 0")], times.size - 1)
+  ruler = Ruler { tab, times, zero, pixels_per_ms: (places[last] - zero) / F64(times[last]) }
+  for i, time in ruler.times {
+    expect (places[i] - zero - ruler.pixels_for(time)).abs() < 0.1
+  }
+
+  ruler
+}
+
+fn Ruler.pixels_for(self, time: Int) -> F64 { @pixels_per_ms * F64(time) }
+
+// In milliseconds, to the nearest tenth of a second.
+fn Ruler.time_at(self, x: F64) -> Int {
+  100 * (((x - @zero) / @pixels_for(100)).round().to_int() else panic("an axis has a length"))
+}
+
+fn Ruler.time_of(self, selector: Str) -> Int { @time_at(middle(@tab, css(selector))) }
+
+fn Ruler.ends_of(self, selector: Str) -> (Int, Int) {
+  box = @tab.bounding_box(css(selector))
+  (@time_at(box.x), @time_at(box.x + box.width))
+}
+
+fn listed_lane(tab: BrowserTab, id: Int) -> Drawing { Drawing(tab, "{row(id)} .lane", row(id)) }
+
+fn replayed_lane(tab: BrowserTab, id: Int) -> Drawing {
+  attempt = "{opened(id)} .replayed"
+  Drawing(tab, "{attempt} .lane", attempt)
+}
+
+test "a match's lane has its events where the axis says" {
+  tab = open_tab("/")
+  lane = "{row(1035)} .lane"
+  ruler = Ruler(tab, :first)
+  expect tab.attribute(css(lane), "aria-label")
+    == "Tight turn at 0:47.5. Wheel slip at 0:50.4. Stop at 0:52.4. Passed every step."
+  expect tab.texts(css(".heads > :first-child .axis span")).join(", ")
+    == "−2 s, 0, +2 s, +4 s, +6 s, +8 s, +10 s, +12 s"
+  expect ruler.time_of("{lane} .used .kind-turn") == 0
+  expect ruler.time_of("{lane} .tick.kind-shift") == 600
+  expect ruler.time_of("{lane} .used .kind-slip") == 2900
+  expect ruler.time_of("{lane} .tick.kind-slip:has(~ .bystander)") == 3700
+  expect ruler.time_of("{lane} .used .kind-stop") == 4900
+  expect tab.count(css("{lane} .mark")) == 5
+}
+
+test "a lane shows where a log ends, and how long the step would have waited" {
+  tab = open_tab("/")
+  tab.click("38 too soon to tell at step 3")
+  lane = "{row(1002)} .lane"
+  ruler = Ruler(tab, :first)
+  expect ruler.time_of("{lane} .deadline .question") == 6600
+  expect ruler.ends_of("{lane} .wait.unknown") == (1600, 6600)
+  expect ruler.ends_of("{lane} .unlogged") == (3300, 13_000)
+  expect tab.count(css("{lane} .finished")) == 0
+}
+
+test "a lane shows where a run finished, and that nothing was lost or awaited after that" {
+  tab = open_tab("/?steps=turn-5_slip-30-obstacle_stop-5-obstacle&only=rubber_empty")
+  tab.click(css(".steps > :nth-child(2) .losses > :first-child"))
+  lane = "{row(1114)} .lane"
+  ruler = Ruler(tab, :first)
+  expect ruler.ends_of("{lane} .finished").0 == 12_200
+  expect ruler.ends_of("{lane} .wait") == (0, 12_200)
+  expect ruler.time_of("{lane} .deadline .absent.kind-slip") == 12_200
+  expect tab.count(css(".misses :is(.unlogged, .question)")) == 0
+  expect tab.texts(css(".key p:has(.unlogged, .finished)"))
+    == ["The log was cut off", "The run finished"]
+}
+
+test "a lane shows each wait, and how long the robot stood still" {
+  tab = open_tab("/")
+  ruler = Ruler(tab, :first)
+  expect ruler.ends_of("{row(1470)} .wait.kind-stop") == (1000, 2400)
+  expect ruler.ends_of("{row(1470)} .standing") == (2400, 8200)
+}
+
+test "the timeline has room for a twin that waited longer than any match took" {
+  tab = open_tab("/?steps=slip-5_traction-20&only=rubber")
+  expect tab.texts(css(".matches .id"))[..2] == ["#1017", "#1052"]
+  ruler = Ruler(tab, :last)
+  deadline = middle(tab, css("{row(1052)} .deadline"))
+  expect ruler.times.has(20_000) and (deadline - ruler.zero - ruler.pixels_for(20_000)).abs() < 2.0
+}
+
+test "a lane's marks tell an event that didn't come from one that it's too soon to know about" {
+  tab = open_tab("/")
+  expect tab.attribute(css("{row(1395)} .deadline"), "data-tip") == "No stop by here"
+  expect tab.count(css("{row(1395)} .deadline .absent.kind-stop")) == 1
+  expect tab.attribute(css("{row(1470)} .used:has(.kind-stop)"), "data-tip") == "Stop at 0:13.1"
+  tab.click("38 too soon to tell at step 3")
+  expect tab.attribute(css("{row(1002)} .deadline"), "data-tip") == "Too soon to tell"
+}
 
 test "with long limits, the badges of a match's events don't hide one another" {
   tab = open_tab("/?steps=turn-5_slip-30_stop-30")
   tab.resize(1400, 900)
   places = ["turn", "slip", "stop"].map(name => middle(tab, css("{row(1470)} .used .kind-{name}")))
-  expect places[1] - places[0] >= badge_width and places[2] - places[1] >= badge_width
-}
-
-// Reads the scale off the axis, as a person would.
-fn pixels_per_millisecond(tab: BrowserTab) -> F64 {
-  axis = ".heads > :last-child .axis"
-  label = tab.texts(css("{axis} > :last-child"))[0]
-  seconds = label.replace("+", "").replace(" s", "").to_float() else panic("it's a time")
-  (middle(tab, css("{axis} > :last-child")) - middle(tab, css("{axis} .zero"))) / (1000.0 * seconds)
-}
-
-// The middles of the badges that could cover a used one, in the order of the log and then the
-// steps.
-fn bold_badges(tab: BrowserTab, run: Run, steps: [Step]) -> List<F64> {
-  events = run.log.events.map(it => {
-    ":is(.used, .spoiler, .spotlit)[data-tip='{it.kind.label} at {wording.clock(it.at)}']"
-  })
-
-  (events + steps.map(step => ".deadline:has(.kind-{step.kind.name})"))
-    .map(selector => css("{row(run.id)} {selector}"))
-    .filter(target => tab.count(target) > 0)
-    .map(target => middle(tab, target))
+  expect listed_lane(tab, 1470).expect_side_by_side(".used > *") == places
 }
 
 fn check_lane(tab: BrowserTab, run: Run, steps: [Step]) {
   lane = tab.bounding_box(css("{row(run.id)} .lane"))
-  places = bold_badges(tab, run, steps).sorted_by(x => x.round().to_int() else 0)
-  for i, x in places {
-    expect lane.x <= x <= lane.x + lane.width + 0.1
-    expect i == 0 or x - places[i - 1] >= badge_width
-  }
+  bold = ":is(.used, .spoiler, .spotlit, .deadline) > *"
+  places = listed_lane(tab, run.id).expect_side_by_side(bold)
+  expect places.all(x => lane.x <= x <= lane.x + lane.width + 0.1)
 
   times = model.case_of(run, steps).times
   expect tab.count(css("{row(run.id)} .used")) == times.size
   zero = tab.bounding_box(css("{row(run.id)} .rule")).x
-  scale = pixels_per_millisecond(tab)
+  ruler = Ruler(tab, :last)
   for i, step in steps.filter(step => not step.is_absent)[..times.size] {
     tick = middle(tab, css("{row(run.id)} .tick.kind-{step.kind.name}:has(~ .used)"))
-    expect (tick - zero - scale * F64(times[i] - times[0])).abs() < 1.0
+    expect (tick - zero - ruler.pixels_for(times[i] - times[0])).abs() < 1.0
   }
 }
 
@@ -80,13 +162,6 @@ test "no badge hides an event that a step used, and a tick marks its true time" 
       check_lane(tab, runs.first_where(run => "#{run.id}" == id) else panic("it's a run"), steps)
     }
   }
-}
-
-fn listed_lane(tab: BrowserTab, id: Int) -> Drawing { Drawing(tab, "{row(id)} .lane", row(id)) }
-
-fn replayed_lane(tab: BrowserTab, id: Int) -> Drawing {
-  attempt = "{opened(id)} .replayed"
-  Drawing(tab, "{attempt} .lane", attempt)
 }
 
 test "traction control just after a twin's slip is in sight, and so is a load shift amid chatter" {
@@ -131,13 +206,11 @@ test "nor is a slip that came just too late" {
   for badge in [".bystander > .kind-slip", ".absent.kind-slip"] { lane.expect_in_sight(badge) }
 }
 
-const explaining = ":is(.used, .spoiler, .deadline) > *"
-
 fn check_list(tab: BrowserTab, runs: [Run]) {
   listed = tab.texts(css(".lanes .id")).map(name => runs[name.to_int() else panic("it's an id")])
   (lanes, zeros) = (boxes(tab, ".lanes .lane"), boxes(tab, ".lanes .rule"))
   drawing = Drawing(tab, ".lanes", ".results")
-  expect drawing.in_sight(explaining).size == tab.count(css(".lanes {explaining}"))
+  drawing.expect_all_in_sight(":is(.used, .spoiler, .deadline) > *")
   for kind in Kind.all {
     seen = drawing.in_sight(".kind-{kind.name}:not(.absent)")
     for index, run in listed {
@@ -145,11 +218,11 @@ fn check_list(tab: BrowserTab, runs: [Run]) {
     }
   }
 
-  (ticks, scale) = (boxes(tab, ".lanes .tick"), pixels_per_millisecond(tab))
+  (ticks, ruler) = (boxes(tab, ".lanes .tick"), Ruler(tab, :last))
   for index, run in listed {
-    own = ticks.filter(it => it.overlaps(lanes[index])).map(it => it.x + it.width / 2.0)
+    own = ticks.filter(it => it.overlaps(lanes[index])).map(it => center(it))
     ticked = run.log.events.filter(event => {
-      own.any(x => (x - zeros[index].x - scale * F64(event.at - 10_000)).abs() < 1.0)
+      own.any(x => (x - zeros[index].x - ruler.pixels_for(event.at - 10_000)).abs() < 1.0)
     })
 
     for kind in Kind.all {

@@ -1,81 +1,10 @@
-// The logs in these tests were read by hand. See against_model.tests for the counts and the order.
+// The lists of runs. The logs in these tests were read by hand. See against_model.tests for the
+// counts and the order.
 import test_tabs { BrowserTab, css, open_tab, role }
-import ../page_helpers { middle, pick_example, row }
+import ../page_helpers { pick_example, row }
 import ../rules/examples { Example }
 
 with test_tabs
-
-// Reads a time off the first axis, in tenths of a second, as a person would.
-fn time_at(tab: BrowserTab, x: F64) -> F64 {
-  zero = middle(tab, css(".heads > :first-child .axis span", text: "0"))
-  ten_seconds = middle(tab, css(".heads > :first-child .axis span", text: "+10 s")) - zero
-  (100.0 * (x - zero) / ten_seconds).round()
-}
-
-fn time_of(tab: BrowserTab, selector: Str) -> F64 { time_at(tab, middle(tab, css(selector))) }
-
-fn ends_of(tab: BrowserTab, selector: Str) -> (F64, F64) {
-  box = tab.bounding_box(css(selector))
-  (time_at(tab, box.x), time_at(tab, box.x + box.width))
-}
-
-test "a match's lane has its events where the axis says" {
-  tab = open_tab("/")
-  lane = "{row(1035)} .lane"
-  expect tab.attribute(css(lane), "aria-label")
-    == "Tight turn at 0:47.5. Wheel slip at 0:50.4. Stop at 0:52.4. Passed every step."
-  expect time_of(tab, "{lane} .used .kind-turn") == 0.0
-  expect time_of(tab, "{lane} .tick.kind-shift") == 6.0
-  expect time_of(tab, "{lane} .used .kind-slip") == 29.0
-  expect time_of(tab, "{lane} .tick.kind-slip:has(~ .bystander)") == 37.0
-  expect time_of(tab, "{lane} .used .kind-stop") == 49.0
-  expect tab.count(css("{lane} .mark")) == 5
-}
-
-test "a lane shows where a log ends, and how long the step would have waited" {
-  tab = open_tab("/")
-  tab.click("38 too soon to tell at step 3")
-  lane = "{row(1002)} .lane"
-  expect time_of(tab, "{lane} .deadline .question") == 66.0
-  expect ends_of(tab, "{lane} .wait.unknown") == (16.0, 66.0)
-  expect ends_of(tab, "{lane} .unlogged") == (33.0, 130.0)
-  expect tab.count(css("{lane} .finished")) == 0
-}
-
-test "a lane shows where a run finished, and that nothing was lost or awaited after that" {
-  tab = open_tab("/?steps=turn-5_slip-30-obstacle_stop-5-obstacle&only=rubber_empty")
-  tab.click(css(".steps > :nth-child(2) .losses > :first-child"))
-  lane = "{row(1114)} .lane"
-  expect ends_of(tab, "{lane} .finished").0 == 122.0
-  expect ends_of(tab, "{lane} .wait") == (0.0, 122.0)
-  expect time_of(tab, "{lane} .deadline .absent.kind-slip") == 122.0
-  expect tab.count(css(".misses :is(.unlogged, .question)")) == 0
-  expect tab.texts(css(".key p:has(.unlogged, .finished)"))
-    == ["The log was cut off", "The run finished"]
-}
-
-test "a lane shows each wait, and how long the robot stood still" {
-  tab = open_tab("/")
-  expect ends_of(tab, "{row(1470)} .wait.kind-stop") == (10.0, 24.0)
-  expect ends_of(tab, "{row(1470)} .standing") == (24.0, 82.0)
-}
-
-test "the timeline has room for a twin that waited longer than any match took" {
-  tab = open_tab("/?steps=slip-5_traction-20&only=rubber")
-  expect tab.texts(css(".matches .id"))[..2] == ["#1017", "#1052"]
-  axis = ".heads > :last-child .axis span"
-  deadline = middle(tab, css("{row(1052)} .deadline"))
-  expect (deadline - middle(tab, css(axis, text: "+20 s"))).abs() < 2.0
-}
-
-test "a lane's marks tell an event that didn't come from one that it's too soon to know about" {
-  tab = open_tab("/")
-  expect tab.attribute(css("{row(1395)} .deadline"), "data-tip") == "No stop by here"
-  expect tab.count(css("{row(1395)} .deadline .absent.kind-stop")) == 1
-  expect tab.attribute(css("{row(1470)} .used:has(.kind-stop)"), "data-tip") == "Stop at 0:13.1"
-  tab.click("38 too soon to tell at step 3")
-  expect tab.attribute(css("{row(1002)} .deadline"), "data-tip") == "Too soon to tell"
-}
 
 test "only the runs that were ruled out are said to have failed" {
   tab = open_tab("/")

@@ -1,6 +1,7 @@
 // Measures which badges can be seen, in a lane or on the replay's floor.
 import random
 import test_tabs { BoundingBox, BrowserTab, css, open_tab }
+import ../page_helpers { center }
 import ../rules/runs { Ending, Event, Kind, Log, Run }
 
 pub fn open_tall_tab(address: Str, width: Int) -> BrowserTab {
@@ -65,6 +66,22 @@ pub fn Drawing.expect_in_sight(self, which: Str) {
   expect found.size == 1
   (target, box) = (css("{@selector} :not(.behind) > .event:is({which})"), found[0])
   @tab.point_at(target, box.width / 2.0, box.height / 2.0)
+}
+
+pub fn Drawing.expect_all_in_sight(self, which: Str) {
+  expect @in_sight(which).size == @tab.count(css("{@selector} .event:is({which})"))
+}
+
+// How far apart the middles of two of a lane's badges are when neither covers any of the other.
+const badge_width = 22.0
+
+// Fails unless these badges are all in sight and don't overlap. Returns their middles, from the left.
+pub fn Drawing.expect_side_by_side(self, which: Str) -> List<F64> {
+  @expect_all_in_sight(which)
+  var places = @in_sight(which).map(box => center(box))
+  places.sort_with((a, b) => a < b)
+  for i in 1..places.size { expect places[i] - places[i - 1] >= badge_width }
+  places
 }
 
 // A run with one turn, at 10 s, and other events in a few bursts from 7 s to 17 s. So they're all

@@ -32,6 +32,14 @@ test "the link that's copied is a whole address for the present search" {
   expect link.starts_with("http") and link.ends_with("/?steps=obstacle-5_no-stop-3&only=heavy")
 }
 
+test "a link in another order is read, and is then written in the usual one" {
+  usual = "/?steps=turn-5_slip-3-ramp-stop&only=epoxy_heavy"
+  tab = open_tab("/?only=heavy_epoxy&steps=turn-5_slip-3-stop-ramp")
+  expect counts(tab) == ["49", "47", "39"] and tab.address() == usual
+  tab.click("Copy a link to this search")
+  expect (tab.copied() else "").ends_with(usual)
+}
+
 test "the link for a file has its steps, and nothing from the file" {
   tab = open_tab("/?steps=turn-5")
   open_logs(tab, sample_file())

@@ -1,6 +1,7 @@
 // Runs whose logs were cut off, and runs that finished.
 import test_tabs { BrowserTab, css, open_tab }
-import ./page_helpers { download, totals }
+import ./page_helpers { download, open_logs, totals }
+import ./rules/samples { file_of, rows_of }
 
 with test_tabs
 
@@ -50,4 +51,25 @@ test "a cut-off run that breaks an absence from its start is ruled out" {
   tab = open_tab("/?steps=no-turn-30_no-obstacle-10")
   expect totals(tab) == ["91", "7", "502"]
   expect look_up(tab, 1204) == ["Ruled out", "0", "Obstacle seen 5.7 s after the run's start"]
+}
+
+test "when a log ends during an absence, the reason goes by its ending and by any later failure" {
+  tab = open_tab("/?steps=stop-5_no-help-10_no-restart-3")
+  rows = rows_of("A", ["10,stop", "12,restart", "15,cut off"])
+    + rows_of("B", ["10,stop", "12,restart", "15,delivered"])
+    + rows_of("C", ["10,stop", "15,delivered"])
+    + rows_of("D", ["10,stop", "15,cut off"])
+
+  open_logs(tab, file_of(rows))
+  expect totals(tab) == ["0", "3", "1"]
+  tab.click("All runs 4")
+  expect tab.texts(css("tbody td:nth-child(6)"))
+    == ["Too soon to tell", "Ruled out", "Too soon to tell", "Too soon to tell"]
+  expect tab.texts(css("tbody td:last-child")) == [
+    "Log ends 5.0 s into the 10 s after the stop, "
+      + "but a later step fails: restart 2.0 s after the stop",
+    "Restart 2.0 s after the stop",
+    "Run finished 5.0 s after the stop, so its log ends before the 10 s are up",
+    "Log ends 5.0 s into the 10 s after the stop",
+  ]
 }

@@ -1,4 +1,4 @@
-// Opening a file of logs, and what the page then searches.
+// Opening a file of logs, what the page then searches, and saving it again.
 import test_tabs { BrowserTab, TabStorageArea, css, open_tab }
 import ./page_helpers { counts, download, facets, open_logs, row, save_and_open, totals }
 import ./rules/samples { faulty_file, file_of, rows_of, sample_file, sample_lines }
@@ -97,6 +97,16 @@ test "the made-up trials are saved whatever the facets, and give the same answer
   expect tab.texts(css(".matches .id"))[..2] == ["#1470", "#1395"]
   expect facets(tab).has("Epoxy 25 of 141")
   expect tab.texts(css(".clue.kind-traction .words")) == ["1 of 53 matches", "46 of 53 beside them"]
+}
+
+test "a name that's like a formula is saved as it is in the logs, and guarded in the table's file" {
+  text = file_of(rows_of("=1+1", ["10,turn", "60,delivered"], robot: "Zoë", floor: "Süd"))
+  tab = open_tab("/")
+  open_logs(tab, text)
+  expect download(tab, "Save logs").body == "\u{feff}{text}".bytes
+  tab.click("All runs 1")
+  table = download(tab, "Save as CSV").body.utf8_lossy()
+  expect table.starts_with("\u{feff}Run,") and table.lines()[1].starts_with(`"'=1+1","Zoë","Süd",`)
 }
 
 test "the last of thousands of names that aren't searched can be scrolled to" {

@@ -64,3 +64,20 @@ test "only zeros may follow the third place, and no time may be past 86,400" {
   open_logs(tab, millisecond_file().replace("15.68", "15.6804").replace("59.971", "86400.5"))
   expect faults(tab) == ["Line 4: The time “15.6804” {rule}", "Line 5: The time “86400.5” {rule}"]
 }
+
+test "one line's faults are listed from its own cells, then its names, then its run" {
+  tab = open_tab("/")
+  rows = rows_of("A", ["10,turn", "20,delivered"], robot: "Kit 1")
+    + rows_of("A", ["21,stop"], robot: "Kit  1", floor: "Steel", load: "")
+
+  open_logs(tab, file_of(rows))
+
+  // The page is read with each stretch of spaces as one.
+  expect faults(tab) == [
+    "Line 4: The Load cell is empty.",
+    "Line 4: The robot “Kit 1” looks the same as “Kit 1” on line 2, "
+      + "but its spaces, accents or invisible characters differ.",
+    "Line 4: Run “A” changes its floor from “Epoxy” on line 2 to “Steel”.",
+    "Line 4: This row is timed after the ending of run “A”, on line 3.",
+  ]
+}

@@ -1,7 +1,7 @@
 // Times are searched to the millisecond, and shown in tenths unless that would mislead.
 import random
 import test_tabs { css, open_tab }
-import ./page_helpers { counts, open_logs, opened, row, save_and_open, totals }
+import ./page_helpers { counts, download, open_logs, opened, row, save_and_open, totals }
 import ./rules/log_rows { read_time }
 import ./rules/samples { file_of, millisecond_file, rows_of }
 
@@ -85,6 +85,22 @@ test "the whole log shows that a slip came just too late, and its lane stays in 
   expect tab.texts(css("dialog summary")) == ["The whole log: 2 events in 0:59.971"]
   tab.click(css("dialog summary"))
   expect tab.texts(css(".log .when")) == ["0:10.0", "0:13.04"]
+}
+
+test "a saved time has no needless zeros, and one in the whole log has at least one place" {
+  tab = open_tab("/?steps=stop-5")
+  later: List<Text> = ["10.5,slip", "59.96,stop", "3599.999,rescued"]
+  open_logs(
+    tab,
+    file_of(rows_of("A", ["0,turn", "10.000,slip", "10.050,slip"]) + rows_of("A", later)),
+  )
+  expect download(tab, "Save logs").text()
+    == file_of(rows_of("A", ["0,turn", "10,slip", "10.05,slip"]) + rows_of("A", later))
+
+  tab.click(css(row(0)))
+  expect tab.texts(css(".attempt .when")) == ["1:00.0"]
+  tab.click("The whole log: 5 events in 59:59.999")
+  expect tab.texts(css(".log .when")) == ["0:00.0", "0:10.0", "0:10.05", "0:10.5", "0:59.96"]
 }
 
 // Reads a time such as "1:02.5", which mustn't have a zero that it doesn't need.

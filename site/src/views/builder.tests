@@ -120,6 +120,17 @@ test "Undo takes back one change at a time, and Redo makes it again" {
   expect counts(tab).size == 5
 }
 
+test "Undo and Redo cover the steps, and leave a later tick alone" {
+  tab = open_tab("/")
+  for name in ["Remove step 3", "Epoxy"] { tab.click(name) }
+  expect counts(tab) == ["141", "138", "115"]
+  tab.press("ctrl+z")
+  expect counts(tab) == ["141", "138", "115", "25"] and tab.is_checked("Epoxy")
+  expect tab.address() == "/?steps=turn-5_slip-3-obstacle_stop-5-obstacle&only=epoxy"
+  tab.press("ctrl+shift+z")
+  expect counts(tab) == ["141", "138", "115"] and tab.is_checked("Epoxy")
+}
+
 test "a whole drag of a slider is one change" {
   tab = open_tab("/")
   slider = "Step 2 time limit"

@@ -1,10 +1,11 @@
+// What the replay's floor draws.
 import random
-import test_tabs { BrowserTab, css }
+import test_tabs { BrowserTab, css, open_tab }
 import ../page_helpers { middle, open_logs, opened, pick_example, replay_end, row, scrub_to }
 import ../rules/runs { Kind }
 import ../rules/samples { file_of, rows_of }
 import ../rules/saving { write_logs }
-import ./sight { Drawing, bursty_run, fewest_in_sight, open_tall_tab }
+import ./sight { Drawing, boxes, bursty_run, fewest_in_sight, open_tall_tab }
 
 with test_tabs
 
@@ -63,6 +64,61 @@ test "however events crowd, the floor has in sight what it should of those that 
         seen = floor.in_sight(".kind-{kind.name}").size
         expect fewest_in_sight(reached, kind) <= seen <= reached.count(it => it.kind == kind)
       }
+    }
+
+    tab.click("Close")
+  }
+}
+
+// Opens a run with a turn and then this many slips, a tenth of a second apart, at its replay's end.
+fn replay_slips(tab: BrowserTab, count: Size) {
+  slips = List.filled_by(count, tenths => "11.{tenths},slip")
+  open_logs(tab, file_of(rows_of("A", slips + ["10,turn", "60,delivered"])))
+  tab.click(css(row(0)))
+  scrub_to(tab, replay_end(tab))
+}
+
+// The opened run's badges, ticks, pins and the lines from its pins.
+fn drawn(tab: BrowserTab) -> List<Int> {
+  [".mark", ".tick", ".pin", ".stem"].map(part => tab.count(css("{opened(0)} {part}")))
+}
+
+test "past eight events a lane keeps one of a kind in sight, but the floor keeps its first eight" {
+  set_time_limit(120s)
+  tab = open_tall_tab("/?steps=turn-5", 1400)
+  replay_slips(tab, 7)
+  expect drawn(tab) == [8, 8, 8, 8]
+  tab.click("Close")
+  replay_slips(tab, 8)
+  expect drawn(tab) == [9, 2, 9, 8]
+
+  // No pin moves once it's down.
+  at_the_end = boxes(tab, ".pin:not(.behind)")
+  scrub_to(tab, 1200)
+  early = boxes(tab, ".pin")
+  expect early.size == 4 and early == at_the_end[..4]
+}
+
+test "a floor or a load that isn't spelt as in the made-up trials is drawn as concrete, or light" {
+  tab = open_tab("/?steps=turn-5")
+  rows = rows_of("A", ["10,turn"], floor: "Steel deck", load: "Empty")
+    + rows_of("B", ["10,turn"], floor: "steel deck", load: "250 kg")
+    + rows_of("C", ["10,turn"], floor: "Concrete", load: "Light")
+    + rows_of("D", ["10,turn"], floor: "Epoxy", load: "Heavy")
+
+  open_logs(tab, file_of(rows))
+  for id, (floor, cargo_width) in [
+    ("steel", none),
+    ("concrete", some("0.38")),
+    ("concrete", some("0.38")),
+    ("epoxy", some("0.64")),
+  ] {
+    tab.click(css(row(id)))
+    expect tab.count(css(".plan.floor-{floor}")) == 1
+    if cargo_width is some(width) {
+      expect tab.attribute(css(".cargo"), "width") == width
+    } else {
+      expect tab.count(css(".robot")) == 1 and tab.count(css(".cargo")) == 0
     }
 
     tab.click("Close")

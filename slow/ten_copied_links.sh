@@ -1,5 +1,6 @@
 #!/bin/sh
-# The owner's case in full, which takes over a minute. Run it from the project's top.
+# Checks the copied link after each of ten sweeps of a slider, which takes over a minute.
+# Run it from the project's top.
 set -e
 stet build
 SITE=site/tmp/site test/copied_link.py 10

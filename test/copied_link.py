@@ -8,7 +8,7 @@ import sys
 import time
 
 sys.dont_write_bytecode = True
-from largest_files import with_page
+from chromium import with_page
 
 SLIDER = '[aria-label="Step 2 time limit"]'
 THUMB = 16

@@ -7,7 +7,7 @@ import ./samples { event, no, run_of, stall }
 test "each turn begins an attempt of its own" {
   run = run_of(
     1,
-    "turn 0, turn 100, slip 110, obstacle 115, stop 120, turn 200, slip 210, stop 220, turn 290, cut 300",
+    "turn 0, turn 10_000, slip 11_000, obstacle 11_500, stop 12_000, turn 20_000, slip 21_000, stop 22_000, turn 29_000, cut_off 30_000",
   )
   expect each_attempt(run, stall()) == [
     Attempt { trail: [0], fate: :missed },
@@ -18,29 +18,29 @@ test "each turn begins an attempt of its own" {
 }
 
 test "a log without the first event has no attempts" {
-  expect each_attempt(run_of(1, "slip 10, end 90"), stall()) == []
+  expect each_attempt(run_of(1, "slip 1000, rescued 9000"), stall()) == []
 }
 
 test "an absence at the front begins with the run, so it's listed even if it doesn't pass" {
   steps = [no(:ramp, 1), no(:stop, 30), event(:turn)]
-  expect each_attempt(run_of(1, "turn 50, end 188"), steps)
+  expect each_attempt(run_of(1, "turn 5000, rescued 18_800"), steps)
     == [Attempt { trail: [start], fate: :cut_short }]
-  expect each_attempt(run_of(1, "ramp 10, turn 50, end 400"), steps)
+  expect each_attempt(run_of(1, "ramp 1000, turn 5000, rescued 40_000"), steps)
     == [Attempt { trail: [], fate: :spoiled(0) }]
-  expect each_attempt(run_of(1, "slip 10, end 400"), steps) == []
+  expect each_attempt(run_of(1, "slip 1000, rescued 40_000"), steps) == []
 }
 
 test "an attempt that's bound to fail is taken past an uncovered absence, as far as it can go" {
   steps = [event(:stop), no(:help, 30), event(:restart), event(:turn, within: 1), no(:slip, 5)]
-  run = run_of(1, "stop 0, restart 10, restart 30, turn 40, slip 60, end 90")
+  run = run_of(1, "stop 0, restart 1000, restart 3000, turn 4000, slip 6000, rescued 9000")
   later = Failure { trail: [0, 0, 2, 3], fate: :spoiled(4) }
   expect each_attempt(run, steps) == [Attempt { trail: [0], fate: :uncovered, later }]
 }
 
 test "an absence uses no event" {
   steps = [no(:ramp, 1), event(:stop), no(:restart, 2), event(:help)]
-  [attempt] =
-    each_attempt(run_of(1, "turn 5, stop 20, help 60, end 90"), steps) else panic("there's one")
+  [attempt] = each_attempt(run_of(1, "turn 500, stop 2000, help 6000, rescued 9000"), steps)
+    else panic("there's one")
   expect attempt.trail == [start, 1, 1, 2] and attempt.used() == [1, 2]
 }
 
@@ -84,8 +84,8 @@ test "a later failure is the model's, where a long absence leaves many ways to g
 }
 
 test "a sensor that chatters doesn't make the search try every way through" {
-  slips = List.filled_by(499, at => "slip {at}").join(", ")
-  run = run_of(1, "{slips}, end 500")
+  slips = List.filled_by(499, i => "slip {100 * i}").join(", ")
+  run = run_of(1, "{slips}, rescued 50_000")
   slip = event(:slip, within: 30)
   steps = [slip, no(:help, 30), slip, slip, slip, event(:dock, within: 30)]
   outcome = judge(run, steps)

@@ -11,8 +11,10 @@ fn clues_in(matched: Str, twin: Str, copies: Size = 5, steps: [Step] = stall()) 
   clues(outcomes, pair_up(outcomes), steps)
 }
 
-const shifted = "turn 100, shift 105, slip 110, stop 130, help 131, end 300"
-const gripped = "ramp 69, turn 100, slip 110, traction 130, dock 280, end 300"
+const shifted = "turn 10_000, shift 10_500, slip 11_000, stop 13_000, help 13_100, rescued 30_000"
+
+const gripped =
+  "ramp 6900, turn 10_000, slip 11_000, traction 13_000, dock 28_000, delivered 30_000"
 
 test "only other events, from 3 s before the match to its end, are clues" {
   expect clues_in(shifted, gripped) == [
@@ -22,15 +24,16 @@ test "only other events, from 3 s before the match to its end, are clues" {
 }
 
 test "an event that both sides have is no clue" {
-  expect clues_in(shifted, "shift 70, turn 100, slip 110, dock 280, end 300") == []
+  expect clues_in(shifted, "shift 7000, turn 10_000, slip 11_000, dock 28_000, delivered 30_000")
+    == []
 }
 
 test "four pairs are too few" { expect clues_in(shifted, gripped, copies: 4) == [] }
 
 test "a twin whose log ends before its match does isn't compared" {
-  slow = "turn 100, shift 105, slip 130, stop 180, end 300"
-  expect clues_in(slow, "turn 100, slip 110, dock 170, end 179") == []
-  expect clues_in(slow, "turn 100, slip 110, dock 170, end 180").size == 2
+  slow = "turn 10_000, shift 10_500, slip 13_000, stop 18_000, rescued 30_000"
+  expect clues_in(slow, "turn 10_000, slip 11_000, dock 17_000, delivered 17_900") == []
+  expect clues_in(slow, "turn 10_000, slip 11_000, dock 17_000, delivered 18_000").size == 2
 }
 
 test "an event that the sequence forbids is no clue, unless that's a leftover which it ignores" {
@@ -51,9 +54,9 @@ test "an event that the sequence forbids is no clue, unless that's a leftover wh
 
 test "the two sides have to differ in a fifth of the pairs" {
   for (total, expected) in [(10, 1), (11, 0)] {
-    logs = List.filled(2, "turn 100, shift 105, slip 110, stop 130, end 300")
-      + List.filled(total - 2, "turn 100, slip 110, stop 130, end 300")
-      + List.filled(total, "turn 100, slip 110, dock 280, end 300")
+    logs = List.filled(2, "turn 10_000, shift 10_500, slip 11_000, stop 13_000, rescued 30_000")
+      + List.filled(total - 2, "turn 10_000, slip 11_000, stop 13_000, rescued 30_000")
+      + List.filled(total, "turn 10_000, slip 11_000, dock 28_000, delivered 30_000")
 
     outcomes = logs.map(log => judge(run_of(1, log), stall()))
     expect clues(outcomes, pair_up(outcomes), stall()).size == expected
@@ -61,15 +64,20 @@ test "the two sides have to differ in a fifth of the pairs" {
 }
 
 test "there are three clues at most, and a tie goes by the order of the chips" {
-  busy = "dropout 90, ramp 95, turn 100, shift 105, slip 110, stop 130, end 300"
+  busy =
+    "dropout 9000, ramp 9500, turn 10_000, shift 10_500, slip 11_000, stop 13_000, rescued 30_000"
   expect clues_in(busy, gripped).map(clue => clue.kind) == [:ramp, :shift, :traction]
 }
 
 test "a match that ends with an absence is read to the end of that" {
   stuck = stall() + [no(:restart, 10)]
-  for (time, expected) in [(230, 1), (231, 0)] {
-    matched = "turn 100, slip 110, stop 130, help {time}, end 300"
-    expect clues_in(matched, "turn 100, slip 110, dock 280, end 300", steps: stuck).size == expected
+  for (time, expected) in [(23_000, 1), (23_100, 0)] {
+    matched = "turn 10_000, slip 11_000, stop 13_000, help {time}, rescued 30_000"
+    expect clues_in(
+      matched,
+      "turn 10_000, slip 11_000, dock 28_000, delivered 30_000",
+      steps: stuck,
+    ).size == expected
   }
 }
 

@@ -15,9 +15,9 @@ test "interleaved rows are gathered into runs, in the order that those first app
       "C-3 Kit Cold store Empty cut_off",
     ]
   expect logbook.runs.map(run => run.log) == [
-    log_of("turn 100, slip 130, stop 180, end 600"),
-    log_of("turn 40, slip 55, end 400"),
-    log_of("turn 20, slip 30, cut 69"),
+    log_of("turn 10_000, slip 13_000, stop 18_000, end 60_000"),
+    log_of("turn 4000, slip 5500, end 40_000"),
+    log_of("turn 2000, slip 3000, end 6900"),
   ]
   expect logbook.floors == ["Mezzanine", "Cold store"] and logbook.loads == ["250 kg", "Empty"]
   expect unsearched == [Unsearched { name: "battery", rows: 1 }]
@@ -32,7 +32,7 @@ test "case matters in a name of the engineer's choosing, but not in an event's" 
 
 test "a row may share its time with the ending, on either side of it" {
   runs = read_logs(file_of(["A,K,F,L,5,stop", "A,K,F,L,5,rescued", "A,K,F,L,5,help"])).logbook.runs
-  expect runs.map(run => run.log) == [log_of("stop 50, help 50, end 50")]
+  expect runs.map(run => run.log) == [log_of("stop 5000, help 5000, end 5000")]
 }
 
 test "every fault is listed, by its line" {

@@ -2,12 +2,16 @@ import ./samples { run_of, stall }
 
 fn outcomes() -> List<Outcome> {
   runs = [
-    run_of(1, "turn 10, slip 20, stop 30, end 200"),
-    run_of(2, "turn 10, slip 20, stop 30, turn 100, slip 110, stop 120, end 200", load: "Light"),
-    run_of(3, "turn 10, slip 20, obstacle 25, stop 30, end 200"),
-    run_of(4, "turn 10, slip 20, cut 40", floor: "Steel deck"),
-    run_of(5, "turn 10, end 200", floor: "Steel deck", load: "Light"),
-    run_of(6, "slip 20, stop 30, end 200"),
+    run_of(1, "turn 1000, slip 2000, stop 3000, rescued 20_000"),
+    run_of(
+      2,
+      "turn 1000, slip 2000, stop 3000, turn 10_000, slip 11_000, stop 12_000, rescued 20_000",
+      load: "Light",
+    ),
+    run_of(3, "turn 1000, slip 2000, obstacle 2500, stop 3000, rescued 20_000"),
+    run_of(4, "turn 1000, slip 2000, cut_off 4000", floor: "Steel deck"),
+    run_of(5, "turn 1000, rescued 20_000", floor: "Steel deck", load: "Light"),
+    run_of(6, "slip 2000, stop 3000, rescued 20_000"),
   ]
 
   runs.map(run => judge(run, stall()))

@@ -6,7 +6,7 @@ import ./timeline { Role }
 const window = Window { from: -3000, to: 7000 }
 
 fn pins_of(marks: [Mark]) -> List<Pin> {
-  route = Route(log_of("end 300"), 10_000, window)
+  route = Route(log_of("end 30_000"), 10_000, window)
   pins_for(marks, window, route, area_around([route]))
 }
 

@@ -1,20 +1,31 @@
-// Short ways to write logs and steps in tests.
-import ./runs { Ending, Event, Kind, Log, Run }
+// Short ways to write logs, steps and files in tests.
+import ./runs { Ending, Event, Kind, Log, Milliseconds, Run }
 import ./steps { Seconds, Step }
 
-// Reads a log such as "turn 10, slip 25, end 90", whose times are in tenths of a second unless
-// they're written as "2501ms". One that was cut off has "cut" in place of "end".
+// Reads a log such as "turn 1000, slip 2500, end 12_000". Its times are in milliseconds, and its
+// last entry gives its length.
 pub fn log_of(text: Str) -> Log {
-  var events = List<Event>()
-  for entry in text.split(',') {
-    [name, time] = entry.words().list() else panic("an entry is a name and a time")
-    number = time.trim_suffix("ms").to_int() else panic("a time is a number")
-    at = Size(if time.ends_with("ms") { number } else { 100 * number })
-    if name is "end" | "cut" { return Log { events, length: at } }
-    events.push(Event { at, kind: Kind.from_name(name) else panic("there's no such kind") })
-  }
+  entries = entries_in(text)
+  events = entries[..entries.size - 1].map(((name, at)) => {
+    Event { at, kind: Kind.from_name(name) else panic("there's no such kind") }
+  })
 
-  panic("a log has an end")
+  Log { events, length: entries[entries.size - 1].1 }
+}
+
+// Reads a run in the same way, but with its ending in place of "end": "delivered", "rescued" or
+// "cut_off".
+pub fn run_of(id: Int, text: Str, floor: Str = "Epoxy", load: Str = "Heavy") -> Run {
+  entries = entries_in(text)
+  ending = Ending.from_name(entries[entries.size - 1].0) else panic("a run has an ending")
+  Run { id, name: "#{id}", robot: "Ada", floor, load, ending, log: log_of(text) }
+}
+
+fn entries_in(text: Str) -> List<(Text, Milliseconds)> {
+  text.split(',').list().map(entry => {
+    [name, time] = entry.words().list() else panic("an entry is a name and a time")
+    ("{name}", Milliseconds(time.replace("_", "").to_int() else panic("a time is a number")))
+  })
 }
 
 pub fn event(kind: Kind, within: Seconds = 5, without: [Kind] = []) -> Step {
@@ -22,12 +33,6 @@ pub fn event(kind: Kind, within: Seconds = 5, without: [Kind] = []) -> Step {
 }
 
 pub fn no(kind: Kind, seconds: Seconds) -> Step { Step { kind, is_absent: true, seconds } }
-
-pub fn run_of(id: Int, log: Str, floor: Str = "Epoxy", load: Str = "Heavy") -> Run {
-  finish: Ending = if log.contains("dock") { :delivered } else { :rescued }
-  ending: Ending = if log.contains("cut") { :cut_off } else { finish }
-  Run { id, name: "#{id}", robot: "Ada", floor, load, ending, log: log_of(log) }
-}
 
 // The brief's own sequence.
 pub fn stall() -> List<Step> {

@@ -8,44 +8,48 @@ fn spans_in(log: Str, steps: [Step]) -> List<(Int, Int, Observation)> {
 }
 
 test "marks are timed from the attempt's first event, and show which were used" {
-  outcome =
-    judge(run_of(1, "ramp 80, turn 100, slip 120, obstacle 125, stop 130, end 300"), stall())
+  outcome = judge(
+    run_of(1, "ramp 8000, turn 10_000, slip 12_000, obstacle 12_500, stop 13_000, rescued 30_000"),
+    stall(),
+  )
   expect marks(outcome.run.log, outcome.attempt).map(mark => (mark.at, mark.role))
     == [(-2000, :bystander), (0, :used), (2000, :used), (2500, :spoiler), (3000, :bystander)]
 }
 
 test "each step's span runs to its event, to what spoiled it, or else to its deadline" {
   stuck = stall() + [no(:restart, 10)]
-  expect spans_in("turn 100, slip 120, stop 150, end 300", stuck)
+  expect spans_in("turn 10_000, slip 12_000, stop 15_000, rescued 30_000", stuck)
     == [(0, 2000, :arrived), (2000, 5000, :arrived), (5000, 15_000, :absent)]
-  expect spans_in("turn 100, slip 120, stop 150, restart 170, end 300", stuck)[2]
+  expect spans_in("turn 10_000, slip 12_000, stop 15_000, restart 17_000, rescued 30_000", stuck)[2]
     == (5000, 7000, :spoiled)
-  expect spans_in("turn 100, slip 120, end 300", stuck)
+  expect spans_in("turn 10_000, slip 12_000, rescued 30_000", stuck)
     == [(0, 2000, :arrived), (2000, 7000, :absent)]
-  expect spans_in("turn 100, slip 120, cut 130", stuck)
+  expect spans_in("turn 10_000, slip 12_000, cut_off 13_000", stuck)
     == [(0, 2000, :arrived), (2000, 7000, :unknown)]
-  expect spans_in("turn 100, slip 120, end 130", stuck)
+  expect spans_in("turn 10_000, slip 12_000, rescued 13_000", stuck)
     == [(0, 2000, :arrived), (2000, 3000, :absent)]
-  expect spans_in("ramp 100, end 130", stuck) == []
-  expect spans_in("ramp 100, end 130", [no(:turn, 4), event(:ramp)]) == [(-10_000, -6000, :absent)]
+  expect spans_in("ramp 10_000, rescued 13_000", stuck) == []
+  expect spans_in("ramp 10_000, rescued 13_000", [no(:turn, 4), event(:ramp)])
+    == [(-10_000, -6000, :absent)]
 }
 
 test "an attempt that's bound to fail is drawn up to that failure" {
   steps = [event(:stop), no(:help, 30), event(:restart), no(:turn, 5)]
   onward: List<(Int, Int, Observation)> = [(0, 2000, :arrived), (2000, 4000, :spoiled)]
-  finished = spans_in("stop 0, restart 20, turn 40, end 90", steps)
+  finished = spans_in("stop 0, restart 2000, turn 4000, rescued 9000", steps)
   expect finished[0] == (0, 9000, :uncovered) and finished[1..] == onward
-  cut_off = spans_in("stop 0, restart 20, turn 40, cut 90", steps)
+  cut_off = spans_in("stop 0, restart 2000, turn 4000, cut_off 9000", steps)
   expect cut_off[0] == (0, 30_000, :unknown) and cut_off[1..] == onward
 
-  outcome = judge(run_of(1, "stop 0, restart 20, turn 40, end 90"), steps)
+  outcome = judge(run_of(1, "stop 0, restart 2000, turn 4000, rescued 9000"), steps)
   expect marks(outcome.run.log, outcome.attempt).map(mark => mark.role) == [:used, :used, :spoiler]
 }
 
 test "the window has room for the longest attempt" {
-  outcomes = ["turn 0, slip 10, stop 20, end 99", "turn 50, slip 80, stop 124, end 200"].map(
-    log => judge(run_of(1, log), stall())
-  )
+  outcomes = [
+    "turn 0, slip 1000, stop 2000, rescued 9900",
+    "turn 5000, slip 8000, stop 12_400, rescued 20_000",
+  ].map(log => judge(run_of(1, log), stall()))
   window = window_for(outcomes, stall())
   expect window == Window { from: -3000, to: 13_000 }
   expect window.ticks(8) == [-2000, 0, 2000, 4000, 6000, 8000, 10_000, 12_000]
@@ -54,7 +58,12 @@ test "the window has room for the longest attempt" {
 }
 
 test "a closer look has room for every attempt, and even the shortest window has 7 s after 0" {
-  outcomes = [judge(run_of(1, "turn 0, slip 5, stop 10, turn 100, slip 130, end 300"), stall())]
+  outcomes = [
+    judge(
+      run_of(1, "turn 0, slip 500, stop 1000, turn 10_000, slip 13_000, rescued 30_000"),
+      stall(),
+    ),
+  ]
   expect window_for(outcomes, stall()) == Window { from: -3000, to: 7000 }
   expect window_for_every_attempt(outcomes, stall()) == Window { from: -3000, to: 13_000 }
 }
@@ -67,7 +76,7 @@ test "a replay shows the nearest tenth, on either side of 0" {
 
 test "the badges that have to stay in sight are in order, with the kind that's picked out" {
   steps = [event(:turn), no(:ramp, 1), event(:stop, without: [:obstacle])]
-  log = "shift 10, turn 100, shift 105, slip 110, obstacle 120, stop 130, end 300"
+  log = "shift 1000, turn 10_000, shift 10_500, slip 11_000, obstacle 12_000, stop 13_000, rescued 30_000"
   outcome = judge(run_of(1, log), steps)
   found = callouts(
     marks(outcome.run.log, outcome.attempt),
@@ -89,20 +98,22 @@ test "past eight events, only the first of a kind has to be in sight, unless it'
 }
 
 test "a robot stands still from a stop until it restarts, or its log ends" {
-  expect standstills(log_of("stop 10, restart 30, stop 50, help 70, end 90"))
+  expect standstills(log_of("stop 1000, restart 3000, stop 5000, help 7000, end 9000"))
     == [(1000, 3000), (5000, 9000)]
-  expect standstills(log_of("stop 10, restart 30, stop 50, restart 70, end 90"))
+  expect standstills(log_of("stop 1000, restart 3000, stop 5000, restart 7000, end 9000"))
     == [(1000, 3000), (5000, 7000)]
 }
 
 test "a stop while it's already standing begins nothing new" {
-  expect standstills(log_of("restart 5, stop 10, stop 10, stop 20, restart 30, restart 40, end 90"))
-    == [(1000, 3000)]
+  expect standstills(
+    log_of("restart 500, stop 1000, stop 1000, stop 2000, restart 3000, restart 4000, end 9000")
+  ) == [(1000, 3000)]
 }
 
 test "chatter is thinned to what a lane has room for, and hides no other event" {
-  slips = List.filled_by(400, i => "slip {i / 4}").join(", ")
-  outcome = judge(run_of(1, "turn 0, {slips}, ramp 99, ramp 99, stop 99, end 300"), stall())
+  slips = List.filled_by(400, i => "slip {100 * (i / 4)}").join(", ")
+  outcome =
+    judge(run_of(1, "turn 0, {slips}, ramp 9900, ramp 9900, stop 9900, rescued 30_000"), stall())
   all = marks(outcome.run.log, outcome.attempt)
   window = Window { from: -3000, to: 12_900 }
 
@@ -131,6 +142,8 @@ test "a kind that's picked out has ten badges at most, since those push the othe
 }
 
 test "standstills are joined only across a gap that's too short to see" {
-  log = log_of("stop 10, restart 20, stop 22, restart 30, stop 33, restart 40, stop 40, end 90")
+  log = log_of(
+    "stop 1000, restart 2000, stop 2200, restart 3000, stop 3300, restart 4000, stop 4000, end 9000"
+  )
   expect standstills(log, least_gap: 300) == [(1000, 3000), (3300, 9000)]
 }

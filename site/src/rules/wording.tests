@@ -31,48 +31,48 @@ fn reason_for(log: Str, steps: [Step]) -> Text {
 }
 
 test "each way for an attempt to end has its reason" {
-  expect reason_for("turn 10, slip 20, stop 30, end 30", stall()) == "Passed every step"
-  expect reason_for("slip 20, end 90", stall()) == "No tight turn in the log"
-  expect reason_for("turn 10, slip 20, stop 71, end 90", stall())
+  expect reason_for("turn 1000, slip 2000, stop 3000, rescued 3000", stall()) == "Passed every step"
+  expect reason_for("slip 2000, rescued 9000", stall()) == "No tight turn in the log"
+  expect reason_for("turn 1000, slip 2000, stop 7100, rescued 9000", stall())
     == "No stop within 5 s of the wheel slip"
-  expect reason_for("turn 10, slip 20, obstacle 32, stop 40, end 90", stall())
+  expect reason_for("turn 1000, slip 2000, obstacle 3200, stop 4000, rescued 9000", stall())
     == "Obstacle seen 1.2 s after the wheel slip"
-  expect reason_for("turn 10, slip 20, cut 45", stall())
+  expect reason_for("turn 1000, slip 2000, cut_off 4500", stall())
     == "Log ends 2.5 s into the 5 s after the wheel slip"
-  expect reason_for("stop 10, restart 55, end 60", [event(:stop), no(:restart, 10)])
+  expect reason_for("stop 1000, restart 5500, rescued 6000", [event(:stop), no(:restart, 10)])
     == "Restart 4.5 s after the stop"
 }
 
 test "an event is only said to be missing if the log is long enough to show that" {
-  expect reason_for("turn 10, slip 20, obstacle 32, end 70", stall())
+  expect reason_for("turn 1000, slip 2000, obstacle 3200, rescued 7000", stall())
     == "No stop within 5 s of the wheel slip"
-  expect reason_for("turn 10, slip 20, obstacle 32, end 69", stall())
+  expect reason_for("turn 1000, slip 2000, obstacle 3200, rescued 6900", stall())
     == "Obstacle seen 1.2 s after the wheel slip"
 }
 
 test "an undecided run is explained by its waiting attempt, and not its furthest" {
-  expect reason_for("turn 10, slip 20, turn 190, cut 200", stall())
+  expect reason_for("turn 1000, slip 2000, turn 19_000, cut_off 20_000", stall())
     == "Log ends 1.0 s into the 3 s after the tight turn"
 }
 
 test "with no attempt waiting, a run that's too soon to tell says when its log was cut off" {
-  expect reason_for("slip 20, cut 75", stall())
+  expect reason_for("slip 2000, cut_off 7500", stall())
     == "No tight turn before the log was cut off at 7.5 s"
-  expect reason_for("turn 10, slip 20, turn 100, cut 625", stall())
+  expect reason_for("turn 1000, slip 2000, turn 10_000, cut_off 62_500", stall())
     == "No stop within 5 s of the wheel slip, and the log was cut off at 62.5 s"
-  expect reason_for("ramp 20, cut 75", [no(:ramp, 5), event(:turn)])
+  expect reason_for("ramp 2000, cut_off 7500", [no(:ramp, 5), event(:turn)])
     == "Ramp 2.0 s after the run's start"
 }
 
 test "a run that finished before a limit was up says so, and how long after" {
-  expect reason_for("turn 10, slip 20, end 69", stall())
+  expect reason_for("turn 1000, slip 2000, rescued 6900", stall())
     == "Run finished 4.9 s after the wheel slip with no stop"
-  expect reason_for("stop 10, end 60", [event(:stop), no(:restart, 10)])
+  expect reason_for("stop 1000, rescued 6000", [event(:stop), no(:restart, 10)])
     == "Run finished 5.0 s after the stop, so its log ends before the 10 s are up"
 }
 
 test "an attempt that stops at an uncovered absence and is bound to fail gives that failure" {
-  log = "stop 10, restart 51, end 90"
+  log = "stop 1000, restart 5100, rescued 9000"
   for (last, expected) in [
     (no(:restart, 10), "Restart 4.1 s after the stop"),
     (event(:turn), "No tight turn within 5 s of the stop"),
@@ -85,7 +85,7 @@ test "an attempt that stops at an uncovered absence and is bound to fail gives t
 }
 
 test "in a cut-off log it's still waiting, and is bound to fail only if nothing lost could help" {
-  log = "stop 10, restart 51, cut 90"
+  log = "stop 1000, restart 5100, cut_off 9000"
   waiting = "Log ends 8.0 s into the 30 s after the stop"
   expect reason_for(log, [event(:stop), no(:help, 30), event(:turn, within: 9)]) == waiting
   expect reason_for(log, [event(:stop), no(:help, 30), no(:restart, 10)])
@@ -127,17 +127,17 @@ test offset {
 }
 
 test "a reason rounds the gap between two times, and not the times" {
-  expect reason_for("turn 10, slip 2049ms, obstacle 3051ms, stop 40, end 90", stall())
+  expect reason_for("turn 1000, slip 2049, obstacle 3051, stop 4000, rescued 9000", stall())
     == "Obstacle seen 1.0 s after the wheel slip"
-  expect reason_for("turn 10, slip 20, cut 6999ms", stall())
+  expect reason_for("turn 1000, slip 2000, cut_off 6999", stall())
     == "Log ends 4.999 s into the 5 s after the wheel slip"
-  expect reason_for("slip 20, cut 9950ms", stall())
+  expect reason_for("slip 2000, cut_off 9950", stall())
     == "No tight turn before the log was cut off at 10.0 s"
 }
 
 test "a gap goes by the limit of the step that the reason is about" {
   steps = [event(:stop), no(:help, 30), no(:restart, 4)]
-  expect reason_for("stop 0, restart 3960ms, cut 3990ms", steps)
+  expect reason_for("stop 0, restart 3960, cut_off 3990", steps)
     == "Log ends 4.0 s into the 30 s after the stop, "
       + "but a later step fails: restart 3.96 s after the stop"
 }
@@ -150,16 +150,18 @@ test "whatever a reason's gap, it reads as under the limit just when it is" (
   from: u16,
 ) {
   gap = 1000 * limit - short_by
-  (slip, end) = ("slip {from}ms", "{Int(from) + gap}ms")
+  (slip, end) = ("slip {from}", Int(from) + gap)
   absence = [event(:slip), no(:stop, limit)]
   arrival = [event(:slip), event(:stop, within: limit, without: [:ramp])]
-  var reasons: List<Text> = [reason_for("{slip}, stop {end}, end 9000", absence)]
+  var reasons: List<Text> = [reason_for("{slip}, stop {end}, rescued 900_000", absence)]
   if short_by > 0 {
     for steps in [absence, arrival] {
-      for last in ["end {end}", "cut {end}"] { reasons.push(reason_for("{slip}, {last}", steps)) }
+      for last in ["rescued {end}", "cut_off {end}"] {
+        reasons.push(reason_for("{slip}, {last}", steps))
+      }
     }
 
-    reasons.push(reason_for("{slip}, ramp {end}, stop {end}, end 9000", arrival))
+    reasons.push(reason_for("{slip}, ramp {end}, stop {end}, rescued 900_000", arrival))
   }
 
   for words in reasons {

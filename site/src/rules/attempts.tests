@@ -2,14 +2,14 @@ import random
 import ./generated { crowded_run, few_kinds, sequence_of }
 import ./model
 import ./narrowing { judge }
-import ./samples { event, no, run_of, stall }
+import ./samples { event, no, run_of, turn_slip_stop }
 
 test "each turn begins an attempt of its own" {
   run = run_of(
     1,
     "turn 0, turn 10_000, slip 11_000, obstacle 11_500, stop 12_000, turn 20_000, slip 21_000, stop 22_000, turn 29_000, cut_off 30_000",
   )
-  expect each_attempt(run, stall()) == [
+  expect each_attempt(run, turn_slip_stop()) == [
     Attempt { trail: [0], fate: :missed },
     Attempt { trail: [1, 2], fate: :spoiled(3) },
     Attempt { trail: [5, 6, 7], fate: :completed },
@@ -18,7 +18,7 @@ test "each turn begins an attempt of its own" {
 }
 
 test "a log without the first event has no attempts" {
-  expect each_attempt(run_of(1, "slip 1000, rescued 9000"), stall()) == []
+  expect each_attempt(run_of(1, "slip 1000, rescued 9000"), turn_slip_stop()) == []
 }
 
 test "an absence at the front begins with the run, so it's listed even if it doesn't pass" {

@@ -2,10 +2,15 @@ import ./generated { Search, search_of }
 import ./model
 import ./narrowing { judge }
 import ./pairing { pair_up }
-import ./samples { event, no, run_of, stall }
+import ./samples { event, no, run_of, turn_slip_stop }
 
 // Finds the clues in some copies of one match and one twin.
-fn clues_in(matched: Str, twin: Str, copies: Size = 5, steps: [Step] = stall()) -> List<Clue> {
+fn clues_in(
+  matched: Str,
+  twin: Str,
+  copies: Size = 5,
+  steps: [Step] = turn_slip_stop(),
+) -> List<Clue> {
   logs = List.filled(copies, matched) + List.filled(copies, twin)
   outcomes = logs.map(log => judge(run_of(1, log), steps))
   clues(outcomes, pair_up(outcomes), steps)
@@ -58,8 +63,8 @@ test "the two sides have to differ in a fifth of the pairs" {
       + List.filled(total - 2, "turn 10_000, slip 11_000, stop 13_000, rescued 30_000")
       + List.filled(total, "turn 10_000, slip 11_000, dock 28_000, delivered 30_000")
 
-    outcomes = logs.map(log => judge(run_of(1, log), stall()))
-    expect clues(outcomes, pair_up(outcomes), stall()).size == expected
+    outcomes = logs.map(log => judge(run_of(1, log), turn_slip_stop()))
+    expect clues(outcomes, pair_up(outcomes), turn_slip_stop()).size == expected
   }
 }
 
@@ -70,7 +75,7 @@ test "there are three clues at most, and a tie goes by the order of the chips" {
 }
 
 test "a match that ends with an absence is read to the end of that" {
-  stuck = stall() + [no(:restart, 10)]
+  stuck = turn_slip_stop() + [no(:restart, 10)]
   for (time, expected) in [(23_000, 1), (23_100, 0)] {
     matched = "turn 10_000, slip 11_000, stop 13_000, help {time}, rescued 30_000"
     expect clues_in(

@@ -1,6 +1,7 @@
-import ./samples { no, stall }
+import ./samples { no, turn_slip_stop }
 
-expect write_steps(stall() + [no(:restart, 12)]) == "turn-5_slip-3_stop-5-obstacle_no-restart-12"
+expect write_steps(turn_slip_stop() + [no(:restart, 12)])
+  == "turn-5_slip-3_stop-5-obstacle_no-restart-12"
 
 test "any sequence reads back as it was written" (drawn: List<Step>) {
   // The page keeps what's forbidden in the order of the kinds, with no repeats.

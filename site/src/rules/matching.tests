@@ -1,7 +1,7 @@
 import random
 import ./generated { crowded_run, few_kinds, sequence_of }
 import ./model
-import ./samples { event, no, run_of, stall }
+import ./samples { event, no, run_of, turn_slip_stop }
 
 fn finding_in(run: Run, steps: [Step]) -> Finding { search(run, steps, Outlook(run, steps)) }
 
@@ -12,11 +12,12 @@ fn verdict_on(log: Str, steps: [Step]) -> Verdict {
 
 test "a match gives the event that each step used" {
   run = run_of(1, "ramp 500, turn 1000, shift 1500, slip 2000, stop 5000, rescued 20_000")
-  expect finding_in(run, stall()) == Finding { furthest: [1, 3, 4] }
+  expect finding_in(run, turn_slip_stop()) == Finding { furthest: [1, 3, 4] }
 }
 
 test "events in the wrong order don't match" {
-  expect verdict_on("slip 1000, turn 2000, stop 3000, rescued 20_000", stall()) == :ruled_out
+  expect verdict_on("slip 1000, turn 2000, stop 3000, rescued 20_000", turn_slip_stop())
+    == :ruled_out
 }
 
 test "one event can't stand for two steps" {
@@ -30,13 +31,13 @@ test "a failed early attempt doesn't hide a later match" {
     1,
     "turn 1000, slip 2000, obstacle 2500, stop 3000, turn 30_000, slip 31_000, stop 32_000, rescued 50_000",
   )
-  expect finding_in(run, stall()).furthest == [4, 5, 6]
+  expect finding_in(run, turn_slip_stop()).furthest == [4, 5, 6]
 }
 
 test "a second slip after the same turn is tried when the first leads nowhere" {
   expect finding_in(
     run_of(1, "turn 0, slip 500, slip 3000, stop 7500, rescued 20_000"),
-    stall(),
+    turn_slip_stop(),
   ).furthest == [0, 2, 3]
 }
 
@@ -51,40 +52,42 @@ test "of several matches, the first to reach its last event is shown, even if an
     1,
     "turn 1000, slip 3000, stop 7000, stop 7500, turn 20_000, slip 20_100, stop 20_200, rescued 30_000",
   )
-  expect finding_in(run, stall()).furthest == [0, 1, 2]
+  expect finding_in(run, turn_slip_stop()).furthest == [0, 1, 2]
 }
 
 test "a match is shown with the latest events that lead to its last" {
   run = run_of(1, "turn 0, turn 1000, slip 2000, slip 2500, turn 2800, stop 4000, rescued 20_000")
-  expect finding_in(run, stall()).furthest == [1, 3, 5]
+  expect finding_in(run, turn_slip_stop()).furthest == [1, 3, 5]
 }
 
 test "of the failed attempts that got furthest, the first is shown" {
   run = run_of(1, "turn 0, turn 10_000, slip 11_000, turn 20_000, slip 21_000, rescued 30_000")
-  expect finding_in(run, stall()) == Finding { furthest: [1, 2] }
+  expect finding_in(run, turn_slip_stop()) == Finding { furthest: [1, 2] }
 }
 
 test "of the waiting attempts, the latest of those that got furthest is shown" {
   run = run_of(1, "turn 0, slip 1000, slip 1500, turn 2000, cut_off 2500")
-  expect finding_in(run, stall()).waiting == [0, 2]
+  expect finding_in(run, turn_slip_stop()).waiting == [0, 2]
 }
 
 test "a log that ends too soon proves neither an absence nor a miss" {
   stuck = [event(:stop), no(:restart, 10)]
   expect verdict_on("stop 2000, rescued 12_000", stuck) == :matched
   expect verdict_on("stop 2000, rescued 11_900", stuck) == :undecided
-  expect verdict_on("turn 1000, slip 2000, rescued 7000", stall()) == :ruled_out
-  expect verdict_on("turn 1000, slip 2000, cut_off 6900", stall()) == :undecided
+  expect verdict_on("turn 1000, slip 2000, rescued 7000", turn_slip_stop()) == :ruled_out
+  expect verdict_on("turn 1000, slip 2000, cut_off 6900", turn_slip_stop()) == :undecided
 }
 
 test "a short log still rules out an attempt that it saw spoiled" {
   expect verdict_on("stop 2000, restart 3000, rescued 4000", [event(:stop), no(:restart, 10)])
     == :ruled_out
-  expect verdict_on("turn 0, slip 2000, obstacle 2500, rescued 4000", stall()) == :ruled_out
+  expect verdict_on("turn 0, slip 2000, obstacle 2500, rescued 4000", turn_slip_stop())
+    == :ruled_out
 }
 
 test "a waiting attempt counts even if another got further" {
-  finding = finding_in(run_of(1, "turn 1000, slip 2000, turn 19_000, cut_off 20_000"), stall())
+  finding =
+    finding_in(run_of(1, "turn 1000, slip 2000, turn 19_000, cut_off 20_000"), turn_slip_stop())
   expect finding == Finding { furthest: [0, 1], waiting: [2] }
 }
 
@@ -100,10 +103,10 @@ test "a log that was cut off is too soon to tell, even with no attempt waiting" 
     "slip 1000, cut_off 20_000",
     "turn 1000, slip 2000, obstacle 2500, cut_off 20_000",
   ] {
-    expect verdict_on(log, stall()) == :undecided
+    expect verdict_on(log, turn_slip_stop()) == :undecided
   }
 
-  expect verdict_on("turn 1000, slip 2000, stop 3000, cut_off 3000", stall()) == :matched
+  expect verdict_on("turn 1000, slip 2000, stop 3000, cut_off 3000", turn_slip_stop()) == :matched
 }
 
 test "it's ruled out only if it breaks an absence that counts from the run's start" {
@@ -113,9 +116,11 @@ test "it's ruled out only if it breaks an absence that counts from the run's sta
 }
 
 test "a run that finished has no more events, so it doesn't wait for one" {
-  expect verdict_on("turn 1000, slip 2000, rescued 6900", stall()) == :ruled_out
-  expect finding_in(run_of(1, "turn 1000, slip 2000, turn 19_000, rescued 20_000"), stall())
-    == Finding { furthest: [0, 1] }
+  expect verdict_on("turn 1000, slip 2000, rescued 6900", turn_slip_stop()) == :ruled_out
+  expect finding_in(
+    run_of(1, "turn 1000, slip 2000, turn 19_000, rescued 20_000"),
+    turn_slip_stop(),
+  ) == Finding { furthest: [0, 1] }
 }
 
 test "it's too soon to tell only if it would match with nothing more happening" {
@@ -140,7 +145,9 @@ test "an early absence that's broken rules out a cut-off run, even behind one th
   expect verdict_on("ramp 5000, cut_off 6000", [no(:turn, 30), no(:ramp, 5)]) == :ruled_out
 }
 
-test "an empty log has no events to match" { expect verdict_on("rescued 0", stall()) == :ruled_out }
+test "an empty log has no events to match" {
+  expect verdict_on("rescued 0", turn_slip_stop()) == :ruled_out
+}
 
 test "the search has the verdict, depth and attempt that trying every choice gives" (seed: u32) {
   var rng = random.new(seed)

@@ -1,4 +1,4 @@
-import ./samples { run_of, stall }
+import ./samples { run_of, turn_slip_stop }
 
 fn outcomes() -> List<Outcome> {
   runs = [
@@ -14,7 +14,7 @@ fn outcomes() -> List<Outcome> {
     run_of(6, "slip 2000, stop 3000, rescued 20_000"),
   ]
 
-  runs.map(run => judge(run, stall()))
+  runs.map(run => judge(run, turn_slip_stop()))
 }
 
 test "each step counts runs, and not attempts" {

@@ -3,14 +3,14 @@ import ./generated { Search, search_of }
 import ./model
 import ./narrowing { judge }
 import ./runs { Run }
-import ./samples { event, no, run_of, stall }
+import ./samples { event, no, run_of, turn_slip_stop }
 import ./trials { made_up_runs }
 
 const stalled = "turn 1000, slip 2000, stop 5000, rescued 30_000"
 const slipped = "turn 1000, slip 2000, dock 28_000, delivered 30_000"
 
 fn ids(runs: [Run]) -> List<(Int, Int?)> {
-  pair_up(runs.map(run => judge(run, stall())))
+  pair_up(runs.map(run => judge(run, turn_slip_stop())))
     .map(pair => (runs[pair.matched].id, pair.twin.map(index => runs[index].id)))
 }
 

@@ -34,8 +34,9 @@ pub fn event(kind: Kind, within: Seconds = 5, without: [Kind] = []) -> Step {
 
 pub fn no(kind: Kind, seconds: Seconds) -> Step { Step { kind, is_absent: true, seconds } }
 
-// The brief's own sequence.
-pub fn stall() -> List<Step> {
+// The sequence in SPEC.md. It allows an obstacle before the slip, which the page's opening example
+// doesn't.
+pub fn turn_slip_stop() -> List<Step> {
   [event(:turn), event(:slip, within: 3), event(:stop, within: 5, without: [:obstacle])]
 }
 

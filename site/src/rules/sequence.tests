@@ -1,7 +1,7 @@
-import ./samples { event, stall }
+import ./samples { event, turn_slip_stop }
 
 test "a chip keeps its id when others are moved, removed and added" {
-  var sequence = Sequence.of(stall())
+  var sequence = Sequence.of(turn_slip_stop())
   sequence.move(2, 0)
   sequence.remove(0)
   sequence.add(event(:help))
@@ -11,14 +11,15 @@ test "a chip keeps its id when others are moved, removed and added" {
 }
 
 test "a change to a chip that has gone does nothing" {
-  var sequence = Sequence.of(stall())
+  var sequence = Sequence.of(turn_slip_stop())
   sequence.alter(9, step => step.kind = :ramp)
   sequence.move(9, 0)
-  expect sequence.steps() == stall()
+  expect sequence.steps() == turn_slip_stop()
 }
 
 test "a sequence stops at six steps" {
-  expect Sequence.of(stall() + stall() + [event(:help)]).steps() == stall() + stall()
+  expect Sequence.of(turn_slip_stop() + turn_slip_stop() + [event(:help)]).steps()
+    == turn_slip_stop() + turn_slip_stop()
 }
 
 expect toggled([3], 1, [1, 2, 3]) == [1, 3]

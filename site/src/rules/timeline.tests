@@ -1,5 +1,5 @@
 import ./narrowing { judge }
-import ./samples { event, log_of, no, run_of, stall }
+import ./samples { event, log_of, no, run_of, turn_slip_stop }
 import ./trials { made_up_runs }
 
 fn spans_in(log: Str, steps: [Step]) -> List<(Int, Int, Observation)> {
@@ -10,14 +10,14 @@ fn spans_in(log: Str, steps: [Step]) -> List<(Int, Int, Observation)> {
 test "marks are timed from the attempt's first event, and show which were used" {
   outcome = judge(
     run_of(1, "ramp 8000, turn 10_000, slip 12_000, obstacle 12_500, stop 13_000, rescued 30_000"),
-    stall(),
+    turn_slip_stop(),
   )
   expect marks(outcome.run.log, outcome.attempt).map(mark => (mark.at, mark.role))
     == [(-2000, :bystander), (0, :used), (2000, :used), (2500, :spoiler), (3000, :bystander)]
 }
 
 test "each step's span runs to its event, to what spoiled it, or else to its deadline" {
-  stuck = stall() + [no(:restart, 10)]
+  stuck = turn_slip_stop() + [no(:restart, 10)]
   expect spans_in("turn 10_000, slip 12_000, stop 15_000, rescued 30_000", stuck)
     == [(0, 2000, :arrived), (2000, 5000, :arrived), (5000, 15_000, :absent)]
   expect spans_in("turn 10_000, slip 12_000, stop 15_000, restart 17_000, rescued 30_000", stuck)[2]
@@ -49,8 +49,8 @@ test "the window has room for the longest attempt" {
   outcomes = [
     "turn 0, slip 1000, stop 2000, rescued 9900",
     "turn 5000, slip 8000, stop 12_400, rescued 20_000",
-  ].map(log => judge(run_of(1, log), stall()))
-  window = window_for(outcomes, stall())
+  ].map(log => judge(run_of(1, log), turn_slip_stop()))
+  window = window_for(outcomes, turn_slip_stop())
   expect window == Window { from: -3000, to: 13_000 }
   expect window.ticks(8) == [-2000, 0, 2000, 4000, 6000, 8000, 10_000, 12_000]
   expect [-9900, 1000, 13_000, 99_900].map(time => window.percent(time))
@@ -61,11 +61,11 @@ test "a closer look has room for every attempt, and even the shortest window has
   outcomes = [
     judge(
       run_of(1, "turn 0, slip 500, stop 1000, turn 10_000, slip 13_000, rescued 30_000"),
-      stall(),
+      turn_slip_stop(),
     ),
   ]
-  expect window_for(outcomes, stall()) == Window { from: -3000, to: 7000 }
-  expect window_for_every_attempt(outcomes, stall()) == Window { from: -3000, to: 13_000 }
+  expect window_for(outcomes, turn_slip_stop()) == Window { from: -3000, to: 7000 }
+  expect window_for_every_attempt(outcomes, turn_slip_stop()) == Window { from: -3000, to: 13_000 }
 }
 
 test "a replay shows the nearest tenth, on either side of 0" {
@@ -112,8 +112,10 @@ test "a stop while it's already standing begins nothing new" {
 
 test "chatter is thinned to what a lane has room for, and hides no other event" {
   slips = List.filled_by(400, i => "slip {100 * (i / 4)}").join(", ")
-  outcome =
-    judge(run_of(1, "turn 0, {slips}, ramp 9900, ramp 9900, stop 9900, rescued 30_000"), stall())
+  outcome = judge(
+    run_of(1, "turn 0, {slips}, ramp 9900, ramp 9900, stop 9900, rescued 30_000"),
+    turn_slip_stop(),
+  )
   all = marks(outcome.run.log, outcome.attempt)
   window = Window { from: -3000, to: 12_900 }
 

@@ -1,10 +1,10 @@
 import ./log_rows { read_time }
 import ./narrowing { judge }
-import ./samples { event, no, run_of, stall }
+import ./samples { event, no, run_of, turn_slip_stop }
 import ./steps { Seconds }
 
 test "a sequence reads as a sentence" {
-  expect sentence(stall())
+  expect sentence(turn_slip_stop())
     == "Tight turn, then wheel slip within 3 s, "
       + "then stop within 5 s with no obstacle seen in between."
   expect sentence([]) == ""
@@ -31,41 +31,44 @@ fn reason_for(log: Str, steps: [Step]) -> Text {
 }
 
 test "each way for an attempt to end has its reason" {
-  expect reason_for("turn 1000, slip 2000, stop 3000, rescued 3000", stall()) == "Passed every step"
-  expect reason_for("slip 2000, rescued 9000", stall()) == "No tight turn in the log"
-  expect reason_for("turn 1000, slip 2000, stop 7100, rescued 9000", stall())
+  expect reason_for("turn 1000, slip 2000, stop 3000, rescued 3000", turn_slip_stop())
+    == "Passed every step"
+  expect reason_for("slip 2000, rescued 9000", turn_slip_stop()) == "No tight turn in the log"
+  expect reason_for("turn 1000, slip 2000, stop 7100, rescued 9000", turn_slip_stop())
     == "No stop within 5 s of the wheel slip"
-  expect reason_for("turn 1000, slip 2000, obstacle 3200, stop 4000, rescued 9000", stall())
-    == "Obstacle seen 1.2 s after the wheel slip"
-  expect reason_for("turn 1000, slip 2000, cut_off 4500", stall())
+  expect reason_for(
+    "turn 1000, slip 2000, obstacle 3200, stop 4000, rescued 9000",
+    turn_slip_stop(),
+  ) == "Obstacle seen 1.2 s after the wheel slip"
+  expect reason_for("turn 1000, slip 2000, cut_off 4500", turn_slip_stop())
     == "Log ends 2.5 s into the 5 s after the wheel slip"
   expect reason_for("stop 1000, restart 5500, rescued 6000", [event(:stop), no(:restart, 10)])
     == "Restart 4.5 s after the stop"
 }
 
 test "an event is only said to be missing if the log is long enough to show that" {
-  expect reason_for("turn 1000, slip 2000, obstacle 3200, rescued 7000", stall())
+  expect reason_for("turn 1000, slip 2000, obstacle 3200, rescued 7000", turn_slip_stop())
     == "No stop within 5 s of the wheel slip"
-  expect reason_for("turn 1000, slip 2000, obstacle 3200, rescued 6900", stall())
+  expect reason_for("turn 1000, slip 2000, obstacle 3200, rescued 6900", turn_slip_stop())
     == "Obstacle seen 1.2 s after the wheel slip"
 }
 
 test "an undecided run is explained by its waiting attempt, and not its furthest" {
-  expect reason_for("turn 1000, slip 2000, turn 19_000, cut_off 20_000", stall())
+  expect reason_for("turn 1000, slip 2000, turn 19_000, cut_off 20_000", turn_slip_stop())
     == "Log ends 1.0 s into the 3 s after the tight turn"
 }
 
 test "with no attempt waiting, a run that's too soon to tell says when its log was cut off" {
-  expect reason_for("slip 2000, cut_off 7500", stall())
+  expect reason_for("slip 2000, cut_off 7500", turn_slip_stop())
     == "No tight turn before the log was cut off at 7.5 s"
-  expect reason_for("turn 1000, slip 2000, turn 10_000, cut_off 62_500", stall())
+  expect reason_for("turn 1000, slip 2000, turn 10_000, cut_off 62_500", turn_slip_stop())
     == "No stop within 5 s of the wheel slip, and the log was cut off at 62.5 s"
   expect reason_for("ramp 2000, cut_off 7500", [no(:ramp, 5), event(:turn)])
     == "Ramp 2.0 s after the run's start"
 }
 
 test "a run that finished before a limit was up says so, and how long after" {
-  expect reason_for("turn 1000, slip 2000, rescued 6900", stall())
+  expect reason_for("turn 1000, slip 2000, rescued 6900", turn_slip_stop())
     == "Run finished 4.9 s after the wheel slip with no stop"
   expect reason_for("stop 1000, rescued 6000", [event(:stop), no(:restart, 10)])
     == "Run finished 5.0 s after the stop, so its log ends before the 10 s are up"
@@ -127,11 +130,13 @@ test offset {
 }
 
 test "a reason rounds the gap between two times, and not the times" {
-  expect reason_for("turn 1000, slip 2049, obstacle 3051, stop 4000, rescued 9000", stall())
-    == "Obstacle seen 1.0 s after the wheel slip"
-  expect reason_for("turn 1000, slip 2000, cut_off 6999", stall())
+  expect reason_for(
+    "turn 1000, slip 2049, obstacle 3051, stop 4000, rescued 9000",
+    turn_slip_stop(),
+  ) == "Obstacle seen 1.0 s after the wheel slip"
+  expect reason_for("turn 1000, slip 2000, cut_off 6999", turn_slip_stop())
     == "Log ends 4.999 s into the 5 s after the wheel slip"
-  expect reason_for("slip 2000, cut_off 9950", stall())
+  expect reason_for("slip 2000, cut_off 9950", turn_slip_stop())
     == "No tight turn before the log was cut off at 10.0 s"
 }
 

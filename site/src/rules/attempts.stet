@@ -10,8 +10,8 @@ pub type Fate =
   | missed               // The next step's event didn't come in time.
   | finished_first       // It hadn't come when the run finished, before the limit was up.
   | spoiled(place: Int)  // An event came that the next step forbids.
-  | cut_short            // The log ends while the attempt is waiting.
-  | uncovered            // It ends during an absence, but the attempt isn't waiting.
+  | waiting              // The log ends while the attempt is waiting, as `is_waiting` defines.
+  | uncovered            // It ends during an absence, but the attempt is bound to fail later.
 
 // How an attempt that stopped at an absence would fail, even if that absence held.
 pub data Failure { trail: Trail, fate: Fate }
@@ -43,7 +43,7 @@ spec fn shows_failure(run: Run, step: Step, from: Int, fate: Fate) -> Bool {
       } else {
         step.without.has(log.events[place].kind)
       }
-    :completed | :cut_short | :uncovered => false
+    :completed | :waiting | :uncovered => false
   }
 }
 
@@ -52,7 +52,7 @@ pub spec fn is_borne_out(run: Run, steps: [Step], attempt: Attempt) -> Bool {
   trail = attempt.trail
   if not follows(run.log, steps, trail) or not is_over(run, steps, trail) { return false }
   step = steps.get(trail.size) else return attempt.fate == :completed and attempt.later is none
-  is_uncovered = step.is_absent and step.is_cut_short(run.log, tip(trail))
+  is_uncovered = step.is_absent and step.outlasts_unspoiled(run.log, tip(trail))
   is_bound_to_fail = is_uncovered and not has_hope(run, steps, trail.size, tip(trail))
   is_later_true = match attempt.later {
     none => not is_bound_to_fail
@@ -64,7 +64,7 @@ pub spec fn is_borne_out(run: Run, steps: [Step], attempt: Attempt) -> Bool {
 
   is_later_true
     and if is_waiting(run, steps, trail) {
-      attempt.fate == :cut_short
+      attempt.fate == :waiting
     } else if is_uncovered {
       attempt.fate == :uncovered and is_bound_to_fail
     } else {
@@ -113,12 +113,12 @@ pub fn conclude(run: Run, steps: [Step], outlook: Outlook, trail: Trail) -> Atte
 
   step = steps.get(trail.size) else return Attempt { trail, fate: :completed }
   fate = if waits(run, steps, outlook, trail) {
-    Fate.cut_short
+    Fate.waiting
   } else {
     fate_at(run.log, step, tip(trail))
   }
 
-  if fate is :cut_short | :uncovered and dead_end(run, steps, outlook, trail) is some(end) {
+  if fate is :waiting | :uncovered and dead_end(run, steps, outlook, trail) is some(end) {
     later = Failure { trail: end, fate: fate_at(run.log, steps[end.size], tip(end)) }
     return Attempt { trail, fate, later }
   }
@@ -137,15 +137,23 @@ fn fate_at(log: Log, step: Step, from: Int) -> Fate {
     }
   }
 
-  claim if step.is_cut_short(log, from) { result is :uncovered | :finished_first }
+  claim if step.outlasts_unspoiled(log, from) { result is :uncovered | :finished_first }
 
   if not step.is_absent {
     if from == start { return :never_began }
-    if Step { ..step, is_absent: true }.leads(log, from, from) { return :missed }
+    if is_missed(log, step, from) { return :missed }
   }
 
   if step.spoiler(log, from) is some(place) { return :spoiled(place) }
   if step.is_absent { :uncovered } else { :finished_first }
+}
+
+// Whether the log covers all of the step's time, and doesn't have its event in it. That's just what
+// an absence of the same event would ask.
+fn is_missed(log: Log, step: Step, from: Int) -> Bool {
+  require start <= from < log.events.size
+
+  Step { ..step, is_absent: true }.leads(log, from, from)
 }
 
 pub spec fn goes_forward(trail: [Int]) -> Bool {

@@ -13,7 +13,7 @@ test "each turn begins an attempt of its own" {
     Attempt { trail: [0], fate: :missed },
     Attempt { trail: [1, 2], fate: :spoiled(3) },
     Attempt { trail: [5, 6, 7], fate: :completed },
-    Attempt { trail: [8], fate: :cut_short },
+    Attempt { trail: [8], fate: :waiting },
   ]
 }
 
@@ -24,7 +24,7 @@ test "a log without the first event has no attempts" {
 test "an absence at the front begins with the run, so it's listed even if it doesn't pass" {
   steps = [no(:ramp, 1), no(:stop, 30), event(:turn)]
   expect each_attempt(run_of(1, "turn 5000, rescued 18_800"), steps)
-    == [Attempt { trail: [start], fate: :cut_short }]
+    == [Attempt { trail: [start], fate: :waiting }]
   expect each_attempt(run_of(1, "ramp 1000, turn 5000, rescued 40_000"), steps)
     == [Attempt { trail: [], fate: :spoiled(0) }]
   expect each_attempt(run_of(1, "slip 1000, rescued 40_000"), steps) == []

@@ -30,8 +30,7 @@ spec fn is_in_twin(outcomes: [Outcome], steps: [Step], pair: Pair, kind: Kind) -
   is_compared(outcomes, steps, pair) and shows(outcomes[twin], kind, end_of(outcomes, steps, pair))
 }
 
-// Whether the clue has the true counts for its kind of event.
-spec fn is_true(outcomes: [Outcome], pairs: [Pair], steps: [Step], clue: Clue) -> Bool {
+spec fn has_right_counts(outcomes: [Outcome], pairs: [Pair], steps: [Step], clue: Clue) -> Bool {
   clue.pairs == pairs.count(pair => is_compared(outcomes, steps, pair))
     and clue.in_matches == pairs.count(pair => is_in_match(outcomes, steps, pair, clue.kind))
     and clue.in_twins == pairs.count(pair => is_in_twin(outcomes, steps, pair, clue.kind))

@@ -20,7 +20,7 @@ const most_clues = 3
 // out. The strongest clue comes first.
 pub fn clues(outcomes: [Outcome], pairs: [Pair], steps: [Step]) -> List<Clue> {
   claim every clue in result {
-    is_true(outcomes, pairs, steps, clue) and deserves_a_place(steps, clue)
+    has_right_counts(outcomes, pairs, steps, clue) and deserves_a_place(steps, clue)
   }
 
   claim result.size <= 3
@@ -32,7 +32,7 @@ pub fn clues(outcomes: [Outcome], pairs: [Pair], steps: [Step]) -> List<Clue> {
 
   // A clue is only left out for three that are as strong.
   claim every clue: Clue {
-    if is_true(outcomes, pairs, steps, clue) and deserves_a_place(steps, clue) {
+    if has_right_counts(outcomes, pairs, steps, clue) and deserves_a_place(steps, clue) {
       result.has(clue) or result.size == 3 and strength(result[2]) >= strength(clue)
     }
   }
@@ -42,13 +42,13 @@ pub fn clues(outcomes: [Outcome], pairs: [Pair], steps: [Step]) -> List<Clue> {
 
 fn count_each_kind(outcomes: [Outcome], pairs: [Pair], steps: [Step]) -> List<Clue> {
   claim result.map(clue => clue.kind) == Kind.all
-  claim every clue in result { is_true(outcomes, pairs, steps, clue) }
+  claim every clue in result { has_right_counts(outcomes, pairs, steps, clue) }
 
   var found = Kind.all.map(kind => Clue { kind, in_matches: 0, in_twins: 0, pairs: 0 })
   for done, pair in pairs {
     invariant found.size == Kind.all.size
     invariant every i, clue in found {
-      clue.kind == Kind.all[i] and is_true(outcomes, pairs[..done], steps, clue)
+      clue.kind == Kind.all[i] and has_right_counts(outcomes, pairs[..done], steps, clue)
     }
 
     matched = outcomes[pair.matched]
@@ -59,7 +59,7 @@ fn count_each_kind(outcomes: [Outcome], pairs: [Pair], steps: [Step]) -> List<Cl
       invariant found.size == Kind.all.size
       invariant every i, it in found {
         it.kind == Kind.all[i]
-          and is_true(outcomes, pairs[..if i < next { done + 1 } else { done }], steps, it)
+          and has_right_counts(outcomes, pairs[..if i < next { done + 1 } else { done }], steps, it)
       }
 
       clue.in_matches += Int(has_event(matched, clue.kind, until))

@@ -30,10 +30,11 @@ pub spec fn is_waiting(run: Run, steps: [Step], trail: [Int]) -> Bool {
     and waits_at(run, steps, trail.size, tip(trail))
 }
 
-// If the log was cut off, any attempt that has used an event waits on a step that's cut short.
-// Otherwise it can only wait on an absence, and only if it isn't bound to fail later.
+// An attempt can only wait on a step that outlasts the log unspoiled. If the log was cut off, any
+// attempt that has used an event then does. Otherwise the step has to be an absence, and the
+// attempt mustn't be bound to fail later.
 pub spec fn waits_at(run: Run, steps: [Step], index: Int, from: Int) -> Bool {
-  steps[index].is_cut_short(run.log, from)
+  steps[index].outlasts_unspoiled(run.log, from)
     and (run.ending == :cut_off and from != start
       or steps[index].is_absent and has_hope(run, steps, index, from))
 }

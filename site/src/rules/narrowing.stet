@@ -40,7 +40,7 @@ pub fn judge(run: Run, steps: [Step]) -> Outcome {
   // The reason that's given is true, and agrees with the verdict.
   claim is_borne_out(run, steps, result.attempt)
   claim (result.attempt.fate == :completed) == (result.verdict == :matched)
-  claim (result.attempt.fate == :cut_short) == (result.verdict == :undecided and is_any_waiting)
+  claim (result.attempt.fate == :waiting) == (result.verdict == :undecided and is_any_waiting)
 
   outlook = Outlook(run, steps)
   finding = search(run, steps, outlook)

@@ -13,7 +13,7 @@ pub spec fn might_fit(log: Log, step: Step, from: Int, to: Int) -> Bool {
 pub spec fn may_be_lost(run: Run, step: Step, from: Int) -> Bool {
   run.ending == :cut_off
     and not step.is_absent
-    and (from == start or step.is_cut_short(run.log, from))
+    and (from == start or step.outlasts_unspoiled(run.log, from))
 }
 
 // Whether the log leaves some way open through the steps from `index` on, counting from this place.
@@ -50,7 +50,7 @@ pub spec fn Outlook.is_for(self, run: Run, steps: [Step]) -> Bool {
   @spoilers.size == steps.size
     and @ways.size == steps.size + 1
     and (every index, step in steps { are_spoilers(run.log, step, @spoilers[index]) })
-    and every index, ways in @ways { are_true(run, steps, index, ways) }
+    and every index, ways in @ways { are_sound_ways(run, steps, index, ways) }
 }
 
 pub spec fn are_spoilers(log: Log, step: Step, spoilers: [Int?]) -> Bool {
@@ -58,13 +58,15 @@ pub spec fn are_spoilers(log: Log, step: Step, spoilers: [Int?]) -> Bool {
     and every from in start..log.events.size { spoilers[from + 1] == step.spoiler(log, from) }
 }
 
-spec fn are_true(run: Run, steps: [Step], index: Int, ways: [Way]) -> Bool {
+spec fn are_sound_ways(run: Run, steps: [Step], index: Int, ways: [Way]) -> Bool {
   ways.size == run.log.events.size + 1 and every from in start..run.log.events.size {
-    is_true(run, steps, index, from, ways[from + 1])
+    is_sound_way(run, steps, index, from, ways[from + 1])
   }
 }
 
-spec fn is_true(run: Run, steps: [Step], index: Int, from: Int, way: Way) -> Bool {
+// Whether the way reaches the end just when there's hope, and otherwise goes on to a place that
+// might fit, if there's any.
+spec fn is_sound_way(run: Run, steps: [Step], index: Int, from: Int, way: Way) -> Bool {
   way.reach <= steps.size
     and (way.reach == steps.size) == has_hope(run, steps, index, from)
     and (way.reach == steps.size or match way.next {
@@ -118,8 +120,8 @@ fn ways_past_absence(
 ) -> List<Way> {
   proved require index < steps.size and steps[index].is_absent
   proved require are_spoilers(run.log, steps[index], spoilers)
-    and are_true(run, steps, index + 1, onward)
-  claim are_true(run, steps, index, result)
+    and are_sound_ways(run, steps, index + 1, onward)
+  claim are_sound_ways(run, steps, index, result)
 
   List.filled_by(run.log.events.size + 1, row => {
     if spoilers[row] is none {
@@ -139,8 +141,8 @@ fn ways_to_event(
 ) -> List<Way> {
   proved require index < steps.size and not steps[index].is_absent
   proved require are_spoilers(run.log, steps[index], spoilers)
-    and are_true(run, steps, index + 1, onward)
-  claim are_true(run, steps, index, result)
+    and are_sound_ways(run, steps, index + 1, onward)
+  claim are_sound_ways(run, steps, index, result)
 
   log = run.log
   step = steps[index]
@@ -154,7 +156,7 @@ fn ways_to_event(
       and are_leaders(log, step, onward, max(from, 0), leaders)
     invariant every place in start..log.events.size {
       if place >= from {
-        is_true(run, steps, index, place, ways[place + 1])
+        is_sound_way(run, steps, index, place, ways[place + 1])
       } else {
         ways[place + 1] == Way { reach: index }
       }
@@ -167,7 +169,7 @@ fn ways_to_event(
       ways[from + 1] = Way { reach: onward[to + 1].reach, next: to }
     }
 
-    prove is_true(run, steps, index, from, ways[from + 1])
+    prove is_sound_way(run, steps, index, from, ways[from + 1])
     if from != start and log.events[from].kind == step.kind {
       leaders.retain(to => onward[to + 1].reach > onward[from + 1].reach)
       leaders.push(from)

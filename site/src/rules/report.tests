@@ -45,7 +45,7 @@ test "whatever the sequence, all that's shown of a run agrees with its verdict" 
     fates = each_attempt(outcome.run, steps).map(attempt => attempt.fate)
     expect fates.has(:completed) == (outcome.verdict == :matched)
     if outcome.verdict != :matched {
-      expect fates.has(:cut_short) == (outcome.verdict == :undecided and not is_cut_off)
+      expect fates.has(:waiting) == (outcome.verdict == :undecided and not is_cut_off)
     }
 
     // No lane draws an absence beyond the end of its log.

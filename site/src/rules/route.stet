@@ -5,7 +5,7 @@ import ./runs { Log, ms_per_tenth }
 import ./timeline { Window }
 
 pub table Status | label: Str {
-  waiting        | "Not started yet"
+  unstarted      | "Not started yet"
   driving        | "Driving"
   stopped        | "Standing still"
   docked         | "Docked"
@@ -14,7 +14,7 @@ pub table Status | label: Str {
 
 // `time` is the log's own.
 pub fn status_at(log: Log, time: Int) -> Status {
-  if time < 0 { return :waiting }
+  if time < 0 { return :unstarted }
   if time > log.length { return :unlogged }
   latest = log.events.last_where(it => it.at <= time and it.kind is :stop | :restart | :dock)
   match latest?.kind {

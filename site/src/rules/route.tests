@@ -10,7 +10,7 @@ fn place(route: Route, time: F64) -> Text {
 test "a robot's status follows its log" {
   log = log_of("stop 1000, help 1500, restart 2000, dock 3000, end 4000")
   expect [-1, 0, 999, 1000, 1999, 2000, 3000, 4000, 4001].map(time => status_at(log, time))
-    == [:waiting, :driving, :driving, :stopped, :stopped, :driving, :docked, :docked, :unlogged]
+    == [:unstarted, :driving, :driving, :stopped, :stopped, :driving, :docked, :docked, :unlogged]
 }
 
 test "a robot moves only while it's known to be driving" {

@@ -169,17 +169,19 @@ pub fn Step.leads_given(self, log: Log, from: Int, to: Int, spoiler: Int?) -> Bo
   log.events[to].at <= @deadline(log, from) and (spoiler else to) >= to
 }
 
-// Whether the log ends while the step is still waiting, so that it could have gone either way. The
-// first event of a sequence isn't waited for, since until then no attempt has begun.
-pub fn Step.is_cut_short(self, log: Log, from: Int) -> Bool {
-  require start <= from < log.events.size
-
-  @outlasts(log, from) and @spoiler(log, from) is none
-}
-
+// Whether the log ends before the step's time is up. The first event of a sequence has no limit.
 pub fn Step.outlasts(self, log: Log, from: Int) -> Bool {
   require start <= from < log.events.size
 
-  is_waiting = @is_absent or from != start
-  is_waiting and @deadline(log, from) > log.length
+  has_limit = @is_absent or from != start
+  has_limit and @deadline(log, from) > log.length
+}
+
+// The same, with nothing forbidden having come by then. That alone doesn't leave an attempt
+// waiting, which also depends on the run's ending and the later steps: see `waits_at` in
+// matching.stet.
+pub fn Step.outlasts_unspoiled(self, log: Log, from: Int) -> Bool {
+  require start <= from < log.events.size
+
+  @outlasts(log, from) and @spoiler(log, from) is none
 }

@@ -131,7 +131,7 @@ pub fn spans(log: Log, steps: [Step], attempt: Attempt) -> List<Span> {
       (none, :spoiled(place)) => (Int(log.time_at(place)), Observation.spoiled)
       (none, :finished_first) => (Int(log.length), Observation.absent)
       _ if deadline <= log.length => (deadline, Observation.absent)
-      _ if attempt.fate == :cut_short => (deadline, Observation.unknown)
+      _ if attempt.fate == :waiting => (deadline, Observation.unknown)
       else => (Int(log.length), Observation.uncovered)
     }
 

@@ -114,7 +114,7 @@ fn shown_gap(gap: Milliseconds, limit: Seconds) -> Milliseconds {
 pub fn reason(outcome: Outcome, steps: [Step], attempt: Attempt) -> Text {
   run = outcome.run
   words = fate_words(run, steps, attempt.played_out())
-  if attempt.fate == :cut_short {
+  if attempt.fate == :waiting {
     if attempt.later is none { return words }
     return "{fate_words(run, steps, attempt)}, but a later step fails: {words.lower_ascii()}"
   }
@@ -143,7 +143,7 @@ fn fate_words(run: Run, steps: [Step], attempt: Attempt) -> Text {
       event = run.log.events[place]
       "{event.kind.label} {exact_seconds(shown_gap(event.at - since, step.seconds))} after {from}"
     }
-    :cut_short | :uncovered => if is_cut_off {
+    :waiting | :uncovered => if is_cut_off {
       "Log ends {rest} into the {step.seconds} s after {from}"
     } else {
       "Run finished {rest} after {from}, so its log ends before the {step.seconds} s are up"

@@ -46,7 +46,7 @@ polyline.behind { stroke-width: 0.09; opacity: 0.6; }
 .glow { fill: var(--bad); opacity: 0; transition: opacity 0.2s; }
 .robot.driving .beam { opacity: 0.4; }
 .robot.stopped .glow { opacity: 0.3; }
-.robot.unlogged, .robot.waiting { opacity: 0.3; }
+.robot.unlogged, .robot.unstarted { opacity: 0.3; }
 
 .stem { stroke: var(--kind); stroke-width: 1.5px; vector-effect: non-scaling-stroke; }
 

@@ -1,4 +1,4 @@
-// Which names look the same, so that nobody could tell them apart on the page.
+// How names are told apart on the page: which look the same, and which part of a long one shows.
 import unicode
 import ./runs { Run }
 
@@ -26,4 +26,10 @@ pub spec fn has_lookalikes(runs: [Run]) -> Bool {
         or are_confusable(a.load, b.load)
     }
   }
+}
+
+// Splits off the last six characters of a run's name, which its row always shows.
+pub fn split_name(name: Str) -> (Str, Str) {
+  beginning = unicode.first_graphemes(name, max(unicode.grapheme_count(name) - 6, 0))
+  (beginning, name[beginning.size..])
 }

@@ -75,3 +75,10 @@ test "in any column, each later spelling of a name is one fault, which names the
   read = contents.logbook.runs.map(run => [run.name, run.robot, run.floor, run.load][column])
   expect names.all(name => read.has(name.spelling))
 }
+
+test split_name {
+  "C-3"                      => ("", "C-3")
+  "2027-01-07_AMR7_trial141" => ("2027-01-07_AMR7_tr", "ial141")
+  "倉庫の試験走行"           => ("倉", "庫の試験走行")
+  "Zoe\u{301}e\u{301}-1412"  => ("Zoe\u{301}", "e\u{301}-1412")
+}

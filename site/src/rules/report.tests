@@ -6,6 +6,7 @@ import ./route { Route }
 import ./runs { Kind }
 import ./steps { Seconds }
 import ./timeline
+import ./times
 import ./trials { made_up_runs }
 
 // These kinds come close together in the trials, so sequences of them get some way.
@@ -33,7 +34,7 @@ test "whatever the sequence, all that's shown of a run agrees with its verdict" 
     log = outcome.run.log
     why = line_for(outcome, steps).why
     expect (why == "Passed every step") == (outcome.verdict == :matched)
-    is_cut_off = why.ends_with("the log was cut off at {wording.seconds(log.length)}")
+    is_cut_off = why.ends_with("the log was cut off at {times.seconds(log.length)}")
     says_cut_off = why.starts_with("Log ends") or is_cut_off
     expect (says_cut_off or why.ends_with("are up")) == (outcome.verdict == :undecided)
     expect if outcome.run.ending == :cut_off {

@@ -6,15 +6,6 @@ pub type Milliseconds = Size
 pub const ms_per_second = 1000
 pub const ms_per_tenth = 100
 
-// The number of tenths of a second that a time is shown as. A half goes away from zero.
-pub fn nearest_tenths(time: Int) -> Int {
-  claim (100 * result - time).abs() <= 50
-  claim if (100 * result - time).abs() == 50 { (100 * result).abs() > time.abs() }
-
-  half = ms_per_tenth / 2
-  (if time < 0 { time - half } else { time + half }) / ms_per_tenth
-}
-
 pub table Kind | label: Str {
   turn         | "Tight turn"
   ramp         | "Ramp"

@@ -2,7 +2,8 @@
 // the limits when they were opened still are.
 import csv
 import ./log_rows { Column, Entry, read_time }
-import ./runs { Milliseconds, Run, ms_per_second }
+import ./runs { Milliseconds, Run }
+import ./times
 
 pub fn write_logs(runs: [Run]) -> Text {
   // A mark to keep a spreadsheet from running a name as a formula would change that name.
@@ -15,7 +16,7 @@ pub fn write_logs(runs: [Run]) -> Text {
         run.robot,
         run.floor,
         run.load,
-        write_time(at),
+        times.in_file(at),
         write_entry(entry),
       ])
     }
@@ -34,19 +35,10 @@ pub fn entries_of(run: Run) -> List<(Milliseconds, Entry)> {
   entries
 }
 
-// Writes all of a time, with no zeros that it doesn't need.
-fn write_time(at: Milliseconds) -> Text {
-  (seconds, thousandths) = (at / ms_per_second, at % ms_per_second)
-  if thousandths == 0 { return "{seconds}" }
-  if thousandths % 100 == 0 { return "{seconds}.{thousandths / 100}" }
-  if thousandths % 10 == 0 { return "{seconds}.{(thousandths / 10).zero_pad(2)}" }
-  "{seconds}.{thousandths.zero_pad(3)}"
-}
-
 // Saving rounds no time.
 pub proof fn times_read_back(at: Milliseconds) {
   require at <= 86_400_000
-  claim read_time(write_time(at)) == at
+  claim read_time(times.in_file(at)) == at
 }
 
 fn write_entry(entry: Entry) -> Text {

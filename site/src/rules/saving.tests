@@ -27,15 +27,6 @@ test "each run is written in order, and a cut-off log keeps its length without i
   ])
 }
 
-test write_time {
-  18_000 => "18"
-  18_200 => "18.2"
-  18_250 => "18.25"
-  18_253 => "18.253"
-  18_050 => "18.05"
-  3      => "0.003"
-}
-
 test "the made-up trials read back as they were" { expect reads_back(made_up_runs()) }
 
 test "so do runs that are full of ties, or have no events" (seed: u32) {

@@ -3,8 +3,9 @@
 import ./attempts { Attempt, each_attempt }
 import ./matching { tip }
 import ./narrowing { Outcome }
-import ./runs { Kind, Log, ms_per_second, ms_per_tenth, nearest_tenths, start }
+import ./runs { Kind, Log, ms_per_second, ms_per_tenth, start }
 import ./steps { Step }
+import ./times { nearest_tenths }
 
 // The stretch of time that's shown.
 pub data Window { from: Int, to: Int } where from < to

@@ -1,10 +1,10 @@
-// The page's sentences about steps and times.
-import unicode
+// The page's sentences about steps, verdicts and attempts.
 import ./attempts { Attempt }
 import ./matching { Verdict, tip }
 import ./narrowing { Outcome }
-import ./runs { Kind, Milliseconds, Run, ms_per_second, ms_per_tenth, nearest_tenths }
-import ./steps { Seconds, Step, is_opening }
+import ./runs { Kind, Run }
+import ./steps { Step, is_opening }
+import ./times
 
 // The kind's name as it's written in the middle of a sentence.
 pub fn noun(kind: Kind) -> Text { kind.label.lower_ascii() }
@@ -67,49 +67,6 @@ pub table verdict_name(verdict: Verdict) -> Str {
   :ruled_out => "Ruled out"
 }
 
-// Splits off the last six characters of a run's name, which its row always shows.
-pub fn split_name(name: Str) -> (Str, Str) {
-  beginning = unicode.first_graphemes(name, max(unicode.grapheme_count(name) - 6, 0))
-  (beginning, name[beginning.size..])
-}
-
-fn rounded(time: Milliseconds) -> Milliseconds { nearest_tenths(time) * ms_per_tenth }
-
-// What follows the point in a time. It has at least one place, and no needless zeros after that.
-fn places(time: Milliseconds) -> Text {
-  thousandths = time % ms_per_second
-  if thousandths % 100 == 0 { return "{thousandths / 100}" }
-  if thousandths % 10 == 0 { (thousandths / 10).zero_pad(2) } else { thousandths.zero_pad(3) }
-}
-
-fn exact_seconds(time: Milliseconds) -> Text { "{time / ms_per_second}.{places(time)} s" }
-
-// Writes a time as seconds to the nearest tenth, as in "2.5 s".
-pub fn seconds(time: Milliseconds) -> Text { exact_seconds(rounded(time)) }
-
-// Writes a time before or after an attempt's first event, as in "+2.5 s".
-pub fn offset(time: Int) -> Text {
-  "{if nearest_tenths(time) < 0 { "−" } else { "+" }}{seconds(time.abs())}"
-}
-
-// Writes all of a time in a run, as in "1:02.54".
-pub fn exact_clock(time: Milliseconds) -> Text {
-  whole = time / ms_per_second
-  "{whole / 60}:{(whole % 60).zero_pad(2)}.{places(time)}"
-}
-
-// The same to the nearest tenth.
-pub fn clock(time: Milliseconds) -> Text { exact_clock(rounded(time)) }
-
-// The figure that a reason gives for a gap. It's rounded, unless that would take it up to the
-// limit.
-fn shown_gap(gap: Milliseconds, limit: Seconds) -> Milliseconds {
-  claim (result < 1000 * limit) == (gap < 1000 * limit)
-  claim result == gap or (result % 100 == 0 and (result - gap).abs() <= 50)
-
-  if gap < rounded(gap) and rounded(gap) == limit * ms_per_second { gap } else { rounded(gap) }
-}
-
 // Says how one of a run's attempts ended, or how it's bound to.
 pub fn reason(outcome: Outcome, steps: [Step], attempt: Attempt) -> Text {
   run = outcome.run
@@ -124,14 +81,14 @@ pub fn reason(outcome: Outcome, steps: [Step], attempt: Attempt) -> Text {
   if is_lost and attempt.fate != :never_began { "{words}, and {cut_off(run)}" } else { words }
 }
 
-fn cut_off(run: Run) -> Text { "the log was cut off at {seconds(run.log.length)}" }
+fn cut_off(run: Run) -> Text { "the log was cut off at {times.seconds(run.log.length)}" }
 
 fn fate_words(run: Run, steps: [Step], attempt: Attempt) -> Text {
   index = attempt.trail.size
   step = steps.get(index) else return "Passed every step"
   since = run.log.time_at(tip(attempt.trail))
   from = origin(steps, index)
-  rest = exact_seconds(shown_gap(run.log.length - since, step.seconds))
+  rest = times.gap(run.log.length - since, step.seconds)
   is_cut_off = run.ending == :cut_off
   match attempt.fate {
     :completed => "Passed every step"
@@ -141,7 +98,7 @@ fn fate_words(run: Run, steps: [Step], attempt: Attempt) -> Text {
     :finished_first => "Run finished {rest} after {from} with no {noun(step.kind)}"
     :spoiled(place) => {
       event = run.log.events[place]
-      "{event.kind.label} {exact_seconds(shown_gap(event.at - since, step.seconds))} after {from}"
+      "{event.kind.label} {times.gap(event.at - since, step.seconds)} after {from}"
     }
     :waiting | :uncovered => if is_cut_off {
       "Log ends {rest} into the {step.seconds} s after {from}"
@@ -155,7 +112,7 @@ fn fate_words(run: Run, steps: [Step], attempt: Attempt) -> Text {
 pub fn story(outcome: Outcome, steps: [Step], attempt: Attempt) -> Text {
   log = outcome.run.log
   events = attempt.played_out().used().map(place => {
-    "{log.events[place].kind.label} at {clock(log.events[place].at)}. "
+    "{log.events[place].kind.label} at {times.clock(log.events[place].at)}. "
   })
 
   "{events.join("")}{reason(outcome, steps, attempt)}."

@@ -95,40 +95,6 @@ test "in a cut-off log it's still waiting, and is bound to fail only if nothing 
     == "{waiting}, but a later step fails: restart 4.1 s after the stop"
 }
 
-test split_name {
-  "C-3"                      => ("", "C-3")
-  "2027-01-07_AMR7_trial141" => ("2027-01-07_AMR7_tr", "ial141")
-  "倉庫の試験走行"           => ("倉", "庫の試験走行")
-  "Zoe\u{301}e\u{301}-1412"  => ("Zoe\u{301}", "e\u{301}-1412")
-}
-
-test clock {
-  0          => "0:00.0"
-  62_500     => "1:02.5"
-  62_549     => "1:02.5"
-  62_550     => "1:02.6"
-  59_949     => "0:59.9"
-  59_950     => "1:00.0"
-  86_400_000 => "1440:00.0"
-}
-
-test exact_clock {
-  0      => "0:00.0"
-  13_040 => "0:13.04"
-  59_971 => "0:59.971"
-  62_005 => "1:02.005"
-  62_500 => "1:02.5"
-}
-
-test offset {
-  -9950 => "−10.0 s"
-  -50   => "−0.1 s"
-  -49   => "+0.0 s"
-  49    => "+0.0 s"
-  50    => "+0.1 s"
-  250   => "+0.3 s"
-}
-
 test "a reason rounds the gap between two times, and not the times" {
   expect reason_for(
     "turn 1000, slip 2049, obstacle 3051, stop 4000, rescued 9000",

@@ -7,6 +7,7 @@ import ../rules/attempts { each_attempt }
 import ../rules/narrowing { Outcome }
 import ../rules/route { Route }
 import ../rules/timeline { Window }
+import ../rules/times
 import ../rules/wording
 import ./chips { Badge }
 import ./floor_plan { FloorPlan }
@@ -105,7 +106,7 @@ view Attempts(outcome: Outcome, window: Window, now: F64) {
       attempt = @attempts[index]
       is_replayed = attempt == outcome.attempt
       <li class="attempt" class.replayed={is_replayed}>
-        <span class="when">{wording.clock(attempt.zero(@run.log))}</span>
+        <span class="when">{times.clock(attempt.zero(@run.log))}</span>
         <Lane
           outcome={outcome}
           steps={finder.steps}
@@ -133,12 +134,12 @@ view WholeLog(outcome: Outcome) {
   <details>
     <summary>
       "The whole log: {log.events.size.with_noun("event", "events")} "
-      "in {wording.exact_clock(log.length)}"
+      "in {times.exact_clock(log.length)}"
     </summary>
     <ol class="log">
       for place, event in log.events key place {
         <li>
-          <span class="when">{wording.exact_clock(event.at)}</span>
+          <span class="when">{times.exact_clock(event.at)}</span>
           <Badge kind={event.kind} is_faint={not used.has(place)}/>
           " {event.kind.label}"
         </li>

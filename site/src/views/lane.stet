@@ -5,6 +5,7 @@ import ../rules/narrowing { Outcome }
 import ../rules/runs { ms_per_second }
 import ../rules/steps { Step }
 import ../rules/timeline { Mark, Callout, Span, Window }
+import ../rules/times
 import ../rules/wording
 import ./chips { Badge, Unknown }
 
@@ -127,7 +128,7 @@ view EventMark(mark: Mark, zero: Int, ...span) {
   <span
     class="mark {mark.role.name}"
     class.spotlit={browsing.spotlight == mark.kind}
-    data-tip="{mark.kind.label} at {wording.clock(zero + mark.at)}"
+    data-tip="{mark.kind.label} at {times.clock(zero + mark.at)}"
     ...
   >
     <Badge kind={mark.kind} is_faint={is_faint(mark)}/>

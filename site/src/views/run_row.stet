@@ -1,8 +1,8 @@
 // A run in a list, with its name and its lane. Pressing it opens the run.
 import ../finder
+import ../rules/names
 import ../rules/narrowing { Outcome }
 import ../rules/timeline { Window }
-import ../rules/wording
 import ./lane { Lane }
 
 pub view RunRow(outcome: Outcome, window: Window, on.open) {
@@ -27,7 +27,7 @@ pub view RunRow(outcome: Outcome, window: Window, on.open) {
 
 // Only the style sheet knows whether the whole name fits, so it's given one without its middle too.
 view Name(name: Str) {
-  (beginning, end) = wording.split_name(name)
+  (beginning, end) = names.split_name(name)
 
   <span class="run-name" dir="auto">
     if not beginning.is_empty() {

@@ -2,7 +2,7 @@
 import icons { Icon }
 import ../rules/runs { ms_per_tenth }
 import ../rules/timeline
-import ../rules/wording
+import ../rules/times
 
 // A replay runs at twice the speed of the trial.
 const speed = 2.0
@@ -36,7 +36,7 @@ pub view Transport(edit now: F64, window: timeline.Window) {
     <input
       type="range"
       aria-label="Time in the replay"
-      aria-valuetext={wording.offset(@moment)}
+      aria-valuetext={times.offset(@moment)}
       min={window.from / ms_per_tenth}
       max={window.to / ms_per_tenth}
       value={@moment / ms_per_tenth}
@@ -45,6 +45,6 @@ pub view Transport(edit now: F64, window: timeline.Window) {
         @now = F64(value * ms_per_tenth)
       }
     />
-    <span class="now">{wording.offset(@moment)}</span>
+    <span class="now">{times.offset(@moment)}</span>
   </div>
 }

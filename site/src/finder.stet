@@ -2,7 +2,7 @@
 import router
 import extra/undo
 import ./rules/examples { Example }
-import ./rules/link
+import ./rules/link { Link }
 import ./rules/log_file { Contents }
 import ./rules/narrowing { Facets }
 import ./rules/runs { Kind, Logbook }
@@ -14,11 +14,11 @@ import ./rules/trials
 pub type Source = made_up | awaited | file(name: Text, contents: Contents)
 
 // The page opens on the search in its address, if there is one.
-pub var source: Source = if is_linked_to_a_file() { :awaited } else { :made_up }
-pub var sequence = Sequence.of(linked_steps() else Example.stall.steps())
-pub var facets = linked_facets() else Facets {}
-pub var were_steps_damaged = router.query("steps") is not none and linked_steps() is none
-pub var were_facets_damaged = linked_facets() is none
+pub var source: Source = if link_in_address().is_of_a_file { :awaited } else { :made_up }
+pub var sequence = Sequence.of(link_in_address().linked_steps() else Example.stall.steps())
+pub var facets = link_in_address().linked_facets() else Facets {}
+pub var were_steps_damaged = link_in_address().are_steps_damaged()
+pub var were_facets_damaged = link_in_address().linked_facets() is none
 
 // How often the source has changed. What was typed or ticked for one's runs isn't kept for the
 // next.
@@ -46,13 +46,7 @@ pub live all_outcomes = @logbook.runs.map(run => narrowing.judge(run, @steps))
 // The runs that the facets let through.
 pub live outcomes = @facets.narrow(@all_outcomes)
 
-fn linked_steps() -> List<Step>? { link.read_steps(try router.query("steps")) }
-
-fn is_linked_to_a_file() -> Bool { router.query("logs") is not none }
-
-fn linked_facets() -> Facets? {
-  if is_linked_to_a_file() { Facets {} } else { link.read_facets(router.query("only") else "") }
-}
+pub fn link_in_address() -> Link { Link.read(name => router.query(name)) }
 
 pub fn use_source(take source: Source) {
   @source = source

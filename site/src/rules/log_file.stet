@@ -1,5 +1,8 @@
 // Gathers a file's rows into runs, or refuses the whole file.
 import unicode
+import ./log_limits {
+  max_bytes, max_events, max_facet_names, max_megabytes, max_name_length, max_rows, max_runs,
+}
 import ./log_rows { Column, Fault, Row, over_limit, quoted, read_sheet }
 import ./names { are_confusable, has_lookalikes, look_of }
 import ./runs { Ending, Event, Log, Logbook, Milliseconds, Run }
@@ -7,17 +10,10 @@ import ./saving
 
 part log_file_rules
 
-pub const max_megabytes = 50
-pub const max_runs = 2000
-pub const max_events = 500
-pub const max_facet_names = 20
-pub const max_name_length = 40
-
-const max_bytes = max_megabytes * 1_000_000
 const most_faults = 10
 
 // Saving can lengthen a row by a few bytes, as when "x" gives way to "cut off", but not by ten.
-const most_growth = 10 * log_rows.max_rows
+const most_growth = 10 * max_rows
 
 // An event that isn't searched, as it was first spelt.
 pub data Unsearched { name: Text, rows: Int }

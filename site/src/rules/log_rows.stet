@@ -1,10 +1,9 @@
 // Reads the rows of a file of logs, and finds the faults that a row can have by itself.
 import csv
 import unicode
+import ./log_limits { max_rows, max_time }
 import ./runs { Ending, Kind, Milliseconds, ms_per_second }
 
-pub const max_rows = 100_000
-pub const max_time = 86_400
 pub const time_places = "with up to three places after the point, and only zeros after those"
 
 pub table Column | label: Str {

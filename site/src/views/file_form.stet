@@ -1,6 +1,8 @@
 // Explains what a file of logs has to look like.
-import ../rules/log_file { max_events, max_facet_names, max_megabytes, max_name_length, max_runs }
-import ../rules/log_rows { max_rows, max_time, time_places }
+import ../rules/log_limits {
+  max_events, max_facet_names, max_megabytes, max_name_length, max_rows, max_runs, max_time,
+}
+import ../rules/log_rows { time_places }
 import ../rules/runs { Kind }
 
 const example = """

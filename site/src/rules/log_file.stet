@@ -1,10 +1,9 @@
 // Gathers a file's rows into runs, or refuses the whole file.
 import unicode
-import ./log_limits {
-  max_bytes, max_events, max_facet_names, max_megabytes, max_name_length, max_rows, max_runs,
-}
-import ./log_rows { Column, Fault, Row, over_limit, quoted, read_sheet }
-import ./names { are_confusable, has_lookalikes, look_of }
+import ./log_faults { faults_between, is_spelt_one_way }
+import ./log_limits { max_bytes, max_megabytes, max_rows }
+import ./log_rows { Fault, NameColumn, Row, over_limit, read_sheet }
+import ./names { has_lookalikes }
 import ./runs { Ending, Event, Log, Logbook, Milliseconds, Run }
 import ./saving
 
@@ -54,126 +53,8 @@ pub fn read_logs(text: Str) -> Contents fails Refusal {
   fail Refusal { faults: faults.first_items(most_faults), count: faults.size }
 }
 
-const name_columns: List<Column> = [:run, :robot, :floor, :load]
-
-// The faults that only show when rows are compared.
-fn faults_between(rows: [Row]) -> List<Fault> {
-  claim if result.is_empty() {
-    every column in name_columns { is_spelt_one_way(rows, column) }
-  }
-
-  var faults = List<Fault>()
-  for column in name_columns { faults += faults_in_names(rows, column) }
-  for name, own in rows.group_by(row => row.run) {
-    if not name.is_empty() { faults += faults_in_run(name, own) }
-  }
-
-  faults
-}
-
-fn name_in(row: Row, column: Column) -> Str {
-  match column {
-    :run => row.run
-    :robot => row.robot
-    :floor => row.floor
-    :load => row.load
-    :time | :event => panic("those columns don't hold names")
-  }
-}
-
-table most_names(column: Column) -> Int? {
-  :run            => max_runs
-  :floor or :load => max_facet_names
-  else            => none
-}
-
-// A name is only blamed where it first appears, and its later spellings don't count as more names.
-fn faults_in_names(rows: [Row], column: Column) -> List<Fault> {
-  claim if result.is_empty() { is_spelt_one_way(rows, column) }
-
-  var faults = List<Fault>(), seen = Set<Text>(), first_with_look = Map<Text, Row>()
-  for done, row in rows {
-    invariant every it in rows[..done] {
-      name_in(it, column) == "" or seen.has(name_in(it, column))
-    }
-
-    invariant if faults.is_empty() {
-      every it in seen {
-        first_with_look.get(look_of(it)) is some(first) and name_in(first, column) == it
-      }
-    }
-
-    name = name_in(row, column)
-    if name.is_empty() or seen.has(name) { continue }
-    look = look_of(name)
-    if first_with_look.get(look) is some(first) {
-      faults.push(lookalike(row, first, column))
-    } else {
-      count = first_with_look.size
-      if most_names(column) == count {
-        faults.push(over_limit(row.line, "{count.with_commas()} {column.name}s"))
-      }
-
-      first_with_look[look] = row
-    }
-
-    if unicode.grapheme_count(name) > max_name_length {
-      faults.push(over_limit(row.line, "{max_name_length} characters in a {column.name}'s name"))
-    }
-
-    seen.add(name)
-  }
-
-  faults
-}
-
-fn lookalike(row: Row, first: Row, column: Column) -> Fault {
-  message = "The {column.name} {quoted(name_in(row, column))} looks the same as "
-    + "{quoted(name_in(first, column))} on line {first.line}, "
-    + "but its spaces, accents or invisible characters differ."
-
-  Fault { line: row.line, message }
-}
-
-fn faults_in_run(name: Str, rows: [Row]) -> List<Fault> {
-  var faults = List<Fault>()
-  for column in [Column.robot, :floor, :load] {
-    first = rows.first_where(row => not name_in(row, column).is_empty()) else continue
-    was = name_in(first, column)
-    others = rows.filter(row => not name_in(row, column).is_empty() and name_in(row, column) != was)
-    if others.is_empty() { continue }
-    look = look_of(was)
-    for row in others {
-      // Another spelling of the same name has a fault of its own.
-      now = name_in(row, column)
-      if look_of(now) == look { continue }
-      change = "from {quoted(was)} on line {first.line} to {quoted(now)}"
-      message = "Run {quoted(name)} changes its {column.name} {change}."
-      faults.push(Fault { line: row.line, message })
-    }
-  }
-
-  if rows.first_where(row => row.entry is :ending(_)) is some(ending) {
-    for row in rows {
-      if row.entry is :ending(_) and row.line != ending.line {
-        message = "Run {quoted(name)} already has an ending, on line {ending.line}."
-        faults.push(Fault { line: row.line, message })
-      } else if row.at is some(at) and ending.at is some(end) and at > end {
-        message = "This row is timed after the ending of run {quoted(name)}, on line {ending.line}."
-        faults.push(Fault { line: row.line, message })
-      }
-    }
-  }
-
-  if rows.filter(row => row.entry is :event(_)).get(max_events) is some(row) {
-    faults.push(over_limit(row.line, "{max_events} searched events in a run"))
-  }
-
-  faults
-}
-
 fn gather(rows: [Row]) -> Contents {
-  proved require every column in name_columns { is_spelt_one_way(rows, column) }
+  proved require every column in NameColumn.all { is_spelt_one_way(rows, column) }
 
   // Each row belongs to just one run, which is made from its own rows alone.
   claim every row in rows {

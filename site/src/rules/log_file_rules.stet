@@ -22,12 +22,6 @@ spec fn has_names_of(run: Run, row: Row) -> Bool {
   run.name == row.run and run.robot == row.robot and run.floor == row.floor and run.load == row.load
 }
 
-spec fn is_spelt_one_way(rows: [Row], column: Column) -> Bool {
-  every a in rows {
-    every b in rows { not are_confusable(name_in(a, column), name_in(b, column)) }
-  }
-}
-
 // A run that's made from the rows that saving writes has the same log and ending.
 pub proof fn saved_rows_read_back(run: Run, rows: [Row]) {
   require rows.size == saving.entries_of(run).size

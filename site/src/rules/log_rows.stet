@@ -28,6 +28,19 @@ pub data Row {
   entry: Entry,
 }
 
+// The columns that hold names of the engineer's choosing.
+pub type NameColumn = run | robot | floor | load
+
+// It's empty if the cell was.
+pub fn Row.name_in(self, column: NameColumn) -> Str {
+  match column {
+    :run => @run
+    :robot => @robot
+    :floor => @floor
+    :load => @load
+  }
+}
+
 // `line` is none if the whole file is to blame.
 pub data Fault { line: Int? = none, message: Text }
 

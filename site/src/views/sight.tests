@@ -75,7 +75,8 @@ pub fn Drawing.expect_all_in_sight(self, which: Str) {
 // How far apart the middles of two of a lane's badges are when neither covers any of the other.
 const badge_width = 22.0
 
-// Fails unless these badges are all in sight and don't overlap. Returns their middles, from the left.
+// Fails unless these badges are all in sight and don't overlap. Returns their middles, from the
+// left.
 pub fn Drawing.expect_side_by_side(self, which: Str) -> List<F64> {
   @expect_all_in_sight(which)
   var places = @in_sight(which).map(box => center(box))

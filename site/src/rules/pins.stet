@@ -1,8 +1,9 @@
 // Places the replay's pins on the floor. Nothing here knows how many pixels the floor has, so
 // lengths are in hundredths of the room that a pin needs, and the style sheet keeps a pin within
 // that.
+import ./badges { shows_enough }
 import ./route { Area, Route }
-import ./timeline { Mark, Window, essential, few_events, shows_enough }
+import ./timeline { Mark, Window }
 
 pub const pin_room = 100
 pub const floor_width = 17 * pin_room
@@ -47,14 +48,13 @@ pub fn pins_for(marks: [Mark], window: Window, route: Route, area: Area) -> List
     shows_enough(events[..count], events[..count].filter(mark => has_in_front(result, mark)))
   }
 
-  shown = marks.filter(mark => window.has(mark.at))
-  needed = essential(shown, few_events)
-  behind = timeline.badged(shown, window).filter(mark => not needed.has(mark)).map(mark => {
+  chosen = badges.for_floor(marks, window)
+  behind = chosen.behind.map(mark => {
     happened = spot_of(mark, route, area)
     Pin { mark, happened, at: above(happened), is_behind: true }
   })
 
-  behind + spread_out(needed, route, area)
+  behind + spread_out(chosen.in_sight, route, area)
 }
 
 fn spread_out(marks: [Mark], route: Route, area: Area) -> List<Pin> {

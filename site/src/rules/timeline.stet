@@ -77,40 +77,6 @@ fn role_of(place: Int, attempt: Attempt) -> Role {
   if attempt.fate == :spoiled(place) { :spoiler } else { :bystander }
 }
 
-// A lane has no room for more badges than these, besides those that explain its attempt.
-pub const most_bystanders = 32
-const most_picked_out = 10
-
-// The marks in the window that get a badge. If there are too many, the kinds share the room, and
-// one that has more than its share keeps the first in each stretch. So a rare event keeps its own.
-pub fn badged(marks: [Mark], window: Window, spotlight: Kind? = none) -> List<Mark> {
-  shown = marks.filter(mark => window.has(mark.at))
-  var counts = List.filled(Kind.all.size, 0)
-  for mark in shown {
-    if mark.role == :bystander { counts[Int(mark.kind)] += 1 }
-  }
-
-  kinds = if counts.sum() > most_bystanders { counts.count(it => it > 0) } else { 1 }
-  var last_stretch = List.filled(Kind.all.size, -1), kept = List<Mark>()
-  for mark in shown {
-    kind = Int(mark.kind)
-    share = min(
-      most_bystanders / kinds,
-      if mark.kind == spotlight { most_picked_out } else { most_bystanders },
-    )
-    if mark.role == :bystander and counts[kind] > share {
-      // The stretches cover all of the window's last tenth, so that its very end is in one.
-      stretch = (mark.at - window.from) * share / (window.to - window.from + ms_per_tenth)
-      if stretch == last_stretch[kind] { continue }
-      last_stretch[kind] = stretch
-    }
-
-    kept.push(mark)
-  }
-
-  kept
-}
-
 // What a step found in the time that it looked at. An absence that outlasts the log is `unknown` if
 // the attempt is waiting, and otherwise `uncovered`.
 pub type Observation = arrived | absent | spoiled | unknown | uncovered
@@ -139,76 +105,6 @@ pub fn spans(log: Log, steps: [Step], attempt: Attempt) -> List<Span> {
     found.push(Span { kind: step.kind, from: log.time_at(from) - zero, to: end - zero, observed })
   }
 
-  found
-}
-
-// Whether a drawing of these events has enough of them in sight.
-pub spec fn shows_enough(events: [Mark], in_sight: [Mark]) -> Bool {
-  every event in events {
-    (any seen in in_sight { seen.kind == event.kind })
-      and if events.size <= 8 or event.role != :bystander { in_sight.has(event) }
-  }
-}
-
-// Up to this many events are all kept in sight.
-pub const few_events = 8
-
-// The marks that have to stay in sight: the earliest few, those that explain the attempt, and the
-// first of each kind.
-pub fn essential(marks: [Mark], earliest: Size) -> List<Mark> {
-  claim every index, mark in marks {
-    (any first in marks[..index + 1] { first.kind == mark.kind and result.has(first) })
-      and if index < earliest or mark.role != :bystander { result.has(mark) }
-  }
-
-  var kept = List<Mark>()
-  for index, mark in marks {
-    if index < earliest or mark.role != :bystander or not kept.any(it => it.kind == mark.kind) {
-      kept.push(mark)
-    }
-  }
-
-  kept
-}
-
-// A badge that has to stay in sight. It's for an event, or for the end of a span in which none
-// came.
-pub type Subject = event(Mark) | deadline(Span)
-
-pub data Callout { kind: Kind, at: Int, subject: Subject }
-
-pub fn Callout.mark(self) -> Mark? {
-  if @subject is :event(mark) { mark } else { none }
-}
-
-// The badges in the window that a lane keeps in sight, from the earliest to the latest. Those of
-// the kind that's picked out are among them.
-pub fn callouts(marks: [Mark], spans: [Span], spotlight: Kind?, window: Window) -> List<Callout> {
-  claim shows_enough(marks.filter(it => window.has(it.at)), result.filter_map(it => it.mark()))
-  claim every span in spans {
-    if span.observed is :absent | :unknown and window.has(span.to) {
-      any callout in result { callout.subject == :deadline(span) }
-    }
-  }
-
-  shown = marks.filter(it => window.has(it.at))
-  needed = essential(shown, if shown.size <= few_events { few_events } else { 0 })
-  spec promised = needed
-
-  picked_out = if spotlight is none { [] } else { badged(shown, window, spotlight: spotlight) }
-  events = (needed + picked_out.filter(it => it.kind == spotlight and not needed.has(it)))
-    .sorted_by(it => it.place)
-    .map(it => Callout { kind: it.kind, at: it.at, subject: :event(it) })
-  prove every mark in promised {
-    any callout in events { callout.mark() == mark }
-  }
-
-  deadlines = spans
-    .filter(it => it.observed is :absent | :unknown and window.has(it.to))
-    .map(it => Callout { kind: it.kind, at: it.to, subject: :deadline(it) })
-
-  found = (events + deadlines).sorted_by(callout => callout.at)
-  prove every mark in promised { found.filter_map(it => it.mark()).has(mark) }
   found
 }
 

@@ -1,6 +1,5 @@
 import ./narrowing { judge }
 import ./samples { event, log_of, no, run_of, turn_slip_stop }
-import ./trials { made_up_runs }
 
 fn spans_in(log: Str, steps: [Step]) -> List<(Int, Int, Observation)> {
   outcome = judge(run_of(1, log), steps)
@@ -74,29 +73,6 @@ test "a replay shows the nearest tenth, on either side of 0" {
     == [-3000, -100, 0, 0, 100, 2400, 7000]
 }
 
-test "the badges that have to stay in sight are in order, with the kind that's picked out" {
-  steps = [event(:turn), no(:ramp, 1), event(:stop, without: [:obstacle])]
-  log = "shift 1000, turn 10_000, shift 10_500, slip 11_000, obstacle 12_000, stop 13_000, rescued 30_000"
-  outcome = judge(run_of(1, log), steps)
-  found = callouts(
-    marks(outcome.run.log, outcome.attempt),
-    spans(outcome.run.log, steps, outcome.attempt),
-    :shift,
-    Window { from: -3000, to: 7000 },
-  )
-
-  expect found.map(it => (it.kind, it.at))
-    == [(:turn, 0), (:shift, 500), (:slip, 1000), (:ramp, 1000), (:obstacle, 2000), (:stop, 3000)]
-}
-
-test "past eight events, only the first of a kind has to be in sight, unless it's picked out" {
-  all = List.filled_by(9, place => Mark { place, kind: :slip, at: 100 * place, role: :bystander })
-  (whole, shorter) = (Window { from: 0, to: 800 }, Window { from: 1, to: 800 })
-  expect callouts(all, [], none, shorter).size == 8
-  expect callouts(all, [], none, whole).map(it => it.at) == [0]
-  expect callouts(all, [], :slip, whole).size == 9
-}
-
 test "a robot stands still from a stop until it restarts, or its log ends" {
   expect standstills(log_of("stop 1000, restart 3000, stop 5000, help 7000, end 9000"))
     == [(1000, 3000), (5000, 9000)]
@@ -108,39 +84,6 @@ test "a stop while it's already standing begins nothing new" {
   expect standstills(
     log_of("restart 500, stop 1000, stop 1000, stop 2000, restart 3000, restart 4000, end 9000")
   ) == [(1000, 3000)]
-}
-
-test "chatter is thinned to what a lane has room for, and hides no other event" {
-  slips = List.filled_by(400, i => "slip {100 * (i / 4)}").join(", ")
-  outcome = judge(
-    run_of(1, "turn 0, {slips}, ramp 9900, ramp 9900, stop 9900, rescued 30_000"),
-    turn_slip_stop(),
-  )
-  all = marks(outcome.run.log, outcome.attempt)
-  window = Window { from: -3000, to: 12_900 }
-
-  // Three kinds get 10 stretches each, and the slips cross 8 of those.
-  for spotlight in [Kind.ramp, :slip] {
-    kept = badged(all, window, spotlight: spotlight)
-    expect kept.filter(it => it.role == :used) == all.filter(it => it.role == :used)
-    expect kept.count(it => it.kind == :ramp) == 2
-    expect kept.count(it => it.kind == :slip and it.role == :bystander) == 8
-  }
-}
-
-test "every event in the made-up trials keeps its badge" {
-  for run in made_up_runs() {
-    all = marks(run.log, Attempt { trail: [], fate: :never_began })
-    for kind in Kind.all {
-      expect badged(all, Window { from: 0, to: run.log.length }, spotlight: kind) == all
-    }
-  }
-}
-
-test "a kind that's picked out has ten badges at most, since those push the others aside" {
-  all = List.filled_by(20, place => Mark { place, kind: :slip, at: 100 * place, role: :bystander })
-  window = Window { from: 0, to: 1900 }
-  expect badged(all, window) == all and badged(all, window, spotlight: :slip).size == 10
 }
 
 test "standstills are joined only across a gap that's too short to see" {

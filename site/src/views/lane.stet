@@ -1,10 +1,11 @@
 // One run's events along a timeline, and the axis that lanes share.
 import ../browsing
 import ../rules/attempts { Attempt }
+import ../rules/badges { Callout }
 import ../rules/narrowing { Outcome }
 import ../rules/runs { ms_per_second }
 import ../rules/steps { Step }
-import ../rules/timeline { Mark, Callout, Span, Window }
+import ../rules/timeline { Mark, Span, Window }
 import ../rules/times
 import ../rules/wording
 import ./chips { Badge, Unknown }
@@ -25,15 +26,14 @@ pub view Lane(outcome: Outcome, steps: [Step], attempt: Attempt, window: Window,
   zero = attempt.zero(log)
   end = log.length - zero
   spans = timeline.spans(log, steps, attempt)
-  marks = timeline.marks(log, attempt)
-  badged = timeline.badged(marks, window, spotlight: browsing.spotlight)
-  callouts = timeline.callouts(marks, spans, browsing.spotlight, window)
+  chosen = badges.for_lane(timeline.marks(log, attempt), window, browsing.spotlight)
+  callouts = chosen.callouts(spans, window)
   gaps = gaps_between(callouts)
 
   <span
     class="lane"
     class.crowded={
-      log.events.size > timeline.most_bystanders or callouts.size > timeline.few_events
+      log.events.size > badges.most_bystanders or callouts.size > badges.few_events
     }
     style.--room="{max(gaps.sum(), 1)}"
     role="img"
@@ -58,7 +58,7 @@ pub view Lane(outcome: Outcome, steps: [Step], attempt: Attempt, window: Window,
         to={span.to}
       />
     }
-    for mark in badged if not callouts.any(callout => callout.mark() == mark) {
+    for mark in chosen.behind {
       <EventMark class="behind" mark={mark} zero={zero} style.left="{window.percent(mark.at)}%"/>
     }
     <Callouts callouts={callouts} gaps={gaps} window={window} zero={zero}/>

@@ -2,7 +2,7 @@
 // lengths are in hundredths of the room that a pin needs, and the style sheet keeps a pin within
 // that.
 import ./badges { shows_enough }
-import ./route { Area, Route }
+import ./route { Area, Route, aspect }
 import ./timeline { Mark, Window }
 
 pub const pin_room = 100
@@ -10,13 +10,20 @@ pub const floor_width = 17 * pin_room
 
 pub data Spot { x: Int, y: Int }
 
-// Where a pin's middle may be. The floor is 7.7 pins tall, and its caption is at the bottom.
-const top_left = Spot { x: 50, y: 50 }
-const bottom_right = Spot { x: 1650, y: 550 }
+const floor_height = (F64(floor_width) / aspect).to_int() else panic("the floor has a height")
+
+// Pins get the whole rows that fit, except the last, where the caption is.
+const pin_rows = floor_height / pin_room - 1
+
+// Where a pin's middle may be.
+const top_left = Spot { x: pin_room / 2, y: pin_room / 2 }
+const bottom_right = Spot { x: floor_width - pin_room / 2, y: pin_rows * pin_room - pin_room / 2 }
 
 // `happened` is the event's place on the route. A pin that's behind the others may be hidden.
 pub data Pin { mark: Mark, happened: Spot, at: Spot, is_behind: Bool }
 
+// The bounds are written out again, so that a change to the floor's shape can't move them
+// unnoticed.
 spec fn is_on_the_floor(spot: Spot) -> Bool { 50 <= spot.x <= 1650 and 50 <= spot.y <= 550 }
 
 fn are_apart(a: Spot, b: Spot) -> Bool {

@@ -90,7 +90,9 @@ pub fn Route.points(self, from: Int, to: Int) -> Text {
 // A rectangle of the floor, in meters.
 pub data Area { x: F64, y: F64, width: F64, height: F64 }
 
-const aspect = 2.2
+// The floor is this many times as wide as it's tall, which decides how many pins it has room for.
+pub const aspect = 2.2
+
 const margin = 1.5
 
 // The badges for a route's events stand above it.

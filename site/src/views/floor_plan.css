@@ -36,7 +36,7 @@
 
 polyline { fill: none; stroke: var(--foreground); stroke-linecap: round; stroke-linejoin: round; }
 .ahead { stroke-width: 0.05; opacity: 0.18; }
-polyline.behind { stroke-width: 0.09; opacity: 0.6; }
+.driven { stroke-width: 0.09; opacity: 0.6; }
 .skid { stroke-width: 0.7; stroke-dasharray: 0.08 0.1; stroke-linecap: butt; opacity: 0.3; }
 
 .body { fill: #f5a524; stroke: #171b22; stroke-width: 0.06; }

@@ -32,7 +32,7 @@ pub view FloorPlan(
     <svg viewBox="{area.x} {area.y} {area.width} {area.height}" aria-hidden="true">
       <Shelves shelves={shelves}/>
       <polyline class="ahead" points={route.points(@moment, window.to)}/>
-      <polyline class="behind" points={route.points(window.from, @moment)}/>
+      <polyline class="driven" points={route.points(window.from, @moment)}/>
       for mark in @slips {
         <polyline class="skid" points={route.points(mark.at, min(mark.at + slip_time, @moment))}/>
       }

@@ -98,6 +98,8 @@
 .leader::before { --across: to top right; left: var(--at); right: calc(100% - var(--left)); }
 .leader::after { --across: to top left; left: var(--left); right: calc(100% - var(--at)); }
 
+/* lane.stet leaves room for these badges: its bold_size is the 22 here, its faint_size the 16, and its
+   ringed_size a spoiler's 22 with 3.5 on each side. */
 .lane .mark {
   --event-size: 100%;
   position: absolute;

@@ -32,9 +32,7 @@ pub view Lane(outcome: Outcome, steps: [Step], attempt: Attempt, window: Window,
 
   <span
     class="lane"
-    class.crowded={
-      log.events.size > badges.most_bystanders or callouts.size > badges.few_events
-    }
+    class.crowded={log.events.size > badges.most_bystanders or callouts.size > badges.few_events}
     style.--room="{max(gaps.sum(), 1)}"
     role="img"
     aria-label={wording.story(outcome, steps, attempt)}
@@ -80,10 +78,19 @@ view Stretch(window: Window, from: Int, to: Int, ...span) {
 
 fn is_faint(mark: Mark) -> Bool { mark.role == :bystander and browsing.spotlight != mark.kind }
 
-// In pixels, with the ring that the style sheet draws around it.
+// How many pixels across lane.css draws a badge, at most. Handing these to the style sheet makes
+// crowded lanes slower, so it has its own copies, and a test checks that they agree.
+const bold_size = 22
+const faint_size = 16
+const ringed_size = 29
+
+// The room that a badge needs. One that has no ring gets a pixel for its outline.
 fn width_of(callout: Callout) -> Int {
-  mark = callout.mark() else return 23
-  if mark.role == :spoiler { 29 } else if is_faint(mark) { 17 } else { 23 }
+  match callout.subject {
+    :event(mark) if mark.role == :spoiler => ringed_size
+    :event(mark) if is_faint(mark) => faint_size + 1
+    else => bold_size + 1
+  }
 }
 
 // How far the middle of each badge has to be from the next, so that neither covers the other.

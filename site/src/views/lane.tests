@@ -121,6 +121,23 @@ test "a lane's marks tell an event that didn't come from one that it's too soon 
   expect tab.attribute(css("{row(1002)} .deadline"), "data-tip") == "Too soon to tell"
 }
 
+const style_sheet: [u8] = embed "lane.css"
+
+test "the style sheet draws each badge at the size that its lane leaves room for" {
+  tab = open_tall_tab("/", 1400)
+  open_logs(tab, file_of(rows_of("A", [
+    "8,ramp", "10,turn", "11,slip", "14,obstacle", "15,rescued",
+  ])))
+  tab.click("Ruled out 1")
+  for (mark, size) in [(".used", bold_size), (".spoiler", bold_size), (".bystander", faint_size)] {
+    expect tab.bounding_boxes(css(".lane {mark}")).all(box => box.width == F64(size))
+  }
+
+  // A ring is outside its badge's box, so it can't be measured.
+  rule = style_sheet.utf8_lossy().lines().first_where(it => it.starts_with(".mark.spoiler "))
+  expect (rule else "").contains("box-shadow: 0 0 0 {F64(ringed_size - bold_size) / 2.0}px")
+}
+
 test "with long limits, the badges of a match's events don't hide one another" {
   tab = open_tab("/?steps=turn-5_slip-30_stop-30")
   tab.resize(1400, 900)

@@ -1,6 +1,6 @@
 // The slow model gives the same counts as these tests have. See against_model.tests.
 import test_tabs { css, open_tab, wait }
-import ./page_helpers { counts, pick_example }
+import ./page_helpers { counts, open_logs, pick_example, sentence }
 
 with test_tabs
 
@@ -15,6 +15,20 @@ test "the page opens on the brief's question, with the count that survives each 
     "205 ruled out",
     "38 too soon to tell",
   ]
+}
+
+const readme: [u8] = embed "../../README.md"
+
+test "the example in README.md comes out as it's shown there" {
+  text = readme.utf8_lossy()
+  tab = open_tab("/")
+  open_logs(tab, (text.cut_text("```csv\n").1 else "").cut_text("```").0)
+  expect sentence(tab) == text.lines().filter_map(line => line.strip_prefix("> ")).join(" ")
+  expect counts(tab) == ["3", "3", "3", "1"] and tab.texts(css(".matches .id")) == ["A", "B"]
+  tab.click("All runs 3")
+  cells = tab.texts(css("tbody td:is(:first-child, :nth-child(6), :last-child)"))
+  expect cells.size == 9
+  for row in cells.chunks(3) { expect text.contains("| {row.join(" | ")} |") }
 }
 
 test "every example finds runs" {

@@ -43,8 +43,7 @@ fn spellings_in(rows: [Row], column: NameColumn) -> List<Spelling> {
   }
 
   var spellings = List<Spelling>(), seen = Set<Text>()
-  for done, row in rows {
-    invariant every it in rows[..done] { it.name_in(column) == "" or seen.has(it.name_in(column)) }
+  for row in rows {
     invariant every name in seen {
       any it in spellings { it.name == name }
     }

@@ -7,7 +7,8 @@ import ./samples { event, no, run_of, turn_slip_stop }
 test "each turn begins an attempt of its own" {
   run = run_of(
     1,
-    "turn 0, turn 10_000, slip 11_000, obstacle 11_500, stop 12_000, turn 20_000, slip 21_000, stop 22_000, turn 29_000, cut_off 30_000",
+    "turn 0, turn 10_000, slip 11_000, obstacle 11_500, stop 12_000, "
+      + "turn 20_000, slip 21_000, stop 22_000, turn 29_000, cut_off 30_000",
   )
   expect each_attempt(run, turn_slip_stop()) == [
     Attempt { trail: [0], fate: :missed },

@@ -6,7 +6,8 @@ import ./trials { made_up_runs }
 
 test "the badges that have to stay in sight are in order, with the kind that's picked out" {
   steps = [event(:turn), no(:ramp, 1), event(:stop, without: [:obstacle])]
-  log = "shift 1000, turn 10_000, shift 10_500, slip 11_000, obstacle 12_000, stop 13_000, rescued 30_000"
+  log = "shift 1000, turn 10_000, shift 10_500, slip 11_000, obstacle 12_000, "
+    + "stop 13_000, rescued 30_000"
   outcome = judge(run_of(1, log), steps)
   window = Window { from: -3000, to: 7000 }
   found = for_lane(marks(outcome.run.log, outcome.attempt), window, :shift)

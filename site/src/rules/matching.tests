@@ -29,7 +29,8 @@ test "one event can't stand for two steps" {
 test "a failed early attempt doesn't hide a later match" {
   run = run_of(
     1,
-    "turn 1000, slip 2000, obstacle 2500, stop 3000, turn 30_000, slip 31_000, stop 32_000, rescued 50_000",
+    "turn 1000, slip 2000, obstacle 2500, stop 3000, "
+      + "turn 30_000, slip 31_000, stop 32_000, rescued 50_000",
   )
   expect finding_in(run, turn_slip_stop()).furthest == [4, 5, 6]
 }
@@ -50,7 +51,8 @@ test "an earlier event is tried when the nearest one leads nowhere" {
 test "of several matches, the first to reach its last event is shown, even if another is quicker" {
   run = run_of(
     1,
-    "turn 1000, slip 3000, stop 7000, stop 7500, turn 20_000, slip 20_100, stop 20_200, rescued 30_000",
+    "turn 1000, slip 3000, stop 7000, stop 7500, "
+      + "turn 20_000, slip 20_100, stop 20_200, rescued 30_000",
   )
   expect finding_in(run, turn_slip_stop()).furthest == [0, 1, 2]
 }

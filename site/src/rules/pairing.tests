@@ -90,7 +90,8 @@ test "a stop anywhere in a twin's log counts against it, unless it braked for an
     ),
     ("turn 10_000, slip 11_000, stop 20_000, obstacle 20_000, dock 28_000, delivered 30_000", true),
     (
-      "obstacle 0, obstacle 5000, stop 6000, stop 8000, turn 10_000, slip 11_000, dock 28_000, delivered 30_000",
+      "obstacle 0, obstacle 5000, stop 6000, stop 8000, "
+        + "turn 10_000, slip 11_000, dock 28_000, delivered 30_000",
       false,
     ),
   ] {
